@@ -1,0 +1,79 @@
+// When a connection between two devices counts as working, and which way images go along it.
+import ./devices { Device, DeviceId, ImageType, Kind, is_in_service }
+
+// Why a connection doesn't work. Each case names the device at fault.
+pub type Fault =
+  | retired(DeviceId)
+  | no_entry(owner: DeviceId, peer: DeviceId)
+  | stale_entry(owner: DeviceId, peer: DeviceId)
+  | not_handled(DeviceId, ImageType)
+
+// The brief's rule, in full, for the claims here and in other files to rest on.
+pub spec fn is_working(devices: [Device], a: DeviceId, b: DeviceId, image: ImageType) -> Bool {
+  is_in_service(devices, a)
+    and is_in_service(devices, b)
+    and devices[a].book.get(b)?.settings == devices[b].profile.settings
+    and devices[b].book.get(a)?.settings == devices[a].profile.settings
+    and devices[a].profile.image_types.has(image)
+    and devices[b].profile.image_types.has(image)
+}
+
+// The first thing that's wrong with a connection, or none if it works.
+pub fn fault(devices: [Device], a: DeviceId, b: DeviceId, image: ImageType) -> Fault? {
+  claim (result is none) == is_working(devices, a, b, image)
+
+  if not is_in_service(devices, a) { return Fault.retired(a) }
+  if not is_in_service(devices, b) { return Fault.retired(b) }
+  if entry_fault(devices, a, b) is some(found) { return found }
+  if entry_fault(devices, b, a) is some(found) { return found }
+  if not devices[a].handles(image) { return Fault.not_handled(a, image) }
+  if not devices[b].handles(image) { return Fault.not_handled(b, image) }
+
+  none
+}
+
+fn entry_fault(devices: [Device], owner: DeviceId, peer: DeviceId) -> Fault? {
+  entry = devices[owner].book.get(peer) else return Fault.no_entry(owner, peer)
+  if entry.settings != devices[peer].profile.settings { return Fault.stale_entry(owner, peer) }
+
+  none
+}
+
+// The image types that work between two devices.
+pub fn working_types(devices: [Device], a: DeviceId, b: DeviceId) -> List<ImageType> {
+  claim every image: ImageType { result.has(image) == is_working(devices, a, b, image) }
+
+  ImageType.all.filter(image => fault(devices, a, b, image) is none)
+}
+
+table may_send(from: Kind, to: Kind, forwards: Bool) -> Bool {
+  :scanner | :router or :archive | _    => true
+  :router  | :archive            | _    => true
+  :router  | :router             | true => true
+  _        | _                   | _    => false
+}
+
+// Images never travel through a scanner or out of an archive.
+claim every kind: Kind {
+  every forwards: Bool {
+    not may_send(kind, :scanner, forwards) and not may_send(:archive, kind, forwards)
+  }
+}
+
+// Whether images would go from one device to the other, if their connection worked.
+pub fn flows(devices: [Device], from: DeviceId, to: DeviceId) -> Bool {
+  forwards = devices[from].book.get(to)?.forwards else false
+  may_send(devices[from].profile.kind, devices[to].profile.kind, forwards)
+}
+
+// The other devices in service that list this one or that it lists, in the register's order.
+pub fn peers_of(devices: [Device], id: DeviceId) -> List<DeviceId> {
+  var peers = List<DeviceId>()
+  for other, device in devices {
+    if not device.is_retired and (device.book.has(id) or devices[id].book.has(other)) {
+      peers.push(other)
+    }
+  }
+
+  peers
+}

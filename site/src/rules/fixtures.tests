@@ -1,0 +1,33 @@
+// Small networks for the tests of the rules.
+import ./devices { Device, DeviceId, Entry, ImageType, Kind, Profile }
+import ./settings { Port, Settings }
+
+pub fn settings_with(port: Port) -> Settings { Settings { ae_title: "AE", host: "pacs", port } }
+
+// One device of each kind that's given, all at one site. They handle CT and MR, and have no
+// entries.
+pub fn unconnected(kinds: [Kind]) -> List<Device> {
+  var devices = List<Device>()
+  for id, kind in kinds {
+    settings = settings_with(100 + id)
+    image_types: List<ImageType> = [:ct, :mr]
+    devices.push(Device {
+      profile: Profile { name: "{kind.label} {id}", site: "North", kind, settings, image_types },
+    })
+  }
+
+  devices
+}
+
+// Gives each of the two a correct entry for the other.
+pub fn connect(edit devices: List<Device>, from: DeviceId, to: DeviceId) {
+  devices[from].book[to] = Entry { settings: devices[to].profile.settings, forwards: true }
+  devices[to].book[from] = Entry { settings: devices[from].profile.settings }
+}
+
+pub fn connected(kinds: [Kind], links: [(DeviceId, DeviceId)]) -> List<Device> {
+  var devices = unconnected(kinds)
+  for (from, to) in links { connect(edit devices, from, to) }
+
+  devices
+}
