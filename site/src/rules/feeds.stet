@@ -75,6 +75,14 @@ pub spec fn is_cut_off(before: [Device], after: [Device], feed: Feed) -> Bool {
 
 // The network as it would be with one device out of service.
 pub fn without(devices: [Device], id: DeviceId) -> List<Device> {
+  claim result.size == devices.size
+  claim every other in 0..devices.size {
+    identical(result[other], Device {
+      ..devices[other],
+      is_retired: other == id or devices[other].is_retired,
+    })
+  }
+
   var rest: List<Device> = copy devices
   rest[id].is_retired = true
   rest

@@ -1,5 +1,7 @@
 // Small networks for the tests of the rules.
+import json
 import ./devices { Device, DeviceId, Entry, ImageType, Kind, Profile }
+import ./network { Network }
 import ./settings { Port, Settings }
 
 pub fn settings_with(port: Port) -> Settings { Settings { ae_title: "AE", host: "pacs", port } }
@@ -30,4 +32,8 @@ pub fn connected(kinds: [Kind], links: [(DeviceId, DeviceId)]) -> List<Device> {
   for (from, to) in links { connect(edit devices, from, to) }
 
   devices
+}
+
+pub fn network_of(devices: [Device]) -> Network {
+  json.decode<Network>(`{"devices":` + json.encode(copy devices) + "}")
 }

@@ -1,0 +1,111 @@
+// The recorded state of every device. Only this file can change it, so the rule about retiring a
+// device holds whichever screen asks.
+import json { Json }
+import ./devices { Device, DeviceId, Entry, Profile, is_in_service }
+import ./feeds { Feed, is_cut_off, relying_on, without }
+import ./settings { Settings }
+
+// Something that an engineer does at one device.
+pub type Change =
+  | readdress(Settings)
+  | write_entry(peer: DeviceId, entry: Entry)
+  | erase_entry(peer: DeviceId)
+  | retire
+
+pub data Step { device: DeviceId, change: Change }
+
+pub type Refusal = not_in_service(DeviceId) | unknown_peer | only_path(List<Feed>)
+
+pub type Network { pub readonly devices: List<Device> = [] }
+  // Every entry is about some other device in the register.
+  claim every owner in 0..@devices.size {
+    every peer, _ in @devices[owner].book { 0 <= peer < @devices.size and peer != owner }
+  }
+  // No method, including one that's added later, retires a device that's a scanner's only path.
+  claim every method { retires_safely(old @devices, @devices) }
+
+pub Network is Json
+
+spec fn retires_safely(before: [Device], after: [Device]) -> Bool {
+  after.size >= before.size and every id in 0..before.size {
+    if is_in_service(before, id) and not is_in_service(after, id) {
+      cuts_off_nothing(before, after)
+    }
+  }
+}
+
+pub spec fn cuts_off_nothing(before: [Device], after: [Device]) -> Bool {
+  every feed: Feed { not is_cut_off(before, after, feed) }
+}
+
+pub fn Network.new() -> Network { Network {} }
+
+pub fn Network.add(edit self, profile: Profile) -> DeviceId {
+  claim result == old @devices.size and @devices == old @devices + [Device { profile }]
+
+  @devices.push(Device { profile })
+  @devices.size - 1
+}
+
+// Records what a device is now like. Its address book, and the others' entries for it, stay.
+pub fn Network.revise(edit self, id: DeviceId, profile: Profile) {
+  if not is_in_service(@devices, id) { fail Refusal.not_in_service(id) }
+  @devices[id].profile = profile
+}
+
+pub fn Network.reinstate(edit self, id: DeviceId) {
+  if not 0 <= id < @devices.size { fail Refusal.not_in_service(id) }
+  @devices[id].is_retired = false
+}
+
+// Records that a step has been carried out.
+pub fn Network.apply(edit self, step: Step) {
+  claim if succeeds { is_applied(old @devices, @devices, step) } else { identical(self, old self) }
+
+  // A device that nothing relies on can always be retired.
+  claim if step.change is :retire and is_in_service(old @devices, step.device) {
+    succeeds == cuts_off_nothing(old @devices, without(old @devices, step.device))
+  }
+
+  id = step.device
+  if not is_in_service(@devices, id) { fail Refusal.not_in_service(id) }
+
+  match step.change {
+    :readdress(settings) => @devices[id].profile.settings = settings
+    :write_entry(peer, entry) => {
+      if peer == id or not 0 <= peer < @devices.size { fail Refusal.unknown_peer }
+      @devices[id].book[peer] = entry
+    }
+    :erase_entry(peer) => _ = @devices[id].book.swap_remove(peer)
+    :retire => {
+      stranded = relying_on(@devices, id)
+      if not stranded.is_empty() { fail Refusal.only_path(stranded) }
+      @devices = without(@devices, id)
+    }
+  }
+}
+
+// The step's device has changed as the step says, and nothing else has.
+pub spec fn is_applied(before: [Device], after: [Device], step: Step) -> Bool {
+  after.size == before.size
+    and is_in_service(before, step.device)
+    and is_changed(before[step.device], after[step.device], step.change)
+    and every id in 0..before.size { id == step.device or identical(after[id], before[id]) }
+}
+
+spec fn is_changed(before: Device, after: Device, change: Change) -> Bool {
+  match change {
+    :readdress(settings) =>
+      identical(after, Device { ..before, profile: Profile { ..before.profile, settings } })
+    :write_entry(peer, entry) =>
+      after.book.get(peer) == entry and differs_only_about(before, after, peer)
+    :erase_entry(peer) => not after.book.has(peer) and differs_only_about(before, after, peer)
+    :retire => identical(after, Device { ..before, is_retired: true })
+  }
+}
+
+spec fn differs_only_about(before: Device, after: Device, peer: DeviceId) -> Bool {
+  identical(after, Device { ..before, book: after.book }) and every other: DeviceId {
+    other == peer or after.book.get(other) == before.book.get(other)
+  }
+}
