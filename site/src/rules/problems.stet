@@ -1,0 +1,124 @@
+// Finds the entries that don't match the devices that they're about.
+import ./connections { is_working }
+import ./devices { Device, DeviceId, Entry, ImageType, is_in_service, shared_image_types }
+import ./network { Change, Step }
+
+pub table Trouble | label: Str {
+  stale           | "Stale"
+  one_sided       | "One-sided"
+  no_shared_type  | "No shared type"
+  same_address    | "Same address"
+  leftover        | "Leftover"
+}
+
+// Where an entry is wrong or missing, `device` is the one whose address book has to be edited.
+pub data Problem { trouble: Trouble, device: DeviceId, peer: DeviceId }
+
+pub spec fn is_real(devices: [Device], problem: Problem) -> Bool {
+  (id, peer) = (problem.device, problem.peer)
+  is_in_service(devices, id)
+    and 0 <= peer < devices.size
+    and peer != id
+    and is_trouble(problem.trouble, id, devices[id], peer, devices[peer])
+}
+
+spec fn is_trouble(
+  trouble: Trouble,
+  id: DeviceId,
+  device: Device,
+  peer_id: DeviceId,
+  peer: Device,
+) -> Bool {
+  (lists, is_listed) = (device.book.has(peer_id), peer.book.has(id))
+  match trouble {
+    :leftover => peer.is_retired and lists
+    _ if peer.is_retired => false
+    :stale => lists and device.book.get(peer_id)?.settings != peer.profile.settings
+    :one_sided => is_listed and not lists
+    :no_shared_type => id < peer_id
+      and lists
+      and is_listed
+      and every image: ImageType { not (device.handles(image) and peer.handles(image)) }
+    :same_address => id < peer_id
+      and device.profile.settings.host == peer.profile.settings.host
+      and device.profile.settings.port == peer.profile.settings.port
+  }
+}
+
+// Every problem in the register, device by device.
+pub fn find_problems(devices: [Device]) -> List<Problem> {
+  claim every problem: Problem { result.has(problem) == is_real(devices, problem) }
+
+  var problems = List<Problem>()
+  for id, device in devices {
+    invariant every problem: Problem {
+      problems.has(problem) == (problem.device < id and is_real(devices, problem))
+    }
+
+    if device.is_retired { continue }
+    for peer_id, peer in devices {
+      invariant every problem: Problem {
+        problems.has(problem)
+          == ((problem.device < id or (problem.device == id and problem.peer < peer_id))
+            and is_real(devices, problem))
+      }
+
+      if peer_id == id { continue }
+      if entry_trouble(id, device, peer_id, peer) is some(trouble) {
+        problems.push(Problem { trouble, device: id, peer: peer_id })
+      }
+
+      if id < peer_id and not peer.is_retired {
+        if lacks_shared_type(id, device, peer_id, peer) {
+          problems.push(Problem { trouble: :no_shared_type, device: id, peer: peer_id })
+        }
+
+        if device.profile.settings.shares_address_with(peer.profile.settings) {
+          problems.push(Problem { trouble: :same_address, device: id, peer: peer_id })
+        }
+      }
+    }
+  }
+
+  problems
+}
+
+// What's wrong with the entry that a device has, or ought to have, for its peer.
+pub fn entry_trouble(id: DeviceId, device: Device, peer_id: DeviceId, peer: Device) -> Trouble? {
+  match device.book.get(peer_id) {
+    some(_) if peer.is_retired => Trouble.leftover
+    some(entry) if entry.settings != peer.profile.settings => Trouble.stale
+    none if peer.book.has(id) and not peer.is_retired => Trouble.one_sided
+    else => none
+  }
+}
+
+fn lacks_shared_type(id: DeviceId, device: Device, peer_id: DeviceId, peer: Device) -> Bool {
+  device.book.has(peer_id) and peer.book.has(id) and shared_image_types(device, peer).is_empty()
+}
+
+// A clean report can be trusted: every entry is then half of a connection that works.
+pub proof fn no_problems_means_working(devices: [Device], id: DeviceId, peer: DeviceId) {
+  require every problem: Problem { not is_real(devices, problem) }
+  require is_in_service(devices, id) and 0 <= peer < devices.size and peer != id
+  require devices[id].book.has(peer)
+  claim any image: ImageType { is_working(devices, id, peer, image) }
+
+  prove every trouble: Trouble {
+    not is_real(devices, Problem { trouble, device: id, peer })
+      and not is_real(devices, Problem { trouble, device: peer, peer: id })
+  }
+}
+
+// The edit that mends a problem, if a single entry is to blame.
+pub fn remedy(devices: [Device], problem: Problem) -> Step? {
+  forwards = devices[problem.device].book.get(problem.peer)?.forwards else false
+  correct = Entry { settings: devices[problem.peer].profile.settings, forwards }
+  change: Change = match problem.trouble {
+    :stale | :one_sided => :write_entry(problem.peer, correct)
+    :leftover => :erase_entry(problem.peer)
+    :no_shared_type | :same_address => return none
+  }
+
+  Step { device: problem.device, change }
+}
