@@ -14,6 +14,18 @@ pub type Change =
 
 pub data Step { device: DeviceId, change: Change }
 
+// The other device that a step is about, if there is one.
+pub fn Step.peer(self) -> DeviceId? {
+  match @change {
+    :write_entry(peer, _) | :erase_entry(peer) => peer
+    :readdress(_) | :retire => none
+  }
+}
+
+pub fn Step.is_within(self, device_count: Int) -> Bool {
+  0 <= @device < device_count and 0 <= (@peer() else @device) < device_count
+}
+
 pub type Refusal = not_in_service(DeviceId) | unknown_peer | only_path(List<Feed>)
 
 pub type Network { pub readonly devices: List<Device> = [] }
@@ -69,13 +81,11 @@ pub fn Network.apply(edit self, step: Step) {
 
   id = step.device
   if not is_in_service(@devices, id) { fail Refusal.not_in_service(id) }
+  if step.peer() == id or not step.is_within(@devices.size) { fail Refusal.unknown_peer }
 
   match step.change {
     :readdress(settings) => @devices[id].profile.settings = settings
-    :write_entry(peer, entry) => {
-      if peer == id or not 0 <= peer < @devices.size { fail Refusal.unknown_peer }
-      @devices[id].book[peer] = entry
-    }
+    :write_entry(peer, entry) => @devices[id].book[peer] = entry
     :erase_entry(peer) => _ = @devices[id].book.swap_remove(peer)
     :retire => {
       stranded = relying_on(@devices, id)

@@ -1,0 +1,125 @@
+// The checklist for moving or replacing a device. What's left to do is worked out from the register
+// each time, so a device that's connected halfway through a plan can't be missed.
+import json { Json }
+import ./connections { peers_of }
+import ./devices { Device, DeviceId, Entry, is_in_service }
+import ./network { Change, Step }
+import ./settings { Settings }
+
+pub type Goal = move(Settings) | replace(successor: DeviceId)
+pub type PlanState = open | finished | canceled
+
+pub data Confirmation { step: Step, at: Moment }
+
+pub data Plan {
+  device: DeviceId,
+  goal: Goal,
+  started: Moment,
+  confirmed: List<Confirmation> = [],
+  state: PlanState = :open,
+}
+
+pub Plan is Json
+
+// The device that carries on once the plan is done.
+pub fn Plan.survivor(self) -> DeviceId {
+  match @goal {
+    :move(_) => @device
+    :replace(successor) => successor
+  }
+}
+
+pub fn Plan.involves(self, id: DeviceId) -> Bool { id == @device or id == @survivor() }
+
+// A step waits for those of earlier stages. So a successor is connected before the old device is
+// retired, and the old entries are erased last.
+pub table stage(change: Change) -> Int {
+  :readdress(_)      => 0
+  :write_entry(_, _) => 1
+  :retire            => 2
+  :erase_entry(_)    => 3
+}
+
+pub fn is_ready(step: Step, remaining: [Step]) -> Bool {
+  remaining.has(step) and remaining.all(other => stage(other.change) >= stage(step.change))
+}
+
+pub fn remaining_steps(devices: [Device], plan: Plan) -> List<Step> {
+  match plan.goal {
+    :move(settings) => move_steps(devices, plan.device, settings)
+    :replace(successor) => replacement_steps(devices, plan.device, successor)
+  }
+}
+
+fn move_steps(devices: [Device], mover: DeviceId, settings: Settings) -> List<Step> {
+  // The checklist has just the devices that still have other settings for the one that moves.
+  claim every id: DeviceId {
+    result.any(step => step.device == id)
+      == (is_in_service(devices, id) and is_behind(devices[id], id, mover, settings))
+  }
+
+  claim every step in result { gives_settings(step, mover, settings) }
+
+  var steps = List<Step>()
+  for id, device in devices {
+    if device.is_retired { continue }
+    if id == mover and device.profile.settings != settings {
+      steps.push(Step { device: id, change: :readdress(settings) })
+    }
+
+    if device.book.get(mover) is some(entry) and entry.settings != settings {
+      steps.push(Step { device: id, change: :write_entry(mover, Entry { ..entry, settings }) })
+    }
+  }
+
+  steps
+}
+
+spec fn is_behind(device: Device, id: DeviceId, mover: DeviceId, settings: Settings) -> Bool {
+  (id == mover and device.profile.settings != settings)
+    or (device.book.has(mover) and device.book.get(mover)?.settings != settings)
+}
+
+spec fn gives_settings(step: Step, mover: DeviceId, settings: Settings) -> Bool {
+  match step.change {
+    :readdress(given) => step.device == mover and given == settings
+    :write_entry(peer, entry) => peer == mover and entry.settings == settings
+    else => false
+  }
+}
+
+fn replacement_steps(devices: [Device], outgoing: DeviceId, successor: DeviceId) -> List<Step> {
+  var steps = List<Step>()
+  for peer in peers_of(devices, outgoing) {
+    if peer == successor { continue }
+    if introduction(devices, successor, peer, devices[outgoing].book.get(peer)?.forwards else false)
+        is some(step) {
+      steps.push(step)
+    }
+
+    if introduction(devices, peer, successor, devices[peer].book.get(outgoing)?.forwards else false)
+        is some(step) {
+      steps.push(step)
+    }
+  }
+
+  if not devices[outgoing].is_retired { steps.push(Step { device: outgoing, change: :retire }) }
+
+  for id, device in devices {
+    if not device.is_retired and device.book.has(outgoing) {
+      steps.push(Step { device: id, change: :erase_entry(outgoing) })
+    }
+  }
+
+  steps
+}
+
+// The step that gives `owner` a correct entry for `peer`, unless it has one already.
+fn introduction(devices: [Device], owner: DeviceId, peer: DeviceId, must_forward: Bool) -> Step? {
+  existing = devices[owner].book.get(peer)
+  forwards = must_forward or (existing?.forwards else false)
+  entry = Entry { settings: devices[peer].profile.settings, forwards }
+  if existing == entry { return none }
+
+  Step { device: owner, change: :write_entry(peer, entry) }
+}

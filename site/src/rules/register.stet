@@ -1,0 +1,82 @@
+// Everything that's saved: the network as it's recorded, and the plans to change it.
+import json { Json }
+import ./devices { DeviceId, Profile, is_in_service }
+import ./network { Network, Refusal, Step, cuts_off_nothing, is_applied }
+import ./plans { Confirmation, Goal, Plan, is_ready, remaining_steps }
+
+// A plan's place in the register's list. Plans are closed and never removed.
+pub type PlanId = Int
+
+pub type PlanRefusal = busy(DeviceId) | unfit_successor | not_open | not_ready
+
+pub type Register { pub readonly network: Network, pub readonly plans: List<Plan> }
+  claim every plan in @plans {
+    0 <= plan.device < @network.devices.size and 0 <= plan.survivor() < @network.devices.size
+  }
+  claim every plan in @plans { plan.goal != :replace(plan.device) }
+  claim every plan in @plans {
+    every confirmation in plan.confirmed { confirmation.step.is_within(@network.devices.size) }
+  }
+
+pub Register is Json
+
+pub fn Register.new(network: Network = Network()) -> Register { Register { network, plans: [] } }
+
+pub fn Register.add(edit self, profile: Profile) -> DeviceId { @network.add(profile) }
+
+pub fn Register.revise(edit self, id: DeviceId, profile: Profile) { @network.revise(id, profile) }
+
+pub fn Register.reinstate(edit self, id: DeviceId) { @network.reinstate(id) }
+
+// Records something that was done at a device, outside any checklist.
+pub fn Register.record(edit self, step: Step) { @network.apply(step) }
+
+pub fn Register.open_plan_for(self, id: DeviceId) -> PlanId? {
+  @plans.find_where(plan => plan.state == :open and plan.involves(id))
+}
+
+pub fn Register.start_plan(edit self, device: DeviceId, goal: Goal, now: Moment) -> PlanId {
+  // Planning changes nothing about any device.
+  claim identical(@network, old @network)
+
+  plan = Plan { device, goal, started: now }
+  for id in [device, plan.survivor()] {
+    if not is_in_service(@network.devices, id) { fail Refusal.not_in_service(id) }
+    if @open_plan_for(id) is not none { fail PlanRefusal.busy(id) }
+  }
+
+  is_same_kind =
+    @network.devices[device].profile.kind == @network.devices[plan.survivor()].profile.kind
+  if goal == :replace(device) or not is_same_kind { fail PlanRefusal.unfit_successor }
+
+  @plans.push(plan)
+  @plans.size - 1
+}
+
+// Records that one step of a checklist has been carried out. Only now does it count.
+pub fn Register.confirm(edit self, id: PlanId, step: Step, now: Moment) {
+  claim if succeeds { is_applied(old @network.devices, @network.devices, step) }
+  claim if fails { identical(self, old self) }
+
+  plan = @plans.get(id) else fail PlanRefusal.not_open
+  if plan.state != :open { fail PlanRefusal.not_open }
+  if not is_in_service(@network.devices, plan.survivor()) {
+    fail Refusal.not_in_service(plan.survivor())
+  }
+
+  if not is_ready(step, remaining_steps(@network.devices, plan)) { fail PlanRefusal.not_ready }
+
+  @network.apply(step)
+  @plans[id].confirmed.push(Confirmation { step, at: now })
+}
+
+// A plan that's closed with steps left is canceled. What was confirmed stays, since it was done.
+pub fn Register.close_plan(edit self, id: PlanId) {
+  claim identical(@network, old @network)
+
+  plan = @plans.get(id) else fail PlanRefusal.not_open
+  if plan.state != :open { fail PlanRefusal.not_open }
+
+  is_done = remaining_steps(@network.devices, plan).is_empty()
+  @plans[id].state = if is_done { :finished } else { :canceled }
+}

@@ -1,0 +1,119 @@
+import json
+import ./devices { Device, Entry }
+import ./feeds { Feed, archived_feeds }
+import ./fixtures { connected, network_of, settings_with }
+import ./problems { find_problems }
+
+fn register_of(devices: [Device]) -> Register { Register(network_of(devices)) }
+
+fn Register.steps(self, id: PlanId) -> List<Step> { remaining_steps(@network.devices, @plans[id]) }
+
+fn Register.confirm_next(edit self, id: PlanId) {
+  steps = @steps(id)
+  step = steps.first_where(step => is_ready(step, steps)) else panic("there's a step left")
+  @confirm(id, step, Clock.now())
+}
+
+// Scanners 0 and 1 send to archive 3. Scanner 2 and archive 4 aren't connected.
+fn hospital() -> Register {
+  register_of(connected([:scanner, :scanner, :scanner, :archive, :archive], [(0, 3), (1, 3)]))
+}
+
+test "a move lists the device and each one that has an entry for it" {
+  var register = hospital()
+  id = register.start_plan(3, :move(settings_with(999)), Clock.now())
+  expect register.steps(id).map(step => step.device) == [0, 1, 3]
+  expect register.network == hospital().network
+}
+
+test "after a move, each scanner comes back only once its own edit is confirmed" {
+  var register = hospital()
+  id = register.start_plan(3, :move(settings_with(999)), Clock.now())
+  expect register.confirm(id, register.steps(id)[0], Clock.now()) fails PlanRefusal.not_ready
+  for feeds in [0, 2, 4] {
+    register.confirm_next(id)
+    expect archived_feeds(register.network.devices).size == feeds
+  }
+
+  register.close_plan(id)
+  expect register.plans[id].state == :finished
+}
+
+test "a replacement connects, retires and tidies up, and no scanner is ever cut off" {
+  var register = hospital()
+  id = register.start_plan(3, :replace(4), Clock.now())
+  expect register.steps(id).map(step => step.device) == [4, 0, 4, 1, 3, 0, 1]
+  for _ in 0..7 {
+    register.confirm_next(id)
+    expect archived_feeds(register.network.devices).size == 4
+  }
+
+  expect register.steps(id).is_empty() and register.network.devices[3].is_retired
+  expect find_problems(register.network.devices).is_empty()
+}
+
+test "a successor takes over a router's forwarding in both directions" {
+  links = [(0, 1), (1, 2), (2, 3), (3, 4)]
+  var register =
+    register_of(connected([:scanner, :router, :router, :router, :archive, :router], links))
+  id = register.start_plan(2, :replace(5), Clock.now())
+  while not register.steps(id).is_empty() { register.confirm_next(id) }
+  devices = register.network.devices
+  expect archived_feeds(devices).size == 2
+  expect devices[5].book.get(1)?.forwards == false and devices[3].book.get(5)?.forwards == false
+}
+
+test "the old archive stays while its successor lacks an image type" {
+  var register = hospital()
+  register.revise(4, Profile { ..register.network.devices[4].profile, image_types: [:ct] })
+  id = register.start_plan(3, :replace(4), Clock.now())
+  for _ in 0..4 { register.confirm_next(id) }
+  expect register.confirm_next(id) fails Refusal.only_path([
+    Feed { scanner: 0, image: :mr },
+    Feed { scanner: 1, image: :mr },
+  ])
+}
+
+test "a scanner that's connected halfway through joins the checklist" {
+  var register = hospital()
+  id = register.start_plan(3, :replace(4), Clock.now())
+  register.confirm_next(id)
+  register.record(Step {
+    device: 2,
+    change: :write_entry(3, Entry { settings: settings_with(103) }),
+  })
+
+  expect register.steps(id).count(step => step.device == 2) == 2
+}
+
+test "a step can't be confirmed twice, or once its plan is canceled" {
+  var register = hospital()
+  id = register.start_plan(3, :replace(4), Clock.now())
+  steps = register.steps(id)
+  register.confirm(id, steps[0], Clock.now())
+  expect register.confirm(id, steps[0], Clock.now()) fails PlanRefusal.not_ready
+
+  register.close_plan(id)
+  expect register.plans[id].state == :canceled and register.network.devices[4].book.has(0)
+  expect register.confirm(id, steps[1], Clock.now()) fails PlanRefusal.not_open
+}
+
+test "a plan stops while its successor is retired" {
+  var register = hospital()
+  id = register.start_plan(3, :replace(4), Clock.now())
+  register.record(Step { device: 4, change: :retire })
+  expect register.confirm(id, register.steps(id)[1], Clock.now()) fails Refusal.not_in_service(4)
+}
+
+test "a successor is another device of the same kind that's in no open plan" {
+  var register = hospital()
+  expect register.start_plan(3, :replace(each(3, 2)), Clock.now()) fails PlanRefusal.unfit_successor
+  _ = register.start_plan(4, :move(settings_with(999)), Clock.now())
+  expect register.start_plan(3, :replace(4), Clock.now()) fails PlanRefusal.busy(4)
+}
+
+test "a register reads back as it was saved" {
+  var register = hospital()
+  register.confirm_next(register.start_plan(3, :replace(4), Clock.now()))
+  expect json.decode<Register>(json.encode(register)) == register
+}
