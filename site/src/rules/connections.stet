@@ -62,12 +62,17 @@ claim every kind: Kind {
 
 // Whether images would go from one device to the other, if their connection worked.
 pub fn flows(devices: [Device], from: DeviceId, to: DeviceId) -> Bool {
-  forwards = devices[from].book.get(to)?.forwards else false
-  may_send(devices[from].profile.kind, devices[to].profile.kind, forwards)
+  may_send(devices[from].profile.kind, devices[to].profile.kind, devices[from].forwards_to(to))
 }
 
 // The other devices in service that list this one or that it lists, in the register's order.
 pub fn peers_of(devices: [Device], id: DeviceId) -> List<DeviceId> {
+  claim every other: DeviceId {
+    result.has(other)
+      == (is_in_service(devices, other)
+        and (devices[other].book.has(id) or devices[id].book.has(other)))
+  }
+
   var peers = List<DeviceId>()
   for other, device in devices {
     if not device.is_retired and (device.book.has(id) or devices[id].book.has(other)) {

@@ -47,6 +47,8 @@ pub fn Device.is_a(self, kind: Kind) -> Bool { not @is_retired and @profile.kind
 
 pub fn Device.handles(self, image: ImageType) -> Bool { @profile.image_types.has(image) }
 
+pub fn Device.forwards_to(self, peer: DeviceId) -> Bool { @book.get(peer)?.forwards else false }
+
 pub fn is_in_service(devices: [Device], id: DeviceId) -> Bool {
   0 <= id < devices.size and not devices[id].is_retired
 }

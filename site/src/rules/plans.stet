@@ -1,9 +1,9 @@
 // The checklist for moving or replacing a device. What's left to do is worked out from the register
 // each time, so a device that's connected halfway through a plan can't be missed.
 import json { Json }
-import ./connections { peers_of }
 import ./devices { Device, DeviceId, Entry, is_in_service }
 import ./network { Change, Step }
+import ./replacement { replacement_steps }
 import ./settings { Settings }
 
 pub type Goal = move(Settings) | replace(successor: DeviceId)
@@ -86,40 +86,4 @@ spec fn gives_settings(step: Step, mover: DeviceId, settings: Settings) -> Bool 
     :write_entry(peer, entry) => peer == mover and entry.settings == settings
     else => false
   }
-}
-
-fn replacement_steps(devices: [Device], outgoing: DeviceId, successor: DeviceId) -> List<Step> {
-  var steps = List<Step>()
-  for peer in peers_of(devices, outgoing) {
-    if peer == successor { continue }
-    if introduction(devices, successor, peer, devices[outgoing].book.get(peer)?.forwards else false)
-        is some(step) {
-      steps.push(step)
-    }
-
-    if introduction(devices, peer, successor, devices[peer].book.get(outgoing)?.forwards else false)
-        is some(step) {
-      steps.push(step)
-    }
-  }
-
-  if not devices[outgoing].is_retired { steps.push(Step { device: outgoing, change: :retire }) }
-
-  for id, device in devices {
-    if not device.is_retired and device.book.has(outgoing) {
-      steps.push(Step { device: id, change: :erase_entry(outgoing) })
-    }
-  }
-
-  steps
-}
-
-// The step that gives `owner` a correct entry for `peer`, unless it has one already.
-fn introduction(devices: [Device], owner: DeviceId, peer: DeviceId, must_forward: Bool) -> Step? {
-  existing = devices[owner].book.get(peer)
-  forwards = must_forward or (existing?.forwards else false)
-  entry = Entry { settings: devices[peer].profile.settings, forwards }
-  if existing == entry { return none }
-
-  Step { device: owner, change: :write_entry(peer, entry) }
 }

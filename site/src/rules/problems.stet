@@ -112,7 +112,7 @@ pub proof fn no_problems_means_working(devices: [Device], id: DeviceId, peer: De
 
 // The edit that mends a problem, if a single entry is to blame.
 pub fn remedy(devices: [Device], problem: Problem) -> Step? {
-  forwards = devices[problem.device].book.get(problem.peer)?.forwards else false
+  forwards = devices[problem.device].forwards_to(problem.peer)
   correct = Entry { settings: devices[problem.peer].profile.settings, forwards }
   change: Change = match problem.trouble {
     :stale | :one_sided => :write_entry(problem.peer, correct)

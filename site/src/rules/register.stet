@@ -1,6 +1,7 @@
 // Everything that's saved: the network as it's recorded, and the plans to change it.
 import json { Json }
 import ./devices { DeviceId, Profile, is_in_service }
+import ./handover { harmless_step_cuts_off_nothing, is_harmless }
 import ./network { Network, Refusal, Step, cuts_off_nothing, is_applied }
 import ./plans { Confirmation, Goal, Plan, is_ready, remaining_steps }
 
@@ -58,6 +59,11 @@ pub fn Register.confirm(edit self, id: PlanId, step: Step, now: Moment) {
   claim if succeeds { is_applied(old @network.devices, @network.devices, step) }
   claim if fails { identical(self, old self) }
 
+  // No step of a replacement leaves a scanner without an archive that it could reach before.
+  claim if succeeds and @plans[id].goal is :replace(_) {
+    cuts_off_nothing(old @network.devices, @network.devices)
+  }
+
   plan = @plans.get(id) else fail PlanRefusal.not_open
   if plan.state != :open { fail PlanRefusal.not_open }
   if not is_in_service(@network.devices, plan.survivor()) {
@@ -66,7 +72,12 @@ pub fn Register.confirm(edit self, id: PlanId, step: Step, now: Moment) {
 
   if not is_ready(step, remaining_steps(@network.devices, plan)) { fail PlanRefusal.not_ready }
 
+  spec before = @network.devices
   @network.apply(step)
+  proof if is_harmless(before, step) {
+    harmless_step_cuts_off_nothing(before, @network.devices, step)
+  }
+
   @plans[id].confirmed.push(Confirmation { step, at: now })
 }
 
