@@ -24,12 +24,16 @@ pub table ImageType | label: Str {
   dose_report       | "Dose report"
 }
 
+pub type ImageTypes = List<ImageType>
+  where it.size > 0 and Set.of(it).size == it.size,
+    "must name at least one image type, and none twice"
+
 pub data Profile {
   name: Text,
   site: Text,
   kind: Kind,
   settings: Settings,
-  image_types: List<ImageType>,
+  image_types: ImageTypes,
   notes: Text = "",
 }
 
@@ -55,4 +59,16 @@ pub fn is_in_service(devices: [Device], id: DeviceId) -> Bool {
 
 pub fn shared_image_types(a: Device, b: Device) -> List<ImageType> {
   ImageType.all.filter(image => a.handles(image) and b.handles(image))
+}
+
+// The sites that have a device in service, in the order that they first come up.
+pub fn sites_of(devices: [Device]) -> List<Text> {
+  var sites = List<Text>()
+  for device in devices {
+    if not device.is_retired and not sites.has(device.profile.site) {
+      sites.push(device.profile.site)
+    }
+  }
+
+  sites
 }

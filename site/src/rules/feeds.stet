@@ -92,3 +92,18 @@ pub fn without(devices: [Device], id: DeviceId) -> List<Device> {
 pub fn relying_on(devices: [Device], id: DeviceId) -> List<Feed> {
   cut_off(devices, without(devices, id))
 }
+
+pub table Reach | label: Str {
+  nothing       | "No path"
+  partly        | "Partly archived"
+  fully         | "Archived"
+}
+
+// How many of a scanner's image types are among the feeds that reach an archive.
+pub fn reach_of(scanner: DeviceId, images: [ImageType], archived: Set<Feed>) -> Reach {
+  claim (result == :nothing) == images.all(image => not archived.has(Feed { scanner, image }))
+  claim if result == :fully { images.all(image => archived.has(Feed { scanner, image })) }
+
+  if not images.any(image => archived.has(Feed { scanner, image })) { return :nothing }
+  if images.all(image => archived.has(Feed { scanner, image })) { :fully } else { :partly }
+}

@@ -1,0 +1,86 @@
+// The table of every device.
+import fields
+import extra/data_table { DataTable, column }
+import ../parts/labels { KindIcon }
+import ../parts/layout { Layout }
+import ../rules/devices { DeviceId, Kind }
+import ../store
+
+data Row {
+  id: DeviceId,
+  name: Text,
+  kind: Kind,
+  site: Text,
+  ae_title: Text,
+  address: Text,
+  image_types: Text,
+  status: Text,
+  tone: Tone,
+}
+
+Row is fields.Fields
+
+type Tone = success | warning | danger | muted
+
+fn status_of(id: DeviceId) -> (Text, Tone) {
+  device = store.devices[id]
+  if device.is_retired { return ("Retired", :muted) }
+
+  reach = store.reach(id)
+  is_scanner = device.is_a(:scanner)
+  if is_scanner and reach == :nothing { return (reach.label, :danger) }
+  if is_scanner and reach == :partly { return (reach.label, :warning) }
+  if store.problems.any(problem => problem.device == id) { return ("Needs an edit", :warning) }
+
+  (if is_scanner { reach.label } else { "In service" }, :success)
+}
+
+fn row_for(id: DeviceId) -> Row {
+  profile = store.devices[id].profile
+  (status, tone) = status_of(id)
+  Row {
+    id,
+    name: profile.name,
+    kind: profile.kind,
+    site: profile.site,
+    ae_title: profile.settings.ae_title,
+    address: profile.settings.address(),
+    image_types: profile.image_types.map(image => image.label).join(", "),
+    status,
+    tone,
+  }
+}
+
+pub view Inventory() at "/devices" in Layout {
+  live rows = List.filled_by(store.devices.size, id => row_for(id))
+  live kinds = Kind.all.map(kind => data_table.FilterOption { value: kind.name, label: kind.label })
+  live columns = [
+    column("name", "Device"),
+    column("kind", "Kind", options: @kinds),
+    column("site", "Site", filter: true),
+    column("ae_title", "AE title", cell_class: "mono"),
+    column("address", "Address", cell_class: "mono"),
+    column("image_types", "Image types", hidden: true, cell_class: "wrap"),
+    column("status", "Status", filter: true),
+  ]
+  live table = data_table.table(@rows, row => "{row.id}", @columns, default_sort: "site,name")
+
+  <title>"Devices · Connection Register"</title>
+  <header>
+    <hgroup>
+      <h1>"Devices"</h1>
+      <p>"Every scanner, router and archive, with the settings that it really has."</p>
+    </hgroup>
+  </header>
+  <DataTable table={@table} label="Devices" empty="No devices have been recorded yet.">
+    view cell(row, field) {
+      match field {
+        "name" => <a class="row-link device-link" href="/devices/{row.id}">
+          <KindIcon kind={row.kind}/>{row.name}
+        </a>
+        "status" => <span class="status {row.tone.name}">{row.status}</span>
+        else => "{@table.cell_text(row, field)}"
+      }
+    }
+  </DataTable>
+}
