@@ -23,3 +23,6 @@
 
 .device-link:hover { text-decoration: underline }
 .device-link svg { color: var(--muted-foreground) }
+.device-link.retired { color: var(--muted-foreground); text-decoration: line-through }
+
+.images { display: inline-flex; flex-wrap: wrap; gap: 0.25rem }

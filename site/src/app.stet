@@ -3,6 +3,7 @@
 import calls { CallError }
 import ./parts/layout { Layout }
 import ./screens/inventory
+import ./screens/paths
 
 view NotFound(error: CallError) at else in Layout {
   <title>"Not found · Connection Register"</title>

@@ -2,10 +2,11 @@
 import json { Json }
 import storage
 import ./example { example_register }
-import ./rules/devices { DeviceId }
+import ./rules/devices { DeviceId, ids_of }
 import ./rules/feeds { Reach, archived_feeds, reach_of }
 import ./rules/problems { find_problems }
 import ./rules/register { Register }
+import ./rules/traces { Atlas }
 
 data Saved { register: Register, is_example: Bool = false }
 Saved is Json
@@ -17,8 +18,10 @@ live slot = storage.slot(storage_key, example(), area: :unsent)
 pub live register = @slot.value.register
 pub live is_example = @slot.value.is_example
 pub live devices = @register.network.devices
+pub live scanners = ids_of(@devices, :scanner)
 pub live problems = find_problems(@devices)
 pub live archived = archived_feeds(@devices)
+pub live atlas = Atlas(@devices)
 
 fn example() -> Saved { Saved { register: example_register(), is_example: true } }
 

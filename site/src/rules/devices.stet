@@ -72,3 +72,8 @@ pub fn sites_of(devices: [Device]) -> List<Text> {
 
   sites
 }
+
+// The devices in service of one kind, in the register's order.
+pub fn ids_of(devices: [Device], kind: Kind) -> List<DeviceId> {
+  List.filled_by(devices.size, id => id).filter(id => devices[id].is_a(kind))
+}

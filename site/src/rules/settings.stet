@@ -15,10 +15,10 @@ pub type Port = Int where 1 <= it <= 65_535
 pub data Settings { ae_title: AeTitle, host: Host, port: Port }
 pub Settings is Json
 
-pub table Field | label: Str {
-  ae_title      | "AE title"
-  host          | "Host"
-  port          | "Port"
+pub table Field | label: Str | noun: Str {
+  ae_title      | "AE title" | "AE title"
+  host          | "Host"     | "host"
+  port          | "Port"     | "port"
 }
 
 // DICOM ignores the spaces round an AE title, but its capitals matter.

@@ -5,6 +5,7 @@ import ../parts/labels { KindIcon }
 import ../parts/layout { Layout }
 import ../rules/devices { DeviceId, Kind }
 import ../store
+import ../words
 
 data Row {
   id: DeviceId,
@@ -45,7 +46,7 @@ fn row_for(id: DeviceId) -> Row {
     site: profile.site,
     ae_title: profile.settings.ae_title,
     address: profile.settings.address(),
-    image_types: profile.image_types.map(image => image.label).join(", "),
+    image_types: words.image_list(profile.image_types),
     status,
     tone,
   }
