@@ -26,3 +26,31 @@
 .device-link.retired { color: var(--muted-foreground); text-decoration: line-through }
 
 .images { display: inline-flex; flex-wrap: wrap; gap: 0.25rem }
+
+.feeds {
+  display: grid;
+  grid-template-columns: repeat(auto-fill, minmax(20rem, 1fr));
+  gap: 0.5rem 1.5rem;
+  padding: 0;
+  list-style: none;
+}
+
+.feeds li { display: flex; flex-wrap: wrap; align-items: center; gap: 0.2rem 0.6rem; margin: 0 }
+
+.settings > * { white-space: nowrap }
+
+.settings > :not(:last-child)::after {
+  content: "·";
+  display: inline-block;
+  margin-inline-start: 1ch;
+  color: var(--muted-foreground);
+}
+
+.settings mark {
+  padding: 0;
+  color: var(--destructive);
+  background: none;
+  font-weight: 700;
+  text-decoration: underline wavy 1px;
+  text-underline-offset: 0.25em;
+}

@@ -2,6 +2,7 @@
 // store.stet, and each file in screens/ draws one address.
 import calls { CallError }
 import ./parts/layout { Layout }
+import ./screens/device
 import ./screens/inventory
 import ./screens/paths
 

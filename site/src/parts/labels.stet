@@ -1,7 +1,8 @@
 // Small pieces that stand for a device or a state, and look the same on every screen.
 import icons { Icon }
 import ../rules/devices { DeviceId, ImageType, Kind }
-import ../rules/feeds { Reach }
+import ../rules/feeds { Feed, Reach, by_scanner }
+import ../rules/settings { Field, Settings }
 import ../store
 
 pub view KindIcon(kind: Kind) {
@@ -33,3 +34,25 @@ pub table tone_of(reach: Reach) -> Literal {
 }
 
 pub view ReachStatus(reach: Reach) { <span class="status {tone_of(reach)}">{reach.label}</span> }
+
+pub view FeedList(feeds: [Feed]) {
+  <ul class="feeds">
+    for group in by_scanner(feeds) {
+      <li><DeviceLink id={group.scanner}/><ImageBadges images={group.images}/></li>
+    }
+  </ul>
+}
+
+// Settings on one line, with a mark on each that differs from `versus`.
+pub view SettingsLine(settings: Settings, versus: Settings? = none) {
+  <span class="settings mono">
+    for field in Field.all {
+      if versus is some(other) and settings.differs_in(other, field) {
+        <mark data-field={field.name}>{settings.text_of(field)}</mark>
+      } else {
+        <span data-field={field.name}>{settings.text_of(field)}</span>
+      }
+      if field != :port { " " }
+    }
+  </span>
+}

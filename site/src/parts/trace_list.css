@@ -8,7 +8,7 @@
 
 .traces > li {
   display: grid;
-  grid-template-columns: 13.5rem 1fr;
+  grid-template-columns: 11.5rem 1fr;
   gap: 0.3rem 0.75rem;
   align-items: start;
   margin: 0;

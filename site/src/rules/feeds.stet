@@ -94,9 +94,9 @@ pub fn relying_on(devices: [Device], id: DeviceId) -> List<Feed> {
 }
 
 pub table Reach | label: Str {
-  nothing       | "No path"
-  partly        | "Partly archived"
-  fully         | "Archived"
+  nothing       | "Cut off"
+  partly        | "Partly cut off"
+  fully         | "Reaches archive"
 }
 
 // How many of a scanner's image types are among the feeds that reach an archive.
@@ -106,4 +106,13 @@ pub fn reach_of(scanner: DeviceId, images: [ImageType], archived: Set<Feed>) -> 
 
   if not images.any(image => archived.has(Feed { scanner, image })) { return :nothing }
   if images.all(image => archived.has(Feed { scanner, image })) { :fully } else { :partly }
+}
+
+pub data ScannerFeeds { key scanner: DeviceId, images: List<ImageType> }
+
+pub fn by_scanner(feeds: [Feed]) -> List<ScannerFeeds> {
+  var images = Map<DeviceId, List<ImageType>>()
+  for feed in feeds { images.get_or_insert(feed.scanner, []).push(feed.image) }
+
+  images.map((scanner, types) => ScannerFeeds { scanner, images: types })
 }

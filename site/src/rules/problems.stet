@@ -14,6 +14,10 @@ pub table Trouble | label: Str {
 // Where an entry is wrong or missing, `device` is the one whose address book has to be edited.
 pub data Problem { trouble: Trouble, device: DeviceId, peer: DeviceId }
 
+pub fn Problem.is_between(self, a: DeviceId, b: DeviceId) -> Bool {
+  (@device, @peer) == (a, b) or (@device, @peer) == (b, a)
+}
+
 pub spec fn is_real(devices: [Device], problem: Problem) -> Bool {
   (id, peer) = (problem.device, problem.peer)
   is_in_service(devices, id)

@@ -2,7 +2,7 @@
 
 .scanners > li {
   display: grid;
-  grid-template-columns: 12rem 1fr 8rem;
+  grid-template-columns: 11rem 1fr 8.2rem;
   gap: 0.5rem 1rem;
   align-items: start;
   margin: 0;

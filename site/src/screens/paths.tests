@@ -6,7 +6,8 @@ test "the scanners that are cut off come first, each with the reason" {
   tab = open_tab("/paths")
   expect tab.texts(css(".scanner a"))[..4]
     == ["MRI 2", "Harbour Ultrasound", "Screening Van", "Emergency CT"]
-  expect tab.texts(css(".status"))[..4] == ["No path", "No path", "Partly archived", "Archived"]
+  expect tab.texts(css(".status"))[..4]
+    == ["Cut off", "Cut off", "Partly cut off", "Reaches archive"]
   expect tab.texts(css(".reason")) == [
     "MRI 2 has the wrong host for Main PACS.",
     "Harbour Gateway has no entry for Harbour Ultrasound.",

@@ -1,0 +1,78 @@
+// One device's connections, with what each end's address book says about the other.
+import fields
+import extra/data_table { column }
+import ../rules/connections { peers_of, working_types }
+import ../rules/devices { DeviceId }
+import ../store
+import ../words
+import ./labels { DeviceLink, SettingsLine }
+
+data Row { peer: DeviceId, name: Text, verdict: Text, carried: Text }
+Row is fields.Fields
+
+// Retired devices are included while this one still has an entry for them.
+fn rows_for(id: DeviceId) -> List<Row> {
+  retired = store.devices[id].book.keys().filter(peer => store.devices[peer].is_retired)
+  (peers_of(store.devices, id) + retired).map(peer => row_for(id, peer))
+}
+
+fn row_for(id: DeviceId, peer: DeviceId) -> Row {
+  carried = words.image_list(working_types(store.devices, id, peer))
+  verdict = if carried.is_empty() { why_not_working(id, peer) } else { "Working" }
+  Row { peer, name: store.devices[peer].name(), verdict, carried }
+}
+
+fn why_not_working(id: DeviceId, peer: DeviceId) -> Text {
+  problem = store.problems.first_where(
+    problem => problem.is_between(id, peer) and problem.trouble != :same_address
+  )
+  problem?.trouble.label else "Retired"
+}
+
+pub view AddressBook(id: DeviceId) {
+  live rows = rows_for(id)
+  live columns = [
+    column("name", "With"),
+    column("here", "This device’s entry", has_data: false),
+    column("there", "Their entry for this device", has_data: false),
+    column("verdict", "Connection", cell_class: "wrap"),
+  ]
+  live table = data_table.table(@rows, row => "{row.peer}", @columns, default_sort: "name")
+
+  <data_table.Table
+    table={@table}
+    label="Address book"
+    class="in-pane"
+    empty="No entries have been recorded at either end."
+  >
+    view cell(row, field) {
+      match field {
+        "name" => <DeviceLink id={row.peer}/>
+        "here" => <EntryCell owner={id} peer={row.peer}/>
+        "there" => <EntryCell owner={row.peer} peer={id}/>
+        else => <div class="verdict">
+          <span class="status {if row.carried.is_empty() { "danger" } else { "success" }}">
+            {row.verdict}
+          </span>
+          <small class="muted">{row.carried}</small>
+        </div>
+      }
+    }
+  </data_table.Table>
+  if @table.page_count > 1 { <data_table.Footer table={@table}/> }
+}
+
+view EntryCell(owner: DeviceId, peer: DeviceId) {
+  (device, other) = (store.devices[owner], store.devices[peer])
+
+  <div class="entry">
+    if device.book.get(peer) is some(entry) {
+      <SettingsLine settings={entry.settings} versus={other.profile.settings}/>
+      if entry.forwards and device.is_a(:router) and other.is_a(:router) {
+        <small class="muted">"Forwards images to {other.name()}"</small>
+      }
+    } else {
+      <span class="missing">"No entry"</span>
+    }
+  </div>
+}

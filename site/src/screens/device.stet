@@ -1,0 +1,72 @@
+// One device: its settings, its address book, and what depends on it.
+import ../parts/address_book { AddressBook }
+import ../parts/labels { FeedList, ImageBadges, ReachStatus }
+import ../parts/layout { Layout }
+import ../parts/trace_list { TraceList }
+import ../rules/devices { DeviceId, Profile }
+import ../rules/feeds { relying_on }
+import ../rules/settings { Field }
+import ../store
+
+pub view DeviceScreen(id: DeviceId) at "/devices/{id}" in Layout {
+  if store.devices.get(id) is some(device) {
+    <title>"{device.name()} · Connection Register"</title>
+    <header>
+      <hgroup>
+        <h1>{device.name()}</h1>
+        <p>"{device.profile.kind.label} at {device.profile.site}"</p>
+      </hgroup>
+    </header>
+    if device.is_retired {
+      <p class="alert">"This device is retired, so none of its connections count."</p>
+    }
+    <Facts profile={device.profile}/>
+    if device.is_a(:scanner) {
+      <section>
+        <header><h2>"Path to an archive"</h2><ReachStatus reach={store.reach(id)}/></header>
+        <TraceList scanner={id}/>
+      </section>
+    }
+    <section>
+      <header><h2>"Address book"</h2></header>
+      <AddressBook id={id}/>
+    </section>
+    if device.is_a(:router) or device.is_a(:archive) { <Dependents id={id}/> }
+  } else {
+    <title>"Not found · Connection Register"</title>
+    <div class="empty">
+      <h1>"That device isn’t in this register"</h1>
+      <a class="button" href="/devices">"See all devices"</a>
+    </div>
+  }
+}
+
+view Facts(profile: Profile) {
+  <dl class="facts">
+    for field in Field.all {
+      <div><dt>{field.label}</dt><dd class="mono">{profile.settings.text_of(field)}</dd></div>
+    }
+    <div class="types">
+      <dt>"Image types"</dt><dd><ImageBadges images={profile.image_types}/></dd>
+    </div>
+    if not profile.notes.is_empty() {
+      <div class="notes"><dt>"Notes"</dt><dd>{profile.notes}</dd></div>
+    }
+  </dl>
+}
+
+view Dependents(id: DeviceId) {
+  live feeds = relying_on(store.devices, id)
+
+  <section class="dependents">
+    <h2>"Scanners with no other path"</h2>
+    if @feeds.is_empty() {
+      <p class="muted">"None. Retiring this device would cut no scanner off."</p>
+    } else {
+      <p class="muted">
+        "These images reach an archive only through this device, so it can’t be retired."
+      </p>
+      <FeedList feeds={@feeds}/>
+    }
+  </section>
+}
