@@ -54,3 +54,33 @@
   text-decoration: underline wavy 1px;
   text-underline-offset: 0.25em;
 }
+
+.tools { --gap: 0.15rem }
+
+/* Forms */
+
+.form-dialog { width: 40rem; max-width: calc(100vw - 1.5rem) }
+.form-dialog h2, .form-dialog p { margin: 0 }
+.form-dialog footer { justify-content: end }
+.field { display: grid; gap: 0.4rem; align-content: start }
+.field-error { color: var(--destructive) }
+
+.settings-fields, .profile-fields {
+  display: grid;
+  grid-template-columns: minmax(0, 1fr) minmax(0, 1fr) 7rem;
+  gap: 0.75rem;
+  align-items: start;
+}
+
+:is(.settings-fields, .profile-fields) :is(input, select) { width: 100%; min-width: 0 }
+.settings-fields .mono { font-size: 1em }
+
+.choices {
+  display: grid;
+  grid-template-columns: repeat(auto-fill, minmax(8.8rem, 1fr));
+  gap: 0.4rem;
+}
+
+@media (max-width: 36rem) {
+  .settings-fields, .profile-fields { grid-template-columns: minmax(0, 1fr) }
+}

@@ -1,5 +1,5 @@
 // Steps that the page tests share.
-import test_tabs { BrowserTab, open_tab }
+import test_tabs { BrowserTab, css, open_tab }
 
 pub fn go_to_device(tab: BrowserTab, name: Str) {
   tab.visit("/devices")
@@ -10,4 +10,15 @@ pub fn open_device(name: Str) -> BrowserTab {
   tab = open_tab("/devices")
   tab.click(name)
   tab
+}
+
+pub fn type_settings(tab: BrowserTab, ae_title: Str, host: Str, port: Str) {
+  tab.type("AE title", ae_title)
+  tab.type("Host", host)
+  tab.type("Port", port)
+}
+
+// Whether a toast that's showing has these words.
+pub fn is_announced(tab: BrowserTab, news: Str) -> Bool {
+  tab.texts(css(".toast")).any(toast => toast.contains(news))
 }

@@ -1,19 +1,25 @@
 // The register that's saved in this browser, and what follows from it.
 import json { Json }
 import storage
+import extra/undo
+import widgets/toasts
 import ./example { example_register }
 import ./rules/devices { DeviceId, ids_of }
-import ./rules/feeds { Reach, archived_feeds, reach_of }
+import ./rules/feeds { Reach, archived_feeds, cut_off, reach_of }
 import ./rules/problems { find_problems }
 import ./rules/register { Register }
 import ./rules/traces { Atlas }
+import ./words
 
-data Saved { register: Register, is_example: Bool = false }
+data Saved { register: Register, is_example: Bool = false, latest_change: Text = "" }
 Saved is Json
 
 const storage_key = "register"
 
-live slot = storage.slot(storage_key, example(), area: :unsent)
+var history = undo.History<Saved>.new(max_steps: 50)
+
+// Undo would erase another tab's work, so the history ends when one saves.
+live slot = storage.slot(storage_key, example(), area: :unsent, on.outside_change: @history.clear())
 
 pub live register = @slot.value.register
 pub live is_example = @slot.value.is_example
@@ -22,9 +28,57 @@ pub live scanners = ids_of(@devices, :scanner)
 pub live problems = find_problems(@devices)
 pub live archived = archived_feeds(@devices)
 pub live atlas = Atlas(@devices)
+pub live can_undo = @history.can_undo()
+pub live can_redo = @history.can_redo()
 
 fn example() -> Saved { Saved { register: example_register(), is_example: true } }
 
 pub fn reach(scanner: DeviceId) -> Reach {
   reach_of(scanner, @devices[scanner].profile.image_types, @archived)
+}
+
+// Makes a change to the newest saved register, as one step for Undo. `news` says what was done.
+pub fn change<R: Owned, E>(news: Str, make_change: pure fn(edit Register) -> R fails E) -> R
+    fails E {
+  (before, result) = @slot.change(saved => {
+    before = copy saved
+    result = make_change(edit saved.register)
+    saved.latest_change = news
+    (before, result)
+  })
+
+  announce(news, before)
+  @history.record(before)
+  result
+}
+
+// The register records what's so, even where that breaks a path. But it says so at once.
+fn announce(news: Str, before: Saved) {
+  lost = cut_off(before.register.network.devices, @devices)
+  if lost.is_empty() {
+    toasts.show("{news}.", kind: :success, duration: 3s)
+  } else {
+    toasts.show(
+      "{news}. That cuts off {words.feed_list(@devices, lost)}.",
+      kind: :warning,
+      duration: 10s,
+    )
+  }
+}
+
+pub fn undo_change() {
+  @slot.read_again()
+  var saved = copy @slot.value
+  news = copy saved.latest_change
+  if not @history.undo(edit saved) { return }
+  @slot.set(saved)
+  toasts.show("Undone: {news}.")
+}
+
+pub fn redo_change() {
+  @slot.read_again()
+  var saved = copy @slot.value
+  if not @history.redo(edit saved) { return }
+  @slot.set(saved)
+  toasts.show("Redone: {saved.latest_change}.")
 }

@@ -2,6 +2,8 @@
 import locale
 import ./rules/connections { Fault }
 import ./rules/devices { Device, DeviceId, ImageType }
+import ./rules/feeds { Feed, by_scanner }
+import ./rules/network { Refusal }
 import ./rules/settings { Field }
 import ./rules/traces { DeadEnd }
 
@@ -28,4 +30,25 @@ pub fn explain_dead_end(devices: [Device], end: DeadEnd) -> Text {
   if end.blockage is some(blockage) { return explain_fault(devices, blockage.fault) }
 
   "{devices[end.path[end.path.size - 1]].name()} sends these on to no archive."
+}
+
+// Names the first few scanners, as in "MRI 1 (MR), PET-CT (CT, PET), and 2 more scanners".
+pub fn feed_list(devices: [Device], feeds: [Feed]) -> Text {
+  groups = by_scanner(feeds)
+  named = min(groups.size, 3)
+  var items =
+    groups[..named].map(group => "{devices[group.scanner].name()} ({image_list(group.images)})")
+  if groups.size > named {
+    items.push((groups.size - named).with_noun("more scanner", "more scanners"))
+  }
+
+  locale.list(items)
+}
+
+pub fn explain_refusal(devices: [Device], refusal: Refusal) -> Text {
+  match refusal {
+    :not_in_service(id) => "{devices.get(id)?.name() else "That device"} is no longer in service."
+    :unknown_peer => "That device is no longer in the register."
+    :only_path(feeds) => "It’s still the only path to an archive for {feed_list(devices, feeds)}."
+  }
 }

@@ -1,6 +1,10 @@
 // The frame round every screen.
 import icons { Icon }
 import router
+import widgets/dialog
+import widgets/toasts
+import widgets/tooltips
+import ../store
 
 pub view Layout(children: view()) {
   <div class="shell side">
@@ -10,8 +14,31 @@ pub view Layout(children: view()) {
         <NavLink section="paths" label="Paths"><Icon name={icons.route}/></NavLink>
         <NavLink section="devices" label="Devices"><Icon name={icons.server}/></NavLink>
       </nav>
+      <div class="row tools">
+        <button
+          class="ghost icon"
+          aria-label="Undo"
+          data-tip="Undo"
+          disabled={not store.can_undo}
+          on.click={store.undo_change()}
+        >
+          <Icon name={icons.undo_2}/>
+        </button>
+        <button
+          class="ghost icon"
+          aria-label="Redo"
+          data-tip="Redo"
+          disabled={not store.can_redo}
+          on.click={store.redo_change()}
+        >
+          <Icon name={icons.redo_2}/>
+        </button>
+      </div>
     </header>
     <main class="flow">children()</main>
+    <dialog.ConfirmDialog/>
+    <toasts.ToastList/>
+    <tooltips.Tooltips/>
   </div>
 }
 

@@ -1,4 +1,6 @@
 // One device: its settings, its address book, and what depends on it.
+import icons { Icon }
+import ../forms/device_form { DeviceForm }
 import ../parts/address_book { AddressBook }
 import ../parts/labels { FeedList, ImageBadges, ReachStatus }
 import ../parts/layout { Layout }
@@ -16,6 +18,7 @@ pub view DeviceScreen(id: DeviceId) at "/devices/{id}" in Layout {
         <h1>{device.name()}</h1>
         <p>"{device.profile.kind.label} at {device.profile.site}"</p>
       </hgroup>
+      if not device.is_retired { <Actions id={id}/> }
     </header>
     if device.is_retired {
       <p class="alert">"This device is retired, so none of its connections count."</p>
@@ -38,6 +41,20 @@ pub view DeviceScreen(id: DeviceId) at "/devices/{id}" in Layout {
       <h1>"That device isn’t in this register"</h1>
       <a class="button" href="/devices">"See all devices"</a>
     </div>
+  }
+}
+
+type Form = edit_device
+
+view Actions(id: DeviceId) {
+  var form: Form? = none
+
+  <div class="row">
+    <button on.click={@form = :edit_device}><Icon name={icons.pencil}/>"Edit"</button>
+  </div>
+  match @form {
+    some(:edit_device) => <DeviceForm id={id} on.close={@form = none}/>
+    none => {}
   }
 }
 

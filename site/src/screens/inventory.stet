@@ -1,6 +1,9 @@
 // The table of every device.
 import fields
+import icons { Icon }
+import router
 import extra/data_table { DataTable, column }
+import ../forms/device_form { DeviceForm }
 import ../parts/labels { KindIcon }
 import ../parts/layout { Layout }
 import ../rules/devices { DeviceId, Kind }
@@ -53,6 +56,7 @@ fn row_for(id: DeviceId) -> Row {
 }
 
 pub view Inventory() at "/devices" in Layout {
+  var is_adding = false
   live rows = List.filled_by(store.devices.size, id => row_for(id))
   live kinds = Kind.all.map(kind => data_table.FilterOption { value: kind.name, label: kind.label })
   live columns = [
@@ -72,7 +76,13 @@ pub view Inventory() at "/devices" in Layout {
       <h1>"Devices"</h1>
       <p>"Every scanner, router and archive, with the settings that it really has."</p>
     </hgroup>
+    <button class="primary" on.click={@is_adding = true}>
+      <Icon name={icons.plus}/>"Add device"
+    </button>
   </header>
+  if @is_adding {
+    <DeviceForm on.save={router.push("/devices/{value}")} on.close={@is_adding = false}/>
+  }
   <DataTable table={@table} label="Devices" empty="No devices have been recorded yet.">
     view cell(row, field) {
       match field {

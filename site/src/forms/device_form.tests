@@ -1,0 +1,86 @@
+import test_tabs { BrowserTab, css, open_tab }
+import ../helpers { is_announced, open_device, type_settings }
+
+with test_tabs
+
+fn fill_in_scanner(tab: BrowserTab, name: Str) {
+  tab.click("Add device")
+  tab.type("Name", name)
+  tab.type("Site", " st brigid's")
+  type_settings(tab, "BRG_MR1", "MR1.Brigid.Example", "4006")
+  tab.click("MR")
+}
+
+test "a new device joins its site, has no path yet, and is still there after a reload" {
+  tab = open_tab("/devices")
+  fill_in_scanner(tab, "Brigid MRI")
+  tab.click("Save device")
+  tab.reload()
+  expect tab.texts(css("hgroup > *")) == ["Brigid MRI", "Scanner at St Brigid’s"]
+  expect tab.texts(css(".facts dd")) == ["BRG_MR1", "mr1.brigid.example", "4006", "MR"]
+  expect tab.texts(css(".reason")) == ["Brigid MRI sends these on to no archive."]
+}
+
+test "each mistake gets its own message, and nothing is saved" {
+  tab = open_tab("/devices")
+  tab.click("Add device")
+  type_settings(tab, "A_TITLE_THAT_IS_TOO_LONG", "10.0.0.300", "0")
+  expect tab.count(css(".field-error")) == 0
+  tab.click("Save device")
+  expect tab.texts(css(".field-error")) == [
+    "Give the device a name.",
+    "Say which site it’s at.",
+    "Use 1 to 16 characters, with no accents or backslashes.",
+    "Give an IP address, such as 10.0.0.5, or a host name.",
+    "Use 1 to 65535.",
+    "Choose at least one.",
+  ]
+  tab.click("Cancel")
+  expect tab.count(css("tbody tr")) == 18
+  tab.click("Add device")
+  expect tab.value("AE title") == ""
+}
+
+test "two devices can't share a name" {
+  tab = open_tab("/devices")
+  fill_in_scanner(tab, "mri 1 ")
+  tab.click("Save device")
+  expect tab.texts(css(".field-error")) == ["There’s already a device called MRI 1."]
+}
+
+test "an edit that breaks a path says so, and can be undone and redone" {
+  tab = open_device("MRI 1")
+  tab.click("Edit")
+  tab.type("Port", "11112")
+  tab.click("Save device")
+  expect is_announced(tab, "Saved MRI 1. That cuts off MRI 1 (MR).")
+  expect tab.texts(css(".reason")) == ["Main PACS has the wrong port for MRI 1."]
+  tab.click("Undo")
+  expect tab.is_visible("Reaches archive") and tab.is_disabled("Undo")
+  tab.click("Redo")
+  expect tab.is_visible("Cut off")
+}
+
+test "undoing the addition of the device that's showing leaves a way back" {
+  tab = open_tab("/devices")
+  fill_in_scanner(tab, "Brigid MRI")
+  tab.click("Save device")
+  tab.click("Undo")
+  expect tab.is_visible("That device isn’t in this register")
+}
+
+test "a form that was left open doesn't overwrite another tab's edit, and nor does Undo" {
+  (first, second) = (open_device("MRI 1"), open_device("MRI 1"))
+  first.click("Edit")
+  first.type("Notes", "Basement")
+  first.click("Save device")
+  first.click("Edit")
+  second.click("Edit")
+  second.type("Host", "10.20.4.99")
+  second.click("Save device")
+  first.click("Save device")
+  expect first.is_visible("This device has been changed in another tab. Cancel, and edit it again.")
+  first.click("Cancel")
+  expect first.texts(css(".facts dd")) == ["RIV_MR1", "10.20.4.99", "104", "MR", "Basement"]
+  expect first.is_disabled("Undo")
+}
