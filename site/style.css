@@ -62,6 +62,7 @@
 .form-dialog { width: 40rem; max-width: calc(100vw - 1.5rem) }
 .form-dialog h2, .form-dialog p { margin: 0 }
 .form-dialog footer { justify-content: end }
+.form-dialog footer .start { margin-inline-end: auto }
 .field { display: grid; gap: 0.4rem; align-content: start }
 .field-error { color: var(--destructive) }
 
@@ -74,6 +75,17 @@
 
 :is(.settings-fields, .profile-fields) :is(input, select) { width: 100%; min-width: 0 }
 .settings-fields .mono { font-size: 1em }
+
+.comparison {
+  display: flex;
+  flex-wrap: wrap;
+  justify-content: space-between;
+  align-items: center;
+  gap: 0.5rem;
+  padding: 0.6rem 0.8rem;
+  border-radius: var(--radius);
+  background: var(--muted);
+}
 
 .choices {
   display: grid;

@@ -6,6 +6,7 @@ import widgets/toasts
 import ./example { example_register }
 import ./rules/devices { DeviceId, ids_of }
 import ./rules/feeds { Reach, archived_feeds, cut_off, reach_of }
+import ./rules/network { Step }
 import ./rules/problems { find_problems }
 import ./rules/register { Register }
 import ./rules/traces { Atlas }
@@ -50,6 +51,11 @@ pub fn change<R: Owned, E>(news: Str, make_change: pure fn(edit Register) -> R f
   announce(news, before)
   @history.record(before)
   result
+}
+
+// Records something that has been done at a device, outside any checklist.
+pub fn record(step: Step) {
+  change(words.step_news(@devices, step), it => it.record(step))
 }
 
 // The register records what's so, even where that breaks a path. But it says so at once.

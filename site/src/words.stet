@@ -3,7 +3,7 @@ import locale
 import ./rules/connections { Fault }
 import ./rules/devices { Device, DeviceId, ImageType }
 import ./rules/feeds { Feed, by_scanner }
-import ./rules/network { Refusal }
+import ./rules/network { Refusal, Step }
 import ./rules/settings { Field }
 import ./rules/traces { DeadEnd }
 
@@ -50,5 +50,15 @@ pub fn explain_refusal(devices: [Device], refusal: Refusal) -> Text {
     :not_in_service(id) => "{devices.get(id)?.name() else "That device"} is no longer in service."
     :unknown_peer => "That device is no longer in the register."
     :only_path(feeds) => "It’s still the only path to an archive for {feed_list(devices, feeds)}."
+  }
+}
+
+pub fn step_news(devices: [Device], step: Step) -> Text {
+  name = devices[step.device].name()
+  match step.change {
+    :readdress(_) => "Gave {name} its new settings"
+    :write_entry(peer, _) => "Recorded the entry for {devices[peer].name()} on {name}"
+    :erase_entry(peer) => "Removed the entry for {devices[peer].name()} from {name}"
+    :retire => "Retired {name}"
   }
 }

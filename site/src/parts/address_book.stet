@@ -1,6 +1,8 @@
 // One device's connections, with what each end's address book says about the other.
 import fields
+import icons { Icon }
 import extra/data_table { column }
+import ../forms/entry_form { EntryForm }
 import ../rules/connections { peers_of, working_types }
 import ../rules/devices { DeviceId }
 import ../store
@@ -29,7 +31,10 @@ fn why_not_working(id: DeviceId, peer: DeviceId) -> Text {
   problem?.trouble.label else "Retired"
 }
 
+data OpenEntry { owner: DeviceId, peer: DeviceId? }
+
 pub view AddressBook(id: DeviceId) {
+  var open: OpenEntry? = none
   live rows = rows_for(id)
   live columns = [
     column("name", "With"),
@@ -39,40 +44,69 @@ pub view AddressBook(id: DeviceId) {
   ]
   live table = data_table.table(@rows, row => "{row.peer}", @columns, default_sort: "name")
 
-  <data_table.Table
-    table={@table}
-    label="Address book"
-    class="in-pane"
-    empty="No entries have been recorded at either end."
-  >
-    view cell(row, field) {
-      match field {
-        "name" => <DeviceLink id={row.peer}/>
-        "here" => <EntryCell owner={id} peer={row.peer}/>
-        "there" => <EntryCell owner={row.peer} peer={id}/>
-        else => <div class="verdict">
-          <span class="status {if row.carried.is_empty() { "danger" } else { "success" }}">
-            {row.verdict}
-          </span>
-          <small class="muted">{row.carried}</small>
-        </div>
+  <section>
+    <header>
+      <h2>"Address book"</h2>
+      if not store.devices[id].is_retired {
+        <button on.click={@open = OpenEntry { owner: id, peer: none }}>
+          <Icon name={icons.plus}/>"Add entry"
+        </button>
       }
-    }
-  </data_table.Table>
-  if @table.page_count > 1 { <data_table.Footer table={@table}/> }
+    </header>
+    <data_table.Table
+      table={@table}
+      label="Address book"
+      class="in-pane"
+      empty="No entries have been recorded at either end."
+    >
+      view cell(row, field) {
+        match field {
+          "name" => <DeviceLink id={row.peer}/>
+          "here" => <EntryCell owner={id} peer={row.peer} on.open={@open = value}/>
+          "there" => <EntryCell owner={row.peer} peer={id} on.open={@open = value}/>
+          else => <Verdict row={row}/>
+        }
+      }
+    </data_table.Table>
+    if @table.page_count > 1 { <data_table.Footer table={@table}/> }
+  </section>
+  if @open is some(entry) {
+    <EntryForm owner={entry.owner} peer={entry.peer} on.close={@open = none}/>
+  }
 }
 
-view EntryCell(owner: DeviceId, peer: DeviceId) {
-  (device, other) = (store.devices[owner], store.devices[peer])
+view Verdict(row: Row) {
+  <div class="verdict">
+    <span class="status {if row.carried.is_empty() { "danger" } else { "success" }}">
+      {row.verdict}
+    </span>
+    <small class="muted">{row.carried}</small>
+  </div>
+}
 
-  <div class="entry">
-    if device.book.get(peer) is some(entry) {
-      <SettingsLine settings={entry.settings} versus={other.profile.settings}/>
-      if entry.forwards and device.is_a(:router) and other.is_a(:router) {
-        <small class="muted">"Forwards images to {other.name()}"</small>
-      }
-    } else {
-      <span class="missing">"No entry"</span>
+view EntryCell(owner: DeviceId, peer: DeviceId, on.open: OpenEntry) {
+  device = store.devices.get(owner) else return
+  other = store.devices.get(peer) else return
+
+  <div class="cell">
+    if not device.is_retired {
+      <button
+        class="ghost icon small"
+        aria-label="Edit the entry for {other.name()} on {device.name()}"
+        on.click={on.open(OpenEntry { owner, peer })}
+      >
+        <Icon name={icons.pencil}/>
+      </button>
     }
+    <div class="entry">
+      if device.book.get(peer) is some(entry) {
+        <SettingsLine settings={entry.settings} versus={other.profile.settings}/>
+        if entry.forwards and device.is_a(:router) and other.is_a(:router) {
+          <small class="muted">"Forwards images to {other.name()}"</small>
+        }
+      } else {
+        <span class="missing">"No entry"</span>
+      }
+    </div>
   </div>
 }

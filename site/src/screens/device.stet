@@ -30,10 +30,7 @@ pub view DeviceScreen(id: DeviceId) at "/devices/{id}" in Layout {
         <TraceList scanner={id}/>
       </section>
     }
-    <section>
-      <header><h2>"Address book"</h2></header>
-      <AddressBook id={id}/>
-    </section>
+    <AddressBook id={id}/>
     if device.is_a(:router) or device.is_a(:archive) { <Dependents id={id}/> }
   } else {
     <title>"Not found · Connection Register"</title>

@@ -1,0 +1,128 @@
+// Records what one device's address book says about another.
+import text_search
+import widgets/combobox { Combobox }
+import ../parts/labels { SettingsLine }
+import ../rules/devices { DeviceId, Entry }
+import ../rules/drafts { SettingsDraft }
+import ../rules/network { Change, Step }
+import ../store
+import ../words
+import ./form_parts { Complaint, FormDialog, SettingsFields }
+
+// With no `peer`, the form asks which device the entry is for. A new entry starts blank, since one
+// that was filled in already could be saved without anyone having looked at the device.
+pub view EntryForm(owner: DeviceId, peer: DeviceId? = none, on.close) {
+  live existing = store.devices[owner].book.get(try peer)
+  var chosen = peer
+  var draft = @existing.map(entry => SettingsDraft.of(entry.settings)) else SettingsDraft {}
+  var forwards = @existing?.forwards else false
+  var was_sent = false
+  var refusal: Text? = none
+  live other = store.devices.get(try @chosen)
+  live is_between_routers =
+    store.devices[owner].is_a(:router) and (@other?.is_a(:router) else false)
+
+  fn record(change: Change) {
+    store.record(Step { device: owner, change }) catch refused {
+      @refusal = words.explain_refusal(store.devices, refused)
+      return
+    }
+
+    on.close()
+  }
+
+  fn submit() {
+    @was_sent = true
+    settings = @draft.read() else return
+    record(:write_entry(@chosen else return, Entry {
+      settings,
+      forwards: @forwards and @is_between_routers,
+    }))
+  }
+
+  <FormDialog
+    title={title_for(owner, peer)}
+    accept="Save entry"
+    refusal={@refusal}
+    on.submit={submit()}
+    on.close={on.close()}
+  >
+    view buttons() {
+      if peer is some(id) and @existing is not none {
+        <button type="button" class="ghost danger start" on.click={record(:erase_entry(id))}>
+          "Remove entry"
+        </button>
+      }
+    }
+    <p class="muted">"Copy what the address book says now, mistakes and all."</p>
+    if peer is none {
+      <PeerField owner={owner} chosen={edit @chosen} was_sent={@was_sent}/>
+    }
+    <SettingsFields draft={edit @draft} was_sent={@was_sent}/>
+    if @other is some(device) {
+      <div class="comparison">
+        <span>
+          "{device.name()} really has "
+          <SettingsLine settings={device.profile.settings} versus={@draft.read()}/>
+        </span>
+        <button
+          type="button"
+          class="small"
+          on.click={@draft = SettingsDraft.of(device.profile.settings)}
+        >
+          "The entry says the same"
+        </button>
+      </div>
+      if @is_between_routers {
+        <label>
+          <input type="checkbox" checked={edit @forwards}/>"It forwards images to {device.name()}"
+        </label>
+      }
+    }
+  </FormDialog>
+}
+
+fn title_for(owner: DeviceId, peer: DeviceId?) -> Text {
+  name = store.devices[owner].name()
+  if peer is some(id) {
+    "Entry for {store.devices[id].name()} on {name}"
+  } else {
+    "New entry on {name}"
+  }
+}
+
+view PeerField(owner: DeviceId, edit chosen: DeviceId?, was_sent: Bool) {
+  var text = ""
+  live unlisted = List
+    .filled_by(store.devices.size, id => id)
+    .filter(id => id != owner and not store.devices[owner].book.has(id))
+  live matches = @unlisted.filter(id => text_search.contains(store.devices[id].name(), @text))
+
+  fn type_name(name: Str) {
+    @text = name
+    @chosen = @unlisted.first_where(id => store.devices[id].name() == name)
+  }
+
+  <div class="field">
+    <label for="peer">"The device that it’s for"</label>
+    <Combobox
+      id="peer"
+      autofocus
+      mode={:auto_highlight}
+      text={@text}
+      options={@matches}
+      no_options="No device without an entry has that name."
+      on.input={type_name(value)}
+      on.pick={(@text, @chosen) = (store.devices[value].name(), value)}
+    >
+      view row(id) {
+        device = store.devices.get(id) else return
+        "{device.name()} "
+        <small class="muted">
+          if device.is_retired { "Retired" } else { {device.profile.site} }
+        </small>
+      }
+    </Combobox>
+    if was_sent and @chosen is none { <Complaint text="Choose a device from the list."/> }
+  </div>
+}

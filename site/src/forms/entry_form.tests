@@ -1,0 +1,53 @@
+import test_tabs { css }
+import ../helpers { go_to_device, is_announced, open_device, type_settings }
+
+with test_tabs
+
+test "a connection works only once both ends have been recorded correctly" {
+  tab = open_device("Harbour X-ray")
+  tab.click("Add entry")
+  tab.type("The device that it’s for", "main p")
+  tab.press("enter")
+  expect tab.value("Host") == ""
+  tab.click("The entry says the same")
+  tab.click("Save entry")
+  expect tab.texts(css(".verdict .status")) == ["Working", "One-sided"]
+
+  tab.click("Edit the entry for Harbour X-ray on Main PACS")
+  type_settings(tab, "HBR_DX1", "10.40.1.41", "105")
+  tab.click("Save entry")
+  expect tab.texts(css(".verdict .status")) == ["Working", "Stale"]
+
+  tab.click("Edit the entry for Harbour X-ray on Main PACS")
+  expect tab.value("Port") == "105"
+  tab.type("Port", "104")
+  tab.click("Save entry")
+  expect tab.texts(css(".verdict .status")) == ["Working", "Working"]
+  expect tab.texts(css(".traces a")) == ["Main PACS"]
+}
+
+test "a new entry needs another device that has none yet" {
+  tab = open_device("MRI 1")
+  tab.click("Add entry")
+  type_settings(tab, "PACS", "10.0.0.1", "104")
+  tab.type("The device that it’s for", each("Main PACS", "MRI 1", "Nowhere"))
+  tab.press("enter")
+  expect tab.texts(css(".field-error")) == ["Choose a device from the list."]
+}
+
+test "removing an entry warns of the scanners that it cuts off" {
+  tab = open_device("Brigid Router")
+  tab.click("Edit the entry for Breast Archive on Brigid Router")
+  tab.click("Remove entry")
+  expect is_announced(tab, "That cuts off Breast Unit (Tomosynthesis).")
+}
+
+test "a router that stops forwarding cuts off the scanners behind it" {
+  tab = open_device("Harbour Gateway")
+  tab.click("Edit the entry for Brigid Router on Harbour Gateway")
+  expect tab.is_checked("It forwards images to Brigid Router")
+  tab.click("It forwards images to Brigid Router")
+  tab.click("Save entry")
+  go_to_device(tab, "Harbour X-ray")
+  expect tab.texts(css(".reason")) == ["Harbour Gateway sends these on to no archive."]
+}
