@@ -57,6 +57,41 @@
 
 .tools { --gap: 0.15rem }
 
+nav .count { margin-inline-start: auto }
+
+/* The rows of work on the lists of problems and on checklists */
+
+.tasks {
+  padding: 0;
+  border: 1px solid var(--border);
+  border-radius: var(--radius);
+  background: var(--card);
+  list-style: none;
+}
+
+.tasks > li {
+  display: grid;
+  grid-template-columns: 12rem minmax(0, 1fr) auto;
+  gap: 0.5rem 1rem;
+  align-items: start;
+  margin: 0;
+  padding: 0.85rem 1rem;
+  break-inside: avoid;
+}
+
+.tasks > li + li { border-top: 1px solid var(--border) }
+.tasks .subject, .tasks .detail { display: grid; justify-items: start; gap: 0.3rem }
+.tasks .detail > p { margin: 0 }
+
+.values { display: grid; grid-template-columns: auto 1fr; gap: 0.15rem 0.75rem; align-items: baseline; margin: 0 }
+.values dt { color: var(--muted-foreground); font-size: 0.88em; font-weight: 400 }
+.values dd { margin: 0 }
+
+@media screen and (max-width: 60rem) {
+  .tasks > li { grid-template-columns: minmax(0, 1fr) auto }
+  .tasks .detail { grid-area: 2 / 1 / auto / -1 }
+}
+
 /* Forms */
 
 .form-dialog { width: 40rem; max-width: calc(100vw - 1.5rem) }

@@ -5,6 +5,7 @@ import ./parts/layout { Layout }
 import ./screens/device
 import ./screens/inventory
 import ./screens/paths
+import ./screens/problem_list
 
 view NotFound(error: CallError) at else in Layout {
   <title>"Not found · Connection Register"</title>

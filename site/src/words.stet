@@ -4,6 +4,7 @@ import ./rules/connections { Fault }
 import ./rules/devices { Device, DeviceId, ImageType }
 import ./rules/feeds { Feed, by_scanner }
 import ./rules/network { Refusal, Step }
+import ./rules/problems { Problem }
 import ./rules/settings { Field }
 import ./rules/traces { DeadEnd }
 
@@ -61,4 +62,33 @@ pub fn step_news(devices: [Device], step: Step) -> Text {
     :erase_entry(peer) => "Removed the entry for {devices[peer].name()} from {name}"
     :retire => "Retired {name}"
   }
+}
+
+pub fn explain_problem(devices: [Device], problem: Problem) -> Text {
+  (device, peer) = (devices[problem.device], devices[problem.peer])
+  match problem.trouble {
+    :stale => explain_stale(devices, problem.device, problem.peer)
+    :one_sided => "{device.name()} has no entry for {peer.name()}, which has one for it."
+    :leftover => "{device.name()} still has an entry for {peer.name()}, which is retired."
+    :no_shared_type => "{device.name()} and {peer.name()} have no image type in common."
+    :same_address =>
+      "{device.name()} and {peer.name()} are both at {peer.profile.settings.address()}."
+  }
+}
+
+// What the engineer at the step's device has to do.
+pub fn instruction(devices: [Device], step: Step) -> Text {
+  match step.change {
+    :readdress(_) => "Change its own settings"
+    :write_entry(peer, entry) if entry.forwards =>
+      "Set its entry for {devices[peer].name()}, and forward images there"
+    :write_entry(peer, _) => "Set its entry for {devices[peer].name()}"
+    :erase_entry(peer) => "Remove its entry for {devices[peer].name()}"
+    :retire => "Take it out of service"
+  }
+}
+
+pub fn full_instruction(devices: [Device], step: Step) -> Text {
+  settings = step.settings() else return "{instruction(devices, step)}."
+  "{instruction(devices, step)}: {settings.summary()}."
 }

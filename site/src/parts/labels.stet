@@ -2,6 +2,7 @@
 import icons { Icon }
 import ../rules/devices { DeviceId, ImageType, Kind }
 import ../rules/feeds { Feed, Reach, by_scanner }
+import ../rules/problems { Trouble }
 import ../rules/settings { Field, Settings }
 import ../store
 
@@ -54,5 +55,12 @@ pub view SettingsLine(settings: Settings, versus: Settings? = none) {
       }
       if field != :port { " " }
     }
+  </span>
+}
+
+// A leftover entry breaks nothing, so it's the mildest.
+pub view TroubleBadge(trouble: Trouble) {
+  <span class="badge {if trouble == :leftover { "warning" } else { "danger" }}">
+    {trouble.label}
   </span>
 }

@@ -11,6 +11,9 @@ pub view Layout(children: view()) {
     <header>
       <a class="brand" href="/"><Icon name={icons.scan_line}/>"Connection Register"</a>
       <nav>
+        <NavLink section="problems" label="Problems" count={store.problems.size}>
+          <Icon name={icons.triangle_alert}/>
+        </NavLink>
         <NavLink section="paths" label="Paths"><Icon name={icons.route}/></NavLink>
         <NavLink section="devices" label="Devices"><Icon name={icons.server}/></NavLink>
       </nav>
@@ -42,10 +45,12 @@ pub view Layout(children: view()) {
   </div>
 }
 
-view NavLink(section: Str, label: Str, children: view()) {
+view NavLink(section: Str, label: Str, count: Int = 0, children: view()) {
   live is_current = (router.segments().first() else "") == section
 
   <a href="/{section}" aria-current={if @is_current { "page" }}>
-    children(){label}
+    children()
+    {label}
+    if count > 0 { <span class="badge count">{count}</span> }
   </a>
 }

@@ -22,6 +22,15 @@ pub fn Step.peer(self) -> DeviceId? {
   }
 }
 
+// The settings that have to be typed in, if there are any.
+pub fn Step.settings(self) -> Settings? {
+  match @change {
+    :readdress(settings) => settings
+    :write_entry(_, entry) => entry.settings
+    :erase_entry(_) | :retire => none
+  }
+}
+
 pub fn Step.is_within(self, device_count: Int) -> Bool {
   0 <= @device < device_count and 0 <= (@peer() else @device) < device_count
 }

@@ -1,0 +1,102 @@
+// Every entry that doesn't match, by the site where it has to be mended.
+import icons { Icon }
+import widgets/dialog
+import widgets/toasts
+import ../forms/entry_form { EntryForm }
+import ../parts/labels { DeviceLink, SettingsLine, TroubleBadge }
+import ../parts/layout { Layout }
+import ../rules/devices { sites_of }
+import ../rules/network { Step }
+import ../rules/problems { Problem, remedy }
+import ../store
+import ../words
+
+pub view ProblemList() at "/problems" in Layout {
+  <title>"Problems · Connection Register"</title>
+  <header>
+    <hgroup>
+      <h1>"Problems"</h1>
+      <p>"Mend each one at the device itself, and then confirm it here."</p>
+    </hgroup>
+  </header>
+  if store.problems.is_empty() {
+    <div class="empty">
+      <Icon name={icons.circle_check}/>
+      <p>"Every recorded entry agrees with the device that it’s for."</p>
+    </div>
+  }
+  for site in sites_of(store.devices) {
+    problems = store.problems.filter(problem => store.devices[problem.device].profile.site == site)
+    if problems.is_empty() { continue }
+    <section>
+      <h2>{site}</h2>
+      <ul class="tasks" tabindex="-1">
+        for problem in problems key (problem.trouble, problem.device, problem.peer) {
+          <ProblemRow problem={problem}/>
+        }
+      </ul>
+    </section>
+  }
+}
+
+view ProblemRow(problem: Problem) {
+  var is_recording = false
+  device = store.devices.get(problem.device) else return
+  peer = store.devices.get(problem.peer) else return
+
+  <li>
+    <div class="subject">
+      <DeviceLink id={problem.device}/><TroubleBadge trouble={problem.trouble}/>
+    </div>
+    <div class="detail">
+      <p>{words.explain_problem(store.devices, problem)}</p>
+      <dl class="values">
+        if problem.trouble is :stale | :leftover and device.book.get(problem.peer) is some(entry) {
+          <dt>"Says"</dt>
+          <dd><SettingsLine settings={entry.settings} versus={peer.profile.settings}/></dd>
+        }
+        if problem.trouble is :stale | :one_sided {
+          <dt>"Should say"</dt>
+          <dd><SettingsLine settings={peer.profile.settings}/></dd>
+        }
+      </dl>
+    </div>
+    // Nothing says which way two routers forward, so their missing entry needs the whole form.
+    if problem.trouble == :one_sided and device.is_a(:router) and peer.is_a(:router) {
+      <button on.click={@is_recording = true}>"Record the entry"</button>
+    } else if remedy(store.devices, problem) is some(step) {
+      <button
+        aria-label="Confirm the fix for {peer.name()} on {device.name()}"
+        on.click={ask_to_confirm(problem, step)}
+      >
+        "Confirm the fix"
+      </button>
+    }
+    if @is_recording {
+      <EntryForm owner={problem.device} peer={problem.peer} on.close={@is_recording = false}/>
+    }
+  </li>
+}
+
+action ask_to_confirm(problem: Problem, step: Step) {
+  skip if running
+
+  question = "Has this been done on {store.devices[step.device].name()}?"
+  detail = words.full_instruction(store.devices, step)
+  if not await dialog.confirm(
+    question,
+    detail: detail,
+    accept: "Yes, it’s done",
+    decline: "Not yet",
+  ) {
+    return
+  }
+
+  if not store.problems.has(problem) {
+    return toasts.show("Another tab has dealt with that problem.")
+  }
+
+  store.record(step) catch refusal {
+    toasts.show(words.explain_refusal(store.devices, refusal), kind: :error)
+  }
+}
