@@ -7,6 +7,8 @@
   --mono: ui-monospace, "SF Mono", "Cascadia Mono", Menlo, "DejaVu Sans Mono", monospace;
 }
 
+main.flow > section { padding-top: 0; border-top: 0 }
+
 .mono, code {
   font-family: var(--mono);
   font-size: 0.88em;
@@ -29,22 +31,16 @@
 
 .feeds {
   display: grid;
-  grid-template-columns: repeat(auto-fill, minmax(20rem, 1fr));
-  gap: 0.5rem 1.5rem;
+  grid-template-columns: repeat(auto-fill, minmax(14rem, 1fr));
+  gap: 0.9rem 1.5rem;
   padding: 0;
   list-style: none;
 }
 
-.feeds li { display: flex; flex-wrap: wrap; align-items: center; gap: 0.2rem 0.6rem; margin: 0 }
+.feeds li { display: grid; place-content: start; justify-items: start; gap: 0.3rem; margin: 0 }
 
-.settings > * { white-space: nowrap }
-
-.settings > :not(:last-child)::after {
-  content: "·";
-  display: inline-block;
-  margin-inline-start: 1ch;
-  color: var(--muted-foreground);
-}
+.settings > * { display: inline-block; overflow-wrap: anywhere }
+.settings > :first-child { margin-inline-end: 0.5ch; white-space: pre }
 
 .settings mark {
   padding: 0;
@@ -124,7 +120,7 @@ nav .count { margin-inline-start: auto }
 
 .choices {
   display: grid;
-  grid-template-columns: repeat(auto-fill, minmax(8.8rem, 1fr));
+  grid-template-columns: repeat(auto-fill, minmax(10rem, 1fr));
   gap: 0.4rem;
 }
 

@@ -63,14 +63,14 @@ pub view EntryForm(owner: DeviceId, peer: DeviceId? = none, on.close) {
       <div class="comparison">
         <span>
           "{device.name()} really has "
-          <SettingsLine settings={device.profile.settings} versus={@draft.read()}/>
+          <SettingsLine settings={device.profile.settings}/>
         </span>
         <button
           type="button"
-          class="small"
+          class="link"
           on.click={@draft = SettingsDraft.of(device.profile.settings)}
         >
-          "The entry says the same"
+          "Copy these in"
         </button>
       </div>
       if @is_between_routers {

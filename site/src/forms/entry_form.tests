@@ -9,7 +9,7 @@ test "a connection works only once both ends have been recorded correctly" {
   tab.type("The device that it’s for", "main p")
   tab.press("enter")
   expect tab.value("Host") == ""
-  tab.click("The entry says the same")
+  tab.click("Copy these in")
   tab.click("Save entry")
   expect tab.texts(css(".verdict .status")) == ["Working", "One-sided"]
 

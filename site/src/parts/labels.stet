@@ -44,18 +44,24 @@ pub view FeedList(feeds: [Feed]) {
   </ul>
 }
 
-// Settings on one line, with a mark on each that differs from `versus`.
+// Settings as "AE host:port", with a mark on each that differs from `versus`.
 pub view SettingsLine(settings: Settings, versus: Settings? = none) {
+  fn differs(field: Field) -> Bool { versus is some(other) and settings.differs_in(other, field) }
+
+  host = if settings.host.has(':') { "[{settings.host}]" } else { "{settings.host}" }
+
   <span class="settings mono">
-    for field in Field.all {
-      if versus is some(other) and settings.differs_in(other, field) {
-        <mark data-field={field.name}>{settings.text_of(field)}</mark>
-      } else {
-        <span data-field={field.name}>{settings.text_of(field)}</span>
-      }
-      if field != :port { " " }
-    }
+    <Setting text={settings.ae_title} is_marked={differs(:ae_title)}/>
+    " "
+    <span>
+      <Setting text={host} is_marked={differs(:host)}/>":"
+      <Setting text="{settings.port}" is_marked={differs(:port)}/>
+    </span>
   </span>
+}
+
+view Setting(text: Str, is_marked: Bool) {
+  if is_marked { <mark>{text}</mark> } else { <span>{text}</span> }
 }
 
 // A leftover entry breaks nothing, so it's the mildest.

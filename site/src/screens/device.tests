@@ -8,10 +8,10 @@ test "a device shows its own settings and both ends of each connection" {
   expect tab.texts(css(".facts .mono")) == ["CATHLAB1", "10.20.6.10", "104"]
   expect tab.texts(css("tbody a")) == ["Cardiology Archive", "Main PACS"]
   expect tab.texts(css("tbody .settings")) == [
-    "CARDIO_PACS 10.20.0.30 104",
-    "CathLab1 10.20.6.10 104",
-    "PACS_MAIN 10.10.0.20 104",
-    "CATHLAB1 10.20.6.10 104",
+    "CARDIO_PACS 10.20.0.30:104",
+    "CathLab1 10.20.6.10:104",
+    "PACS_MAIN 10.10.0.20:104",
+    "CATHLAB1 10.20.6.10:104",
   ]
   expect tab.texts(css("mark")) == ["CathLab1"]
   expect tab.texts(css(".verdict .status")) == ["Stale", "Working"]
@@ -20,7 +20,7 @@ test "a device shows its own settings and both ends of each connection" {
 
 test "an entry that's missing, or is for a retired device, is shown as such" {
   tab = open_device("Harbour Ultrasound")
-  expect tab.texts(css(".entry")) == ["HBR_GATEWAY gw.harbour.example 11112", "No entry"]
+  expect tab.texts(css(".entry")) == ["HBR_GATEWAY gw.harbour.example:11112", "No entry"]
   expect tab.texts(css(".verdict .status")) == ["One-sided"]
   go_to_device(tab, "Emergency CT")
   expect tab.texts(css(".verdict .status")) == ["Leftover", "Working"]

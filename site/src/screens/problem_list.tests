@@ -13,7 +13,7 @@ test "problems are listed by the site where they have to be mended" {
     "Harbour Gateway has no entry for Harbour Ultrasound, which has one for it.",
   ]
   expect tab.texts(css("li:nth-child(2) .values dd"))
-    == ["PACS_MAIN 10.10.0.12 104", "PACS_MAIN 10.10.0.20 104"]
+    == ["PACS_MAIN 10.10.0.12:104", "PACS_MAIN 10.10.0.20:104"]
   expect tab.texts(css("a[href='/problems'] .count")) == ["4"]
 }
 
@@ -64,7 +64,7 @@ test "a router's missing entry for a router is recorded with its direction" {
   tab.click("Remove entry")
   tab.visit("/problems")
   tab.click("Record the entry")
-  tab.click("The entry says the same")
+  tab.click("Copy these in")
   tab.click("It forwards images to Brigid Router")
   tab.click("Save entry")
   tab.visit("/paths")
