@@ -1,6 +1,8 @@
 // One device: its settings, its address book, and what depends on it.
 import icons { Icon }
+import widgets/toasts
 import ../forms/device_form { DeviceForm }
+import ../forms/retire_dialog { RetireDialog }
 import ../parts/address_book { AddressBook }
 import ../parts/labels { FeedList, ImageBadges, ReachStatus }
 import ../parts/layout { Layout }
@@ -9,6 +11,7 @@ import ../rules/devices { DeviceId, Profile }
 import ../rules/feeds { relying_on }
 import ../rules/settings { Field }
 import ../store
+import ../words
 
 pub view DeviceScreen(id: DeviceId) at "/devices/{id}" in Layout {
   if store.devices.get(id) is some(device) {
@@ -18,7 +21,11 @@ pub view DeviceScreen(id: DeviceId) at "/devices/{id}" in Layout {
         <h1>{device.name()}</h1>
         <p>"{device.profile.kind.label} at {device.profile.site}"</p>
       </hgroup>
-      if not device.is_retired { <Actions id={id}/> }
+      if device.is_retired {
+        <button on.click={reinstate(id)}>"Put back in service"</button>
+      } else {
+        <Actions id={id}/>
+      }
     </header>
     if device.is_retired {
       <p class="alert">"This device is retired, so none of its connections count."</p>
@@ -41,16 +48,27 @@ pub view DeviceScreen(id: DeviceId) at "/devices/{id}" in Layout {
   }
 }
 
-type Form = edit_device
+fn reinstate(id: DeviceId) {
+  store.change(
+    "Put {store.devices[id].name()} back in service",
+    it => it.reinstate(id),
+  ) catch refusal {
+    toasts.show(words.explain_refusal(store.devices, refusal), kind: :error)
+  }
+}
+
+type Form = edit_device | retire
 
 view Actions(id: DeviceId) {
   var form: Form? = none
 
   <div class="row">
     <button on.click={@form = :edit_device}><Icon name={icons.pencil}/>"Edit"</button>
+    <button on.click={@form = :retire}><Icon name={icons.power}/>"Retire"</button>
   </div>
   match @form {
     some(:edit_device) => <DeviceForm id={id} on.close={@form = none}/>
+    some(:retire) => <RetireDialog id={id} on.close={@form = none}/>
     none => {}
   }
 }

@@ -1,0 +1,55 @@
+// Retires a device, or shows the scanners that it's the only path for.
+import widgets/dialog
+import ../parts/labels { FeedList }
+import ../rules/devices { DeviceId }
+import ../rules/feeds { relying_on }
+import ../rules/network { Step }
+import ../store
+import ../words
+import ./form_parts { FormDialog }
+
+pub view RetireDialog(id: DeviceId, on.close) {
+  var refusal: Text? = none
+  live name = store.devices[id].name()
+  live stranded = relying_on(store.devices, id)
+  live listings = store.devices.count(device => not device.is_retired and device.book.has(id))
+
+  fn retire() {
+    store.record(Step { device: id, change: :retire }) catch refused {
+      @refusal = words.explain_refusal(store.devices, refused)
+      return
+    }
+
+    on.close()
+  }
+
+  if @stranded.is_empty() {
+    <FormDialog
+      title="Retire {@name}?"
+      accept="Retire device"
+      refusal={@refusal}
+      on.submit={retire()}
+      on.close={on.close()}
+    >
+      <p>
+        "No other scanner relies on it to reach an archive. It stays in the register, and can be put back in service."
+      </p>
+      if @listings > 0 {
+        <p>
+          "It will be left over in {@listings.with_noun("address book", "address books")}, which you’ll find under Problems."
+        </p>
+      }
+    </FormDialog>
+  } else {
+    <dialog.Dialog class="form-dialog" aria-label="Can’t retire" on.close={on.close()}>
+      <form on.submit={on.close()}>
+        <h2>"{@name} can’t be retired yet"</h2>
+        <p>
+          "It’s the only path to an archive for these images. Give them another, or replace it."
+        </p>
+        <FeedList feeds={@stranded}/>
+        <footer><button autofocus>"Close"</button></footer>
+      </form>
+    </dialog.Dialog>
+  }
+}

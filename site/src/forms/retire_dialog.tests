@@ -1,0 +1,41 @@
+import test_tabs { css }
+import ../helpers { go_to_device, open_device }
+
+with test_tabs
+
+test "a router that's some scanners' only path can't be retired, and they're named" {
+  tab = open_device("Brigid Router")
+  tab.click("Retire")
+  expect tab.is_visible("Brigid Router can’t be retired yet")
+    and not tab.is_visible("Retire device")
+
+  // Brigid CT isn't among them, since it's already connected to the new router.
+  expect tab.texts(css("dialog .feeds a"))
+    == ["X-ray Room 3", "Breast Unit", "Harbour X-ray", "Screening Van"]
+}
+
+test "a device that nothing relies on is retired, and can be put back" {
+  tab = open_device("Cardiology Archive")
+  tab.click("Retire")
+  expect tab.is_visible("It will be left over in 1 address book, which you’ll find under Problems.")
+  tab.click("Retire device")
+  expect tab.is_visible("This device is retired, so none of its connections count.")
+  go_to_device(tab, "Cath Lab")
+  expect tab.texts(css(".verdict .status")) == ["Leftover", "Working"]
+
+  go_to_device(tab, "Cardiology Archive")
+  tab.click("Put back in service")
+  expect tab.texts(css(".verdict .status")) == ["Stale"]
+}
+
+test "the offer is withdrawn if another tab makes the device someone's only path" {
+  first = open_device("Brigid Router 2")
+  first.click("Retire")
+  expect first.is_visible("Retire device")
+
+  second = open_device("Brigid CT")
+  second.click("Edit the entry for Brigid Router on Brigid CT")
+  second.click("Remove entry")
+  expect not first.is_visible("Retire device")
+  expect first.texts(css("dialog .feeds a")) == ["Brigid CT"]
+}
