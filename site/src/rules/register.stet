@@ -1,6 +1,6 @@
 // Everything that's saved: the network as it's recorded, and the plans to change it.
 import json { Json }
-import ./devices { DeviceId, Profile, is_in_service }
+import ./devices { Device, DeviceId, Profile, is_in_service }
 import ./handover { harmless_step_cuts_off_nothing, is_harmless }
 import ./network { Network, Refusal, Step, cuts_off_nothing, is_applied }
 import ./plans { Confirmation, Goal, Plan, is_ready, remaining_steps }
@@ -8,7 +8,13 @@ import ./plans { Confirmation, Goal, Plan, is_ready, remaining_steps }
 // A plan's place in the register's list. Plans are closed and never removed.
 pub type PlanId = Int
 
-pub type PlanRefusal = busy(DeviceId) | unfit_successor | not_open | not_ready
+pub type PlanRefusal =
+  | busy(DeviceId)
+  | unfit_successor
+  | address_taken(DeviceId)
+  | goes_nowhere
+  | not_open
+  | not_ready
 
 pub type Register { pub readonly network: Network, pub readonly plans: List<Plan> }
   claim every plan in @plans {
@@ -46,12 +52,28 @@ pub fn Register.start_plan(edit self, device: DeviceId, goal: Goal, now: Moment)
     if @open_plan_for(id) is not none { fail PlanRefusal.busy(id) }
   }
 
-  is_same_kind =
-    @network.devices[device].profile.kind == @network.devices[plan.survivor()].profile.kind
-  if goal == :replace(device) or not is_same_kind { fail PlanRefusal.unfit_successor }
+  if goal == :replace(device) { fail PlanRefusal.unfit_successor }
+  if objection_to(plan, @network.devices) is some(refusal) { fail refusal }
 
   @plans.push(plan)
   @plans.size - 1
+}
+
+// A successor runs beside the old device for a while, so it too needs an address of its own.
+fn objection_to(plan: Plan, devices: [Device]) -> PlanRefusal? {
+  (now, survivor) = (devices[plan.device].profile, devices[plan.survivor()].profile)
+  if now.kind != survivor.kind { return PlanRefusal.unfit_successor }
+  if plan.goal == :move(now.settings) { return PlanRefusal.goes_nowhere }
+
+  settings = if plan.goal is :move(new) { new } else { survivor.settings }
+  for id, device in devices {
+    if id == plan.survivor() or device.is_retired { continue }
+    if device.profile.settings.shares_address_with(settings) {
+      return PlanRefusal.address_taken(id)
+    }
+  }
+
+  none
 }
 
 // Records that one step of a checklist has been carried out. Only now does it count.

@@ -1,5 +1,5 @@
 import json
-import ./devices { Device, Entry }
+import ./devices { Entry }
 import ./feeds { Feed, archived_feeds }
 import ./fixtures { connected, network_of, settings_with }
 import ./problems { find_problems }
@@ -116,4 +116,20 @@ test "a register reads back as it was saved" {
   var register = hospital()
   register.confirm_next(register.start_plan(3, :replace(4), Clock.now()))
   expect json.decode<Register>(json.encode(register)) == register
+}
+
+test "a plan has to end at a new address that's free" {
+  var register = hospital()
+  expect register.start_plan(
+    3,
+    :move(settings_with(103)),
+    Clock.now(),
+  ) fails PlanRefusal.goes_nowhere
+  expect register.start_plan(
+    3,
+    :move(settings_with(100)),
+    Clock.now(),
+  ) fails PlanRefusal.address_taken(0)
+  register.record(Step { device: 4, change: :readdress(settings_with(103)) })
+  expect register.start_plan(3, :replace(4), Clock.now()) fails PlanRefusal.address_taken(3)
 }
