@@ -127,3 +127,7 @@ nav .count { margin-inline-start: auto }
 @media (max-width: 36rem) {
   .settings-fields, .profile-fields { grid-template-columns: minmax(0, 1fr) }
 }
+
+@media print {
+  .no-print, .tools { display: none }
+}

@@ -2,6 +2,8 @@
 // store.stet, and each file in screens/ draws one address.
 import calls { CallError }
 import ./parts/layout { Layout }
+import ./screens/checklist
+import ./screens/checklist_index
 import ./screens/device
 import ./screens/inventory
 import ./screens/paths

@@ -22,3 +22,16 @@ pub fn type_settings(tab: BrowserTab, ae_title: Str, host: Str, port: Str) {
 pub fn is_announced(tab: BrowserTab, news: Str) -> Bool {
   tab.texts(css(".toast")).any(toast => toast.contains(news))
 }
+
+// Confirms each edit of the checklist that's showing, as it becomes ready.
+pub fn confirm_all(tab: BrowserTab) {
+  while tab.texts(css(".outcome button")).size > 0 { confirm_first(tab) }
+}
+
+pub fn confirm_first(tab: BrowserTab) {
+  tab.click(
+    css(
+      "section:nth-child(1 of section:has(.outcome button)) li:nth-child(1 of :has(button)) button"
+    )
+  )
+}

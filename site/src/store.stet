@@ -29,6 +29,10 @@ pub live scanners = ids_of(@devices, :scanner)
 pub live problems = find_problems(@devices)
 pub live archived = archived_feeds(@devices)
 pub live atlas = Atlas(@devices)
+
+pub live open_plans =
+  List.filled_by(@register.plans.size, id => id).filter(id => @register.plans[id].state == :open)
+
 pub live can_undo = @history.can_undo()
 pub live can_redo = @history.can_redo()
 

@@ -4,7 +4,9 @@ import ./rules/connections { Fault }
 import ./rules/devices { Device, DeviceId, ImageType }
 import ./rules/feeds { Feed, by_scanner }
 import ./rules/network { Refusal, Step }
+import ./rules/plans { Plan }
 import ./rules/problems { Problem }
+import ./rules/register { PlanRefusal }
 import ./rules/settings { Field }
 import ./rules/traces { DeadEnd }
 
@@ -91,4 +93,24 @@ pub fn instruction(devices: [Device], step: Step) -> Text {
 pub fn full_instruction(devices: [Device], step: Step) -> Text {
   settings = step.settings() else return "{instruction(devices, step)}."
   "{instruction(devices, step)}: {settings.summary()}."
+}
+
+pub fn plan_title(devices: [Device], plan: Plan) -> Text {
+  name = devices[plan.device].name()
+  match plan.goal {
+    :move(settings) => "Move {name} to {settings.summary()}"
+    :replace(successor) => "Replace {name} with {devices[successor].name()}"
+  }
+}
+
+pub fn explain_plan_refusal(devices: [Device], refusal: PlanRefusal) -> Text {
+  match refusal {
+    :busy(id) => "{devices[id].name()} is already in an open checklist."
+    :unfit_successor => "Its successor has to be another device of the same kind."
+    :address_taken(id) =>
+      "{devices[id].name()} is in service at that host and port, and two devices can’t share them."
+    :goes_nowhere => "Those are the settings that it has now."
+    :not_open => "That checklist has been closed."
+    :not_ready => "That edit is no longer the next to be made."
+  }
 }

@@ -16,6 +16,9 @@ pub view Layout(children: view()) {
         </NavLink>
         <NavLink section="paths" label="Paths"><Icon name={icons.route}/></NavLink>
         <NavLink section="devices" label="Devices"><Icon name={icons.server}/></NavLink>
+        <NavLink section="checklists" label="Checklists" count={store.open_plans.size}>
+          <Icon name={icons.list_checks}/>
+        </NavLink>
       </nav>
       <div class="row tools">
         <button

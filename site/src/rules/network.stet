@@ -31,6 +31,12 @@ pub fn Step.settings(self) -> Settings? {
   }
 }
 
+// The settings that are there now, which those would overwrite.
+pub fn Step.replaced_settings(self, devices: [Device]) -> Settings? {
+  peer = @peer() else return devices[@device].profile.settings
+  devices[@device].book.get(peer)?.settings
+}
+
 pub fn Step.is_within(self, device_count: Int) -> Bool {
   0 <= @device < device_count and 0 <= (@peer() else @device) < device_count
 }

@@ -1,0 +1,77 @@
+// How far a plan has got, and what it means for the scanners.
+import ../rules/checklists { items_of, outlook }
+import ../rules/feeds { Feed }
+import ../rules/plans { Plan }
+import ../rules/register { PlanId }
+import ../store
+import ../words
+import ./labels { FeedList }
+
+pub view PlanProgress(plan: Plan) {
+  live total = items_of(store.devices, plan).size
+
+  done = plan.confirmed.size
+
+  <p class="progress">
+    match plan.state {
+      :open => {
+        <progress aria-label="Edits confirmed" value={done} max={max(@total, 1)}></progress>
+        <span>"{done} of {@total.with_noun("edit", "edits")} confirmed"</span>
+      }
+      :finished => <span class="status success">
+        "Finished, with {done.with_noun("edit", "edits")} confirmed"
+      </span>
+      :canceled => <span class="status">
+        "Canceled, with {done.with_noun("edit", "edits")} confirmed"
+      </span>
+    }
+  </p>
+}
+
+pub view PlanCard(id: PlanId) {
+  plan = store.register.plans.get(id) else return
+
+  <a class="card plan" href="/checklists/{id}">
+    <strong>{words.plan_title(store.devices, plan)}</strong>
+    <PlanProgress plan={plan}/>
+  </a>
+}
+
+pub view OutlookNote(plan: Plan) {
+  live ahead = outlook(store.register.network, plan)
+
+  if plan.state != :open { return }
+
+  (outgoing, survivor) = (store.devices[plan.device].name(), store.devices[plan.survivor()].name())
+
+  match @ahead {
+    :done => <Note tone="success" text="Nothing is left to do. You can close this checklist."/>
+    :smooth => <Note tone="primary" text="No step of this checklist cuts a scanner off."/>
+    :stalled => <Note
+      tone="danger"
+      text="{survivor} is retired. Put it back in service, or cancel this checklist."
+    />
+    :blocked(feeds) => <Note
+      tone="danger"
+      feeds={feeds}
+      text="{outgoing} can’t be retired as things stand, because {survivor} wouldn’t get these images to an archive. Check the image types that it handles."
+    />
+    :will_interrupt(feeds) => <Note
+      tone="warning"
+      feeds={feeds}
+      text="Once {outgoing} moves, these images reach no archive until the other edits are made."
+    />
+    :will_restore(feeds) => <Note
+      tone="warning"
+      feeds={feeds}
+      text="These images reach no archive until more of these edits are confirmed."
+    />
+  }
+}
+
+view Note(tone: Literal, text: Str, feeds: [Feed] = []) {
+  <div class="alert outlook {tone}">
+    <p>{text}</p>
+    if not feeds.is_empty() { <FeedList feeds={feeds}/> }
+  </div>
+}

@@ -1,0 +1,141 @@
+// One plan's edits, by site, to be confirmed one at a time.
+import icons { Icon }
+import locale
+import widgets/dialog
+import widgets/toasts
+import ../parts/labels { DeviceLink, SettingsLine }
+import ../parts/layout { Layout }
+import ../parts/plan_parts { OutlookNote, PlanProgress }
+import ../rules/checklists { Item, by_site, items_of }
+import ../rules/network { Change, Refusal, Step }
+import ../rules/plans { Plan }
+import ../rules/register { PlanId, PlanRefusal }
+import ../store
+import ../words
+
+pub view ChecklistScreen(id: PlanId) at "/checklists/{id}" in Layout {
+  if store.register.plans.get(id) is some(plan) {
+    <Checklist id={id} plan={plan}/>
+  } else {
+    <title>"Not found · Connection Register"</title>
+    <div class="empty">
+      <h1>"That checklist isn’t in this register"</h1>
+      <a class="button" href="/checklists">"See all checklists"</a>
+    </div>
+  }
+}
+
+view Checklist(id: PlanId, plan: Plan) {
+  live items = items_of(store.devices, plan)
+  live title = words.plan_title(store.devices, plan)
+
+  <title>"{@title} · Connection Register"</title>
+  <header>
+    <hgroup>
+      <h1>{@title}</h1>
+      <p>"Started {locale.moment_date(plan.started)}. An edit counts only once it’s confirmed."</p>
+    </hgroup>
+    <div class="row no-print">
+      <button on.click={Window.print()}><Icon name={icons.printer}/>"Print"</button>
+      if plan.state == :open and @items.all(item => item.is_confirmed()) {
+        <button class="primary" on.click={close(id, "Closed the checklist")}>
+          "Close checklist"
+        </button>
+      } else if plan.state == :open {
+        <button on.click={ask_to_cancel(id)}>"Cancel checklist"</button>
+      }
+    </div>
+  </header>
+  <PlanProgress plan={plan}/>
+  <OutlookNote plan={plan}/>
+  for group in by_site(store.devices, @items) {
+    <section>
+      <header>
+        <h2>{group.site}</h2>
+        <span class="muted tally">
+          "{group.items.count(item => item.is_confirmed())} of {group.items.size}"
+        </span>
+      </header>
+      <ul class="tasks">
+        for i, item in group.items key i { <ItemRow id={id} item={item}/> }
+      </ul>
+    </section>
+  }
+}
+
+view ItemRow(id: PlanId, item: Item) {
+  step = item.step
+
+  <li class.confirmed={item.is_confirmed()} class.waiting={item.progress == :waiting} tabindex="-1">
+    <div class="subject"><DeviceLink id={step.device}/></div>
+    <div class="detail">
+      <p>{words.instruction(store.devices, step)}</p>
+      if step.settings() is some(settings) {
+        <dl class="values">
+          if not item.is_confirmed() and step.replaced_settings(store.devices) is some(present) {
+            <dt>"From"</dt>
+            <dd><SettingsLine settings={present} versus={settings}/></dd>
+          }
+          <dt>"To"</dt>
+          <dd><SettingsLine settings={settings}/></dd>
+        </dl>
+      }
+    </div>
+    <div class="outcome">
+      match item.progress {
+        :confirmed(at) => <span class="success">
+          <Icon name={icons.circle_check}/>{locale.date_time(at)}
+        </span>
+        :waiting => <span class="muted no-print">{waits_for(step.change)}</span>
+        // The page may shift under a double click, whose second half mustn't confirm another edit.
+        :ready => <button
+          class="no-print"
+          aria-label="Confirm: {words.step_news(store.devices, step)}"
+          on.click={if event.click_count <= 1 { confirm(id, step) }}
+        >
+          <Icon name={icons.check}/>"Confirm"
+        </button>
+      }
+    </div>
+  </li>
+}
+
+table waits_for(change: Change) -> Str {
+  :readdress(_) or :write_entry(_, _) => "Not yet"
+  :retire                             => "After the new entries"
+  :erase_entry(_)                     => "After the retirement"
+}
+
+fn confirm(id: PlanId, step: Step) {
+  now = Clock.now()
+  store.change(words.step_news(store.devices, step), it => it.confirm(id, step, now)) catch error {
+    toasts.show(
+      text: match error {
+        Refusal(refusal) => words.explain_refusal(store.devices, refusal)
+        PlanRefusal(refusal) => words.explain_plan_refusal(store.devices, refusal)
+      },
+      kind: :error,
+    )
+  }
+}
+
+fn close(id: PlanId, news: Str) {
+  store.change(news, it => it.close_plan(id)) catch refusal {
+    toasts.show(words.explain_plan_refusal(store.devices, refusal), kind: :error)
+  }
+}
+
+action ask_to_cancel(id: PlanId) {
+  skip if running
+
+  detail = "The edits that are confirmed stay in the register. The rest are dropped."
+  if await dialog.confirm(
+    "Cancel this checklist?",
+    detail: detail,
+    accept: "Drop the rest",
+    decline: "Keep it",
+    is_destructive: true,
+  ) {
+    close(id, "Canceled the checklist")
+  }
+}

@@ -1,0 +1,80 @@
+import test_tabs { css, open_tab }
+import ../helpers { confirm_all, confirm_first, go_to_device, is_announced }
+
+with test_tabs
+
+const x_ray_edit = "Confirm: Recorded the entry for Brigid Router 2 on X-ray Room 3"
+
+test "a replacement's edits are listed by site" {
+  tab = open_tab("/checklists")
+  tab.click(css("a.plan"))
+
+  // The router has six peers. Each needs an entry at both ends and one removed.
+  expect tab.texts(css(".progress")) == ["6 of 19 edits confirmed"]
+  expect tab.texts(css("section h2")) == ["St Brigid’s", "Harbour Clinic", "Data Centre"]
+  expect tab.texts(css(".tally")) == ["4 of 13", "0 of 2", "2 of 4"]
+  expect tab.texts(css("section:nth-of-type(2) .detail > p")) == [
+    "Set its entry for Brigid Router 2, and forward images there",
+    "Remove its entry for Brigid Router",
+  ]
+  expect tab.texts(css("section:nth-of-type(2) dd")) == ["BRG_ROUTER2 10.30.0.6:11112"]
+  expect tab.count(css(".outcome button")) == 6
+}
+
+test "a double click confirms one edit, and it's kept after a reload" {
+  tab = open_tab("/checklists/0")
+  tab.double_click(x_ray_edit)
+  tab.reload()
+  expect tab.texts(css(".progress")) == ["7 of 19 edits confirmed"]
+}
+
+test "following the checklist to its end retires the old router and reroutes its scanners" {
+  tab = open_tab("/checklists/0")
+  confirm_all(tab)
+  expect tab.is_visible("Nothing is left to do. You can close this checklist.")
+  tab.click("Close checklist")
+  expect tab.texts(css(".progress")) == ["Finished, with 19 edits confirmed"]
+  expect tab.texts(css("nav .count")) == ["4"]
+
+  go_to_device(tab, "Harbour X-ray")
+  expect tab.texts(css(".traces a")) == ["Harbour Gateway", "Brigid Router 2", "Main PACS"]
+}
+
+test "the last steps are held back while the successor lacks an image type" {
+  tab = open_tab("/")
+  go_to_device(tab, "Brigid Router 2")
+  tab.click("Edit")
+  tab.click("Tomosynthesis")
+  tab.click("Save device")
+  tab.visit("/checklists/0")
+  expect tab.texts(css(".outlook.danger a")) == ["Breast Unit"]
+
+  for _ in 0..7 { confirm_first(tab) }
+  expect is_announced(
+    tab,
+    "It’s still the only path to an archive for Breast Unit (Tomosynthesis).",
+  )
+  expect tab.texts(css(".progress")) == ["12 of 19 edits confirmed"]
+}
+
+test "canceling keeps what was confirmed and drops the rest" {
+  tab = open_tab("/checklists/0")
+  tab.click("Cancel checklist")
+  tab.click("Keep it")
+  expect tab.count(css(".tasks > li")) == 19
+  tab.click("Cancel checklist")
+  tab.click("Drop the rest")
+  expect tab.count(css(".tasks > li")) == 6
+  tab.visit("/checklists")
+  expect tab.is_visible("No move or replacement is under way.")
+  expect tab.texts(css(".progress")) == ["Canceled, with 6 edits confirmed"]
+}
+
+test "two tabs can work through one checklist together" {
+  (first, second) = (open_tab("/checklists/0"), open_tab("/checklists/0"))
+  first.click(x_ray_edit)
+  second.click("Confirm: Recorded the entry for Brigid Router 2 on Breast Unit")
+  for tab in [first, second] {
+    expect tab.texts(css(".progress")) == ["8 of 19 edits confirmed"]
+  }
+}
