@@ -2,10 +2,12 @@
 import icons { Icon }
 import widgets/toasts
 import ../forms/device_form { DeviceForm }
+import ../forms/plan_forms { MoveForm, ReplaceForm }
 import ../forms/retire_dialog { RetireDialog }
 import ../parts/address_book { AddressBook }
 import ../parts/labels { FeedList, ImageBadges, ReachStatus }
 import ../parts/layout { Layout }
+import ../parts/plan_parts { PlanCard }
 import ../parts/trace_list { TraceList }
 import ../rules/devices { DeviceId, Profile }
 import ../rules/feeds { relying_on }
@@ -31,6 +33,7 @@ pub view DeviceScreen(id: DeviceId) at "/devices/{id}" in Layout {
       <p class="alert">"This device is retired, so none of its connections count."</p>
     }
     <Facts profile={device.profile}/>
+    if store.register.open_plan_for(id) is some(plan) { <PlanCard id={plan}/> }
     if device.is_a(:scanner) {
       <section>
         <header><h2>"Path to an archive"</h2><ReachStatus reach={store.reach(id)}/></header>
@@ -57,17 +60,23 @@ fn reinstate(id: DeviceId) {
   }
 }
 
-type Form = edit_device | retire
+type Form = edit_device | move | replace | retire
 
 view Actions(id: DeviceId) {
   var form: Form? = none
 
   <div class="row">
     <button on.click={@form = :edit_device}><Icon name={icons.pencil}/>"Edit"</button>
+    if store.register.open_plan_for(id) is none {
+      <button on.click={@form = :move}><Icon name={icons.map_pin}/>"Move"</button>
+      <button on.click={@form = :replace}><Icon name={icons.arrow_right_left}/>"Replace"</button>
+    }
     <button on.click={@form = :retire}><Icon name={icons.power}/>"Retire"</button>
   </div>
   match @form {
     some(:edit_device) => <DeviceForm id={id} on.close={@form = none}/>
+    some(:move) => <MoveForm id={id} on.close={@form = none}/>
+    some(:replace) => <ReplaceForm id={id} on.close={@form = none}/>
     some(:retire) => <RetireDialog id={id} on.close={@form = none}/>
     none => {}
   }

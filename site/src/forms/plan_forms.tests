@@ -1,0 +1,84 @@
+import test_tabs { BrowserTab, css, role }
+import ../helpers {
+  confirm_all, confirm_first, go_to_device, is_announced, open_device, type_settings,
+}
+
+with test_tabs
+
+fn plan_to_move_the_gateway() -> BrowserTab {
+  tab = open_device("Harbour Gateway")
+  tab.click("Move")
+  tab.type("Host", "10.40.0.5")
+  tab.click("Create checklist")
+  tab
+}
+
+test "a move lists every device that has the old address, and changes nothing yet" {
+  tab = plan_to_move_the_gateway()
+  expect tab.texts(css("h1")) == ["Move Harbour Gateway to HBR_GATEWAY at 10.40.0.5:11112"]
+  expect tab.texts(css(".subject"))
+    == ["Harbour Gateway", "Harbour X-ray", "Harbour Ultrasound", "Screening Van", "Brigid Router"]
+  expect tab.texts(css(".tally")) == ["0 of 4", "0 of 1"]
+  expect tab.texts(css(".outlook a")) == ["Harbour X-ray", "Screening Van"]
+  expect tab.count(css(".outcome button")) == 1
+
+  go_to_device(tab, "Harbour Gateway")
+  expect tab.texts(css(".facts .mono")) == ["HBR_GATEWAY", "gw.harbour.example", "11112"]
+  expect not tab.is_visible(role(:button, "Move"))
+    and tab.texts(css(".progress")) == ["0 of 5 edits confirmed"]
+}
+
+test "scanners are cut off by a move, and come back as their edits are confirmed" {
+  tab = plan_to_move_the_gateway()
+  confirm_first(tab)
+  expect is_announced(tab, "That cuts off Harbour X-ray (X-ray) and Screening Van (Mammography).")
+  expect tab.texts(css("section:last-of-type dd"))
+    == ["HBR_GATEWAY gw.harbour.example:11112", "HBR_GATEWAY 10.40.0.5:11112"]
+  tab.click("Confirm: Recorded the entry for Harbour Gateway on Brigid Router")
+  tab.click("Confirm: Recorded the entry for Harbour Gateway on Screening Van")
+  expect tab.texts(css(".outlook a")) == ["Harbour X-ray"]
+
+  confirm_all(tab)
+  go_to_device(tab, "Harbour X-ray")
+  expect tab.is_visible("Reaches archive")
+}
+
+test "a move to the same settings, or to another device's address, is refused" {
+  tab = open_device("Main PACS")
+  tab.click("Move")
+  tab.click("Create checklist")
+  expect tab.is_visible("Those are the settings that it has now.")
+  tab.type("Host", "10.10.0.24")
+  tab.click("Create checklist")
+  expect tab.is_visible(
+    "Breast Archive is in service at that host and port, and two devices can’t share them."
+  )
+}
+
+test "a server can be replaced by one that's added on the way" {
+  tab = open_device("Cardiology Archive")
+  tab.click("Replace")
+  tab.click("Create checklist")
+  expect tab.is_visible("Choose one, or add a new archive.")
+  tab.click("Add a new archive to the register")
+  expect tab.value("Site") == "Riverside General" and tab.is_checked("Angiography")
+  tab.type("Name", "Heart VNA")
+  type_settings(tab, "HEART_VNA", "10.20.0.31", "104")
+  tab.click("Save device")
+  tab.click("Create checklist")
+  expect tab.texts(css("h1")) == ["Replace Cardiology Archive with Heart VNA"]
+  expect tab.texts(css(".subject")) == ["Cath Lab", "Heart VNA", "Cardiology Archive", "Cath Lab"]
+}
+
+test "a successor that lacks an image type is pointed out, and one that's busy is refused" {
+  tab = open_device("Cardiology Archive")
+  tab.click("Replace")
+  tab.type("Successor", "Breast Archive")
+  expect tab.is_visible("Breast Archive doesn’t handle Ultrasound, Angiography.")
+
+  go_to_device(tab, "Harbour Gateway")
+  tab.click("Replace")
+  tab.type("Successor", "Brigid Router 2")
+  tab.click("Create checklist")
+  expect tab.is_visible("Brigid Router 2 is already in an open checklist.")
+}
