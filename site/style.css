@@ -55,6 +55,13 @@ main.flow > section { padding-top: 0; border-top: 0 }
 
 nav .count { margin-inline-start: auto }
 
+/* Toasts keep clear of the right edge, where a checklist's buttons are. */
+@media (min-width: 60rem) {
+  .toasts { --toasts-inset: auto 14rem 1rem auto }
+}
+
+.toast[data-kind=warning] { border-color: var(--warning-mark); background: var(--warning-soft) }
+
 /* The rows of work on the lists of problems and on checklists */
 
 .tasks {

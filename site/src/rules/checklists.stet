@@ -4,7 +4,7 @@ import ./feeds { Feed, cut_off }
 import ./network { Network, Refusal, Step }
 import ./plans { Plan, is_ready, remaining_steps, stage }
 
-pub type Progress = confirmed(Moment) | ready | waiting
+pub type Progress = confirmed(Moment) | ready | waiting | on_hold
 
 pub data Item { step: Step, progress: Progress }
 
@@ -15,16 +15,22 @@ pub data SiteItems { key site: Text, items: List<Item> }
 // The order doesn't depend on progress, so a row stays where it is when it's confirmed.
 pub fn items_of(devices: [Device], plan: Plan) -> List<Item> {
   remaining = if plan.state == :open { remaining_steps(devices, plan) } else { List<Step>() }
-  can_go_on = is_in_service(devices, plan.survivor())
   done = plan.confirmed.map(it => Item { step: it.step, progress: :confirmed(it.at) })
+  is_stalled = not is_in_service(devices, plan.survivor())
   to_do = remaining.map(step => Item {
     step,
-    progress: if can_go_on and is_ready(step, remaining) { :ready } else { :waiting },
+    progress: progress_of(is_stalled, is_ready(step, remaining)),
   })
 
   (done + to_do).sorted_by(
     item => (stage(item.step.change), item.step.device, item.step.peer() else 0)
   )
+}
+
+table progress_of(is_stalled: Bool, is_next: Bool) -> Progress {
+  true  | _     => :on_hold
+  false | true  => :ready
+  false | false => :waiting
 }
 
 // The sites come in the order of their first items.

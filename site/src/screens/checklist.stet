@@ -87,6 +87,7 @@ view ItemRow(id: PlanId, item: Item) {
           <Icon name={icons.circle_check}/>{locale.date_time(at)}
         </span>
         :waiting => <span class="muted no-print">{waits_for(step.change)}</span>
+        :on_hold => <span class="muted no-print">"On hold"</span>
         // The page may shift under a double click, whose second half mustn't confirm another edit.
         :ready => <button
           class="no-print"
@@ -101,7 +102,7 @@ view ItemRow(id: PlanId, item: Item) {
 }
 
 table waits_for(change: Change) -> Str {
-  :readdress(_) or :write_entry(_, _) => "Not yet"
+  :readdress(_) or :write_entry(_, _) => "After the move"
   :retire                             => "After the new entries"
   :erase_entry(_)                     => "After the retirement"
 }

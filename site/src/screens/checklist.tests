@@ -1,5 +1,5 @@
 import test_tabs { css, open_tab }
-import ../helpers { confirm_all, confirm_first, go_to_device, is_announced }
+import ../helpers { confirm_all, confirm_first, go_to_device, is_announced, open_device }
 
 with test_tabs
 
@@ -77,4 +77,15 @@ test "two tabs can work through one checklist together" {
   for tab in [first, second] {
     expect tab.texts(css(".progress")) == ["8 of 19 edits confirmed"]
   }
+}
+
+test "a checklist is on hold while its successor is retired" {
+  tab = open_device("Brigid Router 2")
+  tab.click("Retire")
+  tab.click("Retire device")
+  tab.visit("/checklists/0")
+  expect tab.is_visible(
+    "Brigid Router 2 is retired. Put it back in service, or cancel this checklist."
+  )
+  expect tab.texts(css(".outcome .muted")) == List.filled(13, Text("On hold"))
 }
