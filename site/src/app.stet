@@ -6,6 +6,7 @@ import ./screens/checklist
 import ./screens/checklist_index
 import ./screens/device
 import ./screens/inventory
+import ./screens/overview
 import ./screens/paths
 import ./screens/problem_list
 

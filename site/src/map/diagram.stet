@@ -1,5 +1,5 @@
 // Lays the network out from left to right: each site's scanners and routers in a band, and then the
-// archives. Every scanner and router has a row to itself, so a wire never runs behind another box.
+// archives. Every scanner and router has a row to itself, which leaves the way clear for its wires.
 import ../rules/devices { Device, DeviceId, ids_of, sites_of }
 import ../rules/traces { receivers_of }
 
@@ -45,13 +45,14 @@ fn wires_of(devices: [Device]) -> List<Wire> {
     .filter(wire => not devices[wire.to].is_retired)
 }
 
-// A router is drawn to the right of those that forward to it, as far as the columns allow.
+// How many columns each router is drawn from the last. It goes to the left of those that it
+// forwards to, as far as the columns allow.
 fn router_depths(devices: [Device], wires: [Wire]) -> Map<DeviceId, Int> {
   var depths = Map.of(ids_of(devices, :router), id => (id, 0))
   for _ in 1..most_router_columns {
     for wire in wires {
       if depths.get(wire.from) is some(from) and depths.get(wire.to) is some(to) {
-        depths[wire.to] = max(to, min(from + 1, most_router_columns - 1))
+        depths[wire.from] = max(from, min(to + 1, most_router_columns - 1))
       }
     }
   }
@@ -77,7 +78,7 @@ fn Diagram.add_band(edit self, devices: [Device], site: Str, depths: Map<DeviceI
 
   top = if @bands.is_empty() { 0 } else { @height + band_gap }
   for row, id in rows {
-    column = (depths.get(id) else -1) + 1
+    column = if depths.get(id) is some(depth) { @router_columns - depth } else { 0 }
     @spots[id] = Spot {
       x: @column_x(column),
       y: top + band_heading + row * row_height + row_height / 2,
@@ -114,8 +115,15 @@ pub fn Diagram.spot(self, id: DeviceId) -> Spot {
 pub fn Diagram.path_of(self, wire: Wire) -> Text {
   (from, to) = (@spot(wire.from), @spot(wire.to))
   (start, gap) = (from.x + box_width, @column_pitch() - box_width)
-  bend = max(start, to.x - gap)
-  "M{start} {from.y} H{bend} C{bend + gap / 2} {from.y} {to.x - gap / 2} {to.y} {to.x} {to.y}"
+  (bend, y) = (max(start, to.x - gap), from.y + @offset_of(wire))
+  "M{start} {y} H{bend} C{bend + gap / 2} {y} {to.x - gap / 2} {to.y} {to.x} {to.y}"
+}
+
+// Wires from one sender run side by side, so that a working one can't hide one that's broken.
+fn Diagram.offset_of(self, wire: Wire) -> Int {
+  levels = @wires.filter(other => other.from == wire.from).map(other => @spot(other.to).y)
+  above = levels.count(level => level < @spot(wire.to).y)
+  box_height * (above + 1) / (levels.size + 1) - box_height / 2
 }
 
 // A device, with everything upstream and downstream of it.

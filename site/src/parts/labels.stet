@@ -6,11 +6,11 @@ import ../rules/problems { Trouble }
 import ../rules/settings { Field, Settings }
 import ../store
 
-pub view KindIcon(kind: Kind) {
+pub fn icon_of(kind: Kind) -> icons.Drawing {
   match kind {
-    :scanner => <Icon name={icons.scan_line}/>
-    :router => <Icon name={icons.split}/>
-    :archive => <Icon name={icons.database}/>
+    :scanner => icons.scan_line
+    :router => icons.split
+    :archive => icons.database
   }
 }
 
@@ -18,7 +18,7 @@ pub view DeviceLink(id: DeviceId) {
   device = store.devices.get(id) else return
 
   <a class="device-link" class.retired={device.is_retired} href="/devices/{id}">
-    <KindIcon kind={device.profile.kind}/>{device.name()}
+    <Icon name={icon_of(device.profile.kind)}/>{device.name()}
   </a>
 }
 

@@ -11,6 +11,7 @@ pub view Layout(children: view()) {
     <header>
       <a class="brand" href="/"><Icon name={icons.scan_line}/>"Connection Register"</a>
       <nav>
+        <NavLink section="" label="Overview"><Icon name={icons.waypoints}/></NavLink>
         <NavLink section="problems" label="Problems" count={store.problems.size}>
           <Icon name={icons.triangle_alert}/>
         </NavLink>

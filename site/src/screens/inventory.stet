@@ -4,7 +4,7 @@ import icons { Icon }
 import router
 import extra/data_table { DataTable, column }
 import ../forms/device_form { DeviceForm }
-import ../parts/labels { KindIcon }
+import ../parts/labels { icon_of }
 import ../parts/layout { Layout }
 import ../rules/devices { DeviceId, Kind }
 import ../store
@@ -87,7 +87,7 @@ pub view Inventory() at "/devices" in Layout {
     view cell(row, field) {
       match field {
         "name" => <a class="row-link device-link" href="/devices/{row.id}">
-          <KindIcon kind={row.kind}/>{row.name}
+          <Icon name={icon_of(row.kind)}/>{row.name}
         </a>
         "status" => <span class="status {row.tone.name}">{row.status}</span>
         else => "{@table.cell_text(row, field)}"

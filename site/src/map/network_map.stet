@@ -1,0 +1,116 @@
+// Draws the network. Pointing at a device picks out everything that its images pass through.
+import icons { Icon }
+import extra/zoomable { Zoomable }
+import ../parts/labels { icon_of }
+import ../rules/devices { DeviceId }
+import ../store
+import ./diagram { Diagram, Spot, Wire, archive_height, box_height, box_width, diagram_width }
+import ./scenario { Look, Scenario }
+
+const longest_label = 19
+
+pub view NetworkMap(scenario: Scenario) {
+  var pointed_at: DeviceId? = none
+  live diagram = Diagram(store.devices)
+  live lineage = @pointed_at.map(id => @diagram.lineage(id))
+
+  fn is_dimmed(id: DeviceId) -> Bool { @lineage is some(ids) and not ids.has(id) }
+
+  <Zoomable label="Map of the network" class="map">
+    <svg
+      viewBox="0 0 {diagram_width} {@diagram.height}"
+      width={diagram_width}
+      height={@diagram.height}
+    >
+      for band in @diagram.bands {
+        <rect class="band" y={band.top} width={@diagram.band_width()} height={band.height} rx="8"/>
+        <text class="site" x="14" y={band.top + 20}>{band.site}</text>
+      }
+      for wire in @diagram.wires key (wire.from, wire.to) {
+        <WireLine
+          diagram={@diagram}
+          wire={wire}
+          look={scenario.wire_look(wire)}
+          is_dimmed={is_dimmed(wire.from) or is_dimmed(wire.to)}
+        />
+      }
+      for id, spot in @diagram.spots {
+        <DeviceBox
+          id={id}
+          spot={spot}
+          look={scenario.box_look(id)}
+          is_dimmed={is_dimmed(id)}
+          on.point={@pointed_at = value}
+        />
+      }
+    </svg>
+  </Zoomable>
+}
+
+view WireLine(diagram: Diagram, wire: Wire, look: Look, is_dimmed: Bool) {
+  from = store.devices.get(wire.from) else return
+  to = store.devices.get(wire.to) else return
+
+  <path
+    class="wire {look.name}"
+    class.dimmed={is_dimmed}
+    d={diagram.path_of(wire)}
+    role="img"
+    aria-label="{from.name()} to {to.name()}: {look.label}"
+  />
+}
+
+view DeviceBox(id: DeviceId, spot: Spot, look: Look, is_dimmed: Bool, on.point: DeviceId?) {
+  device = store.devices.get(id) else return
+  is_archive = device.is_a(:archive)
+  height = if is_archive { archive_height } else { box_height }
+
+  <g transform="translate({spot.x} {spot.y})">
+    <a
+      class="box {device.profile.kind.name} {look.name}"
+      class.dimmed={is_dimmed}
+      href="/devices/{id}"
+      aria-label="{device.name()}: {look.label}"
+      on.pointerenter={on.point(id)}
+      on.pointerleave={on.point(none)}
+      on.focus={on.point(id)}
+      on.blur={on.point(none)}
+    >
+      <title>"{device.name()}, {device.profile.settings.summary()}"</title>
+      <rect
+        y={-height / 2}
+        width={box_width}
+        height={height}
+        rx={if device.is_a(:router) { 14 } else { 6 }}
+      />
+      <g transform="translate(9 -8) scale(0.66)"><Icon name={icon_of(device.profile.kind)}/></g>
+      <text x="32" y={if is_archive { -3 } else { 4 }}>
+        {shortened(device.name())}
+      </text>
+      if is_archive {
+        <text class="place" x="32" y="13">{shortened(device.profile.site)}</text>
+      }
+    </a>
+  </g>
+}
+
+// SVG text doesn't wrap or clip itself.
+fn shortened(name: Str) -> Text {
+  if name.char_count() <= longest_label { return name }
+
+  var short = ""
+  for char in name.chars {
+    if short.char_count() < longest_label - 1 { short.push_char(char) }
+  }
+
+  "{short}…"
+}
+
+pub view Legend() {
+  <ul class="legend">
+    <li><span class="swatch working"></span>"Working"</li>
+    <li><span class="swatch broken"></span>"Broken"</li>
+    <li><span class="status warning">"Partly cut off"</span></li>
+    <li><span class="status danger">"Cut off"</span></li>
+  </ul>
+}

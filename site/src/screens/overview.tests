@@ -1,0 +1,65 @@
+import test_tabs { BrowserTab, css, open_tab }
+
+with test_tabs
+
+fn boxes(tab: BrowserTab, look: Str) -> List<Text> { tab.texts(css(".box{look} text:not(.place)")) }
+
+fn has_wire(tab: BrowserTab, label: Str) -> Bool {
+  tab.count(css("path[aria-label='{label}']")) == 1
+}
+
+test "the figures count scanners with every type archived, problems, and edits that are left" {
+  tab = open_tab("/")
+  expect tab.is_visible("17 devices in service at 4 sites")
+  expect tab.texts(css(".figures strong")) == ["8 of 11", "4", "13"]
+}
+
+test "the map marks the scanners that are cut off and the wires that are broken" {
+  tab = open_tab("/")
+  expect tab.count(css(".box")) == 17 and tab.count(css("path.wire")) == 18
+  expect boxes(tab, ".broken") == ["MRI 2", "Harbour Ultrasound"]
+  expect boxes(tab, ".partly") == ["Screening Van"]
+  expect tab.count(css("path.broken")) == 3
+  for wire in [
+    "MRI 2 to Main PACS",
+    "Cath Lab to Cardiology Archive",
+    "Harbour Ultrasound to Harbour Gateway",
+  ] {
+    expect has_wire(tab, "{wire}: broken")
+  }
+}
+
+test "choosing an image type shows only what carries it" {
+  tab = open_tab("/")
+  tab.type("Image type", "Tomosynthesis")
+  expect boxes(tab, ".broken") == ["Screening Van"]
+  expect boxes(tab, ".working")
+    == ["Brigid Router", "Brigid Router 2", "Breast Unit", "Breast Archive"]
+  expect has_wire(tab, "Screening Van to Harbour Gateway: broken")
+  expect has_wire(tab, "Brigid Router to Breast Archive: working")
+  expect has_wire(tab, "Brigid Router to Main PACS: not involved")
+}
+
+test "a trial outage shows who would be cut off, and saves nothing" {
+  tab = open_tab("/")
+  tab.type("Try an outage", "Harbour Gateway is down")
+  expect tab.is_visible(
+    "Losing Harbour Gateway would cut off Harbour X-ray (X-ray) and Screening Van (Mammography)."
+  )
+  expect boxes(tab, ".broken") == ["MRI 2", "Harbour X-ray", "Harbour Ultrasound", "Screening Van"]
+  expect tab.is_disabled("Undo")
+
+  tab.type("Try an outage", "Main PACS is down")
+  expect tab.has_text(css(".outage"), "PET-CT (CT, PET), and 4 more scanners.")
+  tab.click("End the trial")
+  expect boxes(tab, ".broken") == ["MRI 2", "Harbour Ultrasound"]
+}
+
+test "pointing at a device picks out its path, and a click opens it" {
+  tab = open_tab("/")
+  tab.resize(1360, 1000)
+  tab.hover("Cath Lab: working")
+  expect boxes(tab, ":not(.dimmed)") == ["Cath Lab", "Main PACS", "Cardiology Archive"]
+  tab.click("Cath Lab: working")
+  expect tab.texts(css("h1")) == ["Cath Lab"]
+}
