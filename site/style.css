@@ -51,7 +51,9 @@ main.flow > section { padding-top: 0; border-top: 0 }
   text-underline-offset: 0.25em;
 }
 
-.tools { --gap: 0.15rem }
+.tools { --gap: 0.15rem; flex-wrap: nowrap }
+.tools > :first-child { margin-inline-end: auto }
+main > .notice { display: block; max-width: none; margin-top: -0.75rem; padding-block: 0.4rem; font-size: 0.92em }
 
 nav .count { margin-inline-start: auto }
 

@@ -20,10 +20,22 @@ const storage_key = "register"
 var history = undo.History<Saved>.new(max_steps: 50)
 
 // Undo would erase another tab's work, so the history ends when one saves.
-live slot = storage.slot(storage_key, example(), area: :unsent, on.outside_change: @history.clear())
+live slot = storage.slot(
+  storage_key,
+  example(),
+  area: :unsent,
+  shows_notice: false,
+  on.outside_change: @history.clear(),
+)
 
 pub live register = @slot.value.register
 pub live is_example = @slot.value.is_example
+
+pub live is_untouched =
+  @devices.is_empty() or (@is_example and not @is_unreadable and @register == example_register())
+
+pub live is_unreadable = @slot.is_unreadable
+pub live has_save_failed = @slot.has_failed
 pub live devices = @register.network.devices
 pub live scanners = ids_of(@devices, :scanner)
 pub live problems = find_problems(@devices)
@@ -75,6 +87,23 @@ fn announce(news: Str, before: Saved) {
     )
   }
 }
+
+pub fn replace_register(replacement: Register, news: Str) {
+  replace_saved(Saved { register: replacement, latest_change: news })
+}
+
+pub fn load_example() {
+  replace_saved(Saved { ..example(), latest_change: "Loaded the example" })
+}
+
+fn replace_saved(saved: Saved) {
+  @slot.read_again()
+  @history.record(@slot.value)
+  @slot.set(saved)
+  toasts.show("{saved.latest_change}.", kind: :success, duration: 3s)
+}
+
+pub fn saved_text() -> Text { Storage.get(:unsent, storage_key) else "" }
 
 pub fn undo_change() {
   @slot.read_again()

@@ -1,5 +1,6 @@
 // Puts what the rules find into sentences.
 import locale
+import ./rules/checklists { Item }
 import ./rules/connections { Fault }
 import ./rules/devices { Device, DeviceId, ImageType }
 import ./rules/feeds { Feed, by_scanner }
@@ -112,5 +113,16 @@ pub fn explain_plan_refusal(devices: [Device], refusal: PlanRefusal) -> Text {
     :goes_nowhere => "Those are the settings that it has now."
     :not_open => "That checklist has been closed."
     :not_ready => "That edit is no longer the next to be made."
+  }
+}
+
+pub fn progress_of(item: Item) -> Str {
+  match (item.progress, item.step.change) {
+    (:confirmed(_), _) => "Confirmed"
+    (:ready, _) => "To do"
+    (:on_hold, _) => "On hold"
+    (:waiting, :erase_entry(_)) => "After the retirement"
+    (:waiting, :retire) => "After the new entries"
+    (:waiting, _) => "After the move"
   }
 }

@@ -5,6 +5,7 @@ import widgets/dialog
 import widgets/toasts
 import widgets/tooltips
 import ../store
+import ./file_menu { FileMenu, StorageNotice }
 
 pub view Layout(children: view()) {
   <div class="shell side">
@@ -22,6 +23,7 @@ pub view Layout(children: view()) {
         </NavLink>
       </nav>
       <div class="row tools">
+        <FileMenu/>
         <button
           class="ghost icon"
           aria-label="Undo"
@@ -42,7 +44,7 @@ pub view Layout(children: view()) {
         </button>
       </div>
     </header>
-    <main class="flow">children()</main>
+    <main class="flow"><StorageNotice/>children()</main>
     <dialog.ConfirmDialog/>
     <toasts.ToastList/>
     <tooltips.Tooltips/>

@@ -5,6 +5,8 @@
 
 /* On paper, each edit that's left has a box to tick. */
 @media print {
+  .outcome { display: flex; gap: 0.5rem }
+
   li:not(.confirmed) .outcome::after {
     content: "";
     display: block;

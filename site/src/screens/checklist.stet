@@ -3,13 +3,15 @@ import icons { Icon }
 import locale
 import widgets/dialog
 import widgets/toasts
+import ../parts/file_menu { download }
 import ../parts/labels { DeviceLink, SettingsLine }
 import ../parts/layout { Layout }
 import ../parts/plan_parts { OutlookNote, PlanProgress }
 import ../rules/checklists { Item, by_site, items_of }
-import ../rules/network { Change, Refusal, Step }
+import ../rules/network { Refusal, Step }
 import ../rules/plans { Plan }
 import ../rules/register { PlanId, PlanRefusal }
+import ../sheets { checklist_sheet }
 import ../store
 import ../words
 
@@ -37,6 +39,12 @@ view Checklist(id: PlanId, plan: Plan) {
     </hgroup>
     <div class="row no-print">
       <button on.click={Window.print()}><Icon name={icons.printer}/>"Print"</button>
+      <button
+        aria-label="Download as CSV"
+        on.click={download("checklist.csv", checklist_sheet(store.devices, plan))}
+      >
+        <Icon name={icons.download}/>"CSV"
+      </button>
       if plan.state == :open and @items.all(item => item.is_confirmed()) {
         <button class="primary" on.click={close(id, "Closed the checklist")}>
           "Close checklist"
@@ -86,8 +94,7 @@ view ItemRow(id: PlanId, item: Item) {
         :confirmed(at) => <span class="success">
           <Icon name={icons.circle_check}/>{locale.date_time(at)}
         </span>
-        :waiting => <span class="muted no-print">{waits_for(step.change)}</span>
-        :on_hold => <span class="muted no-print">"On hold"</span>
+        :waiting | :on_hold => <span class="muted">{words.progress_of(item)}</span>
         // The page may shift under a double click, whose second half mustn't confirm another edit.
         :ready => <button
           class="no-print"
@@ -99,12 +106,6 @@ view ItemRow(id: PlanId, item: Item) {
       }
     </div>
   </li>
-}
-
-table waits_for(change: Change) -> Str {
-  :readdress(_) or :write_entry(_, _) => "After the move"
-  :retire                             => "After the new entries"
-  :erase_entry(_)                     => "After the retirement"
 }
 
 fn confirm(id: PlanId, step: Step) {

@@ -1,0 +1,115 @@
+import json
+import test_tabs { BrowserTab, css, open_tab }
+import ../example { example_register }
+import ../helpers { open_device }
+
+with test_tabs
+
+fn choose(tab: BrowserTab, item: Str) {
+  tab.click("File")
+  tab.click(item)
+}
+
+fn restore(tab: BrowserTab, text: Str) {
+  choose(tab, "Restore a backup…")
+  tab.add_file("backup.json", "application/json", text.bytes)
+  tab.drop_files(css(".drop-zone"), ["backup.json"])
+}
+
+fn last_download(tab: BrowserTab) -> Text {
+  downloads = tab.downloads()
+  downloads[downloads.size - 1].text()
+}
+
+test "every screen of an empty register says what to do next" {
+  tab = open_tab("/")
+  tab.click("Start your own register")
+  expect tab.is_visible("No devices have been recorded yet.") and tab.count(css(".notice")) == 0
+  for (path, text) in [
+    ("/", "Nothing is in service yet"),
+    ("/paths", "There are no scanners in service to trace."),
+    ("/checklists", "No move or replacement is under way."),
+    ("/checklists/0", "That checklist isn’t in this register"),
+  ] {
+    tab.visit(path)
+    expect tab.is_visible(text)
+  }
+}
+
+test "a register with work in it is replaced only after a yes, and Undo brings it back" {
+  tab = open_device("Cardiology Archive")
+  tab.click("Retire")
+  tab.click("Retire device")
+  choose(tab, "Load the example")
+  tab.click("Cancel")
+  expect tab.is_visible("Put back in service")
+
+  choose(tab, "Start an empty register")
+  tab.click("Start empty")
+  tab.click("Undo")
+  expect tab.texts(css("tr:has(.status.muted) a")) == ["Legacy PACS", "Cardiology Archive"]
+}
+
+test "a backup brings back the devices, the entries and the checklists" {
+  tab = open_tab("/")
+  choose(tab, "Download a backup")
+  choose(tab, "Start an empty register")
+  restore(tab, last_download(tab))
+  expect tab.texts(css(".figures strong")) == ["8 of 11", "4", "13"]
+}
+
+test "a file that's damaged, or breaks a rule, changes nothing" {
+  set_time_limit(120s)
+  good = json.encode(example_register())
+  tab = open_tab("/devices")
+  restore(tab, match each(0..5) {
+    0 => `{}`
+    1 => good.first_bytes(500)
+    2 => good.replace("11112", "70000")
+    3 => good.replace(`"replace":13`, `"replace":99`)
+    else => good.replace(`["mr"]`, `["mr","mr"]`)
+  })
+
+  expect tab.has_text(
+    css("dialog .alert"),
+    "That isn’t a backup of a register, so nothing has changed",
+  )
+  tab.click("Cancel")
+  expect tab.count(css("tbody tr")) == 18 and tab.is_disabled("Undo")
+}
+
+test "the inventory and a checklist can be downloaded as spreadsheets" {
+  tab = open_tab("/checklists/0")
+  choose(tab, "Download the devices as CSV")
+  devices = last_download(tab)
+  expect devices.lines().size == 19
+  expect devices.lines()[4]
+    == `Riverside General,PET-CT,Scanner,RIV_PETCT,10.20.4.31,104,"CT, PET",In service,`
+
+  tab.click("Download as CSV")
+  edits = last_download(tab)
+  expect edits.lines().size == 20
+  expect edits.lines()[2]
+    == "St Brigid’s,X-ray Room 3,Set its entry for Brigid Router 2,BRG_ROUTER2,10.30.0.6,11112,To do"
+  expect edits.lines()[19]
+    == "Data Centre,Breast Archive,Remove its entry for Brigid Router,,,,After the retirement"
+}
+
+test "the page says so when it can't save" {
+  tab = open_device("Cardiology Archive")
+  tab.set_storage_full(true)
+  tab.click("Retire")
+  tab.click("Retire device")
+  expect tab.is_visible(
+    "This browser couldn’t save your last change. Download a backup before you leave."
+  )
+  expect tab.is_visible("Put back in service")
+}
+
+test "a saved register that can't be read is offered for download" {
+  tab = open_tab("/devices")
+  tab.store(:unsent, "register", "damaged")
+  tab.reload()
+  tab.click("Download what was saved")
+  expect last_download(tab) == "damaged"
+}
