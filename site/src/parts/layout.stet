@@ -5,10 +5,11 @@ import widgets/dialog
 import widgets/toasts
 import widgets/tooltips
 import ../store
+import ./commands { DeviceFinder }
 import ./file_menu { FileMenu, StorageNotice }
 
 pub view Layout(children: view()) {
-  <div class="shell side">
+  <div class="shell side" on.keydown={commands.hear(event)}>
     <header>
       <a class="brand" href="/"><Icon name={icons.scan_line}/>"Connection Register"</a>
       <nav>
@@ -22,29 +23,10 @@ pub view Layout(children: view()) {
           <Icon name={icons.list_checks}/>
         </NavLink>
       </nav>
-      <div class="row tools">
-        <FileMenu/>
-        <button
-          class="ghost icon"
-          aria-label="Undo"
-          data-tip="Undo"
-          disabled={not store.can_undo}
-          on.click={store.undo_change()}
-        >
-          <Icon name={icons.undo_2}/>
-        </button>
-        <button
-          class="ghost icon"
-          aria-label="Redo"
-          data-tip="Redo"
-          disabled={not store.can_redo}
-          on.click={store.redo_change()}
-        >
-          <Icon name={icons.redo_2}/>
-        </button>
-      </div>
+      <Tools/>
     </header>
     <main class="flow"><StorageNotice/>children()</main>
+    <DeviceFinder/>
     <dialog.ConfirmDialog/>
     <toasts.ToastList/>
     <tooltips.Tooltips/>
@@ -59,4 +41,36 @@ view NavLink(section: Str, label: Str, count: Int = 0, children: view()) {
     {label}
     if count > 0 { <span class="badge count">{count}</span> }
   </a>
+}
+
+view Tools() {
+  <div class="row tools">
+    <FileMenu/>
+    <button
+      class="ghost icon"
+      aria-label="Find a device"
+      data-tip="Find a device"
+      on.click={commands.find_device()}
+    >
+      <Icon name={icons.search}/>
+    </button>
+    <button
+      class="ghost icon"
+      aria-label="Undo"
+      data-tip="Undo"
+      disabled={not store.can_undo}
+      on.click={store.undo_change()}
+    >
+      <Icon name={icons.undo_2}/>
+    </button>
+    <button
+      class="ghost icon"
+      aria-label="Redo"
+      data-tip="Redo"
+      disabled={not store.can_redo}
+      on.click={store.redo_change()}
+    >
+      <Icon name={icons.redo_2}/>
+    </button>
+  </div>
 }
