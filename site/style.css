@@ -39,6 +39,11 @@ main.flow > section { padding-top: 0; border-top: 0 }
 
 .feeds li { display: grid; place-content: start; justify-items: start; gap: 0.3rem; margin: 0 }
 
+/* Where a table's rows become cards, such a cell gets the whole width. */
+@media (max-width: 40rem) {
+  td.own-line { grid-column: 1 / -1; flex-basis: 100% }
+}
+
 .settings > * { display: inline-block; overflow-wrap: anywhere }
 .settings > :first-child { margin-inline-end: 0.5ch; white-space: pre }
 
@@ -53,7 +58,13 @@ main.flow > section { padding-top: 0; border-top: 0 }
 
 .tools { --gap: 0.15rem; flex-wrap: nowrap }
 .tools > :first-child { margin-inline-end: auto }
-main > .notice { display: block; max-width: none; margin-top: -0.75rem; padding-block: 0.4rem; font-size: 0.92em }
+main > .notice { display: block; max-width: none; margin-block: -0.75rem 1.25rem; padding-block: 0.4rem; font-size: 0.92em }
+
+@media (max-width: 24rem) {
+  .brand { font-size: 0.9rem }
+  .tools { --gap: 0px }
+  .tools > :first-child { padding-inline: 0.4rem }
+}
 
 nav .count { margin-inline-start: auto }
 

@@ -61,7 +61,7 @@ fn router_depths(devices: [Device], wires: [Wire]) -> Map<DeviceId, Int> {
 }
 
 fn Diagram.column_pitch(self) -> Int {
-  (diagram_width - margin - box_width) / (@router_columns + 1)
+  (diagram_width - 2 * margin - box_width) / (@router_columns + 1)
 }
 
 fn Diagram.column_x(self, column: Int) -> Int { margin + column * @column_pitch() }

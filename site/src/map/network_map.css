@@ -1,4 +1,4 @@
-svg { width: 100%; height: auto; font-size: 12.5px }
+svg { width: 100%; height: auto; overflow: visible; font-size: 12.5px }
 
 .band { fill: var(--secondary); opacity: 0.6 }
 .site { fill: var(--muted-foreground); font-size: 11px; font-weight: 600; letter-spacing: 0.06em; text-transform: uppercase }

@@ -37,10 +37,10 @@ pub view AddressBook(id: DeviceId) {
   var open: OpenEntry? = none
   live rows = rows_for(id)
   live columns = [
-    column("name", "With"),
-    column("here", "This device’s entry", has_data: false),
-    column("there", "Their entry for this device", has_data: false),
-    column("verdict", "Connection", cell_class: "wrap"),
+    column("name", "Device"),
+    column("here", "This device’s entry", cell_class: "own-line", has_data: false),
+    column("there", "Their entry for this device", cell_class: "own-line", has_data: false),
+    column("verdict", "Connection", cell_class: "wrap own-line"),
   ]
   live table = data_table.table(@rows, row => "{row.peer}", @columns, default_sort: "name")
 

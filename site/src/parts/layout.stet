@@ -13,13 +13,13 @@ pub view Layout(children: view()) {
     <header>
       <a class="brand" href="/"><Icon name={icons.scan_line}/>"Connection Register"</a>
       <nav>
-        <NavLink section="" label="Overview"><Icon name={icons.waypoints}/></NavLink>
-        <NavLink section="problems" label="Problems" count={store.problems.size}>
+        <NavLink to="/" label="Overview"><Icon name={icons.waypoints}/></NavLink>
+        <NavLink to="/problems" label="Problems" count={store.problems.size}>
           <Icon name={icons.triangle_alert}/>
         </NavLink>
-        <NavLink section="paths" label="Paths"><Icon name={icons.route}/></NavLink>
-        <NavLink section="devices" label="Devices"><Icon name={icons.server}/></NavLink>
-        <NavLink section="checklists" label="Checklists" count={store.open_plans.size}>
+        <NavLink to="/paths" label="Paths"><Icon name={icons.route}/></NavLink>
+        <NavLink to="/devices" label="Devices"><Icon name={icons.server}/></NavLink>
+        <NavLink to="/checklists" label="Checklists" count={store.open_plans.size}>
           <Icon name={icons.list_checks}/>
         </NavLink>
       </nav>
@@ -33,10 +33,10 @@ pub view Layout(children: view()) {
   </div>
 }
 
-view NavLink(section: Str, label: Str, count: Int = 0, children: view()) {
-  live is_current = (router.segments().first() else "") == section
+view NavLink(to: Href, label: Str, count: Int = 0, children: view()) {
+  live is_current = "/{router.segments().first() else ""}" == "{to}"
 
-  <a href="/{section}" aria-current={if @is_current { "page" }}>
+  <a href={to} aria-current={if @is_current { "page" }}>
     children()
     {label}
     if count > 0 { <span class="badge count">{count}</span> }

@@ -14,3 +14,7 @@
 .facts dd.mono { font-size: 1.05em; font-weight: 600 }
 .types { flex: 1 1 16rem }
 .notes { flex-basis: 100%; white-space: pre-wrap }
+
+@media (max-width: 30rem) {
+  .row > button > :global(svg) { display: none }
+}

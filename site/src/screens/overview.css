@@ -13,7 +13,11 @@
 .figures strong { font-size: 1.8rem; letter-spacing: -0.02em; white-space: nowrap }
 .figures span { color: var(--muted-foreground); line-height: 1.3 }
 
-main > section.map-panel { margin-top: 1.25rem }
 .map-panel > header { justify-content: space-between; align-items: center }
 .map-panel select { width: auto; max-width: 100% }
 .outage { display: flex; flex-wrap: wrap; justify-content: space-between; gap: 0.25rem 1rem; max-width: none }
+
+@media (max-width: 48rem) {
+  .map-panel .row { flex: 1 1 100%; flex-wrap: nowrap; min-width: 0 }
+  .map-panel select { flex: 1 1 0; min-width: 0 }
+}

@@ -26,7 +26,7 @@ pub view Overview() at "/" in Layout {
   } else {
     <header>
       <hgroup>
-        <h1>"Overview"</h1>
+        <h1>"Can every scanner reach an archive?"</h1>
         <p>
           "{@in_service.with_noun("device", "devices")} in service at {@sites.with_noun("site", "sites")}"
         </p>
