@@ -1,6 +1,6 @@
 import json
-import ./devices { Entry }
-import ./feeds { Feed, archived_feeds }
+import ./devices { Entry, ImageType, Kind }
+import ./feeds { Feed, all_feeds, archived_feeds }
 import ./fixtures { connected, network_of, settings_with }
 import ./problems { find_problems }
 
@@ -132,4 +132,117 @@ test "a plan has to end at a new address that's free" {
   ) fails PlanRefusal.address_taken(0)
   register.record(Step { device: 4, change: :readdress(settings_with(103)) })
   expect register.start_plan(3, :replace(4), Clock.now()) fails PlanRefusal.address_taken(3)
+}
+
+// A slow, plain reading of the brief, which shares no code with the rules.
+fn model_reaches(devices: [Device], at: DeviceId, image: ImageType, hops_left: Int) -> Bool {
+  here = devices[at]
+  if here.is_retired or not here.profile.image_types.has(image) { return false }
+  if here.profile.kind == :archive { return true }
+
+  hops_left > 0 and here.book.any((next, entry) => {
+    there = devices[next]
+    agree = entry.settings == there.profile.settings
+      and there.book.get(at)?.settings == here.profile.settings
+    goes_on = there.profile.kind == :archive
+      or (there.profile.kind == :router and (here.profile.kind == :scanner or entry.forwards))
+    agree and goes_on and model_reaches(devices, next, image, hops_left - 1)
+  })
+}
+
+fn model_feeds(devices: [Device]) -> Set<Feed> {
+  var feeds = Set<Feed>()
+  for scanner, device in devices {
+    for image in device.profile.image_types {
+      if device.profile.kind == :scanner and model_reaches(devices, scanner, image, 4) {
+        feeds.add(Feed { scanner, image })
+      }
+    }
+  }
+
+  feeds
+}
+
+type Pick = Int where 0 <= it <= 6
+
+type Event =
+  | list(Pick, Pick, forwards: Bool)
+  | unlist(Pick, Pick)
+  | drop_mr(Pick)
+  | retire(Pick)
+  | reinstate(Pick)
+  | plan_move(Pick)
+  | plan_replacement(Pick)
+  | confirm(plan: Pick, step: Pick)
+
+const twins: List<DeviceId> = [1, 0, 3, 4, 2, 6, 5]
+
+fn meshed() -> Register {
+  kinds: List<Kind> = [:scanner, :scanner, :router, :router, :router, :archive, :archive]
+  register_of(connected(kinds, [(0, 2), (1, 3), (1, 6), (2, 3), (3, 5)]))
+}
+
+fn Register.undergo(edit self, event: Event) {
+  devices = copy @network.devices
+  match event {
+    :list(device, peer, forwards) => @record(Step {
+      device,
+      change: :write_entry(peer, Entry { settings: devices[peer].profile.settings, forwards }),
+    })
+    :unlist(device, peer) => @record(Step { device, change: :erase_entry(peer) })
+    :drop_mr(id) => @revise(id, Profile { ..devices[id].profile, image_types: [:ct] })
+    :retire(device) => @record(Step { device, change: :retire })
+    :reinstate(id) => @reinstate(id)
+    :plan_move(id) => _ = @start_plan(id, :move(settings_with(200 + id)), Clock.now())
+    :plan_replacement(id) => _ = @start_plan(id, :replace(twins[id]), Clock.now())
+    :confirm(plan, step) => {
+      id = plan % max(@plans.size, 1)
+      steps = if @plans.is_empty() { return } else { @steps(id) }
+      if not steps.is_empty() { @confirm(id, steps[step % steps.size], Clock.now()) }
+    }
+  }
+}
+
+test "whatever happens, paths and retirements agree with a plain model" (events: List<Event>) {
+  var register = meshed()
+  for event in events {
+    var devices = copy register.network.devices
+    is_accepted = {
+      register.undergo(event)
+      true
+    } catch _ {
+      false
+    }
+
+    expect archived_feeds(register.network.devices) == model_feeds(register.network.devices)
+
+    if event is :retire(id) and not devices[id].is_retired {
+      before = model_feeds(devices)
+      devices[id].is_retired = true
+      after = model_feeds(devices)
+      expect is_accepted == before.all(feed => feed.scanner == id or after.has(feed))
+    }
+  }
+}
+
+test "checklists that overlap can all be finished, and leave nothing stale" (events: List<Event>) {
+  var register = meshed()
+  for event in events {
+    if event is :plan_move(_) | :plan_replacement(_) | :confirm(_, _) {
+      register.undergo(event) catch _ {}
+    }
+  }
+
+  // A step may be refused for now, as a retirement is while it's someone's only path.
+  for _ in 0..100 {
+    for id in 0..register.plans.size {
+      if not register.steps(id).is_empty() {
+        register.confirm_next(id) catch _ {}
+      }
+    }
+  }
+
+  for id in 0..register.plans.size { expect register.steps(id).is_empty() }
+  expect find_problems(register.network.devices).is_empty()
+  expect archived_feeds(register.network.devices) == Set.of(all_feeds(register.network.devices))
 }
