@@ -1,4 +1,8 @@
+import json
 import test_tabs { css, open_tab }
+import ./rules/devices { Kind }
+import ./rules/fixtures { connect, network_of, unconnected }
+import ./rules/register { Register }
 
 with test_tabs
 
@@ -34,4 +38,34 @@ test "an unknown address leads back to the overview" {
 test "clicking and typing at random breaks nothing" {
   set_time_limit(180s)
   open_tab(each("/problems", "/devices/11", "/checklists/0")).run_random_steps(60)
+}
+
+// Twenty sites each have a router and twenty scanners. Every device sends to archive 0, each
+// scanner both directly and through its router, and archive 1 is spare.
+fn large_register() -> Register {
+  kinds =
+    List.filled(2, Kind.archive) + List.filled(20, Kind.router) + List.filled(400, Kind.scanner)
+  var devices = unconnected(kinds)
+  for id in 2..devices.size {
+    site = (id - 2) % 20
+    devices[id].profile.site = "Site {site}"
+    connect(edit devices, id, 0)
+    if devices[id].is_a(:scanner) { connect(edit devices, id, 2 + site) }
+  }
+
+  Register(network_of(devices))
+}
+
+test "a group with hundreds of devices can replace its archive" {
+  set_time_limit(180s)
+  tab = open_tab("/problems")
+  tab.store(:unsent, "register", `{"register":` + json.encode(large_register()) + "}")
+  tab.visit("/")
+  expect tab.texts(css(".figures strong")) == ["400 of 400", "0", "0"]
+  tab.visit("/devices/0")
+  tab.click("Replace")
+  tab.type("Successor", "Archive 1")
+  tab.click("Create checklist")
+  tab.click("Confirm: Recorded the entry for Archive 1 on Router 2")
+  expect tab.texts(css(".progress")) == ["1 of 1,261 edits confirmed"]
 }

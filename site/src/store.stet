@@ -4,7 +4,7 @@ import storage
 import extra/undo
 import widgets/toasts
 import ./example { example_register }
-import ./rules/devices { DeviceId, ids_of }
+import ./rules/devices { Device, DeviceId, ids_of }
 import ./rules/feeds { Reach, archived_feeds, cut_off, reach_of }
 import ./rules/network { Step }
 import ./rules/problems { find_problems }
@@ -64,7 +64,7 @@ pub fn change<R: Owned, E>(news: Str, make_change: pure fn(edit Register) -> R f
     (before, result)
   })
 
-  announce(news, before)
+  announce(news, before.register.network.devices)
   @history.record(before)
   result
 }
@@ -75,17 +75,12 @@ pub fn record(step: Step) {
 }
 
 // The register records what's so, even where that breaks a path. But it says so at once.
-fn announce(news: Str, before: Saved) {
-  lost = cut_off(before.register.network.devices, @devices)
-  if lost.is_empty() {
-    toasts.show("{news}.", kind: :success, duration: 3s)
-  } else {
-    toasts.show(
-      "{news}. That cuts off {words.feed_list(@devices, lost)}.",
-      kind: :warning,
-      duration: 10s,
-    )
-  }
+fn announce(news: Str, before: [Device]) {
+  lost = cut_off(before, @devices)
+  if lost.is_empty() { return toasts.show("{news}.", kind: :success, duration: 3s) }
+
+  warning = "{news}. That cuts off {words.feed_list(@devices, lost)}."
+  toasts.show(warning, kind: :warning, duration: 10s)
 }
 
 pub fn replace_register(replacement: Register, news: Str) {
@@ -108,16 +103,17 @@ pub fn saved_text() -> Text { Storage.get(:unsent, storage_key) else "" }
 pub fn undo_change() {
   @slot.read_again()
   var saved = copy @slot.value
-  news = copy saved.latest_change
-  if not @history.undo(edit saved) { return }
-  @slot.set(saved)
-  toasts.show("Undone: {news}.")
+  if @history.undo(edit saved) { return_to(saved, "Undone: {@slot.value.latest_change}") }
 }
 
 pub fn redo_change() {
   @slot.read_again()
   var saved = copy @slot.value
-  if not @history.redo(edit saved) { return }
+  if @history.redo(edit saved) { return_to(saved, "Redone: {saved.latest_change}") }
+}
+
+fn return_to(saved: Saved, news: Str) {
+  before = copy @devices
   @slot.set(saved)
-  toasts.show("Redone: {saved.latest_change}.")
+  announce(news, before)
 }

@@ -57,7 +57,9 @@ test "an edit that breaks a path says so, and can be undone and redone" {
   expect tab.texts(css(".reason")) == ["Main PACS has the wrong port for MRI 1."]
   tab.click("Undo")
   expect tab.is_visible("Reaches archive") and tab.is_disabled("Undo")
+  expect is_announced(tab, "Undone: Saved MRI 1.")
   tab.click("Redo")
+  expect is_announced(tab, "Redone: Saved MRI 1. That cuts off MRI 1 (MR).")
   expect tab.is_visible("Cut off")
 }
 
