@@ -1,6 +1,6 @@
 // A plan as the engineers see it: its edits by site, and what it means for the scanners.
 import ./devices { Device, is_in_service }
-import ./feeds { Feed, cut_off }
+import ./feeds { Feed, cut_off, relying_on }
 import ./network { Network, Refusal, Step }
 import ./plans { Plan, is_ready, remaining_steps, stage }
 
@@ -16,21 +16,21 @@ pub data SiteItems { key site: Text, items: List<Item> }
 pub fn items_of(devices: [Device], plan: Plan) -> List<Item> {
   remaining = if plan.state == :open { remaining_steps(devices, plan) } else { List<Step>() }
   done = plan.confirmed.map(it => Item { step: it.step, progress: :confirmed(it.at) })
-  is_stalled = not is_in_service(devices, plan.survivor())
-  to_do = remaining.map(step => Item {
-    step,
-    progress: progress_of(is_stalled, is_ready(step, remaining)),
-  })
+  to_do =
+    remaining.map(step => Item { step, progress: progress_of(devices, plan, step, remaining) })
 
   (done + to_do).sorted_by(
     item => (stage(item.step.change), item.step.device, item.step.peer() else 0)
   )
 }
 
-table progress_of(is_stalled: Bool, is_next: Bool) -> Progress {
-  true  | _     => :on_hold
-  false | true  => :ready
-  false | false => :waiting
+// A retirement that would be refused is never shown as ready, or someone might pull the plug first.
+fn progress_of(devices: [Device], plan: Plan, step: Step, remaining: [Step]) -> Progress {
+  if not is_in_service(devices, plan.survivor()) { return :on_hold }
+  if not is_ready(step, remaining) { return :waiting }
+  if step.change == :retire and not relying_on(devices, step.device).is_empty() { return :on_hold }
+
+  :ready
 }
 
 // The sites come in the order of their first items.

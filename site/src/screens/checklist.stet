@@ -37,22 +37,7 @@ view Checklist(id: PlanId, plan: Plan) {
       <h1>{@title}</h1>
       <p>"Started {locale.moment_date(plan.started)}. An edit counts only once it’s confirmed."</p>
     </hgroup>
-    <div class="row no-print">
-      <button on.click={Window.print()}><Icon name={icons.printer}/>"Print"</button>
-      <button
-        aria-label="Download as CSV"
-        on.click={download("checklist.csv", checklist_sheet(store.devices, plan))}
-      >
-        <Icon name={icons.download}/>"CSV"
-      </button>
-      if plan.state == :open and @items.all(item => item.is_confirmed()) {
-        <button class="primary" on.click={close(id, "Closed the checklist")}>
-          "Close checklist"
-        </button>
-      } else if plan.state == :open {
-        <button on.click={ask_to_cancel(id)}>"Cancel checklist"</button>
-      }
-    </div>
+    <Actions id={id} plan={plan} is_done={@items.all(item => item.is_confirmed())}/>
   </header>
   <PlanProgress plan={plan}/>
   <OutlookNote plan={plan}/>
@@ -71,10 +56,33 @@ view Checklist(id: PlanId, plan: Plan) {
   }
 }
 
+view Actions(id: PlanId, plan: Plan, is_done: Bool) {
+  <div class="row no-print">
+    <button on.click={Window.print()}><Icon name={icons.printer}/>"Print"</button>
+    <button
+      aria-label="Download as CSV"
+      on.click={download("checklist.csv", checklist_sheet(store.devices, plan))}
+    >
+      <Icon name={icons.download}/>"CSV"
+    </button>
+    if plan.state == :open and is_done {
+      <button class="primary" on.click={close(id, "Closed the checklist")}>
+        "Close checklist"
+      </button>
+    } else if plan.state == :open {
+      <button on.click={ask_to_cancel(id)}>"Cancel checklist"</button>
+    }
+  </div>
+}
+
 view ItemRow(id: PlanId, item: Item) {
   step = item.step
 
-  <li class.confirmed={item.is_confirmed()} class.waiting={item.progress == :waiting} tabindex="-1">
+  <li
+    class.confirmed={item.is_confirmed()}
+    class.waiting={item.progress is :waiting | :on_hold}
+    tabindex="-1"
+  >
     <div class="subject"><DeviceLink id={step.device}/></div>
     <div class="detail">
       <p>{words.instruction(store.devices, step)}</p>

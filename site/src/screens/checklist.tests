@@ -1,5 +1,5 @@
 import test_tabs { css, open_tab }
-import ../helpers { confirm_all, confirm_first, go_to_device, is_announced, open_device }
+import ../helpers { confirm_all, go_to_device, open_device }
 
 with test_tabs
 
@@ -49,11 +49,8 @@ test "the last steps are held back while the successor lacks an image type" {
   tab.visit("/checklists/0")
   expect tab.texts(css(".outlook.danger a")) == ["Breast Unit"]
 
-  for _ in 0..7 { confirm_first(tab) }
-  expect is_announced(
-    tab,
-    "It’s still the only path to an archive for Breast Unit (Tomosynthesis).",
-  )
+  confirm_all(tab)
+  expect tab.texts(css(".outcome .muted"))[..2] == ["On hold", "After the retirement"]
   expect tab.texts(css(".progress")) == ["12 of 19 edits confirmed"]
 }
 
