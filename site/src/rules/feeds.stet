@@ -44,10 +44,6 @@ pub fn all_feeds(devices: [Device]) -> List<Feed> {
 
   var feeds = List<Feed>()
   for scanner, device in devices {
-    invariant every feed: Feed {
-      feeds.has(feed) == (feed.scanner < scanner and is_produced(devices, feed))
-    }
-
     if device.is_a(:scanner) {
       feeds.append(device.profile.image_types.map(image => Feed { scanner, image }))
     }

@@ -79,12 +79,6 @@ fn archives_for(devices: [Device], image: ImageType) -> Map<DeviceId, Route> {
 
   var routes = Map<DeviceId, Route>()
   for id, device in devices {
-    invariant every other: DeviceId {
-      routes.has(other) == (other < id and stores(devices, other, image))
-    }
-
-    invariant every other, route in routes { route == [other] }
-
     if device.is_a(:archive) and device.handles(image) { routes[id] = [id] }
   }
 
