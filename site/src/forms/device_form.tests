@@ -86,3 +86,18 @@ test "a form that was left open doesn't overwrite another tab's edit, and nor do
   expect first.texts(css(".facts dd")) == ["RIV_MR1", "10.20.4.99", "104", "MR", "Basement"]
   expect first.is_disabled("Undo")
 }
+
+test "a site with one device can be respelled, and stops counting once that's retired" {
+  tab = open_device("Cardiology Archive")
+  for site in ["heart centre", "Heart Centre"] {
+    tab.click("Edit")
+    tab.type("Site", site)
+    tab.press_in("Name", "enter")
+    expect tab.is_visible("Archive at {site}")
+  }
+
+  tab.click("Retire")
+  tab.click("Retire device")
+  tab.visit("/")
+  expect tab.is_visible("16 devices in service at 4 sites")
+}

@@ -82,3 +82,9 @@ test "a successor that lacks an image type is pointed out, and one that's busy i
   tab.click("Create checklist")
   expect tab.is_visible("Brigid Router 2 is already in an open checklist.")
 }
+
+test "the newest checklist is listed first" {
+  tab = plan_to_move_the_gateway()
+  tab.visit("/checklists")
+  expect tab.texts(css(".progress")) == ["0 of 5 edits confirmed", "6 of 19 edits confirmed"]
+}

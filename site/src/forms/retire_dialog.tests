@@ -39,3 +39,9 @@ test "the offer is withdrawn if another tab makes the device someone's only path
   expect not first.is_visible("Retire device")
   expect first.texts(css("dialog .feeds a")) == ["Brigid CT"]
 }
+
+test "a retired device's address book isn't counted among those to tidy" {
+  tab = open_device("Emergency CT")
+  tab.click("Retire")
+  expect tab.has_text(css("dialog"), "left over in 1 address book,")
+}

@@ -82,7 +82,7 @@ test "the inventory and a checklist can be downloaded as spreadsheets" {
   tab = open_tab("/checklists/0")
   choose(tab, "Download the devices as CSV")
   devices = last_download(tab)
-  expect devices.lines().size == 19
+  expect devices.lines().size == 19 and devices.lines()[18].ends_with(",Retired,")
   expect devices.lines()[4]
     == `Riverside General,PET-CT,Scanner,RIV_PETCT,10.20.4.31,104,"CT, PET",In service,`
 

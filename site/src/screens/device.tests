@@ -42,3 +42,11 @@ test "an address with no device behind it says so" {
   tab = open_tab(each("/devices/18", "/devices/-1"))
   expect tab.is_visible("That device isn’t in this register")
 }
+
+test "a connection's verdict is about its entries, even if the two also share an address" {
+  tab = open_device("MRI 1")
+  tab.click("Edit")
+  tab.type("Host", "10.10.0.20")
+  tab.click("Save device")
+  expect tab.texts(css(".verdict .status")) == ["Stale"]
+}

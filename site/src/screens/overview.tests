@@ -63,3 +63,12 @@ test "pointing at a device picks out its path, and a click opens it" {
   tab.click("Cath Lab: working")
   expect tab.texts(css("h1")) == ["Cath Lab"]
 }
+
+test "a trial outage counts only the image type that's chosen" {
+  tab = open_tab("/")
+  tab.type("Try an outage", "Brigid Router is down")
+  tab.type("Image type", "Tomosynthesis")
+  expect tab.is_visible("Losing Brigid Router would cut off Breast Unit (Tomosynthesis).")
+  tab.type("Image type", "CT")
+  expect tab.is_visible("Losing Brigid Router would cut off nothing more.")
+}
