@@ -17,10 +17,11 @@ pub view NetworkMap(scenario: Scenario) {
   fn is_dimmed(id: DeviceId) -> Bool { @lineage is some(ids) and not ids.has(id) }
 
   <Zoomable label="Map of the network" class="map">
+    // The frame shrinks a picture to fit but never enlarges one, so this starts out too large.
     <svg
       viewBox="0 0 {diagram_width} {@diagram.height}"
-      width={diagram_width}
-      height={@diagram.height}
+      width={2 * diagram_width}
+      height={2 * @diagram.height}
     >
       for band in @diagram.bands {
         <rect class="band" y={band.top} width={@diagram.band_width()} height={band.height} rx="8"/>
