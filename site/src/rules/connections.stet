@@ -18,9 +18,44 @@ pub spec fn is_working(devices: [Device], a: DeviceId, b: DeviceId, image: Image
     and devices[b].profile.image_types.has(image)
 }
 
+// Whether a fault is about this connection and this image type, and is so.
+pub spec fn is_to_blame(
+  devices: [Device],
+  a: DeviceId,
+  b: DeviceId,
+  image: ImageType,
+  blamed: Fault,
+) -> Bool {
+  match blamed {
+    :retired(id) => (id == a or id == b) and not is_in_service(devices, id)
+    :no_entry(owner, peer) =>
+      are_ends(devices, a, b, owner, peer) and not devices[owner].book.has(peer)
+    :stale_entry(owner, peer) => are_ends(devices, a, b, owner, peer)
+      and devices[owner].book.has(peer)
+      and devices[owner].book.get(peer)?.settings != devices[peer].profile.settings
+    :not_handled(id, missing) => (id == a or id == b)
+      and is_in_service(devices, id)
+      and missing == image
+      and not devices[id].profile.image_types.has(image)
+  }
+}
+
+spec fn are_ends(
+  devices: [Device],
+  a: DeviceId,
+  b: DeviceId,
+  owner: DeviceId,
+  peer: DeviceId,
+) -> Bool {
+  is_in_service(devices, a)
+    and is_in_service(devices, b)
+    and ((owner == a and peer == b) or (owner == b and peer == a))
+}
+
 // The first thing that's wrong with a connection, or none if it works.
 pub fn fault(devices: [Device], a: DeviceId, b: DeviceId, image: ImageType) -> Fault? {
   claim (result is none) == is_working(devices, a, b, image)
+  claim if result is some(blamed) { is_to_blame(devices, a, b, image, blamed) }
 
   if not is_in_service(devices, a) { return Fault.retired(a) }
   if not is_in_service(devices, b) { return Fault.retired(b) }
@@ -60,8 +95,25 @@ claim every kind: Kind {
   }
 }
 
+// Which way images go, for the claims to rest on. It shares nothing with `flows`, so that a slip in
+// one can't change both.
+pub spec fn is_downstream(devices: [Device], from: DeviceId, to: DeviceId) -> Bool {
+  0 <= from < devices.size and 0 <= to < devices.size and match devices[to].profile.kind {
+    :scanner => false
+    :archive => devices[from].profile.kind != :archive
+    :router => devices[from].profile.kind == :scanner
+      or (devices[from].profile.kind == :router and is_forwarding(devices, from, to))
+  }
+}
+
+pub spec fn is_forwarding(devices: [Device], from: DeviceId, to: DeviceId) -> Bool {
+  0 <= from < devices.size and devices[from].book.get(to)?.forwards == true
+}
+
 // Whether images would go from one device to the other, if their connection worked.
 pub fn flows(devices: [Device], from: DeviceId, to: DeviceId) -> Bool {
+  claim result == is_downstream(devices, from, to)
+
   may_send(devices[from].profile.kind, devices[to].profile.kind, devices[from].forwards_to(to))
 }
 

@@ -54,6 +54,9 @@ pub fn Device.handles(self, image: ImageType) -> Bool { @profile.image_types.has
 pub fn Device.forwards_to(self, peer: DeviceId) -> Bool { @book.get(peer)?.forwards else false }
 
 pub fn is_in_service(devices: [Device], id: DeviceId) -> Bool {
+  // Most of the other claims are worded with this.
+  claim result == (devices.get(id)?.is_retired == false)
+
   0 <= id < devices.size and not devices[id].is_retired
 }
 
@@ -63,6 +66,13 @@ pub fn shared_image_types(a: Device, b: Device) -> List<ImageType> {
 
 // The sites that have a device in service, in the order that they first come up.
 pub fn sites_of(devices: [Device]) -> List<Text> {
+  claim every site: Text {
+    result.has(site)
+      == any device in devices { not device.is_retired and device.profile.site == site }
+  }
+
+  claim result.all_distinct(site => site)
+
   var sites = List<Text>()
   for device in devices {
     if not device.is_retired and not sites.has(device.profile.site) {
@@ -75,5 +85,11 @@ pub fn sites_of(devices: [Device]) -> List<Text> {
 
 // The devices in service of one kind, in the register's order.
 pub fn ids_of(devices: [Device], kind: Kind) -> List<DeviceId> {
+  claim every id: DeviceId {
+    result.has(id) == (is_in_service(devices, id) and devices[id].profile.kind == kind)
+  }
+
+  claim result.all_distinct(id => id)
+
   List.filled_by(devices.size, id => id).filter(id => devices[id].is_a(kind))
 }

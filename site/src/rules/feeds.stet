@@ -86,6 +86,10 @@ pub fn without(devices: [Device], id: DeviceId) -> List<Device> {
 
 // The feeds whose every route goes through this device, or ends at it.
 pub fn relying_on(devices: [Device], id: DeviceId) -> List<Feed> {
+  claim every feed: Feed {
+    result.has(feed) == is_cut_off(devices, without(devices, id), feed)
+  }
+
   cut_off(devices, without(devices, id))
 }
 
@@ -98,7 +102,11 @@ pub table Reach | label: Str {
 // How many of a scanner's image types are among the feeds that reach an archive.
 pub fn reach_of(scanner: DeviceId, images: [ImageType], archived: Set<Feed>) -> Reach {
   claim (result == :nothing) == images.all(image => not archived.has(Feed { scanner, image }))
-  claim if result == :fully { images.all(image => archived.has(Feed { scanner, image })) }
+  claim (result == :fully)
+    == (images.size > 0 and images.all(image => archived.has(Feed { scanner, image })))
+  claim (result == :partly)
+    == (images.any(image => archived.has(Feed { scanner, image }))
+      and images.any(image => not archived.has(Feed { scanner, image })))
 
   if not images.any(image => archived.has(Feed { scanner, image })) { return :nothing }
   if images.all(image => archived.has(Feed { scanner, image })) { :fully } else { :partly }
@@ -107,8 +115,23 @@ pub fn reach_of(scanner: DeviceId, images: [ImageType], archived: Set<Feed>) -> 
 pub data ScannerFeeds { key scanner: DeviceId, images: List<ImageType> }
 
 pub fn by_scanner(feeds: [Feed]) -> List<ScannerFeeds> {
+  // A warning names every feed that it's given, and no other.
+  claim every feed: Feed {
+    feeds.has(feed) == any group in result {
+      group.scanner == feed.scanner and group.images.has(feed.image)
+    }
+  }
+
+  claim result.all_distinct(group => group.scanner)
+
   var images = Map<DeviceId, List<ImageType>>()
-  for feed in feeds { images.get_or_insert(feed.scanner, []).push(feed.image) }
+  for at, feed in feeds {
+    invariant every seen: Feed {
+      feeds[..at].has(seen) == (images.get(seen.scanner) is some(types) and types.has(seen.image))
+    }
+
+    images.get_or_insert(feed.scanner, []).push(feed.image)
+  }
 
   images.map((scanner, types) => ScannerFeeds { scanner, images: types })
 }

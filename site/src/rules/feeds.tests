@@ -18,3 +18,10 @@ test "a second archive relieves the first only of the types that it handles" {
   expect relying_on(devices, 2).is_empty()
   expect relying_on(devices, 0).is_empty()
 }
+
+test "a scanner is partly cut off only while some of its types arrive and some don't" {
+  archived = Set.of([Feed { scanner: 0, image: :ct }, Feed { scanner: 1, image: :mr }])
+  expect reach_of(0, [:ct], archived) == :fully
+  expect reach_of(0, [:ct, :mr], archived) == :partly
+  expect reach_of(0, [:mr], archived) == :nothing
+}

@@ -39,10 +39,9 @@ spec fn is_trouble(
     _ if peer.is_retired => false
     :stale => lists and device.book.get(peer_id)?.settings != peer.profile.settings
     :one_sided => is_listed and not lists
-    :no_shared_type => id < peer_id
-      and lists
-      and is_listed
-      and every image: ImageType { not (device.handles(image) and peer.handles(image)) }
+    :no_shared_type => id < peer_id and lists and is_listed and every image: ImageType {
+      not (device.profile.image_types.has(image) and peer.profile.image_types.has(image))
+    }
     :same_address => id < peer_id
       and device.profile.settings.host == peer.profile.settings.host
       and device.profile.settings.port == peer.profile.settings.port

@@ -1,5 +1,5 @@
 // Whether a device's images can reach an archive, directly or through routers.
-import ./connections { fault, flows, is_working }
+import ./connections { fault, flows, is_downstream, is_working }
 import ./devices { Device, DeviceId, ImageType, is_in_service }
 
 // The devices that images pass through, from the one that sends them to an archive.
@@ -12,7 +12,7 @@ pub spec fn stores(devices: [Device], id: DeviceId, image: ImageType) -> Bool {
 }
 
 pub spec fn carries(devices: [Device], from: DeviceId, to: DeviceId, image: ImageType) -> Bool {
-  is_working(devices, from, to, image) and flows(devices, from, to)
+  is_working(devices, from, to, image) and is_downstream(devices, from, to)
 }
 
 pub spec fn is_route(
