@@ -53,7 +53,7 @@ pub type Network { pub readonly devices: List<Device> = [] }
 
 pub Network is Json
 
-spec fn retires_safely(before: [Device], after: [Device]) -> Bool {
+pub spec fn retires_safely(before: [Device], after: [Device]) -> Bool {
   after.size >= before.size and every id in 0..before.size {
     if is_in_service(before, id) and not is_in_service(after, id) {
       cuts_off_nothing(before, after)
@@ -74,15 +74,50 @@ pub fn Network.add(edit self, profile: Profile) -> DeviceId {
   @devices.size - 1
 }
 
-// Records what a device is now like. Its address book, and the others' entries for it, stay.
+// Records what a device is now like.
 pub fn Network.revise(edit self, id: DeviceId, profile: Profile) {
+  claim succeeds == is_in_service(old @devices, id)
+  claim if succeeds {
+    is_revised(old @devices, @devices, id, profile)
+  } else {
+    identical(self, old self)
+  }
+
+  // No address book follows the edit, or an entry that it has made stale would be hidden.
+  claim has_same_books(old @devices, @devices)
+
   if not is_in_service(@devices, id) { fail Refusal.not_in_service(id) }
   @devices[id].profile = profile
 }
 
+// A device comes back with the settings and the address book that it was retired with.
 pub fn Network.reinstate(edit self, id: DeviceId) {
+  claim succeeds == (0 <= id < old @devices.size)
+  claim if succeeds { is_reinstated(old @devices, @devices, id) } else { identical(self, old self) }
+  claim has_same_books(old @devices, @devices)
+
   if not 0 <= id < @devices.size { fail Refusal.not_in_service(id) }
   @devices[id].is_retired = false
+}
+
+pub spec fn is_revised(before: [Device], after: [Device], id: DeviceId, profile: Profile) -> Bool {
+  differs_only_at(before, after, id) and identical(after[id], Device { ..before[id], profile })
+}
+
+pub spec fn is_reinstated(before: [Device], after: [Device], id: DeviceId) -> Bool {
+  differs_only_at(before, after, id)
+    and identical(after[id], Device { ..before[id], is_retired: false })
+}
+
+spec fn differs_only_at(before: [Device], after: [Device], id: DeviceId) -> Bool {
+  after.size == before.size
+    and 0 <= id < before.size
+    and every other in 0..before.size { other == id or identical(after[other], before[other]) }
+}
+
+spec fn has_same_books(before: [Device], after: [Device]) -> Bool {
+  after.size == before.size
+    and every id in 0..before.size { identical(after[id].book, before[id].book) }
 }
 
 // Records that a step has been carried out.
@@ -92,6 +127,16 @@ pub fn Network.apply(edit self, step: Step) {
   // A device that nothing relies on can always be retired.
   claim if step.change is :retire and is_in_service(old @devices, step.device) {
     succeeds == cuts_off_nothing(old @devices, without(old @devices, step.device))
+  }
+
+  // Any other step is accepted just when it's at a device in service, and about another device.
+  claim match step.change {
+    :write_entry(peer, _) | :erase_entry(peer) => succeeds
+      == (is_in_service(old @devices, step.device)
+        and 0 <= peer < old @devices.size
+        and peer != step.device)
+    :readdress(_) => succeeds == is_in_service(old @devices, step.device)
+    :retire => true
   }
 
   id = step.device
@@ -112,10 +157,9 @@ pub fn Network.apply(edit self, step: Step) {
 
 // The step's device has changed as the step says, and nothing else has.
 pub spec fn is_applied(before: [Device], after: [Device], step: Step) -> Bool {
-  after.size == before.size
+  differs_only_at(before, after, step.device)
     and is_in_service(before, step.device)
     and is_changed(before[step.device], after[step.device], step.change)
-    and every id in 0..before.size { id == step.device or identical(after[id], before[id]) }
 }
 
 spec fn is_changed(before: Device, after: Device, change: Change) -> Bool {

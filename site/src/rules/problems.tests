@@ -1,4 +1,5 @@
 import ./connections { flows }
+import ./devices { Profile }
 import ./fixtures { connected, network_of, settings_with }
 
 fn problem(trouble: Trouble, device: DeviceId, peer: DeviceId) -> Problem {
@@ -39,4 +40,13 @@ test "the remedies leave no problems, and a router still forwards afterward" {
 
   expect find_problems(network.devices).is_empty()
   expect flows(network.devices, 0, 1)
+}
+
+test "editing a device makes the entries for it stale, even after it's been retired and put back" {
+  var network = network_of(connected([:scanner, :archive], [(0, 1)]))
+  network.apply(Step { device: 0, change: :retire })
+  network.revise(1, Profile { ..network.devices[1].profile, settings: settings_with(999) })
+  expect find_problems(network.devices) == [problem(:leftover, 1, 0)]
+  network.reinstate(0)
+  expect find_problems(network.devices) == [problem(:stale, 0, 1)]
 }

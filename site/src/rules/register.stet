@@ -2,7 +2,9 @@
 import json { Json }
 import ./devices { Device, DeviceId, Profile, is_in_service }
 import ./handover { harmless_step_cuts_off_nothing, is_harmless }
-import ./network { Network, Refusal, Step, cuts_off_nothing, is_applied }
+import ./network {
+  Network, Refusal, Step, cuts_off_nothing, is_applied, is_reinstated, is_revised, retires_safely,
+}
 import ./plans { Confirmation, Goal, Plan, is_ready, remaining_steps }
 
 // A plan's place in the register's list. Plans are closed and never removed.
@@ -24,19 +26,58 @@ pub type Register { pub readonly network: Network, pub readonly plans: List<Plan
   claim every plan in @plans {
     every confirmation in plan.confirmed { confirmation.step.is_within(@network.devices.size) }
   }
+  // The rule about retiring also binds a method that would swap the whole network for another.
+  claim every method { retires_safely(old @network.devices, @network.devices) }
 
 pub Register is Json
 
 pub fn Register.new(network: Network = Network()) -> Register { Register { network, plans: [] } }
 
-pub fn Register.add(edit self, profile: Profile) -> DeviceId { @network.add(profile) }
+pub fn Register.add(edit self, profile: Profile) -> DeviceId {
+  claim @network.devices == old @network.devices + [Device { profile }]
+  claim identical(@plans, old @plans)
 
-pub fn Register.revise(edit self, id: DeviceId, profile: Profile) { @network.revise(id, profile) }
+  @network.add(profile)
+}
 
-pub fn Register.reinstate(edit self, id: DeviceId) { @network.reinstate(id) }
+pub fn Register.revise(edit self, id: DeviceId, profile: Profile) {
+  claim succeeds == is_in_service(old @network.devices, id)
+  claim if succeeds {
+    is_revised(old @network.devices, @network.devices, id, profile)
+  } else {
+    identical(self, old self)
+  }
+
+  claim identical(@plans, old @plans)
+
+  @network.revise(id, profile)
+}
+
+pub fn Register.reinstate(edit self, id: DeviceId) {
+  claim succeeds == (0 <= id < old @network.devices.size)
+  claim if succeeds {
+    is_reinstated(old @network.devices, @network.devices, id)
+  } else {
+    identical(self, old self)
+  }
+
+  claim identical(@plans, old @plans)
+
+  @network.reinstate(id)
+}
 
 // Records something that was done at a device, outside any checklist.
-pub fn Register.record(edit self, step: Step) { @network.apply(step) }
+pub fn Register.record(edit self, step: Step) {
+  claim if succeeds {
+    is_applied(old @network.devices, @network.devices, step)
+  } else {
+    identical(self, old self)
+  }
+
+  claim identical(@plans, old @plans)
+
+  @network.apply(step)
+}
 
 pub fn Register.open_plan_for(self, id: DeviceId) -> PlanId? {
   @plans.find_where(plan => plan.state == :open and plan.involves(id))
