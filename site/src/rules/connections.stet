@@ -119,18 +119,22 @@ pub fn flows(devices: [Device], from: DeviceId, to: DeviceId) -> Bool {
 
 // The other devices in service that list this one or that it lists, in the register's order.
 pub fn peers_of(devices: [Device], id: DeviceId) -> List<DeviceId> {
-  claim every other: DeviceId {
-    result.has(other)
-      == (is_in_service(devices, other)
-        and (devices[other].book.has(id) or devices[id].book.has(other)))
-  }
+  claim every other: DeviceId { result.has(other) == is_peer(devices, id, other) }
+  claim result.all_distinct(other => other)
 
   var peers = List<DeviceId>()
   for other, device in devices {
+    invariant peers.all_distinct(peer => peer) and every peer in peers { peer < other }
+
     if not device.is_retired and (device.book.has(id) or devices[id].book.has(other)) {
       peers.push(other)
     }
   }
 
   peers
+}
+
+pub spec fn is_peer(devices: [Device], id: DeviceId, other: DeviceId) -> Bool {
+  is_in_service(devices, other)
+    and (devices[other].book.has(id) or (0 <= id < devices.size and devices[id].book.has(other)))
 }

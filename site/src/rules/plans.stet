@@ -3,7 +3,7 @@
 import json { Json }
 import ./devices { Device, DeviceId, Entry, is_in_service }
 import ./network { Change, Step }
-import ./replacement { replacement_steps }
+import ./replacement { is_replacement_step, replacement_steps }
 import ./settings { Settings }
 
 pub type Goal = move(Settings) | replace(successor: DeviceId)
@@ -44,7 +44,32 @@ pub fn is_ready(step: Step, remaining: [Step]) -> Bool {
   remaining.has(step) and remaining.all(other => stage(other.change) >= stage(step.change))
 }
 
+// Whether a step is one of those that a plan has left.
+pub spec fn is_left(devices: [Device], plan: Plan, step: Step) -> Bool {
+  match plan.goal {
+    :move(settings) => is_move_step(devices, plan.device, settings, step)
+    :replace(successor) => is_replacement_step(devices, plan.device, successor, step)
+  }
+}
+
+// A move changes settings that are out of date, and leaves each entry's forwarding as it is.
+spec fn is_move_step(devices: [Device], mover: DeviceId, settings: Settings, step: Step) -> Bool {
+  is_in_service(devices, step.device) and match step.change {
+    :readdress(given) =>
+      step.device == mover and given == settings and devices[mover].profile.settings != settings
+    :write_entry(peer, entry) => peer == mover
+      and devices[step.device].book.get(mover) is some(present)
+      and present.settings != settings
+      and entry.settings == settings
+      and entry.forwards == present.forwards
+    :erase_entry(_) | :retire => false
+  }
+}
+
 pub fn remaining_steps(devices: [Device], plan: Plan) -> List<Step> {
+  claim every step: Step { result.has(step) == is_left(devices, plan, step) }
+  claim result.all_distinct(step => step)
+
   match plan.goal {
     :move(settings) => move_steps(devices, plan.device, settings)
     :replace(successor) => replacement_steps(devices, plan.device, successor)
@@ -58,7 +83,11 @@ fn move_steps(devices: [Device], mover: DeviceId, settings: Settings) -> List<St
       == (is_in_service(devices, id) and is_behind(devices[id], id, mover, settings))
   }
 
-  claim every step in result { gives_settings(step, mover, settings) }
+  claim every step: Step {
+    result.has(step) == is_move_step(devices, mover, settings, step)
+  }
+
+  claim result.all_distinct(step => step)
 
   var steps = List<Step>()
   for id, device in devices {
@@ -78,12 +107,4 @@ fn move_steps(devices: [Device], mover: DeviceId, settings: Settings) -> List<St
 spec fn is_behind(device: Device, id: DeviceId, mover: DeviceId, settings: Settings) -> Bool {
   (id == mover and device.profile.settings != settings)
     or (device.book.has(mover) and device.book.get(mover)?.settings != settings)
-}
-
-spec fn gives_settings(step: Step, mover: DeviceId, settings: Settings) -> Bool {
-  match step.change {
-    :readdress(given) => step.device == mover and given == settings
-    :write_entry(peer, entry) => peer == mover and entry.settings == settings
-    else => false
-  }
 }

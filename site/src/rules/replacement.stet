@@ -1,11 +1,69 @@
 // The steps by which a successor takes over from a device. It's connected beside the old one, which
 // is then retired and erased from the address books.
-import ./connections { peers_of }
+import ./connections { is_forwarding, is_peer, peers_of }
 import ./devices { Device, DeviceId, Entry, is_in_service }
 import ./handover { is_harmless }
 import ./network { Step }
 
+pub spec fn is_replacement_step(
+  devices: [Device],
+  outgoing: DeviceId,
+  successor: DeviceId,
+  step: Step,
+) -> Bool {
+  match step.change {
+    :write_entry(_, _) => is_introduction(devices, outgoing, successor, step)
+    :retire => step.device == outgoing and is_in_service(devices, outgoing)
+    :erase_entry(peer) => peer == outgoing
+      and is_in_service(devices, step.device)
+      and devices[step.device].book.has(outgoing)
+    :readdress(_) => false
+  }
+}
+
+// The successor forwards wherever the outgoing device does, and is forwarded to by the same
+// devices.
+spec fn is_introduction(
+  devices: [Device],
+  outgoing: DeviceId,
+  successor: DeviceId,
+  step: Step,
+) -> Bool {
+  owner = step.device
+  :write_entry(peer, entry) = step.change else return false
+  if owner == peer { return false }
+
+  if owner == successor {
+    is_peer(devices, outgoing, peer)
+      and is_lacking(devices, owner, peer, entry, is_forwarding(devices, outgoing, peer))
+  } else {
+    peer == successor
+      and is_peer(devices, outgoing, owner)
+      and is_lacking(devices, owner, peer, entry, is_forwarding(devices, owner, outgoing))
+  }
+}
+
+// The entry is the one that `owner` ought to have for `peer`, and isn't the one that it has.
+spec fn is_lacking(
+  devices: [Device],
+  owner: DeviceId,
+  peer: DeviceId,
+  entry: Entry,
+  must_forward: Bool,
+) -> Bool {
+  0 <= owner < devices.size
+    and 0 <= peer < devices.size
+    and entry.settings == devices[peer].profile.settings
+    and entry.forwards == (must_forward or is_forwarding(devices, owner, peer))
+    and devices[owner].book.get(peer) != entry
+}
+
 pub fn replacement_steps(devices: [Device], outgoing: DeviceId, successor: DeviceId) -> List<Step> {
+  claim every step: Step {
+    result.has(step) == is_replacement_step(devices, outgoing, successor, step)
+  }
+
+  claim result.all_distinct(step => step)
   claim every step in result {
     is_harmless(devices, step)
       or step == Step { device: outgoing, change: :retire }
@@ -42,6 +100,11 @@ spec fn know_each_other(devices: [Device], a: DeviceId, b: DeviceId) -> Bool {
 
 // The steps that connect the successor with each of the outgoing device's peers, at both ends.
 fn introductions(devices: [Device], outgoing: DeviceId, successor: DeviceId) -> List<Step> {
+  claim every step: Step {
+    result.has(step) == is_introduction(devices, outgoing, successor, step)
+  }
+
+  claim result.all_distinct(step => step)
   claim every step in result { is_harmless(devices, step) }
   claim if result.is_empty() {
     every peer in peers_of(devices, outgoing) {
@@ -50,7 +113,15 @@ fn introductions(devices: [Device], outgoing: DeviceId, successor: DeviceId) -> 
   }
 
   var steps = List<Step>()
-  for peer in peers_of(devices, outgoing) {
+  peers = peers_of(devices, outgoing)
+  for at, peer in peers {
+    invariant steps.all_distinct(step => step)
+    invariant every step: Step {
+      steps.has(step)
+        == (is_introduction(devices, outgoing, successor, step)
+          and peers[..at].has(far_end(step, successor)))
+    }
+
     if peer == successor { continue }
     at_successor = introduction(devices, successor, peer, devices[outgoing].forwards_to(peer))
     at_peer = introduction(devices, peer, successor, devices[peer].forwards_to(outgoing))
@@ -61,14 +132,20 @@ fn introductions(devices: [Device], outgoing: DeviceId, successor: DeviceId) -> 
   steps
 }
 
+// Which of the outgoing device's peers an introduction is about.
+spec fn far_end(step: Step, successor: DeviceId) -> DeviceId {
+  if step.device == successor and step.change is :write_entry(peer, _) { peer } else { step.device }
+}
+
 fn erasures(devices: [Device], outgoing: DeviceId) -> List<Step> {
-  claim every step in result {
-    is_in_service(devices, step.device) and step.change == :erase_entry(outgoing)
+  claim every step: Step {
+    result.has(step)
+      == (step.change == :erase_entry(outgoing)
+        and is_in_service(devices, step.device)
+        and devices[step.device].book.has(outgoing))
   }
 
-  claim if result.is_empty() {
-    every device in devices { device.is_retired or not device.book.has(outgoing) }
-  }
+  claim result.all_distinct(step => step)
 
   var steps = List<Step>()
   for id, device in devices {
