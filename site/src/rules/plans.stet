@@ -2,8 +2,10 @@
 // each time, so a device that's connected halfway through a plan can't be missed.
 import json { Json }
 import ./devices { Device, DeviceId, Entry, is_in_service }
-import ./network { Change, Step }
-import ./replacement { is_replacement_step, replacement_steps }
+import ./feeds { without }
+import ./handover { is_harmless }
+import ./network { Change, Step, cuts_off_nothing, is_applied }
+import ./replacement { is_replacement_step, replacement_step_leaves_the_rest, replacement_steps }
 import ./settings { Settings }
 
 pub type Goal = move(Settings) | replace(successor: DeviceId)
@@ -23,6 +25,8 @@ pub Plan is Json
 
 // The device that carries on once the plan is done.
 pub fn Plan.survivor(self) -> DeviceId {
+  claim if @goal is :move(_) { result == @device } else { @goal == :replace(result) }
+
   match @goal {
     :move(_) => @device
     :replace(successor) => successor
@@ -42,6 +46,31 @@ pub table stage(change: Change) -> Int {
 
 pub fn is_ready(step: Step, remaining: [Step]) -> Bool {
   remaining.has(step) and remaining.all(other => stage(other.change) >= stage(step.change))
+}
+
+// The order of the work, for the claims to rest on. It shares nothing with `stage`.
+spec fn must_follow(later: Change, earlier: Change) -> Bool {
+  match later {
+    :readdress(_) => false
+    :write_entry(_, _) => earlier is :readdress(_)
+    :retire => earlier is :readdress(_) | :write_entry(_, _)
+    :erase_entry(_) => earlier is not :erase_entry(_)
+  }
+}
+
+// The step is left, and its turn has come.
+pub spec fn is_due(devices: [Device], plan: Plan, step: Step) -> Bool {
+  is_left(devices, plan, step) and every other: Step {
+    not (is_left(devices, plan, other) and must_follow(step.change, other.change))
+  }
+}
+
+// Just when a confirmation is accepted, and so just when the checklist may offer one.
+pub spec fn is_confirmable(devices: [Device], plan: Plan, step: Step) -> Bool {
+  plan.state == :open
+    and is_in_service(devices, plan.survivor())
+    and is_due(devices, plan, step)
+    and (step.change != :retire or cuts_off_nothing(devices, without(devices, step.device)))
 }
 
 // Whether a step is one of those that a plan has left.
@@ -107,4 +136,27 @@ fn move_steps(devices: [Device], mover: DeviceId, settings: Settings) -> List<St
 spec fn is_behind(device: Device, id: DeviceId, mover: DeviceId, settings: Settings) -> Bool {
   (id == mover and device.profile.settings != settings)
     or (device.book.has(mover) and device.book.get(mover)?.settings != settings)
+}
+
+pub proof fn due_step_leaves_the_rest(before: [Device], after: [Device], plan: Plan, step: Step) {
+  require is_due(before, plan, step) and is_applied(before, after, step)
+  require plan.goal != :replace(plan.device)
+  require 0 <= plan.device < before.size and not before[plan.device].book.has(plan.device)
+  claim every other: Step {
+    is_left(after, plan, other) == (other != step and is_left(before, plan, other))
+  }
+
+  if plan.goal is :replace(successor) {
+    replacement_step_leaves_the_rest(before, after, plan.device, successor, step)
+  }
+}
+
+// An entry's turn comes only once the device has moved, so it's given the real settings.
+pub proof fn due_entry_is_harmless(devices: [Device], plan: Plan, step: Step) {
+  require is_due(devices, plan, step) and is_in_service(devices, plan.survivor())
+  claim if step.change is :write_entry(_, _) { is_harmless(devices, step) }
+
+  if plan.goal is :move(settings) and step.change is :write_entry(_, _) {
+    prove not is_left(devices, plan, Step { device: plan.device, change: :readdress(settings) })
+  }
 }

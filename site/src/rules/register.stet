@@ -1,11 +1,15 @@
 // Everything that's saved: the network as it's recorded, and the plans to change it.
 import json { Json }
+import ./connections { is_forwarding }
 import ./devices { Device, DeviceId, Profile, is_in_service }
 import ./handover { harmless_step_cuts_off_nothing, is_harmless }
 import ./network {
   Network, Refusal, Step, cuts_off_nothing, is_applied, is_reinstated, is_revised, retires_safely,
 }
-import ./plans { Confirmation, Goal, Plan, is_ready, remaining_steps }
+import ./plans {
+  Confirmation, Goal, Plan, due_entry_is_harmless, due_step_leaves_the_rest, is_confirmable,
+  is_left, is_ready, remaining_steps,
+}
 
 // A plan's place in the register's list. Plans are closed and never removed.
 pub type PlanId = Int
@@ -122,9 +126,32 @@ pub fn Register.confirm(edit self, id: PlanId, step: Step, now: Moment) {
   claim if succeeds { is_applied(old @network.devices, @network.devices, step) }
   claim if fails { identical(self, old self) }
 
+  // It's accepted just when it's on that checklist, its turn has come and nothing holds it back.
+  claim succeeds
+    == (0 <= id < old @plans.size and is_confirmable(old @network.devices, (old @plans)[id], step))
+
+  // It's logged once, on that checklist alone.
+  claim if succeeds {
+    is_logged(old @plans, @plans, id, Confirmation { step, at: now })
+  }
+
+  // It leaves the checklist, so it can't be confirmed again, and the other edits stay as they were.
+  claim if succeeds {
+    every other: Step {
+      is_left(@network.devices, @plans[id], other)
+        == (other != step and is_left(old @network.devices, @plans[id], other))
+    }
+  }
+
   // No step of a replacement leaves a scanner without an archive that it could reach before.
   claim if succeeds and @plans[id].goal is :replace(_) {
     cuts_off_nothing(old @network.devices, @network.devices)
+  }
+
+  // In a move, only the device's own change of settings can, and no forwarding starts or stops.
+  claim if succeeds and @plans[id].goal is :move(_) {
+    (step.change is :readdress(_) or cuts_off_nothing(old @network.devices, @network.devices))
+      and forwards_alike(old @network.devices, @network.devices)
   }
 
   plan = @plans.get(id) else fail PlanRefusal.not_open
@@ -136,12 +163,34 @@ pub fn Register.confirm(edit self, id: PlanId, step: Step, now: Moment) {
   if not is_ready(step, remaining_steps(@network.devices, plan)) { fail PlanRefusal.not_ready }
 
   spec before = @network.devices
+  proof due_entry_is_harmless(before, plan, step)
   @network.apply(step)
+  proof due_step_leaves_the_rest(before, @network.devices, plan, step)
   proof if is_harmless(before, step) {
     harmless_step_cuts_off_nothing(before, @network.devices, step)
   }
 
   @plans[id].confirmed.push(Confirmation { step, at: now })
+}
+
+spec fn is_logged(before: [Plan], after: [Plan], id: PlanId, entry: Confirmation) -> Bool {
+  differs_only_in(before, after, id)
+    and after[id].confirmed == before[id].confirmed + [entry]
+    and after[id] == Plan { ..before[id], confirmed: after[id].confirmed }
+}
+
+spec fn differs_only_in(before: [Plan], after: [Plan], id: PlanId) -> Bool {
+  after.size == before.size
+    and 0 <= id < before.size
+    and every other in 0..before.size { other == id or after[other] == before[other] }
+}
+
+spec fn forwards_alike(before: [Device], after: [Device]) -> Bool {
+  every from: DeviceId {
+    every to: DeviceId {
+      is_forwarding(after, from, to) == is_forwarding(before, from, to)
+    }
+  }
 }
 
 // A plan that's closed with steps left is canceled. What was confirmed stays, since it was done.

@@ -3,7 +3,7 @@
 import ./connections { is_forwarding, is_peer, peers_of }
 import ./devices { Device, DeviceId, Entry, is_in_service }
 import ./handover { is_harmless }
-import ./network { Step }
+import ./network { Step, is_applied }
 
 pub spec fn is_replacement_step(
   devices: [Device],
@@ -164,4 +164,66 @@ fn introduction(devices: [Device], owner: DeviceId, peer: DeviceId, must_forward
   if devices[owner].book.get(peer) == entry { return none }
 
   Step { device: owner, change: :write_entry(peer, entry) }
+}
+
+// No introduction is left for the successor, so it has taken over from the outgoing device.
+spec fn is_introduced(devices: [Device], outgoing: DeviceId, successor: DeviceId) -> Bool {
+  every step: Step { not is_introduction(devices, outgoing, successor, step) }
+}
+
+proof fn has_taken_over(
+  devices: [Device],
+  outgoing: DeviceId,
+  successor: DeviceId,
+  peer: DeviceId,
+) {
+  require is_introduced(devices, outgoing, successor) and 0 <= successor < devices.size
+  claim if is_peer(devices, outgoing, peer) and peer != successor {
+    know_each_other(devices, peer, successor)
+      and (is_forwarding(devices, successor, peer) or not is_forwarding(devices, outgoing, peer))
+      and (is_forwarding(devices, peer, successor) or not is_forwarding(devices, peer, outgoing))
+  }
+
+  if is_peer(devices, outgoing, peer) {
+    for_peer = Entry {
+      settings: devices[peer].profile.settings,
+      forwards: is_forwarding(devices, outgoing, peer) or is_forwarding(devices, successor, peer),
+    }
+
+    for_successor = Entry {
+      settings: devices[successor].profile.settings,
+      forwards: is_forwarding(devices, peer, outgoing) or is_forwarding(devices, peer, successor),
+    }
+
+    prove not is_introduction(devices, outgoing, successor, Step {
+      device: successor,
+      change: :write_entry(peer, for_peer),
+    })
+
+    prove not is_introduction(devices, outgoing, successor, Step {
+      device: peer,
+      change: :write_entry(successor, for_successor),
+    })
+  }
+}
+
+pub proof fn replacement_step_leaves_the_rest(
+  before: [Device],
+  after: [Device],
+  outgoing: DeviceId,
+  successor: DeviceId,
+  step: Step,
+) {
+  require is_replacement_step(before, outgoing, successor, step) and is_applied(before, after, step)
+  require step.change is :write_entry(_, _) or is_introduced(before, outgoing, successor)
+  require outgoing != successor
+  require 0 <= outgoing < before.size and not before[outgoing].book.has(outgoing)
+  claim every other: Step {
+    is_replacement_step(after, outgoing, successor, other)
+      == (other != step and is_replacement_step(before, outgoing, successor, other))
+  }
+
+  if step.change is :erase_entry(_) and 0 <= successor < before.size {
+    has_taken_over(before, outgoing, successor, step.device)
+  }
 }
