@@ -5,7 +5,9 @@ import ./devices { Device, DeviceId, Entry, is_in_service }
 import ./feeds { without }
 import ./handover { is_harmless }
 import ./network { Change, Step, cuts_off_nothing, is_applied }
-import ./replacement { is_replacement_step, replacement_step_leaves_the_rest, replacement_steps }
+import ./replacement {
+  is_replaced, is_replacement_step, replacement_step_leaves_the_rest, replacement_steps,
+}
 import ./settings { Settings }
 
 pub type Goal = move(Settings) | replace(successor: DeviceId)
@@ -98,10 +100,36 @@ spec fn is_move_step(devices: [Device], mover: DeviceId, settings: Settings, ste
 pub fn remaining_steps(devices: [Device], plan: Plan) -> List<Step> {
   claim every step: Step { result.has(step) == is_left(devices, plan, step) }
   claim result.all_distinct(step => step)
+  claim if result.is_empty() and is_in_service(devices, plan.survivor()) {
+    is_achieved(devices, plan)
+  }
 
   match plan.goal {
     :move(settings) => move_steps(devices, plan.device, settings)
     :replace(successor) => replacement_steps(devices, plan.device, successor)
+  }
+}
+
+// A retired device has no edits to make, so an empty checklist isn't enough.
+pub fn is_done(devices: [Device], plan: Plan) -> Bool {
+  claim result == (is_in_service(devices, plan.survivor()) and has_none_left(devices, plan))
+  claim if result { is_achieved(devices, plan) }
+
+  is_in_service(devices, plan.survivor()) and remaining_steps(devices, plan).is_empty()
+}
+
+pub spec fn has_none_left(devices: [Device], plan: Plan) -> Bool {
+  every step: Step { not is_left(devices, plan, step) }
+}
+
+// What the plan was for has come about. This doesn't look at its checklist.
+pub spec fn is_achieved(devices: [Device], plan: Plan) -> Bool {
+  match plan.goal {
+    :move(settings) => is_in_service(devices, plan.device) and every id, device in devices {
+      device.is_retired or not is_behind(device, id, plan.device, settings)
+    }
+    :replace(successor) =>
+      is_in_service(devices, successor) and is_replaced(devices, plan.device, successor)
   }
 }
 

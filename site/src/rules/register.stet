@@ -7,8 +7,8 @@ import ./network {
   Network, Refusal, Step, cuts_off_nothing, is_applied, is_reinstated, is_revised, retires_safely,
 }
 import ./plans {
-  Confirmation, Goal, Plan, due_entry_is_harmless, due_step_leaves_the_rest, is_confirmable,
-  is_left, is_ready, remaining_steps,
+  Confirmation, Goal, Plan, due_entry_is_harmless, due_step_leaves_the_rest, has_none_left,
+  is_achieved, is_confirmable, is_done, is_left, is_ready, remaining_steps,
 }
 
 // A plan's place in the register's list. Plans are closed and never removed.
@@ -193,13 +193,30 @@ spec fn forwards_alike(before: [Device], after: [Device]) -> Bool {
   }
 }
 
-// A plan that's closed with steps left is canceled. What was confirmed stays, since it was done.
+// A plan that's closed before it's done is canceled. What was confirmed stays, since it was done.
 pub fn Register.close_plan(edit self, id: PlanId) {
   claim identical(@network, old @network)
+  claim succeeds == (old @plans.get(id)?.state == :open)
+  claim if succeeds { is_closed(old @plans, @plans, id) } else { identical(self, old self) }
+
+  // "Finished" means that no edit was left, and that the device that carries on is in service.
+  claim if succeeds {
+    (@plans[id].state == :finished)
+      == (has_none_left(@network.devices, @plans[id])
+        and is_in_service(@network.devices, @plans[id].survivor()))
+  }
+
+  // So nobody is told that a move or a replacement is finished when it hasn't come about.
+  claim if succeeds and @plans[id].state == :finished { is_achieved(@network.devices, @plans[id]) }
 
   plan = @plans.get(id) else fail PlanRefusal.not_open
   if plan.state != :open { fail PlanRefusal.not_open }
 
-  is_done = remaining_steps(@network.devices, plan).is_empty()
-  @plans[id].state = if is_done { :finished } else { :canceled }
+  @plans[id].state = if is_done(@network.devices, plan) { :finished } else { :canceled }
+}
+
+spec fn is_closed(before: [Plan], after: [Plan], id: PlanId) -> Bool {
+  differs_only_in(before, after, id)
+    and after[id].state != :open
+    and after[id] == Plan { ..before[id], state: after[id].state }
 }

@@ -105,6 +105,15 @@ test "a plan stops while its successor is retired" {
   expect register.confirm(id, register.steps(id)[1], Clock.now()) fails Refusal.not_in_service(4)
 }
 
+test "a move that never took place isn't finished, though its device is retired and unlisted" {
+  var register = hospital()
+  id = register.start_plan(4, :move(settings_with(999)), Clock.now())
+  register.record(Step { device: 4, change: :retire })
+  register.close_plan(id)
+  expect register.plans[id].state == :canceled
+  expect register.close_plan(each(id, 1, -1)) fails PlanRefusal.not_open
+}
+
 test "a successor is another device of the same kind that's in no open plan" {
   var register = hospital()
   expect register.start_plan(3, :replace(each(3, 2)), Clock.now()) fails PlanRefusal.unfit_successor

@@ -80,7 +80,7 @@ pub fn replacement_steps(devices: [Device], outgoing: DeviceId, successor: Devic
   steps + erasures(devices, outgoing)
 }
 
-spec fn is_replaced(devices: [Device], outgoing: DeviceId, successor: DeviceId) -> Bool {
+pub spec fn is_replaced(devices: [Device], outgoing: DeviceId, successor: DeviceId) -> Bool {
   devices[outgoing].is_retired and every id in 0..devices.size {
     if is_in_service(devices, id) {
       not devices[id].book.has(outgoing)

@@ -9,7 +9,7 @@ import ../parts/layout { Layout }
 import ../parts/plan_parts { OutlookNote, PlanProgress }
 import ../rules/checklists { Item, by_site, items_of }
 import ../rules/network { Refusal, Step }
-import ../rules/plans { Plan }
+import ../rules/plans { Plan, is_done }
 import ../rules/register { PlanId, PlanRefusal }
 import ../sheets { checklist_sheet }
 import ../store
@@ -37,7 +37,7 @@ view Checklist(id: PlanId, plan: Plan) {
       <h1>{@title}</h1>
       <p>"Started {locale.moment_date(plan.started)}. An edit counts only once it’s confirmed."</p>
     </hgroup>
-    <Actions id={id} plan={plan} is_done={@items.all(item => item.is_confirmed())}/>
+    <Actions id={id} plan={plan}/>
   </header>
   <PlanProgress plan={plan}/>
   <OutlookNote plan={plan}/>
@@ -56,7 +56,7 @@ view Checklist(id: PlanId, plan: Plan) {
   }
 }
 
-view Actions(id: PlanId, plan: Plan, is_done: Bool) {
+view Actions(id: PlanId, plan: Plan) {
   <div class="row no-print">
     <button on.click={Window.print()}><Icon name={icons.printer}/>"Print"</button>
     <button
@@ -65,7 +65,7 @@ view Actions(id: PlanId, plan: Plan, is_done: Bool) {
     >
       <Icon name={icons.download}/>"CSV"
     </button>
-    if plan.state == :open and is_done {
+    if plan.state == :open and is_done(store.devices, plan) {
       <button class="primary" on.click={close(id, "Closed the checklist")}>
         "Close checklist"
       </button>

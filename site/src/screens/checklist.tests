@@ -1,5 +1,5 @@
 import test_tabs { css, open_tab }
-import ../helpers { confirm_all, go_to_device, open_device }
+import ../helpers { confirm_all, go_to_device, open_device, type_settings }
 
 with test_tabs
 
@@ -85,4 +85,19 @@ test "a checklist is on hold while its successor is retired" {
     "Brigid Router 2 is retired. Put it back in service, or cancel this checklist."
   )
   expect tab.texts(css(".outcome .muted")) == List.filled(13, Text("On hold"))
+}
+
+test "a move whose device was retired before it moved can only be canceled" {
+  tab = open_device("Harbour Ultrasound")
+  tab.click("Move")
+  type_settings(tab, "HBR_US1", "10.40.9.61", "104")
+  tab.click("Create checklist")
+  go_to_device(tab, "Harbour Ultrasound")
+  tab.click("Retire")
+  tab.click("Retire device")
+  tab.visit("/checklists/1")
+  expect not tab.is_visible("Close checklist")
+  tab.click("Cancel checklist")
+  tab.click("Drop the rest")
+  expect tab.texts(css(".progress")) == ["Canceled, with 0 edits confirmed"]
 }
