@@ -10,6 +10,7 @@ import ./plans {
   Confirmation, Goal, Plan, due_entry_is_harmless, due_step_leaves_the_rest, has_none_left,
   is_achieved, is_confirmable, is_done, is_left, is_ready, remaining_steps,
 }
+import ./settings { Settings }
 
 // A plan's place in the register's list. Plans are closed and never removed.
 pub type PlanId = Int
@@ -30,10 +31,42 @@ pub type Register { pub readonly network: Network, pub readonly plans: List<Plan
   claim every plan in @plans {
     every confirmation in plan.confirmed { confirmation.step.is_within(@network.devices.size) }
   }
+  // No method puts a device in a second open checklist. This isn't asked of a register that's read,
+  // so that whatever has been saved can still be opened.
+  claim every method { are_apart(@plans) or not are_apart(old @plans) }
+  // No method drops a checklist, rewrites what was confirmed, or touches one that's closed.
+  claim every method { keeps_history(old @plans, @plans) }
   // The rule about retiring also binds a method that would swap the whole network for another.
   claim every method { retires_safely(old @network.devices, @network.devices) }
 
 pub Register is Json
+
+spec fn are_apart(plans: [Plan]) -> Bool {
+  every later in 0..plans.size {
+    every earlier in 0..later { not overlap(plans[earlier], plans[later]) }
+  }
+}
+
+spec fn overlap(a: Plan, b: Plan) -> Bool {
+  a.state == :open
+    and b.state == :open
+    and (a.device == b.device
+      or a.device == b.survivor()
+      or a.survivor() == b.device
+      or a.survivor() == b.survivor())
+}
+
+spec fn keeps_history(before: [Plan], after: [Plan]) -> Bool {
+  after.size >= before.size and every id, was in before {
+    if was.state == :open { is_continued(was, after[id]) } else { after[id] == was }
+  }
+}
+
+spec fn is_continued(was: Plan, now: Plan) -> Bool {
+  now == Plan { ..was, confirmed: now.confirmed, state: now.state }
+    and now.confirmed.size >= was.confirmed.size
+    and now.confirmed[..was.confirmed.size] == was.confirmed
+}
 
 pub fn Register.new(network: Network = Network()) -> Register { Register { network, plans: [] } }
 
@@ -90,6 +123,12 @@ pub fn Register.open_plan_for(self, id: DeviceId) -> PlanId? {
 pub fn Register.start_plan(edit self, device: DeviceId, goal: Goal, now: Moment) -> PlanId {
   // Planning changes nothing about any device.
   claim identical(@network, old @network)
+  claim succeeds == can_start(old @network.devices, old @plans, Plan { device, goal, started: now })
+  claim if succeeds {
+    result == old @plans.size and @plans == old @plans + [Plan { device, goal, started: now }]
+  } else {
+    identical(self, old self)
+  }
 
   plan = Plan { device, goal, started: now }
   for id in [device, plan.survivor()] {
@@ -102,6 +141,29 @@ pub fn Register.start_plan(edit self, device: DeviceId, goal: Goal, now: Moment)
 
   @plans.push(plan)
   @plans.size - 1
+}
+
+spec fn can_start(devices: [Device], plans: [Plan], plan: Plan) -> Bool {
+  is_in_service(devices, plan.device)
+    and (every other in plans { not overlap(other, plan) })
+    and match plan.goal {
+      :move(settings) => settings != devices[plan.device].profile.settings
+        and is_free_for(devices, plan.device, settings)
+      :replace(successor) => successor != plan.device
+        and is_in_service(devices, successor)
+        and devices[successor].profile.kind == devices[plan.device].profile.kind
+        and is_free_for(devices, successor, devices[successor].profile.settings)
+    }
+}
+
+// No other device in service has that host and port.
+spec fn is_free_for(devices: [Device], id: DeviceId, settings: Settings) -> Bool {
+  every other, device in devices {
+    other == id
+      or device.is_retired
+      or device.profile.settings.host != settings.host
+      or device.profile.settings.port != settings.port
+  }
 }
 
 // A successor runs beside the old device for a while, so it too needs an address of its own.
