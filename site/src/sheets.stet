@@ -1,6 +1,6 @@
 // The inventory and the checklists as spreadsheets, for people who don't have the register open.
 import csv
-import ./rules/checklists { by_site, items_of }
+import ./rules/checklists { checklist_of }
 import ./rules/devices { Device }
 import ./rules/plans { Plan }
 import ./rules/settings { Field, Settings }
@@ -29,7 +29,7 @@ pub fn inventory_sheet(devices: [Device]) -> Text {
 pub fn checklist_sheet(devices: [Device], plan: Plan) -> Text {
   var sheet = csv.Writer.for_people(',')
   sheet.write_row(["Site", "Device", "Edit", "AE title", "Host", "Port", "State"])
-  for group in by_site(devices, items_of(devices, plan)) {
+  for group in checklist_of(devices, plan) {
     for item in group.items {
       sheet.write_cell(group.site)
       sheet.write_cell(devices[item.step.device].name())

@@ -2,7 +2,10 @@
 import ./devices { Device, is_in_service }
 import ./feeds { Feed, cut_off, relying_on }
 import ./network { Network, Refusal, Step }
-import ./plans { Plan, is_ready, remaining_steps, stage }
+import ./plans {
+  Confirmation, Plan, is_confirmable, is_due, is_left, is_ready, must_follow, remaining_steps,
+  stage,
+}
 
 pub type Progress = confirmed(Moment) | ready | waiting | on_hold
 
@@ -12,20 +15,119 @@ pub fn Item.is_confirmed(self) -> Bool { @progress is :confirmed(_) }
 
 pub data SiteItems { key site: Text, items: List<Item> }
 
+// All that a checklist shows, on the screen, on paper or in a spreadsheet.
+pub fn checklist_of(devices: [Device], plan: Plan) -> List<SiteItems> {
+  // Each site has one heading. Under it are its own devices' edits, none missed and none twice.
+  claim result.all_distinct(group => group.site)
+  claim every group in result {
+    every item: Item {
+      group.items.count_of(item)
+        == if is_at(devices, item, group.site) { times_shown(devices, plan, item) } else { 0 }
+    }
+  }
+
+  claim every item: Item {
+    times_shown(devices, plan, item) == 0
+      or any group in result { is_at(devices, item, group.site) }
+  }
+
+  // Someone who works down a site's list never comes to an edit before one that it waits for.
+  claim every group in result { is_in_order(group.items) }
+
+  // An edit is offered just when `Register.confirm` would accept it.
+  claim every step: Step {
+    (any group in result { group.items.has(Item { step, progress: :ready }) })
+      == is_confirmable(devices, plan, step)
+  }
+
+  by_site(devices, items_of(devices, plan))
+}
+
+// A row is shown once for each confirmation, and once for each edit that an open plan has left.
+spec fn times_shown(devices: [Device], plan: Plan, item: Item) -> Int {
+  if item.progress is :confirmed(at) {
+    return plan.confirmed.count_of(Confirmation { step: item.step, at })
+  }
+
+  Int(
+    plan.state == :open
+      and is_left(devices, plan, item.step)
+      and item.progress == standing(devices, plan, item.step)
+  )
+}
+
+spec fn standing(devices: [Device], plan: Plan, step: Step) -> Progress {
+  if is_confirmable(devices, plan, step) { return :ready }
+  if is_in_service(devices, plan.survivor()) and not is_due(devices, plan, step) {
+    :waiting
+  } else {
+    :on_hold
+  }
+}
+
+spec fn is_at(devices: [Device], item: Item, site: Str) -> Bool {
+  0 <= item.step.device < devices.size and devices[item.step.device].profile.site == site
+}
+
+spec fn is_in_order(items: [Item]) -> Bool {
+  every below in 0..items.size {
+    every above in 0..below {
+      not must_follow(items[above].step.change, items[below].step.change)
+    }
+  }
+}
+
 // The order doesn't depend on progress, so a row stays where it is when it's confirmed.
 pub fn items_of(devices: [Device], plan: Plan) -> List<Item> {
+  claim every item: Item { result.count_of(item) == times_shown(devices, plan, item) }
+  claim is_in_order(result)
+
   remaining = if plan.state == :open { remaining_steps(devices, plan) } else { List<Step>() }
   done = plan.confirmed.map(it => Item { step: it.step, progress: :confirmed(it.at) })
   to_do =
     remaining.map(step => Item { step, progress: progress_of(devices, plan, step, remaining) })
+
+  prove every item: Item {
+    (done + to_do).count_of(item) == times_shown(devices, plan, item)
+  } by {
+    count_of_concat(done, to_do, item)
+    counts_confirmations(plan.confirmed, item)
+    counts_steps(remaining, to_do, item)
+  }
 
   (done + to_do).sorted_by(
     item => (stage(item.step.change), item.step.device, item.step.peer() else 0)
   )
 }
 
+proof fn counts_confirmations(log: [Confirmation], item: Item) {
+  claim log.map(it => Item { step: it.step, progress: :confirmed(it.at) }).count_of(item)
+    == if item.progress is :confirmed(at) {
+      log.count_of(Confirmation { step: item.step, at })
+    } else {
+      0
+    }
+
+  if log.size > 0 { counts_confirmations(log[..log.size - 1], item) }
+}
+
+proof fn counts_steps(steps: [Step], items: [Item], item: Item) {
+  require steps.all_distinct(step => step) and items.size == steps.size
+  require every at in 0..steps.size { items[at].step == steps[at] }
+  claim items.count_of(item) == Int(items.has(item))
+
+  if steps.size > 0 {
+    counts_steps(steps[..steps.size - 1], items[..items.size - 1], item)
+  }
+}
+
 // A retirement that would be refused is never shown as ready, or someone might pull the plug first.
 fn progress_of(devices: [Device], plan: Plan, step: Step, remaining: [Step]) -> Progress {
+  claim if plan.state == :open
+      and every other: Step { remaining.has(other) == is_left(devices, plan, other) } {
+    result == standing(devices, plan, step)
+  }
+
   if not is_in_service(devices, plan.survivor()) { return :on_hold }
   if not is_ready(step, remaining) { return :waiting }
   if step.change == :retire and not relying_on(devices, step.device).is_empty() { return :on_hold }
@@ -34,9 +136,26 @@ fn progress_of(devices: [Device], plan: Plan, step: Step, remaining: [Step]) -> 
 }
 
 // The sites come in the order of their first items.
-pub fn by_site(devices: [Device], items: [Item]) -> List<SiteItems> {
+fn by_site(devices: [Device], items: [Item]) -> List<SiteItems> {
+  claim result.all_distinct(group => group.site)
+  claim every group in result {
+    group.items == items.filter(item => is_at(devices, item, group.site))
+  }
+
+  claim every item in items {
+    any group in result { is_at(devices, item, group.site) }
+  }
+
   var sites = Map<Text, List<Item>>()
-  for item in items {
+  for at, item in items {
+    invariant every site: Text {
+      (sites.get(site) else []) == items[..at].filter(it => is_at(devices, it, site))
+    }
+
+    invariant every it in items[..at] {
+      0 <= it.step.device < devices.size and sites.has(devices[it.step.device].profile.site)
+    }
+
     sites.get_or_insert(devices[item.step.device].profile.site, []).push(item)
   }
 

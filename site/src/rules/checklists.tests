@@ -14,7 +14,7 @@ fn plan_to(goal: Goal) -> Plan { Plan { device: 1, goal, started: Clock.now() } 
 const both_feeds: List<Feed> = [Feed { scanner: 0, image: :ct }, Feed { scanner: 0, image: :mr }]
 
 test "each edit is listed at its own device's site, and later stages wait" {
-  sites = by_site(two_sites(), items_of(two_sites(), plan_to(:replace(2))))
+  sites = checklist_of(two_sites(), plan_to(:replace(2)))
   expect sites.map(it => it.site) == ["North", "South"]
   expect sites[0].items.map(it => (it.step.device, it.progress)) == [(0, :ready), (0, :waiting)]
   expect sites[1].items.map(it => (it.step.device, it.progress)) == [(2, :ready), (1, :waiting)]

@@ -51,7 +51,7 @@ pub fn is_ready(step: Step, remaining: [Step]) -> Bool {
 }
 
 // The order of the work, for the claims to rest on. It shares nothing with `stage`.
-spec fn must_follow(later: Change, earlier: Change) -> Bool {
+pub spec fn must_follow(later: Change, earlier: Change) -> Bool {
   match later {
     :readdress(_) => false
     :write_entry(_, _) => earlier is :readdress(_)

@@ -7,7 +7,7 @@ import ../parts/file_menu { download }
 import ../parts/labels { DeviceLink, SettingsLine }
 import ../parts/layout { Layout }
 import ../parts/plan_parts { OutlookNote, PlanProgress }
-import ../rules/checklists { Item, by_site, items_of }
+import ../rules/checklists { Item, checklist_of }
 import ../rules/network { Refusal, Step }
 import ../rules/plans { Plan, is_done }
 import ../rules/register { PlanId, PlanRefusal }
@@ -28,7 +28,7 @@ pub view ChecklistScreen(id: PlanId) at "/checklists/{id}" in Layout {
 }
 
 view Checklist(id: PlanId, plan: Plan) {
-  live items = items_of(store.devices, plan)
+  live sites = checklist_of(store.devices, plan)
   live title = words.plan_title(store.devices, plan)
 
   <title>"{@title} · Connection Register"</title>
@@ -41,7 +41,7 @@ view Checklist(id: PlanId, plan: Plan) {
   </header>
   <PlanProgress plan={plan}/>
   <OutlookNote plan={plan}/>
-  for group in by_site(store.devices, @items) {
+  for group in @sites {
     <section>
       <header>
         <h2>{group.site}</h2>
