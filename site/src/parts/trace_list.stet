@@ -7,7 +7,7 @@ import ../words
 import ./labels { DeviceLink, ImageBadges }
 
 pub view TraceList(scanner: DeviceId) {
-  live traces = store.atlas.traces(store.devices, scanner)
+  live traces = store.atlas.traces(scanner)
 
   <ul class="traces">
     for i, trace in @traces key i {

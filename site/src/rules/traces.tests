@@ -1,13 +1,12 @@
 import ./fixtures { connected }
 
 fn outcomes(devices: [Device]) -> List<Outcome> {
-  Atlas(devices).traces(devices, 0).map(trace => trace.outcome)
+  Atlas(devices).traces(0).map(trace => trace.outcome)
 }
 
 test "image types that take the same route share a trace" {
   devices = connected([:scanner, :router, :archive], [(0, 1), (1, 2)])
-  expect Atlas(devices).traces(devices, 0)
-    == [Trace { images: [:ct, :mr], outcome: :arrives([0, 1, 2]) }]
+  expect Atlas(devices).traces(0) == [Trace { images: [:ct, :mr], outcome: :arrives([0, 1, 2]) }]
 }
 
 test "a trace goes as far as the hop that's broken, on each branch" {
