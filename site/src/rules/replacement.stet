@@ -91,7 +91,7 @@ pub spec fn is_replaced(devices: [Device], outgoing: DeviceId, successor: Device
   }
 }
 
-spec fn know_each_other(devices: [Device], a: DeviceId, b: DeviceId) -> Bool {
+pub spec fn know_each_other(devices: [Device], a: DeviceId, b: DeviceId) -> Bool {
   0 <= a < devices.size
     and 0 <= b < devices.size
     and devices[a].book.get(b)?.settings == devices[b].profile.settings
@@ -167,11 +167,11 @@ fn introduction(devices: [Device], owner: DeviceId, peer: DeviceId, must_forward
 }
 
 // No introduction is left for the successor, so it has taken over from the outgoing device.
-spec fn is_introduced(devices: [Device], outgoing: DeviceId, successor: DeviceId) -> Bool {
+pub spec fn is_introduced(devices: [Device], outgoing: DeviceId, successor: DeviceId) -> Bool {
   every step: Step { not is_introduction(devices, outgoing, successor, step) }
 }
 
-proof fn has_taken_over(
+pub proof fn has_taken_over(
   devices: [Device],
   outgoing: DeviceId,
   successor: DeviceId,

@@ -1,0 +1,116 @@
+// The proof that a successor really takes over, so that a checklist can't get stuck. None of this
+// runs.
+import ./devices { Device, DeviceId, ImageType, is_in_service }
+import ./feeds { without }
+import ./network { Step, cuts_off_nothing, is_applied }
+import ./plans { Plan, has_none_left, is_confirmable, is_due, is_left }
+import ./replacement { has_taken_over, is_introduced }
+import ./routes { Route, can_reach_archive, carries, is_route, stores }
+
+// While an open plan has edits left, one of them can be confirmed. Each that's confirmed leaves the
+// checklist and adds none (see `Register.confirm`), so the work comes to an end.
+pub proof fn never_gets_stuck(devices: [Device], plan: Plan) {
+  require plan.state == :open and is_in_service(devices, plan.survivor())
+  require if plan.goal is :replace(successor) { is_fit(devices, plan.device, successor) }
+  claim has_none_left(devices, plan) or any step: Step { is_confirmable(devices, plan, step) }
+
+  prove has_none_left(devices, plan) or any step: Step { is_due(devices, plan, step) }
+
+  if plan.goal is :replace(successor)
+      and is_due(devices, plan, Step { device: plan.device, change: :retire }) {
+    frees_outgoing(devices, without(devices, plan.device), plan.device, successor)
+  }
+}
+
+// The successor is in service, is of the same kind, and handles all that the outgoing device does.
+spec fn is_fit(devices: [Device], outgoing: DeviceId, successor: DeviceId) -> Bool {
+  0 <= outgoing < devices.size
+    and successor != outgoing
+    and is_in_service(devices, successor)
+    and devices[successor].profile.kind == devices[outgoing].profile.kind
+    and every image in devices[outgoing].profile.image_types {
+      devices[successor].profile.image_types.has(image)
+    }
+}
+
+// Once a fit successor has been introduced, the outgoing device is nobody's only path.
+proof fn frees_outgoing(
+  before: [Device],
+  after: [Device],
+  outgoing: DeviceId,
+  successor: DeviceId,
+) {
+  require is_handed_over(before, after, outgoing, successor)
+  claim cuts_off_nothing(before, after)
+
+  prove every image: ImageType {
+    every from: DeviceId {
+      every route: Route {
+        if is_route(before, route, from, image) {
+          can_reach_archive(after, heir(from, outgoing, successor), image)
+        }
+      }
+    }
+  } by {
+    reroutes(before, after, outgoing, successor, route, from, image)
+    reaches_by(after, rerouted(route, outgoing, successor), heir(from, outgoing, successor), image)
+  }
+}
+
+spec fn is_handed_over(
+  before: [Device],
+  after: [Device],
+  outgoing: DeviceId,
+  successor: DeviceId,
+) -> Bool {
+  is_fit(before, outgoing, successor)
+    and is_introduced(before, outgoing, successor)
+    and is_applied(before, after, Step { device: outgoing, change: :retire })
+}
+
+spec fn heir(id: DeviceId, outgoing: DeviceId, successor: DeviceId) -> DeviceId {
+  if id == outgoing { successor } else { id }
+}
+
+// The route with the successor in the outgoing device's place, and no hop from it to itself.
+spec fn rerouted(route: [DeviceId], outgoing: DeviceId, successor: DeviceId) -> [DeviceId] {
+  decreases route.size
+  claim result.size <= route.size
+
+  if route.size == 0 { return [] }
+  (first, rest) = (heir(route[0], outgoing, successor), rerouted(route[1..], outgoing, successor))
+  if rest.first() == first { rest } else { [first] + rest }
+}
+
+proof fn reroutes(
+  before: [Device],
+  after: [Device],
+  outgoing: DeviceId,
+  successor: DeviceId,
+  route: [DeviceId],
+  from: DeviceId,
+  image: ImageType,
+) {
+  require is_handed_over(before, after, outgoing, successor)
+    and is_route(before, route, from, image)
+  claim is_route(
+    after,
+    rerouted(route, outgoing, successor),
+    heir(from, outgoing, successor),
+    image,
+  )
+
+  if route.size > 1 {
+    next = route[1]
+    reroutes(before, after, outgoing, successor, route[1..], next, image)
+    has_taken_over(before, outgoing, successor, from)
+    has_taken_over(before, outgoing, successor, next)
+    (sender, receiver) = (heir(from, outgoing, successor), heir(next, outgoing, successor))
+    prove sender == receiver or carries(after, sender, receiver, image)
+  }
+}
+
+proof fn reaches_by(devices: [Device], route: Route, from: DeviceId, image: ImageType) {
+  require is_route(devices, route, from, image)
+  claim can_reach_archive(devices, from, image)
+}
