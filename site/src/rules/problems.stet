@@ -1,7 +1,8 @@
 // Finds the entries that don't match the devices that they're about.
-import ./connections { is_working }
+import ./connections { is_forwarding, is_working }
 import ./devices { Device, DeviceId, Entry, ImageType, is_in_service, shared_image_types }
-import ./network { Change, Step }
+import ./handover { harmless_step_cuts_off_nothing }
+import ./network { Change, Step, cuts_off_nothing, is_applied }
 
 pub table Trouble | label: Str {
   stale           | "Stale"
@@ -115,6 +116,8 @@ pub proof fn no_problems_means_working(devices: [Device], id: DeviceId, peer: De
 
 // The edit that mends a problem, if a single entry is to blame.
 pub fn remedy(devices: [Device], problem: Problem) -> Step? {
+  claim (result is none) == (problem.trouble is :no_shared_type | :same_address)
+
   forwards = devices[problem.device].forwards_to(problem.peer)
   correct = Entry { settings: devices[problem.peer].profile.settings, forwards }
   change: Change = match problem.trouble {
@@ -124,4 +127,18 @@ pub fn remedy(devices: [Device], problem: Problem) -> Step? {
   }
 
   Step { device: problem.device, change }
+}
+
+// A suggested fix mends its problem and cuts no scanner off. A mended entry forwards as it did.
+pub proof fn remedy_mends(before: [Device], after: [Device], problem: Problem, step: Step) {
+  require is_real(before, problem) and remedy(before, problem) == step
+  require is_applied(before, after, step)
+  claim not is_real(after, problem) and cuts_off_nothing(before, after)
+  claim if problem.trouble is :stale | :one_sided {
+    after[problem.device].book.get(problem.peer)?.settings == after[problem.peer].profile.settings
+      and is_forwarding(after, problem.device, problem.peer)
+        == is_forwarding(before, problem.device, problem.peer)
+  }
+
+  harmless_step_cuts_off_nothing(before, after, step)
 }
