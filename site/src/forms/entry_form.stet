@@ -19,8 +19,9 @@ pub view EntryForm(owner: DeviceId, peer: DeviceId? = none, on.close) {
   var was_sent = false
   var refusal: Text? = none
   live other = store.devices.get(try @chosen)
-  live is_between_routers =
-    store.devices[owner].is_a(:router) and (@other?.is_a(:router) else false)
+
+  // A retired router counts too, or saving the entry for it would drop its forwarding unseen.
+  live is_between_routers = store.devices[owner].is_a(:router) and @other?.profile.kind == :router
 
   fn record(change: Change) {
     store.record(Step { device: owner, change }) catch refused {

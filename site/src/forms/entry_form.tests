@@ -1,5 +1,5 @@
-import test_tabs { css }
-import ../helpers { go_to_device, is_announced, open_device, type_settings }
+import test_tabs { css, open_tab }
+import ../helpers { confirm_first, go_to_device, is_announced, open_device, type_settings }
 
 with test_tabs
 
@@ -50,4 +50,17 @@ test "a router that stops forwarding cuts off the scanners behind it" {
   tab.click("Save entry")
   go_to_device(tab, "Harbour X-ray")
   expect tab.texts(css(".reason")) == ["Harbour Gateway sends these on to no archive."]
+}
+
+test "editing the entry for a retired router keeps its forwarding, for when it's put back" {
+  tab = open_tab("/checklists/0")
+  for _ in 0..7 { confirm_first(tab) }
+  go_to_device(tab, "Harbour Gateway")
+  expect tab.texts(css(".verdict .status")).has("Leftover")
+  tab.click("Edit the entry for Brigid Router on Harbour Gateway")
+  tab.click("Save entry")
+
+  go_to_device(tab, "Brigid Router")
+  tab.click("Put back in service")
+  expect tab.is_visible("Forwards images to Brigid Router")
 }
