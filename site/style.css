@@ -9,6 +9,9 @@
 
 main.flow > section { padding-top: 0; border-top: 0 }
 
+/* A move's title has a host name in it, which may be wider than the screen or the paper. */
+h1 { overflow-wrap: anywhere }
+
 .mono, code {
   font-family: var(--mono);
   font-size: 0.88em;
@@ -149,5 +152,5 @@ nav .count { margin-inline-start: auto }
 }
 
 @media print {
-  .no-print, .tools { display: none }
+  .no-print, .tools { display: none !important }
 }
