@@ -1,4 +1,5 @@
 import json
+import ./checklists { outlook }
 import ./devices { Entry, ImageType, Kind }
 import ./feeds { Feed, all_feeds, archived_feeds }
 import ./fixtures { connected, network_of, settings_with }
@@ -254,4 +255,52 @@ test "checklists that overlap can all be finished, and leave nothing stale" (eve
   for id in 0..register.plans.size { expect register.steps(id).is_empty() }
   expect find_problems(register.network.devices).is_empty()
   expect archived_feeds(register.network.devices) == Set.of(all_feeds(register.network.devices))
+}
+
+// Confirms edits until none is accepted, and returns the feeds that were lost at any point.
+fn Register.work_through(edit self, id: PlanId) -> Set<Feed> {
+  var lost = Set<Feed>()
+  while not @steps(id).is_empty() {
+    before = model_feeds(@network.devices)
+    @confirm_next(id) catch _ { break }
+    after = model_feeds(@network.devices)
+    for feed in before {
+      if not after.has(feed) and not @network.devices[feed.scanner].is_retired { lost.add(feed) }
+    }
+  }
+
+  lost
+}
+
+test "a checklist's forecast is what happens when it's followed" (
+  events: List<Event>,
+  device: Pick,
+  is_move: Bool,
+) {
+  var register = meshed()
+  for event in events
+      + [if is_move { Event.plan_move(device) } else { :plan_replacement(device) }] {
+    register.undergo(event) catch _ {}
+  }
+
+  for id, plan in copy register.plans {
+    var trial = copy register
+    lost = trial.work_through(id)
+    (before, after) = (model_feeds(register.network.devices), model_feeds(trial.network.devices))
+    gained = Set.of(
+      all_feeds(register.network.devices).filter(feed => after.has(feed) and not before.has(feed))
+    )
+    is_finished = trial.steps(id).is_empty()
+    match outlook(register.network, plan) {
+      :done => expect register.steps(id).is_empty()
+      :smooth => expect is_finished and lost.is_empty() and gained.is_empty()
+      :stalled => expect register.network.devices[plan.survivor()].is_retired
+      :blocked(feeds) => expect trial.confirm_next(id) fails Refusal.only_path(feeds)
+      :will_interrupt(feeds) => expect is_finished and lost == Set.of(feeds)
+      :will_restore(feeds) => expect is_finished and lost.is_empty() and gained == Set.of(feeds)
+    }
+
+    // Whatever was cut off along the way is back by the end.
+    expect lost.all(feed => after.has(feed))
+  }
 }
