@@ -166,6 +166,7 @@ spec fn is_behind(device: Device, id: DeviceId, mover: DeviceId, settings: Setti
     or (device.book.has(mover) and device.book.get(mover)?.settings != settings)
 }
 
+// Making a step in its turn takes it off the checklist, and adds or changes no other.
 pub proof fn due_step_leaves_the_rest(before: [Device], after: [Device], plan: Plan, step: Step) {
   require is_due(before, plan, step) and is_applied(before, after, step)
   require plan.goal != :replace(plan.device)

@@ -5,6 +5,7 @@ import ./devices { Device, DeviceId, Entry, is_in_service }
 import ./handover { is_harmless }
 import ./network { Step, is_applied }
 
+// Whether a step is one of those that a replacement has left.
 pub spec fn is_replacement_step(
   devices: [Device],
   outgoing: DeviceId,
@@ -91,7 +92,7 @@ pub spec fn is_replaced(devices: [Device], outgoing: DeviceId, successor: Device
   }
 }
 
-pub spec fn know_each_other(devices: [Device], a: DeviceId, b: DeviceId) -> Bool {
+spec fn know_each_other(devices: [Device], a: DeviceId, b: DeviceId) -> Bool {
   0 <= a < devices.size
     and 0 <= b < devices.size
     and devices[a].book.get(b)?.settings == devices[b].profile.settings
@@ -146,6 +147,9 @@ fn erasures(devices: [Device], outgoing: DeviceId) -> List<Step> {
   }
 
   claim result.all_distinct(step => step)
+  claim if result.is_empty() {
+    every device in devices { device.is_retired or not device.book.has(outgoing) }
+  }
 
   var steps = List<Step>()
   for id, device in devices {
@@ -166,11 +170,12 @@ fn introduction(devices: [Device], owner: DeviceId, peer: DeviceId, must_forward
   Step { device: owner, change: :write_entry(peer, entry) }
 }
 
-// No introduction is left for the successor, so it has taken over from the outgoing device.
+// No introduction is left to make.
 pub spec fn is_introduced(devices: [Device], outgoing: DeviceId, successor: DeviceId) -> Bool {
   every step: Step { not is_introduction(devices, outgoing, successor, step) }
 }
 
+// With none left, the successor agrees with each peer, and forwarding goes the way that it did.
 pub proof fn has_taken_over(
   devices: [Device],
   outgoing: DeviceId,
@@ -207,6 +212,7 @@ pub proof fn has_taken_over(
   }
 }
 
+// Making a step in its turn takes it off the checklist, and adds or changes no other.
 pub proof fn replacement_step_leaves_the_rest(
   before: [Device],
   after: [Device],

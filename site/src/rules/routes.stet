@@ -42,6 +42,7 @@ pub fn routes_for(devices: [Device], image: ImageType) -> Map<DeviceId, Route> {
       if is_route(devices, route, id, image) { routes.has(id) }
     }
   } by {
+    // The search has found the route's archive, and so each device before it in turn.
     misses_no_route(devices, image, routes, route, id)
   }
 

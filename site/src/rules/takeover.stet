@@ -14,8 +14,6 @@ pub proof fn never_gets_stuck(devices: [Device], plan: Plan) {
   require if plan.goal is :replace(successor) { is_fit(devices, plan.device, successor) }
   claim has_none_left(devices, plan) or any step: Step { is_confirmable(devices, plan, step) }
 
-  prove has_none_left(devices, plan) or any step: Step { is_due(devices, plan, step) }
-
   if plan.goal is :replace(successor)
       and is_due(devices, plan, Step { device: plan.device, change: :retire }) {
     frees_outgoing(devices, without(devices, plan.device), plan.device, successor)
