@@ -52,41 +52,97 @@ Where the brief was silent, the page decides as follows.
   first, and then the entries for it.
 - What's left on a checklist is worked out afresh from the register, so a device that's connected
   halfway through joins it. A device is in at most one open checklist.
+- While the device that was to carry on is retired, its checklist is on hold, and can only be canceled.
 - Devices are retired, and never deleted. The form refuses a name that's taken.
 
 ## What's proved
 
 These hold for any register, by the claims in site/src/rules.
 
-- A connection is reported as working exactly when rule 1 holds (connections.stet).
+**Connections and paths**
+
+- A connection is reported as working exactly when rule 1 holds, and otherwise the fault that's named
+  is really there. Images go just the ways that are listed above (connections.stet).
 - A scanner's image type is reported as reaching an archive exactly when a chain of working
   connections leads to one, and each route that's found is such a chain (routes.stet, feeds.stet).
+- A scanner is "Cut off" when none of its types arrives, "Partly cut off" when some do and some don't,
+  and otherwise "Reaches archive" (feeds.stet).
+- Paths has each of a scanner's image types once. A path to an archive is given exactly when one works.
+  Otherwise at least one dead end is given, the images do get that far, and any device that's blamed
+  there has the fault that's named (traces.stet).
+
+**Devices and problems**
+
 - Retiring a device in service is refused exactly when it would cut off an image type of some other
-  scanner, and no method of the network can retire one otherwise (network.stet).
+  scanner. No method of the network or the register can retire one otherwise, or delete one
+  (network.stet, register.stet).
+- Editing a device, or putting it back in service, changes no other device and no address book, so an
+  entry that it makes stale stays stale (network.stet, register.stet).
 - The list of problems has every problem of the five kinds and nothing else. If it's empty, each entry
   of a device in service is half of a connection that works for some image type (problems.stet).
-- Starting or closing a checklist changes no device. Confirming an edit makes that edit and no other,
-  and a confirmation that's refused changes nothing (register.stet).
-- Confirming an edit of a replacement never cuts a scanner off (register.stet, handover.stet).
-- A move's remaining edits are at just those devices in service that still have other settings for
-  the one that moves, and each edit gives the new settings (plans.stet).
-- A replacement has no edits left only when the old device is retired, no device in service lists it,
-  and each one in service that it listed agrees with the successor at both ends (replacement.stet).
+- A suggested fix mends its problem and cuts no scanner off, and an entry that it corrects forwards as
+  it did (problems.stet).
 
-The claims share a few small definitions with the code, chiefly `is_in_service`, `Device.handles`,
-and `flows`, which says which way images go. Those are tested.
+**Checklists**
+
+- A move has just these edits left: the device's own settings, and the entries for it on devices in
+  service, wherever they aren't yet the new ones. Each entry keeps its forwarding (plans.stet).
+- A replacement has just these left: each entry that's wrong or missing between the successor and a
+  device in service that the old one lists or is listed by, the retirement, and each entry for the old
+  device on one in service. The successor takes over its forwarding in both directions
+  (replacement.stet).
+- An open checklist has each edit that's left once, and each confirmation once, under its own device's
+  site. At a site, no edit comes before one that it waits for (checklists.stet).
+- An edit is ready exactly when confirming it would be accepted. That's when it's on that open
+  checklist, no edit of an earlier stage is left, the device that carries on is in service, and rule 3
+  allows it (checklists.stet, register.stet).
+- Starting or closing a checklist changes no device. Confirming an edit makes that edit and no other,
+  logs it once, and takes just that edit off the checklist. A refusal changes nothing (register.stet).
+- Confirming an edit of a replacement never cuts a scanner off. In a move, only the change of the
+  device's own settings can (register.stet, handover.stet).
+- While an open checklist has edits left, one of them can be confirmed. That needs the device that
+  carries on to be in service, and a successor to be of the old device's kind and to handle all of its
+  image types (takeover.stet).
+- A checklist is closed as "Finished" exactly when no edit is left and the device that carries on is in
+  service. After a move, that device and every entry for it on one in service have the new settings.
+  After a replacement, the old device is retired, no device in service lists it, and each one in
+  service that it listed agrees with the successor at both ends (register.stet).
+- No method puts a device in a second open checklist, drops a confirmation, or changes a checklist
+  that's closed (register.stet).
+
+### Where the proofs stop
+
+- They end at the lists that the rules hand to the screens. The words, the drawing, and passing the
+  right register to the rules are only tested.
+- They're about the register's methods. Undo, Redo and the File menu swap the whole register, so
+  rules 2 and 3 don't bind them.
+- They say nothing of a call that panics or never ends, as one does if it's asked about a device that
+  isn't in the register. Some claims call `without` and `peers_of`, or build settings, and assume that
+  those return.
+- The claims have their own definitions of a working connection, of which way images go, and of the
+  order of edits. They share `is_in_service`, `Plan.survivor` and `without` with the code, and each of
+  those has a claim of its own. `Step.is_within` is shared too, and is only tested.
+
+## What's checked as the page runs
+
+- Settings are checked when they're typed. A saved register or a backup is refused if a setting or a
+  list of image types isn't valid, or if an entry or a checklist names a device that isn't there. It
+  isn't checked for a name that's used twice, or for a device that's in two open checklists.
+- That an address is free is checked only when a checklist starts, and only against the devices in
+  service. So two moves can be planned to one address, and the clash shows under Problems once both
+  are made.
 
 ## What's only tested
 
-- That a ready edit is accepted, that stages wait their turn, and that overlapping checklists can be
-  finished.
-- That a route is the shortest, the reasons given for a broken one, the suggested fixes, and a
-  checklist's grouping by site and its forecast.
-- Reading settings, saving, backups, spreadsheets, Undo, and working in two tabs. Two tabs that save
-  within a few milliseconds of each other can lose one change.
+- Against plain models, on generated networks: that a path is the shortest, that every break is shown,
+  that a checklist's forecast comes true, that a finished move restores all that it cut off, and that
+  overlapping checklists can be finished.
+- Reading settings, saving, backups, spreadsheets, Undo, and working in two tabs, even where one has
+  missed the other's save. Two tabs that save within a few milliseconds of each other can lose one
+  change.
 - What the screens and the map show. The largest register that's tested has 422 devices.
-
-The printed layout has no test.
+- The printed checklist, with the print styles on and at A4's width: its words, its tick boxes, that
+  the controls are left off, and that it fits. Where the sheets break isn't tested.
 
 ## The code
 
