@@ -1,6 +1,8 @@
 // Steps that the page tests share.
 import test_tabs { BrowserTab, css, open_tab }
 
+pub const changed_elsewhere = "That has been changed in another tab. Look at it again first."
+
 pub fn go_to_device(tab: BrowserTab, name: Str) {
   tab.visit("/devices")
   tab.click(name)

@@ -1,7 +1,7 @@
 // A tab that was asleep has missed the others' saves. The rules are kept on the register as it's
 // saved, and not as that tab shows it.
 import test_tabs { BrowserTab, css, open_tab }
-import ./helpers { go_to_device, is_announced, open_device }
+import ./helpers { changed_elsewhere, confirm_all, go_to_device, is_announced, open_device }
 
 with test_tabs
 
@@ -70,4 +70,35 @@ test "Undo in a tab that missed a save doesn't erase that save" {
   tab.click("Undo")
   expect tab.is_disabled("Undo")
   expect saved_progress(tab) == ["8 of 19 edits confirmed"]
+}
+
+test "closing a checklist that has gained an edit in another tab doesn't cancel it" {
+  set_time_limit(120s)
+  tab = open_tab("/checklists/0")
+  confirm_all(tab)
+  behind_its_back(tab, other => {
+    go_to_device(other, "Brigid Router")
+    other.click("Put back in service")
+  })
+
+  tab.click("Close checklist")
+  expect tab.texts(css(".progress")) == ["19 of 20 edits confirmed"]
+  expect is_announced(tab, changed_elsewhere)
+}
+
+test "a tab that missed a save asks before it replaces that work" {
+  tab = open_tab("/checklists")
+  behind_its_back(tab, other => other.click(x_ray_edit))
+  tab.click("Start your own register")
+  expect tab.is_visible("Replace this register?")
+  tab.click("Cancel")
+  expect saved_progress(tab) == ["7 of 19 edits confirmed"]
+}
+
+test "a backup from a tab that missed a save has that save in it" {
+  tab = open_tab("/checklists")
+  behind_its_back(tab, other => other.click(x_ray_edit))
+  tab.click("File")
+  tab.click("Download a backup")
+  expect json.decode<Register>(tab.downloads()[0].text()).plans[0].confirmed.size == 7
 }

@@ -1,5 +1,7 @@
 import test_tabs { css, open_tab }
-import ../helpers { confirm_first, go_to_device, is_announced, open_device, type_settings }
+import ../helpers {
+  changed_elsewhere, confirm_first, go_to_device, is_announced, open_device, type_settings,
+}
 
 with test_tabs
 
@@ -63,4 +65,36 @@ test "editing the entry for a retired router keeps its forwarding, for when it's
   go_to_device(tab, "Brigid Router")
   tab.click("Put back in service")
   expect tab.is_visible("Forwards images to Brigid Router")
+}
+
+test "an entry form that was left open doesn't overwrite another tab's edit of that entry" {
+  (first, second) = (open_device("Harbour Gateway"), open_device("Harbour Gateway"))
+  for tab in [first, second] {
+    tab.click("Edit the entry for Brigid Router on Harbour Gateway")
+  }
+
+  second.click("It forwards images to Brigid Router")
+  second.click("Save entry")
+  first.click(each("Save entry", "Remove entry"))
+  expect second.texts(css("tr:first-child .entry"))[0] == "BRG_ROUTER 10.30.0.5:11112"
+  expect first.is_visible(changed_elsewhere)
+}
+
+test "an entry for a device whose addition another tab has undone is refused" {
+  second = open_tab("/devices")
+  second.click("Add device")
+  second.type("Name", "Spare")
+  second.type("Site", "Annex")
+  type_settings(second, "SPARE", "10.50.0.1", "104")
+  second.click("MR")
+  second.click("Save device")
+
+  first = open_device("Main PACS")
+  first.click("Add entry")
+  first.type("The device that it’s for", "Spare")
+  first.press("enter")
+  first.click("Copy these in")
+  second.click("Undo")
+  first.click("Save entry")
+  expect first.is_visible(changed_elsewhere)
 }
