@@ -7,6 +7,7 @@ with test_tabs
 
 const x_ray_edit = "Confirm: Recorded the entry for Brigid Router 2 on X-ray Room 3"
 const breast_edit = "Confirm: Recorded the entry for Brigid Router 2 on Breast Unit"
+const stale_entry = "Edit the entry for Main PACS on MRI 2"
 
 // Does the work on a copy of what's saved, and saves the outcome without the tab hearing of it.
 fn behind_its_back(tab: BrowserTab, work: fn(BrowserTab)) {
@@ -101,4 +102,78 @@ test "a backup from a tab that missed a save has that save in it" {
   tab.click("File")
   tab.click("Download a backup")
   expect json.decode<Register>(tab.downloads()[0].text()).plans[0].confirmed.size == 7
+}
+
+// Each way to change something that's already in the register.
+type Control =
+  | edit_device
+  | save_entry
+  | remove_entry
+  | add_entry
+  | retire
+  | move
+  | replace
+  | fix
+  | cancel_checklist
+  | confirm_edit
+  | reinstate
+
+// Goes as far as the last click, and returns that button's label.
+fn prepare(tab: BrowserTab, control: Control) -> Text {
+  (path, clicks, last): (Text, List<Text>, Text) = match control {
+    :edit_device => ("/devices/16", ["Edit", "CT"], "Save device")
+    :save_entry => ("/devices/2", [stale_entry, "Copy these in"], "Save entry")
+    :remove_entry => ("/devices/2", [stale_entry], "Remove entry")
+    :add_entry => ("/devices/2", ["Add entry"], "Save entry")
+    :retire => ("/devices/16", ["Retire"], "Retire device")
+    :move => ("/devices/16", ["Move"], "Create checklist")
+    :replace => ("/devices/16", ["Replace"], "Create checklist")
+    :fix => ("/problems", ["Confirm the fix for Main PACS on MRI 2"], "Yes, it’s done")
+    :cancel_checklist => ("/checklists/0", ["Cancel checklist"], "Drop the rest")
+    :confirm_edit => ("/checklists/0", [], x_ray_edit)
+    :reinstate => ("/devices/17", [], "Put back in service")
+  }
+
+  tab.visit(path)
+  for label in clicks { tab.click(label) }
+  if control == :move { tab.type("Port", "4006") }
+  if control == :replace { tab.type("Successor", "Breast Archive") }
+  if control == :add_entry {
+    tab.type("The device that it’s for", "Breast Archive")
+    tab.press("enter")
+    tab.click("Copy these in")
+  }
+
+  last
+}
+
+// Another group's register, in which each number stands for some other device or checklist.
+fn another_group() -> Text {
+  json.encode(example()).replace(`"name":"`, `"name":"Other `).replace("2027-01-04", "2027-01-03")
+}
+
+test "each control saves its change when no other tab has interfered" {
+  set_time_limit(120s)
+  tab = open_tab("/checklists")
+  tab.click(prepare(tab, each(Control.all)))
+  expect json.decode<Saved>(tab.stored(:unsent, storage_key) else "").register != example_register()
+}
+
+test "no control changes a register that has taken the place of the one it was showing" {
+  set_time_limit(120s)
+  tab = open_tab("/checklists")
+  last = prepare(tab, each(Control.all))
+  theirs = each(another_group(), json.encode(Saved { register: Register() }))
+  tab.store(:unsent, storage_key, theirs, is_heard: false)
+  tab.click(last)
+  expect tab.stored(:unsent, storage_key) == theirs
+}
+
+test "nor does a dialog that was open when the tab heard of that" {
+  set_time_limit(120s)
+  tab = open_tab("/checklists")
+  last = prepare(tab, each(Control.all.filter(it => it is not :confirm_edit | :reinstate)))
+  tab.store(:unsent, storage_key, another_group())
+  tab.click(last)
+  expect tab.stored(:unsent, storage_key) == another_group()
 }
