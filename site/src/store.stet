@@ -6,7 +6,8 @@ import widgets/toasts
 import ./example { example_register }
 import ./rules/devices { Device, DeviceId, ids_of }
 import ./rules/feeds { Reach, archived_feeds, cut_off, reach_of }
-import ./rules/network { Step }
+import ./rules/network { Refusal, Step }
+import ./rules/premises { Premise }
 import ./rules/problems { find_problems }
 import ./rules/register { Register }
 import ./rules/traces { Atlas }
@@ -55,9 +56,17 @@ pub fn reach(scanner: DeviceId) -> Reach {
 }
 
 // Makes a change to the newest saved register, as one step for Undo. `news` says what was done.
-pub fn change<R: Owned, E>(news: Str, make_change: pure fn(edit Register) -> R fails E) -> R
-    fails E {
+// It's refused if that register no longer bears out the premises.
+pub fn change<R: Owned, E>(
+  news: Str,
+  premises: [Premise],
+  make_change: pure fn(edit Register) -> R fails E | Refusal,
+) -> R fails E | Refusal {
   (before, result) = @slot.change(saved => {
+    if not premises.all(premise => premise.holds_in(saved.register)) {
+      fail Refusal.changed_elsewhere
+    }
+
     before = copy saved
     result = make_change(edit saved.register)
     saved.latest_change = news
@@ -70,8 +79,11 @@ pub fn change<R: Owned, E>(news: Str, make_change: pure fn(edit Register) -> R f
 }
 
 // Records something that has been done at a device, outside any checklist.
-pub fn record(step: Step) {
-  change(words.step_news(@devices, step), it => it.record(step))
+pub fn record(step: Step, premises: [Premise]) {
+  // The news has to name the step's devices, which another tab may have taken away.
+  if not step.is_within(@devices.size) { fail Refusal.changed_elsewhere }
+
+  change(words.step_news(@devices, step), premises, it => it.record(step))
 }
 
 // The register records what's so, even where that breaks a path. But it says so at once.
@@ -82,6 +94,9 @@ fn announce(news: Str, before: [Device]) {
   warning = "{news}. That cuts off {words.feed_list(@devices, lost)}."
   toasts.show(warning, kind: :warning, duration: 10s)
 }
+
+// A tab that was asleep has missed the others' saves.
+pub fn catch_up() { @slot.read_again() }
 
 pub fn replace_register(replacement: Register, news: Str) {
   replace_saved(Saved { register: replacement, latest_change: news })

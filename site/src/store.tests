@@ -177,3 +177,18 @@ test "nor does a dialog that was open when the tab heard of that" {
   tab.click(last)
   expect tab.stored(:unsent, storage_key) == another_group()
 }
+
+test "a tab that missed a save can't give a device a name that the save took" {
+  tab = open_device("MRI 1")
+  tab.click("Edit")
+  tab.type("Name", "MRI North")
+  behind_its_back(tab, other => {
+    go_to_device(other, "MRI 2")
+    other.click("Edit")
+    other.type("Name", "MRI North")
+    other.click("Save device")
+  })
+
+  tab.click("Save device")
+  expect tab.is_visible("There’s already a device called MRI North.")
+}

@@ -54,6 +54,7 @@ pub fn explain_refusal(devices: [Device], refusal: Refusal) -> Text {
     :not_in_service(id) => "{devices.get(id)?.name() else "That device"} is no longer in service."
     :unknown_peer => "That device is no longer in the register."
     :only_path(feeds) => "It’s still the only path to an archive for {feed_list(devices, feeds)}."
+    :changed_elsewhere => "That has been changed in another tab. Look at it again first."
   }
 }
 

@@ -3,12 +3,9 @@ import text_search
 import widgets/combobox { Combobox }
 import ../rules/devices { DeviceId, ImageType, Kind, Profile, sites_of }
 import ../rules/drafts { ProfileDraft }
-import ../rules/network { Refusal }
 import ../store
 import ../words
 import ./form_parts { Complaint, FormDialog, SettingsFields }
-
-data ChangedElsewhere {}
 
 pub view DeviceForm(
   id: DeviceId? = none,
@@ -26,12 +23,13 @@ pub view DeviceForm(
 
   fn submit() {
     @was_sent = true
+    store.catch_up()  // Another tab may have taken the name.
     profile = @draft.read(store.devices, id) else return
-    saved = save(id, @original, profile) catch error {
-      @refusal = match error {
-        Refusal(refused) => words.explain_refusal(store.devices, refused)
-        ChangedElsewhere(_) =>
+    saved = save(id, @original, profile) catch refused {
+      @refusal = match refused {
+        :changed_elsewhere =>
           "This device has been changed in another tab. Cancel, and edit it again."
+        else => words.explain_refusal(store.devices, refused)
       }
 
       return
@@ -115,11 +113,7 @@ view ImageTypeFields(edit draft: ProfileDraft, was_sent: Bool) {
 
 // An edit is refused if the device is no longer as it was when the form opened.
 fn save(id: DeviceId?, original: Profile?, profile: Profile) -> DeviceId {
-  known = id else return store.change("Added {profile.name}", register => register.add(profile))
-  store.change("Saved {profile.name}", register => {
-    if register.network.devices.get(known)?.profile != original { fail ChangedElsewhere {} }
-    register.revise(known, profile)
-  })
-
+  known = id else return store.change("Added {profile.name}", [], it => it.add(profile))
+  store.change("Saved {profile.name}", [:device(known, original)], it => it.revise(known, profile))
   known
 }

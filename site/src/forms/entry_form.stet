@@ -5,6 +5,7 @@ import ../parts/labels { SettingsLine }
 import ../rules/devices { DeviceId, Entry }
 import ../rules/drafts { SettingsDraft }
 import ../rules/network { Change, Step }
+import ../rules/premises { Premise, of_link }
 import ../store
 import ../words
 import ./form_parts { Complaint, FormDialog, SettingsFields }
@@ -14,6 +15,7 @@ import ./form_parts { Complaint, FormDialog, SettingsFields }
 pub view EntryForm(owner: DeviceId, peer: DeviceId? = none, on.close) {
   live existing = store.devices[owner].book.get(try peer)
   var chosen = peer
+  var premises = premises_for(owner, peer)
   var draft = @existing.map(entry => SettingsDraft.of(entry.settings)) else SettingsDraft {}
   var forwards = @existing?.forwards else false
   var was_sent = false
@@ -24,7 +26,7 @@ pub view EntryForm(owner: DeviceId, peer: DeviceId? = none, on.close) {
   live is_between_routers = store.devices[owner].is_a(:router) and @other?.profile.kind == :router
 
   fn record(change: Change) {
-    store.record(Step { device: owner, change }) catch refused {
+    store.record(Step { device: owner, change }, @premises) catch refused {
       @refusal = words.explain_refusal(store.devices, refused)
       return
     }
@@ -57,7 +59,11 @@ pub view EntryForm(owner: DeviceId, peer: DeviceId? = none, on.close) {
     }
     <p class="muted">"Copy what the address book says now, mistakes and all."</p>
     if peer is none {
-      <PeerField owner={owner} chosen={edit @chosen} was_sent={@was_sent}/>
+      <PeerField
+        owner={owner}
+        is_missing={@was_sent and @chosen is none}
+        on.choose={(@chosen, @premises) = (value, premises_for(owner, value))}
+      />
     }
     <SettingsFields draft={edit @draft} was_sent={@was_sent}/>
     if @other is some(device) {
@@ -83,16 +89,20 @@ pub view EntryForm(owner: DeviceId, peer: DeviceId? = none, on.close) {
   </FormDialog>
 }
 
+fn premises_for(owner: DeviceId, peer: DeviceId?) -> List<Premise> {
+  of_link(store.register, owner, peer else return [])
+}
+
 fn title_for(owner: DeviceId, peer: DeviceId?) -> Text {
   name = store.devices[owner].name()
-  if peer is some(id) {
-    "Entry for {store.devices[id].name()} on {name}"
+  if peer is some(id) and store.devices.get(id) is some(other) {
+    "Entry for {other.name()} on {name}"
   } else {
     "New entry on {name}"
   }
 }
 
-view PeerField(owner: DeviceId, edit chosen: DeviceId?, was_sent: Bool) {
+view PeerField(owner: DeviceId, is_missing: Bool, on.choose: DeviceId?) {
   var text = ""
   live unlisted = List
     .filled_by(store.devices.size, id => id)
@@ -101,7 +111,7 @@ view PeerField(owner: DeviceId, edit chosen: DeviceId?, was_sent: Bool) {
 
   fn type_name(name: Str) {
     @text = name
-    @chosen = @unlisted.first_where(id => store.devices[id].name() == name)
+    on.choose(@unlisted.first_where(id => store.devices[id].name() == name))
   }
 
   <div class="field">
@@ -114,7 +124,10 @@ view PeerField(owner: DeviceId, edit chosen: DeviceId?, was_sent: Bool) {
       options={@matches}
       no_options="No device without an entry has that name."
       on.input={type_name(value)}
-      on.pick={(@text, @chosen) = (store.devices[value].name(), value)}
+      on.pick={
+        @text = store.devices[value].name()
+        on.choose(value)
+      }
     >
       view row(id) {
         device = store.devices.get(id) else return
@@ -124,6 +137,6 @@ view PeerField(owner: DeviceId, edit chosen: DeviceId?, was_sent: Bool) {
         </small>
       }
     </Combobox>
-    if was_sent and @chosen is none { <Complaint text="Choose a device from the list."/> }
+    if is_missing { <Complaint text="Choose a device from the list."/> }
   </div>
 }

@@ -5,6 +5,7 @@ import ../rules/devices { DeviceId, ids_of }
 import ../rules/drafts { ProfileDraft, SettingsDraft }
 import ../rules/network { Refusal }
 import ../rules/plans { Goal }
+import ../rules/premises { Premise, of_device }
 import ../rules/register { PlanRefusal }
 import ../store
 import ../words
@@ -12,9 +13,13 @@ import ./device_form { DeviceForm }
 import ./form_parts { Complaint, FormDialog, SettingsFields }
 
 // Goes to the new checklist, or else returns the reason why there's none.
-fn start(id: DeviceId, goal: Goal) -> Text? {
+fn start(id: DeviceId, goal: Goal, premises: [Premise]) -> Text? {
   now = Clock.now()
-  plan = store.change("Started a checklist", it => it.start_plan(id, goal, now)) catch error {
+  plan = store.change(
+    "Started a checklist",
+    premises,
+    it => it.start_plan(id, goal, now),
+  ) catch error {
     return match error {
       Refusal(refusal) => words.explain_refusal(store.devices, refusal)
       PlanRefusal(refusal) => words.explain_plan_refusal(store.devices, refusal)
@@ -27,12 +32,13 @@ fn start(id: DeviceId, goal: Goal) -> Text? {
 
 pub view MoveForm(id: DeviceId, on.close) {
   var draft = SettingsDraft.of(store.devices[id].profile.settings)
+  var premise = of_device(store.register, id)
   var was_sent = false
   var refusal: Text? = none
 
   fn submit() {
     (@was_sent, @refusal) = (true, none)
-    @refusal = start(id, :move(@draft.read() else return))
+    @refusal = start(id, :move(@draft.read() else return), [@premise])
   }
 
   <FormDialog
@@ -52,6 +58,7 @@ pub view MoveForm(id: DeviceId, on.close) {
 pub view ReplaceForm(id: DeviceId, on.close) {
   var successor: DeviceId? = none
   var is_adding = false
+  var premise = of_device(store.register, id)
   var was_sent = false
   var refusal: Text? = none
   live profile = store.devices[id].profile
@@ -60,7 +67,8 @@ pub view ReplaceForm(id: DeviceId, on.close) {
 
   fn submit() {
     @was_sent = true
-    @refusal = start(id, :replace(@successor else return))
+    other = @successor else return
+    @refusal = start(id, :replace(other), [@premise, of_device(store.register, other)])
   }
 
   if @is_adding {

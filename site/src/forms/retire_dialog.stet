@@ -4,18 +4,20 @@ import ../parts/labels { FeedList }
 import ../rules/devices { DeviceId }
 import ../rules/feeds { relying_on }
 import ../rules/network { Step }
+import ../rules/premises { of_device }
 import ../store
 import ../words
 import ./form_parts { FormDialog }
 
 pub view RetireDialog(id: DeviceId, on.close) {
+  var premise = of_device(store.register, id)
   var refusal: Text? = none
   live name = store.devices[id].name()
   live stranded = relying_on(store.devices, id)
   live listings = store.devices.count(device => not device.is_retired and device.book.has(id))
 
   fn retire() {
-    store.record(Step { device: id, change: :retire }) catch refused {
+    store.record(Step { device: id, change: :retire }, [@premise]) catch refused {
       @refusal = words.explain_refusal(store.devices, refused)
       return
     }

@@ -17,9 +17,7 @@ pub view FileMenu() {
     view label() {
       <Icon name={icons.folder}/><span class="wide-only">"File"</span>
     }
-    <MenuItem on.click={download("connection-register.json", json.encode(store.register))}>
-      "Download a backup"
-    </MenuItem>
+    <MenuItem on.click={download_backup()}>"Download a backup"</MenuItem>
     <MenuItem on.click={@is_restoring = true}>"Restore a backup…"</MenuItem>
     <MenuItem on.click={download("devices.csv", inventory_sheet(store.devices))}>
       "Download the devices as CSV"
@@ -33,11 +31,17 @@ pub view FileMenu() {
 
 pub fn download(name: Str, text: Str) { Files.download(File([text], name)) }
 
+fn download_backup() {
+  store.catch_up()
+  download("connection-register.json", json.encode(store.register))
+}
+
 // An example that nobody has touched isn't worth asking about.
 fn may_replace(accept: Str) -> Bool {
+  store.catch_up()
   if store.is_untouched { return true }
 
-  detail = "Its {store.devices.size.with_noun("device", "devices")} and its checklists will go. Undo can bring them back until you reload, so download a backup if you may want them later."
+  detail = "Its {store.devices.size.with_noun("device", "devices")} and its checklists will go. Undo can bring them back until you reload or another tab saves, so download a backup if you may want them later."
   await dialog.confirm(
     "Replace this register?",
     detail: detail,

@@ -41,7 +41,11 @@ pub fn Step.is_within(self, device_count: Int) -> Bool {
   0 <= @device < device_count and 0 <= (@peer() else @device) < device_count
 }
 
-pub type Refusal = not_in_service(DeviceId) | unknown_peer | only_path(List<Feed>)
+pub type Refusal =
+  | not_in_service(DeviceId)
+  | unknown_peer
+  | only_path(List<Feed>)
+  | changed_elsewhere
 
 pub type Network { pub readonly devices: List<Device> = [] }
   // Every entry is about some other device in the register.

@@ -10,7 +10,8 @@ import ../parts/plan_parts { OutlookNote, PlanProgress }
 import ../rules/checklists { Item, checklist_of }
 import ../rules/network { Refusal, Step }
 import ../rules/plans { Plan, is_done }
-import ../rules/register { PlanId, PlanRefusal }
+import ../rules/premises { Premise, of_being_done, of_plan }
+import ../rules/register { PlanId, PlanRefusal, Register }
 import ../sheets { checklist_sheet }
 import ../store
 import ../words
@@ -66,7 +67,7 @@ view Actions(id: PlanId, plan: Plan) {
       <Icon name={icons.download}/>"CSV"
     </button>
     if plan.state == :open and is_done(store.devices, plan) {
-      <button class="primary" on.click={close(id, "Closed the checklist")}>
+      <button class="primary" on.click={close(id, "Closed the checklist", closing_premises(id))}>
         "Close checklist"
       </button>
     } else if plan.state == :open {
@@ -117,8 +118,25 @@ view ItemRow(id: PlanId, item: Item) {
 }
 
 fn confirm(id: PlanId, step: Step) {
-  now = Clock.now()
-  store.change(words.step_news(store.devices, step), it => it.confirm(id, step, now)) catch error {
+  (news, now) = (words.step_news(store.devices, step), Clock.now())
+  change(news, [of_plan(store.register, id)], it => it.confirm(id, step, now))
+}
+
+fn closing_premises(id: PlanId) -> List<Premise> {
+  [of_plan(store.register, id), of_being_done(store.register, id)]
+}
+
+fn close(id: PlanId, news: Str, premises: [Premise]) {
+  change(news, premises, it => it.close_plan(id))
+}
+
+// Makes a change, or else says why it was refused.
+fn change(
+  news: Str,
+  premises: [Premise],
+  make_change: pure fn(edit Register) fails Refusal | PlanRefusal,
+) {
+  store.change(news, premises, make_change) catch error {
     toasts.show(
       text: match error {
         Refusal(refusal) => words.explain_refusal(store.devices, refusal)
@@ -129,15 +147,10 @@ fn confirm(id: PlanId, step: Step) {
   }
 }
 
-fn close(id: PlanId, news: Str) {
-  store.change(news, it => it.close_plan(id)) catch refusal {
-    toasts.show(words.explain_plan_refusal(store.devices, refusal), kind: :error)
-  }
-}
-
 action ask_to_cancel(id: PlanId) {
   skip if running
 
+  premises = closing_premises(id)
   detail = "The edits that are confirmed stay in the register. The rest are dropped."
   if await dialog.confirm(
     "Cancel this checklist?",
@@ -146,6 +159,6 @@ action ask_to_cancel(id: PlanId) {
     decline: "Keep it",
     is_destructive: true,
   ) {
-    close(id, "Canceled the checklist")
+    close(id, "Canceled the checklist", premises)
   }
 }

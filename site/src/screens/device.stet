@@ -11,6 +11,7 @@ import ../parts/plan_parts { PlanCard }
 import ../parts/trace_list { TraceList }
 import ../rules/devices { DeviceId, Profile }
 import ../rules/feeds { relying_on }
+import ../rules/premises { of_device }
 import ../rules/settings { Field }
 import ../store
 import ../words
@@ -54,6 +55,7 @@ pub view DeviceScreen(id: DeviceId) at "/devices/{id}" in Layout {
 fn reinstate(id: DeviceId) {
   store.change(
     "Put {store.devices[id].name()} back in service",
+    [of_device(store.register, id)],
     it => it.reinstate(id),
   ) catch refusal {
     toasts.show(words.explain_refusal(store.devices, refusal), kind: :error)

@@ -7,6 +7,7 @@ import ../parts/labels { DeviceLink, SettingsLine, TroubleBadge }
 import ../parts/layout { Layout }
 import ../rules/devices { sites_of }
 import ../rules/network { Step }
+import ../rules/premises { of_link }
 import ../rules/problems { Problem, remedy }
 import ../store
 import ../words
@@ -81,6 +82,7 @@ view ProblemRow(problem: Problem) {
 action ask_to_confirm(problem: Problem, step: Step) {
   skip if running
 
+  premises = of_link(store.register, problem.device, problem.peer)
   question = "Has this been done on {store.devices[step.device].name()}?"
   detail = words.full_instruction(store.devices, step)
   if not await dialog.confirm(
@@ -96,7 +98,7 @@ action ask_to_confirm(problem: Problem, step: Step) {
     return toasts.show("Another tab has dealt with that problem.")
   }
 
-  store.record(step) catch refusal {
+  store.record(step, premises) catch refusal {
     toasts.show(words.explain_refusal(store.devices, refusal), kind: :error)
   }
 }
