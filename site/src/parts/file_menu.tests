@@ -1,7 +1,7 @@
 import json
 import test_tabs { BrowserTab, css, open_tab }
 import ../example { example_register }
-import ../helpers { open_device }
+import ../helpers { confirm_first, is_announced, open_device }
 
 with test_tabs
 
@@ -112,4 +112,28 @@ test "a saved register that can't be read is offered for download" {
   tab.reload()
   tab.click("Download what was saved")
   expect last_download(tab) == "damaged"
+}
+
+// The notice is at the top of the page, which is out of sight on a long checklist.
+test "an edit that couldn't be saved isn't announced as a success, or left without a question" {
+  tab = open_tab("/checklists/0")
+  tab.set_storage_full(true)
+  confirm_first(tab)
+  expect tab.texts(css(".toast[data-kind=success]")) == []
+  expect is_announced(tab, "on X-ray Room 3, but this browser couldn’t save it.")
+  tab.click(css("nav a[href='/devices']"))
+  expect tab.address() == "/devices" and tab.browser_messages() == []
+  tab.reload()
+  expect tab.browser_messages() == ["Leave site?"]
+}
+
+test "an edit that couldn't be saved can still be backed up after another tab's save" {
+  (first, second) = (open_tab("/checklists/0"), open_device("Cardiology Archive"))
+  first.set_storage_full(true)
+  confirm_first(first)
+  first.set_storage_full(false)
+  second.click("Retire")
+  second.click("Retire device")
+  first.click(css(".notice button"))
+  expect json.decode<Register>(last_download(first)).plans[0].confirmed.size == 7
 }
