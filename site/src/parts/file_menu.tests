@@ -1,5 +1,5 @@
 import json
-import test_tabs { BrowserTab, css, open_tab }
+import test_tabs { BrowserTab, css, open_tab, wait }
 import ../example { example_register }
 import ../helpers { confirm_first, is_announced, open_device }
 
@@ -136,4 +136,39 @@ test "an edit that couldn't be saved can still be backed up after another tab's 
   second.click("Retire device")
   first.click(css(".notice button"))
   expect json.decode<Register>(last_download(first)).plans[0].confirmed.size == 7
+}
+
+type Save = confirm | undo | redo | start_empty | load_example
+
+test "however it's saved, a change is called a success, and left freely, just when it's kept" {
+  set_time_limit(120s)
+  (save, is_full) = (each(Save.all), each(false, true))
+  tab = open_tab("/checklists/0")
+  confirm_first(tab)
+  if save == :redo { tab.click("Undo") }
+  tab.hover(css("h1"))
+  wait(20s)
+
+  before = tab.stored(:unsent, "register")
+  tab.set_storage_full(is_full)
+  match save {
+    :confirm => confirm_first(tab)
+    :undo => tab.click("Undo")
+    :redo => tab.click("Redo")
+    :start_empty => {
+      choose(tab, "Start an empty register")
+      tab.click("Start empty")
+    }
+    :load_example => {
+      choose(tab, "Load the example")
+      tab.click("Load it")
+    }
+  }
+
+  is_kept = tab.stored(:unsent, "register") != before
+  expect is_kept or is_full
+  expect tab.count(css(".toast[data-kind=success]")) == Int(is_kept)
+  expect tab.count(css(".toast[data-kind=error]")) == Int(not is_kept)
+  tab.reload()
+  expect tab.browser_messages().is_empty() == is_kept
 }
