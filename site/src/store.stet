@@ -4,8 +4,8 @@ import storage
 import extra/undo
 import widgets/toasts
 import ./example { example_register }
-import ./rules/devices { Device, DeviceId, ids_of }
-import ./rules/feeds { Reach, archived_feeds, cut_off, reach_of }
+import ./rules/devices { DeviceId, ids_of }
+import ./rules/feeds { Feed, Reach, archived_feeds, cut_off, reach_of }
 import ./rules/network { Refusal, Step }
 import ./rules/premises { Premise }
 import ./rules/problems { find_problems }
@@ -19,6 +19,9 @@ Saved is Json
 const storage_key = "register"
 
 var history = undo.History<Saved>.new(max_steps: 50)
+
+// The register as it stood when this tab's last save failed. Another tab's save doesn't clear it.
+pub var unsaved: Register? = none
 
 // Undo would erase another tab's work, so the history ends when one saves.
 live slot = storage.slot(
@@ -36,7 +39,6 @@ pub live is_untouched =
   @devices.is_empty() or (@is_example and not @is_unreadable and @register == example_register())
 
 pub live is_unreadable = @slot.is_unreadable
-pub live has_save_failed = @slot.has_failed
 pub live devices = @register.network.devices
 pub live scanners = ids_of(@devices, :scanner)
 pub live problems = find_problems(@devices)
@@ -73,7 +75,7 @@ pub fn change<R: Owned, E>(
     (before, result)
   })
 
-  announce(news, before.register.network.devices)
+  announce(news, cut_off(before.register.network.devices, @devices))
   @history.record(before)
   result
 }
@@ -86,13 +88,19 @@ pub fn record(step: Step, premises: [Premise]) {
   change(words.step_news(@devices, step), premises, it => it.record(step))
 }
 
-// The register records what's so, even where that breaks a path. But it says so at once.
-fn announce(news: Str, before: [Device]) {
-  lost = cut_off(before, @devices)
-  if lost.is_empty() { return toasts.show("{news}.", kind: :success, duration: 3s) }
+// Follows every save. The register records what's so, even where that breaks a path, but it says so
+// at once.
+fn announce(news: Str, lost: [Feed] = []) {
+  @unsaved = if @slot.has_failed { @register } else { none }
 
-  warning = "{news}. That cuts off {words.feed_list(@devices, lost)}."
-  toasts.show(warning, kind: :warning, duration: 10s)
+  harm = if lost.is_empty() { "" } else { " That cuts off {words.feed_list(@devices, lost)}." }
+  if @slot.has_failed {
+    toasts.show("{news}, but this browser couldn’t save it.{harm}", kind: :error, duration: 10s)
+  } else if lost.is_empty() {
+    toasts.show("{news}.", kind: :success, duration: 3s)
+  } else {
+    toasts.show("{news}.{harm}", kind: :warning, duration: 10s)
+  }
 }
 
 // A tab that was asleep has missed the others' saves.
@@ -110,7 +118,7 @@ fn replace_saved(saved: Saved) {
   @slot.read_again()
   @history.record(@slot.value)
   @slot.set(saved)
-  toasts.show("{saved.latest_change}.", kind: :success, duration: 3s)
+  announce(saved.latest_change)
 }
 
 pub fn saved_text() -> Text { Storage.get(:unsent, storage_key) else "" }
@@ -130,5 +138,5 @@ pub fn redo_change() {
 fn return_to(saved: Saved, news: Str) {
   before = copy @devices
   @slot.set(saved)
-  announce(news, before)
+  announce(news, cut_off(before, @devices))
 }

@@ -1,5 +1,5 @@
 // Backups, and other ways to swap the whole register.
-import browser
+import browser { window }
 import icons { Icon }
 import json
 import router
@@ -17,7 +17,7 @@ pub view FileMenu() {
     view label() {
       <Icon name={icons.folder}/><span class="wide-only">"File"</span>
     }
-    <MenuItem on.click={download_backup()}>"Download a backup"</MenuItem>
+    <MenuItem on.click={download_newest()}>"Download a backup"</MenuItem>
     <MenuItem on.click={@is_restoring = true}>"Restore a backup…"</MenuItem>
     <MenuItem on.click={download("devices.csv", inventory_sheet(store.devices))}>
       "Download the devices as CSV"
@@ -31,9 +31,13 @@ pub view FileMenu() {
 
 pub fn download(name: Str, text: Str) { Files.download(File([text], name)) }
 
-fn download_backup() {
+fn download_backup(register: Register) {
+  download("connection-register.json", json.encode(register))
+}
+
+fn download_newest() {
   store.catch_up()
-  download("connection-register.json", json.encode(store.register))
+  download_backup(store.register)
 }
 
 // An example that nobody has touched isn't worth asking about.
@@ -110,9 +114,11 @@ view RestoreDialog(on.close) {
 
 // Says so wherever what's on the screen isn't the person's own, saved register.
 pub view StorageNotice() {
-  if store.has_save_failed {
-    <p class="alert danger notice" role="alert">
-      "This browser couldn’t save your last change. Download a backup before you leave."
+  if store.unsaved is some(register) {
+    <p class="alert danger notice" role="alert" on.mount={ask_before_closing()}>
+      "This browser couldn’t save your last change. "
+      <button class="link" on.click={download_backup(register)}>"Download a backup"</button>
+      " before you leave."
     </p>
   } else if store.is_unreadable {
     <p class="alert danger notice" role="alert">
@@ -128,3 +134,6 @@ pub view StorageNotice() {
     </p>
   }
 }
+
+// Links lose nothing, so router.ask_before_leaving would ask too often.
+fn ask_before_closing() { window.on_beforeunload(event => event.prevent_default()) }
