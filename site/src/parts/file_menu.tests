@@ -172,3 +172,14 @@ test "however it's saved, a change is called a success, and left freely, just wh
   tab.reload()
   expect tab.browser_messages().is_empty() == is_kept
 }
+
+const download_unread = "Download the register that couldn’t be read"
+
+test "a register that couldn't be read can still be downloaded after the example is changed" {
+  tab = open_tab("/checklists/0")
+  tab.store(:unsent, "register", "damaged")
+  tab.reload()
+  confirm_first(tab)
+  choose(tab, download_unread)
+  expect last_download(tab) == "damaged"
+}
