@@ -183,3 +183,34 @@ test "a register that couldn't be read can still be downloaded after the example
   choose(tab, download_unread)
   expect last_download(tab) == "damaged"
 }
+
+test "whatever is saved over an unreadable register, it can be downloaded from then on" {
+  set_time_limit(120s)
+  damaged = `{"register":` + json.encode(example_register()).first_bytes(500)
+  tab = open_tab("/checklists/0")
+  tab.click("File")
+  expect not tab.is_visible(download_unread)
+  tab.store(:unsent, "register", damaged)
+  tab.reload()
+  match each(0..4) {
+    0 => {}
+    1 => {
+      confirm_first(tab)
+      tab.click("Undo")
+    }
+    2 => {
+      choose(tab, "Start an empty register")
+      tab.click("Start empty")
+    }
+    else => {
+      restore(tab, json.encode(Register()))
+      tab.click("Restore")
+    }
+  }
+
+  for _ in 0..2 {
+    choose(tab, download_unread)
+    expect last_download(tab) == damaged
+    tab.reload()
+  }
+}
