@@ -32,6 +32,14 @@ live slot = storage.slot(
   on.outside_change: @history.clear(),
 )
 
+// A save moves a register that couldn't be read to this key.
+live set_aside = storage.slot(
+  "{storage_key}.unread",
+  Text(""),
+  from_text: text => some(Text(text)),
+  area: :unsent,
+)
+
 pub live register = @slot.value.register
 pub live is_example = @slot.value.is_example
 
@@ -39,6 +47,7 @@ pub live is_untouched =
   @devices.is_empty() or (@is_example and not @is_unreadable and @register == example_register())
 
 pub live is_unreadable = @slot.is_unreadable
+pub live has_unread_text = @is_unreadable or @set_aside.found is not none
 pub live devices = @register.network.devices
 pub live scanners = ids_of(@devices, :scanner)
 pub live problems = find_problems(@devices)
@@ -121,7 +130,10 @@ fn replace_saved(saved: Saved) {
   announce(saved.latest_change)
 }
 
-pub fn saved_text() -> Text { Storage.get(:unsent, storage_key) else "" }
+pub fn unread_text() -> Text {
+  catch_up()
+  if @is_unreadable { Storage.get(:unsent, storage_key) else "" } else { @set_aside.value }
+}
 
 pub fn undo_change() {
   @slot.read_again()

@@ -22,6 +22,11 @@ pub view FileMenu() {
     <MenuItem on.click={download("devices.csv", inventory_sheet(store.devices))}>
       "Download the devices as CSV"
     </MenuItem>
+    if store.has_unread_text {
+      <MenuItem on.click={download_unread()}>
+        "Download the register that couldn’t be read"
+      </MenuItem>
+    }
     <hr/>
     <MenuItem on.click={ask_to_start_empty()}>"Start an empty register"</MenuItem>
     <MenuItem on.click={ask_to_load_example()}>"Load the example"</MenuItem>
@@ -39,6 +44,8 @@ fn download_newest() {
   store.catch_up()
   download_backup(store.register)
 }
+
+fn download_unread() { download("unreadable-register.json", store.unread_text()) }
 
 // An example that nobody has touched isn't worth asking about.
 fn may_replace(accept: Str) -> Bool {
@@ -123,9 +130,7 @@ pub view StorageNotice() {
   } else if store.is_unreadable {
     <p class="alert danger notice" role="alert">
       "The register that’s saved here can’t be read, so this is the example. "
-      <button class="link" on.click={download("unreadable-register.json", store.saved_text())}>
-        "Download what was saved"
-      </button>
+      <button class="link" on.click={download_unread()}>"Download what was saved"</button>
     </p>
   } else if store.is_example {
     <p class="alert notice no-print">

@@ -173,14 +173,14 @@ test "however it's saved, a change is called a success, and left freely, just wh
   expect tab.browser_messages().is_empty() == is_kept
 }
 
-const download_unread = "Download the register that couldn’t be read"
+const unread_item = "Download the register that couldn’t be read"
 
 test "a register that couldn't be read can still be downloaded after the example is changed" {
   tab = open_tab("/checklists/0")
   tab.store(:unsent, "register", "damaged")
   tab.reload()
   confirm_first(tab)
-  choose(tab, download_unread)
+  choose(tab, unread_item)
   expect last_download(tab) == "damaged"
 }
 
@@ -189,7 +189,7 @@ test "whatever is saved over an unreadable register, it can be downloaded from t
   damaged = `{"register":` + json.encode(example_register()).first_bytes(500)
   tab = open_tab("/checklists/0")
   tab.click("File")
-  expect not tab.is_visible(download_unread)
+  expect not tab.is_visible(unread_item)
   tab.store(:unsent, "register", damaged)
   tab.reload()
   match each(0..4) {
@@ -209,7 +209,7 @@ test "whatever is saved over an unreadable register, it can be downloaded from t
   }
 
   for _ in 0..2 {
-    choose(tab, download_unread)
+    choose(tab, unread_item)
     expect last_download(tab) == damaged
     tab.reload()
   }
