@@ -1,4 +1,4 @@
-import test_tabs { BrowserTab, css, role }
+import test_tabs { BrowserTab, css, open_tab, role }
 import ../helpers {
   confirm_all, confirm_first, go_to_device, is_announced, open_device, type_settings,
 }
@@ -87,4 +87,27 @@ test "the newest checklist is listed first" {
   tab = plan_to_move_the_gateway()
   tab.visit("/checklists")
   expect tab.texts(css(".progress")) == ["0 of 5 edits confirmed", "6 of 19 edits confirmed"]
+}
+
+fn plan_to_move(tab: BrowserTab, name: Str, host: Str) {
+  go_to_device(tab, name)
+  tab.click("Move")
+  tab.type("Host", host)
+  tab.click("Create checklist")
+}
+
+test "a checklist warns that its address is another move's, and then that it's been taken" {
+  tab = open_tab("/devices")
+  plan_to_move(tab, "Main PACS", "10.10.0.50")
+  expect tab.texts(css(".clash")) == []
+  plan_to_move(tab, "Breast Archive", "10.10.0.50")
+  expect tab.texts(css(".clash")) == [
+    "Main PACS is also being moved to 10.10.0.50:104, and two devices can’t share a host and port.",
+  ]
+
+  confirm_first(tab)
+  tab.visit("/checklists/1")
+  expect tab.texts(css(".clash")) == [
+    "Breast Archive is in service at 10.10.0.50:104, and two devices can’t share a host and port.",
+  ]
 }
