@@ -111,3 +111,42 @@ test "a checklist warns that its address is another move's, and then that it's b
     "Breast Archive is in service at 10.10.0.50:104, and two devices can’t share a host and port.",
   ]
 }
+
+type Rival = moving | moved | edited | reinstated
+
+// The retired Legacy PACS is at 10.10.0.9:104.
+test "however an address comes to be wanted twice, the warning lasts just as long as the clash" {
+  set_time_limit(120s)
+  tab = open_tab("/devices")
+  plan_to_move(tab, "Main PACS", "10.10.0.9")
+  rival = each(Rival.all)
+  match rival {
+    :moving | :moved => plan_to_move(tab, "Breast Archive", "10.10.0.9")
+    :edited => {
+      go_to_device(tab, "Breast Archive")
+      tab.click("Edit")
+      tab.type("Host", "10.10.0.9")
+      tab.click("Save device")
+    }
+    :reinstated => {
+      go_to_device(tab, "Legacy PACS")
+      tab.click("Put back in service")
+    }
+  }
+
+  if rival == :moved { confirm_first(tab) }
+  tab.click(css("nav a[href='/checklists']"))
+  tab.click(css("a[href='/checklists/1']"))
+  expect tab.count(css(".clash")) == 1
+  for _ in 0..if rival == :moved { 2 } else { 1 } { tab.click("Undo") }
+  expect tab.count(css(".clash")) == 0
+}
+
+test "a replacement warns when its successor is given the old device's address" {
+  tab = open_device("Brigid Router 2")
+  tab.click("Edit")
+  tab.type("Host", "10.30.0.5")
+  tab.click("Save device")
+  tab.visit("/checklists/0")
+  expect tab.count(css(".clash", showing: "Brigid Router is in service at 10.30.0.5:11112")) == 1
+}
