@@ -1,6 +1,7 @@
 // Puts what the rules find into sentences.
 import locale
 import ./rules/checklists { Item }
+import ./rules/clashes { Clash, destination }
 import ./rules/connections { Fault }
 import ./rules/devices { Device, DeviceId, ImageType }
 import ./rules/feeds { Feed, by_scanner }
@@ -115,6 +116,15 @@ pub fn explain_plan_refusal(devices: [Device], refusal: PlanRefusal) -> Text {
     :not_open => "That checklist has been closed."
     :not_ready => "That edit is no longer the next to be made."
   }
+}
+
+pub fn explain_clash(devices: [Device], plan: Plan, clash: Clash) -> Text {
+  rival = match clash {
+    :in_service(id) => "{devices[id].name()} is in service at"
+    :planned(id) => "{devices[id].name()} is also being moved to"
+  }
+
+  "{rival} {destination(devices, plan).address()}, and two devices can’t share a host and port."
 }
 
 pub fn progress_of(item: Item) -> Str {

@@ -1,5 +1,6 @@
 // How far a plan has got, and what it means for the scanners.
 import ../rules/checklists { items_of, outlook }
+import ../rules/clashes { clash_of }
 import ../rules/feeds { Feed }
 import ../rules/plans { Plan }
 import ../rules/register { PlanId }
@@ -35,6 +36,13 @@ pub view PlanCard(id: PlanId) {
     <strong>{words.plan_title(store.devices, plan)}</strong>
     <PlanProgress plan={plan}/>
   </a>
+}
+
+pub view ClashNote(plan: Plan) {
+  if plan.state != :open { return }
+  clash = clash_of(store.devices, store.register.plans, plan) else return
+
+  <p class="alert danger clash">{words.explain_clash(store.devices, plan, clash)}</p>
 }
 
 pub view OutlookNote(plan: Plan) {

@@ -6,7 +6,7 @@ import widgets/toasts
 import ../parts/file_menu { download }
 import ../parts/labels { DeviceLink, SettingsLine }
 import ../parts/layout { Layout }
-import ../parts/plan_parts { OutlookNote, PlanProgress }
+import ../parts/plan_parts { ClashNote, OutlookNote, PlanProgress }
 import ../rules/checklists { Item, checklist_of }
 import ../rules/network { Refusal, Step }
 import ../rules/plans { Plan, is_done }
@@ -41,6 +41,7 @@ view Checklist(id: PlanId, plan: Plan) {
     <Actions id={id} plan={plan}/>
   </header>
   <PlanProgress plan={plan}/>
+  <ClashNote plan={plan}/>
   <OutlookNote plan={plan}/>
   for group in @sites {
     <section>
