@@ -1,5 +1,8 @@
+import json
 import test_tabs { css, open_tab }
 import ../helpers { open_device, type_settings }
+import ../rules/fixtures { connected, network_of }
+import ../rules/register { Register }
 
 with test_tabs
 
@@ -69,4 +72,23 @@ test "a router's missing entry for a router is recorded with its direction" {
   tab.click("Save entry")
   tab.visit("/paths")
   expect tab.count(css(".reason")) == 3
+}
+
+// Router 1 sends to the archive both directly and through router 2, which router 3 is to replace.
+test "tidying up after an early retirement doesn't drop the successor's forwarding" {
+  links = [(0, 1), (1, 2), (1, 4), (2, 4)]
+  var register =
+    Register(network_of(connected([:scanner, :router, :router, :router, :archive], links)))
+  _ = register.start_plan(2, :replace(3), Clock.now())
+  register.record(Step { device: 2, change: :retire })
+  tab = open_tab("/problems")
+  tab.store(:unsent, "register", `{"register":` + json.encode(register) + "}")
+  expect tab.count(css(".tasks > li")) == 2
+  if tab.is_visible("Confirm the fix for Router 2 on Router 1") {
+    tab.click("Confirm the fix for Router 2 on Router 1")
+    tab.click("Yes, it’s done")
+  }
+
+  tab.visit("/checklists/0")
+  expect tab.texts(css(".detail > p"))[0] == "Set its entry for Router 3, and forward images there"
 }
