@@ -3,6 +3,7 @@ import ./connections { is_forwarding, is_working }
 import ./devices { Device, DeviceId, Entry, ImageType, is_in_service, shared_image_types }
 import ./handover { harmless_step_cuts_off_nothing }
 import ./network { Change, Step, cuts_off_nothing, is_applied }
+import ./plans { Plan, due_step_leaves_the_rest, is_due, is_left }
 
 pub table Trouble | label: Str {
   stale           | "Stale"
@@ -141,4 +142,24 @@ pub proof fn remedy_mends(before: [Device], after: [Device], problem: Problem, s
   }
 
   harmless_step_cuts_off_nothing(before, after, step)
+}
+
+// A fix that's offered takes no other edit off a checklist that can go on, and changes none.
+pub proof fn remedy_spares_checklist(
+  before: [Device],
+  after: [Device],
+  problem: Problem,
+  step: Step,
+  plan: Plan,
+) {
+  require is_real(before, problem) and remedy(before, problem) == step
+  require is_applied(before, after, step)
+  require plan.state == :open and is_in_service(before, plan.survivor())
+  require plan.goal != :replace(plan.device)
+  require 0 <= plan.device < before.size and not before[plan.device].book.has(plan.device)
+  claim every other: Step {
+    if other != step and is_left(before, plan, other) { is_left(after, plan, other) }
+  }
+
+  if is_due(before, plan, step) { due_step_leaves_the_rest(before, after, plan, step) }
 }
