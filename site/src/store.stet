@@ -33,12 +33,8 @@ live slot = storage.slot(
 )
 
 // A save moves a register that couldn't be read to this key.
-live set_aside = storage.slot(
-  "{storage_key}.unread",
-  Text(""),
-  from_text: text => some(Text(text)),
-  area: :unsent,
-)
+live set_aside =
+  storage.slot("{storage_key}.unread", Text(""), from_text: text => some(Text(text)), area: :unsent)
 
 pub live register = @slot.value.register
 pub live is_example = @slot.value.is_example

@@ -40,6 +40,7 @@ pub view PlanCard(id: PlanId) {
 
 pub view ClashNote(plan: Plan) {
   if plan.state != :open { return }
+
   clash = clash_of(store.devices, store.register.plans, plan) else return
 
   <p class="alert danger clash">{words.explain_clash(store.devices, plan, clash)}</p>

@@ -25,7 +25,8 @@ pub fn clash_of(devices: [Device], plans: [Plan], plan: Plan) -> Clash? {
     some(:planned(id)) => id != own and any other in plans { is_moving_to(other, id, wanted) }
     none => every id: DeviceId {
       id == own
-        or not (is_at(devices, id, wanted) or any other in plans { is_moving_to(other, id, wanted) })
+        or not (is_at(devices, id, wanted)
+          or any other in plans { is_moving_to(other, id, wanted) })
     }
   }
 

@@ -8,7 +8,7 @@ pub type Premise =
   | device(DeviceId, Profile?)
   | entry(owner: DeviceId, peer: DeviceId, entry: Entry?)
   | plan(PlanId, as_started: Plan?)
-  | done(PlanId, is_done: Bool?)
+  | done(PlanId, is_done: Bool)
 
 pub fn Premise.holds_in(self, register: Register) -> Bool {
   self == match self {
@@ -34,10 +34,11 @@ pub fn of_link(register: Register, owner: DeviceId, peer: DeviceId) -> List<Prem
 
 // This leaves out the plan's progress, so that two tabs can work through it together.
 pub fn of_plan(register: Register, id: PlanId) -> Premise {
-  :plan(id, register.plans.get(id).map(plan => Plan { ..plan, confirmed: [], state: :open }))
+  plan = register.plans.get(id) else return :plan(id, none)
+  :plan(id, Plan { ..plan, confirmed: [], state: :open })
 }
 
 // Closing a plan that isn't done cancels it.
 pub fn of_being_done(register: Register, id: PlanId) -> Premise {
-  :done(id, register.plans.get(id).map(plan => is_done(register.network.devices, plan)))
+  :done(id, register.plans.get(id) is some(plan) and is_done(register.network.devices, plan))
 }
