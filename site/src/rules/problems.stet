@@ -3,7 +3,7 @@ import ./connections { is_forwarding, is_working }
 import ./devices { Device, DeviceId, Entry, ImageType, is_in_service, shared_image_types }
 import ./handover { harmless_step_cuts_off_nothing }
 import ./network { Change, Step, cuts_off_nothing, is_applied }
-import ./plans { Plan, due_step_leaves_the_rest, is_due, is_left }
+import ./plans { Plan, due_step_leaves_the_rest, is_due, is_left, is_ready, remaining_steps }
 
 pub table Trouble | label: Str {
   stale           | "Stale"
@@ -144,7 +144,19 @@ pub proof fn remedy_mends(before: [Device], after: [Device], problem: Problem, s
   harmless_step_cuts_off_nothing(before, after, step)
 }
 
-// A fix that's offered takes no other edit off a checklist that can go on, and changes none.
+// Whether a checklist has this edit, and it isn't its turn. Until a successor is connected, the
+// entries for the old device are what says where it has to be.
+pub fn is_held_back(devices: [Device], plan: Plan, step: Step) -> Bool {
+  claim result
+    == (plan.state == :open and is_left(devices, plan, step) and not is_due(devices, plan, step))
+
+  if plan.state != :open { return false }
+
+  remaining = remaining_steps(devices, plan)
+  remaining.has(step) and not is_ready(step, remaining)
+}
+
+// A fix that isn't held back takes no other edit off a checklist that can go on, and changes none.
 pub proof fn remedy_spares_checklist(
   before: [Device],
   after: [Device],
@@ -153,7 +165,7 @@ pub proof fn remedy_spares_checklist(
   plan: Plan,
 ) {
   require is_real(before, problem) and remedy(before, problem) == step
-  require is_applied(before, after, step)
+  require is_applied(before, after, step) and not is_held_back(before, plan, step)
   require plan.state == :open and is_in_service(before, plan.survivor())
   require plan.goal != :replace(plan.device)
   require 0 <= plan.device < before.size and not before[plan.device].book.has(plan.device)

@@ -8,7 +8,8 @@ import ../parts/layout { Layout }
 import ../rules/devices { sites_of }
 import ../rules/network { Step }
 import ../rules/premises { of_link }
-import ../rules/problems { Problem, remedy }
+import ../rules/problems { Problem, is_held_back, remedy }
+import ../rules/register { PlanId }
 import ../store
 import ../words
 
@@ -65,6 +66,8 @@ view ProblemRow(problem: Problem) {
     // Nothing says which way two routers forward, so their missing entry needs the whole form.
     if problem.trouble == :one_sided and device.is_a(:router) and peer.is_a(:router) {
       <button on.click={@is_recording = true}>"Record the entry"</button>
+    } else if held_back_by(problem) is some(plan) {
+      <a href="/checklists/{plan}">"Waits on a checklist"</a>
     } else if remedy(store.devices, problem) is some(step) {
       <button
         aria-label="Confirm the fix for {peer.name()} on {device.name()}"
@@ -77,6 +80,11 @@ view ProblemRow(problem: Problem) {
       <EntryForm owner={problem.device} peer={problem.peer} on.close={@is_recording = false}/>
     }
   </li>
+}
+
+fn held_back_by(problem: Problem) -> PlanId? {
+  step = try remedy(store.devices, problem)
+  store.open_plans.first_where(id => is_held_back(store.devices, store.register.plans[id], step))
 }
 
 action ask_to_confirm(problem: Problem, step: Step) {

@@ -1,6 +1,6 @@
 import json
-import test_tabs { css, open_tab }
-import ../helpers { open_device, type_settings }
+import test_tabs { css, in_row, open_tab }
+import ../helpers { confirm_first, open_device, type_settings }
 import ../rules/fixtures { connected, network_of }
 import ../rules/register { Register }
 
@@ -84,11 +84,11 @@ test "tidying up after an early retirement doesn't drop the successor's forwardi
   tab = open_tab("/problems")
   tab.store(:unsent, "register", `{"register":` + json.encode(register) + "}")
   expect tab.count(css(".tasks > li")) == 2
-  if tab.is_visible("Confirm the fix for Router 2 on Router 1") {
-    tab.click("Confirm the fix for Router 2 on Router 1")
-    tab.click("Yes, it’s done")
-  }
-
-  tab.visit("/checklists/0")
+  expect tab.count(css(".tasks button")) == 0
+  tab.click(in_row("Router 1", "Waits on a checklist"))
   expect tab.texts(css(".detail > p"))[0] == "Set its entry for Router 3, and forward images there"
+
+  for _ in 0..4 { confirm_first(tab) }
+  tab.visit("/problems")
+  expect tab.count(css(".tasks button")) == 2
 }
