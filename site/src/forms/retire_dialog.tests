@@ -1,5 +1,5 @@
 import test_tabs { css }
-import ../helpers { go_to_device, open_device }
+import ../helpers { confirm_first, go_to_device, open_device }
 
 with test_tabs
 
@@ -44,4 +44,16 @@ test "a retired device's address book isn't counted among those to tidy" {
   tab = open_device("Emergency CT")
   tab.click("Retire")
   expect tab.has_text(css("dialog"), "left over in 1 address book,")
+}
+
+test "an archive that's halfway through a move isn't said to be unneeded" {
+  tab = open_device("Breast Archive")
+  tab.click("Move")
+  tab.type("Host", "10.10.0.50")
+  tab.click("Create checklist")
+  confirm_first(tab)
+  go_to_device(tab, "Breast Archive")
+  tab.click("Retire")
+  expect not tab.has_text(css("dialog"), "No other scanner relies on it")
+  expect tab.texts(css("dialog .feeds li")) == ["Breast Unit Tomosynthesis"]
 }
