@@ -1,5 +1,9 @@
-import test_tabs { css }
+import json
+import test_tabs { css, open_tab }
 import ../helpers { confirm_first, go_to_device, open_device }
+import ../rules/devices { Entry }
+import ../rules/fixtures { connected, network_of, settings_with }
+import ../rules/register { Register }
 
 with test_tabs
 
@@ -56,4 +60,26 @@ test "an archive that's halfway through a move isn't said to be unneeded" {
   tab.click("Retire")
   expect not tab.has_text(css("dialog"), "No other scanner relies on it")
   expect tab.texts(css("dialog .feeds li")) == ["Breast Unit Tomosynthesis"]
+}
+
+// Scanner 0 has one path, through router 1 to archive 2. Scanner 3 has another archive as well.
+test "whichever entry on its only path is wrong or missing, a scanner is named before a retirement" {
+  set_time_limit(120s)
+  links = [(0, 1), (1, 2), (3, 2), (3, 4)]
+  var devices = connected([:scanner, :router, :archive, :scanner, :archive], links)
+  (owner, peer) = each((0, 1), (1, 0), (1, 2), (2, 1))
+  if each(false, true) {
+    devices[owner].book[peer] = Entry { settings: settings_with(999) }
+  } else {
+    _ = devices[owner].book.swap_remove(peer)
+  }
+
+  tab = open_tab("/checklists")
+  tab.store(:unsent, "register", `{"register":` + json.encode(Register(network_of(devices))) + "}")
+  for (id, named) in [(1, 1), (2, 1), (4, 0)] {
+    tab.visit("/devices/{id}")
+    tab.click("Retire")
+    expect tab.texts(css("dialog .feeds a")) == List.filled(named, Text("Scanner 0"))
+    expect tab.has_text(css("dialog"), "No other scanner relies on it") == (named == 0)
+  }
 }
