@@ -5,6 +5,7 @@ import ../rules/devices { DeviceId }
 import ../rules/feeds { relying_on }
 import ../rules/network { Step }
 import ../rules/premises { of_device }
+import ../rules/problems { mended }
 import ../store
 import ../words
 import ./form_parts { FormDialog }
@@ -14,6 +15,7 @@ pub view RetireDialog(id: DeviceId, on.close) {
   var refusal: Text? = none
   live name = store.devices[id].name()
   live stranded = relying_on(store.devices, id)
+  live waiting = relying_on(mended(store.register.network), id)
   live listings = store.devices.count(device => not device.is_retired and device.book.has(id))
 
   fn retire() {
@@ -33,9 +35,15 @@ pub view RetireDialog(id: DeviceId, on.close) {
       on.submit={retire()}
       on.close={on.close()}
     >
-      <p>
-        "No other scanner relies on it to reach an archive. It stays in the register, and can be put back in service."
-      </p>
+      if @waiting.is_empty() {
+        <p>"No other scanner relies on it to reach an archive."</p>
+      } else {
+        <p class="alert warning">
+          "These images reach no archive now, because an entry is wrong or missing. Once that’s mended, this device would be their only path."
+        </p>
+        <FeedList feeds={@waiting}/>
+      }
+      <p>"It stays in the register, and can be put back in service."</p>
       if @listings > 0 {
         <p>
           "It will be left over in {@listings.with_noun("address book", "address books")}, which you’ll find under Problems."
