@@ -101,3 +101,15 @@ test "a site with one device can be respelled, and stops counting once that's re
   tab.visit("/")
   expect tab.is_visible("16 devices in service at 4 sites")
 }
+
+test "a doubled space makes neither a second name nor a second site" {
+  tab = open_tab("/devices")
+  fill_in_scanner(tab, "MRI  1")
+  tab.type("Site", "Riverside  General")
+  tab.click("Save device")
+  expect tab.texts(css(".field-error")) == ["There’s already a device called MRI 1."]
+  tab.type("Name", "MRI 3")
+  tab.click("Save device")
+  tab.visit("/")
+  expect tab.is_visible("18 devices in service at 4 sites")
+}
