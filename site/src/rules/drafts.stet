@@ -55,7 +55,7 @@ pub fn ProfileDraft.set_handles(edit self, image: ImageType, handles: Bool) {
 // `id` is the device that's being edited, which may keep its name. A checklist tells devices apart
 // by name, so no two may share one.
 pub fn ProfileDraft.name_complaint(self, devices: [Device], id: DeviceId?) -> Text? {
-  if unicode.trim(@name).is_empty() { return "Give the device a name." }
+  if name_key(@name).is_empty() { return "Give the device a name." }
   for other, device in devices {
     if id != other and is_same_name(device.name(), @name) {
       return "There’s already a device called {device.name()}."
@@ -66,7 +66,7 @@ pub fn ProfileDraft.name_complaint(self, devices: [Device], id: DeviceId?) -> Te
 }
 
 pub fn ProfileDraft.site_complaint(self) -> Text? {
-  if unicode.trim(@site).is_empty() { "Say which site it’s at." } else { none }
+  if name_key(@site).is_empty() { "Say which site it’s at." } else { none }
 }
 
 pub fn ProfileDraft.read(self, devices: [Device], id: DeviceId?) -> Profile? {
@@ -93,4 +93,12 @@ fn spelling_of(site: Str, devices: [Device], id: DeviceId?) -> Text {
 
 fn is_same_name(a: Str, b: Str) -> Bool { name_key(a) == name_key(b) }
 
-fn name_key(name: Str) -> Text { unicode.name_key(unicode.trim(name).replace("’", "'")) }
+// A browser draws a run of spaces as one, and some characters not at all.
+fn name_key(name: Str) -> Text {
+  var visible = ""
+  for char in name.chars {
+    if not unicode.is_default_ignorable(char) { visible.push_char(char) }
+  }
+
+  unicode.name_key(unicode.words(visible).join(" ").replace("’", "'"))
+}
