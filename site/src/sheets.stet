@@ -6,8 +6,14 @@ import ./rules/plans { Plan }
 import ./rules/settings { Field, Settings }
 import ./words
 
+// Excel needs this to read a file as UTF-8.
+const byte_order_mark = "\u{feff}"
+
+// Both sheets start with these. A spreadsheet would otherwise show an AE title such as 007 as 7.
+const first_columns: List<csv.ColumnFormat> = [:words, :words, :words, :words]
+
 pub fn inventory_sheet(devices: [Device]) -> Text {
-  var sheet = csv.Writer.for_people(',')
+  var sheet = csv.Writer.for_people(',', columns: first_columns)
   sheet.write_row([
     "Site", "Device", "Kind", "AE title", "Host", "Port", "Image types", "State", "Notes",
   ])
@@ -23,11 +29,11 @@ pub fn inventory_sheet(devices: [Device]) -> Text {
     sheet.end_row()
   }
 
-  sheet.take_text()
+  byte_order_mark + sheet.take_text()
 }
 
 pub fn checklist_sheet(devices: [Device], plan: Plan) -> Text {
-  var sheet = csv.Writer.for_people(',')
+  var sheet = csv.Writer.for_people(',', columns: first_columns)
   sheet.write_row(["Site", "Device", "Edit", "AE title", "Host", "Port", "State"])
   for group in checklist_of(devices, plan) {
     for item in group.items {
@@ -40,7 +46,7 @@ pub fn checklist_sheet(devices: [Device], plan: Plan) -> Text {
     }
   }
 
-  sheet.take_text()
+  byte_order_mark + sheet.take_text()
 }
 
 fn write_settings(edit sheet: csv.Writer, settings: Settings?) {
