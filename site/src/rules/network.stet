@@ -38,6 +38,12 @@ pub fn Step.replaced_settings(self, devices: [Device]) -> Settings? {
 }
 
 pub fn Step.is_within(self, device_count: Int) -> Bool {
+  claim result
+    == (0 <= @device < device_count and match @change {
+      :write_entry(peer, _) | :erase_entry(peer) => 0 <= peer < device_count
+      :readdress(_) | :retire => true
+    })
+
   0 <= @device < device_count and 0 <= (@peer() else @device) < device_count
 }
 
@@ -127,21 +133,7 @@ spec fn has_same_books(before: [Device], after: [Device]) -> Bool {
 // Records that a step has been carried out.
 pub fn Network.apply(edit self, step: Step) {
   claim if succeeds { is_applied(old @devices, @devices, step) } else { identical(self, old self) }
-
-  // A device that nothing relies on can always be retired.
-  claim if step.change is :retire and is_in_service(old @devices, step.device) {
-    succeeds == cuts_off_nothing(old @devices, without(old @devices, step.device))
-  }
-
-  // Any other step is accepted just when it's at a device in service, and about another device.
-  claim match step.change {
-    :write_entry(peer, _) | :erase_entry(peer) => succeeds
-      == (is_in_service(old @devices, step.device)
-        and 0 <= peer < old @devices.size
-        and peer != step.device)
-    :readdress(_) => succeeds == is_in_service(old @devices, step.device)
-    :retire => true
-  }
+  claim succeeds == is_acceptable(old @devices, step)
 
   id = step.device
   if not is_in_service(@devices, id) { fail Refusal.not_in_service(id) }
@@ -156,6 +148,16 @@ pub fn Network.apply(edit self, step: Step) {
       if not stranded.is_empty() { fail Refusal.only_path(stranded) }
       @devices = without(@devices, id)
     }
+  }
+}
+
+// A step has to be at a device in service. An entry has to be about another device, and a device
+// that nothing relies on can always be retired.
+pub spec fn is_acceptable(devices: [Device], step: Step) -> Bool {
+  is_in_service(devices, step.device) and match step.change {
+    :write_entry(peer, _) | :erase_entry(peer) => 0 <= peer < devices.size and peer != step.device
+    :readdress(_) => true
+    :retire => cuts_off_nothing(devices, without(devices, step.device))
   }
 }
 

@@ -53,15 +53,18 @@ spec fn is_trouble(
 // Every problem in the register, device by device.
 pub fn find_problems(devices: [Device]) -> List<Problem> {
   claim every problem: Problem { result.has(problem) == is_real(devices, problem) }
+  claim result.all_distinct(problem => problem)
 
   var problems = List<Problem>()
   for id, device in devices {
+    invariant problems.all_distinct(problem => problem)
     invariant every problem: Problem {
       problems.has(problem) == (problem.device < id and is_real(devices, problem))
     }
 
     if device.is_retired { continue }
     for peer_id, peer in devices {
+      invariant problems.all_distinct(problem => problem)
       invariant every problem: Problem {
         problems.has(problem)
           == ((problem.device < id or (problem.device == id and problem.peer < peer_id))

@@ -4,7 +4,8 @@ import ./connections { is_forwarding }
 import ./devices { Device, DeviceId, Profile, is_in_service }
 import ./handover { harmless_step_cuts_off_nothing, is_harmless }
 import ./network {
-  Network, Refusal, Step, cuts_off_nothing, is_applied, is_reinstated, is_revised, retires_safely,
+  Network, Refusal, Step, cuts_off_nothing, is_acceptable, is_applied, is_reinstated, is_revised,
+  retires_safely,
 }
 import ./plans {
   Confirmation, Goal, Plan, due_entry_is_harmless, due_step_leaves_the_rest, has_none_left,
@@ -71,6 +72,7 @@ spec fn is_continued(was: Plan, now: Plan) -> Bool {
 pub fn Register.new(network: Network = Network()) -> Register { Register { network, plans: [] } }
 
 pub fn Register.add(edit self, profile: Profile) -> DeviceId {
+  claim result == old @network.devices.size
   claim @network.devices == old @network.devices + [Device { profile }]
   claim identical(@plans, old @plans)
 
@@ -105,6 +107,7 @@ pub fn Register.reinstate(edit self, id: DeviceId) {
 
 // Records something that was done at a device, outside any checklist.
 pub fn Register.record(edit self, step: Step) {
+  claim succeeds == is_acceptable(old @network.devices, step)
   claim if succeeds {
     is_applied(old @network.devices, @network.devices, step)
   } else {
