@@ -214,3 +214,30 @@ test "whatever is saved over an unreadable register, it can be downloaded from t
     tab.reload()
   }
 }
+
+// The page never writes such a backup, so this one is edited by hand.
+test "a backup with a name used twice, and a device in two checklists, can be put right" {
+  set_time_limit(120s)
+  second = `{"device":12,"goal":{"replace":11},"started":"2027-01-05T09:00:00Z"},`
+  tab = open_tab("/devices")
+  restore(
+    tab,
+    json.encode(example_register())
+      .replace("MRI 2", "MRI 1")
+      .replace(`"plans":[`, `"plans":[` + second),
+  )
+  expect tab.texts(css("nav .count")) == ["4", "2"]
+
+  tab.visit("/checklists/0")
+  tab.click("Cancel checklist")
+  tab.click("Drop the rest")
+  expect tab.texts(css("nav .count")) == ["4", "1"]
+
+  tab.visit("/devices/2")
+  tab.click("Edit")
+  tab.click("Save device")
+  expect tab.texts(css(".field-error")) == ["There’s already a device called MRI 1."]
+  tab.type("Name", "MRI 2")
+  tab.click("Save device")
+  expect tab.texts(css("h1")) == ["MRI 2"]
+}
