@@ -12,6 +12,8 @@ import ./rules/register { PlanRefusal }
 import ./rules/settings { Field }
 import ./rules/traces { DeadEnd }
 
+pub const waiting_on_device = "These images reach no archive now, because an entry is wrong or missing. Once that’s mended, this device would be their only path."
+
 pub fn image_list(images: [ImageType]) -> Text { images.map(image => image.label).join(", ") }
 
 pub fn explain_fault(devices: [Device], fault: Fault) -> Text {

@@ -38,9 +38,7 @@ pub view RetireDialog(id: DeviceId, on.close) {
       if @waiting.is_empty() {
         <p>"No other scanner relies on it to reach an archive."</p>
       } else {
-        <p class="alert warning">
-          "These images reach no archive now, because an entry is wrong or missing. Once that’s mended, this device would be their only path."
-        </p>
+        <p class="alert warning">{words.waiting_on_device}</p>
         <FeedList feeds={@waiting}/>
       }
       <p>"It stays in the register, and can be put back in service."</p>

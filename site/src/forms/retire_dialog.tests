@@ -78,6 +78,7 @@ test "whichever entry on its only path is wrong or missing, a scanner is named b
   tab.store(:unsent, "register", `{"register":` + json.encode(Register(network_of(devices))) + "}")
   for (id, named) in [(1, 1), (2, 1), (4, 0)] {
     tab.visit("/devices/{id}")
+    expect tab.texts(css(".dependents .feeds a")) == List.filled(named, Text("Scanner 0"))
     tab.click("Retire")
     expect tab.texts(css("dialog .feeds a")) == List.filled(named, Text("Scanner 0"))
     expect tab.has_text(css("dialog"), "No other scanner relies on it") == (named == 0)

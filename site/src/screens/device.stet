@@ -12,6 +12,7 @@ import ../parts/trace_list { TraceList }
 import ../rules/devices { DeviceId, Profile }
 import ../rules/feeds { relying_on }
 import ../rules/premises { of_device }
+import ../rules/problems { mended }
 import ../rules/settings { Field }
 import ../store
 import ../words
@@ -100,11 +101,15 @@ view Facts(profile: Profile) {
 
 view Dependents(id: DeviceId) {
   live feeds = relying_on(store.devices, id)
+  live waiting = relying_on(mended(store.register.network), id)
 
   <section class="dependents">
     <h2>"Scanners with no other path"</h2>
-    if @feeds.is_empty() {
+    if @waiting.is_empty() and @feeds.is_empty() {
       <p class="muted">"None. Retiring this device would cut no scanner off."</p>
+    } else if @feeds.is_empty() {
+      <p class="muted">{words.waiting_on_device}</p>
+      <FeedList feeds={@waiting}/>
     } else {
       <p class="muted">
         "These images reach an archive only through this device, so it can’t be retired."
