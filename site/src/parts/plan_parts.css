@@ -5,6 +5,8 @@
 .plan:hover { border-color: var(--ring) }
 .plan .progress { margin: 0; color: var(--muted-foreground) }
 
+.clash { max-width: none; overflow-wrap: anywhere }
+
 .outlook { display: grid; gap: 0.75rem }
 .outlook > p, .outlook > :global(ul) { margin: 0 }
 .outlook > :global(ul) { color: var(--foreground) }
