@@ -138,6 +138,16 @@ test "an edit that couldn't be saved can still be backed up after another tab's 
   expect json.decode<Register>(last_download(first)).plans[0].confirmed.size == 7
 }
 
+test "once there's room again, the next save keeps the edit that failed, and the tab can be left" {
+  tab = open_tab("/checklists/0")
+  tab.set_storage_full(true)
+  confirm_first(tab)
+  tab.set_storage_full(false)
+  confirm_first(tab)
+  tab.reload()
+  expect tab.texts(css(".progress")) == ["8 of 19 edits confirmed"] and tab.browser_messages() == []
+}
+
 type Save = confirm | undo | redo | start_empty | load_example
 
 test "however it's saved, a change is called a success, and left freely, just when it's kept" {
