@@ -14,6 +14,23 @@ It's written in Stet, whose pages are experimental, and it has only been tried i
 
 Serve site/dist at the top of a site, from a host that answers unknown paths with index.html.
 
+## Questions for the owner
+
+The brief doesn't settle these. Each says what the page does today.
+
+1. **Should a broken path stop a retirement?** Only working connections count, so a scanner's only
+   archive can be retired halfway through its move, or while an entry is wrong. Its page and the Retire
+   dialog name those scanners, but allow it. A replacement's own retirement doesn't name them. It's also allowed
+   after an edit of the archive's kind or image types has cut them off. The alternative is to refuse.
+2. **Should two devices at one host and port count as working?** They do, so one can pass for the
+   other's second path. Problems reports them. A checklist whose address is taken, or planned twice,
+   warns, but can still be confirmed. The alternative is to count neither, and to hold the checklist.
+3. **Should a forwarding loop be a problem?** None is reported, and a checklist can ask for one: if A
+   forwards to B and B to C, replacing A with C has C forward to B. The alternative is to list loops
+   under Problems, and to refuse such a successor.
+4. **Should a backup be refused for a name that's used twice, or a device in two open checklists?** It's
+   accepted, and can be put right by renaming or canceling. Refusing would lock its owner out of it.
+
 ## Using it
 
 The first visit shows a made-up hospital group. Choose **Start your own register** when you're ready.
@@ -53,7 +70,13 @@ Where the brief was silent, the page decides as follows.
 - What's left on a checklist is worked out afresh from the register, so a device that's connected
   halfway through joins it. A device is in at most one open checklist.
 - While the device that was to carry on is retired, its checklist is on hold, and can only be canceled.
-- Devices are retired, and never deleted. The form refuses a name that's taken.
+- Devices are retired, and never deleted. The form refuses a name that's taken, or that differs from
+  one only in capitals, spacing or invisible characters.
+- Problems offers no fix that an open checklist is holding back. An entry can still be removed on its
+  device's page, and a replacement then no longer copies that entry's forwarding.
+- A change is refused if another tab has altered the device, entry or checklist that it's about.
+- If a save fails, the page says so, asks before it's closed, and offers that register as a backup until
+  its next save. A saved register that can't be read stays under **File**, to download.
 
 ## What's proved
 
@@ -78,10 +101,11 @@ These hold for any register, by the claims in site/src/rules.
   (network.stet, register.stet).
 - Editing a device, or putting it back in service, changes no other device and no address book, so an
   entry that it makes stale stays stale (network.stet, register.stet).
-- The list of problems has every problem of the five kinds and nothing else. If it's empty, each entry
-  of a device in service is half of a connection that works for some image type (problems.stet).
+- The list of problems has every problem of the five kinds once, and nothing else. If it's empty, each
+  entry of a device in service is half of a connection that works for some image type (problems.stet).
 - A suggested fix mends its problem and cuts no scanner off, and an entry that it corrects forwards as
-  it did (problems.stet).
+  it did. Unless an open checklist is holding it back, it takes no other edit off that checklist, so
+  long as the device that carries on is in service (problems.stet).
 
 **Checklists**
 
@@ -107,8 +131,10 @@ These hold for any register, by the claims in site/src/rules.
   service. After a move, that device and every entry for it on one in service have the new settings.
   After a replacement, the old device is retired, no device in service lists it, and each one in
   service that it listed agrees with the successor at both ends (register.stet).
-- No method puts a device in a second open checklist, drops a confirmation, or changes a checklist
-  that's closed (register.stet).
+- A clash is named exactly when another device in service has the host and port that a checklist ends
+  at, or an open move would put another device there (clashes.stet).
+- No method drops a confirmation or changes a checklist that's closed. If no device is in two open
+  checklists, no method puts one there (register.stet).
 
 ### Where the proofs stop
 
@@ -117,29 +143,29 @@ These hold for any register, by the claims in site/src/rules.
 - They're about the register's methods. Undo, Redo and the File menu swap the whole register, so
   rules 2 and 3 don't bind them.
 - They say nothing of a call that panics or never ends, as one does if it's asked about a device that
-  isn't in the register. Some claims call `without` and `peers_of`, or build settings, and assume that
-  those return.
+  isn't in the register. Some claims call `without`, `peers_of` and `destination`, or build settings,
+  and assume that those return.
 - The claims have their own definitions of a working connection, of which way images go, and of the
-  order of edits. They share `is_in_service`, `Plan.survivor` and `without` with the code, and each of
-  those has a claim of its own. `Step.is_within` is shared too, and is only tested.
+  order of edits. They share `is_in_service`, `Plan.survivor`, `Step.is_within`, `destination` and
+  `without` with the code, and each of those has a claim of its own.
 
 ## What's checked as the page runs
 
 - Settings are checked when they're typed. A saved register or a backup is refused if a setting or a
   list of image types isn't valid, or if an entry or a checklist names a device that isn't there. It
   isn't checked for a name that's used twice, or for a device that's in two open checklists.
-- That an address is free is checked only when a checklist starts, and only against the devices in
-  service. So two moves can be planned to one address, and the clash shows under Problems once both
-  are made.
+- A checklist can't start if a device in service has its address. Any other clash is only a warning,
+  which is on the screen and on paper, but not in the spreadsheet.
 
 ## What's only tested
 
 - Against plain models, on generated networks: that a path is the shortest, that every break is shown,
   that a checklist's forecast comes true, that a finished move restores all that it cut off, and that
   overlapping checklists can be finished.
-- Reading settings, saving, backups, spreadsheets, Undo, and working in two tabs, even where one has
-  missed the other's save. Two tabs that save within a few milliseconds of each other can lose one
-  change.
+- Reading settings, comparing names, saving and failing to, backups, spreadsheets, Undo, and working in
+  two tabs, even where one has missed the other's save. Two tabs that save within a few milliseconds of
+  each other can lose one change.
+- That Problems withholds a fix that's held back, and which cut-off scanners would need a device.
 - What the screens and the map show. The largest register that's tested has 422 devices.
 - The printed checklist, with the print styles on and at A4's width: its words, its tick boxes, that
   the controls are left off, and that it fits. Where the sheets break isn't tested.
