@@ -20,8 +20,9 @@ The brief doesn't settle these. Each says what the page does today.
 
 1. **Should a broken path stop a retirement?** Only working connections count, so a scanner's only
    archive can be retired halfway through its move, or while an entry is wrong. Its page and the Retire
-   dialog name those scanners, but allow it. A replacement's own retirement doesn't name them. It's also allowed
-   after an edit of the archive's kind or image types has cut them off. The alternative is to refuse.
+   dialog name those scanners, but allow it. A replacement's own retirement doesn't name them, and
+   nothing does if an edit of the archive's kind or image types cut them off, or if one router has no
+   entry for the next. The alternative is to refuse.
 2. **Should two devices at one host and port count as working?** They do, so one can pass for the
    other's second path. Problems reports them. A checklist whose address is taken, or planned twice,
    warns, but can still be confirmed. The alternative is to count neither, and to hold the checklist.
