@@ -1,5 +1,7 @@
 // Steps that the page tests share.
+import json
 import test_tabs { BrowserTab, css, open_tab }
+import ./rules/register { Register }
 
 pub const changed_elsewhere = "That has been changed in another tab. Look at it again first."
 
@@ -12,6 +14,34 @@ pub fn open_device(name: Str) -> BrowserTab {
   tab = open_tab("/devices")
   tab.click(name)
   tab
+}
+
+// Opens the page on a register that was saved earlier.
+pub fn open_saved(register: Register, path: Str) -> BrowserTab {
+  tab = open_tab("/checklists")
+  tab.store(:unsent, "register", `{"register":` + json.encode(register) + "}")
+  tab.visit(path)
+  tab
+}
+
+pub fn plan_to_move(tab: BrowserTab, name: Str, host: Str) {
+  go_to_device(tab, name)
+  tab.click("Move")
+  tab.type("Host", host)
+  tab.click("Create checklist")
+}
+
+pub fn plan_to_replace(tab: BrowserTab, name: Str, successor: Str) {
+  go_to_device(tab, name)
+  tab.click("Replace")
+  tab.type("Successor", successor)
+  tab.click("Create checklist")
+}
+
+pub fn remove_entry(tab: BrowserTab, owner: Str, peer: Str) {
+  go_to_device(tab, owner)
+  tab.click("Edit the entry for {peer} on {owner}")
+  tab.click("Remove entry")
 }
 
 pub fn type_settings(tab: BrowserTab, ae_title: Str, host: Str, port: Str) {

@@ -1,6 +1,6 @@
 import test_tabs { BrowserTab, css, open_tab, role }
 import ../helpers {
-  confirm_all, confirm_first, go_to_device, is_announced, open_device, type_settings,
+  confirm_all, confirm_first, go_to_device, is_announced, open_device, plan_to_move, type_settings,
 }
 
 with test_tabs
@@ -87,13 +87,6 @@ test "the newest checklist is listed first" {
   tab = plan_to_move_the_gateway()
   tab.visit("/checklists")
   expect tab.texts(css(".progress")) == ["0 of 5 edits confirmed", "6 of 19 edits confirmed"]
-}
-
-fn plan_to_move(tab: BrowserTab, name: Str, host: Str) {
-  go_to_device(tab, name)
-  tab.click("Move")
-  tab.type("Host", host)
-  tab.click("Create checklist")
 }
 
 test "a checklist warns that its address is another move's, and then that it's been taken" {

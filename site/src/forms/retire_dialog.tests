@@ -1,6 +1,8 @@
 import json
-import test_tabs { css, open_tab }
-import ../helpers { confirm_first, go_to_device, open_device }
+import test_tabs { BrowserTab, css, open_tab }
+import ../helpers {
+  confirm_first, go_to_device, open_device, open_saved, plan_to_move, remove_entry,
+}
 import ../rules/devices { Entry }
 import ../rules/fixtures { connected, network_of, settings_with }
 import ../rules/register { Register }
@@ -83,4 +85,59 @@ test "whichever entry on its only path is wrong or missing, a scanner is named b
     expect tab.texts(css("dialog .feeds a")) == List.filled(named, Text("Scanner 0"))
     expect tab.has_text(css("dialog"), "No other scanner relies on it") == (named == 0)
   }
+}
+
+test "the only archive can't be retired halfway through its move" {
+  tab = open_tab("/devices")
+  plan_to_move(tab, "Main PACS", "10.10.0.99")
+  confirm_first(tab)
+  go_to_device(tab, "Main PACS")
+  tab.click("Retire")
+  expect tab.is_visible("Main PACS can’t be retired yet") and not tab.is_visible("Retire device")
+  expect tab.texts(css("dialog .working li")) == []
+  expect tab.texts(css("dialog .to-mend li")) == [
+    "Emergency CT CT Dose report", "MRI 1 MR", "MRI 2 MR", "PET-CT CT PET", "Cath Lab Dose report",
+    "Brigid CT CT Dose report", "X-ray Room 3 X-ray", "Harbour X-ray X-ray",
+    "Harbour Ultrasound Ultrasound",
+  ]
+}
+
+test "of two archives that a scanner has the wrong port for, one has to stay while it's listed" {
+  set_time_limit(120s)
+  var devices = connected([:scanner, :archive, :archive], [(0, 1), (0, 2)])
+  for id, name in ["CT", "North", "South"] {
+    devices[id].profile.name = name
+    devices[id].profile.image_types = [:ct]
+    if id > 0 { devices[0].book[id] = Entry { settings: settings_with(999) } }
+  }
+
+  tab = open_saved(Register(network_of(devices)), "/devices")
+  retire(tab, "North")
+  expect named_in_refusal(tab, "South") == ["CT"]
+  if each(false, true) {
+    retire(tab, "CT")
+  } else {
+    (one, other) = each(("CT", "South"), ("South", "CT"))
+    remove_entry(tab, one, other)
+    expect named_in_refusal(tab, "South") == ["CT"]
+    remove_entry(tab, other, one)
+  }
+
+  retire(tab, "South")
+}
+
+fn retire(tab: BrowserTab, name: Str) {
+  go_to_device(tab, name)
+  tab.click("Retire")
+  tab.click("Retire device")
+  expect tab.is_visible("Put back in service")
+}
+
+fn named_in_refusal(tab: BrowserTab, name: Str) -> List<Text> {
+  go_to_device(tab, name)
+  tab.click("Retire")
+  expect not tab.is_visible("Retire device")
+  named = tab.texts(css("dialog .to-mend a"))
+  tab.click("Close")
+  named
 }

@@ -1,5 +1,9 @@
 import test_tabs { css, open_tab }
-import ../helpers { confirm_all, go_to_device, open_device, type_settings }
+import ../helpers {
+  confirm_all, go_to_device, open_device, open_saved, plan_to_replace, type_settings,
+}
+import ../rules/devices { Entry }
+import ../rules/fixtures { connected, network_of, settings_with }
 
 with test_tabs
 
@@ -100,4 +104,26 @@ test "a move whose device was retired before it moved can only be canceled" {
   tab.click("Cancel checklist")
   tab.click("Drop the rest")
   expect tab.texts(css(".progress")) == ["Canceled, with 0 edits confirmed"]
+}
+
+test "a replacement doesn't retire an archive that a scanner only has the wrong port for" {
+  var devices = connected([:scanner, :archive, :archive], [(0, 1)])
+  for id, name in ["MRI", "Old", "New"] { devices[id].profile.name = name }
+  devices[0].profile.image_types = [:mr]
+  devices[0].book[1] = Entry { settings: settings_with(999) }
+  devices[2].profile.image_types = [:ct]
+  tab = open_saved(Register(network_of(devices)), "/devices")
+  plan_to_replace(tab, "Old", "New")
+  tab.click("Confirm: Recorded the entry for New on MRI")
+  tab.click("Confirm: Recorded the entry for MRI on New")
+  expect tab.texts(css(".outcome .muted")) == ["On hold", "After the retirement"]
+  expect tab.texts(css(".outlook .to-mend li")) == ["MRI MR"]
+
+  go_to_device(tab, "New")
+  tab.click("Edit")
+  tab.click("MR")
+  tab.click("Save device")
+  tab.visit("/checklists/0")
+  tab.click("Confirm: Retired Old")
+  expect tab.texts(css(".progress")) == ["3 of 4 edits confirmed"]
 }
