@@ -3,6 +3,7 @@
 import json { Json }
 import ./devices { Device, DeviceId, Entry, Profile, is_in_service }
 import ./feeds { Feed, is_cut_off, relying_on, without }
+import ./mending { strands_nothing }
 import ./settings { Settings }
 
 // Something that an engineer does at one device.
@@ -58,7 +59,8 @@ pub type Network { pub readonly devices: List<Device> = [] }
   claim every owner in 0..@devices.size {
     every peer, _ in @devices[owner].book { 0 <= peer < @devices.size and peer != owner }
   }
-  // No method, including one that's added later, retires a device that's a scanner's only path.
+  // No method, including one that's added later, retires a device that's a scanner's only path,
+  // whether that path works or only needs its entries mended.
   claim every method { retires_safely(old @devices, @devices) }
 
 pub Network is Json
@@ -66,7 +68,7 @@ pub Network is Json
 pub spec fn retires_safely(before: [Device], after: [Device]) -> Bool {
   after.size >= before.size and every id in 0..before.size {
     if is_in_service(before, id) and not is_in_service(after, id) {
-      cuts_off_nothing(before, after)
+      cuts_off_nothing(before, after) and strands_nothing(before, after)
     }
   }
 }

@@ -3,7 +3,7 @@ import ./checklists { outlook }
 import ./devices { Entry, ImageType, Kind }
 import ./feeds { Feed, all_feeds, archived_feeds }
 import ./fixtures { connected, network_of, settings_with }
-import ./problems { find_problems }
+import ./problems { find_problems, remedy }
 
 fn register_of(devices: [Device]) -> Register { Register(network_of(devices)) }
 
@@ -173,10 +173,36 @@ fn model_feeds(devices: [Device]) -> Set<Feed> {
   feeds
 }
 
+// Makes the fix that Problems suggests for each stale or one-sided entry.
+fn model_mended(devices: [Device]) -> List<Device> {
+  var fixed: List<Device> = copy devices
+  for problem in find_problems(devices) {
+    if problem.trouble is :stale | :one_sided
+        and remedy(devices, problem)?.change is some(:write_entry(peer, entry)) {
+      fixed[problem.device].book[peer] = entry
+    }
+  }
+
+  fixed
+}
+
+fn model_cut_off(take devices: List<Device>, id: DeviceId) -> Set<Feed> {
+  before = model_feeds(devices)
+  devices[id].is_retired = true
+  after = model_feeds(devices)
+  var lost = Set<Feed>()
+  for feed in before {
+    if feed.scanner != id and not after.has(feed) { lost.add(feed) }
+  }
+
+  lost
+}
+
 type Pick = Int where 0 <= it <= 6
 
 type Event =
   | list(Pick, Pick, forwards: Bool)
+  | mistype(Pick, Pick)
   | unlist(Pick, Pick)
   | drop_mr(Pick)
   | retire(Pick)
@@ -199,6 +225,13 @@ fn Register.undergo(edit self, event: Event) {
       device,
       change: :write_entry(peer, Entry { settings: devices[peer].profile.settings, forwards }),
     })
+    :mistype(device, peer) => @record(Step {
+      device,
+      change: :write_entry(peer, Entry {
+        settings: settings_with(999),
+        forwards: devices[device].forwards_to(peer),
+      }),
+    })
     :unlist(device, peer) => @record(Step { device, change: :erase_entry(peer) })
     :drop_mr(id) => @revise(id, Profile { ..devices[id].profile, image_types: [:ct] })
     :retire(device) => @record(Step { device, change: :retire })
@@ -216,7 +249,7 @@ fn Register.undergo(edit self, event: Event) {
 test "whatever happens, paths and retirements agree with a plain model" (events: List<Event>) {
   var register = meshed()
   for event in events {
-    var devices = copy register.network.devices
+    devices = copy register.network.devices
     is_accepted = {
       register.undergo(event)
       true
@@ -227,10 +260,9 @@ test "whatever happens, paths and retirements agree with a plain model" (events:
     expect archived_feeds(register.network.devices) == model_feeds(register.network.devices)
 
     if event is :retire(id) and not devices[id].is_retired {
-      before = model_feeds(devices)
-      devices[id].is_retired = true
-      after = model_feeds(devices)
-      expect is_accepted == before.all(feed => feed.scanner == id or after.has(feed))
+      expect is_accepted
+        == (model_cut_off(devices, id).is_empty()
+          and model_cut_off(model_mended(devices), id).is_empty())
     }
   }
 }
