@@ -18,11 +18,6 @@ Serve site/dist at the top of a site, from a host that answers unknown paths wit
 
 The brief doesn't settle these. Each says what the page does today.
 
-1. **Should a broken path stop a retirement?** Only working connections count, so a scanner's only
-   archive can be retired halfway through its move, or while an entry is wrong. Its page and the Retire
-   dialog name those scanners, but allow it. A replacement's own retirement doesn't name them, and
-   nothing does if an edit of the archive's kind or image types cut them off, or if one router has no
-   entry for the next. The alternative is to refuse.
 2. **Should two devices at one host and port count as working?** They do, so one can pass for the
    other's second path. Problems reports them. A checklist whose address is taken, or planned twice,
    warns, but can still be confirmed. The alternative is to count neither, and to hold the checklist.
@@ -53,7 +48,8 @@ in this browser only, so use **File** to download a backup or to take it to anot
 1. A connection works only when each end's entry has the other's real AE title, host and port, both
    are in service, and both handle the image type.
 2. A planned edit counts only once it's confirmed.
-3. A device can't be retired while it's some scanner's only path to an archive.
+3. A device can't be retired while it's some scanner's only path to an archive, whether that path
+   works or only needs its entries mended.
 
 Where the brief was silent, the page decides as follows.
 
@@ -61,7 +57,12 @@ Where the brief was silent, the page decides as follows.
   scanner or out of an archive, and go between two routers only where one is marked as forwarding.
 - Paths are judged for each image type. An archive that's the only one to take a scanner's
   tomosynthesis can't be retired, even if its mammograms can go elsewhere.
-- A scanner that already reaches no archive doesn't stop a retirement.
+- A retirement, on a checklist or off one, is refused if it would cut off another scanner's image type,
+  either now or once every stale and one-sided entry was mended. The refusal names each scanner and type,
+  and says whether its path works now or needs mending.
+- A path that's broken in any other way doesn't stop a retirement: where neither end has an entry, a
+  device on it is retired, is of the wrong kind or lacks the image type, or a router isn't marked as
+  forwarding. A router with no entry for the next isn't marked, and mending doesn't guess that it was.
 - Capitals matter in an AE title, and not in a host name. A name and an IP address never match.
 - The register records what's so. An edit that breaks a path is accepted, with a warning that names
   the scanners. Undo and a restored backup put an earlier register back just as it was.
@@ -97,9 +98,11 @@ These hold for any register, by the claims in site/src/rules.
 
 **Devices and problems**
 
-- Retiring a device in service is refused exactly when it would cut off an image type of some other
-  scanner. No method of the network or the register can retire one otherwise, or delete one
-  (network.stet, register.stet).
+- Retiring a device in service is refused exactly when it would take from some other scanner's image
+  type its last working path, or its last that works or only needs its entries mended. No method of the
+  network or the register can retire one otherwise, or delete one (network.stet, register.stet).
+- The scanners and types that are found to be in a retirement's way are just those, with the ones whose
+  path works apart from the ones whose path needs mending (mending.stet).
 - Editing a device, or putting it back in service, changes no other device and no address book, so an
   entry that it makes stale stays stale (network.stet, register.stet).
 - The list of problems has every problem of the five kinds once, and nothing else. If it's empty, each
@@ -166,7 +169,7 @@ These hold for any register, by the claims in site/src/rules.
 - Reading settings, comparing names, saving and failing to, backups, spreadsheets, Undo, and working in
   two tabs, even where one has missed the other's save. Two tabs that save within a few milliseconds of
   each other can lose one change.
-- That Problems withholds a fix that's held back, and which cut-off scanners would need a device.
+- That Problems withholds a fix that's held back.
 - What the screens and the map show. The largest register that's tested has 422 devices.
 - The printed checklist, with the print styles on and at A4's width: its words, its tick boxes, that
   the controls are left off, and that it fits. Where the sheets break isn't tested.

@@ -42,6 +42,10 @@ h1 { overflow-wrap: anywhere }
 
 .feeds li { display: grid; place-content: start; justify-items: start; gap: 0.3rem; margin: 0 }
 
+.reliance { display: grid; gap: 0.6rem }
+.reliance > * { margin: 0 }
+.reliance > h3 { font-size: 1em }
+
 /* Where a table's rows become cards, such a cell gets the whole width. */
 @media (max-width: 40rem) {
   td.own-line { grid-column: 1 / -1; flex-basis: 100% }

@@ -5,14 +5,13 @@ import ./rules/clashes { Clash, destination }
 import ./rules/connections { Fault }
 import ./rules/devices { Device, DeviceId, ImageType }
 import ./rules/feeds { Feed, by_scanner }
+import ./rules/mending { Reliance }
 import ./rules/network { Refusal, Step }
 import ./rules/plans { Plan }
 import ./rules/problems { Problem }
 import ./rules/register { PlanRefusal }
 import ./rules/settings { Field }
 import ./rules/traces { DeadEnd }
-
-pub const waiting_on_device = "These images reach no archive now, because an entry is wrong or missing. Once that’s mended, this device would be their only path."
 
 pub fn image_list(images: [ImageType]) -> Text { images.map(image => image.label).join(", ") }
 
@@ -41,22 +40,32 @@ pub fn explain_dead_end(devices: [Device], end: DeadEnd) -> Text {
 
 // Names the first few scanners, as in "MRI 1 (MR), PET-CT (CT, PET), and 2 more scanners".
 pub fn feed_list(devices: [Device], feeds: [Feed]) -> Text {
-  groups = by_scanner(feeds)
-  named = min(groups.size, 3)
-  var items =
-    groups[..named].map(group => "{devices[group.scanner].name()} ({image_list(group.images)})")
-  if groups.size > named {
-    items.push((groups.size - named).with_noun("more scanner", "more scanners"))
+  names = feed_names(devices, feeds)
+  if names.size <= 3 { return locale.list(names) }
+
+  locale.list(names[..3] + [(names.size - 3).with_noun("more scanner", "more scanners")])
+}
+
+fn feed_names(devices: [Device], feeds: [Feed]) -> List<Text> {
+  by_scanner(feeds).map(group => "{devices[group.scanner].name()} ({image_list(group.images)})")
+}
+
+fn explain_reliance(devices: [Device], reliance: Reliance) -> Text {
+  var text = "It’s still the only path to an archive."
+  for (state, feeds) in [("works now", reliance.working), ("needs mending", reliance.to_mend)] {
+    if not feeds.is_empty() {
+      text.add(" That path {state} for {locale.list(feed_names(devices, feeds))}.")
+    }
   }
 
-  locale.list(items)
+  text
 }
 
 pub fn explain_refusal(devices: [Device], refusal: Refusal) -> Text {
   match refusal {
     :not_in_service(id) => "{devices.get(id)?.name() else "That device"} is no longer in service."
     :unknown_peer => "That device is no longer in the register."
-    :only_path(feeds) => "It’s still the only path to an archive for {feed_list(devices, feeds)}."
+    :only_path(reliance) => explain_reliance(devices, reliance)
     :changed_elsewhere => "That has been changed in another tab. Look at it again first."
   }
 }

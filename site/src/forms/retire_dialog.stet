@@ -1,11 +1,10 @@
 // Retires a device, or shows the scanners that it's the only path for.
 import widgets/dialog
-import ../parts/labels { FeedList }
+import ../parts/labels { RelianceLists }
 import ../rules/devices { DeviceId }
-import ../rules/feeds { relying_on }
+import ../rules/mending { reliance_on }
 import ../rules/network { Step }
 import ../rules/premises { of_device }
-import ../rules/problems { mended }
 import ../store
 import ../words
 import ./form_parts { FormDialog }
@@ -14,8 +13,7 @@ pub view RetireDialog(id: DeviceId, on.close) {
   var premise = of_device(store.register, id)
   var refusal: Text? = none
   live name = store.devices[id].name()
-  live stranded = relying_on(store.devices, id)
-  live waiting = relying_on(mended(store.register.network), id)
+  live reliance = reliance_on(store.devices, id)
   live listings = store.devices.count(device => not device.is_retired and device.book.has(id))
 
   fn retire() {
@@ -27,7 +25,7 @@ pub view RetireDialog(id: DeviceId, on.close) {
     on.close()
   }
 
-  if @stranded.is_empty() {
+  if @reliance.is_empty() {
     <FormDialog
       title="Retire {@name}?"
       accept="Retire device"
@@ -35,12 +33,7 @@ pub view RetireDialog(id: DeviceId, on.close) {
       on.submit={retire()}
       on.close={on.close()}
     >
-      if @waiting.is_empty() {
-        <p>"No other scanner relies on it to reach an archive."</p>
-      } else {
-        <p class="alert warning">{words.waiting_on_device}</p>
-        <FeedList feeds={@waiting}/>
-      }
+      <p>"No other scanner relies on it to reach an archive."</p>
       <p>"It stays in the register, and can be put back in service."</p>
       if @listings > 0 {
         <p>
@@ -55,7 +48,7 @@ pub view RetireDialog(id: DeviceId, on.close) {
         <p>
           "It’s the only path to an archive for these images. Give them another, or replace it."
         </p>
-        <FeedList feeds={@stranded}/>
+        <RelianceLists reliance={@reliance}/>
         <footer><button autofocus>"Close"</button></footer>
       </form>
     </dialog.Dialog>

@@ -16,8 +16,10 @@ test "a router that's some scanners' only path can't be retired, and they're nam
     and not tab.is_visible("Retire device")
 
   // Brigid CT isn't among them, since it's already connected to the new router.
-  expect tab.texts(css("dialog .feeds a"))
+  expect tab.texts(css("dialog h3")) == ["Their path works now", "Their path needs mending"]
+  expect tab.texts(css("dialog .working a"))
     == ["X-ray Room 3", "Breast Unit", "Harbour X-ray", "Screening Van"]
+  expect tab.texts(css("dialog .to-mend a")) == ["Harbour Ultrasound"]
 }
 
 test "a device that nothing relies on is retired, and can be put back" {
@@ -84,6 +86,7 @@ test "whichever entry on its only path is wrong or missing, a scanner is named b
     tab.click("Retire")
     expect tab.texts(css("dialog .feeds a")) == List.filled(named, Text("Scanner 0"))
     expect tab.has_text(css("dialog"), "No other scanner relies on it") == (named == 0)
+    expect tab.is_visible("Retire device") == (named == 0)
   }
 }
 

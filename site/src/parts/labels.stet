@@ -2,6 +2,7 @@
 import icons { Icon }
 import ../rules/devices { DeviceId, ImageType, Kind }
 import ../rules/feeds { Feed, Reach, by_scanner }
+import ../rules/mending { Reliance }
 import ../rules/problems { Trouble }
 import ../rules/settings { Field, Settings }
 import ../store
@@ -42,6 +43,19 @@ pub view FeedList(feeds: [Feed]) {
       <li><DeviceLink id={group.scanner}/><ImageBadges images={group.images}/></li>
     }
   </ul>
+}
+
+pub view RelianceLists(reliance: Reliance) {
+  if not reliance.working.is_empty() {
+    <div class="reliance working">
+      <h3>"Their path works now"</h3><FeedList feeds={reliance.working}/>
+    </div>
+  }
+  if not reliance.to_mend.is_empty() {
+    <div class="reliance to-mend">
+      <h3>"Their path needs mending"</h3><FeedList feeds={reliance.to_mend}/>
+    </div>
+  }
 }
 
 // Settings as "AE host:port", with a mark on each that differs from `versus`.

@@ -9,5 +9,5 @@
 
 .outlook { display: grid; gap: 0.75rem }
 .outlook > p, .outlook > :global(ul) { margin: 0 }
-.outlook > :global(ul) { color: var(--foreground) }
+.outlook :global(ul) { color: var(--foreground) }
 .outlook :global(.badge) { color: var(--foreground); background: var(--card) }

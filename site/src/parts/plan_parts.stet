@@ -1,12 +1,11 @@
 // How far a plan has got, and what it means for the scanners.
 import ../rules/checklists { items_of, outlook }
 import ../rules/clashes { clash_of }
-import ../rules/feeds { Feed }
 import ../rules/plans { Plan }
 import ../rules/register { PlanId }
 import ../store
 import ../words
-import ./labels { FeedList }
+import ./labels { FeedList, RelianceLists }
 
 pub view PlanProgress(plan: Plan) {
   live total = items_of(store.devices, plan).size
@@ -60,27 +59,30 @@ pub view OutlookNote(plan: Plan) {
       tone="danger"
       text="{survivor} is retired. Put it back in service, or cancel this checklist."
     />
-    :blocked(feeds) => <Note
+    :blocked(reliance) => <Note
       tone="danger"
-      feeds={feeds}
       text="{outgoing} can’t be retired as things stand, because {survivor} wouldn’t get these images to an archive. Check the image types that it handles."
-    />
+    >
+      <RelianceLists reliance={reliance}/>
+    </Note>
     :will_interrupt(feeds) => <Note
       tone="warning"
-      feeds={feeds}
       text="Once {outgoing} moves, these images reach no archive until the other edits are made."
-    />
+    >
+      <FeedList feeds={feeds}/>
+    </Note>
     :will_restore(feeds) => <Note
       tone="warning"
-      feeds={feeds}
       text="These images reach no archive until more of these edits are confirmed."
-    />
+    >
+      <FeedList feeds={feeds}/>
+    </Note>
   }
 }
 
-view Note(tone: Literal, text: Str, feeds: [Feed] = []) {
+view Note(tone: Literal, text: Str, children: view()) {
   <div class="alert outlook {tone}">
     <p>{text}</p>
-    if not feeds.is_empty() { <FeedList feeds={feeds}/> }
+    children()
   </div>
 }

@@ -1,6 +1,7 @@
 // A plan as the engineers see it: its edits by site, and what it means for the scanners.
 import ./devices { Device, is_in_service }
-import ./feeds { Feed, cut_off, relying_on }
+import ./feeds { Feed, cut_off }
+import ./mending { Reliance, reliance_on }
 import ./network { Network, Refusal, Step }
 import ./plans {
   Confirmation, Plan, is_confirmable, is_due, is_left, is_ready, must_follow, remaining_steps,
@@ -130,7 +131,7 @@ fn progress_of(devices: [Device], plan: Plan, step: Step, remaining: [Step]) -> 
 
   if not is_in_service(devices, plan.survivor()) { return :on_hold }
   if not is_ready(step, remaining) { return :waiting }
-  if step.change == :retire and not relying_on(devices, step.device).is_empty() { return :on_hold }
+  if step.change == :retire and not reliance_on(devices, step.device).is_empty() { return :on_hold }
 
   :ready
 }
@@ -166,7 +167,7 @@ pub type Outlook =
   | done
   | smooth
   | stalled                     // The device that was to carry on has been retired.
-  | blocked(List<Feed>)         // These would have no other path when it's time to retire.
+  | blocked(Reliance)           // These would have no other path when it's time to retire.
   | will_interrupt(List<Feed>)  // The next step cuts these off, until later ones restore them.
   | will_restore(List<Feed>)    // These reach no archive now, but will once the plan is done.
 
@@ -193,5 +194,5 @@ fn after(take network: Network, steps: [Step]) -> Network {
 }
 
 fn outlook_for(refusal: Refusal) -> Outlook {
-  if refusal is :only_path(feeds) { :blocked(feeds) } else { :stalled }
+  if refusal is :only_path(reliance) { :blocked(reliance) } else { :stalled }
 }

@@ -24,7 +24,8 @@ test "a replacement's outlook shows a missing image type before any work is done
   var devices = two_sites()
   expect outlook(network_of(devices), plan_to(:replace(2))) == :smooth
   devices[2].profile.image_types = [:ct]
-  expect outlook(network_of(devices), plan_to(:replace(2))) == :blocked([both_feeds[1]])
+  expect outlook(network_of(devices), plan_to(:replace(2)))
+    == :blocked(Reliance { working: [both_feeds[1]], to_mend: [] })
   devices[2].is_retired = true
   expect outlook(network_of(devices), plan_to(:replace(2))) == :stalled
 }

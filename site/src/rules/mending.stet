@@ -1,8 +1,9 @@
 // Paths that work, or that would once their stale and one-sided entries were mended.
-import ./connections { is_downstream, is_peer }
-import ./devices { Device, DeviceId, ImageType, is_in_service }
-import ./feeds { Feed, is_produced, is_scanner }
-import ./routes { Route, stores }
+import ./connections { is_downstream, is_forwarding, is_peer, peers_of }
+import ./devices { Device, DeviceId, Entry, ImageType, is_in_service }
+import ./feeds { Feed, is_archived, is_cut_off, is_produced, is_scanner, relying_on, without }
+import ./network { cuts_off_nothing }
+import ./routes { Route, carries, is_route, stores }
 
 // It's enough that one end has an entry for the other, whatever settings it gives.
 pub spec fn could_carry(devices: [Device], from: DeviceId, to: DeviceId, image: ImageType) -> Bool {
@@ -13,22 +14,130 @@ pub spec fn could_carry(devices: [Device], from: DeviceId, to: DeviceId, image: 
     and is_downstream(devices, from, to)
 }
 
-spec fn could_be_route(devices: [Device], route: [DeviceId], feed: Feed) -> Bool {
+pub spec fn could_be_route(
+  devices: [Device],
+  route: [DeviceId],
+  from: DeviceId,
+  image: ImageType,
+) -> Bool {
   route.size > 0
-    and route[0] == feed.scanner
-    and stores(devices, route[route.size - 1], feed.image)
-    and every hop in 1..route.size { could_carry(devices, route[hop - 1], route[hop], feed.image) }
+    and route[0] == from
+    and stores(devices, route[route.size - 1], image)
+    and every hop in 1..route.size { could_carry(devices, route[hop - 1], route[hop], image) }
 }
 
 pub spec fn could_be_archived(devices: [Device], feed: Feed) -> Bool {
-  is_scanner(devices, feed.scanner) and any route: Route { could_be_route(devices, route, feed) }
+  is_scanner(devices, feed.scanner)
+    and any route: Route { could_be_route(devices, route, feed.scanner, feed.image) }
 }
 
 // A change has left a feed with no path that mending could put right.
 pub spec fn is_stranded(before: [Device], after: [Device], feed: Feed) -> Bool {
-  could_be_archived(before, feed) and is_produced(after, feed) and not could_be_archived(after, feed)
+  could_be_archived(before, feed)
+    and is_produced(after, feed)
+    and not could_be_archived(after, feed)
 }
 
 pub spec fn strands_nothing(before: [Device], after: [Device]) -> Bool {
   every feed: Feed { not is_stranded(before, after, feed) }
+}
+
+// The feeds that stand in the way of a device's retirement, by the state of their path through it.
+pub data Reliance { working: List<Feed>, to_mend: List<Feed> }
+
+pub fn Reliance.is_empty(self) -> Bool { @working.is_empty() and @to_mend.is_empty() }
+
+pub fn reliance_on(devices: [Device], id: DeviceId) -> Reliance {
+  spec rest = without(devices, id)
+  claim every feed: Feed { result.working.has(feed) == is_cut_off(devices, rest, feed) }
+  claim every feed: Feed {
+    result.to_mend.has(feed)
+      == (is_stranded(devices, rest, feed) and not is_cut_off(devices, rest, feed))
+  }
+
+  claim result.is_empty() == (cuts_off_nothing(devices, rest) and strands_nothing(devices, rest))
+
+  working = relying_on(devices, id)
+  trial = mended(devices)
+  proof archives_what_could_be(trial, devices)
+  proof archives_what_could_be(without(trial, id), rest)
+  to_mend = relying_on(trial, id).filter(feed => not working.has(feed))
+  prove working.is_empty() or is_cut_off(devices, rest, working[0])
+  prove to_mend.is_empty() or is_stranded(devices, rest, to_mend[0])
+  Reliance { working, to_mend }
+}
+
+// The devices as they would be with every stale and one-sided entry mended. An entry that has to be
+// added doesn't forward, since nothing says that it did.
+fn mended(devices: [Device]) -> List<Device> {
+  claim result.size == devices.size
+  claim every id in 0..devices.size { is_mended(devices, id, result[id]) }
+
+  List.filled_by(devices.size, id => with_right_entries(devices, id))
+}
+
+fn with_right_entries(devices: [Device], id: DeviceId) -> Device {
+  claim is_mended(devices, id, result)
+
+  var book = copy devices[id].book
+  peers = peers_of(devices, id)
+  for at, peer in peers {
+    invariant every other: DeviceId {
+      book.get(other)
+        == if peers[..at].has(other) {
+          right_entry(devices, id, other)
+        } else {
+          devices[id].book.get(other)
+        }
+    }
+
+    book[peer] = Entry {
+      settings: devices[peer].profile.settings,
+      forwards: devices[id].forwards_to(peer),
+    }
+  }
+
+  Device { ..devices[id], book }
+}
+
+spec fn is_mended(devices: [Device], id: DeviceId, device: Device) -> Bool {
+  identical(device, Device { ..devices[id], book: device.book }) and every peer: DeviceId {
+    device.book.get(peer)
+      == if is_peer(devices, id, peer) {
+        right_entry(devices, id, peer)
+      } else {
+        devices[id].book.get(peer)
+      }
+  }
+}
+
+spec fn right_entry(devices: [Device], id: DeviceId, peer: DeviceId) -> Entry? {
+  Entry {
+    settings: try devices.get(peer)?.profile.settings,
+    forwards: is_forwarding(devices, id, peer),
+  }
+}
+
+// If just the connections work in `trial` that could in `devices`, the same goes for whole paths.
+proof fn archives_what_could_be(trial: [Device], devices: [Device]) {
+  require trial.size == devices.size and every id in 0..devices.size {
+    trial[id].profile == devices[id].profile and trial[id].is_retired == devices[id].is_retired
+  }
+
+  require every from: DeviceId {
+    every to: DeviceId {
+      every image: ImageType {
+        carries(trial, from, to, image) == could_carry(devices, from, to, image)
+      }
+    }
+  }
+
+  claim every feed: Feed { is_archived(trial, feed) == could_be_archived(devices, feed) }
+
+  prove every feed: Feed {
+    every route: Route {
+      is_route(trial, route, feed.scanner, feed.image)
+        == could_be_route(devices, route, feed.scanner, feed.image)
+    }
+  }
 }

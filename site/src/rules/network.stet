@@ -2,8 +2,8 @@
 // device holds whichever screen asks.
 import json { Json }
 import ./devices { Device, DeviceId, Entry, Profile, is_in_service }
-import ./feeds { Feed, is_cut_off, relying_on, without }
-import ./mending { strands_nothing }
+import ./feeds { Feed, is_cut_off, without }
+import ./mending { Reliance, reliance_on, strands_nothing }
 import ./settings { Settings }
 
 // Something that an engineer does at one device.
@@ -48,11 +48,7 @@ pub fn Step.is_within(self, device_count: Int) -> Bool {
   0 <= @device < device_count and 0 <= (@peer() else @device) < device_count
 }
 
-pub type Refusal =
-  | not_in_service(DeviceId)
-  | unknown_peer
-  | only_path(List<Feed>)
-  | changed_elsewhere
+pub type Refusal = not_in_service(DeviceId) | unknown_peer | only_path(Reliance) | changed_elsewhere
 
 pub type Network { pub readonly devices: List<Device> = [] }
   // Every entry is about some other device in the register.
@@ -75,6 +71,10 @@ pub spec fn retires_safely(before: [Device], after: [Device]) -> Bool {
 
 pub spec fn cuts_off_nothing(before: [Device], after: [Device]) -> Bool {
   every feed: Feed { not is_cut_off(before, after, feed) }
+}
+
+pub spec fn can_spare(devices: [Device], id: DeviceId) -> Bool {
+  cuts_off_nothing(devices, without(devices, id)) and strands_nothing(devices, without(devices, id))
 }
 
 pub fn Network.new() -> Network { Network {} }
@@ -146,8 +146,8 @@ pub fn Network.apply(edit self, step: Step) {
     :write_entry(peer, entry) => @devices[id].book[peer] = entry
     :erase_entry(peer) => _ = @devices[id].book.swap_remove(peer)
     :retire => {
-      stranded = relying_on(@devices, id)
-      if not stranded.is_empty() { fail Refusal.only_path(stranded) }
+      reliance = reliance_on(@devices, id)
+      if not reliance.is_empty() { fail Refusal.only_path(reliance) }
       @devices = without(@devices, id)
     }
   }
@@ -159,7 +159,7 @@ pub spec fn is_acceptable(devices: [Device], step: Step) -> Bool {
   is_in_service(devices, step.device) and match step.change {
     :write_entry(peer, _) | :erase_entry(peer) => 0 <= peer < devices.size and peer != step.device
     :readdress(_) => true
-    :retire => cuts_off_nothing(devices, without(devices, step.device))
+    :retire => can_spare(devices, step.device)
   }
 }
 

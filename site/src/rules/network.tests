@@ -1,14 +1,17 @@
 import json
 import ./fixtures { connected, network_of, settings_with }
 
+const both_feeds: List<Feed> = [Feed { scanner: 0, image: :ct }, Feed { scanner: 0, image: :mr }]
+
 fn retirement(device: DeviceId) -> Step { Step { device, change: :retire } }
 
 test "a scanner's only archive or only router can't be retired" {
   var network = network_of(connected([:scanner, :router, :archive], [(0, 1), (1, 2)]))
-  expect network.apply(retirement(each(1, 2))) fails :only_path([
-    Feed { scanner: 0, image: :ct },
-    Feed { scanner: 0, image: :mr },
-  ])
+  expect network.apply(retirement(each(1, 2))) fails :only_path(Reliance {
+    working: both_feeds,
+    to_mend: [],
+  })
+
   expect network.devices.all(device => not device.is_retired)
 }
 
@@ -34,9 +37,31 @@ test "a scanner can be retired, and then so can its archive" {
   expect network.apply(retirement(1)) fails :not_in_service(1)
 }
 
-test "a scanner that already reaches nothing holds no device back" {
+test "a scanner that no mending would get to an archive holds no device back" {
   var network = network_of(connected([:scanner, :router, :archive], [(0, 1)]))
   network.apply(retirement(1))
+}
+
+test "nor does one whose path lacks an image type, or the entry that says a router forwards" {
+  var devices = connected([:scanner, :router, :router, :archive], [(0, 1), (1, 2), (2, 3)])
+  if each(false, true) {
+    devices[2].profile.image_types = [:pet]
+  } else {
+    _ = devices[1].book.swap_remove(2)
+  }
+
+  var network = network_of(devices)
+  network.apply(retirement(3))
+}
+
+test "a stale entry between two routers still says which of them forwards" {
+  var devices = connected([:scanner, :router, :router, :archive], [(0, 1), (1, 2), (2, 3)])
+  devices[2].profile.settings = settings_with(999)
+  var network = network_of(devices)
+  expect network.apply(retirement(3)) fails :only_path(Reliance {
+    working: [],
+    to_mend: both_feeds,
+  })
 }
 
 test "an entry has to be about some other device, even in a saved file" {

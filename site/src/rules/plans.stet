@@ -2,9 +2,8 @@
 // each time, so a device that's connected halfway through a plan can't be missed.
 import json { Json }
 import ./devices { Device, DeviceId, Entry, is_in_service }
-import ./feeds { without }
 import ./handover { is_harmless }
-import ./network { Change, Step, cuts_off_nothing, is_applied }
+import ./network { Change, Step, can_spare, is_applied }
 import ./replacement {
   is_replaced, is_replacement_step, replacement_step_leaves_the_rest, replacement_steps,
 }
@@ -72,7 +71,7 @@ pub spec fn is_confirmable(devices: [Device], plan: Plan, step: Step) -> Bool {
   plan.state == :open
     and is_in_service(devices, plan.survivor())
     and is_due(devices, plan, step)
-    and (step.change != :retire or cuts_off_nothing(devices, without(devices, step.device)))
+    and (step.change != :retire or can_spare(devices, step.device))
 }
 
 // Whether a step is one of those that a plan has left.

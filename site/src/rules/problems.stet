@@ -2,7 +2,7 @@
 import ./connections { is_forwarding, is_working }
 import ./devices { Device, DeviceId, Entry, ImageType, is_in_service, shared_image_types }
 import ./handover { harmless_step_cuts_off_nothing }
-import ./network { Change, Network, Step, cuts_off_nothing, is_applied }
+import ./network { Change, Step, cuts_off_nothing, is_applied }
 import ./plans { Plan, due_step_leaves_the_rest, is_due, is_left, is_ready, remaining_steps }
 
 pub table Trouble | label: Str {
@@ -145,17 +145,6 @@ pub proof fn remedy_mends(before: [Device], after: [Device], problem: Problem, s
   }
 
   harmless_step_cuts_off_nothing(before, after, step)
-}
-
-// The devices as they would be with every suggested fix made.
-pub fn mended(network: Network) -> List<Device> {
-  var trial = copy network
-  for problem in find_problems(network.devices) {
-    step = remedy(network.devices, problem) else continue
-    trial.apply(step) catch _ { panic("a fix is an entry on a device in service") }
-  }
-
-  trial.devices
 }
 
 // Whether a checklist has this edit, and it isn't its turn. Until a successor is connected, the

@@ -3,6 +3,7 @@ import ./checklists { outlook }
 import ./devices { Entry, ImageType, Kind }
 import ./feeds { Feed, all_feeds, archived_feeds }
 import ./fixtures { connected, network_of, settings_with }
+import ./mending { Reliance }
 import ./problems { find_problems, remedy }
 
 fn register_of(devices: [Device]) -> Register { Register(network_of(devices)) }
@@ -69,10 +70,10 @@ test "the old archive stays while its successor lacks an image type" {
   register.revise(4, Profile { ..register.network.devices[4].profile, image_types: [:ct] })
   id = register.start_plan(3, :replace(4), Clock.now())
   for _ in 0..4 { register.confirm_next(id) }
-  expect register.confirm_next(id) fails Refusal.only_path([
-    Feed { scanner: 0, image: :mr },
-    Feed { scanner: 1, image: :mr },
-  ])
+  expect register.confirm_next(id) fails Refusal.only_path(Reliance {
+    working: [Feed { scanner: 0, image: :mr }, Feed { scanner: 1, image: :mr }],
+    to_mend: [],
+  })
 }
 
 test "a scanner that's connected halfway through joins the checklist" {
@@ -327,7 +328,7 @@ test "a checklist's forecast is what happens when it's followed" (
       :done => expect register.steps(id).is_empty()
       :smooth => expect is_finished and lost.is_empty() and gained.is_empty()
       :stalled => expect register.network.devices[plan.survivor()].is_retired
-      :blocked(feeds) => expect trial.confirm_next(id) fails Refusal.only_path(feeds)
+      :blocked(reliance) => expect trial.confirm_next(id) fails Refusal.only_path(reliance)
       :will_interrupt(feeds) => expect is_finished and lost == Set.of(feeds)
       :will_restore(feeds) => expect is_finished and lost.is_empty() and gained == Set.of(feeds)
     }

@@ -1,7 +1,8 @@
 // The proof that a successor really takes over, so that a checklist can't get stuck. None of this
 // runs.
 import ./devices { Device, DeviceId, ImageType, is_in_service }
-import ./feeds { without }
+import ./feeds { Feed, is_scanner, without }
+import ./mending { could_be_archived, could_be_route, could_carry, strands_nothing }
 import ./network { Step, cuts_off_nothing, is_applied }
 import ./plans { Plan, has_none_left, is_confirmable, is_due, is_left }
 import ./replacement { has_taken_over, is_introduced }
@@ -17,6 +18,7 @@ pub proof fn never_gets_stuck(devices: [Device], plan: Plan) {
   if plan.goal is :replace(successor)
       and is_due(devices, plan, Step { device: plan.device, change: :retire }) {
     frees_outgoing(devices, without(devices, plan.device), plan.device, successor)
+    strands_no_feed(devices, without(devices, plan.device), plan.device, successor)
   }
 }
 
@@ -111,4 +113,61 @@ proof fn reroutes(
 proof fn reaches_by(devices: [Device], route: Route, from: DeviceId, image: ImageType) {
   require is_route(devices, route, from, image)
   claim can_reach_archive(devices, from, image)
+}
+
+// The same goes for the paths that need mending, since every peer is introduced to the successor.
+proof fn strands_no_feed(
+  before: [Device],
+  after: [Device],
+  outgoing: DeviceId,
+  successor: DeviceId,
+) {
+  require is_handed_over(before, after, outgoing, successor)
+  claim strands_nothing(before, after)
+
+  prove every feed: Feed {
+    every route: Route {
+      if is_scanner(after, feed.scanner)
+          and could_be_route(before, route, feed.scanner, feed.image) {
+        could_be_archived(after, feed)
+      }
+    }
+  } by {
+    reroutes_unmended(before, after, outgoing, successor, route, feed.scanner, feed.image)
+    could_reach_by(after, rerouted(route, outgoing, successor), feed)
+  }
+}
+
+proof fn reroutes_unmended(
+  before: [Device],
+  after: [Device],
+  outgoing: DeviceId,
+  successor: DeviceId,
+  route: [DeviceId],
+  from: DeviceId,
+  image: ImageType,
+) {
+  require is_handed_over(before, after, outgoing, successor)
+    and could_be_route(before, route, from, image)
+  claim could_be_route(
+    after,
+    rerouted(route, outgoing, successor),
+    heir(from, outgoing, successor),
+    image,
+  )
+
+  if route.size > 1 {
+    next = route[1]
+    reroutes_unmended(before, after, outgoing, successor, route[1..], next, image)
+    has_taken_over(before, outgoing, successor, from)
+    has_taken_over(before, outgoing, successor, next)
+    (sender, receiver) = (heir(from, outgoing, successor), heir(next, outgoing, successor))
+    prove sender == receiver or could_carry(after, sender, receiver, image)
+  }
+}
+
+proof fn could_reach_by(devices: [Device], route: Route, feed: Feed) {
+  require is_scanner(devices, feed.scanner)
+    and could_be_route(devices, route, feed.scanner, feed.image)
+  claim could_be_archived(devices, feed)
 }

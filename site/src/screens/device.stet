@@ -5,14 +5,13 @@ import ../forms/device_form { DeviceForm }
 import ../forms/plan_forms { MoveForm, ReplaceForm }
 import ../forms/retire_dialog { RetireDialog }
 import ../parts/address_book { AddressBook }
-import ../parts/labels { FeedList, ImageBadges, ReachStatus }
+import ../parts/labels { ImageBadges, ReachStatus, RelianceLists }
 import ../parts/layout { Layout }
 import ../parts/plan_parts { PlanCard }
 import ../parts/trace_list { TraceList }
 import ../rules/devices { DeviceId, Profile }
-import ../rules/feeds { relying_on }
+import ../rules/mending { reliance_on }
 import ../rules/premises { of_device }
-import ../rules/problems { mended }
 import ../rules/settings { Field }
 import ../store
 import ../words
@@ -100,21 +99,17 @@ view Facts(profile: Profile) {
 }
 
 view Dependents(id: DeviceId) {
-  live feeds = relying_on(store.devices, id)
-  live waiting = relying_on(mended(store.register.network), id)
+  live reliance = reliance_on(store.devices, id)
 
   <section class="dependents">
     <h2>"Scanners with no other path"</h2>
-    if @waiting.is_empty() and @feeds.is_empty() {
+    if @reliance.is_empty() {
       <p class="muted">"None. Retiring this device would cut no scanner off."</p>
-    } else if @feeds.is_empty() {
-      <p class="muted">{words.waiting_on_device}</p>
-      <FeedList feeds={@waiting}/>
     } else {
       <p class="muted">
-        "These images reach an archive only through this device, so it can’t be retired."
+        "These images can reach an archive only through this device, so it can’t be retired."
       </p>
-      <FeedList feeds={@feeds}/>
+      <RelianceLists reliance={@reliance}/>
     }
   </section>
 }

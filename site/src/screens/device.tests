@@ -28,8 +28,9 @@ test "an entry that's missing, or is for a retired device, is shown as such" {
 
 test "a server lists the scanners that have no other path" {
   tab = open_device("Harbour Gateway")
-  expect tab.texts(css(".feeds a")) == ["Harbour X-ray", "Screening Van"]
-  expect tab.texts(css(".feeds .badge")) == ["X-ray", "Mammography"]
+  expect tab.texts(css(".working a")) == ["Harbour X-ray", "Screening Van"]
+  expect tab.texts(css(".to-mend a")) == ["Harbour Ultrasound"]
+  expect tab.texts(css(".feeds .badge")) == ["X-ray", "Mammography", "Ultrasound"]
 
   // The Breast Unit's mammograms can also go to Main PACS.
   go_to_device(tab, "Breast Archive")
