@@ -1,6 +1,7 @@
 import test_tabs { css, open_tab }
 import ../helpers {
-  changed_elsewhere, confirm_first, go_to_device, is_announced, open_device, type_settings,
+  changed_elsewhere, confirm_all, confirm_first, go_to_device, is_announced, open_device,
+  remove_entry, type_settings,
 }
 
 with test_tabs
@@ -97,4 +98,23 @@ test "an entry for a device whose addition another tab has undone is refused" {
   second.click("Undo")
   first.click("Save entry")
   expect first.is_visible(changed_elsewhere)
+}
+
+test "an entry can't be removed until a replacement has taken over its forwarding" {
+  set_time_limit(120s)
+  tab = open_tab("/devices")
+  remove_entry(tab, "Harbour Gateway", "Brigid Router")
+  expect tab.count(css("dialog .alert", showing: "Replace Brigid Router with Brigid Router 2")) == 1
+
+  tab.visit("/checklists/0")
+  tab.click("Confirm: Recorded the entry for Brigid Router 2 on Harbour Gateway")
+  remove_entry(tab, "Harbour Gateway", "Brigid Router")
+  expect is_announced(tab, "Removed the entry for Brigid Router from Harbour Gateway")
+
+  tab.visit("/checklists/0")
+  confirm_all(tab)
+  tab.click("Close checklist")
+  expect tab.texts(css(".progress")) == ["Finished, with 18 edits confirmed"]
+  tab.visit("/")
+  expect tab.texts(css(".figures strong"))[0] == "8 of 11"
 }
