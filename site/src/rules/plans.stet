@@ -1,6 +1,7 @@
 // The checklist for moving or replacing a device. What's left to do is worked out from the register
 // each time, so a device that's connected halfway through a plan can't be missed.
 import json { Json }
+import ./connections { is_forwarding }
 import ./devices { Device, DeviceId, Entry, is_in_service }
 import ./handover { is_harmless }
 import ./network { Change, Step, can_spare, is_applied }
@@ -107,6 +108,20 @@ pub fn remaining_steps(devices: [Device], plan: Plan) -> List<Step> {
     :move(settings) => move_steps(devices, plan.device, settings)
     :replace(successor) => replacement_steps(devices, plan.device, successor)
   }
+}
+
+// The entry is marked as forwarding to or from a router that's being replaced, and the edit that puts the successor in its place is still to be made.
+pub spec fn awaits_takeover(devices: [Device], plan: Plan, owner: DeviceId, peer: DeviceId) -> Bool {
+  :replace(successor) = plan.goal else return false
+  plan.state == :open
+    and devices.get(owner)?.profile.kind == :router
+    and devices.get(peer)?.profile.kind == :router
+    and is_forwarding(devices, owner, peer)
+    and any step: Step {
+      is_left(devices, plan, step) and step.change is :write_entry(target, _)
+        and ((peer == plan.device and step.device == owner and target == successor)
+          or (owner == plan.device and step.device == successor and target == peer))
+    }
 }
 
 // A retired device has no edits to make, so an empty checklist isn't enough.

@@ -8,8 +8,8 @@ import ./network {
   retires_safely,
 }
 import ./plans {
-  Confirmation, Goal, Plan, due_entry_is_harmless, due_step_leaves_the_rest, has_none_left,
-  is_achieved, is_confirmable, is_done, is_left, is_ready, remaining_steps,
+  Confirmation, Goal, Plan, awaits_takeover, due_entry_is_harmless, due_step_leaves_the_rest,
+  has_none_left, is_achieved, is_confirmable, is_done, is_left, is_ready, remaining_steps,
 }
 import ./settings { Settings }
 
@@ -39,6 +39,11 @@ pub type Register { pub readonly network: Network, pub readonly plans: List<Plan
   claim every method { keeps_history(old @plans, @plans) }
   // The rule about retiring also binds a method that would swap the whole network for another.
   claim every method { retires_safely(old @network.devices, @network.devices) }
+  // No method removes the entry that tells an open replacement to forward.
+  claim every method {
+    keeps_awaited_entries(old @network.devices, @network.devices, old @plans)
+      or not are_apart(old @plans)
+  }
 
 pub Register is Json
 
@@ -55,6 +60,16 @@ spec fn overlap(a: Plan, b: Plan) -> Bool {
       or a.device == b.survivor()
       or a.survivor() == b.device
       or a.survivor() == b.survivor())
+}
+
+spec fn keeps_awaited_entries(before: [Device], after: [Device], plans: [Plan]) -> Bool {
+  every plan in plans {
+    every owner in 0..before.size {
+      every peer: DeviceId {
+        if awaits_takeover(before, plan, owner, peer) { after.get(owner)?.book.has(peer) == true }
+      }
+    }
+  }
 }
 
 spec fn keeps_history(before: [Plan], after: [Plan]) -> Bool {

@@ -337,3 +337,31 @@ test "a checklist's forecast is what happens when it's followed" (
     expect lost.all(feed => after.has(feed))
   }
 }
+
+type Tidying = remove(entry: Pick) | confirm(step: Pick) | retire
+
+// Router 1 forwards to router 2, and that to router 3. Scanner 0 can also reach the archive
+// directly, so router 2 can be retired early.
+test "however the old router's entries are tidied away, its successor forwards as it did" (
+  work: List<Tidying>,
+) {
+  kinds: List<Kind> = [:scanner, :router, :router, :router, :archive, :router]
+  var register = register_of(connected(kinds, [(0, 1), (1, 2), (2, 3), (3, 4), (0, 4)]))
+  id = register.start_plan(2, :replace(5), Clock.now())
+  for job in work {
+    steps = register.steps(id)
+    {
+      match job {
+        :remove(at) => {
+          (device, peer) = [(1, 2), (2, 1), (2, 3), (3, 2)][at % 4]
+          register.record(Step { device, change: :erase_entry(peer) })
+        }
+        :confirm(at) => if steps.get(at) is some(step) { register.confirm(id, step, Clock.now()) }
+        :retire => register.record(Step { device: 2, change: :retire })
+      }
+    } catch _ {}
+  }
+
+  while not register.steps(id).is_empty() { register.confirm_next(id) }
+  expect register.network.devices[1].forwards_to(5) and register.network.devices[5].forwards_to(3)
+}
