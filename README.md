@@ -74,8 +74,10 @@ Where the brief was silent, the page decides as follows.
 - While the device that was to carry on is retired, its checklist is on hold, and can only be canceled.
 - Devices are retired, and never deleted. The form refuses a name that's taken, or that differs from
   one only in capitals, spacing or invisible characters.
-- Problems offers no fix that an open checklist is holding back. An entry can still be removed on its
-  device's page, and a replacement then no longer copies that entry's forwarding.
+- Problems offers no fix that an open checklist is holding back.
+- An entry that's marked as forwarding, to a router that's being replaced or from it, can't be removed
+  while the checklist still has the edit that takes that over. The refusal names the checklist. To stop
+  the forwarding on purpose, untick it and save the entry, which can then be removed.
 - A change is refused if another tab has altered the device, entry or checklist that it's about.
 - If a save fails, the page says so, asks before it's closed, and offers that register as a backup until
   its next save. A saved register that can't be read stays under **File**, to download.
@@ -119,6 +121,9 @@ These hold for any register, by the claims in site/src/rules.
   device in service that the old one lists or is listed by, the retirement, and each entry for the old
   device on one in service. The successor takes over its forwarding in both directions
   (replacement.stet).
+- Removing an entry by hand, on a device in service, is refused exactly when an open replacement has yet
+  to take over its forwarding. No other method removes such an entry either, so long as no device is in
+  two open checklists (plans.stet, register.stet).
 - An open checklist has each edit that's left once, and each confirmation once, under its own device's
   site. At a site, no edit comes before one that it waits for (checklists.stet).
 - An edit is ready exactly when confirming it would be accepted. That's when it's on that open

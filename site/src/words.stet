@@ -66,6 +66,7 @@ pub fn explain_refusal(devices: [Device], refusal: Refusal) -> Text {
     :not_in_service(id) => "{devices.get(id)?.name() else "That device"} is no longer in service."
     :unknown_peer => "That device is no longer in the register."
     :only_path(reliance) => explain_reliance(devices, reliance)
+    :awaits_takeover(plan) => "The checklist “{plan_title(devices, plan)}” has yet to take over this entry’s forwarding. Confirm that edit first. To stop the forwarding on purpose, untick it and save the entry."
     :changed_elsewhere => "That has been changed in another tab. Look at it again first."
   }
 }

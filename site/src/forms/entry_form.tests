@@ -118,3 +118,12 @@ test "an entry can't be removed until a replacement has taken over its forwardin
   tab.visit("/")
   expect tab.texts(css(".figures strong"))[0] == "8 of 11"
 }
+
+test "once its forwarding is unticked, such an entry can be removed" {
+  tab = open_tab("/devices")
+  remove_entry(tab, "Harbour Gateway", "Brigid Router")
+  tab.click("It forwards images to Brigid Router")
+  tab.click("Save entry")
+  remove_entry(tab, "Harbour Gateway", "Brigid Router")
+  expect is_announced(tab, "Removed the entry for Brigid Router from Harbour Gateway")
+}

@@ -4,6 +4,7 @@ import json { Json }
 import ./devices { Device, DeviceId, Entry, Profile, is_in_service }
 import ./feeds { Feed, is_cut_off, without }
 import ./mending { Reliance, reliance_on, strands_nothing }
+import ./plans { Plan }
 import ./settings { Settings }
 
 // Something that an engineer does at one device.
@@ -48,7 +49,12 @@ pub fn Step.is_within(self, device_count: Int) -> Bool {
   0 <= @device < device_count and 0 <= (@peer() else @device) < device_count
 }
 
-pub type Refusal = not_in_service(DeviceId) | unknown_peer | only_path(Reliance) | changed_elsewhere
+pub type Refusal =
+  | not_in_service(DeviceId)
+  | unknown_peer
+  | only_path(Reliance)
+  | awaits_takeover(Plan)
+  | changed_elsewhere
 
 pub type Network { pub readonly devices: List<Device> = [] }
   // Every entry is about some other device in the register.

@@ -51,7 +51,7 @@ test "nor does one whose path lacks an image type, or the entry that says a rout
   }
 
   var network = network_of(devices)
-  network.apply(retirement(3))
+  expect network.apply(retirement(3)) succeeds
 }
 
 test "a stale entry between two routers still says which of them forwards" {

@@ -110,18 +110,42 @@ pub fn remaining_steps(devices: [Device], plan: Plan) -> List<Step> {
   }
 }
 
-// The entry is marked as forwarding to or from a router that's being replaced, and the edit that puts the successor in its place is still to be made.
-pub spec fn awaits_takeover(devices: [Device], plan: Plan, owner: DeviceId, peer: DeviceId) -> Bool {
+// The entry is marked as forwarding to or from a router that's being replaced, and the edit that
+// puts the successor in its place is still to be made.
+pub spec fn awaits_takeover(
+  devices: [Device],
+  plan: Plan,
+  owner: DeviceId,
+  peer: DeviceId,
+) -> Bool {
   :replace(successor) = plan.goal else return false
   plan.state == :open
+    and owner != peer
     and devices.get(owner)?.profile.kind == :router
     and devices.get(peer)?.profile.kind == :router
     and is_forwarding(devices, owner, peer)
     and any step: Step {
-      is_left(devices, plan, step) and step.change is :write_entry(target, _)
+      is_left(devices, plan, step)
+        and step.change is :write_entry(target, _)
         and ((peer == plan.device and step.device == owner and target == successor)
           or (owner == plan.device and step.device == successor and target == peer))
     }
+}
+
+// That edit is worked out from the entry, so it would be lost with it.
+pub fn needs_entry(devices: [Device], plan: Plan, owner: DeviceId, peer: DeviceId) -> Bool {
+  claim result == awaits_takeover(devices, plan, owner, peer)
+
+  :replace(successor) = plan.goal else return false
+  if plan.state != :open or (owner == plan.device) == (peer == plan.device) { return false }
+  if devices.get(owner)?.profile.kind != :router or devices.get(peer)?.profile.kind != :router {
+    return false
+  }
+
+  (from, to) = if peer == plan.device { (owner, successor) } else { (successor, peer) }
+  devices[owner].forwards_to(peer)
+    and remaining_steps(devices, plan)
+      .any(step => step.device == from and step.change is :write_entry(target, _) and target == to)
 }
 
 // A retired device has no edits to make, so an empty checklist isn't enough.

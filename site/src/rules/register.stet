@@ -9,7 +9,8 @@ import ./network {
 }
 import ./plans {
   Confirmation, Goal, Plan, awaits_takeover, due_entry_is_harmless, due_step_leaves_the_rest,
-  has_none_left, is_achieved, is_confirmable, is_done, is_left, is_ready, remaining_steps,
+  has_none_left, is_achieved, is_confirmable, is_done, is_left, is_ready, needs_entry,
+  remaining_steps,
 }
 import ./settings { Settings }
 
@@ -122,7 +123,9 @@ pub fn Register.reinstate(edit self, id: DeviceId) {
 
 // Records something that was done at a device, outside any checklist.
 pub fn Register.record(edit self, step: Step) {
-  claim succeeds == is_acceptable(old @network.devices, step)
+  claim succeeds
+    == (is_acceptable(old @network.devices, step)
+      and not any plan in old @plans { is_barred_by(old @network.devices, plan, step) })
   claim if succeeds {
     is_applied(old @network.devices, @network.devices, step)
   } else {
@@ -131,7 +134,19 @@ pub fn Register.record(edit self, step: Step) {
 
   claim identical(@plans, old @plans)
 
+  if step.change is :erase_entry(peer) {
+    for plan in @plans {
+      if needs_entry(@network.devices, plan, step.device, peer) {
+        fail Refusal.awaits_takeover(plan)
+      }
+    }
+  }
+
   @network.apply(step)
+}
+
+spec fn is_barred_by(devices: [Device], plan: Plan, step: Step) -> Bool {
+  step.change is :erase_entry(peer) and awaits_takeover(devices, plan, step.device, peer)
 }
 
 pub fn Register.open_plan_for(self, id: DeviceId) -> PlanId? {

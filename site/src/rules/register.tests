@@ -338,9 +338,25 @@ test "a checklist's forecast is what happens when it's followed" (
   }
 }
 
+test "of the entries about a router that's being replaced, just those that forward have to stay" {
+  kinds: List<Kind> = [:scanner, :router, :router, :router, :archive, :router]
+  var register = register_of(connected(kinds, [(0, 2), (1, 2), (2, 3), (2, 4)]))
+  id = register.start_plan(2, :replace(5), Clock.now())
+  for (device, peer) in [(0, 2), (2, 0), (2, 1), (3, 2), (2, 4), (4, 2)] {
+    register.record(Step { device, change: :erase_entry(peer) })
+  }
+
+  (owner, other) = each((1, 2), (2, 3))
+  removal = Step { device: owner, change: :erase_entry(other) }
+  plan = copy register.plans[id]
+  expect register.record(removal) fails Refusal.awaits_takeover(plan)
+  register.close_plan(id)
+  register.record(removal)
+}
+
 type Tidying = remove(entry: Pick) | confirm(step: Pick) | retire
 
-// Router 1 forwards to router 2, and that to router 3. Scanner 0 can also reach the archive
+// Router 1 forwards to router 2, and that to router 3. The scanner also reaches the archive
 // directly, so router 2 can be retired early.
 test "however the old router's entries are tidied away, its successor forwards as it did" (
   work: List<Tidying>,

@@ -64,6 +64,9 @@ test "a clash of addresses and a pair with no shared type are reported" {
 test "a router's missing entry for a router is recorded with its direction" {
   tab = open_device("Harbour Gateway")
   tab.click("Edit the entry for Brigid Router on Harbour Gateway")
+  tab.click("It forwards images to Brigid Router")
+  tab.click("Save entry")
+  tab.click("Edit the entry for Brigid Router on Harbour Gateway")
   tab.click("Remove entry")
   tab.visit("/problems")
   tab.click("Record the entry")
