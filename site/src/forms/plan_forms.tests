@@ -143,3 +143,25 @@ test "a replacement warns when its successor is given the old device's address" 
   tab.visit("/checklists/0")
   expect tab.count(css(".clash", showing: "Brigid Router is in service at 10.30.0.5:11112")) == 1
 }
+
+test "a move to where another open move is going is refused, and names that checklist" {
+  set_time_limit(120s)
+  tab = open_tab("/devices")
+  plan_to_move(tab, "Main PACS", "10.10.0.99")
+  plan_to_move(tab, "Breast Archive", "10.10.0.99")
+  expect tab.count(css("dialog .alert", showing: "Move Main PACS to PACS_MAIN at 10.10.0.99:104"))
+    == 1
+
+  port = each(105, 104)
+  if port == 105 {
+    tab.type("Port", "105")
+    tab.click("Create checklist")
+  } else {
+    tab.visit("/checklists/1")
+    tab.click("Cancel checklist")
+    tab.click("Drop the rest")
+    plan_to_move(tab, "Breast Archive", "10.10.0.99")
+  }
+
+  expect tab.texts(css("h1")) == ["Move Breast Archive to BREAST_VNA at 10.10.0.99:{port}"]
+}

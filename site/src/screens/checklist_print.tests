@@ -1,6 +1,6 @@
 // The checklist on paper, which is what an engineer carries round a site.
 import test_tabs { BrowserTab, css, open_tab }
-import ../helpers { confirm_first, go_to_device, open_device, type_settings }
+import ../helpers { confirm_first, go_to_device, open_device, plan_to_move, type_settings }
 
 with test_tabs
 
@@ -108,4 +108,35 @@ test "a clash of addresses is printed, and fits the paper" {
   print(tab)
   expect tab.has_text(css(".clash"), "Main PACS is also being moved to")
   expect not tab.overflows_horizontally(css("html, .clash"))
+}
+
+test "a move is held while its address is taken, and says by whom on screen, in the sheet and on paper" {
+  set_time_limit(120s)
+  tab = open_tab("/devices")
+  plan_to_move(tab, "Main PACS", "10.10.0.9")
+  go_to_device(tab, "Legacy PACS")
+  tab.click("Put back in service")
+  tab.visit("/checklists/1")
+  expect tab.count(css(".outcome button")) == 0
+
+  reason = "Legacy PACS is in service at that host and port, and two devices can’t share them."
+  own_edit = css("section:first-of-type li:first-child :is(.subject, .detail > p, .outcome)")
+  shown: List<Text> = ["Main PACS", "Change its own settings", reason, "On hold"]
+  expect tab.texts(own_edit) == shown
+  tab.click("Download as CSV")
+  expect tab.downloads()[0].text().lines().filter(line => line.contains("Legacy PACS")) == [
+    `Data Centre,Main PACS,Change its own settings,PACS_MAIN,10.10.0.9,104,"On hold. `
+      + reason
+      + `"`,
+  ]
+  print(tab)
+  expect tab.texts(own_edit) == shown
+  expect not tab.overflows_horizontally(css("html"))
+
+  tab.set_printing(false)
+  go_to_device(tab, "Legacy PACS")
+  tab.click("Retire")
+  tab.click("Retire device")
+  tab.visit("/checklists/1")
+  expect tab.texts(own_edit) == ["Main PACS", "Change its own settings", "Confirm"]
 }
