@@ -36,6 +36,8 @@ pub type Register { pub readonly network: Network, pub readonly plans: List<Plan
   // No method puts a device in a second open checklist. This isn't asked of a register that's read,
   // so that whatever has been saved can still be opened.
   claim every method { are_apart(@plans) or not are_apart(old @plans) }
+  // Likewise, no method sends a second open move to the same host and port.
+  claim every method { end_apart(@plans) or not end_apart(old @plans) }
   // No method drops a checklist, rewrites what was confirmed, or touches one that's closed.
   claim every method { keeps_history(old @plans, @plans) }
   // The rule about retiring also binds a method that would swap the whole network for another.
@@ -61,6 +63,21 @@ spec fn overlap(a: Plan, b: Plan) -> Bool {
       or a.device == b.survivor()
       or a.survivor() == b.device
       or a.survivor() == b.survivor())
+}
+
+spec fn end_apart(plans: [Plan]) -> Bool {
+  every later in 0..plans.size {
+    every earlier in 0..later { not converge(plans[earlier], plans[later]) }
+  }
+}
+
+spec fn converge(a: Plan, b: Plan) -> Bool {
+  a.state == :open
+    and b.state == :open
+    and a.goal is :move(here)
+    and b.goal is :move(there)
+    and here.host == there.host
+    and here.port == there.port
 }
 
 spec fn keeps_awaited_entries(before: [Device], after: [Device], plans: [Plan]) -> Bool {
@@ -247,6 +264,12 @@ pub fn Register.confirm(edit self, id: PlanId, step: Step, now: Moment) {
   claim if succeeds and @plans[id].goal is :move(_) {
     (step.change is :readdress(_) or cuts_off_nothing(old @network.devices, @network.devices))
       and forwards_alike(old @network.devices, @network.devices)
+  }
+
+  // No device ends up at the host and port of another that's in service.
+  claim every at, device in @network.devices {
+    device.profile.settings == (old @network.devices)[at].profile.settings
+      or is_free_for(@network.devices, at, device.profile.settings)
   }
 
   plan = @plans.get(id) else fail PlanRefusal.not_open
