@@ -18,9 +18,6 @@ Serve site/dist at the top of a site, from a host that answers unknown paths wit
 
 The brief doesn't settle these. Each says what the page does today.
 
-2. **Should two devices at one host and port count as working?** They do, so one can pass for the
-   other's second path. Problems reports them. A checklist whose address is taken, or planned twice,
-   warns, but can still be confirmed. The alternative is to count neither, and to hold the checklist.
 3. **Should a forwarding loop be a problem?** None is reported, and a checklist can ask for one: if A
    forwards to B and B to C, replacing A with C has C forward to B. The alternative is to list loops
    under Problems, and to refuse such a successor.
@@ -69,6 +66,13 @@ Where the brief was silent, the page decides as follows.
 - A replacement runs in three stages: connect the successor beside the old device, retire the old
   one, and remove its entries. So the successor needs its own address. A move changes the device
   first, and then the entries for it.
+- A checklist can't start if another device in service has the host and port that it ends at, and a move
+  can't start if another open move is going there. A saved register with two such moves still opens.
+- A move's change of the device's own settings is on hold while another device in service has that host
+  and port, and names it on the screen, on paper and in the spreadsheet. Any other clash is only a
+  warning, which isn't in the spreadsheet.
+- Two devices at one host and port still count as working, since one server can answer to two AE titles.
+  Problems reports them.
 - What's left on a checklist is worked out afresh from the register, so a device that's connected
   halfway through joins it. A device is in at most one open checklist.
 - While the device that was to carry on is retired, its checklist is on hold, and can only be canceled.
@@ -127,15 +131,17 @@ These hold for any register, by the claims in site/src/rules.
 - An open checklist has each edit that's left once, and each confirmation once, under its own device's
   site. At a site, no edit comes before one that it waits for (checklists.stet).
 - An edit is ready exactly when confirming it would be accepted. That's when it's on that open
-  checklist, no edit of an earlier stage is left, the device that carries on is in service, and rule 3
-  allows it (checklists.stet, register.stet).
+  checklist, no edit of an earlier stage is left, the device that carries on is in service, rule 3
+  allows a retirement, and a move's new address is free (checklists.stet, register.stet).
+- Confirming an edit never puts a device at the host and port of another that's in service. If no two
+  open moves are going to one address, no method makes two that are (register.stet).
 - Starting or closing a checklist changes no device. Confirming an edit makes that edit and no other,
   logs it once, and takes just that edit off the checklist. A refusal changes nothing (register.stet).
 - Confirming an edit of a replacement never cuts a scanner off. In a move, only the change of the
   device's own settings can (register.stet, handover.stet).
 - While an open checklist has edits left, one of them can be confirmed. That needs the device that
-  carries on to be in service, and a successor to be of the old device's kind and to handle all of its
-  image types (takeover.stet).
+  carries on to be in service, a move's new address to be free, and a successor to be of the old
+  device's kind and to handle all of its image types (takeover.stet).
 - A checklist is closed as "Finished" exactly when no edit is left and the device that carries on is in
   service. After a move, that device and every entry for it on one in service have the new settings.
   After a replacement, the old device is retired, no device in service lists it, and each one in
@@ -163,8 +169,6 @@ These hold for any register, by the claims in site/src/rules.
 - Settings are checked when they're typed. A saved register or a backup is refused if a setting or a
   list of image types isn't valid, or if an entry or a checklist names a device that isn't there. It
   isn't checked for a name that's used twice, or for a device that's in two open checklists.
-- A checklist can't start if a device in service has its address. Any other clash is only a warning,
-  which is on the screen and on paper, but not in the spreadsheet.
 
 ## What's only tested
 

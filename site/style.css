@@ -119,6 +119,7 @@ nav .count { margin-inline-start: auto }
 
 .form-dialog { width: 40rem; max-width: calc(100vw - 1.5rem) }
 .form-dialog h2, .form-dialog p { margin: 0 }
+.form-dialog .alert { overflow-wrap: anywhere }
 .form-dialog footer { justify-content: end }
 .form-dialog footer .start { margin-inline-end: auto }
 .field { display: grid; gap: 0.4rem; align-content: start }

@@ -1,7 +1,9 @@
 // Steps that the page tests share.
 import json
 import test_tabs { BrowserTab, css, open_tab }
+import ./example { example_register }
 import ./rules/register { Register }
+import ./rules/settings { Settings }
 
 pub const changed_elsewhere = "That has been changed in another tab. Look at it again first."
 
@@ -22,6 +24,20 @@ pub fn open_saved(register: Register, path: Str) -> BrowserTab {
   tab.store(:unsent, "register", `{"register":` + json.encode(register) + "}")
   tab.visit(path)
   tab
+}
+
+// The example, with checklists 1 and 2 moving Main PACS and Breast Archive to one host and port.
+// The page refuses to start the second, but a register that was saved may have both.
+pub fn with_rival_moves(host: Str) -> Register {
+  var register = example_register()
+  for id in [14, 15] {
+    settings = Settings { ..register.network.devices[id].profile.settings, host, port: 4000 + id }
+    _ = register.start_plan(id, :move(settings), Clock.now())
+  }
+
+  json.decode<Register>(
+    json.encode(register).replace(`"port":4014`, `"port":104`).replace(`"port":4015`, `"port":104`)
+  )
 }
 
 pub fn plan_to_move(tab: BrowserTab, name: Str, host: Str) {

@@ -41,7 +41,14 @@ pub fn checklist_sheet(devices: [Device], plan: Plan) -> Text {
       sheet.write_cell(devices[item.step.device].name())
       sheet.write_cell(words.instruction(devices, item.step))
       write_settings(edit sheet, item.step.settings())
-      sheet.write_cell(words.progress_of(item))
+      state = words.progress_of(item)
+      sheet.write_cell(
+        if words.explain_hold(devices, item) is some(reason) {
+          "{state}. {reason}"
+        } else {
+          "{state}"
+        }
+      )
       sheet.end_row()
     }
   }

@@ -1,7 +1,9 @@
 // A tab that was asleep has missed the others' saves. The rules are kept on the register as it's
 // saved, and not as that tab shows it.
 import test_tabs { BrowserTab, css, open_tab }
-import ./helpers { changed_elsewhere, confirm_all, go_to_device, is_announced, open_device }
+import ./helpers {
+  changed_elsewhere, confirm_all, go_to_device, is_announced, open_device, plan_to_move,
+}
 
 with test_tabs
 
@@ -37,6 +39,19 @@ test "a tab that missed a save can't retire what has become a scanner's only pat
   expect tab.has_text(css("dialog"), "Brigid CT")
   tab.reload()
   expect tab.is_visible("Retire")
+}
+
+test "a tab that missed a save can't confirm a move to an address that the save took" {
+  tab = open_tab("/devices")
+  plan_to_move(tab, "Main PACS", "10.10.0.9")
+  behind_its_back(tab, other => {
+    go_to_device(other, "Legacy PACS")
+    other.click("Put back in service")
+  })
+
+  tab.click("Confirm: Gave Main PACS its new settings")
+  expect is_announced(tab, "Legacy PACS is in service at that host and port")
+  expect tab.texts(css(".progress")) == ["0 of 8 edits confirmed"]
 }
 
 test "a tab that missed a save can't confirm an edit a second time" {

@@ -124,6 +124,7 @@ pub fn explain_plan_refusal(devices: [Device], refusal: PlanRefusal) -> Text {
     :unfit_successor => "Its successor has to be another device of the same kind."
     :address_taken(id) =>
       "{devices[id].name()} is in service at that host and port, and two devices can’t share them."
+    :address_planned(plan) => "The checklist “{plan_title(devices, plan)}” is going to that host and port, and two devices can’t share them."
     :goes_nowhere => "Those are the settings that it has now."
     :not_open => "That checklist has been closed."
     :not_ready => "That edit is no longer the next to be made."
@@ -137,6 +138,13 @@ pub fn explain_clash(devices: [Device], plan: Plan, clash: Clash) -> Text {
   }
 
   "{rival} {destination(devices, plan).address()}, and two devices can’t share a host and port."
+}
+
+// Names the device that's holding up a move.
+pub fn explain_hold(devices: [Device], item: Item) -> Text? {
+  if item.progress != :on_hold { return none }
+
+  explain_plan_refusal(devices, :address_taken(try item.step.obstacle(devices)))
 }
 
 pub fn progress_of(item: Item) -> Str {

@@ -1,6 +1,7 @@
 import test_tabs { BrowserTab, css, open_tab, role }
 import ../helpers {
-  confirm_all, confirm_first, go_to_device, is_announced, open_device, plan_to_move, type_settings,
+  confirm_all, confirm_first, go_to_device, is_announced, open_device, open_saved, plan_to_move,
+  type_settings, with_rival_moves,
 }
 
 with test_tabs
@@ -89,11 +90,8 @@ test "the newest checklist is listed first" {
   expect tab.texts(css(".progress")) == ["0 of 5 edits confirmed", "6 of 19 edits confirmed"]
 }
 
-test "a checklist warns that its address is another move's, and then that it's been taken" {
-  tab = open_tab("/devices")
-  plan_to_move(tab, "Main PACS", "10.10.0.50")
-  expect tab.texts(css(".clash")) == []
-  plan_to_move(tab, "Breast Archive", "10.10.0.50")
+test "two saved moves to one address warn of each other, and only the first can be confirmed" {
+  tab = open_saved(with_rival_moves("10.10.0.50"), "/checklists/2")
   expect tab.texts(css(".clash")) == [
     "Main PACS is also being moved to 10.10.0.50:104, and two devices can’t share a host and port.",
   ]
@@ -103,6 +101,7 @@ test "a checklist warns that its address is another move's, and then that it's b
   expect tab.texts(css(".clash")) == [
     "Breast Archive is in service at 10.10.0.50:104, and two devices can’t share a host and port.",
   ]
+  expect tab.count(css(".outcome button")) == 0
 }
 
 type Rival = moving | moved | edited | reinstated
@@ -110,11 +109,12 @@ type Rival = moving | moved | edited | reinstated
 // The retired Legacy PACS is at 10.10.0.9:104.
 test "however an address comes to be wanted twice, the warning lasts just as long as the clash" {
   set_time_limit(120s)
-  tab = open_tab("/devices")
-  plan_to_move(tab, "Main PACS", "10.10.0.9")
+  tab = open_saved(with_rival_moves("10.10.0.9"), "/checklists/2")
   rival = each(Rival.all)
+  if rival is :edited | :reinstated { cancel(tab) }
   match rival {
-    :moving | :moved => plan_to_move(tab, "Breast Archive", "10.10.0.9")
+    :moving => {}
+    :moved => confirm_first(tab)
     :edited => {
       go_to_device(tab, "Breast Archive")
       tab.click("Edit")
@@ -127,12 +127,28 @@ test "however an address comes to be wanted twice, the warning lasts just as lon
     }
   }
 
-  if rival == :moved { confirm_first(tab) }
-  tab.click(css("nav a[href='/checklists']"))
-  tab.click(css("a[href='/checklists/1']"))
+  go_to_checklist(tab, 1)
   expect tab.count(css(".clash")) == 1
-  for _ in 0..if rival == :moved { 2 } else { 1 } { tab.click("Undo") }
-  expect tab.count(css(".clash")) == 0
+  expect tab.count(css(".outcome button")) == Int(rival == :moving)
+  if rival != :moving { tab.click("Undo") }
+  if rival is :moving | :moved {
+    go_to_checklist(tab, 2)
+    cancel(tab)
+    go_to_checklist(tab, 1)
+  }
+
+  expect tab.count(css(".clash")) == 0 and tab.count(css(".outcome button")) == 1
+}
+
+// This follows links, since loading the page afresh would leave nothing to undo.
+fn go_to_checklist(tab: BrowserTab, id: Int) {
+  tab.click(css("nav a[href='/checklists']"))
+  tab.click(css("a[href='/checklists/{id}']"))
+}
+
+fn cancel(tab: BrowserTab) {
+  tab.click("Cancel checklist")
+  tab.click("Drop the rest")
 }
 
 test "a replacement warns when its successor is given the old device's address" {
@@ -142,6 +158,7 @@ test "a replacement warns when its successor is given the old device's address" 
   tab.click("Save device")
   tab.visit("/checklists/0")
   expect tab.count(css(".clash", showing: "Brigid Router is in service at 10.30.0.5:11112")) == 1
+  expect tab.count(css(".outcome button")) > 0
 }
 
 test "a move to where another open move is going is refused, and names that checklist" {
@@ -158,8 +175,7 @@ test "a move to where another open move is going is refused, and names that chec
     tab.click("Create checklist")
   } else {
     tab.visit("/checklists/1")
-    tab.click("Cancel checklist")
-    tab.click("Drop the rest")
+    cancel(tab)
     plan_to_move(tab, "Breast Archive", "10.10.0.99")
   }
 

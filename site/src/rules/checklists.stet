@@ -122,7 +122,7 @@ proof fn counts_steps(steps: [Step], items: [Item], item: Item) {
   }
 }
 
-// A retirement that would be refused is never shown as ready, or someone might pull the plug first.
+// An edit that would be refused is never shown as ready, or someone might make it first.
 fn progress_of(devices: [Device], plan: Plan, step: Step, remaining: [Step]) -> Progress {
   claim if plan.state == :open
       and every other: Step { remaining.has(other) == is_left(devices, plan, other) } {
@@ -131,6 +131,7 @@ fn progress_of(devices: [Device], plan: Plan, step: Step, remaining: [Step]) -> 
 
   if not is_in_service(devices, plan.survivor()) { return :on_hold }
   if not is_ready(step, remaining) { return :waiting }
+  if step.obstacle(devices) is not none { return :on_hold }
   if step.change == :retire and not reliance_on(devices, step.device).is_empty() { return :on_hold }
 
   :ready

@@ -1,6 +1,6 @@
 // Whether the address that a plan ends at is still its own. It's free when the plan starts, but the
 // register records what's so, and nothing stops another device from taking it.
-import ./devices { Device, DeviceId, is_in_service }
+import ./devices { Device, DeviceId, is_in_service, occupant }
 import ./plans { Plan }
 import ./settings { Settings }
 
@@ -31,14 +31,10 @@ pub fn clash_of(devices: [Device], plans: [Plan], plan: Plan) -> Clash? {
   }
 
   settings = destination(devices, plan)
-  for id, device in devices {
-    if id == plan.survivor() or device.is_retired { continue }
-    if device.profile.settings.shares_address_with(settings) { return Clash.in_service(id) }
-  }
+  if occupant(devices, plan.survivor(), settings) is some(id) { return Clash.in_service(id) }
 
   for other in plans {
-    if other.state != :open or other.device == plan.survivor() { continue }
-    if other.goal is :move(theirs) and theirs.shares_address_with(settings) {
+    if other.device != plan.survivor() and other.is_bound_for(settings) {
       return Clash.planned(other.device)
     }
   }

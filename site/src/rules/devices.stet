@@ -93,3 +93,30 @@ pub fn ids_of(devices: [Device], kind: Kind) -> List<DeviceId> {
 
   List.filled_by(devices.size, id => id).filter(id => devices[id].is_a(kind))
 }
+
+// A device in service, other than this one, that has that host and port.
+pub fn occupant(devices: [Device], id: DeviceId, settings: Settings) -> DeviceId? {
+  claim (result is none) == is_free_for(devices, id, settings)
+  claim if result is some(other) {
+    other != id
+      and is_in_service(devices, other)
+      and devices[other].profile.settings.host == settings.host
+      and devices[other].profile.settings.port == settings.port
+  }
+
+  for other, device in devices {
+    if other == id or device.is_retired { continue }
+    if device.profile.settings.shares_address_with(settings) { return other }
+  }
+
+  none
+}
+
+pub spec fn is_free_for(devices: [Device], id: DeviceId, settings: Settings) -> Bool {
+  every other, device in devices {
+    other == id
+      or device.is_retired
+      or device.profile.settings.host != settings.host
+      or device.profile.settings.port != settings.port
+  }
+}

@@ -1,7 +1,7 @@
 // The recorded state of every device. Only this file can change it, so the rule about retiring a
 // device holds whichever screen asks.
 import json { Json }
-import ./devices { Device, DeviceId, Entry, Profile, is_in_service }
+import ./devices { Device, DeviceId, Entry, Profile, is_in_service, occupant }
 import ./feeds { Feed, is_cut_off, without }
 import ./mending { Reliance, reliance_on, strands_nothing }
 import ./plans { Plan }
@@ -37,6 +37,11 @@ pub fn Step.settings(self) -> Settings? {
 pub fn Step.replaced_settings(self, devices: [Device]) -> Settings? {
   peer = @peer() else return devices[@device].profile.settings
   devices[@device].book.get(peer)?.settings
+}
+
+// The device that's in the way of a change of settings.
+pub fn Step.obstacle(self, devices: [Device]) -> DeviceId? {
+  if @change is :readdress(settings) { occupant(devices, @device, settings) } else { none }
 }
 
 pub fn Step.is_within(self, device_count: Int) -> Bool {

@@ -2,7 +2,7 @@
 // each time, so a device that's connected halfway through a plan can't be missed.
 import json { Json }
 import ./connections { is_forwarding }
-import ./devices { Device, DeviceId, Entry, is_in_service }
+import ./devices { Device, DeviceId, Entry, is_free_for, is_in_service }
 import ./handover { is_harmless }
 import ./network { Change, Step, can_spare, is_applied }
 import ./replacement {
@@ -36,6 +36,10 @@ pub fn Plan.survivor(self) -> DeviceId {
 }
 
 pub fn Plan.involves(self, id: DeviceId) -> Bool { id == @device or id == @survivor() }
+
+pub fn Plan.is_bound_for(self, address: Settings) -> Bool {
+  @state == :open and @goal is :move(settings) and settings.shares_address_with(address)
+}
 
 // A step waits for those of earlier stages. So a successor is connected before the old device is
 // retired, and the old entries are erased last.
@@ -72,7 +76,11 @@ pub spec fn is_confirmable(devices: [Device], plan: Plan, step: Step) -> Bool {
   plan.state == :open
     and is_in_service(devices, plan.survivor())
     and is_due(devices, plan, step)
-    and (step.change != :retire or can_spare(devices, step.device))
+    and match step.change {
+      :readdress(settings) => is_free_for(devices, step.device, settings)
+      :retire => can_spare(devices, step.device)
+      :write_entry(_, _) | :erase_entry(_) => true
+    }
 }
 
 // Whether a step is one of those that a plan has left.

@@ -1,7 +1,7 @@
 // Everything that's saved: the network as it's recorded, and the plans to change it.
 import json { Json }
 import ./connections { is_forwarding }
-import ./devices { Device, DeviceId, Profile, is_in_service }
+import ./devices { Device, DeviceId, Profile, is_free_for, is_in_service, occupant }
 import ./handover { harmless_step_cuts_off_nothing, is_harmless }
 import ./network {
   Network, Refusal, Step, cuts_off_nothing, is_acceptable, is_applied, is_reinstated, is_revised,
@@ -12,7 +12,6 @@ import ./plans {
   has_none_left, is_achieved, is_confirmable, is_done, is_left, is_ready, needs_entry,
   remaining_steps,
 }
-import ./settings { Settings }
 
 // A plan's place in the register's list. Plans are closed and never removed.
 pub type PlanId = Int
@@ -21,6 +20,7 @@ pub type PlanRefusal =
   | busy(DeviceId)
   | unfit_successor
   | address_taken(DeviceId)
+  | address_planned(Plan)
   | goes_nowhere
   | not_open
   | not_ready
@@ -187,7 +187,7 @@ pub fn Register.start_plan(edit self, device: DeviceId, goal: Goal, now: Moment)
   }
 
   if goal == :replace(device) { fail PlanRefusal.unfit_successor }
-  if objection_to(plan, @network.devices) is some(refusal) { fail refusal }
+  if objection_to(plan, @network.devices, @plans) is some(refusal) { fail refusal }
 
   @plans.push(plan)
   @plans.size - 1
@@ -195,7 +195,7 @@ pub fn Register.start_plan(edit self, device: DeviceId, goal: Goal, now: Moment)
 
 spec fn can_start(devices: [Device], plans: [Plan], plan: Plan) -> Bool {
   is_in_service(devices, plan.device)
-    and (every other in plans { not overlap(other, plan) })
+    and (every other in plans { not overlap(other, plan) and not converge(other, plan) })
     and match plan.goal {
       :move(settings) => settings != devices[plan.device].profile.settings
         and is_free_for(devices, plan.device, settings)
@@ -206,31 +206,19 @@ spec fn can_start(devices: [Device], plans: [Plan], plan: Plan) -> Bool {
     }
 }
 
-// No other device in service has that host and port.
-spec fn is_free_for(devices: [Device], id: DeviceId, settings: Settings) -> Bool {
-  every other, device in devices {
-    other == id
-      or device.is_retired
-      or device.profile.settings.host != settings.host
-      or device.profile.settings.port != settings.port
-  }
-}
-
 // A successor runs beside the old device for a while, so it too needs an address of its own.
-fn objection_to(plan: Plan, devices: [Device]) -> PlanRefusal? {
+fn objection_to(plan: Plan, devices: [Device], plans: [Plan]) -> PlanRefusal? {
   (now, survivor) = (devices[plan.device].profile, devices[plan.survivor()].profile)
   if now.kind != survivor.kind { return PlanRefusal.unfit_successor }
   if plan.goal == :move(now.settings) { return PlanRefusal.goes_nowhere }
 
-  settings = if plan.goal is :move(new) { new } else { survivor.settings }
-  for id, device in devices {
-    if id == plan.survivor() or device.is_retired { continue }
-    if device.profile.settings.shares_address_with(settings) {
-      return PlanRefusal.address_taken(id)
-    }
+  if plan.goal is :move(new)
+      and plans.first_where(other => other.is_bound_for(new)) is some(rival) {
+    return PlanRefusal.address_planned(rival)
   }
 
-  none
+  settings = if plan.goal is :move(new) { new } else { survivor.settings }
+  PlanRefusal.address_taken(try occupant(devices, plan.survivor(), settings))
 }
 
 // Records that one step of a checklist has been carried out. Only now does it count.
@@ -279,6 +267,7 @@ pub fn Register.confirm(edit self, id: PlanId, step: Step, now: Moment) {
   }
 
   if not is_ready(step, remaining_steps(@network.devices, plan)) { fail PlanRefusal.not_ready }
+  if step.obstacle(@network.devices) is some(other) { fail PlanRefusal.address_taken(other) }
 
   spec before = @network.devices
   proof due_entry_is_harmless(before, plan, step)

@@ -1,6 +1,6 @@
 // The proof that a successor really takes over, so that a checklist can't get stuck. None of this
 // runs.
-import ./devices { Device, DeviceId, ImageType, is_in_service }
+import ./devices { Device, DeviceId, ImageType, is_free_for, is_in_service }
 import ./feeds { Feed, is_scanner, without }
 import ./mending { could_be_archived, could_be_route, could_carry, strands_nothing }
 import ./network { Step, cuts_off_nothing, is_applied }
@@ -12,7 +12,12 @@ import ./routes { Route, can_reach_archive, carries, is_route, stores }
 // checklist and adds none (see `Register.confirm`), so the work comes to an end.
 pub proof fn never_gets_stuck(devices: [Device], plan: Plan) {
   require plan.state == :open and is_in_service(devices, plan.survivor())
-  require if plan.goal is :replace(successor) { is_fit(devices, plan.device, successor) }
+  require match plan.goal {
+    :move(settings) => devices[plan.device].profile.settings == settings
+      or is_free_for(devices, plan.device, settings)
+    :replace(successor) => is_fit(devices, plan.device, successor)
+  }
+
   claim has_none_left(devices, plan) or any step: Step { is_confirmable(devices, plan, step) }
 
   if plan.goal is :replace(successor)

@@ -88,6 +88,7 @@ view ItemRow(id: PlanId, item: Item) {
     <div class="subject"><DeviceLink id={step.device}/></div>
     <div class="detail">
       <p>{words.instruction(store.devices, step)}</p>
+      if words.explain_hold(store.devices, item) is some(reason) { <p class="danger">{reason}</p> }
       if step.settings() is some(settings) {
         <dl class="values">
           if not item.is_confirmed() and step.replaced_settings(store.devices) is some(present) {

@@ -1,6 +1,9 @@
 // The checklist on paper, which is what an engineer carries round a site.
 import test_tabs { BrowserTab, css, open_tab }
-import ../helpers { confirm_first, go_to_device, open_device, plan_to_move, type_settings }
+import ../helpers {
+  confirm_first, go_to_device, open_device, open_saved, plan_to_move, type_settings,
+  with_rival_moves,
+}
 
 with test_tabs
 
@@ -97,14 +100,7 @@ test "the printed page is as long as its checklist, and no row lies over another
 test "a clash of addresses is printed, and fits the paper" {
   set_time_limit(120s)
   label = "a".repeat(63)
-  tab = open_tab("/devices")
-  for name in ["Main PACS", "Breast Archive"] {
-    go_to_device(tab, name)
-    tab.click("Move")
-    tab.type("Host", "{label}.{label}")
-    tab.click("Create checklist")
-  }
-
+  tab = open_saved(with_rival_moves("{label}.{label}"), "/checklists/2")
   print(tab)
   expect tab.has_text(css(".clash"), "Main PACS is also being moved to")
   expect not tab.overflows_horizontally(css("html, .clash"))
