@@ -1,8 +1,10 @@
 import test_tabs { BrowserTab, css, open_tab, role }
 import ../helpers {
   confirm_all, confirm_first, go_to_device, is_announced, open_device, open_saved, plan_to_move,
-  type_settings, with_rival_moves,
+  plan_to_replace, type_settings, with_rival_moves,
 }
+import ../rules/fixtures { connected, network_of }
+import ../rules/register { Register }
 
 with test_tabs
 
@@ -180,4 +182,59 @@ test "a move to where another open move is going is refused, and names that chec
   }
 
   expect tab.texts(css("h1")) == ["Move Breast Archive to BREAST_VNA at 10.10.0.99:{port}"]
+}
+
+// A scanner sends to Router A, which forwards to B, and that to C. Each router has its own site.
+fn open_three_routers() -> BrowserTab {
+  links = [(0, 1), (1, 2), (2, 3), (3, 4)]
+  var devices = connected([:scanner, :router, :router, :router, :archive], links)
+  for at, letter in ["A", "B", "C"] {
+    devices[at + 1].profile.name = "Router {letter}"
+    devices[at + 1].profile.site = "Site {letter}"
+  }
+
+  open_saved(Register(network_of(devices)), "/devices")
+}
+
+test "a successor that would make a forwarding loop is refused, and the way round is named" {
+  tab = open_three_routers()
+  for (name, successor) in [("Router A", "Router C"), ("Router C", "Router A")] {
+    plan_to_replace(tab, name, successor)
+    expect tab.texts(css("dialog .alert")) == [
+      "Router A forwards to Router C by way of Router B. If one replaced the other, images would go round for ever.",
+    ]
+  }
+
+  plan_to_replace(tab, "Router A", "Router B")
+  expect tab.texts(css("h1")) == ["Replace Router A with Router B"]
+}
+
+fn switch_forwarding(tab: BrowserTab, owner: Str, peer: Str) {
+  go_to_device(tab, owner)
+  tab.click("Edit the entry for {peer} on {owner}")
+  tab.click("It forwards images to {peer}")
+  tab.click("Save entry")
+}
+
+test "a loop can be recorded, and Problems lists each of its entries with no fix" {
+  tab = open_three_routers()
+  plan_to_replace(tab, "Router A", "Router B")
+  cancel(tab)
+  switch_forwarding(tab, "Router C", "Router B")
+  expect tab.texts(css(".verdict .status")) == ["Working", "Working"]
+  tab.visit("/problems")
+  expect tab.texts(css("section :is(h2, .badge, .detail > p)")) == [
+    "Site B",
+    "Loop",
+    "Router B forwards to Router C, and from there the forwarding leads back to Router B.",
+    "Site C",
+    "Loop",
+    "Router C forwards to Router B, and from there the forwarding leads back to Router C.",
+  ]
+  expect tab.count(css(".tasks :is(button, dd)")) == 0
+
+  (owner, peer) = each(("Router B", "Router C"), ("Router C", "Router B"))
+  switch_forwarding(tab, owner, peer)
+  tab.visit("/problems")
+  expect tab.is_visible("Every recorded entry agrees with the device that it’s for.")
 }
