@@ -90,6 +90,8 @@ pub fn explain_problem(devices: [Device], problem: Problem) -> Text {
     :no_shared_type => "{device.name()} and {peer.name()} have no image type in common."
     :same_address =>
       "{device.name()} and {peer.name()} are both at {peer.profile.settings.address()}."
+    :in_loop =>
+      "{device.name()} forwards to {peer.name()}, and from there the forwarding leads back to {device.name()}."
   }
 }
 

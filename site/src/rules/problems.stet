@@ -2,6 +2,7 @@
 import ./connections { is_forwarding, is_working }
 import ./devices { Device, DeviceId, Entry, ImageType, is_in_service, shared_image_types }
 import ./handover { harmless_step_cuts_off_nothing }
+import ./loops { is_in_loop }
 import ./network { Change, Step, cuts_off_nothing, is_applied }
 import ./plans { Plan, due_step_leaves_the_rest, is_due, is_left, is_ready, remaining_steps }
 
@@ -11,6 +12,7 @@ pub table Trouble | label: Str {
   no_shared_type  | "No shared type"
   same_address    | "Same address"
   leftover        | "Leftover"
+  in_loop         | "Loop"
 }
 
 // Where an entry is wrong or missing, `device` is the one whose address book has to be edited.
@@ -25,16 +27,12 @@ pub spec fn is_real(devices: [Device], problem: Problem) -> Bool {
   is_in_service(devices, id)
     and 0 <= peer < devices.size
     and peer != id
-    and is_trouble(problem.trouble, id, devices[id], peer, devices[peer])
+    and is_trouble(devices, problem.trouble, id, peer)
 }
 
-spec fn is_trouble(
-  trouble: Trouble,
-  id: DeviceId,
-  device: Device,
-  peer_id: DeviceId,
-  peer: Device,
-) -> Bool {
+spec fn is_trouble(devices: [Device], trouble: Trouble, id: DeviceId, peer_id: DeviceId) -> Bool {
+  device = devices.get(id) else return false
+  peer = devices.get(peer_id) else return false
   (lists, is_listed) = (device.book.has(peer_id), peer.book.has(id))
   match trouble {
     :leftover => peer.is_retired and lists
@@ -47,6 +45,7 @@ spec fn is_trouble(
     :same_address => id < peer_id
       and device.profile.settings.host == peer.profile.settings.host
       and device.profile.settings.port == peer.profile.settings.port
+    :in_loop => is_in_loop(devices, id, peer_id)
   }
 }
 
@@ -120,14 +119,14 @@ pub proof fn no_problems_means_working(devices: [Device], id: DeviceId, peer: De
 
 // The edit that mends a problem, if a single entry is to blame.
 pub fn remedy(devices: [Device], problem: Problem) -> Step? {
-  claim (result is none) == (problem.trouble is :no_shared_type | :same_address)
+  claim (result is none) == (problem.trouble is :no_shared_type | :same_address | :in_loop)
 
   forwards = devices[problem.device].forwards_to(problem.peer)
   correct = Entry { settings: devices[problem.peer].profile.settings, forwards }
   change: Change = match problem.trouble {
     :stale | :one_sided => :write_entry(problem.peer, correct)
     :leftover => :erase_entry(problem.peer)
-    :no_shared_type | :same_address => return none
+    :no_shared_type | :same_address | :in_loop => return none
   }
 
   Step { device: problem.device, change }

@@ -3,6 +3,7 @@ import json { Json }
 import ./connections { is_forwarding }
 import ./devices { Device, DeviceId, Profile, is_free_for, is_in_service, occupant }
 import ./handover { harmless_step_cuts_off_nothing, is_harmless }
+import ./loops { has_detour }
 import ./network {
   Network, Refusal, Step, cuts_off_nothing, is_acceptable, is_applied, is_reinstated, is_revised,
   retires_safely,
@@ -203,6 +204,8 @@ spec fn can_start(devices: [Device], plans: [Plan], plan: Plan) -> Bool {
         and is_in_service(devices, successor)
         and devices[successor].profile.kind == devices[plan.device].profile.kind
         and is_free_for(devices, successor, devices[successor].profile.settings)
+        and not has_detour(devices, plan.device, successor)
+        and not has_detour(devices, successor, plan.device)
     }
 }
 
