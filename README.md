@@ -18,9 +18,6 @@ Serve site/dist at the top of a site, from a host that answers unknown paths wit
 
 The brief doesn't settle these. Each says what the page does today.
 
-3. **Should a forwarding loop be a problem?** None is reported, and a checklist can ask for one: if A
-   forwards to B and B to C, replacing A with C has C forward to B. The alternative is to list loops
-   under Problems, and to refuse such a successor.
 4. **Should a backup be refused for a name that's used twice, or a device in two open checklists?** It's
    accepted, and can be put right by renaming or canceling. Refusing would lock its owner out of it.
 
@@ -33,7 +30,8 @@ The first visit shows a made-up hospital group. Choose **Start your own register
 - **Devices** is the inventory. Open a device to record its address book, or to edit, move, replace
   or retire it.
 - **Problems** lists stale, one-sided and leftover entries by site, with what each should say. It
-  also finds devices that share an address, and connected ones that share no image type.
+  also finds devices that share an address, connected ones that share no image type, and forwarding
+  loops.
 - **Paths** follows each type of image from each scanner to an archive, or to where it stops and why.
 - **Checklists** has the edits for each move or replacement, by site, to confirm, print or download.
 
@@ -73,6 +71,12 @@ Where the brief was silent, the page decides as follows.
   warning, which isn't in the spreadsheet.
 - Two devices at one host and port still count as working, since one server can answer to two AE titles.
   Problems reports them.
+- A successor is refused if either of the two routers forwards to the other by way of one or more others,
+  and the routers on one such way are named. That's asked when the checklist starts, and not again.
+- Problems lists each forwarding entry that's part of a loop once, under its own router's site, and
+  suggests no fix. An entry that makes a loop can still be recorded. Here and for a successor, each entry
+  that's marked as forwarding between two routers in service counts, whatever its settings and their
+  image types.
 - What's left on a checklist is worked out afresh from the register, so a device that's connected
   halfway through joins it. A device is in at most one open checklist.
 - While the device that was to carry on is retired, its checklist is on hold, and can only be canceled.
@@ -111,8 +115,10 @@ These hold for any register, by the claims in site/src/rules.
   path works apart from the ones whose path needs mending (mending.stet).
 - Editing a device, or putting it back in service, changes no other device and no address book, so an
   entry that it makes stale stays stale (network.stet, register.stet).
-- The list of problems has every problem of the five kinds once, and nothing else. If it's empty, each
+- The list of problems has every problem of the six kinds once, and nothing else. If it's empty, each
   entry of a device in service is half of a connection that works for some image type (problems.stet).
+- An entry is listed as a loop exactly when it's marked as forwarding between two routers in service, and
+  a chain of such entries leads back to its own router (loops.stet, problems.stet).
 - A suggested fix mends its problem and cuts no scanner off, and an entry that it corrects forwards as
   it did. Unless an open checklist is holding it back, it takes no other edit off that checklist, so
   long as the device that carries on is in service (problems.stet).
@@ -125,6 +131,8 @@ These hold for any register, by the claims in site/src/rules.
   device in service that the old one lists or is listed by, the retirement, and each entry for the old
   device on one in service. The successor takes over its forwarding in both directions
   (replacement.stet).
+- A replacement never starts while either router forwards to the other by way of others, and a way that's
+  found is a real one (loops.stet, register.stet).
 - Removing an entry by hand, on a device in service, is refused exactly when an open replacement has yet
   to take over its forwarding. No other method removes such an entry either, so long as no device is in
   two open checklists (plans.stet, register.stet).
@@ -173,8 +181,9 @@ These hold for any register, by the claims in site/src/rules.
 ## What's only tested
 
 - Against plain models, on generated networks: that a path is the shortest, that every break is shown,
-  that a checklist's forecast comes true, that a finished move restores all that it cut off, and that
-  overlapping checklists can be finished.
+  that a checklist's forecast comes true, that a finished move restores all that it cut off, that
+  overlapping checklists can be finished, that following one replacement makes no loop where there was
+  none, and that it hands on all forwarding however the old entries are removed.
 - Reading settings, comparing names, saving and failing to, backups, spreadsheets, Undo, and working in
   two tabs, even where one has missed the other's save. Two tabs that save within a few milliseconds of
   each other can lose one change.

@@ -90,8 +90,7 @@ pub fn explain_problem(devices: [Device], problem: Problem) -> Text {
     :no_shared_type => "{device.name()} and {peer.name()} have no image type in common."
     :same_address =>
       "{device.name()} and {peer.name()} are both at {peer.profile.settings.address()}."
-    :in_loop =>
-      "{device.name()} forwards to {peer.name()}, and from there the forwarding leads back to {device.name()}."
+    :in_loop => "{device.name()} forwards to {peer.name()}, and from there the forwarding leads back to {device.name()}."
   }
 }
 
@@ -124,6 +123,10 @@ pub fn explain_plan_refusal(devices: [Device], refusal: PlanRefusal) -> Text {
   match refusal {
     :busy(id) => "{devices[id].name()} is already in an open checklist."
     :unfit_successor => "Its successor has to be another device of the same kind."
+    :would_loop(from, via, to) => {
+      others = locale.list(via.map(id => "{devices[id].name()}"))
+      "{devices[from].name()} forwards to {devices[to].name()} by way of {others}. If one replaced the other, images would go round for ever."
+    }
     :address_taken(id) =>
       "{devices[id].name()} is in service at that host and port, and two devices can’t share them."
     :address_planned(plan) => "The checklist “{plan_title(devices, plan)}” is going to that host and port, and two devices can’t share them."

@@ -26,7 +26,7 @@ fn row_for(id: DeviceId, peer: DeviceId) -> Row {
 
 fn why_not_working(id: DeviceId, peer: DeviceId) -> Text {
   problem = store.problems.first_where(
-    problem => problem.is_between(id, peer) and problem.trouble != :same_address
+    problem => problem.is_between(id, peer) and problem.trouble is not :same_address | :in_loop
   )
   problem?.trouble.label else "Retired"
 }

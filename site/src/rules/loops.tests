@@ -1,8 +1,8 @@
-import ./devices { Entry, Kind }
+import ./devices { Entry, Kind, ids_of }
 import ./fixtures { network_of, settings_with, unconnected }
 import ./plans { is_ready, remaining_steps }
 import ./problems { find_problems }
-import ./register { Register }
+import ./register { PlanRefusal, Register }
 
 type Pick = Int where 0 <= it <= 5
 type Marks = List<(Pick, Pick)> where it.size <= 12
@@ -80,4 +80,33 @@ test "following a replacement never makes a loop where there was none" (marks: M
       }
     }
   }
+}
+
+test "a successor is refused just when there's a way by other routers, and a real one is named" (
+  marks: Marks,
+  oddities: Oddities,
+) {
+  devices = marked(marks, oddities)
+  routers = ids_of(devices, :router)
+  for a in routers {
+    for b in routers.filter(other => other != a) {
+      ways = (model_ways(devices, [a], b) + model_ways(devices, [b], a)).filter(way => way.size > 2)
+      var register = Register(network_of(devices))
+      _ = register.start_plan(
+        a,
+        :replace(b),
+        Clock.now(),
+      ) catch PlanRefusal.would_loop(from, via, to) {
+        expect ways.has([from] + via + [to])
+        continue
+      }
+
+      expect ways == []
+    }
+  }
+}
+
+test "a way that comes back through either of the two isn't a way by others" {
+  expect detour(marked([(0, 1), (1, 0), (0, 2), (2, 3), (3, 2)]), 0, 2) is none
+  expect detour(marked([(0, 2), (0, 1), (1, 3), (3, 2)]), 0, 2) == [1, 3]
 }

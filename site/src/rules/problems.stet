@@ -2,7 +2,7 @@
 import ./connections { is_forwarding, is_working }
 import ./devices { Device, DeviceId, Entry, ImageType, is_in_service, shared_image_types }
 import ./handover { harmless_step_cuts_off_nothing }
-import ./loops { is_in_loop }
+import ./loops { is_in_loop, looping_to }
 import ./network { Change, Step, cuts_off_nothing, is_applied }
 import ./plans { Plan, due_step_leaves_the_rest, is_due, is_left, is_ready, remaining_steps }
 
@@ -23,16 +23,29 @@ pub fn Problem.is_between(self, a: DeviceId, b: DeviceId) -> Bool {
 }
 
 pub spec fn is_real(devices: [Device], problem: Problem) -> Bool {
+  is_mismatch(devices, problem) or is_loop(devices, problem)
+}
+
+spec fn is_loop(devices: [Device], problem: Problem) -> Bool {
+  problem.trouble == :in_loop and is_in_loop(devices, problem.device, problem.peer)
+}
+
+// A problem that can be seen from its two devices alone.
+spec fn is_mismatch(devices: [Device], problem: Problem) -> Bool {
   (id, peer) = (problem.device, problem.peer)
   is_in_service(devices, id)
     and 0 <= peer < devices.size
     and peer != id
-    and is_trouble(devices, problem.trouble, id, peer)
+    and is_trouble(problem.trouble, id, devices[id], peer, devices[peer])
 }
 
-spec fn is_trouble(devices: [Device], trouble: Trouble, id: DeviceId, peer_id: DeviceId) -> Bool {
-  device = devices.get(id) else return false
-  peer = devices.get(peer_id) else return false
+spec fn is_trouble(
+  trouble: Trouble,
+  id: DeviceId,
+  device: Device,
+  peer_id: DeviceId,
+  peer: Device,
+) -> Bool {
   (lists, is_listed) = (device.book.has(peer_id), peer.book.has(id))
   match trouble {
     :leftover => peer.is_retired and lists
@@ -45,20 +58,45 @@ spec fn is_trouble(devices: [Device], trouble: Trouble, id: DeviceId, peer_id: D
     :same_address => id < peer_id
       and device.profile.settings.host == peer.profile.settings.host
       and device.profile.settings.port == peer.profile.settings.port
-    :in_loop => is_in_loop(devices, id, peer_id)
+    :in_loop => false
   }
 }
 
-// Every problem in the register, device by device.
+// Every problem in the register: the mismatches and then the loops, each device by device.
 pub fn find_problems(devices: [Device]) -> List<Problem> {
   claim every problem: Problem { result.has(problem) == is_real(devices, problem) }
+  claim result.all_distinct(problem => problem)
+
+  find_mismatches(devices) + find_loops(devices)
+}
+
+fn find_loops(devices: [Device]) -> List<Problem> {
+  claim every problem: Problem { result.has(problem) == is_loop(devices, problem) }
+  claim result.all_distinct(problem => problem)
+
+  var loops = Set<Problem>()
+  for peer in 0..devices.size {
+    invariant every problem: Problem {
+      loops.has(problem) == (problem.peer < peer and is_loop(devices, problem))
+    }
+
+    for device in looping_to(devices, peer) {
+      loops.add(Problem { trouble: :in_loop, device, peer })
+    }
+  }
+
+  loops.keys().sorted_by(problem => problem.device)
+}
+
+fn find_mismatches(devices: [Device]) -> List<Problem> {
+  claim every problem: Problem { result.has(problem) == is_mismatch(devices, problem) }
   claim result.all_distinct(problem => problem)
 
   var problems = List<Problem>()
   for id, device in devices {
     invariant problems.all_distinct(problem => problem)
     invariant every problem: Problem {
-      problems.has(problem) == (problem.device < id and is_real(devices, problem))
+      problems.has(problem) == (problem.device < id and is_mismatch(devices, problem))
     }
 
     if device.is_retired { continue }
@@ -67,7 +105,7 @@ pub fn find_problems(devices: [Device]) -> List<Problem> {
       invariant every problem: Problem {
         problems.has(problem)
           == ((problem.device < id or (problem.device == id and problem.peer < peer_id))
-            and is_real(devices, problem))
+            and is_mismatch(devices, problem))
       }
 
       if peer_id == id { continue }

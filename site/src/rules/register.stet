@@ -3,7 +3,7 @@ import json { Json }
 import ./connections { is_forwarding }
 import ./devices { Device, DeviceId, Profile, is_free_for, is_in_service, occupant }
 import ./handover { harmless_step_cuts_off_nothing, is_harmless }
-import ./loops { has_detour }
+import ./loops { Way, detour, has_detour }
 import ./network {
   Network, Refusal, Step, cuts_off_nothing, is_acceptable, is_applied, is_reinstated, is_revised,
   retires_safely,
@@ -20,6 +20,7 @@ pub type PlanId = Int
 pub type PlanRefusal =
   | busy(DeviceId)
   | unfit_successor
+  | would_loop(from: DeviceId, via: Way, to: DeviceId)
   | address_taken(DeviceId)
   | address_planned(Plan)
   | goes_nowhere
@@ -214,6 +215,13 @@ fn objection_to(plan: Plan, devices: [Device], plans: [Plan]) -> PlanRefusal? {
   (now, survivor) = (devices[plan.device].profile, devices[plan.survivor()].profile)
   if now.kind != survivor.kind { return PlanRefusal.unfit_successor }
   if plan.goal == :move(now.settings) { return PlanRefusal.goes_nowhere }
+
+  // The successor would take both ends of a detour between the two, and so forward to itself.
+  if plan.goal is :replace(successor) {
+    for (from, to) in [(plan.device, successor), (successor, plan.device)] {
+      if detour(devices, from, to) is some(via) { return PlanRefusal.would_loop(from, via, to) }
+    }
+  }
 
   if plan.goal is :move(new)
       and plans.first_where(other => other.is_bound_for(new)) is some(rival) {

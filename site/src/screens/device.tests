@@ -1,5 +1,7 @@
 import test_tabs { css, open_tab }
-import ../helpers { go_to_device, open_device }
+import ../helpers { go_to_device, open_device, open_saved }
+import ../rules/fixtures { connected, network_of }
+import ../rules/register { Register }
 
 with test_tabs
 
@@ -50,4 +52,11 @@ test "a connection's verdict is about its entries, even if the two also share an
   tab.type("Host", "10.10.0.20")
   tab.click("Save device")
   expect tab.texts(css(".verdict .status")) == ["Stale"]
+}
+
+test "nor is it about a loop that the connection is part of" {
+  var devices = connected([:router, :router, :router], [(0, 1), (1, 2), (2, 0)])
+  _ = devices[1].book.swap_remove(0)
+  tab = open_saved(Register(network_of(devices)), "/devices/0")
+  expect tab.texts(css(".verdict .status")) == ["One-sided", "Working"]
 }
