@@ -14,13 +14,6 @@ It's written in Stet, whose pages are experimental, and it has only been tried i
 
 Serve site/dist at the top of a site, from a host that answers unknown paths with index.html.
 
-## Questions for the owner
-
-The brief doesn't settle these. Each says what the page does today.
-
-4. **Should a backup be refused for a name that's used twice, or a device in two open checklists?** It's
-   accepted, and can be put right by renaming or canceling. Refusing would lock its owner out of it.
-
 ## Using it
 
 The first visit shows a made-up hospital group. Choose **Start your own register** when you're ready.
@@ -82,6 +75,8 @@ Where the brief was silent, the page decides as follows.
 - While the device that was to carry on is retired, its checklist is on hold, and can only be canceled.
 - Devices are retired, and never deleted. The form refuses a name that's taken, or that differs from
   one only in capitals, spacing or invisible characters.
+- A hand-edited backup with a repeated name, or a device in two open checklists, is accepted. It can be
+  put right by renaming or canceling.
 - Problems offers no fix that an open checklist is holding back.
 - An entry that's marked as forwarding, to a router that's being replaced or from it, can't be removed
   while the checklist still has the edit that takes that over. The refusal names the checklist. To stop
