@@ -139,7 +139,6 @@ proof fn strands_no_feed(
     }
   } by {
     reroutes_unmended(before, after, outgoing, successor, route, feed.scanner, feed.image)
-    could_reach_by(after, rerouted(route, outgoing, successor), feed)
   }
 }
 
@@ -169,10 +168,4 @@ proof fn reroutes_unmended(
     (sender, receiver) = (heir(from, outgoing, successor), heir(next, outgoing, successor))
     prove sender == receiver or could_carry(after, sender, receiver, image)
   }
-}
-
-proof fn could_reach_by(devices: [Device], route: Route, feed: Feed) {
-  require is_scanner(devices, feed.scanner)
-    and could_be_route(devices, route, feed.scanner, feed.image)
-  claim could_be_archived(devices, feed)
 }
