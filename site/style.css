@@ -42,9 +42,9 @@ h1 { overflow-wrap: anywhere }
 
 .feeds li { display: grid; place-content: start; justify-items: start; gap: 0.3rem; margin: 0 }
 
-.reliance { display: grid; gap: 0.6rem }
+.reliance { display: grid; gap: 0.6rem; padding-top: 0.4rem }
 .reliance > * { margin: 0 }
-.reliance > h3 { font-size: 1em }
+.reliance > h3 { color: var(--muted-foreground); font-size: 0.92em; font-weight: 500 }
 
 /* Where a table's rows become cards, such a cell gets the whole width. */
 @media (max-width: 40rem) {
