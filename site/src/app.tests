@@ -1,7 +1,9 @@
 import json
 import test_tabs { css, open_tab }
+import ./helpers { open_saved }
 import ./rules/devices { Kind }
-import ./rules/fixtures { connect, network_of, unconnected }
+import ./rules/fixtures { connect, network_of, settings_with, unconnected }
+import ./rules/network { Step }
 import ./rules/register { Register }
 
 with test_tabs
@@ -68,4 +70,22 @@ test "a group with hundreds of devices can replace its archive" {
   tab.click("Create checklist")
   tab.click("Confirm: Recorded the entry for Archive 1 on Router 2")
   expect tab.texts(css(".progress")) == ["1 of 1,261 edits confirmed"]
+}
+
+test "halfway through its archive's move, such a group names every scanner that needs it" {
+  set_time_limit(180s)
+  var register = large_register()
+  register.record(Step { device: 0, change: :readdress(settings_with(9999)) })
+  tab = open_saved(register, "/devices/0")
+  tab.click("Retire")
+  expect tab.count(css("dialog .to-mend li")) == 400
+}
+
+test "a loop of hundreds of routers is listed in full" {
+  set_time_limit(180s)
+  var devices = unconnected(List.filled(422, Kind.router))
+  for id in 0..devices.size { connect(edit devices, id, (id + 1) % devices.size) }
+
+  tab = open_saved(Register(network_of(devices)), "/problems")
+  expect tab.count(css(".tasks > li")) == 422
 }
