@@ -38,6 +38,8 @@ in this browser only, so use **File** to download a backup or to take it to anot
 2. A planned edit counts only once it's confirmed.
 3. A device can't be retired while it's some scanner's only path to an archive, whether that path
    works or only needs its entries mended.
+4. Confirming a move never puts a device at the host and port of another that's in service.
+5. Problems lists a forwarding entry as a loop exactly when it's part of one.
 
 Where the brief was silent, the page decides as follows.
 
@@ -52,8 +54,9 @@ Where the brief was silent, the page decides as follows.
   device on it is retired, is of the wrong kind or lacks the image type, or a router isn't marked as
   forwarding. A router with no entry for the next isn't marked, and mending doesn't guess that it was.
 - Capitals matter in an AE title, and not in a host name. A name and an IP address never match.
-- The register records what's so. An edit that breaks a path is accepted, with a warning that names
-  the scanners. Undo and a restored backup put an earlier register back just as it was.
+- The register records what's so. Unless a rule here refuses it, an edit that breaks a path is
+  accepted, with a warning that names the scanners. Undo and a restored backup put an earlier register
+  back just as it was.
 - A replacement runs in three stages: connect the successor beside the old device, retire the old
   one, and remove its entries. So the successor needs its own address. A move changes the device
   first, and then the entries for it.
@@ -76,7 +79,8 @@ Where the brief was silent, the page decides as follows.
 - Devices are retired, and never deleted. The form refuses a name that's taken, or that differs from
   one only in capitals, spacing or invisible characters.
 - A hand-edited backup with a repeated name, or a device in two open checklists, is accepted. It can be
-  put right by renaming or canceling.
+  put right by renaming or canceling. Until then, one of two replacements of a router can remove an
+  entry whose forwarding the other has yet to take over.
 - Problems offers no fix that an open checklist is holding back.
 - An entry that's marked as forwarding, to a router that's being replaced or from it, can't be removed
   while the checklist still has the edit that takes that over. The refusal names the checklist. To stop
@@ -163,9 +167,9 @@ These hold for any register, by the claims in site/src/rules.
 - They say nothing of a call that panics or never ends, as one does if it's asked about a device that
   isn't in the register. Some claims call `without`, `peers_of` and `destination`, or build settings,
   and assume that those return.
-- The claims have their own definitions of a working connection, of which way images go, and of the
-  order of edits. They share `is_in_service`, `Plan.survivor`, `Step.is_within`, `destination` and
-  `without` with the code, and each of those has a claim of its own.
+- The claims have their own definitions of a working connection, of one that could be mended, of which
+  way images go, of a loop, and of the order of edits. They share `is_in_service`, `Plan.survivor`,
+  `Step.is_within`, `destination` and `without` with the code, and each of those has a claim of its own.
 
 ## What's checked as the page runs
 
@@ -182,7 +186,8 @@ These hold for any register, by the claims in site/src/rules.
 - Reading settings, comparing names, saving and failing to, backups, spreadsheets, Undo, and working in
   two tabs, even where one has missed the other's save. Two tabs that save within a few milliseconds of
   each other can lose one change.
-- That Problems withholds a fix that's held back.
+- That Problems withholds a fix that's held back, and that a refusal or a held edit names the right
+  scanners, checklist, device or routers.
 - What the screens and the map show. The largest register that's tested has 422 devices.
 - The printed checklist, with the print styles on and at A4's width: its words, its tick boxes, that
   the controls are left off, and that it fits. Where the sheets break isn't tested.
