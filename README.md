@@ -40,6 +40,10 @@ in this browser only, so use **File** to download a backup or to take it to anot
    works or only needs its entries mended.
 4. Confirming a move never puts a device at the host and port of another that's in service.
 5. Problems lists a forwarding entry as a loop exactly when it's part of one.
+6. An import makes exactly the changes that its preview showed, or none.
+7. Afterwards each device or address book that the sheet names is as the sheet says, and no other has
+   changed. No device has entered or left service, except new ones.
+8. Importing a fresh download changes nothing, except to match unknown entries.
 
 Where the brief was silent, the page decides as follows.
 
@@ -54,6 +58,7 @@ Where the brief was silent, the page decides as follows.
   device on it is retired, is of the wrong kind or lacks the image type, or a router isn't marked as
   forwarding. A router with no entry for the next isn't marked, and mending doesn't guess that it was.
 - Capitals matter in an AE title, and not in a host name. A name and an IP address never match.
+  A padded address such as 010.010.000.020 is read as 10.10.0.20, in a form or a sheet.
 - The register records what's so. Unless a rule here refuses it, an edit that breaks a path is
   accepted, with a warning that names the scanners. Undo and a restored backup put an earlier register
   back just as it was.
@@ -88,6 +93,50 @@ Where the brief was silent, the page decides as follows.
 - A change is refused if another tab has altered the device, entry or checklist that it's about.
 - If a save fails, the page says so, asks before it's closed, and offers that register as a backup until
   its next save. A saved register that can't be read stays under **File**, to download.
+- With a site chosen, the map shows that site's devices, and the routers and archives that their lines
+  lead on to, working or broken. The figures and a trial outage's warning stay those of the whole group.
+
+### Importing
+
+**File** downloads and imports two kinds of CSV sheet, with commas or semicolons, in UTF-8 or
+Windows-1252. The first row that isn't empty has the headings, in any order or capitals. Other columns
+and empty rows are ignored, and values are checked as the forms check them.
+
+**Devices** has Site, Device, Kind, AE title, Host, Port, Image types, State and Notes.
+
+- A row updates the device with that name, compared as the form does, or else adds one, which may be
+  Retired. It never renames, and no address book follows a device's new settings.
+- Leaving out State or Notes keeps what's recorded, and so does a blank State. A blank under Notes
+  clears the note.
+- A site that differs from a known one only as names may, such as in capitals, takes the known spelling.
+
+**Address books** has Device, For, AE title, Host, Port and Forwards. For and Forwards may be left out.
+
+- A device's rows replace its whole book. A row with only Device gives no entry, so by itself it means an
+  empty book.
+- Forwards is Yes, No, or blank to keep the present mark. Yes needs two routers, of which the entry's may
+  be retired. The download leaves it blank for any other pair.
+- Where For is blank or left out, an entry is for the device with all three settings, or else that AE
+  title, or else that host and port. At each step a device in service beats a retired one, and any other
+  tie is an error. The book's own device counts too.
+- If none matches, it's kept as an **unknown entry**, and only once if it's repeated. That shows in its
+  address book. While its device is in service it's also under Problems, and can be removed. It carries no
+  images, is on no checklist, and stays unknown until a later import matches it.
+
+Any error stops the whole import, and each is listed with its row as a spreadsheet numbers it. Besides a
+value that a form would refuse, these are errors:
+
+- A column that's missing or is there twice, or a device twice in Devices.
+- Changing an existing device's State, or anything about a retired one, including its book.
+- In Address books, a name that isn't in the register, an entry for the device itself, or two in one book
+  for one device. That goes for a fresh download too, if an unknown entry has come to match that way.
+- Dropping an entry that can't, before the import, be removed by hand.
+- A name that two devices have, as they can after a hand-edited backup.
+
+Otherwise a preview shows each device and entry that would change, with its old and new values, the
+scanners and image types that would be cut off, and the open checklists that would have other edits left.
+Accepting is one step for Undo, and logs nothing as confirmed. If anything in the register has changed
+since the preview, accepting is refused and the sheet is previewed again.
 
 ## What's proved
 
