@@ -113,3 +113,11 @@ test "a doubled space makes neither a second name nor a second site" {
   tab.visit("/")
   expect tab.is_visible("18 devices in service at 4 sites")
 }
+
+test "a padded address is saved without its zeros" {
+  tab = open_device("MRI 1")
+  tab.click("Edit")
+  tab.type("Host", "010.010.000.021")
+  tab.click("Save device")
+  expect tab.texts(css(".facts .mono")) == ["RIV_MR1", "10.10.0.21", "104"]
+}

@@ -24,7 +24,10 @@ pub table Field | label: Str | noun: Str {
 // DICOM ignores the spaces round an AE title, but its capitals matter.
 pub fn read_ae_title(typed: Str) -> AeTitle? { AeTitle.of(typed.trim()) }
 
-pub fn read_host(typed: Str) -> Host? { Host.of(try standard_host(typed.trim())) }
+pub fn read_host(typed: Str) -> Host? {
+  text = typed.trim()
+  Host.of(try standard_host(unpadded(text) else text))
+}
 
 pub fn read_port(typed: Str) -> Port? { Port.of(try typed.trim().parse_digits(10)) }
 
@@ -32,6 +35,17 @@ fn is_ae_title(text: Str) -> Bool {
   1 <= text.size <= max_ae_title_size
     and text == text.trim()
     and text.bytes.all(byte => byte is ' '..='~' and byte != '\\')
+}
+
+// Many consoles show an IP address with three digits to each number, as in 010.010.000.020.
+fn unpadded(text: Str) -> Text? {
+  var numbers = List<Text>()
+  for part in text.split('.') {
+    if part.size > 3 { return none }
+    numbers.push("{try part.parse_digits(10)}")
+  }
+
+  numbers.join(".")
 }
 
 fn standard_host(text: Str) -> Text? {

@@ -13,8 +13,15 @@ test "two spellings of one host read the same" {
   expect read_host("10.0.0.5") == "10.0.0.5"
 }
 
+test "a padded IP address is read in decimal, without its zeros" {
+  expect read_host(" 010.010.000.020 ") == "10.10.0.20"
+  expect read_host("010.0.0.5") == "10.0.0.5" and read_host("192.168.008.09") == "192.168.8.9"
+  expect read_host("007.example") == "007.example"
+  expect read_host(each("010.000.000.256", "010.000.020", "0010.0.0.5", "010..0.5", "010")) is none
+}
+
 test "a mistyped host is refused" {
-  typed = each("", "10.0.0.300", "10.0.5", "010.0.0.5", "10.0.0.5:104", "pacs main", "pacs..org")
+  typed = each("", "10.0.0.300", "10.0.5", "10.0.0.5:104", "pacs main", "pacs..org")
   expect read_host(typed) is none
 }
 
