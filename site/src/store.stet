@@ -8,7 +8,7 @@ import ./rules/devices { DeviceId, ids_of }
 import ./rules/feeds { Feed, Reach, archived_feeds, cut_off, reach_of }
 import ./rules/network { Refusal, Step }
 import ./rules/premises { Premise }
-import ./rules/problems { find_problems }
+import ./rules/problems { find_problems, find_unknown_entries }
 import ./rules/register { Register }
 import ./rules/traces { Atlas }
 import ./words
@@ -47,6 +47,8 @@ pub live has_unread_text = @is_unreadable or @set_aside.found is not none
 pub live devices = @register.network.devices
 pub live scanners = ids_of(@devices, :scanner)
 pub live problems = find_problems(@devices)
+pub live unknown_entries = find_unknown_entries(@devices)
+pub live problem_count = @problems.size + @unknown_entries.size
 pub live archived = archived_feeds(@devices)
 pub live atlas = Atlas(@devices)
 

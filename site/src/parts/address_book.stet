@@ -5,23 +5,40 @@ import extra/data_table { column }
 import ../forms/entry_form { EntryForm }
 import ../rules/connections { peers_of, working_types }
 import ../rules/devices { DeviceId }
+import ../rules/problems { UnknownEntry }
+import ../rules/settings { Settings }
 import ../store
 import ../words
 import ./labels { DeviceLink, SettingsLine }
+import ./unknown_entries { RemoveUnknownButton }
 
-data Row { peer: DeviceId, name: Text, verdict: Text, carried: Text }
+type Subject = peer(DeviceId) | unknown(Settings)
+
+data Row { subject: Subject, name: Text, verdict: Text, carried: Text }
 Row is fields.Fields
 
 // Retired devices are included while this one still has an entry for them.
 fn rows_for(id: DeviceId) -> List<Row> {
   retired = store.devices[id].book.keys().filter(peer => store.devices[peer].is_retired)
   (peers_of(store.devices, id) + retired).map(peer => row_for(id, peer))
+    + store.devices[id].unknown_entries.map(unknown_row)
+}
+
+fn unknown_row(settings: Settings) -> Row {
+  Row { subject: :unknown(settings), name: "Unknown entry", verdict: "Unknown", carried: "" }
+}
+
+fn Row.key(self) -> Text {
+  match @subject {
+    :peer(peer) => "{peer}"
+    :unknown(settings) => settings.summary()
+  }
 }
 
 fn row_for(id: DeviceId, peer: DeviceId) -> Row {
   carried = words.image_list(working_types(store.devices, id, peer))
   verdict = if carried.is_empty() { why_not_working(id, peer) } else { "Working" }
-  Row { peer, name: store.devices[peer].name(), verdict, carried }
+  Row { subject: :peer(peer), name: store.devices[peer].name(), verdict, carried }
 }
 
 fn why_not_working(id: DeviceId, peer: DeviceId) -> Text {
@@ -42,7 +59,7 @@ pub view AddressBook(id: DeviceId) {
     column("there", "Their entry for this device", cell_class: "own-line", has_data: false),
     column("verdict", "Connection", cell_class: "wrap own-line"),
   ]
-  live table = data_table.table(@rows, row => "{row.peer}", @columns, default_sort: "name")
+  live table = data_table.table(@rows, row => row.key(), @columns, default_sort: "name")
 
   <section>
     <header>
@@ -60,10 +77,13 @@ pub view AddressBook(id: DeviceId) {
       empty="No entries have been recorded at either end."
     >
       view cell(row, field) {
-        match field {
-          "name" => <DeviceLink id={row.peer}/>
-          "here" => <EntryCell owner={id} peer={row.peer} on.open={@open = value}/>
-          "there" => <EntryCell owner={row.peer} peer={id} on.open={@open = value}/>
+        match (field, row.subject) {
+          ("name", :peer(peer)) => <DeviceLink id={peer}/>
+          ("here", :peer(peer)) => <EntryCell owner={id} peer={peer} on.open={@open = value}/>
+          ("there", :peer(peer)) => <EntryCell owner={peer} peer={id} on.open={@open = value}/>
+          ("name", :unknown(_)) => <span class="muted">{row.name}</span>
+          ("here", :unknown(settings)) => <UnknownCell owner={id} settings={settings}/>
+          ("there", :unknown(_)) => <span class="muted">"No device matched it"</span>
           else => <Verdict row={row}/>
         }
       }
@@ -81,6 +101,19 @@ view Verdict(row: Row) {
       {row.verdict}
     </span>
     <small class="muted">{row.carried}</small>
+  </div>
+}
+
+view UnknownCell(owner: DeviceId, settings: Settings) {
+  device = store.devices.get(owner) else return
+
+  <div class="cell">
+    if not device.is_retired {
+      <RemoveUnknownButton class="ghost icon small" entry={UnknownEntry { device: owner, settings }}>
+        <Icon name={icons.trash_2}/>
+      </RemoveUnknownButton>
+    }
+    <div class="entry"><SettingsLine settings={settings}/></div>
   </div>
 }
 

@@ -14,7 +14,7 @@ pub view Layout(children: view()) {
       <a class="brand" href="/"><Icon name={icons.scan_line}/>"Connection Register"</a>
       <nav>
         <NavLink to="/" label="Overview"><Icon name={icons.waypoints}/></NavLink>
-        <NavLink to="/problems" label="Problems" count={store.problems.size}>
+        <NavLink to="/problems" label="Problems" count={store.problem_count}>
           <Icon name={icons.triangle_alert}/>
         </NavLink>
         <NavLink to="/paths" label="Paths"><Icon name={icons.route}/></NavLink>

@@ -41,8 +41,15 @@ pub data Profile {
 // book's owner passes images on to the other. Any other pair's kinds settle the direction.
 pub data Entry { settings: Settings, forwards: Bool = false }
 
-// The address book has each entry under the device that it's meant for.
-pub data Device { profile: Profile, book: Map<DeviceId, Entry> = Map(), is_retired: Bool = false }
+// The address book has each entry under the device that it's meant for. Those that an import could
+// match to no device are kept apart, where no connection or checklist looks.
+pub data Device {
+  profile: Profile,
+  book: Map<DeviceId, Entry> = Map(),
+  unknown_entries: Set<Settings> = Set(),
+  is_retired: Bool = false,
+}
+
 pub Device is Json
 
 pub fn Device.name(self) -> Str { @profile.name }

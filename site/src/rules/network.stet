@@ -143,6 +143,34 @@ spec fn has_same_books(before: [Device], after: [Device]) -> Bool {
     and every id in 0..before.size { identical(after[id].book, before[id].book) }
 }
 
+pub fn Network.erase_unknown(edit self, id: DeviceId, entry: Settings) {
+  claim succeeds
+    == (is_in_service(old @devices, id) and (old @devices)[id].unknown_entries.has(entry))
+  claim if succeeds {
+    is_unknown_erased(old @devices, @devices, id, entry)
+  } else {
+    identical(self, old self)
+  }
+
+  if not is_in_service(@devices, id) { fail Refusal.not_in_service(id) }
+  if not @devices[id].unknown_entries.has(entry) { fail Refusal.changed_elsewhere }
+  @devices[id].unknown_entries.swap_remove(entry)
+}
+
+pub spec fn is_unknown_erased(
+  before: [Device],
+  after: [Device],
+  id: DeviceId,
+  entry: Settings,
+) -> Bool {
+  differs_only_at(before, after, id)
+    and identical(after[id], Device { ..before[id], unknown_entries: after[id].unknown_entries })
+    and every other: Settings {
+      after[id].unknown_entries.has(other)
+        == (other != entry and before[id].unknown_entries.has(other))
+    }
+}
+
 // Records that a step has been carried out.
 pub fn Network.apply(edit self, step: Step) {
   claim if succeeds { is_applied(old @devices, @devices, step) } else { identical(self, old self) }

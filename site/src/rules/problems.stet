@@ -5,6 +5,7 @@ import ./handover { harmless_step_cuts_off_nothing }
 import ./loops { is_in_loop, looping_to }
 import ./network { Change, Step, cuts_off_nothing, is_applied }
 import ./plans { Plan, due_step_leaves_the_rest, is_due, is_left, is_ready, remaining_steps }
+import ./settings { Settings }
 
 pub table Trouble | label: Str {
   stale           | "Stale"
@@ -142,7 +143,27 @@ fn lacks_shared_type(id: DeviceId, device: Device, peer_id: DeviceId, peer: Devi
   device.book.has(peer_id) and peer.book.has(id) and shared_image_types(device, peer).is_empty()
 }
 
-// A clean report can be trusted: every entry is then half of a connection that works.
+// The one problem that isn't between two devices.
+pub data UnknownEntry { device: DeviceId, settings: Settings }
+
+pub fn find_unknown_entries(devices: [Device]) -> List<UnknownEntry> {
+  claim every entry: UnknownEntry { result.has(entry) == is_unknown(devices, entry) }
+  claim result.all_distinct(entry => entry)
+
+  var entries = Set<UnknownEntry>()
+  for id, device in devices {
+    if device.is_retired { continue }
+    for settings in device.unknown_entries { entries.add(UnknownEntry { device: id, settings }) }
+  }
+
+  entries.keys()
+}
+
+spec fn is_unknown(devices: [Device], entry: UnknownEntry) -> Bool {
+  is_in_service(devices, entry.device) and devices[entry.device].unknown_entries.has(entry.settings)
+}
+
+// A clean report can be trusted: every entry for a device is then half of a connection that works.
 pub proof fn no_problems_means_working(devices: [Device], id: DeviceId, peer: DeviceId) {
   require every problem: Problem { not is_real(devices, problem) }
   require is_in_service(devices, id) and 0 <= peer < devices.size and peer != id

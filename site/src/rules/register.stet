@@ -6,13 +6,14 @@ import ./handover { harmless_step_cuts_off_nothing, is_harmless }
 import ./loops { Way, detour, has_detour }
 import ./network {
   Network, Refusal, Step, cuts_off_nothing, is_acceptable, is_applied, is_reinstated, is_revised,
-  retires_safely,
+  is_unknown_erased, retires_safely,
 }
 import ./plans {
   Confirmation, Goal, Plan, awaits_takeover, due_entry_is_harmless, due_step_leaves_the_rest,
   has_none_left, is_achieved, is_confirmable, is_done, is_left, is_ready, needs_entry,
   remaining_steps,
 }
+import ./settings { Settings }
 
 // A plan's place in the register's list. Plans are closed and never removed.
 pub type PlanId = Int
@@ -48,6 +49,10 @@ pub type Register { pub readonly network: Network, pub readonly plans: List<Plan
   claim every method {
     keeps_awaited_entries(old @network.devices, @network.devices, old @plans)
       or not are_apart(old @plans)
+  }
+  // An unknown entry stays as it is, whatever devices are added or edited.
+  claim every method except [erase_unknown] {
+    keeps_unknown_entries(old @network.devices, @network.devices)
   }
 
 pub Register is Json
@@ -90,6 +95,11 @@ spec fn keeps_awaited_entries(before: [Device], after: [Device], plans: [Plan]) 
       }
     }
   }
+}
+
+spec fn keeps_unknown_entries(before: [Device], after: [Device]) -> Bool {
+  after.size >= before.size
+    and every id, device in before { identical(after[id].unknown_entries, device.unknown_entries) }
 }
 
 spec fn keeps_history(before: [Plan], after: [Plan]) -> Bool {
@@ -138,6 +148,21 @@ pub fn Register.reinstate(edit self, id: DeviceId) {
   claim identical(@plans, old @plans)
 
   @network.reinstate(id)
+}
+
+pub fn Register.erase_unknown(edit self, id: DeviceId, entry: Settings) {
+  claim succeeds
+    == (is_in_service(old @network.devices, id)
+      and (old @network.devices)[id].unknown_entries.has(entry))
+  claim if succeeds {
+    is_unknown_erased(old @network.devices, @network.devices, id, entry)
+  } else {
+    identical(self, old self)
+  }
+
+  claim identical(@plans, old @plans)
+
+  @network.erase_unknown(id, entry)
 }
 
 // Records something that was done at a device, outside any checklist.

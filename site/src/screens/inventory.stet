@@ -34,7 +34,9 @@ fn status_of(id: DeviceId) -> (Text, Tone) {
   is_scanner = device.is_a(:scanner)
   if is_scanner and reach == :nothing { return (reach.label, :danger) }
   if is_scanner and reach == :partly { return (reach.label, :warning) }
-  if store.problems.any(problem => problem.device == id) { return ("Needs an edit", :warning) }
+  if store.problems.any(problem => problem.device == id) or not device.unknown_entries.is_empty() {
+    return ("Needs an edit", :warning)
+  }
 
   (if is_scanner { reach.label } else { "In service" }, :success)
 }

@@ -42,7 +42,7 @@ view Figures() {
   live edits =
     store.open_plans.sum(id => remaining_steps(store.devices, store.register.plans[id]).size)
 
-  problems = store.problems.size
+  problems = store.problem_count
 
   <div class="figures">
     <a class="card" href="/paths">

@@ -5,10 +5,11 @@ import widgets/toasts
 import ../forms/entry_form { EntryForm }
 import ../parts/labels { DeviceLink, SettingsLine, TroubleBadge }
 import ../parts/layout { Layout }
+import ../parts/unknown_entries { RemoveUnknownButton }
 import ../rules/devices { sites_of }
 import ../rules/network { Step }
 import ../rules/premises { of_link }
-import ../rules/problems { Problem, is_held_back, remedy }
+import ../rules/problems { Problem, UnknownEntry, is_held_back, remedy }
 import ../rules/register { PlanId }
 import ../store
 import ../words
@@ -21,7 +22,7 @@ pub view ProblemList() at "/problems" in Layout {
       <p>"Mend each one at the device itself, and then confirm it here."</p>
     </hgroup>
   </header>
-  if store.problems.is_empty() {
+  if store.problem_count == 0 {
     <div class="empty">
       <Icon name={icons.circle_check}/>
       <p>"Every recorded entry agrees with the device that it’s for."</p>
@@ -29,12 +30,17 @@ pub view ProblemList() at "/problems" in Layout {
   }
   for site in sites_of(store.devices) {
     problems = store.problems.filter(problem => store.devices[problem.device].profile.site == site)
-    if problems.is_empty() { continue }
+    unknown =
+      store.unknown_entries.filter(entry => store.devices[entry.device].profile.site == site)
+    if problems.is_empty() and unknown.is_empty() { continue }
     <section>
       <h2>{site}</h2>
       <ul class="tasks" tabindex="-1">
         for problem in problems key (problem.trouble, problem.device, problem.peer) {
           <ProblemRow problem={problem}/>
+        }
+        for entry in unknown key (entry.device, entry.settings.summary()) {
+          <UnknownRow entry={entry}/>
         }
       </ul>
     </section>
@@ -79,6 +85,24 @@ view ProblemRow(problem: Problem) {
     if @is_recording {
       <EntryForm owner={problem.device} peer={problem.peer} on.close={@is_recording = false}/>
     }
+  </li>
+}
+
+view UnknownRow(entry: UnknownEntry) {
+  device = store.devices.get(entry.device) else return
+
+  <li>
+    <div class="subject">
+      <DeviceLink id={entry.device}/><span class="badge warning">"Unknown"</span>
+    </div>
+    <div class="detail">
+      <p>"{device.name()} has an entry that matched no device when it was imported."</p>
+      <dl class="values">
+        <dt>"Says"</dt>
+        <dd><SettingsLine settings={entry.settings}/></dd>
+      </dl>
+    </div>
+    <RemoveUnknownButton entry={entry}>"Remove entry"</RemoveUnknownButton>
   </li>
 }
 
