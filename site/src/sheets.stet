@@ -1,7 +1,7 @@
-// The inventory and the checklists as spreadsheets, for people who don't have the register open.
+// The inventory, the address books and the checklists as spreadsheets.
 import csv
 import ./rules/checklists { checklist_of }
-import ./rules/devices { Device }
+import ./rules/devices { Device, DeviceId }
 import ./rules/plans { Plan }
 import ./rules/settings { Field, Settings }
 import ./words
@@ -9,7 +9,7 @@ import ./words
 // Excel needs this to read a file as UTF-8.
 const byte_order_mark = "\u{feff}"
 
-// Both sheets start with these. A spreadsheet would otherwise show an AE title such as 007 as 7.
+// The columns up to the AE title. A spreadsheet would otherwise show one such as 007 as 7.
 const first_columns: List<csv.ColumnFormat> = [:words, :words, :words, :words]
 
 pub fn inventory_sheet(devices: [Device]) -> Text {
@@ -19,7 +19,7 @@ pub fn inventory_sheet(devices: [Device]) -> Text {
   ])
   for device in devices {
     profile = device.profile
-    state = if device.is_retired { "Retired" } else { "In service" }
+    state = words.state_of(device.is_retired)
     for cell in [profile.site, profile.name, profile.kind.label] { sheet.write_cell(cell) }
     write_settings(edit sheet, profile.settings)
     for cell in [words.image_list(profile.image_types), state, profile.notes] {
@@ -30,6 +30,40 @@ pub fn inventory_sheet(devices: [Device]) -> Text {
   }
 
   byte_order_mark + sheet.take_text()
+}
+
+pub fn address_book_sheet(devices: [Device]) -> Text {
+  var sheet = csv.Writer.for_people(',', columns: [:words, :words, :words])
+  sheet.write_row(["Device", "For", "AE title", "Host", "Port", "Forwards"])
+  for device in devices {
+    if device.is_retired { continue }
+    for peer, entry in device.book {
+      mark = forwarding_mark(devices, device, peer)
+      write_entry(edit sheet, device, devices[peer].name(), entry.settings, mark)
+    }
+
+    for settings in device.unknown_entries { write_entry(edit sheet, device, "", settings, "") }
+    if device.book.is_empty() and device.unknown_entries.is_empty() {
+      write_entry(edit sheet, device, "", none, "")
+    }
+  }
+
+  byte_order_mark + sheet.take_text()
+}
+
+// An entry keeps its mark when a device stops being a router. An import would refuse Yes for it,
+// and No would change it.
+fn forwarding_mark(devices: [Device], owner: Device, peer: DeviceId) -> Text {
+  if owner.profile.kind != :router or devices[peer].profile.kind != :router { return "" }
+  if owner.forwards_to(peer) { "Yes" } else { "No" }
+}
+
+fn write_entry(edit sheet: csv.Writer, owner: Device, peer: Str, settings: Settings?, mark: Str) {
+  sheet.write_cell(owner.name())
+  sheet.write_cell(peer)
+  write_settings(edit sheet, settings)
+  sheet.write_cell(mark)
+  sheet.end_row()
 }
 
 pub fn checklist_sheet(devices: [Device], plan: Plan) -> Text {

@@ -7,7 +7,7 @@ import uploads
 import widgets/dialog
 import widgets/menus { Menu, MenuItem }
 import ../rules/register { Register }
-import ../sheets { inventory_sheet }
+import ../sheets { address_book_sheet, inventory_sheet }
 import ../store
 
 pub view FileMenu() {
@@ -21,6 +21,9 @@ pub view FileMenu() {
     <MenuItem on.click={@is_restoring = true}>"Restore a backup…"</MenuItem>
     <MenuItem on.click={download("devices.csv", inventory_sheet(store.devices))}>
       "Download the devices as CSV"
+    </MenuItem>
+    <MenuItem on.click={download("address-books.csv", address_book_sheet(store.devices))}>
+      "Download the address books as CSV"
     </MenuItem>
     if store.has_unread_text {
       <MenuItem on.click={download_unread()}>

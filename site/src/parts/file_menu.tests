@@ -95,6 +95,15 @@ test "the inventory and a checklist can be downloaded as spreadsheets" {
     == "Data Centre,Breast Archive,Remove its entry for Brigid Router,,,,After the retirement"
 }
 
+test "the address books of the devices in service can be downloaded" {
+  tab = open_tab("/devices")
+  choose(tab, "Download the address books as CSV")
+  rows = last_download(tab).lines()
+  expect rows.size == 37 and not rows.any(row => row.starts_with("Legacy PACS"))
+  expect rows.has("Harbour Gateway,Brigid Router,BRG_ROUTER,10.30.0.5,11112,Yes")
+  expect rows.has("MRI 2,Main PACS,PACS_MAIN,10.10.0.12,104,")
+}
+
 test "the page says so when it can't save" {
   tab = open_device("Cardiology Archive")
   tab.set_storage_full(true)
