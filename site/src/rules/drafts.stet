@@ -94,7 +94,7 @@ fn spelling_of(site: Str, devices: [Device], id: DeviceId?) -> Text {
 fn is_same_name(a: Str, b: Str) -> Bool { name_key(a) == name_key(b) }
 
 // A browser draws a run of spaces as one, and some characters not at all.
-fn name_key(name: Str) -> Text {
+pub fn name_key(name: Str) -> Text {
   var visible = ""
   for char in name.chars {
     if not unicode.is_default_ignorable(char) { visible.push_char(char) }
