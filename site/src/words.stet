@@ -15,7 +15,9 @@ import ./rules/traces { DeadEnd }
 
 pub fn image_list(images: [ImageType]) -> Text { images.map(image => image.label).join(", ") }
 
-pub fn state_of(is_retired: Bool) -> Str { if is_retired { "Retired" } else { "In service" } }
+pub fn state_of(is_retired: Bool) -> Str {
+  if is_retired { "Retired" } else { "In service" }
+}
 
 pub fn explain_fault(devices: [Device], fault: Fault) -> Text {
   match fault {

@@ -109,7 +109,10 @@ view UnknownCell(owner: DeviceId, settings: Settings) {
 
   <div class="cell">
     if not device.is_retired {
-      <RemoveUnknownButton class="ghost icon small" entry={UnknownEntry { device: owner, settings }}>
+      <RemoveUnknownButton
+        class="ghost icon small"
+        entry={UnknownEntry { device: owner, settings }}
+      >
         <Icon name={icons.trash_2}/>
       </RemoveUnknownButton>
     }

@@ -3,6 +3,7 @@
 import json { Json }
 import ./devices { Device, DeviceId, Entry, Profile, is_in_service, occupant }
 import ./feeds { Feed, is_cut_off, without }
+import ./imports { Import, is_imported }
 import ./mending { Reliance, reliance_on, strands_nothing }
 import ./plans { Plan }
 import ./settings { Settings }
@@ -141,6 +142,19 @@ spec fn differs_only_at(before: [Device], after: [Device], id: DeviceId) -> Bool
 spec fn has_same_books(before: [Device], after: [Device]) -> Bool {
   after.size == before.size
     and every id in 0..before.size { identical(after[id].book, before[id].book) }
+}
+
+// An import that doesn't fit was read against some other register.
+pub fn Network.take_in(edit self, sheet: Import) {
+  claim succeeds == sheet.fits(old @devices)
+  claim if succeeds {
+    is_imported(old @devices, @devices, sheet)
+  } else {
+    identical(self, old self)
+  }
+
+  if not sheet.fits(@devices) { fail Refusal.changed_elsewhere }
+  @devices = sheet.applied_to(@devices)
 }
 
 pub fn Network.erase_unknown(edit self, id: DeviceId, entry: Settings) {

@@ -3,6 +3,7 @@ import json { Json }
 import ./connections { is_forwarding }
 import ./devices { Device, DeviceId, Profile, is_free_for, is_in_service, occupant }
 import ./handover { harmless_step_cuts_off_nothing, is_harmless }
+import ./imports { Import, is_imported }
 import ./loops { Way, detour, has_detour }
 import ./network {
   Network, Refusal, Step, cuts_off_nothing, is_acceptable, is_applied, is_reinstated, is_revised,
@@ -51,7 +52,7 @@ pub type Register { pub readonly network: Network, pub readonly plans: List<Plan
       or not are_apart(old @plans)
   }
   // An unknown entry stays as it is, whatever devices are added or edited.
-  claim every method except [erase_unknown] {
+  claim every method except [erase_unknown, take_in] {
     keeps_unknown_entries(old @network.devices, @network.devices)
   }
 
@@ -150,6 +151,57 @@ pub fn Register.reinstate(edit self, id: DeviceId) {
   @network.reinstate(id)
 }
 
+// Takes in what a sheet says, all at once. It's as if by hand, so nothing is logged as confirmed.
+pub fn Register.take_in(edit self, sheet: Import) {
+  claim succeeds
+    == (sheet.fits(old @network.devices)
+      and not drops_awaited(old @network.devices, old @plans, sheet))
+  claim if succeeds {
+    is_imported(old @network.devices, @network.devices, sheet)
+  } else {
+    identical(self, old self)
+  }
+
+  claim identical(@plans, old @plans)
+
+  // No device enters or leaves service, and nothing about a retired one changes.
+  claim every id, was in old @network.devices {
+    if was.is_retired {
+      identical(@network.devices[id], was)
+    } else {
+      is_in_service(@network.devices, id)
+    }
+  }
+
+  for owner, device in @network.devices {
+    book = sheet.books.get(owner) else continue
+    for peer, _ in device.book {
+      if not book.entries.has(peer) and @plan_awaiting(owner, peer) is some(plan) {
+        fail Refusal.awaits_takeover(plan)
+      }
+    }
+  }
+
+  @network.take_in(sheet)
+}
+
+spec fn drops_awaited(devices: [Device], plans: [Plan], sheet: Import) -> Bool {
+  any owner, book in sheet.books {
+    any peer: DeviceId {
+      not book.entries.has(peer)
+        and any plan in plans { awaits_takeover(devices, plan, owner, peer) }
+    }
+  }
+}
+
+// The checklist that keeps an entry from being removed.
+pub fn Register.plan_awaiting(self, owner: DeviceId, peer: DeviceId) -> Plan? {
+  claim (result is none)
+    == every plan in @plans { not awaits_takeover(@network.devices, plan, owner, peer) }
+
+  @plans.first_where(plan => needs_entry(@network.devices, plan, owner, peer))
+}
+
 pub fn Register.erase_unknown(edit self, id: DeviceId, entry: Settings) {
   claim succeeds
     == (is_in_service(old @network.devices, id)
@@ -178,12 +230,8 @@ pub fn Register.record(edit self, step: Step) {
 
   claim identical(@plans, old @plans)
 
-  if step.change is :erase_entry(peer) {
-    for plan in @plans {
-      if needs_entry(@network.devices, plan, step.device, peer) {
-        fail Refusal.awaits_takeover(plan)
-      }
-    }
+  if step.change is :erase_entry(peer) and @plan_awaiting(step.device, peer) is some(plan) {
+    fail Refusal.awaits_takeover(plan)
   }
 
   @network.apply(step)
