@@ -1,0 +1,131 @@
+import ../example { example_register }
+import ../rules/fixtures { unconnected }
+import ../rules/settings { Settings, read_ae_title }
+import ../sheets { inventory_sheet }
+import ./rows { Rejection }
+
+const headings = "Device,Site,Kind,AE title,Host,Port,Image types"
+const mri_1 = "MRI 1,Riverside General,Scanner,RIV_MR1,10.20.4.21,104,MR"
+const legacy = `Legacy PACS,Data Centre,Archive,PACS_OLD,10.10.0.9,104,"CT, MR, X-ray"`
+
+fn example() -> List<Device> { copy example_register().network.devices }
+
+fn imported(devices: [Device], rows: [Str]) -> List<Device> {
+  read_device_sheet(devices, rows.join("\n")).applied_to(devices)
+}
+
+fn errors_in(devices: [Device], rows: [Str]) -> List<Text> {
+  _ = imported(devices, rows) catch rejection {
+    return rejection.errors.map(error => "{error.row}: {error.reason}")
+  }
+
+  []
+}
+
+test "a row updates the device with that name, and never renames it or its site" {
+  var wanted = example()
+  wanted[7].profile.kind = :router
+  wanted[7].profile.settings = Settings { ae_title: "mg1", host: "10.3.0.51", port: 4006 }
+  wanted[7].profile.image_types = [:ct, :dose_report]
+  row = `BREAST  unit,st brigid's,ROUTER, mg1 ,010.003.000.051,4006,"dose report, CT; ct,"`
+  expect imported(example(), [headings, row]) == wanted
+}
+
+test "new devices share one spelling of a site, and may be retired" {
+  devices = imported(example(), [
+    "{headings},State",
+    "A,North Wing,Scanner,A,a,1,CT,retired",
+    "B,north  wing,Scanner,B,b,1,CT,",
+    "C,DATA CENTRE,Scanner,C,c,1,CT,In service",
+  ])
+  expect devices[..18] == example()
+  expect devices[18..].map(it => "{it.name()} {it.profile.site} {it.is_retired}")
+    == ["A North Wing true", "B North Wing false", "C Data Centre false"]
+}
+
+test "State and Notes are kept if they're left out, and a blank note clears the note" {
+  var devices = example()
+  devices[1].profile.notes = "Room 4"
+  expect imported(devices, [headings, mri_1, legacy]) == devices
+  expect imported(devices, ["{headings},State,Notes", "{mri_1},,", "{legacy},,"]) == example()
+  expect imported(devices, ["{headings},Notes", "{mri_1},\"a\r\nb\""])[1].profile.notes == "a\nb"
+}
+
+test "every value that's wrong has its own error" {
+  errors = errors_in(example(), [
+    "{headings},State",
+    ",,Printer,A\\B,10.0.0.300,0,,Gone",
+    ",x,Router,A,a,1,CT",
+  ])
+  expect errors.map(error => Text(error.cut_text(". ").0)) == [
+    "2: Device is blank",
+    "2: Site is blank",
+    "2: Kind is “Printer”",
+    "2: AE title is “A\\B”",
+    "2: Host is “10.0.0.300”",
+    "2: Port is “0”",
+    "2: Image types is blank",
+    "2: State is “Gone”",
+    "3: Device is blank",
+  ]
+}
+
+test "a missing column is one error, and the others are still checked" {
+  expect errors_in([], ["Device,Site,Kind,AE title,Port,Image types", "A,North,Scanner,A,0,CT"])
+    == ["1: There’s no Host column.", "2: Port is “0”. Use 1 to 65535."]
+}
+
+test "a device can't be there twice, whether or not it's new" {
+  new = "New,North,Scanner,A,a,1,CT"
+  expect errors_in(example(), [headings, mri_1, new, mri_1, new.replace("New", "NEW")])
+    == ["4: MRI 1 is already in row 2.", "5: NEW is already in row 3."]
+}
+
+test "no device enters or leaves service, and a retired one can't be changed" {
+  expect errors_in(example(), ["{headings},State", "{mri_1},Retired", "{legacy},In service"]) == [
+    "2: MRI 1 is in service, and an import can’t change that.",
+    "3: Legacy PACS is retired, and an import can’t change that.",
+  ]
+  expect errors_in(example(), ["{headings},Notes", "{legacy},Sold"])
+    == ["2: Legacy PACS is retired, so nothing about it can be changed."]
+}
+
+test "a name that two devices have is an error" {
+  var devices = example()
+  devices[2].profile.name = "mri 1"
+  expect errors_in(devices, [headings, mri_1]) == ["2: Device is “MRI 1”. {shared_name_complaint}"]
+}
+
+// What a spreadsheet or a CSV reader might take for something else.
+const awkward: List<Text> = [
+  "=", "'", "\"", ",", ";", "+", "-", "@", " ", "007", "1E5", "3-4", "true", "a", "A", "\n", "\r\n",
+  "\r", "\t", "é", "’", "\u{a0}", "\u{200b}", "\u{feff}",
+]
+
+fn text_of(picks: [u8]) -> Text { picks.map(pick => awkward[pick % awkward.size]).join("") }
+
+data Sketch {
+  name: List<u8>,
+  site: List<u8>,
+  ae_title: List<u8>,
+  notes: List<u8>,
+  images: List<ImageType>,
+  is_retired: Bool,
+}
+
+test "a fresh download changes nothing, whatever is recorded" (sketches: List<Sketch>) {
+  var devices = unconnected(sketches.map(_ => Kind.router))
+  for id, sketch in sketches {
+    edit device = devices[id]
+    device.is_retired = sketch.is_retired
+    device.profile.name = text_of(sketch.name) + "#{id}"
+    device.profile.site = text_of(sketch.site) + "x"
+    device.profile.notes = text_of(sketch.notes)
+    device.profile.image_types = Set.of(sketch.images + [ImageType.mr]).keys()
+    if read_ae_title(text_of(sketch.ae_title)) is some(title) {
+      device.profile.settings.ae_title = title
+    }
+  }
+
+  expect imported(devices, [inventory_sheet(devices)]) == devices
+}
