@@ -156,6 +156,15 @@ nav .count { margin-inline-start: auto }
   .settings-fields, .profile-fields { grid-template-columns: minmax(0, 1fr) }
 }
 
+/* Importing a sheet */
+
+.import-dialog { width: 64rem }
+.import-dialog .stack > * { min-width: 0 }
+.import-dialog .alert { display: block; max-width: none }
+.import-dialog ul { margin: 0; overflow-wrap: anywhere }
+.import-dialog .lost ul { columns: 16rem }
+.import-dialog td.lines { white-space: pre-line; overflow-wrap: anywhere }
+
 @media print {
   .no-print, .tools { display: none !important }
 }

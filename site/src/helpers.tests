@@ -66,6 +66,23 @@ pub fn type_settings(tab: BrowserTab, ae_title: Str, host: Str, port: Str) {
   tab.type("Port", port)
 }
 
+// Picks an item from the File menu.
+pub fn choose(tab: BrowserTab, item: Str) {
+  tab.click("File")
+  tab.click(item)
+}
+
+pub fn restore(tab: BrowserTab, text: Str) {
+  choose(tab, "Restore a backup…")
+  tab.add_file("backup.json", "application/json", text.bytes)
+  tab.drop_files(css(".drop-zone"), ["backup.json"])
+}
+
+pub fn last_download(tab: BrowserTab) -> Text {
+  downloads = tab.downloads()
+  downloads[downloads.size - 1].text()
+}
+
 // Whether a toast that's showing has these words.
 pub fn is_announced(tab: BrowserTab, news: Str) -> Bool {
   tab.texts(css(".toast")).any(toast => toast.contains(news))

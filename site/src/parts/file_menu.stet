@@ -1,4 +1,4 @@
-// Backups, and other ways to swap the whole register.
+// Backups, sheets, and other ways to change the whole register.
 import browser { window }
 import icons { Icon }
 import json
@@ -6,12 +6,14 @@ import router
 import uploads
 import widgets/dialog
 import widgets/menus { Menu, MenuItem }
+import ../imports/import_dialog { ImportDialog, SheetKind }
 import ../rules/register { Register }
 import ../sheets { address_book_sheet, inventory_sheet }
 import ../store
 
 pub view FileMenu() {
   var is_restoring = false
+  var importing: SheetKind? = none
 
   <Menu class="ghost" aria-label="File">
     view label() {
@@ -25,6 +27,9 @@ pub view FileMenu() {
     <MenuItem on.click={download("address-books.csv", address_book_sheet(store.devices))}>
       "Download the address books as CSV"
     </MenuItem>
+    for kind in SheetKind.all {
+      <MenuItem on.click={@importing = kind}>"Import {kind.noun}…"</MenuItem>
+    }
     if store.has_unread_text {
       <MenuItem on.click={download_unread()}>
         "Download the register that couldn’t be read"
@@ -35,6 +40,7 @@ pub view FileMenu() {
     <MenuItem on.click={ask_to_load_example()}>"Load the example"</MenuItem>
   </Menu>
   if @is_restoring { <RestoreDialog on.close={@is_restoring = false}/> }
+  if @importing is some(kind) { <ImportDialog kind={kind} on.close={@importing = none}/> }
 }
 
 pub fn download(name: Str, text: Str) { Files.download(File([text], name)) }

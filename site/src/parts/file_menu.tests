@@ -1,25 +1,9 @@
 import json
-import test_tabs { BrowserTab, css, open_tab, wait }
+import test_tabs { css, open_tab, wait }
 import ../example { example_register }
-import ../helpers { confirm_first, is_announced, open_device }
+import ../helpers { choose, confirm_first, is_announced, last_download, open_device, restore }
 
 with test_tabs
-
-fn choose(tab: BrowserTab, item: Str) {
-  tab.click("File")
-  tab.click(item)
-}
-
-fn restore(tab: BrowserTab, text: Str) {
-  choose(tab, "Restore a backup…")
-  tab.add_file("backup.json", "application/json", text.bytes)
-  tab.drop_files(css(".drop-zone"), ["backup.json"])
-}
-
-fn last_download(tab: BrowserTab) -> Text {
-  downloads = tab.downloads()
-  downloads[downloads.size - 1].text()
-}
 
 test "every screen of an empty register says what to do next" {
   tab = open_tab("/")
