@@ -1,5 +1,5 @@
 import test_tabs { BrowserTab, css, open_tab }
-import ../helpers { choose, is_announced, last_download, type_settings }
+import ../helpers { choose, is_announced, last_download, restore, type_settings }
 
 with test_tabs
 
@@ -115,4 +115,168 @@ test "a preview can be canceled, and is made again if another tab changes the re
 
   tab.click("Accept")
   expect other.texts(css("tbody .missing")) == ["No entry"] and figures(tab)[0] == "7 of 11"
+}
+
+fn expect_downloads_to_change_nothing(tab: BrowserTab) {
+  for noun in ["devices", "address books"] {
+    offer(tab, noun, download(tab, noun))
+    expect tab.is_visible(no_change) and not tab.is_visible("Accept")
+    tab.click("Cancel")
+  }
+}
+
+fn fill_in_ct(tab: BrowserTab, name: Str, kind: Str, ae_title: Str, host: Str) {
+  tab.visit("/devices")
+  tab.click("Add device")
+  tab.type("Name", name)
+  tab.type("Site", "Data Centre")
+  tab.type("Kind", kind)
+  type_settings(tab, ae_title, host, "104")
+  tab.click("CT")
+}
+
+test "the two downloads change nothing, and rebuild the network in an empty register" {
+  set_time_limit(120s)
+  tab = open_tab("/problems")
+  problems = tab.texts(css(".detail > p"))
+  expect_downloads_to_change_nothing(tab)
+
+  (devices, books) = (download(tab, "devices"), download(tab, "address books"))
+  choose(tab, "Start an empty register")
+  offer(tab, "devices", devices)
+  tab.click("Accept")
+  expect tab.count(css("tbody tr")) == 18
+  expect tab.texts(css("tr:has(.status.muted) a")) == ["Legacy PACS"]
+  offer(tab, "address books", books)
+  expect tab.has_text(css(".tally"), "36 added, 0 changed, 0 removed.")
+  tab.click("Accept")
+
+  tab.visit("/devices/11")
+  expect tab.is_visible("Forwards images to Brigid Router")
+  tab.visit("/problems")
+  expect problems.size == 4 and tab.texts(css(".detail > p")) == problems
+  tab.visit("/checklists")
+  expect tab.is_visible("No move or replacement is under way.")
+  tab.visit("/")
+  expect figures(tab) == ["8 of 11", "4", "0"]
+
+  fill_in_ct(tab, "Bond CT", "Scanner", "007", "10.0.0.7")
+  tab.type("Notes", "=A1, \"quoted\nand more")
+  tab.click("Save device")
+  expect tab.texts(css("h1")) == ["Bond CT"]
+  expect_downloads_to_change_nothing(tab)
+}
+
+const real_books = """
+  Device;AE title;Host;Port
+  MRI 2;PACS_MAIN;10.10.0.20;104
+  Emergency CT;pacs_main;10.10.0.20;104
+  Emergency CT;PACS_OLD;10.10.0.9;104
+  Emergency CT;RESEARCH;10.99.0.7;104
+  """
+
+test "entries are matched by their settings, and an unknown one stays so until a later import" {
+  set_time_limit(120s)
+  tab = open_tab("/")
+  offer(tab, "address books", real_books)
+  expect changes(tab) == [
+    "Emergency CT | Changed | Entry for Main PACS | PACS_MAIN at 10.10.0.20:104 | pacs_main at 10.10.0.20:104",
+    "Emergency CT | Added | Unknown entry |  | RESEARCH at 10.99.0.7:104",
+    "MRI 2 | Changed | Entry for Main PACS | PACS_MAIN at 10.10.0.12:104 | PACS_MAIN at 10.10.0.20:104",
+  ]
+  expect lost(tab) == ["Emergency CT (CT, Dose report)"] and checklists(tab).is_empty()
+  tab.click("Accept")
+  expect figures(tab) == ["8 of 11", "5", "13"]
+
+  tab.reload()
+  choose(tab, "Download a backup")
+  restored = open_tab("/devices", browser: "another")
+  restore(restored, last_download(tab))
+  fill_in_ct(tab, "Research", "Archive", "RESEARCH", "10.99.0.7")
+  tab.click("Save device")
+  for each_tab in [tab, restored] {
+    each_tab.visit("/devices/0")
+    expect each_tab.texts(css(".verdict .status")) == ["Leftover", "Stale", "Unknown"]
+  }
+
+  offer(tab, "address books", real_books)
+  expect changes(tab) == [
+    "Emergency CT | Added | Entry for Research |  | RESEARCH at 10.99.0.7:104",
+    "Emergency CT | Removed | Unknown entry | RESEARCH at 10.99.0.7:104 | ",
+  ]
+  tab.click("Accept")
+  tab.visit("/problems")
+  expect tab.is_visible("Research has no entry for Emergency CT, which has one for it.")
+  expect tab.count(css(".tasks > li")) == 5
+}
+
+const gateway_book = """
+  Device,For,AE title,Host,Port,Forwards
+  Harbour Gateway,Harbour X-ray,HBR_DX1,10.40.1.41,104,
+  Harbour Gateway,Screening Van,HBR_MG_VAN,10.40.1.52,104,
+  Harbour Gateway,Brigid Router 2,BRG_ROUTER2,10.30.0.6,11112,Yes
+  """
+
+test "an import can't drop forwarding that a checklist awaits, and confirms none of its edits" {
+  tab = open_tab("/checklists/0")
+  offer(tab, "address books", gateway_book)
+  expect errors(tab) == [
+    "Row 2: Harbour Gateway can’t drop the entry for Brigid Router. The checklist “{replacement[0]}” has yet to take over its forwarding.",
+  ]
+
+  drop(tab, "{gateway_book}\nHarbour Gateway,Brigid Router,BRG_ROUTER,10.30.0.5,11112,")
+  expect changes(tab) == [
+    "Harbour Gateway | Added | Entry for Brigid Router 2 |  | BRG_ROUTER2 at 10.30.0.6:11112 Forwards: Yes",
+  ]
+  expect checklists(tab) == replacement and lost(tab).is_empty()
+  tab.click("Accept")
+  expect tab.texts(css(".progress")) == ["6 of 18 edits confirmed"]
+  tab.visit("/devices/11")
+  expect tab.texts(css(".entry small"))
+    == ["Forwards images to Brigid Router", "Forwards images to Brigid Router 2"]
+}
+
+test "a preview shows forwarding that would stop, and a note that would be cleared" {
+  tab = open_tab("/devices")
+  offer(tab, "address books", download(tab, "address books").replace("Yes", "No"))
+  expect changes(tab) == [
+    "Harbour Gateway | Changed | Entry for Brigid Router | BRG_ROUTER at 10.30.0.5:11112 Forwards: Yes | BRG_ROUTER at 10.30.0.5:11112 Forwards: No",
+  ]
+  expect lost(tab) == ["Harbour X-ray (X-ray)", "Screening Van (Mammography)"]
+  tab.click("Cancel")
+
+  devices = download(tab, "devices")
+  offer(tab, "devices", devices.replace("4.21,104,MR,In service,", "4.21,104,MR,In service,Room 4"))
+  tab.click("Accept")
+  offer(tab, "devices", devices)
+  expect changes(tab) == ["MRI 1 | Changed | Device | Notes: Room 4 | No notes"]
+}
+
+test "where two devices share an AE title, the address or For has to say which is meant" {
+  tab = open_tab("/devices/1")
+  tab.click("Edit")
+  tab.type("AE title", "RIV_MR2")
+  tab.click("Save device")
+  start = "Device,For,AE title,Host,Port\nCardiology Archive"
+  offer(tab, "address books", "{start},,RIV_MR2,10.20.4.22,104")
+  expect changes(tab)[1]
+    == "Cardiology Archive | Added | Entry for MRI 2 |  | RIV_MR2 at 10.20.4.22:104"
+  tab.click("Cancel")
+
+  offer(tab, "address books", "{start},,RIV_MR2,10.20.4.99,104")
+  expect errors(tab)
+    == ["Row 2: RIV_MR2 at 10.20.4.99:104 could be for MRI 1 or MRI 2. Say which under For."]
+  drop(tab, "{start},MRI 1,RIV_MR2,10.20.4.99,104")
+  tab.click("Accept")
+  expect tab.texts(css("tbody .settings"))[0] == "RIV_MR2 10.20.4.99:104"
+}
+
+test "a change that this tab hasn't heard of also stops a preview from being accepted" {
+  tab = open_tab("/devices")
+  offer(tab, "devices", two_devices)
+  emptied = `{"register":{"network":{"devices":[]},"plans":[]}}`
+  tab.store(:unsent, "register", emptied, is_heard: false)
+  tab.click("Accept")
+  expect tab.is_visible(css(".refusal")) and tab.stored(:unsent, "register") == emptied
+  expect tab.has_text(css(".tally"), "2 added, 0 changed, 0 removed.")
 }
