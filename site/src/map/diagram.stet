@@ -1,6 +1,6 @@
 // Lays the network out from left to right: each site's scanners and routers in a band, and then the
 // archives. Every scanner and router has a row to itself, which leaves the way clear for its wires.
-import ../rules/devices { Device, DeviceId, ids_of, sites_of }
+import ../rules/devices { Device, DeviceId, Kind, ids_of, sites_of }
 import ../rules/traces { receivers_of }
 
 pub const diagram_width = 1040
@@ -25,17 +25,33 @@ pub type Diagram {
   pub readonly bands: List<Band> = [],
   pub readonly wires: List<Wire>,
   pub readonly height: Int = 0,
+  shown: Set<DeviceId>,
   router_columns: Int,
 }
 
-pub fn Diagram.new(devices: [Device]) -> Diagram {
-  wires = wires_of(devices)
-  depths = router_depths(devices, wires)
-  var diagram = Diagram { wires, router_columns: (depths.values().max() else -1) + 1 }
-  for site in sites_of(devices) { diagram.add_band(devices, site, depths) }
+// With a site, it has that site's devices and whatever their wires lead on to.
+pub fn Diagram.new(devices: [Device], site: Str? = none) -> Diagram {
+  all_wires = wires_of(devices)
+  shown = Set.of(spread(ids_at(devices, site), all_wires))
+  wires = all_wires.filter(wire => shown.has(wire.from))
+  depths = router_depths(ids_of(devices, :router).filter(id => shown.has(id)), wires)
+  var diagram = Diagram { shown, wires, router_columns: (depths.values().max() else -1) + 1 }
+  for name in sites_of(devices).sorted_by(name => name != site) {
+    diagram.add_band(devices, name, depths)
+  }
 
   diagram.add_archives(devices)
   diagram
+}
+
+fn ids_at(devices: [Device], site: Str?) -> List<DeviceId> {
+  List
+    .filled_by(devices.size, id => id)
+    .filter(id => not devices[id].is_retired and (site is none or site == devices[id].profile.site))
+}
+
+fn Diagram.shown_of(self, devices: [Device], kind: Kind) -> List<DeviceId> {
+  ids_of(devices, kind).filter(id => @shown.has(id))
 }
 
 fn wires_of(devices: [Device]) -> List<Wire> {
@@ -47,8 +63,8 @@ fn wires_of(devices: [Device]) -> List<Wire> {
 
 // How many columns each router is drawn from the last. It goes to the left of those that it
 // forwards to, as far as the columns allow.
-fn router_depths(devices: [Device], wires: [Wire]) -> Map<DeviceId, Int> {
-  var depths = Map.of(ids_of(devices, :router), id => (id, 0))
+fn router_depths(routers: [DeviceId], wires: [Wire]) -> Map<DeviceId, Int> {
+  var depths = Map.of(routers, id => (id, 0))
   for _ in 1..most_router_columns {
     for wire in wires {
       if depths.get(wire.from) is some(from) and depths.get(wire.to) is some(to) {
@@ -70,8 +86,8 @@ fn Diagram.column_x(self, column: Int) -> Int { margin + column * @column_pitch(
 pub fn Diagram.band_width(self) -> Int { @column_x(@router_columns) + box_width + margin }
 
 fn Diagram.add_band(edit self, devices: [Device], site: Str, depths: Map<DeviceId, Int>) {
-  scanners = ids_of(devices, :scanner).filter(id => devices[id].profile.site == site)
-  routers = ids_of(devices, :router).filter(id => devices[id].profile.site == site)
+  scanners = @shown_of(devices, :scanner).filter(id => devices[id].profile.site == site)
+  routers = @shown_of(devices, :router).filter(id => devices[id].profile.site == site)
   half = (scanners.size + 1) / 2
   rows = scanners[..half] + routers + scanners[half..]
   if rows.is_empty() { return }
@@ -92,7 +108,7 @@ fn Diagram.add_band(edit self, devices: [Device], site: Str, depths: Map<DeviceI
 
 // Each archive goes level with the devices that send to it, or as near as there's room.
 fn Diagram.add_archives(edit self, devices: [Device]) {
-  wishes = ids_of(devices, :archive).map(id => (@level_of_senders(id), id)).sorted()
+  wishes = @shown_of(devices, :archive).map(id => (@level_of_senders(id), id)).sorted()
   var free_from = archive_pitch / 2
   for (wish, id) in wishes {
     y = max(wish, free_from)
@@ -108,7 +124,7 @@ fn Diagram.level_of_senders(self, id: DeviceId) -> Int {
 }
 
 pub fn Diagram.spot(self, id: DeviceId) -> Spot {
-  @spots.get(id) else panic("every device in service has a spot")
+  @spots.get(id) else panic("every device that's shown has a spot")
 }
 
 // The SVG path of a wire, which runs along its sender's row and bends just before its receiver.
@@ -128,12 +144,12 @@ fn Diagram.offset_of(self, wire: Wire) -> Int {
 
 // A device, with everything upstream and downstream of it.
 pub fn Diagram.lineage(self, id: DeviceId) -> Set<DeviceId> {
-  upstream = spread(id, @wires.map(wire => Wire { from: wire.to, to: wire.from }))
-  Set.of(spread(id, @wires) + upstream)
+  upstream = spread([id], @wires.map(wire => Wire { from: wire.to, to: wire.from }))
+  Set.of(spread([id], @wires) + upstream)
 }
 
-fn spread(start: DeviceId, wires: [Wire]) -> List<DeviceId> {
-  var found: List<DeviceId> = [start], next = 0
+fn spread(starts: [DeviceId], wires: [Wire]) -> List<DeviceId> {
+  var found: List<DeviceId> = copy starts, next = 0
   while next < found.size {
     for wire in wires {
       if wire.from == found[next] and not found.has(wire.to) { found.push(wire.to) }

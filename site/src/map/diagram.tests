@@ -19,6 +19,17 @@ test "a device's lineage leaves out the other senders to its archive" {
   expect diagram.lineage(1) == Set.of([0, 1, 2])
 }
 
+test "a site's lines are followed onward, even if they're broken, and never back" {
+  kinds: List<Kind> = [:scanner, :router, :router, :archive, :scanner, :archive, :archive]
+  var devices = connected(kinds, [(0, 1), (1, 2), (2, 3), (4, 1), (4, 5), (0, 6)])
+  devices[0].profile.site = "South"
+  devices[0].book.clear()
+  devices[6].is_retired = true
+  diagram = Diagram(devices, "South")
+  expect diagram.spots.keys().sorted() == [0, 1, 2, 3] and diagram.wires.size == 3
+  expect diagram.bands.map(band => band.site) == ["South", "North"]
+}
+
 test "boxes stay inside the picture and never overlap" (
   kinds: List<(Kind, Bool)>,
   links: List<(u8, u8)>,
@@ -32,8 +43,9 @@ test "boxes stay inside the picture and never overlap" (
     if from != to and from < devices.size and to < devices.size { connect(edit devices, from, to) }
   }
 
-  diagram = Diagram(devices)
-  expect diagram.spots.size == devices.size
+  expect Diagram(devices).spots.size == devices.size
+  diagram = if each(false, true) { Diagram(devices, "South") } else { Diagram(devices) }
+  expect diagram.wires.all(wire => diagram.spots.has(wire.from) and diagram.spots.has(wire.to))
   for id, spot in diagram.spots {
     height = if devices[id].is_a(:archive) { archive_height } else { box_height }
     expect spot.x + box_width <= diagram_width

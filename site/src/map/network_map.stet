@@ -9,9 +9,9 @@ import ./scenario { Look, Scenario }
 
 const longest_label = 19
 
-pub view NetworkMap(scenario: Scenario) {
+pub view NetworkMap(scenario: Scenario, site: Str?) {
   var pointed_at: DeviceId? = none
-  live diagram = Diagram(store.devices)
+  live diagram = Diagram(store.devices, site)
   live lineage = @pointed_at.map(id => @diagram.lineage(id))
 
   fn is_dimmed(id: DeviceId) -> Bool { @lineage is some(ids) and not ids.has(id) }

@@ -18,6 +18,7 @@
 .outage { display: flex; flex-wrap: wrap; justify-content: space-between; gap: 0.25rem 1rem; max-width: none }
 
 @media (max-width: 48rem) {
-  .map-panel .row { flex: 1 1 100%; flex-wrap: nowrap; min-width: 0 }
+  .map-panel .row { flex: 1 1 100%; min-width: 0 }
   .map-panel select { flex: 1 1 0; min-width: 0 }
+  .map-panel select:first-child { flex-basis: 100% }
 }

@@ -69,6 +69,9 @@ view Figures() {
 view MapPanel() {
   var image: ImageType? = none
   var chosen: DeviceId? = none
+  var chosen_site: Text? = none
+  live sites = sites_of(store.devices)
+  live site = @sites.first_where(name => @chosen_site == name)
   live servers = ids_of(store.devices, :router) + ids_of(store.devices, :archive)
   live down = @servers.first_where(id => @chosen == id)
   live scenario = Scenario(store.devices, @image, @down)
@@ -77,6 +80,10 @@ view MapPanel() {
     <header>
       <Legend/>
       <div class="row no-print">
+        <select aria-label="Site on the map" value={@site} on.change={@chosen_site = value}>
+          <option value="">"All sites"</option>
+          for name in @sites { <option value={name}>{name}</option> }
+        </select>
         <select aria-label="Image type" value={edit @image}>
           <option value="">"All image types"</option>
           for choice in ImageType.all { <option value={choice.name}>{choice.label}</option> }
@@ -92,7 +99,7 @@ view MapPanel() {
     if @down is some(id) {
       <OutageNote id={id} image={@image} on.end={@chosen = none}/>
     }
-    <NetworkMap scenario={@scenario}/>
+    <NetworkMap scenario={@scenario} site={@site} key={@site else ""}/>
   </section>
 }
 

@@ -1,4 +1,6 @@
+import json
 import test_tabs { BrowserTab, css, open_tab }
+import ../example { example_register }
 
 with test_tabs
 
@@ -71,4 +73,35 @@ test "a trial outage counts only the image type that's chosen" {
   expect tab.is_visible("Losing Brigid Router would cut off Breast Unit (Tomosynthesis).")
   tab.type("Image type", "CT")
   expect tab.is_visible("Losing Brigid Router would cut off nothing more.")
+}
+
+test "a site is shown with what its lines lead on to, under the whole group's figures" {
+  tab = open_tab("/")
+  tab.type("Site on the map", "Harbour Clinic")
+  expect boxes(tab, "").sorted() == [
+    "Breast Archive", "Brigid Router", "Harbour Gateway", "Harbour Ultrasound", "Harbour X-ray",
+    "Main PACS", "Screening Van",
+  ]
+  expect tab.count(css("path.wire")) == 6
+    and tab.texts(css(".figures strong")) == ["8 of 11", "4", "13"]
+
+  tab.type("Image type", "Tomosynthesis")
+  expect boxes(tab, ".broken") == ["Screening Van"]
+  tab.type("Image type", "All image types")
+  tab.type("Try an outage", "Brigid Router is down")
+  expect boxes(tab, ".down") == ["Brigid Router"]
+  expect boxes(tab, ".broken") == ["Harbour X-ray", "Harbour Ultrasound", "Screening Van"]
+
+  tab.type("Site on the map", "Data Centre")
+  expect boxes(tab, "") == ["Main PACS", "Breast Archive"]
+  tab.type("Site on the map", "All sites")
+  expect tab.count(css(".box")) == 17
+}
+
+test "the map goes back to all sites if the chosen one goes" {
+  tab = open_tab("/")
+  tab.type("Site on the map", "Harbour Clinic")
+  elsewhere = json.encode(example_register()).replace("Harbour Clinic", "Quay Clinic")
+  tab.store(:unsent, "register", `{"register":` + elsewhere + "}")
+  expect tab.count(css(".box")) == 17 and tab.value("Site on the map") == ""
 }
