@@ -5,11 +5,11 @@ import ../rules/traces { receivers_of }
 
 pub const diagram_width = 1040
 pub const box_width = 168
-pub const box_height = 28
-pub const archive_height = 46
+pub const box_height = 32
+pub const archive_height = 50
 
 const margin = 14
-const row_height = 34
+const row_height = 37
 const band_heading = 28
 const band_gap = 10
 const archive_pitch = 64

@@ -10,8 +10,8 @@ test "images run from left to right" {
 
 test "a wire starts at its sender's right edge and ends at its receiver's left" {
   diagram = Diagram(connected([:scanner, :archive], [(0, 1)]))
-  expect diagram.spot(0) == Spot { x: 14, y: 45 } and diagram.spot(1) == Spot { x: 858, y: 45 }
-  expect diagram.path_of(diagram.wires[0]) == "M182 45 H182 C520 45 520 45 858 45"
+  expect diagram.spot(0) == Spot { x: 14, y: 46 } and diagram.spot(1) == Spot { x: 858, y: 46 }
+  expect diagram.path_of(diagram.wires[0]) == "M182 46 H182 C520 46 520 46 858 46"
 }
 
 test "a device's lineage leaves out the other senders to its archive" {

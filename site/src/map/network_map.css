@@ -10,8 +10,10 @@ svg { width: 100%; height: auto; overflow: visible; font-size: 12.5px }
 
 .box { color: var(--muted-foreground); text-decoration: none }
 .box rect { fill: var(--card); stroke: var(--input) }
-.box text { fill: var(--foreground); font-weight: 600 }
-.box .place { fill: var(--muted-foreground); font-size: 11px; font-weight: 400 }
+.label { display: grid; align-content: center; height: 100%; color: var(--foreground); line-height: 14px }
+.label > * { overflow: hidden }
+.name { display: -webkit-box; -webkit-box-orient: vertical; -webkit-line-clamp: 2; overflow-wrap: anywhere; font-weight: 600 }
+.place { color: var(--muted-foreground); font-size: 11px; white-space: nowrap; text-overflow: ellipsis }
 .box :global(svg) { width: 24px; height: 24px }
 .box:is(:hover, :focus-visible) rect { stroke-width: 2 }
 
@@ -19,7 +21,7 @@ svg { width: 100%; height: auto; overflow: visible; font-size: 12.5px }
 .box.router rect { fill: var(--selected); stroke: var(--chart-1) }
 .box.archive.working { color: var(--primary-foreground) }
 .box.archive.working rect { fill: var(--primary); stroke: var(--primary) }
-.box.archive.working text { fill: var(--primary-foreground) }
+.box.archive.working .label > * { color: var(--primary-foreground) }
 
 .box.partly { color: var(--warning) }
 .box.partly rect { fill: var(--warning-soft); stroke: var(--warning-mark) }
@@ -28,7 +30,7 @@ svg { width: 100%; height: auto; overflow: visible; font-size: 12.5px }
 .box.idle { opacity: 0.45 }
 .box.down { color: var(--muted-foreground) }
 .box.down rect { fill: var(--card); stroke: var(--muted-foreground); stroke-dasharray: 3 3 }
-.box.down text:not(.place) { text-decoration: line-through }
+.box.down .name { text-decoration: line-through }
 
 .wire.dimmed { opacity: 0.1 }
 .box.dimmed { opacity: 0.3 }

@@ -7,8 +7,6 @@ import ../store
 import ./diagram { Diagram, Spot, Wire, archive_height, box_height, box_width, diagram_width }
 import ./scenario { Look, Scenario }
 
-const longest_label = 19
-
 pub view NetworkMap(scenario: Scenario, site: Str?) {
   var pointed_at: DeviceId? = none
   live diagram = Diagram(store.devices, site)
@@ -85,26 +83,15 @@ view DeviceBox(id: DeviceId, spot: Spot, look: Look, is_dimmed: Bool, on.point: 
         rx={if device.is_a(:router) { 14 } else { 6 }}
       />
       <g transform="translate(9 -8) scale(0.66)"><Icon name={icon_of(device.profile.kind)}/></g>
-      <text x="32" y={if is_archive { -3 } else { 4 }}>
-        {shortened(device.name())}
-      </text>
-      if is_archive {
-        <text class="place" x="32" y="13">{shortened(device.profile.site)}</text>
-      }
+      // SVG text doesn't wrap or clip itself, and only the browser knows how wide a name is.
+      <foreignObject x="32" y={-height / 2} width={box_width - 40} height={height}>
+        <div class="label">
+          <div class="name">{device.name()}</div>
+          if is_archive { <div class="place">{device.profile.site}</div> }
+        </div>
+      </foreignObject>
     </a>
   </g>
-}
-
-// SVG text doesn't wrap or clip itself.
-fn shortened(name: Str) -> Text {
-  if name.char_count() <= longest_label { return name }
-
-  var short = ""
-  for char in name.chars {
-    if short.char_count() < longest_label - 1 { short.push_char(char) }
-  }
-
-  "{short}…"
 }
 
 pub view Legend() {

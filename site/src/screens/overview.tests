@@ -1,10 +1,13 @@
 import json
 import test_tabs { BrowserTab, css, open_tab }
 import ../example { example_register }
+import ../helpers { open_saved }
+import ../rules/fixtures { connected, network_of }
+import ../rules/register { Register }
 
 with test_tabs
 
-fn boxes(tab: BrowserTab, look: Str) -> List<Text> { tab.texts(css(".box{look} text:not(.place)")) }
+fn boxes(tab: BrowserTab, look: Str) -> List<Text> { tab.texts(css(".box{look} .name")) }
 
 fn has_wire(tab: BrowserTab, label: Str) -> Bool {
   tab.count(css("path[aria-label='{label}']")) == 1
@@ -104,4 +107,29 @@ test "the map goes back to all sites if the chosen one goes" {
   elsewhere = json.encode(example_register()).replace("Harbour Clinic", "Quay Clinic")
   tab.store(:unsent, "register", `{"register":` + elsewhere + "}")
   expect tab.count(css(".box")) == 17 and tab.value("Site on the map") == ""
+}
+
+fn with_wide_names() -> Register {
+  var devices = connected([:scanner, :scanner, :router, :archive], [(0, 2), (1, 2), (2, 3)])
+  devices[0].profile.name = "H1 Mammography room 4"
+  devices[1].profile.name = "W".repeat(60)
+  devices[2].profile.name = "The gateway in the basement of the old maternity wing"
+  devices[3].profile.name = "Mammography and Tomosynthesis Archive"
+  devices[3].profile.site = "WOMEN’S AND CHILDREN’S HOSPITAL"
+  Register(network_of(devices))
+}
+
+test "a wide name stays inside its box" {
+  tab = open_saved(with_wide_names(), "/")
+  tab.resize(1360, 1000)
+  expect boxes(tab, "")[0] == "H1 Mammography room 4"
+  (frames, labels) = (tab.bounding_boxes(css(".box > rect")), tab.bounding_boxes(css(".box .name")))
+  expect frames.size == 4 and labels.size == 4
+  for at, label in labels {
+    frame = frames[at]
+    expect frame.x <= label.x and label.x + label.width <= frame.x + frame.width
+    expect frame.y <= label.y and label.y + label.height <= frame.y + frame.height
+  }
+
+  expect not tab.overflows_horizontally(css(".name", text: "W".repeat(60)))
 }
