@@ -9,6 +9,7 @@ pub const box_height = 32
 pub const archive_height = 50
 
 const margin = 14
+const least_column_gap = 34
 const row_height = 37
 const band_heading = 28
 const band_gap = 10
@@ -24,18 +25,22 @@ pub type Diagram {
   pub readonly spots: Map<DeviceId, Spot> = Map(),
   pub readonly bands: List<Band> = [],
   pub readonly wires: List<Wire>,
+  pub readonly width: Int,
   pub readonly height: Int = 0,
   shown: Set<DeviceId>,
   router_columns: Int,
 }
 
-// With a site, it has that site's devices and whatever their wires lead on to.
-pub fn Diagram.new(devices: [Device], site: Str? = none) -> Diagram {
+// With a site, it has that site's devices and whatever their wires lead on to. It's as wide as the
+// `room`, unless its columns need more.
+pub fn Diagram.new(devices: [Device], site: Str? = none, room: Int = diagram_width) -> Diagram {
   all_wires = wires_of(devices)
   shown = Set.of(spread(ids_at(devices, site), all_wires))
   wires = all_wires.filter(wire => shown.has(wire.from))
   depths = router_depths(ids_of(devices, :router).filter(id => shown.has(id)), wires)
-  var diagram = Diagram { shown, wires, router_columns: (depths.values().max() else -1) + 1 }
+  router_columns = (depths.values().max() else -1) + 1
+  least_width = 2 * margin + box_width + (router_columns + 1) * (box_width + least_column_gap)
+  var diagram = Diagram { shown, wires, router_columns, width: max(room, least_width) }
   for name in sites_of(devices).sorted_by(name => name != site) {
     diagram.add_band(devices, name, depths)
   }
@@ -76,9 +81,7 @@ fn router_depths(routers: [DeviceId], wires: [Wire]) -> Map<DeviceId, Int> {
   depths
 }
 
-fn Diagram.column_pitch(self) -> Int {
-  (diagram_width - 2 * margin - box_width) / (@router_columns + 1)
-}
+fn Diagram.column_pitch(self) -> Int { (@width - 2 * margin - box_width) / (@router_columns + 1) }
 
 fn Diagram.column_x(self, column: Int) -> Int { margin + column * @column_pitch() }
 

@@ -44,11 +44,18 @@ test "boxes stay inside the picture and never overlap" (
   }
 
   expect Diagram(devices).spots.size == devices.size
-  diagram = if each(false, true) { Diagram(devices, "South") } else { Diagram(devices) }
+  room = each(diagram_width, 300)
+  diagram = if each(false, true) {
+    Diagram(devices, "South", room)
+  } else {
+    Diagram(devices, none, room)
+  }
+
+  expect diagram.width <= diagram_width
   expect diagram.wires.all(wire => diagram.spots.has(wire.from) and diagram.spots.has(wire.to))
   for id, spot in diagram.spots {
     height = if devices[id].is_a(:archive) { archive_height } else { box_height }
-    expect spot.x + box_width <= diagram_width
+    expect spot.x + box_width <= diagram.width
       and height / 2 <= spot.y <= diagram.height - height / 2
     expect diagram.spots.all(
       (other, there) => other == id

@@ -1,5 +1,11 @@
 svg { width: 100%; height: auto; overflow: visible; font-size: 12.5px }
 
+.scroller { overflow-x: auto }
+
+@media print {
+  .scroller > div { min-width: 0 !important }
+}
+
 .band { fill: var(--secondary); opacity: 0.6 }
 .site { fill: var(--muted-foreground); font-size: 11px; font-weight: 600; letter-spacing: 0.06em; text-transform: uppercase }
 

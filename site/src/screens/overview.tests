@@ -133,3 +133,20 @@ test "a wide name stays inside its box" {
 
   expect not tab.overflows_horizontally(css(".name", text: "W".repeat(60)))
 }
+
+// A name is 12.5 pixels high in a box of 168, so it's 11 or more in one of 148.
+test "on a phone the names are large enough to read, and the map scrolls to its archives" {
+  tab = open_tab("/")
+  (width, height) = each((360, 740), (932, 430))
+  tab.resize(width, height)
+  for site in ["All sites", "Riverside General", "Harbour Clinic"] {
+    tab.type("Site on the map", site)
+    frames = tab.bounding_boxes(css(".box > rect"))
+    expect frames.size >= 7 and frames.all(frame => frame.width >= 148.0)
+    expect not tab.overflows_horizontally(css("html"))
+  }
+
+  tab.scroll_by(css(".scroller"), 1000.0, 0.0)
+  archive = tab.bounding_box("Main PACS: working")
+  expect 0.0 <= archive.x and archive.x + archive.width <= F64(width)
+}
