@@ -163,7 +163,7 @@ nav .count { margin-inline-start: auto }
 .import-dialog .alert { display: block; max-width: none }
 .import-dialog ul { margin: 0; overflow-wrap: anywhere }
 .import-dialog .lost ul { columns: 16rem }
-.import-dialog td.lines { white-space: pre-line; overflow-wrap: anywhere }
+.import-dialog td.lines { white-space: pre-wrap; overflow-wrap: anywhere }
 
 @media print {
   .no-print, .tools { display: none !important }

@@ -67,7 +67,7 @@ pub view ImportDialog(kind: SheetKind, on.close) {
     aria-label="Import {kind.noun}"
     on.close={on.close()}
   >
-    <div class="stack">
+    <div class="stack" tabindex="-1">
       <h2>"Import {kind.noun}"</h2>
       if @complaint is some(message) {
         <p class="alert danger refusal" role="alert" tabindex="-1" autofocus key={@readings}>

@@ -1,4 +1,4 @@
-import test_tabs { BrowserTab, css, open_tab }
+import test_tabs { BrowserTab, becomes_true, css, open_tab }
 import ../helpers { choose, is_announced, last_download, restore, type_settings }
 
 with test_tabs
@@ -279,4 +279,47 @@ test "a change that this tab hasn't heard of also stops a preview from being acc
   tab.click("Accept")
   expect tab.is_visible(css(".refusal")) and tab.stored(:unsent, "register") == emptied
   expect tab.has_text(css(".tally"), "2 added, 0 changed, 0 removed.")
+}
+
+// Twenty sites each have a router and twenty scanners, and the routers send to two archives. The
+// address books don't say who their entries are for.
+fn large_sheets() -> (Text, Text) {
+  var devices = "Device,Site,Kind,AE title,Host,Port,Image types\n"
+  var books = "Device,AE title,Host,Port\n"
+  for id in 0..422 {
+    kind = if id < 2 { "Archive" } else if id < 22 { "Router" } else { "Scanner" }
+    site = if id < 2 { "Data Centre" } else { "Hospital {(id - 2) % 20}" }
+    devices.add("Device {id},{site},{kind},AE{id},host{id},104,\"CT, MR\"\n")
+    for peer in 0..22 {
+      if (2 <= id < 22 and peer < 2) or (id >= 22 and peer == 2 + (id - 2) % 20) {
+        books.add("Device {id},AE{peer},host{peer},104\nDevice {peer},AE{id},host{id},104\n")
+      }
+    }
+  }
+
+  (devices, books)
+}
+
+test "a group with hundreds of devices can be imported, and its changes searched" {
+  set_time_limit(180s)
+  (devices, books) = large_sheets()
+  tab = open_tab("/")
+  choose(tab, "Start an empty register")
+  offer(tab, "devices", devices.replace(",104,", ",0,"))
+  expect errors(tab).size == 422
+  drop(tab, devices)
+  tab.click("Accept")
+  offer(tab, "address books", books)
+  expect tab.has_text(css(".tally"), "880 added, 0 changed, 0 removed.")
+  tab.type(css("dialog input[type=search]"), "host421")
+  expect becomes_true(5s, () => changes(tab).size == 1)
+  expect changes(tab) == ["Device 21 | Added | Entry for Device 421 |  | AE421 at host421:104"]
+  tab.click("Accept")
+
+  tab.visit("/")
+  expect figures(tab) == ["400 of 400", "0", "0"]
+  tab.type("Site on the map", "Hospital 7")
+  expect tab.count(css(".box")) == 23
+  offer(tab, "devices", devices.replace(",host0,", ",moved0,").replace(",host1,", ",moved1,"))
+  expect lost(tab).size == 400
 }

@@ -84,6 +84,9 @@ fn entry_text(shown: Entry?, other: Entry?) -> Text {
   "{entry.settings.summary()}\nForwards: {if entry.forwards { "Yes" } else { "No" }}"
 }
 
+// A longer list can be searched, or narrowed to what would be removed.
+const many_rows = 10
+
 pub view PreviewPanel(preview: Preview) {
   live devices = preview.after.network.devices
   live rows =
@@ -122,6 +125,7 @@ pub view PreviewPanel(preview: Preview) {
       </ul>
     </div>
   }
+  if @rows.size > many_rows { <data_table.Toolbar table={@table}/> }
   <data_table.Table table={@table} label="Changes" class="in-pane">
     view cell(row, field) {
       match field {
