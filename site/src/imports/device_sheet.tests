@@ -2,7 +2,6 @@ import ../example { example_register }
 import ../rules/fixtures { unconnected }
 import ../rules/settings { Settings, read_ae_title }
 import ../sheets { inventory_sheet }
-import ./rows { Rejection }
 
 const headings = "Device,Site,Kind,AE title,Host,Port,Image types"
 const mri_1 = "MRI 1,Riverside General,Scanner,RIV_MR1,10.20.4.21,104,MR"

@@ -54,7 +54,9 @@ pub data Row { number: Int, cells: Map<Column, Text> }
 
 pub fn Row.cell(self, column: Column) -> Str { @cells.get(column) else "" }
 
-pub fn Row.says(self, column: Column, word: Str) -> Bool { name_key(@cell(column)) == name_key(word) }
+pub fn Row.says(self, column: Column, word: Str) -> Bool {
+  name_key(@cell(column)) == name_key(word)
+}
 
 pub fn Row.settings(self) -> SettingsDraft {
   SettingsDraft { ae_title: @cell(:ae_title), host: @cell(:host), port: @cell(:port) }

@@ -8,7 +8,9 @@ pub fn best_matches(devices: [Device], entry: Settings) -> List<DeviceId> {
   claim result.all_distinct(id => id)
 
   ids = List.filled_by(devices.size, id => id)
-  for clue in Clue.all {
+  for at, clue in Clue.all {
+    invariant every device in devices { likeness(device, entry) <= 3 - at }
+
     fitting = ids.filter(id => clue.fits(devices[id].profile.settings, entry))
     in_service = fitting.filter(id => not devices[id].is_retired)
     if not in_service.is_empty() { return in_service }

@@ -62,6 +62,14 @@ pub fn Preview.accept(self, edit register: Register) {
   claim succeeds == (old register == @before)
   claim if succeeds { identical(register, @after) } else { identical(register, old register) }
 
+  // It's altered in just the ways that were shown.
+  claim if succeeds {
+    every alteration: Alteration {
+      @alterations.has(alteration)
+        == is_alteration(old register.network.devices, register.network.devices, alteration)
+    }
+  }
+
   if register != @before { fail Refusal.changed_elsewhere }
   register = @after
 }
@@ -104,25 +112,61 @@ fn alterations_between(before: [Device], after: [Device]) -> List<Alteration> {
 fn differences(was: Device, now: Device) -> List<Difference> {
   claim every difference: Difference { result.has(difference) == differs_by(was, now, difference) }
 
-  var found = List<Difference>()
+  var found = entry_differences(was, now) + unknown_differences(was, now)
   if was.profile != now.profile { found.push(:profile(was.profile, now.profile)) }
-  for peer, entry in was.book {
-    if now.book.get(peer) != entry { found.push(:entry(peer, entry, now.book.get(peer))) }
-  }
-
-  for peer, entry in now.book {
-    if not was.book.has(peer) { found.push(:entry(peer, none, entry)) }
-  }
-
-  for entry in was.unknown_entries {
-    if not now.unknown_entries.has(entry) { found.push(:unknown_removed(entry)) }
-  }
-
-  for entry in now.unknown_entries {
-    if not was.unknown_entries.has(entry) { found.push(:unknown_added(entry)) }
-  }
 
   found
+}
+
+fn entry_differences(was: Device, now: Device) -> List<Difference> {
+  claim every difference: Difference {
+    result.has(difference) == (difference is :entry(_, _, _) and differs_by(was, now, difference))
+  }
+
+  peers = was.book.keys() + now.book.keys().filter(peer => not was.book.has(peer))
+  peers
+    .filter(peer => was.book.get(peer) != now.book.get(peer))
+    .map(peer => Difference.entry(peer, was.book.get(peer), now.book.get(peer)))
+}
+
+fn unknown_differences(was: Device, now: Device) -> List<Difference> {
+  claim every difference: Difference {
+    result.has(difference)
+      == (difference is :unknown_added(_) | :unknown_removed(_)
+        and differs_by(was, now, difference))
+  }
+
+  only_in(was, now).map(entry => Difference.unknown_removed(entry))
+    + only_in(now, was).map(entry => Difference.unknown_added(entry))
+}
+
+fn only_in(device: Device, other: Device) -> List<Settings> {
+  claim every entry in result {
+    device.unknown_entries.has(entry) and not other.unknown_entries.has(entry)
+  }
+
+  claim every entry in device.unknown_entries {
+    result.has(entry) or other.unknown_entries.has(entry)
+  }
+
+  device.unknown_entries.difference(other.unknown_entries).keys()
+}
+
+// Nothing that a device records can change unseen. An import leaves its state alone.
+pub proof fn no_difference_means_equal(was: Device, now: Device) {
+  require every difference: Difference { not differs_by(was, now, difference) }
+  require was.is_retired == now.is_retired
+  claim was == now
+
+  prove not differs_by(was, now, :profile(was.profile, now.profile))
+  prove every peer: DeviceId {
+    not differs_by(was, now, :entry(peer, was.book.get(peer), now.book.get(peer)))
+  }
+
+  prove every entry: Settings {
+    not differs_by(was, now, :unknown_added(entry))
+      and not differs_by(was, now, :unknown_removed(entry))
+  }
 }
 
 spec fn has_other_edits(before: [Device], after: [Device], plan: Plan) -> Bool {

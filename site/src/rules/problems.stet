@@ -152,8 +152,13 @@ pub fn find_unknown_entries(devices: [Device]) -> List<UnknownEntry> {
 
   var entries = Set<UnknownEntry>()
   for id, device in devices {
+    invariant every entry: UnknownEntry {
+      entries.has(entry) == (entry.device < id and is_unknown(devices, entry))
+    }
+
     if device.is_retired { continue }
-    for settings in device.unknown_entries { entries.add(UnknownEntry { device: id, settings }) }
+    entries.extend(device.unknown_entries.keys()
+      .map(settings => UnknownEntry { device: id, settings }))
   }
 
   entries.keys()

@@ -174,8 +174,18 @@ pub fn Register.take_in(edit self, sheet: Import) {
   }
 
   for owner, device in @network.devices {
+    invariant every earlier in 0..owner {
+      every peer: DeviceId {
+        not is_dropped_early(@network.devices, @plans, sheet, earlier, peer)
+      }
+    }
+
     book = sheet.books.get(owner) else continue
     for peer, _ in device.book {
+      invariant every seen: DeviceId {
+        _rest.has(seen) or not is_dropped_early(@network.devices, @plans, sheet, owner, seen)
+      }
+
       if not book.entries.has(peer) and @plan_awaiting(owner, peer) is some(plan) {
         fail Refusal.awaits_takeover(plan)
       }
@@ -186,12 +196,20 @@ pub fn Register.take_in(edit self, sheet: Import) {
 }
 
 spec fn drops_awaited(devices: [Device], plans: [Plan], sheet: Import) -> Bool {
-  any owner, book in sheet.books {
-    any peer: DeviceId {
-      not book.entries.has(peer)
-        and any plan in plans { awaits_takeover(devices, plan, owner, peer) }
-    }
+  any owner in 0..devices.size {
+    any peer: DeviceId { is_dropped_early(devices, plans, sheet, owner, peer) }
   }
+}
+
+spec fn is_dropped_early(
+  devices: [Device],
+  plans: [Plan],
+  sheet: Import,
+  owner: DeviceId,
+  peer: DeviceId,
+) -> Bool {
+  sheet.books.get(owner)?.entries.has(peer) == false
+    and any plan in plans { awaits_takeover(devices, plan, owner, peer) }
 }
 
 // The checklist that keeps an entry from being removed.
