@@ -1,4 +1,6 @@
+import json
 import test_tabs { BrowserTab, becomes_true, css, open_tab }
+import ../example { example_register }
 import ../helpers { choose, is_announced, last_download, restore, type_settings }
 
 with test_tabs
@@ -279,6 +281,15 @@ test "a change that this tab hasn't heard of also stops a preview from being acc
   tab.click("Accept")
   expect tab.is_visible(css(".refusal")) and tab.stored(:unsent, "register") == emptied
   expect tab.has_text(css(".tally"), "2 added, 0 changed, 0 removed.")
+}
+
+test "a download has a change that this tab hasn't heard of, so importing it changes nothing" {
+  noun = each("devices", "address books")
+  tab = open_tab("/devices")
+  moved = json.encode(example_register()).replace("10.10.0.20", "10.10.0.21")
+  tab.store(:unsent, "register", `{"register":` + moved + "}", is_heard: false)
+  offer(tab, noun, download(tab, noun))
+  expect tab.is_visible(no_change)
 }
 
 // Twenty sites each have a router and twenty scanners, and the routers send to two archives. The

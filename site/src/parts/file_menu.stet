@@ -7,6 +7,7 @@ import uploads
 import widgets/dialog
 import widgets/menus { Menu, MenuItem }
 import ../imports/import_dialog { ImportDialog, SheetKind }
+import ../rules/devices { Device }
 import ../rules/register { Register }
 import ../sheets { address_book_sheet, inventory_sheet }
 import ../store
@@ -21,10 +22,10 @@ pub view FileMenu() {
     }
     <MenuItem on.click={download_newest()}>"Download a backup"</MenuItem>
     <MenuItem on.click={@is_restoring = true}>"Restore a backup…"</MenuItem>
-    <MenuItem on.click={download("devices.csv", inventory_sheet(store.devices))}>
+    <MenuItem on.click={download_sheet("devices.csv", inventory_sheet)}>
       "Download the devices as CSV"
     </MenuItem>
-    <MenuItem on.click={download("address-books.csv", address_book_sheet(store.devices))}>
+    <MenuItem on.click={download_sheet("address-books.csv", address_book_sheet)}>
       "Download the address books as CSV"
     </MenuItem>
     for kind in SheetKind.all {
@@ -52,6 +53,12 @@ fn download_backup(register: Register) {
 fn download_newest() {
   store.catch_up()
   download_backup(store.register)
+}
+
+// A sheet that had missed another tab's save would undo it when it was imported.
+fn download_sheet(name: Str, write: fn([Device]) -> Text) {
+  store.catch_up()
+  download(name, write(store.devices))
 }
 
 fn download_unread() { download("unreadable-register.json", store.unread_text()) }
