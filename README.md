@@ -18,18 +18,19 @@ Serve site/dist at the top of a site, from a host that answers unknown paths wit
 
 The first visit shows a made-up hospital group. Choose **Start your own register** when you're ready.
 
-- **Overview** is a map of the network. Point at a device to pick out its paths, show one image
-  type, or try an outage to see who would be cut off.
+- **Overview** is a map of the network. Point at a device to pick out its paths, show one site or
+  one image type, or try an outage to see who would be cut off. On a phone it scrolls sideways.
 - **Devices** is the inventory. Open a device to record its address book, or to edit, move, replace
   or retire it.
 - **Problems** lists stale, one-sided and leftover entries by site, with what each should say. It
-  also finds devices that share an address, connected ones that share no image type, and forwarding
-  loops.
+  also finds devices that share an address, connected ones that share no image type, forwarding
+  loops, and imported entries that match no device.
 - **Paths** follows each type of image from each scanner to an archive, or to where it stops and why.
 - **Checklists** has the edits for each move or replacement, by site, to confirm, print or download.
 
 Ctrl+K finds a device by name, AE title or address, and Ctrl+Z undoes a change. The register is kept
-in this browser only, so use **File** to download a backup or to take it to another computer.
+in this browser only, so use **File** to download a backup or to take it to another computer. **File**
+also downloads and imports the devices and their address books as spreadsheets.
 
 ## The rules
 
@@ -95,6 +96,7 @@ Where the brief was silent, the page decides as follows.
   its next save. A saved register that can't be read stays under **File**, to download.
 - With a site chosen, the map shows that site's devices, and the routers and archives that their lines
   lead on to, working or broken. The figures and a trial outage's warning stay those of the whole group.
+  A name that's too wide for its box wraps, and is cut short after two lines.
 
 ### Importing
 
@@ -129,7 +131,8 @@ value that a form would refuse, these are errors:
 - A column that's missing or is there twice, or a device twice in Devices.
 - Changing an existing device's State, or anything about a retired one, including its book.
 - In Address books, a name that isn't in the register, an entry for the device itself, or two in one book
-  for one device. That goes for a fresh download too, if an unknown entry has come to match that way.
+  for one device. So a fresh download is refused if an unknown entry has come to match a device that its
+  book already lists, or its own, or to tie. Remove that entry, or say who it's for.
 - Dropping an entry that can't, before the import, be removed by hand.
 - A name that two devices have, as they can after a hand-edited backup.
 
@@ -164,7 +167,8 @@ These hold for any register, by the claims in site/src/rules.
 - Editing a device, or putting it back in service, changes no other device and no address book, so an
   entry that it makes stale stays stale (network.stet, register.stet).
 - The list of problems has every problem of the six kinds once, and nothing else. If it's empty, each
-  entry of a device in service is half of a connection that works for some image type (problems.stet).
+  entry that a device in service has for another is half of a connection that works for some image type.
+  A second list has just the unknown entries of the devices in service, each once (problems.stet).
 - An entry is listed as a loop exactly when it's marked as forwarding between two routers in service, and
   a chain of such entries leads back to its own router (loops.stet, problems.stet).
 - A suggested fix mends its problem and cuts no scanner off, and an entry that it corrects forwards as
@@ -207,12 +211,33 @@ These hold for any register, by the claims in site/src/rules.
 - No method drops a confirmation or changes a checklist that's closed. If no device is in two open
   checklists, no method puts one there (register.stet).
 
+**Imports**
+
+These start from what a sheet has been read as saying. Reading it is only tested.
+
+- A preview lists a new device, a changed one, or an entry that's added, changed or removed, exactly when
+  the import would make that change, with its old and new values. Nothing that a device records can
+  change without being listed (previews.stet).
+- It names just the scanners' image types that would be cut off, and just the open checklists that would
+  have other edits left (previews.stet).
+- Accepting is refused exactly when the register differs from the one that was previewed, and then changes
+  nothing. Otherwise it makes just the changes that were listed (previews.stet).
+- Each device and address book that an import gives is then as given, and no other has changed. No
+  existing device enters or leaves service, a retired one doesn't change, and no checklist gains a
+  confirmation (imports.stet, register.stet).
+- The register refuses an import that drops an entry whose forwarding is yet to be taken over
+  (register.stet).
+- The devices that are found for an entry's settings are just the best matches: by all three, the AE
+  title, and then the address, with those in service first at each step (matching.stet).
+- Only an import or a removal changes a device's unknown entries. A removal takes just that entry, and is
+  accepted exactly when it's there and its device is in service (register.stet).
+
 ### Where the proofs stop
 
 - They end at the lists that the rules hand to the screens. The words, the drawing, and passing the
   right register to the rules are only tested.
-- They're about the register's methods. Undo, Redo and the File menu swap the whole register, so
-  rules 2 and 3 don't bind them.
+- They're about the register's methods. Undo, Redo, a restored backup, the example and an empty register
+  swap the whole register, so rules 2 and 3 don't bind them.
 - They say nothing of a call that panics or never ends, as one does if it's asked about a device that
   isn't in the register. Some claims call `without`, `peers_of` and `destination`, or build settings,
   and assume that those return.
@@ -235,6 +260,9 @@ These hold for any register, by the claims in site/src/rules.
 - Reading settings, comparing names, saving and failing to, backups, spreadsheets, Undo, and working in
   two tabs, even where one has missed the other's save. Two tabs that save within a few milliseconds of
   each other can lose one change.
+- Reading a sheet: its encoding, columns, values and names, its errors and their rows, and so that an import
+  says what the sheet does. Address books are compared with a plain model on generated sheets. Rule 8 is
+  tested on generated registers. No file from Excel itself was tried.
 - That Problems withholds a fix that's held back, and that a refusal or a held edit names the right
   scanners, checklist, device or routers.
 - What the screens and the map show. The largest register that's tested has 422 devices.
@@ -243,8 +271,8 @@ These hold for any register, by the claims in site/src/rules.
 
 ## The code
 
-In site/src, rules/ has the rules and no views, store.stet has the saved state, and screens/, forms/,
-parts/ and map/ draw the page. Each file's tests are beside it.
+In site/src, rules/ has the rules and no views, store.stet has the saved state, imports/ reads and
+previews sheets, and screens/, forms/, parts/ and map/ draw the page. Each file's tests are beside it.
 
 The page uses Stet's look, icons, data table, zoomable, undo, uploads, dialogs, toasts, menus,
 tooltips, combobox and shortcuts. It leaves these parts that might have fitted:
@@ -252,6 +280,8 @@ tooltips, combobox and shortcuts. It leaves these parts that might have fitted:
 - **MultiSelect,** since ten image types are quicker to read and tick as checkboxes.
 - **diff_view,** since it compares lines or prose, and an entry is three short fields.
 - **tree_view,** since paths merge at routers and archives, and so aren't a tree.
-- **data_table for problems, paths and checklists,** since those are lists of sentences in a set
-  order, which shouldn't be re-sorted.
+- **data_table for problems, paths, checklists and a sheet's errors,** since those are lists of sentences
+  in a set order, which shouldn't be re-sorted.
+- **zoomable in a window under 960 pixels wide,** since it starts by shrinking the map to fit, which makes
+  the names too small. There the map scrolls sideways, and the browser's own pinch zooms it.
 - **tabs,** since each screen has its own address.
