@@ -23,10 +23,12 @@ test "each entry has a row, and so does an empty book, unless its device is reti
     connected([:scanner, :router, :router, :archive, :archive], [(0, 1), (1, 2), (2, 4)])
   devices[0].unknown_entries.add(Settings { ..settings_with(900), ae_title: "007" })
   devices[4].is_retired = true
-  expect address_book_sheet(devices).lines() == [
-    "\u{feff}Device,For,AE title,Host,Port,Forwards",
+  sheet = address_book_sheet(devices)
+  expect sheet.starts_with("\u{feff}")
+  expect sheet.lines() == [
+    "Device,For,AE title,Host,Port,Forwards",
     "Scanner 0,Router 1,AE,pacs,101,",
-    "Scanner 0,,'007,pacs,900,",
+    `Scanner 0,,"'007","pacs","900",""`,
     "Router 1,Scanner 0,AE,pacs,100,",
     "Router 1,Router 2,AE,pacs,102,Yes",
     "Router 2,Router 1,AE,pacs,101,No",
