@@ -43,7 +43,7 @@ also downloads and imports the devices and their address books as spreadsheets.
 5. Problems lists a forwarding entry as a loop exactly when it's part of one.
 6. An import makes exactly the changes that its preview showed, or none.
 7. Afterwards each device or address book that the sheet names is as the sheet says, and no other has
-   changed. No device has entered or left service, except new ones.
+   changed. An existing device enters or leaves service only where its own row says so.
 8. Importing a fresh download changes nothing, except to match unknown entries.
 
 Where the brief was silent, the page decides as follows.
@@ -108,6 +108,14 @@ and empty rows are ignored, and values are checked as the forms check them.
 
 - A row updates the device with that name, compared as the form does, or else adds one, which may be
   Retired. It never renames, and no address book follows a device's new settings.
+- Retired retires a device that's in service, and In service puts a retired one back. That row may change
+  the device's other values too. The order of the rows makes no difference to any device's state.
+- Rule 3 binds a sheet too, and its retirements are judged together. They're refused if a scanner's image
+  type would end up with no path, where the devices to be retired are its only ones, either now or once the
+  sheet's other rows are taken in. That's asked of working paths, and again with the entries mended.
+- So one sheet may retire a router with all of its scanners, or an archive while it gives them another.
+  Changing a device in the row that retires it doesn't get round the rule. An edit that cuts a scanner off
+  in some other way is still only a warning.
 - Leaving out State or Notes keeps what's recorded, and so does a blank State. A blank under Notes
   clears the note.
 - A site that differs from a known one only as names may, such as in capitals, takes the known spelling.
@@ -129,7 +137,9 @@ Any error stops the whole import, and each is listed with its row as a spreadshe
 value that a form would refuse, these are errors:
 
 - A column that's missing or is there twice, or a device twice in Devices.
-- Changing an existing device's State, or anything about a retired one, including its book.
+- Changing anything about a device that's retired and stays so, including its book.
+- A retirement that rule 3 refuses. Each row that retires a device on one of the lost paths has the error,
+  which names the scanners and types. For this, a row with a bad value counts as changing only its State.
 - In Address books, a name that isn't in the register, an entry for the device itself, or two in one book
   for one device. So a fresh download is refused if an unknown entry has come to match a device that its
   book already lists, or its own, or to tie. Remove that entry, or say who it's for.
@@ -138,6 +148,8 @@ value that a form would refuse, these are errors:
 
 Otherwise a preview shows each device and entry that would change, with its old and new values, the
 scanners and image types that would be cut off, and the open checklists that would have other edits left.
+It also names one that would go on hold, or come off it, because the device that's to carry on changes State.
+A device counts once as changed, whether that's its State, its other values or both.
 Accepting is one step for Undo, and logs nothing as confirmed. If anything in the register has changed
 since the preview, accepting is refused and the sheet is previewed again.
 
