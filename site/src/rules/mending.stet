@@ -1,7 +1,7 @@
 // Paths that work, or that would once their stale and one-sided entries were mended.
 import ./connections { is_downstream, is_forwarding, is_peer, peers_of }
 import ./devices { Device, DeviceId, Entry, ImageType, is_in_service }
-import ./feeds { Feed, is_archived, is_cut_off, is_produced, is_scanner, relying_on, without }
+import ./feeds { Feed, cut_off, is_archived, is_cut_off, is_produced, is_scanner, relying_on, without }
 import ./network { cuts_off_nothing }
 import ./routes { Route, carries, is_route, stores }
 
@@ -65,6 +65,15 @@ pub fn reliance_on(devices: [Device], id: DeviceId) -> Reliance {
   prove working.is_empty() or is_cut_off(devices, rest, working[0])
   prove to_mend.is_empty() or is_stranded(devices, rest, to_mend[0])
   Reliance { working, to_mend }
+}
+
+pub fn stranded(before: [Device], after: [Device]) -> List<Feed> {
+  claim every feed: Feed { result.has(feed) == is_stranded(before, after, feed) }
+
+  (was, now) = (mended(before), mended(after))
+  proof archives_what_could_be(was, before)
+  proof archives_what_could_be(now, after)
+  cut_off(was, now)
 }
 
 // The devices as they would be with every stale and one-sided entry mended. An entry that has to be

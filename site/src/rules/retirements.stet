@@ -1,0 +1,94 @@
+// The rule about a scanner's only path, for a change that retires several devices and edits others.
+import ./devices { Device, DeviceId, is_in_service }
+import ./feeds { Feed, cut_off, is_cut_off }
+import ./mending { Reliance, is_stranded, stranded }
+
+fn is_leaving(before: [Device], after: [Device], id: DeviceId) -> Bool {
+  is_in_service(before, id) and not is_in_service(after, id)
+}
+
+// The devices as they'd be if the change did nothing but its retirements.
+fn retirements_alone(before: [Device], after: [Device]) -> List<Device> {
+  claim result.size == before.size
+  claim every id, was in before {
+    identical(result[id], Device {
+      ..was,
+      is_retired: was.is_retired or not is_in_service(after, id),
+    })
+  }
+
+  List.filled_by(before.size, id => Device {
+    ..before[id],
+    is_retired: before[id].is_retired or is_leaving(before, after, id),
+  })
+}
+
+// The devices as they'd be if it did all the rest. One that's leaving stays just as it was, or an
+// edit to it could hide the path that it's on.
+fn all_but_retirements(before: [Device], after: [Device]) -> List<Device> {
+  claim result.size == after.size
+  claim every id, now in after {
+    identical(
+      result[id],
+      if now.is_retired and is_in_service(before, id) { before[id] } else { now },
+    )
+  }
+
+  List.filled_by(after.size, id => if is_leaving(before, after, id) {
+    before[id]
+  } else {
+    after[id]
+  })
+}
+
+// The feed ends up with no working path, and the retirements take its last one if they come after
+// the rest of the change, or if they come before it.
+spec fn loses_working_path(before: [Device], after: [Device], feed: Feed) -> Bool {
+  is_cut_off(all_but_retirements(before, after), after, feed)
+    or (is_cut_off(before, retirements_alone(before, after), feed)
+      and is_cut_off(before, after, feed))
+}
+
+spec fn loses_mendable_path(before: [Device], after: [Device], feed: Feed) -> Bool {
+  is_stranded(all_but_retirements(before, after), after, feed)
+    or (is_stranded(before, retirements_alone(before, after), feed)
+      and is_stranded(before, after, feed))
+}
+
+pub spec fn retires_only_path(before: [Device], after: [Device]) -> Bool {
+  any feed: Feed {
+    loses_working_path(before, after, feed) or loses_mendable_path(before, after, feed)
+  }
+}
+
+// The feeds that stand in the way of a change's retirements.
+pub fn reliance_on_leavers(before: [Device], after: [Device]) -> Reliance {
+  claim every feed: Feed {
+    result.working.has(feed) == loses_working_path(before, after, feed)
+  }
+
+  claim every feed: Feed {
+    result.to_mend.has(feed)
+      == (loses_mendable_path(before, after, feed) and not loses_working_path(before, after, feed))
+  }
+
+  claim result.is_empty() == not retires_only_path(before, after)
+
+  if not List.filled_by(before.size, id => id).any(id => is_leaving(before, after, id)) {
+    return Reliance { working: [], to_mend: [] }
+  }
+
+  (alone, rest) = (retirements_alone(before, after), all_but_retirements(before, after))
+  working = either_way(cut_off(before, alone), cut_off(rest, after), cut_off(before, after))
+  mendable = either_way(stranded(before, alone), stranded(rest, after), stranded(before, after))
+  Reliance { working, to_mend: mendable.filter(feed => not working.has(feed)) }
+}
+
+// What's lost by retiring first counts only if the rest of the change doesn't make it good.
+fn either_way(if_first: [Feed], if_last: [Feed], overall: [Feed]) -> List<Feed> {
+  claim every feed: Feed {
+    result.has(feed) == (if_last.has(feed) or (if_first.has(feed) and overall.has(feed)))
+  }
+
+  if_last + if_first.filter(feed => overall.has(feed) and not if_last.has(feed))
+}
