@@ -2,7 +2,7 @@
 import unicode
 import ../rules/devices { Device, ImageType, Kind, Profile }
 import ../rules/drafts { ProfileDraft, name_key }
-import ../rules/imports { Import, Newcomer }
+import ../rules/imports { Details, Import }
 import ../words
 import ./names { Names, shared_name_complaint }
 import ./rows { Column, Errors, Row, read_rows }
@@ -27,7 +27,7 @@ pub fn read_device_sheet(devices: [Device], file: [u8]) -> Import {
     is_retired = read_state(row, edit errors)
     match names.find(name) {
       :nobody => if typed is some(profile) {
-        sheet.newcomers.push(Newcomer { profile, is_retired: is_retired else false })
+        sheet.newcomers.push(Details { profile, is_retired: is_retired else false })
       }
       :several => errors.check(row, :device, shared_name_complaint)
       :one(id) => {

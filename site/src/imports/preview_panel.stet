@@ -3,6 +3,7 @@ import fields
 import extra/data_table { column }
 import ../rules/devices { Device, Entry, Profile }
 import ../rules/feeds { by_scanner }
+import ../rules/imports { Details }
 import ../rules/previews { Alteration, Preview }
 import ../rules/settings { Field }
 import ../words
@@ -19,12 +20,11 @@ Row is fields.Fields
 fn row_for(devices: [Device], at: Int, alteration: Alteration) -> Row {
   device = devices[alteration.device].name()
   match alteration.difference {
-    :new_device(profile, is_retired) => {
-      lines =
-        lines_of(profile).filter(line => line != no_notes) + ["State: {words.state_of(is_retired)}"]
+    :new_device(details) => {
+      lines = lines_of(details).filter(line => line != no_notes)
       Row { at, device, verb: :added, subject: "Device", now: lines.join("\n") }
     }
-    :profile(was, now) => Row {
+    :details(was, now) => Row {
       at,
       device,
       verb: :changed,
@@ -60,7 +60,8 @@ fn row_for(devices: [Device], at: Int, alteration: Alteration) -> Row {
 const no_notes = "No notes"
 
 // Everything but the name, which an import never changes.
-fn lines_of(profile: Profile) -> List<Text> {
+fn lines_of(details: Details) -> List<Text> {
+  profile = details.profile
   var lines: List<Text> = ["Site: {profile.site}", "Kind: {profile.kind.label}"]
   for field in Field.all {
     lines.push("{field.label}: {profile.settings.text_of(field)}")
@@ -68,12 +69,13 @@ fn lines_of(profile: Profile) -> List<Text> {
 
   lines.push("Image types: {words.image_list(profile.image_types)}")
   lines.push(if profile.notes.is_empty() { no_notes } else { "Notes: {profile.notes}" })
+  lines.push("State: {words.state_of(details.is_retired)}")
   lines
 }
 
-fn only_in(profile: Profile, other: Profile) -> Text {
+fn only_in(details: Details, other: Details) -> Text {
   shared = lines_of(other)
-  lines_of(profile).filter(line => not shared.has(line)).join("\n")
+  lines_of(details).filter(line => not shared.has(line)).join("\n")
 }
 
 // Forwarding is mentioned on both sides if either has it.

@@ -4,16 +4,18 @@ import ./settings { Settings }
 
 pub data Book { entries: Map<DeviceId, Entry> = Map(), unknown_entries: Set<Settings> = Set() }
 
-pub data Newcomer { profile: Profile, is_retired: Bool }
+// All that a device records, apart from its address book.
+pub data Details { profile: Profile, is_retired: Bool }
 
-// It has no way to retire a device that's in the register, or to put one back in service.
+// `is_retired` has just the devices whose rows give a State.
 pub data Import {
   profiles: Map<DeviceId, Profile> = Map(),
+  is_retired: Map<DeviceId, Bool> = Map(),
   books: Map<DeviceId, Book> = Map(),
-  newcomers: List<Newcomer> = [],
+  newcomers: List<Details> = [],
 }
 
-// Each profile and book that the import has is as it says, and all else is as it was.
+// Each profile, state and book that the import has is as it says, and all else is as it was.
 pub spec fn is_imported(before: [Device], after: [Device], sheet: Import) -> Bool {
   after.size == before.size + sheet.newcomers.size
     and (every id, was in before { is_updated(was, after[id], id, sheet) })
@@ -26,7 +28,7 @@ pub spec fn is_imported(before: [Device], after: [Device], sheet: Import) -> Boo
 }
 
 spec fn is_updated(was: Device, now: Device, id: DeviceId, sheet: Import) -> Bool {
-  now.is_retired == was.is_retired
+  now.is_retired == (sheet.is_retired.get(id) else was.is_retired)
     and now.profile == (sheet.profiles.get(id) else was.profile)
     and identical(now.book, sheet.books.get(id)?.entries else was.book)
     and identical(
@@ -44,6 +46,7 @@ pub fn Import.applied_to(self, devices: [Device]) -> List<Device> {
 
 fn Import.updated(self, id: DeviceId, take device: Device) -> Device {
   if @profiles.get(id) is some(profile) { device.profile = profile }
+  if @is_retired.get(id) is some(state) { device.is_retired = state }
   if @books.get(id) is some(book) {
     device.book = book.entries
     device.unknown_entries = book.unknown_entries
@@ -52,9 +55,11 @@ fn Import.updated(self, id: DeviceId, take device: Device) -> Device {
   device
 }
 
-// It changes only devices in service, and each entry is about some other device in the register.
+// It changes only devices that are in service or coming back, and each entry is about some other
+// device in the register.
 pub fn Import.fits(self, devices: [Device]) -> Bool {
-  @profiles.all((id, _) => is_in_service(devices, id))
+  @profiles.all((id, _) => is_in_service(devices, id) or @is_retired.get(id) == false)
+    and @is_retired.all((id, _) => 0 <= id < devices.size)
     and @books.all(
       (id, book) => is_in_service(devices, id)
         and book.entries.all((peer, _) => 0 <= peer < devices.size and peer != id)

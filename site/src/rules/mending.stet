@@ -1,7 +1,9 @@
 // Paths that work, or that would once their stale and one-sided entries were mended.
 import ./connections { is_downstream, is_forwarding, is_peer, peers_of }
 import ./devices { Device, DeviceId, Entry, ImageType, is_in_service }
-import ./feeds { Feed, cut_off, is_archived, is_cut_off, is_produced, is_scanner, relying_on, without }
+import ./feeds {
+  Feed, cut_off, is_archived, is_cut_off, is_produced, is_scanner, relying_on, without,
+}
 import ./network { cuts_off_nothing }
 import ./routes { Route, carries, is_route, stores }
 

@@ -6,6 +6,7 @@ import ./feeds { Feed, is_cut_off, without }
 import ./imports { Import, is_imported }
 import ./mending { Reliance, reliance_on, strands_nothing }
 import ./plans { Plan }
+import ./retirements { leaves_paths_standing, reliance_on_leavers, retires_only_path }
 import ./settings { Settings }
 
 // Something that an engineer does at one device.
@@ -69,7 +70,9 @@ pub type Network { pub readonly devices: List<Device> = [] }
   }
   // No method, including one that's added later, retires a device that's a scanner's only path,
   // whether that path works or only needs its entries mended.
-  claim every method { retires_safely(old @devices, @devices) }
+  claim every method { leaves_paths_standing(old @devices, @devices) }
+  // Only an import can both retire a device and cut a scanner off, by an edit to some other device.
+  claim every method except [take_in] { retires_safely(old @devices, @devices) }
 
 pub Network is Json
 
@@ -146,7 +149,7 @@ spec fn has_same_books(before: [Device], after: [Device]) -> Bool {
 
 // An import that doesn't fit was read against some other register.
 pub fn Network.take_in(edit self, sheet: Import) {
-  claim succeeds == sheet.fits(old @devices)
+  claim succeeds == can_take_in(old @devices, sheet)
   claim if succeeds {
     is_imported(old @devices, @devices, sheet)
   } else {
@@ -154,7 +157,14 @@ pub fn Network.take_in(edit self, sheet: Import) {
   }
 
   if not sheet.fits(@devices) { fail Refusal.changed_elsewhere }
-  @devices = sheet.applied_to(@devices)
+  after = sheet.applied_to(@devices)
+  reliance = reliance_on_leavers(@devices, after)
+  if not reliance.is_empty() { fail Refusal.only_path(reliance) }
+  @devices = after
+}
+
+pub spec fn can_take_in(devices: [Device], sheet: Import) -> Bool {
+  sheet.fits(devices) and not retires_only_path(devices, sheet.applied_to(devices))
 }
 
 pub fn Network.erase_unknown(edit self, id: DeviceId, entry: Settings) {

@@ -1,15 +1,15 @@
 // What an import would do, to be looked at before it's accepted.
 import ./devices { Device, DeviceId, Entry, Profile }
 import ./feeds { Feed, cut_off, is_cut_off }
-import ./imports { Import, is_imported }
+import ./imports { Details, Import, is_imported }
 import ./network { Refusal, Step }
 import ./plans { Plan, is_left, remaining_steps }
 import ./register { PlanId, Register }
 import ./settings { Settings }
 
 pub type Difference =
-  | new_device(profile: Profile, is_retired: Bool)
-  | profile(was: Profile, now: Profile)
+  | new_device(Details)
+  | details(was: Details, now: Details)
   | entry(peer: DeviceId, was: Entry?, now: Entry?)
   | unknown_added(Settings)
   | unknown_removed(Settings)
@@ -74,18 +74,24 @@ pub fn Preview.accept(self, edit register: Register) {
   register = @after
 }
 
+fn details_of(device: Device) -> Details {
+  claim result.profile == device.profile and result.is_retired == device.is_retired
+
+  Details { profile: device.profile, is_retired: device.is_retired }
+}
+
 spec fn is_alteration(before: [Device], after: [Device], alteration: Alteration) -> Bool {
   now = after.get(alteration.device) else return false
   match before.get(alteration.device) {
     some(was) => differs_by(was, now, alteration.difference)
-    none => alteration.difference == :new_device(now.profile, now.is_retired)
+    none => alteration.difference == :new_device(details_of(now))
   }
 }
 
 spec fn differs_by(was: Device, now: Device, difference: Difference) -> Bool {
   match difference {
-    :new_device(_, _) => false
-    :profile(from, to) => from != to and from == was.profile and to == now.profile
+    :new_device(_) => false
+    :details(from, to) => from != to and from == details_of(was) and to == details_of(now)
     :entry(peer, from, to) => from != to and from == was.book.get(peer) and to == now.book.get(peer)
     :unknown_added(entry) => now.unknown_entries.has(entry) and not was.unknown_entries.has(entry)
     :unknown_removed(entry) => was.unknown_entries.has(entry) and not now.unknown_entries.has(entry)
@@ -102,7 +108,7 @@ fn alterations_between(before: [Device], after: [Device]) -> List<Alteration> {
     if before.get(device) is some(was) {
       found.append(differences(was, now).map(difference => Alteration { device, difference }))
     } else {
-      found.push(Alteration { device, difference: :new_device(now.profile, now.is_retired) })
+      found.push(Alteration { device, difference: :new_device(details_of(now)) })
     }
   }
 
@@ -113,7 +119,8 @@ fn differences(was: Device, now: Device) -> List<Difference> {
   claim every difference: Difference { result.has(difference) == differs_by(was, now, difference) }
 
   var found = entry_differences(was, now) + unknown_differences(was, now)
-  if was.profile != now.profile { found.push(:profile(was.profile, now.profile)) }
+  (from, to) = (details_of(was), details_of(now))
+  if from != to { found.push(:details(from, to)) }
 
   found
 }
@@ -152,13 +159,12 @@ fn only_in(device: Device, other: Device) -> List<Settings> {
   device.unknown_entries.difference(other.unknown_entries).keys()
 }
 
-// Nothing that a device records can change unseen. An import leaves its state alone.
+// Nothing that a device records can change unseen.
 pub proof fn no_difference_means_equal(was: Device, now: Device) {
   require every difference: Difference { not differs_by(was, now, difference) }
-  require was.is_retired == now.is_retired
   claim was == now
 
-  prove not differs_by(was, now, :profile(was.profile, now.profile))
+  prove not differs_by(was, now, :details(details_of(was), details_of(now)))
   prove every peer: DeviceId {
     not differs_by(was, now, :entry(peer, was.book.get(peer), now.book.get(peer)))
   }

@@ -1,6 +1,6 @@
 import ./devices { Kind }
 import ./fixtures { connected, network_of, settings_with }
-import ./imports { Book, Newcomer }
+import ./imports { Book }
 
 // Scanner 0 sends through routers 1 and 2 to archive 3. Router 4 is spare, and archive 5 is
 // retired.
@@ -13,6 +13,8 @@ fn hospital() -> Register {
 }
 
 fn with_book(id: DeviceId, book: Book) -> Import { Import { books: Map.of_pairs([(id, book)]) } }
+
+fn with_states(pairs: [(DeviceId, Bool)]) -> Import { Import { is_retired: Map.of_pairs(pairs) } }
 
 test "a preview has each entry that would come, change or go, and who would be cut off" {
   (right, stale) = (Entry { settings: settings_with(103) }, Entry { settings: settings_with(999) })
@@ -38,16 +40,43 @@ test "no address book follows a device's new settings, and a new device may be r
   var register = hospital()
   devices = copy register.network.devices
   moved = Profile { ..devices[3].profile, settings: settings_with(900) }
-  newcomer = Newcomer { profile: Profile { ..moved, name: "Old" }, is_retired: true }
+  newcomer = Details { profile: Profile { ..moved, name: "Old" }, is_retired: true }
   preview =
     Preview(register, Import { profiles: Map.of_pairs([(3, moved)]), newcomers: [newcomer] })
+  (was, now) = (details_of(devices[3]), Details { profile: moved, is_retired: false })
   expect preview.alterations == [
-    Alteration { device: 3, difference: :profile(devices[3].profile, moved) },
-    Alteration { device: 6, difference: :new_device(newcomer.profile, true) },
+    Alteration { device: 3, difference: :details(was, now) },
+    Alteration { device: 6, difference: :new_device(newcomer) },
   ]
 
   preview.accept(edit register)
   expect register.network.devices[..3] == devices[..3] and register.network.devices[6].is_retired
+}
+
+test "a device that changes its state is listed once, along with its other values" {
+  var register = hospital(), wanted = copy hospital().network.devices
+  devices = copy wanted
+  wanted[0].is_retired = true
+  wanted[5].is_retired = false
+  wanted[5].profile.notes = "Repaired"
+  var sheet = with_states([(5, false), (1, false), (0, true)])
+  sheet.profiles[5] = wanted[5].profile
+  preview = Preview(register, sheet)
+  expect preview.alterations == [0, 5].map(id => Alteration {
+    device: id,
+    difference: :details(details_of(devices[id]), details_of(wanted[id])),
+  })
+
+  preview.accept(edit register)
+  expect register.network.devices == wanted
+}
+
+test "an import that retires a scanner's only path is refused whole" {
+  var register = hospital()
+  expect register.take_in(with_states([(4, true), (each(1, 2, 3), true)])) fails Refusal.only_path(
+    _
+  )
+  expect register == hospital()
 }
 
 test "a preview names just the open checklists that would have other edits" {
@@ -72,6 +101,9 @@ test "a preview can't be accepted once the register has changed, even elsewhere"
 test "no import changes a retired device, or drops forwarding that's yet to be taken over" {
   var register = hospital()
   expect register.take_in(with_book(5, Book {})) fails Refusal.changed_elsewhere
+  var sheet = with_states([(5, true)])
+  sheet.profiles[5] = Profile { ..register.network.devices[5].profile, notes: "Sold" }
+  expect register.take_in(sheet) fails Refusal.changed_elsewhere
   _ = register.start_plan(2, :replace(4), Clock.now())
   expect register.take_in(with_book(1, Book {})) fails Refusal.awaits_takeover(_)
 }

@@ -6,14 +6,15 @@ import ./handover { harmless_step_cuts_off_nothing, is_harmless }
 import ./imports { Import, is_imported }
 import ./loops { Way, detour, has_detour }
 import ./network {
-  Network, Refusal, Step, cuts_off_nothing, is_acceptable, is_applied, is_reinstated, is_revised,
-  is_unknown_erased, retires_safely,
+  Network, Refusal, Step, can_take_in, cuts_off_nothing, is_acceptable, is_applied, is_reinstated,
+  is_revised, is_unknown_erased, retires_safely,
 }
 import ./plans {
   Confirmation, Goal, Plan, awaits_takeover, due_entry_is_harmless, due_step_leaves_the_rest,
   has_none_left, is_achieved, is_confirmable, is_done, is_left, is_ready, needs_entry,
   remaining_steps,
 }
+import ./retirements { leaves_paths_standing }
 import ./settings { Settings }
 
 // A plan's place in the register's list. Plans are closed and never removed.
@@ -45,7 +46,10 @@ pub type Register { pub readonly network: Network, pub readonly plans: List<Plan
   // No method drops a checklist, rewrites what was confirmed, or touches one that's closed.
   claim every method { keeps_history(old @plans, @plans) }
   // The rule about retiring also binds a method that would swap the whole network for another.
-  claim every method { retires_safely(old @network.devices, @network.devices) }
+  claim every method {
+    leaves_paths_standing(old @network.devices, @network.devices)
+  }
+  claim every method except [take_in] { retires_safely(old @network.devices, @network.devices) }
   // No method removes the entry that tells an open replacement to forward.
   claim every method {
     keeps_awaited_entries(old @network.devices, @network.devices, old @plans)
@@ -154,7 +158,7 @@ pub fn Register.reinstate(edit self, id: DeviceId) {
 // Takes in what a sheet says, all at once. It's as if by hand, so nothing is logged as confirmed.
 pub fn Register.take_in(edit self, sheet: Import) {
   claim succeeds
-    == (sheet.fits(old @network.devices)
+    == (can_take_in(old @network.devices, sheet)
       and not drops_awaited(old @network.devices, old @plans, sheet))
   claim if succeeds {
     is_imported(old @network.devices, @network.devices, sheet)
@@ -164,13 +168,15 @@ pub fn Register.take_in(edit self, sheet: Import) {
 
   claim identical(@plans, old @plans)
 
-  // No device enters or leaves service, and nothing about a retired one changes.
+  // A device enters or leaves service only where the sheet says so of that device.
   claim every id, was in old @network.devices {
-    if was.is_retired {
-      identical(@network.devices[id], was)
-    } else {
-      is_in_service(@network.devices, id)
-    }
+    @network.devices[id].is_retired == was.is_retired
+      or sheet.is_retired.get(id) == @network.devices[id].is_retired
+  }
+
+  // Nothing changes about one that's retired and stays so.
+  claim every id, was in old @network.devices {
+    if was.is_retired and @network.devices[id].is_retired { identical(@network.devices[id], was) }
   }
 
   for owner, device in @network.devices {

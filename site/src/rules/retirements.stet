@@ -1,7 +1,27 @@
 // The rule about a scanner's only path, for a change that retires several devices and edits others.
 import ./devices { Device, DeviceId, is_in_service }
 import ./feeds { Feed, cut_off, is_cut_off }
-import ./mending { Reliance, is_stranded, stranded }
+import ./mending { Reliance, could_be_route, is_stranded, stranded }
+import ./routes { Route, is_route }
+
+// No scanner loses its archive to a retirement. If it's cut off, then it had a path whose devices
+// are all still in service.
+pub spec fn leaves_paths_standing(before: [Device], after: [Device]) -> Bool {
+  (every feed: Feed {
+    not is_cut_off(before, after, feed) or any route: Route {
+      is_route(before, route, feed.scanner, feed.image) and is_standing(after, route)
+    }
+  })
+    and every feed: Feed {
+      not is_stranded(before, after, feed) or any route: Route {
+        could_be_route(before, route, feed.scanner, feed.image) and is_standing(after, route)
+      }
+    }
+}
+
+spec fn is_standing(devices: [Device], route: [DeviceId]) -> Bool {
+  every id in route { is_in_service(devices, id) }
+}
 
 fn is_leaving(before: [Device], after: [Device], id: DeviceId) -> Bool {
   is_in_service(before, id) and not is_in_service(after, id)
