@@ -138,8 +138,8 @@ value that a form would refuse, these are errors:
 
 - A column that's missing or is there twice, or a device twice in Devices.
 - Changing anything about a device that's retired and stays so, including its book.
-- A retirement that rule 3 refuses. Each row that retires a device on one of the lost paths has the error,
-  which names the scanners and types. For this, a row with a bad value counts as changing only its State.
+- A retirement that rule 3 refuses. The error names the scanners and types, and is in the rows that would
+  cut them off, alone or together. For this, a row with a bad value counts as changing only its State.
 - In Address books, a name that isn't in the register, an entry for the device itself, or two in one book
   for one device. So a fresh download is refused if an unknown entry has come to match a device that its
   book already lists, or its own, or to tie. Remove that entry, or say who it's for.

@@ -54,8 +54,8 @@ fn feed_names(devices: [Device], feeds: [Feed]) -> List<Text> {
   by_scanner(feeds).map(group => "{devices[group.scanner].name()} ({image_list(group.images)})")
 }
 
-fn explain_reliance(devices: [Device], reliance: Reliance) -> Text {
-  var text = "It’s still the only path to an archive."
+// Goes on from `text`, which says that a path would be lost.
+pub fn explain_reliance(devices: [Device], reliance: Reliance, take text: Text) -> Text {
   for (state, feeds) in [("works now", reliance.working), ("needs mending", reliance.to_mend)] {
     if not feeds.is_empty() {
       text.add(" That path {state} for {locale.list(feed_names(devices, feeds))}.")
@@ -69,7 +69,8 @@ pub fn explain_refusal(devices: [Device], refusal: Refusal) -> Text {
   match refusal {
     :not_in_service(id) => "{devices.get(id)?.name() else "That device"} is no longer in service."
     :unknown_peer => "That device is no longer in the register."
-    :only_path(reliance) => explain_reliance(devices, reliance)
+    :only_path(reliance) =>
+      explain_reliance(devices, reliance, "It’s still the only path to an archive.")
     :awaits_takeover(plan) => "The checklist “{plan_title(devices, plan)}” has yet to take over this entry’s forwarding. Confirm that edit first. To stop the forwarding on purpose, untick it and save the entry."
     :changed_elsewhere => "That has been changed in another tab. Look at it again first."
   }

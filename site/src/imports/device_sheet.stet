@@ -1,10 +1,11 @@
 // Reads a Devices sheet, in which a row updates the device with that name or else adds one.
 import unicode
-import ../rules/devices { Device, ImageType, Kind, Profile }
+import ../rules/devices { Device, DeviceId, ImageType, Kind, Profile }
 import ../rules/drafts { ProfileDraft, name_key }
 import ../rules/imports { Details, Import }
 import ../words
 import ./names { Names, shared_name_complaint }
+import ./only_paths { refused_retirements }
 import ./rows { Column, Errors, Row, read_rows }
 
 pub const device_columns: List<Column> = [
@@ -14,6 +15,7 @@ pub const device_columns: List<Column> = [
 pub fn read_device_sheet(devices: [Device], file: [u8]) -> Import {
   names = Names(devices)
   var errors = Errors(), sheet = Import {}, sites = Map<Text, Text>(), seen = Map<Text, Int>()
+  var retiring_rows = Map<DeviceId, Int>()
   for device in devices { _ = spelling_of(device.profile.site, edit sites) }
 
   for row in read_rows(file, device_columns, edit errors) {
@@ -32,21 +34,23 @@ pub fn read_device_sheet(devices: [Device], file: [u8]) -> Import {
       :several => errors.check(row, :device, shared_name_complaint)
       :one(id) => {
         device = devices[id]
-        if is_retired is some(state) and state != device.is_retired {
-          errors.add(
-            row.number,
-            "{device.name()} is {words.state_of(device.is_retired).lower_ascii()}, and an import can’t change that.",
-          )
-        }
+        if is_retired is some(state) { sheet.is_retired[id] = state }
+        if is_retired == true { retiring_rows[id] = row.number }
 
         profile = updated(device.profile, typed else continue, row)
-        if not device.is_retired {
+        if not device.is_retired or is_retired == false {
           sheet.profiles[id] = profile
         } else if profile != device.profile {
           errors.add(row.number, "{device.name()} is retired, so nothing about it can be changed.")
         }
       }
     }
+  }
+
+  after = sheet.applied_to(devices)
+  for id, reliance in refused_retirements(devices, after) {
+    refusal = "{devices[id].name()} can’t be retired. It’s on a path to an archive, and this sheet would leave no other."
+    errors.add(retiring_rows[id], words.explain_reliance(after, reliance, refusal))
   }
 
   errors.reject_if_any()

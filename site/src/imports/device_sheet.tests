@@ -1,7 +1,10 @@
+import messages
 import ../example { example_register }
 import ../rules/fixtures { unconnected }
 import ../rules/settings { Settings, read_ae_title }
 import ../sheets { inventory_sheet }
+
+with Intl = messages.English {}
 
 const headings = "Device,Site,Kind,AE title,Host,Port,Image types"
 const mri_1 = "MRI 1,Riverside General,Scanner,RIV_MR1,10.20.4.21,104,MR"
@@ -80,13 +83,63 @@ test "a device can't be there twice, whether or not it's new" {
     == ["4: MRI 1 is already in row 2.", "5: NEW is already in row 3."]
 }
 
-test "no device enters or leaves service, and a retired one can't be changed" {
-  expect errors_in(example(), ["{headings},State", "{mri_1},Retired", "{legacy},In service"]) == [
-    "2: MRI 1 is in service, and an import can’t change that.",
-    "3: Legacy PACS is retired, and an import can’t change that.",
-  ]
-  expect errors_in(example(), ["{headings},Notes", "{legacy},Sold"])
+test "a row retires its device or puts it back, and may change its other values too" {
+  var wanted = example()
+  wanted[1].is_retired = true
+  wanted[1].profile.notes = "Sold"
+  wanted[17].is_retired = false
+  wanted[17].profile.notes = "Repaired"
+  expect imported(example(), [
+    "{headings},State,Notes",
+    "{mri_1},Retired,Sold",
+    "{legacy},IN SERVICE,Repaired",
+  ]) == wanted
+}
+
+test "a device that's retired and stays so can't be changed" {
+  (columns, cells) =
+    each(("Notes", "Sold"), ("State,Notes", ",Sold"), ("State,Notes", "Retired,Sold"))
+  expect errors_in(example(), ["{headings},{columns}", "{legacy},{cells}"])
     == ["2: Legacy PACS is retired, so nothing about it can be changed."]
+}
+
+// The example's download with these devices set to Retired. A device's row is its id plus two.
+fn retiring(ids: [DeviceId]) -> Text {
+  var devices = example()
+  for id in ids { devices[id].is_retired = true }
+
+  inventory_sheet(devices)
+}
+
+const refused =
+  "can’t be retired. It’s on a path to an archive, and this sheet would leave no other. That path"
+
+test "a retirement is blamed only for the images that it would help to cut off" {
+  expect errors_in(example(), [retiring([2, 11, 13, 15, 16])]) == [
+    "13: Harbour Gateway {refused} works now for Harbour X-ray (X-ray) and Screening Van (Mammography). That path needs mending for Harbour Ultrasound (Ultrasound).",
+    "17: Breast Archive {refused} works now for Breast Unit (Tomosynthesis).",
+  ]
+}
+
+test "a router can go with all of its scanners, including one whose path needs mending" {
+  expect errors_in(example(), [retiring([8, 9, 10, 11])]).is_empty()
+  expect errors_in(example(), [retiring([8, 10, 11])])
+    == ["13: Harbour Gateway {refused} needs mending for Harbour Ultrasound (Ultrasound)."]
+}
+
+test "an archive can go if another row gives its images a path, but not if its own row hides one" {
+  sheet = retiring([15])
+  expect errors_in(example(), [sheet.replace("Nuclear medicine", "Tomosynthesis")]).is_empty()
+  expect errors_in(example(), [sheet.replace("Breast Archive,Archive", "Breast Archive,Scanner")])
+    == ["17: Breast Archive {refused} works now for Breast Unit (Tomosynthesis)."]
+}
+
+test "a refused retirement is listed with the other errors, whose rows' states still count" {
+  sheet = retiring([8, 9, 10, 11, 15]).replace("10.40.1.41,104", "10.40.1.41,0")
+  expect errors_in(example(), [sheet]) == [
+    "10: Port is “0”. Use 1 to 65535.",
+    "17: Breast Archive {refused} works now for Breast Unit (Tomosynthesis).",
+  ]
 }
 
 test "a name that two devices have is an error" {

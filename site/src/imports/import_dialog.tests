@@ -80,7 +80,6 @@ test "a sheet with errors changes nothing, and can be chosen again once it's men
     ",Theatre 1,Scanner,BRG_RF1,10.30.2.61,104,Fluoro,In service\r\n",
   ]))
   expect errors(tab) == [
-    "Row 3: Cardiology Archive is in service, and an import can’t change that.",
     "Row 5: Port is “70000”. Use 1 to 65535.",
     "Row 6: Image types is “Fluoro”. Use one or more of these: CT, MR, X-ray, Ultrasound, Mammography, Tomosynthesis, Angiography, PET, Nuclear medicine, Dose report.",
   ]

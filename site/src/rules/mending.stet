@@ -80,7 +80,7 @@ pub fn stranded(before: [Device], after: [Device]) -> List<Feed> {
 
 // The devices as they would be with every stale and one-sided entry mended. An entry that has to be
 // added doesn't forward, since nothing says that it did.
-fn mended(devices: [Device]) -> List<Device> {
+pub fn mended(devices: [Device]) -> List<Device> {
   claim result.size == devices.size
   claim every id in 0..devices.size { is_mended(devices, id, result[id]) }
 

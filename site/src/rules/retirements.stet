@@ -45,7 +45,7 @@ fn retirements_alone(before: [Device], after: [Device]) -> List<Device> {
 
 // The devices as they'd be if it did all the rest. One that's leaving stays just as it was, or an
 // edit to it could hide the path that it's on.
-fn all_but_retirements(before: [Device], after: [Device]) -> List<Device> {
+pub fn all_but_retirements(before: [Device], after: [Device]) -> List<Device> {
   claim result.size == after.size
   claim every id, now in after {
     identical(

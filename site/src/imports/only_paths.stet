@@ -1,0 +1,79 @@
+// Finds which of a sheet's retirements to blame, when together they'd take a scanner's only path.
+import ../rules/devices { Device, DeviceId }
+import ../rules/feeds { Feed }
+import ../rules/mending { Reliance, mended }
+import ../rules/retirements { all_but_retirements, reliance_on_leavers }
+import ../rules/routes { is_open }
+
+// Each device that can't be retired, with the feeds that it would help to cut off.
+pub fn refused_retirements(before: [Device], after: [Device]) -> Map<DeviceId, Reliance> {
+  var refused = Map<DeviceId, Reliance>()
+  lost = reliance_on_leavers(before, after)
+  if lost.is_empty() { return refused }
+
+  rest = all_but_retirements(before, after)
+  blamed = Set.of(
+    blame(before, after, lost.working)
+      + blame(rest, after, lost.working)
+      + blame(mended(before), after, lost.to_mend)
+      + blame(mended(rest), after, lost.to_mend)
+  )
+  for id in 0..before.size {
+    reliance = Reliance {
+      working: lost.working.filter(feed => blamed.has((feed, id))),
+      to_mend: lost.to_mend.filter(feed => blamed.has((feed, id))),
+    }
+
+    if not reliance.is_empty() { refused[id] = reliance }
+  }
+
+  refused
+}
+
+fn blame(devices: [Device], after: [Device], feeds: [Feed]) -> List<(Feed, DeviceId)> {
+  feeds.flat_map(feed => culprits(devices, after, feed).map(id => (feed, id)))
+}
+
+// Takes out one group of leavers after another that would cut the feed off, until the rest can go.
+// A group has no member to spare, so a retirement that makes no difference isn't blamed.
+fn culprits(devices: [Device], after: [Device], feed: Feed) -> List<DeviceId> {
+  var found = List<DeviceId>()
+  if devices.get(feed.scanner)?.is_a(:scanner) != true or not arrives(devices, feed, []) {
+    return found
+  }
+
+  var leavers = reached(devices, feed, []).filter(id => after[id].is_retired).sorted()
+  while not arrives(devices, feed, leavers) {
+    var group = copy leavers
+    for id in leavers {
+      others = group.filter(other => other != id)
+      if not arrives(devices, feed, others) { group = others }
+    }
+
+    leavers.retain(id => not group.has(id))
+    found.append(group)
+  }
+
+  found
+}
+
+fn arrives(devices: [Device], feed: Feed, avoided: [DeviceId]) -> Bool {
+  reached(devices, feed, avoided).any(id => devices[id].is_a(:archive))
+}
+
+fn reached(devices: [Device], feed: Feed, avoided: [DeviceId]) -> List<DeviceId> {
+  var found = Set<DeviceId>(), senders: List<DeviceId> = [feed.scanner]
+  while senders.pop() is some(sender) {
+    for receiver, _ in devices[sender].book {
+      if devices[receiver].is_a(:scanner) or found.has(receiver) or avoided.has(receiver) {
+        continue
+      }
+
+      if not is_open(devices, sender, receiver, feed.image) { continue }
+      found.add(receiver)
+      if devices[receiver].is_a(:router) { senders.push(receiver) }
+    }
+  }
+
+  found.keys()
+}
