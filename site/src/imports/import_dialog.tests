@@ -1,7 +1,7 @@
 import json
 import test_tabs { BrowserTab, becomes_true, css, open_tab }
 import ../example { example_register }
-import ../helpers { choose, is_announced, last_download, restore, type_settings }
+import ../helpers { choose, confirm_first, is_announced, last_download, restore, type_settings }
 
 with test_tabs
 
@@ -289,6 +289,38 @@ test "a download has a change that this tab hasn't heard of, so importing it cha
   tab.store(:unsent, "register", `{"register":` + moved + "}", is_heard: false)
   offer(tab, noun, download(tab, noun))
   expect tab.is_visible(no_change)
+}
+
+// A download of the devices, with `from` changed to `to` in these devices' rows.
+fn edited(sheet: [u8], names: [Str], from: Str, to: Str) -> Text {
+  sheet.utf8_lossy()
+    .lines()
+    .map(line => if names.any(name => line.contains(",{name},")) {
+      line.replace(from, to)
+    } else {
+      Text(line)
+    })
+    .join("\n")
+}
+
+fn retiring(sheet: [u8], names: [Str]) -> Text { edited(sheet, names, "In service", "Retired") }
+
+test "a preview names a checklist that would go on hold, or come off it" {
+  tab = open_tab("/")
+  fresh = download(tab, "devices")
+  offer(tab, "devices", retiring(fresh, ["Brigid Router 2"]))
+  expect checklists(tab) == replacement and tab.is_visible("These checklists would go on hold")
+  tab.click("Accept")
+  expect figures(tab)[1] == "7"
+  tab.visit("/checklists/0")
+  expect tab.texts(css(".progress")) == ["6 of 19 edits confirmed"]
+  expect tab.texts(css(".outcome .muted")) == List.filled(13, Text("On hold"))
+
+  offer(tab, "devices", fresh)
+  expect checklists(tab) == replacement and tab.is_visible("These checklists would come off hold")
+  tab.click("Accept")
+  confirm_first(tab)
+  expect tab.texts(css(".progress")) == ["7 of 19 edits confirmed"]
 }
 
 // Twenty sites each have a router and twenty scanners, and the routers send to two archives. The

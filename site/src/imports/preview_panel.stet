@@ -1,10 +1,11 @@
 // Shows what an import would do. It draws on the preview alone, since the register may move on.
 import fields
 import extra/data_table { column }
-import ../rules/devices { Device, Entry, Profile }
+import ../rules/devices { Device, Entry }
 import ../rules/feeds { by_scanner }
 import ../rules/imports { Details }
 import ../rules/previews { Alteration, Preview }
+import ../rules/register { PlanId, Register }
 import ../rules/settings { Field }
 import ../words
 
@@ -117,16 +118,21 @@ pub view PreviewPanel(preview: Preview) {
       </ul>
     </div>
   }
-  if not preview.altered_plans.is_empty() {
-    <div class="alert altered-plans">
-      <strong>"The edits on these checklists would change"</strong>
-      <ul>
-        for id in preview.altered_plans {
-          <li>{words.plan_title(@devices, preview.after.plans[id])}</li>
-        }
-      </ul>
-    </div>
-  }
+  <PlanList
+    heading="These checklists would go on hold"
+    register={preview.after}
+    ids={preview.held_plans}
+  />
+  <PlanList
+    heading="These checklists would come off hold"
+    register={preview.after}
+    ids={preview.resumed_plans}
+  />
+  <PlanList
+    heading="The edits on these checklists would change"
+    register={preview.after}
+    ids={preview.altered_plans}
+  />
   if @rows.size > many_rows { <data_table.Toolbar table={@table}/> }
   <data_table.Table table={@table} label="Changes" class="in-pane">
     view cell(row, field) {
@@ -137,4 +143,17 @@ pub view PreviewPanel(preview: Preview) {
     }
   </data_table.Table>
   if @table.page_count > 1 { <data_table.Footer table={@table}/> }
+}
+
+view PlanList(heading: Str, register: Register, ids: List<PlanId>) {
+  if ids.is_empty() { return }
+
+  <div class="alert altered-plans">
+    <strong>{heading}</strong>
+    <ul>
+      for id in ids {
+        <li>{words.plan_title(register.network.devices, register.plans[id])}</li>
+      }
+    </ul>
+  </div>
 }

@@ -1,5 +1,5 @@
 // What an import would do, to be looked at before it's accepted.
-import ./devices { Device, DeviceId, Entry, Profile }
+import ./devices { Device, DeviceId, Entry, is_in_service }
 import ./feeds { Feed, cut_off, is_cut_off }
 import ./imports { Details, Import, is_imported }
 import ./network { Refusal, Step }
@@ -22,6 +22,8 @@ pub type Preview {
   pub readonly alterations: List<Alteration>,
   pub readonly lost: List<Feed>,
   pub readonly altered_plans: List<PlanId>,
+  pub readonly held_plans: List<PlanId>,
+  pub readonly resumed_plans: List<PlanId>,
 }
   claim every alteration: Alteration {
     @alterations.has(alteration)
@@ -34,6 +36,14 @@ pub type Preview {
     @altered_plans.has(id)
       == (@before.plans.get(id) is some(plan)
         and has_other_edits(@before.network.devices, @after.network.devices, plan))
+  }
+  claim every id: PlanId {
+    @held_plans.has(id)
+      == loses_survivor(@before.network.devices, @after.network.devices, @before.plans, id)
+  }
+  claim every id: PlanId {
+    @resumed_plans.has(id)
+      == loses_survivor(@after.network.devices, @before.network.devices, @before.plans, id)
   }
 
 pub fn Preview.new(before: Register, sheet: Import) -> Preview {
@@ -52,6 +62,8 @@ pub fn Preview.new(before: Register, sheet: Import) -> Preview {
     altered_plans: List
       .filled_by(before.plans.size, id => id)
       .filter(id => is_altered(was, now, before.plans[id])),
+    held_plans: put_on_hold(was, now, before.plans),
+    resumed_plans: put_on_hold(now, was, before.plans),
     before,
     after,
   }
@@ -185,4 +197,18 @@ fn is_altered(before: [Device], after: [Device], plan: Plan) -> Bool {
 
   plan.state == :open
     and Set.of(remaining_steps(before, plan)) != Set.of(remaining_steps(after, plan))
+}
+
+spec fn loses_survivor(from: [Device], to: [Device], plans: [Plan], id: PlanId) -> Bool {
+  plans.get(id) is some(plan)
+    and plan.state == :open
+    and from.get(plan.survivor())?.is_retired == false
+    and to.get(plan.survivor())?.is_retired == true
+}
+
+fn put_on_hold(from: [Device], to: [Device], plans: [Plan]) -> List<PlanId> {
+  List.filled_by(plans.size, id => id).filter(id => {
+    survivor = plans[id].survivor()
+    plans[id].state == :open and is_in_service(from, survivor) and not is_in_service(to, survivor)
+  })
 }

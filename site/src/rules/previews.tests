@@ -1,6 +1,7 @@
-import ./devices { Kind }
+import ./devices { Kind, Profile }
 import ./fixtures { connected, network_of, settings_with }
 import ./imports { Book }
+import ./plans { Goal }
 
 // Scanner 0 sends through routers 1 and 2 to archive 3. Router 4 is spare, and archive 5 is
 // retired.
@@ -87,6 +88,23 @@ test "a preview names just the open checklists that would have other edits" {
   entries = Map.of_pairs([(3, Entry { settings: settings_with(103) })])
   preview = Preview(register, with_book(4, Book { entries }))
   expect preview.altered_plans == [1] and preview.after.plans == register.plans
+}
+
+test "a checklist goes on hold, or comes off it, with the device that's to carry on" {
+  var register = hospital()
+  (device, goal) = each((2, Goal.replace(4)), (4, Goal.move(settings_with(998))))
+  register.close_plan(register.start_plan(device, goal, Clock.now()))
+  _ = register.start_plan(device, goal, Clock.now())
+  _ = register.start_plan(3, :move(settings_with(999)), Clock.now())
+  out = Preview(register, with_states([(4, true)]))
+  expect out.held_plans == [1] and out.resumed_plans.is_empty()
+
+  back = Preview(out.after, with_states([(4, false)]))
+  expect back.held_plans.is_empty() and back.resumed_plans == [1]
+  for start in [register, out.after] {
+    other = Preview(start, with_states([(0, true), (2, true)]))
+    expect other.held_plans.is_empty() and other.resumed_plans.is_empty()
+  }
 }
 
 test "a preview can't be accepted once the register has changed, even elsewhere" {
