@@ -305,6 +305,93 @@ fn edited(sheet: [u8], names: [Str], from: Str, to: Str) -> Text {
 
 fn retiring(sheet: [u8], names: [Str]) -> Text { edited(sheet, names, "In service", "Retired") }
 
+const scrapped = """
+  Device,Site,Kind,AE title,Host,Port,Image types,State,Notes
+  MRI 2,Riverside General,Scanner,RIV_MR2,10.20.4.22,104,MR,retired,Scrapped in March
+  """
+
+test "a row that retires a device and changes its note is one change, and one step for Undo" {
+  tab = open_tab("/")
+  offer(tab, "devices", scrapped)
+  expect tab.is_visible("0 added, 1 changed, 0 removed. Nothing changes until you accept.")
+  expect changes(tab) == [
+    "MRI 2 | Changed | Device | No notes State: In service | Notes: Scrapped in March State: Retired",
+  ]
+  expect tab.is_visible("No scanner would be cut off.")
+  tab.click("Accept")
+  expect figures(tab) == ["8 of 10", "4", "13"]
+  expect open_tab("/problems").texts(css(".detail > p")).filter(it => it.contains("MRI 2"))
+    == ["Main PACS still has an entry for MRI 2, which is retired."]
+
+  offer(tab, "devices", scrapped)
+  expect tab.is_visible(no_change)
+  tab.click("Cancel")
+  tab.click("Undo")
+  expect figures(tab) == ["8 of 11", "4", "13"] and tab.is_disabled("Undo")
+}
+
+test "a retired device can be changed only by a row that puts it back" {
+  tab = open_tab("/")
+  fresh = download(tab, "devices")
+  offer(tab, "devices", retiring(edited(fresh, ["Legacy PACS"], ",104,", ",105,"), ["MRI 2"]))
+  expect errors(tab) == ["Row 19: Legacy PACS is retired, so nothing about it can be changed."]
+  expect not tab.is_visible("Accept") and tab.stored(:unsent, "register") is none
+
+  // Emergency CT's entry is no longer left over, but a new port makes it stale.
+  (port, problems) = each((104, "3"), (105, "4"))
+  back = edited(fresh, ["Legacy PACS"], "Retired", "In service")
+  drop(tab, edited(back, ["Legacy PACS"], ",104,", ",{port},"))
+  tab.click("Accept")
+  expect tab.is_visible("18 devices in service at 4 sites") and figures(tab)[1] == problems
+  expect download(tab, "devices").contains("10.10.0.9,{port},\"CT, MR, X-ray\",In service")
+}
+
+test "one sheet retires a scanner and adds another, and no address book changes" {
+  tab = open_tab("/")
+  room_4 = "St Brigid’s,X-ray Room 4,Scanner,BRG_DX4,10.30.2.43,104,X-ray,In service,"
+  offer(tab, "devices", retiring(download(tab, "devices"), ["X-ray Room 3"]) + "\n{room_4}")
+  expect tab.is_visible("1 added, 1 changed, 0 removed. Nothing changes until you accept.")
+  expect checklists(tab) == replacement
+  tab.click("Accept")
+  expect figures(tab) == ["7 of 11", "5", "10"]
+  tab.visit("/checklists/0")
+  expect tab.texts(css(".progress")) == ["6 of 16 edits confirmed"]
+
+  choose(tab, "Download a backup")
+  saved = json.decode<Register>(last_download(tab))
+  expect saved.network.devices.map(it => it.book)
+    == example_register().network.devices.map(it => it.book) + [Map()]
+}
+
+test "scanners that a sheet retired come back with the download as it first was" {
+  tab = open_tab("/")
+  fresh = download(tab, "devices")
+  offer(tab, "devices", retiring(fresh, ["Harbour X-ray", "Harbour Ultrasound", "Screening Van"]))
+  expect tab.is_visible("0 added, 3 changed, 0 removed. Nothing changes until you accept.")
+  expect checklists(tab).is_empty()
+  tab.click("Accept")
+  expect figures(tab) == ["7 of 8", "5", "13"]
+
+  offer(tab, "devices", fresh)
+  tab.click("Accept")
+  expect figures(tab) == ["8 of 11", "4", "13"] and download(tab, "devices") == fresh
+}
+
+test "retiring a scanner's only path is an error, but an edit that cuts it off is a warning" {
+  tab = open_tab("/")
+  fresh = download(tab, "devices")
+  offer(tab, "devices", retiring(fresh, ["MRI 2", "Breast Archive"]))
+  expect errors(tab) == [
+    "Row 17: Breast Archive can’t be retired. It’s on a path to an archive, and this sheet would leave no other. That path works now for Breast Unit (Tomosynthesis).",
+  ]
+  expect not tab.is_visible("Accept") and tab.stored(:unsent, "register") is none
+
+  drop(tab, retiring(fresh, ["MRI 2"]).replace("10.10.0.24", "10.10.0.25"))
+  expect lost(tab) == ["Breast Unit (Tomosynthesis)"]
+  tab.click("Accept")
+  expect figures(tab)[0] == "7 of 10"
+}
+
 test "a preview names a checklist that would go on hold, or come off it" {
   tab = open_tab("/")
   fresh = download(tab, "devices")
