@@ -158,12 +158,26 @@ nav .count { margin-inline-start: auto }
 
 /* Importing a sheet */
 
-.import-dialog { width: 64rem }
+/* It's drawn inside the frame's header, where text doesn't wrap. */
+.import-dialog { width: 64rem; padding-bottom: 0; scroll-padding-bottom: 5rem; white-space: normal }
 .import-dialog .stack > * { min-width: 0 }
 .import-dialog .alert { display: block; max-width: none }
 .import-dialog ul { margin: 0; overflow-wrap: anywhere }
-.import-dialog .lost ul { columns: 16rem }
+.import-dialog .lost ul { columns: 16rem; column-gap: 2rem }
+.import-dialog .lost li { break-inside: avoid }
 .import-dialog td.lines { white-space: pre-wrap; overflow-wrap: anywhere }
+
+/* Accept and Cancel stay in view while a long preview scrolls behind them. */
+.import-dialog > .stack > footer {
+  position: sticky;
+  bottom: 0;
+  z-index: 5;
+  padding-block: 1rem;
+  border-top: 1px solid var(--border);
+  background: inherit;
+}
+
+.import-dialog > .stack { background: inherit }
 
 @media print {
   .no-print, .tools { display: none !important }

@@ -78,6 +78,16 @@ pub fn restore(tab: BrowserTab, text: Str) {
   tab.drop_files(css(".drop-zone"), ["backup.json"])
 }
 
+pub fn drop(tab: BrowserTab, file: [u8]) {
+  tab.add_file("sheet.csv", "text/csv", file)
+  tab.drop_files(css(".drop-zone"), ["sheet.csv"])
+}
+
+pub fn offer(tab: BrowserTab, noun: Str, file: [u8]) {
+  choose(tab, "Import {noun}…")
+  drop(tab, file)
+}
+
 pub fn last_download(tab: BrowserTab) -> Text {
   downloads = tab.downloads()
   downloads[downloads.size - 1].text()

@@ -1,22 +1,14 @@
 import json
 import test_tabs { BrowserTab, becomes_true, css, open_tab }
 import ../example { example_register }
-import ../helpers { choose, confirm_first, is_announced, last_download, restore, type_settings }
+import ../helpers {
+  choose, confirm_first, drop, is_announced, last_download, offer, restore, type_settings,
+}
 
 with test_tabs
 
 const replacement: List<Text> = ["Replace Brigid Router with Brigid Router 2"]
 const no_change = "This sheet would change nothing."
-
-fn drop(tab: BrowserTab, file: [u8]) {
-  tab.add_file("sheet.csv", "text/csv", file)
-  tab.drop_files(css(".drop-zone"), ["sheet.csv"])
-}
-
-fn offer(tab: BrowserTab, noun: Str, file: [u8]) {
-  choose(tab, "Import {noun}…")
-  drop(tab, file)
-}
 
 fn download(tab: BrowserTab, noun: Str) -> List<u8> {
   choose(tab, "Download the {noun} as CSV")

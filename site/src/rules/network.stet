@@ -6,7 +6,9 @@ import ./feeds { Feed, is_cut_off, without }
 import ./imports { Import, is_imported }
 import ./mending { Reliance, reliance_on, strands_nothing }
 import ./plans { Plan }
-import ./retirements { leaves_paths_standing, reliance_on_leavers, retires_only_path }
+import ./retirements {
+  leaves_paths_standing, reliance_on_leavers, retires_only_path, spared_paths_stand,
+}
 import ./settings { Settings }
 
 // Something that an engineer does at one device.
@@ -160,6 +162,7 @@ pub fn Network.take_in(edit self, sheet: Import) {
   after = sheet.applied_to(@devices)
   reliance = reliance_on_leavers(@devices, after)
   if not reliance.is_empty() { fail Refusal.only_path(reliance) }
+  proof spared_paths_stand(@devices, after)
   @devices = after
 }
 

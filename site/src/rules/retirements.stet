@@ -101,7 +101,10 @@ pub fn reliance_on_leavers(before: [Device], after: [Device]) -> Reliance {
   (alone, rest) = (retirements_alone(before, after), all_but_retirements(before, after))
   working = either_way(cut_off(before, alone), cut_off(rest, after), cut_off(before, after))
   mendable = either_way(stranded(before, alone), stranded(rest, after), stranded(before, after))
-  Reliance { working, to_mend: mendable.filter(feed => not working.has(feed)) }
+  to_mend = mendable.filter(feed => not working.has(feed))
+  prove working.is_empty() or loses_working_path(before, after, working[0])
+  prove to_mend.is_empty() or loses_mendable_path(before, after, to_mend[0])
+  Reliance { working, to_mend }
 }
 
 // What's lost by retiring first counts only if the rest of the change doesn't make it good.
@@ -111,4 +114,31 @@ fn either_way(if_first: [Feed], if_last: [Feed], overall: [Feed]) -> List<Feed> 
   }
 
   if_last + if_first.filter(feed => overall.has(feed) and not if_last.has(feed))
+}
+
+// A path that outlasts the retirements alone was there before them, and has no leaver on it.
+pub proof fn spared_paths_stand(before: [Device], after: [Device]) {
+  require not retires_only_path(before, after)
+  claim leaves_paths_standing(before, after)
+
+  alone = retirements_alone(before, after)
+  prove every feed: Feed {
+    not loses_working_path(before, after, feed) and not loses_mendable_path(before, after, feed)
+  }
+
+  prove every feed: Feed {
+    every route: Route {
+      if is_route(alone, route, feed.scanner, feed.image) {
+        is_route(before, route, feed.scanner, feed.image) and is_standing(after, route)
+      }
+    }
+  }
+
+  prove every feed: Feed {
+    every route: Route {
+      if could_be_route(alone, route, feed.scanner, feed.image) {
+        could_be_route(before, route, feed.scanner, feed.image) and is_standing(after, route)
+      }
+    }
+  }
 }
