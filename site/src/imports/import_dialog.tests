@@ -443,4 +443,12 @@ test "a group with hundreds of devices can be imported, and its changes searched
   expect tab.count(css(".box")) == 23
   offer(tab, "devices", devices.replace(",host0,", ",moved0,").replace(",host1,", ",moved1,"))
   expect lost(tab).size == 400
+  tab.click("Cancel")
+
+  tab.resize(1400, 900)
+  all_gone = devices.replace("types\n", "types,State\n").replace("MR\"\n", "MR\",Retired\n")
+  offer(tab, "devices", all_gone.lines()[..23].join("\n"))
+  expect errors(tab).size == 22 and not tab.overflows_horizontally(css(".import-dialog"))
+  drop(tab, all_gone)
+  expect tab.has_text(css(".tally"), "0 added, 422 changed, 0 removed.")
 }
