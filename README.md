@@ -173,7 +173,8 @@ These hold for any register, by the claims in site/src/rules.
 
 - Retiring a device in service is refused exactly when it would take from some other scanner's image
   type its last working path, or its last that works or only needs its entries mended. No method of the
-  network or the register can retire one otherwise, or delete one (network.stet, register.stet).
+  network or the register can retire one otherwise, except that an import judges its retirements together,
+  as below. None can delete one (network.stet, register.stet).
 - The scanners and types that are found to be in a retirement's way are just those, with the ones whose
   path works apart from the ones whose path needs mending (mending.stet).
 - Editing a device, or putting it back in service, changes no other device and no address book, so an
@@ -230,13 +231,19 @@ These start from what a sheet has been read as saying. Reading it is only tested
 - A preview lists a new device, a changed one, or an entry that's added, changed or removed, exactly when
   the import would make that change, with its old and new values. Nothing that a device records can
   change without being listed (previews.stet).
-- It names just the scanners' image types that would be cut off, and just the open checklists that would
-  have other edits left (previews.stet).
+- It names just the scanners' image types that would be cut off, just the open checklists that would
+  have other edits left, and just those whose device that's to carry on would leave service or come back
+  (previews.stet).
 - Accepting is refused exactly when the register differs from the one that was previewed, and then changes
   nothing. Otherwise it makes just the changes that were listed (previews.stet).
-- Each device and address book that an import gives is then as given, and no other has changed. No
-  existing device enters or leaves service, a retired one doesn't change, and no checklist gains a
-  confirmation (imports.stet, register.stet).
+- Each device and address book that an import gives is then as given, and no other has changed. An
+  existing device enters or leaves service just where the import says so of it, one that stays retired
+  doesn't change, and no checklist gains a confirmation (imports.stet, register.stet).
+- An import's retirements are refused exactly when a scanner's image type would end up with no working
+  path, and they'd take its last one if they were made first, or if they were made last. The same goes for
+  paths that need mending (retirements.stet, network.stet).
+- If an import that's accepted cuts a scanner's image type off, that had a path whose devices are all
+  still in service (network.stet, register.stet).
 - The register refuses an import that drops an entry whose forwarding is yet to be taken over
   (register.stet).
 - The devices that are found for an entry's settings are just the best matches: by all three, the AE
@@ -255,7 +262,8 @@ These start from what a sheet has been read as saying. Reading it is only tested
   and assume that those return.
 - The claims have their own definitions of a working connection, of one that could be mended, of which
   way images go, of a loop, and of the order of edits. They share `is_in_service`, `Plan.survivor`,
-  `Step.is_within`, `destination` and `without` with the code, and each of those has a claim of its own.
+  `Step.is_within`, `destination`, `without`, `details_of`, `Import.applied_to`, `retirements_alone` and
+  `all_but_retirements` with the code, and each of those has a claim of its own.
 
 ## What's checked as the page runs
 
@@ -273,11 +281,13 @@ These start from what a sheet has been read as saying. Reading it is only tested
   two tabs, even where one has missed the other's save. Two tabs that save within a few milliseconds of
   each other can lose one change.
 - Reading a sheet: its encoding, columns, values and names, its errors and their rows, and so that an import
-  says what the sheet does. Address books are compared with a plain model on generated sheets. Rule 8 is
+  says what the sheet does. Both kinds are compared with plain models on generated sheets, which covers
+  the rows that a refused retirement is blamed on, and that their order doesn't matter to a State. Rule 8 is
   tested on generated registers. No file from Excel itself was tried.
 - That Problems withholds a fix that's held back, and that a refusal or a held edit names the right
   scanners, checklist, device or routers.
-- What the screens and the map show. The largest register that's tested has 422 devices.
+- What the screens and the map show, and that a long preview fits its window. The
+  largest register that's tested has 422 devices.
 - The printed checklist, with the print styles on and at A4's width: its words, its tick boxes, that
   the controls are left off, and that it fits. Where the sheets break isn't tested.
 
