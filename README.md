@@ -155,7 +155,9 @@ since the preview, accepting is refused and the sheet is previewed again.
 
 ## What's proved
 
-These hold for any register, by the claims in site/src/rules.
+These hold for any register, by the claims in site/src/rules. A change *cuts a scanner off* if one of its
+image types reached an archive before, is still one that it makes, and no longer does. So that leaves
+out a scanner that's added or put back with no path, and one whose path was already broken.
 
 **Connections and paths**
 
@@ -171,12 +173,12 @@ These hold for any register, by the claims in site/src/rules.
 
 **Devices and problems**
 
-- Retiring a device in service is refused exactly when it would take from some other scanner's image
-  type its last working path, or its last that works or only needs its entries mended. No method of the
-  network or the register can retire one otherwise, except that an import judges its retirements together,
-  as below. None can delete one (network.stet, register.stet).
-- The scanners and types that are found to be in a retirement's way are just those, with the ones whose
-  path works apart from the ones whose path needs mending (mending.stet).
+- Retiring a device in service is refused exactly when it would cut another scanner off, either now or
+  once every stale and one-sided entry was mended. No method of the network or the register gets round
+  that, though an import judges its retirements together, as below. None deletes a device (network.stet,
+  register.stet).
+- Outside an import, the refusal lists just those scanners and types, and is right about whether each
+  path works now or needs mending (mending.stet).
 - Editing a device, or putting it back in service, changes no other device and no address book, so an
   entry that it makes stale stays stale (network.stet, register.stet).
 - The list of problems has every problem of the six kinds once, and nothing else. If it's empty, each
@@ -231,19 +233,19 @@ These start from what a sheet has been read as saying. Reading it is only tested
 - A preview lists a new device, a changed one, or an entry that's added, changed or removed, exactly when
   the import would make that change, with its old and new values. Nothing that a device records can
   change without being listed (previews.stet).
-- It names just the scanners' image types that would be cut off, just the open checklists that would
-  have other edits left, and just those whose device that's to carry on would leave service or come back
-  (previews.stet).
+- It names just the scanners and image types that would be cut off. It names an open checklist exactly
+  when its remaining edits would change, or the device that's to carry on would leave service or come
+  back (previews.stet).
 - Accepting is refused exactly when the register differs from the one that was previewed, and then changes
   nothing. Otherwise it makes just the changes that were listed (previews.stet).
 - Each device and address book that an import gives is then as given, and no other has changed. An
   existing device enters or leaves service just where the import says so of it, one that stays retired
   doesn't change, and no checklist gains a confirmation (imports.stet, register.stet).
-- An import's retirements are refused exactly when a scanner's image type would end up with no working
-  path, and they'd take its last one if they were made first, or if they were made last. The same goes for
-  paths that need mending (retirements.stet, network.stet).
-- If an import that's accepted cuts a scanner's image type off, that had a path whose devices are all
-  still in service (network.stet, register.stet).
+- An import is refused if it would leave a scanner's image type with no path, and its retirements are
+  to blame. They are if they'd cut it off when made before the sheet's other changes, or when made after
+  them. That's asked of working paths, and again with the entries mended (retirements.stet, network.stet).
+- So retirements alone never cut a scanner off. If an accepted import does, some other edit broke a path
+  whose devices are all still in service (network.stet, register.stet).
 - The register refuses an import that drops an entry whose forwarding is yet to be taken over
   (register.stet).
 - The devices that are found for an entry's settings are just the best matches: by all three, the AE
@@ -255,6 +257,10 @@ These start from what a sheet has been read as saying. Reading it is only tested
 
 - They end at the lists that the rules hand to the screens. The words, the drawing, and passing the
   right register to the rules are only tested.
+- An entry "for" a device is one that's recorded as for it. An unknown entry never counts, even if it has
+  that device's settings. So it doesn't stop a retirement, and a finished checklist can leave it behind.
+- That an import isn't refused without good reason is only tested. So are the rows, scanners and types
+  that a sheet's error names. It can say that a path "works now" when only that sheet would open it.
 - They're about the register's methods. Undo, Redo, a restored backup, the example and an empty register
   swap the whole register, so rules 2 and 3 don't bind them.
 - They say nothing of a call that panics or never ends, as one does if it's asked about a device that
@@ -263,7 +269,8 @@ These start from what a sheet has been read as saying. Reading it is only tested
 - The claims have their own definitions of a working connection, of one that could be mended, of which
   way images go, of a loop, and of the order of edits. They share `is_in_service`, `Plan.survivor`,
   `Step.is_within`, `destination`, `without`, `details_of`, `Import.applied_to`, `retirements_alone` and
-  `all_but_retirements` with the code, and each of those has a claim of its own.
+  `all_but_retirements` with the code, and each of those has a claim of its own. They also share
+  `Import.fits`, which has none.
 
 ## What's checked as the page runs
 
