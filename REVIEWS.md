@@ -46,3 +46,61 @@ Each was seen, and README.md allows it.
    tries with timed clicks, and neither tab refused. One person is unlikely to manage it.
 6. **A toast can cover Accept and Cancel in a long preview,** at 1400 by 900. Choose Start your own
    register, and at once import the example's devices. The toast stays while the pointer is on it.
+
+## 2027-01-09, a second review, at f070680
+
+Two bugs, one of which loses a register. No panic or wrong figure was found. The review above looked
+mostly at imports, so this one looked at the rest.
+
+**Tried,** in Chromium: 24,000 random clicks and entries, on the example and on random networks, with
+Undo, Redo and Back among them. They confirmed about 700 edits. A separate model agreed on the Overview's
+figures, the number of problems, paths that arrive and checklist rows, and that no retirement broke
+rule 3. Real PDFs of checklists, also in dark mode, and a checklist's spreadsheet. Ctrl+K, holding Enter
+on Confirm, odd hosts and page addresses, another time zone, backups with a byte order mark or extreme
+dates, a second tab saving after a failed save, and long names on a desktop and a phone. With 1,000
+scanners and a checklist of 3,001 edits, each click took under 2 seconds, and its PDF took 6.
+
+### Bugs
+
+1. **A replaced register is lost after 50 more changes, though the page said that Undo would bring it back.**
+   - **Input:** give MRI 1 the note "mine", and choose **Load the example**. The dialog says "Undo can
+     bring them back until you reload or another tab saves". Accept, and save 50 edits to MRI 1's note,
+     in one tab and with no reload. Then press Undo until it's disabled.
+   - **Right answer:** the register with "mine" comes back, or else the dialog gives the real limit.
+     People decide from that sentence whether to download a backup, and README.md gives no limit either.
+   - **What it did:** Undo stopped after 50 steps, at the example, and the earlier register was gone
+     with no warning. After 49 edits it does come back. **Start an empty register** and 50 imports lose
+     it too.
+2. **A long name with no spaces is drawn over the text beside it, on the screen and on paper.**
+   - **Input:** rename Brigid Router 2 to `dicomrouter02.stbrigids.example` or
+     `STBRIGID_DICOM_ROUTER_02`. Open the example's checklist at 1400 by 900, and print the first on A4.
+   - **Right answer:** both the name and the edit can be read. The form accepts such names, servers
+     often have them, and the ticket called the same fault in a preview one to mend.
+   - **What it did:** in that router's rows, the end of its name and the start of "Set its entry for…"
+     are on top of each other. Problems and Paths do the same once MRI 2 is renamed
+     `mri02.radiology.riverside.example`. With names of about 40 characters, the scanners in a
+     checklist's warning overlap too, and on a phone they run off the screen.
+
+### For the owner to decide
+
+Each was seen, and README.md allows it or doesn't say.
+
+1. **Replacing a router can hide a broken path.** CT 1 sends to router A, and router B to PACS. B lists
+   A, but A has no entry for B, so Problems has 1. Replace A with A2. The checklist gives A2 an entry for
+   B with no forwarding, and never asks, as Problems would have. It closes as Finished, and Problems has
+   0, while CT 1 is still cut off.
+2. **Typing a device's exact name and pressing Enter can choose another.** Add CT 10 before CT 1. In a
+   new entry on PACS, type `CT 1`. The form says "CT 1 really has…", but Enter changes the field to
+   CT 10, and the entry is saved for that. Ctrl+K does the same, and lists 10.0.0.10 first for `10.0.0.1`.
+3. **A trial outage can look safe when it isn't.** Show only CT on the example's map, and take Breast
+   Archive down. It says "Losing Breast Archive would cut off nothing more", with no mention of CT,
+   though that's Breast Unit's only archive for tomosynthesis. It says the same of either of a scanner's
+   two archives when they're one server, at one host and port.
+4. **A server with two AE titles can't be moved by checklist.** README.md counts two devices at one host
+   and port as working. But once one is moving to a new host, the other is refused: "two devices can’t
+   share them". So is a move that changes only the AE title of either.
+5. **A repeated AE title isn't reported.** Give CT 1 and CT 2 the AE title `CT` at different hosts, and
+   list both in PACS's book. Problems has 0, though many real archives keep one address for each title.
+6. **The map shows no break when it's past a router and is an image type.** A scanner sends tomosynthesis
+   through a router to an archive that doesn't take it. With that type chosen, the scanner is cut off,
+   but no line is drawn as broken.
