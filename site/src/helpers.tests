@@ -66,6 +66,18 @@ pub fn type_settings(tab: BrowserTab, ae_title: Str, host: Str, port: Str) {
   tab.type("Port", port)
 }
 
+// Adds a device that handles only CT, at the port 104.
+pub fn add_device(tab: BrowserTab, name: Str, kind: Str, ae_title: Str, host: Str) {
+  tab.visit("/devices")
+  tab.click("Add device")
+  tab.type("Name", name)
+  tab.type("Site", "North")
+  tab.type("Kind", kind)
+  type_settings(tab, ae_title, host, "104")
+  tab.click("CT")
+  tab.click("Save device")
+}
+
 // Picks an item from the File menu.
 pub fn choose(tab: BrowserTab, item: Str) {
   tab.click("File")

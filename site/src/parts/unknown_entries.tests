@@ -1,6 +1,9 @@
 import json
 import test_tabs { BrowserTab, css, open_tab }
-import ../helpers { changed_elsewhere, is_announced, open_saved, plan_to_replace }
+import ../helpers {
+  add_device, changed_elsewhere, choose, confirm_all, go_to_device, is_announced, last_download,
+  offer, open_saved, plan_to_move, plan_to_replace,
+}
 import ../rules/fixtures { connected, network_of, settings_with }
 import ../rules/register { Register }
 
@@ -76,4 +79,119 @@ test "a register that was saved before there were unknown entries still opens" {
   register = Register(network_of(connected([:scanner, :archive], [(0, 1)])))
   earlier = json.encode(register).replace(`"unknown_entries":[],`, "")
   expect not earlier.contains("unknown") and json.decode<Register>(earlier) == register
+}
+
+const ct_book = "Device,AE title,Host,Port\nCT 1,PACS,10.0.0.9,104"
+const advice = "Import the address book of CT 1 again, or remove the entry."
+const reason = "CT 1 has an unknown entry with exactly the settings of PACS. {advice}"
+
+// CT 1's book is imported before PACS is added, so its entry for PACS is unknown.
+fn with_late_archive() -> BrowserTab {
+  tab = open_saved(Register(), "/devices")
+  add_device(tab, "CT 1", "Scanner", "CT1", "10.0.0.1")
+  offer(tab, "address books", ct_book)
+  tab.click("Accept")
+  add_device(tab, "PACS", "Archive", "PACS", "10.0.0.9")
+  tab
+}
+
+fn rows(tab: BrowserTab) -> List<Text> { tab.texts(css(":is(.subject, .detail > p, .outcome)")) }
+
+fn progress(tab: BrowserTab) -> Text { tab.texts(css(".progress"))[0] }
+
+test "a move is on hold until an unknown entry with the old settings has been matched" {
+  set_time_limit(120s)
+  tab = with_late_archive()
+  plan_to_move(tab, "PACS", "10.0.0.10")
+  expect progress(tab) == "0 of 1 edit confirmed"
+  expect rows(tab) == ["PACS", "Change its own settings", reason, "On hold"]
+  expect not tab.has_text(css(".outlook"), "No step of this checklist cuts a scanner off")
+  tab.click("Download as CSV")
+  expect last_download(tab).lines()[1].ends_with(",104,\"On hold. {reason}\"")
+
+  choose(tab, "Download the address books as CSV")
+  offer(tab, "address books", last_download(tab))
+  tab.click("Accept")
+  expect progress(tab) == "0 of 2 edits confirmed"
+  tab.click("Confirm: Gave PACS its new settings")
+  tab.click("Confirm: Recorded the entry for PACS on CT 1")
+  tab.click("Close checklist")
+  expect progress(tab) == "Finished, with 2 edits confirmed"
+  go_to_device(tab, "CT 1")
+  expect tab.texts(css("tbody .settings")) == ["PACS 10.0.0.10:104"]
+  tab.visit("/problems")
+  expect tab.texts(css(".detail > p")) == ["PACS has no entry for CT 1, which has one for it."]
+}
+
+test "a replacement's retirement is on hold in the same way, on paper too" {
+  set_time_limit(120s)
+  tab = with_late_archive()
+  add_device(tab, "PACS 2", "Archive", "PACS2", "10.0.0.8")
+  plan_to_replace(tab, "PACS", "PACS 2")
+  for is_printing in [true, false] {
+    tab.set_printing(is_printing)
+    expect rows(tab) == ["PACS", "Take it out of service", reason, "On hold"]
+  }
+
+  expect not tab.has_text(css(".outlook"), "is retired")
+  offer(tab, "address books", ct_book)
+  tab.click("Accept")
+  expect progress(tab) == "0 of 4 edits confirmed"
+  confirm_all(tab)
+  expect progress(tab) == "4 of 4 edits confirmed"
+  tab.visit("/")
+  expect tab.texts(css(".figures strong")) == ["1 of 1", "0", "0"]
+}
+
+test "Problems names the device that an unknown entry has come to match" {
+  set_time_limit(120s)
+  tab = with_late_archive()
+  tab.visit("/problems")
+  expect problem_count(tab) == ["1"]
+    and tab.texts(css(".detail > p")) == [
+      "CT 1 has an entry that matched no device when it was imported.",
+      "It has exactly the settings of PACS. {advice} Until then, PACS can’t be retired or moved.",
+    ]
+}
+
+test "that device can't be retired until the entry is removed, or the device is edited" {
+  set_time_limit(120s)
+  tab = with_late_archive()
+  expect tab.texts(css(".dependents p")) == [reason]
+  tab.click("Retire")
+  expect tab.texts(css("dialog p")) == [reason] and not tab.is_visible("Retire device")
+  tab.click("Close")
+
+  if each(false, true) {
+    tab.visit("/problems")
+    tab.click("Remove the entry PACS at 10.0.0.9:104 from CT 1")
+    tab.click("Yes, it’s done")
+    go_to_device(tab, "PACS")
+  } else {
+    tab.click("Edit")
+    tab.type("Port", "105")
+    tab.click("Save device")
+  }
+
+  tab.click("Retire")
+  tab.click("Retire device")
+  expect tab.is_visible("Put back in service")
+}
+
+test "nor can a sheet retire it, unless it retires the entry's device too" {
+  set_time_limit(120s)
+  tab = with_late_archive()
+  sheet = """
+    Device,Site,Kind,AE title,Host,Port,Image types,State
+    CT 1,North,Scanner,CT1,10.0.0.1,104,CT,In service
+    PACS,North,Archive,PACS,10.0.0.9,{each(104, 105)},CT,Retired
+    """
+  offer(tab, "devices", sheet)
+  expect tab.texts(css(".row-errors li")) == ["Row 3: PACS can’t be retired. {reason}"]
+  tab.click("Cancel")
+
+  offer(tab, "devices", sheet.replace("In service", "Retired"))
+  tab.click("Accept")
+  tab.visit("/")
+  expect tab.is_visible("Nothing is in service yet")
 }
