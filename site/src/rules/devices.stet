@@ -127,3 +127,9 @@ pub spec fn is_free_for(devices: [Device], id: DeviceId, settings: Settings) -> 
       or device.profile.settings.port != settings.port
   }
 }
+
+pub spec fn has_no_caller(devices: [Device], id: DeviceId, settings: Settings) -> Bool {
+  every other, device in devices {
+    other == id or device.is_retired or not device.unknown_entries.has(settings)
+  }
+}

@@ -1,7 +1,7 @@
 // The recorded state of every device. Only this file can change it, so the rule about retiring a
 // device holds whichever screen asks.
 import json { Json }
-import ./devices { Device, DeviceId, Entry, Profile, is_in_service, occupant }
+import ./devices { Device, DeviceId, Entry, Profile, has_no_caller, is_in_service, occupant }
 import ./feeds { Feed, is_cut_off, without }
 import ./imports { Import, is_imported }
 import ./mending { Reliance, reliance_on, strands_nothing }
@@ -75,8 +75,16 @@ pub type Network { pub readonly devices: List<Device> = [] }
   claim every method { leaves_paths_standing(old @devices, @devices) }
   // Only an import can both retire a device and cut a scanner off, by an edit to some other device.
   claim every method except [take_in] { retires_safely(old @devices, @devices) }
+  // Nor does any method retire a device that another still calls by an unknown entry.
+  claim every method { retires_none_called(old @devices, @devices) }
 
 pub Network is Json
+
+pub spec fn retires_none_called(before: [Device], after: [Device]) -> Bool {
+  every id, was in before {
+    was.is_retired or is_in_service(after, id) or has_no_caller(after, id, was.profile.settings)
+  }
+}
 
 pub spec fn retires_safely(before: [Device], after: [Device]) -> Bool {
   after.size >= before.size and every id in 0..before.size {

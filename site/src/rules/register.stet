@@ -1,13 +1,13 @@
 // Everything that's saved: the network as it's recorded, and the plans to change it.
 import json { Json }
 import ./connections { is_forwarding }
-import ./devices { Device, DeviceId, Profile, is_free_for, is_in_service, occupant }
+import ./devices { Device, DeviceId, Profile, has_no_caller, is_free_for, is_in_service, occupant }
 import ./handover { harmless_step_cuts_off_nothing, is_harmless }
 import ./imports { Import, is_imported }
 import ./loops { Way, detour, has_detour }
 import ./network {
   Network, Refusal, Step, can_take_in, cuts_off_nothing, is_acceptable, is_applied, is_reinstated,
-  is_revised, is_unknown_erased, retires_safely,
+  is_revised, is_unknown_erased, retires_none_called, retires_safely,
 }
 import ./plans {
   Confirmation, Goal, Plan, awaits_takeover, due_entry_is_harmless, due_step_leaves_the_rest,
@@ -50,6 +50,7 @@ pub type Register { pub readonly network: Network, pub readonly plans: List<Plan
     leaves_paths_standing(old @network.devices, @network.devices)
   }
   claim every method except [take_in] { retires_safely(old @network.devices, @network.devices) }
+  claim every method { retires_none_called(old @network.devices, @network.devices) }
   // No method removes the entry that tells an open replacement to forward.
   claim every method {
     keeps_awaited_entries(old @network.devices, @network.devices, old @plans)
@@ -366,6 +367,12 @@ pub fn Register.confirm(edit self, id: PlanId, step: Step, now: Moment) {
   claim every at, device in @network.devices {
     device.profile.settings == (old @network.devices)[at].profile.settings
       or is_free_for(@network.devices, at, device.profile.settings)
+  }
+
+  // Nor does one leave settings that another in service still has as an unknown entry.
+  claim every at, was in old @network.devices {
+    @network.devices[at].profile.settings == was.profile.settings
+      or has_no_caller(@network.devices, at, was.profile.settings)
   }
 
   plan = @plans.get(id) else fail PlanRefusal.not_open
