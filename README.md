@@ -45,6 +45,8 @@ also downloads and imports the devices and their address books as spreadsheets.
 7. Afterwards each device or address book that the sheet names is as the sheet says, and no other has
    changed. An existing device enters or leaves service only where its own row says so.
 8. Importing a fresh download changes nothing, except to match unknown entries.
+9. No device is retired, or moved by a checklist, while another in service has an unknown entry with
+   exactly its AE title, host and port.
 
 Where the brief was silent, the page decides as follows.
 
@@ -116,6 +118,8 @@ and empty rows are ignored, and values are checked as the forms check them.
 - So one sheet may retire a router with all of its scanners, or an archive while it gives them another.
   Changing a device in the row that retires it doesn't get round the rule. An edit that cuts a scanner off
   in some other way is still only a warning.
+- Rule 9 goes by the retired device's settings from before the import, and the other's State from after it.
+  Adding a device that's already Retired isn't a retirement.
 - Leaving out State or Notes keeps what's recorded, and so does a blank State. A blank under Notes
   clears the note.
 - A site that differs from a known one only as names may, such as in capitals, takes the known spelling.
@@ -132,6 +136,12 @@ and empty rows are ignored, and values are checked as the forms check them.
 - If none matches, it's kept as an **unknown entry**, and only once if it's repeated. That shows in its
   address book. While its device is in service it's also under Problems, and can be removed. It carries no
   images, is on no checklist, and stays unknown until a later import matches it.
+- Under rule 9 a checklist may still start, but its edit that retires the device or changes its own settings
+  is on hold, even before its turn. The refusal or hold names the devices that have such entries, also on
+  paper and in the spreadsheet, and says to import their books again or remove the entries. Problems says so
+  beside each entry, and names each other device that it matches, in service or not.
+- An entry that matches only in part holds nothing up, so a retirement or a finished checklist can leave it
+  behind. Editing a device is still accepted, and an entry with its old settings then holds nothing up.
 
 Any error stops the whole import, and each is listed with its row as a spreadsheet numbers it. Besides a
 value that a form would refuse, these are errors:
@@ -140,6 +150,7 @@ value that a form would refuse, these are errors:
 - Changing anything about a device that's retired and stays so, including its book.
 - A retirement that rule 3 refuses. The error names the scanners and types, and is in the rows that would
   cut them off, alone or together. For this, a row with a bad value counts as changing only its State.
+- A retirement that rule 9 refuses, which is an error of its own in that device's row.
 - In Address books, a name that isn't in the register, an entry for the device itself, or two in one book
   for one device. So a fresh download is refused if an unknown entry has come to match a device that its
   book already lists, or its own, or to tie. Remove that entry, or say who it's for.
@@ -173,10 +184,12 @@ out a scanner that's added or put back with no path, and one whose path was alre
 
 **Devices and problems**
 
-- Retiring a device in service is refused exactly when it would cut another scanner off, either now or
-  once every stale and one-sided entry was mended. No method of the network or the register gets round
-  that, though an import judges its retirements together, as below. None deletes a device (network.stet,
-  register.stet).
+- Retiring a device in service is refused exactly when rule 9 forbids it, or it would cut another scanner
+  off, either now or once every stale and one-sided entry was mended. No method of the network or the
+  register gets round that, though an import judges its retirements together, as below. None deletes a
+  device (network.stet, register.stet).
+- The devices that are found to hold another up under rule 9 are just the others in service that have an
+  unknown entry with exactly those settings (devices.stet).
 - Outside an import, the refusal lists just those scanners and types, and is right about whether each
   path works now or needs mending (mending.stet).
 - Editing a device, or putting it back in service, changes no other device and no address book, so an
@@ -207,7 +220,10 @@ out a scanner that's added or put back with no path, and one whose path was alre
   site. At a site, no edit comes before one that it waits for (checklists.stet).
 - An edit is ready exactly when confirming it would be accepted. That's when it's on that open
   checklist, no edit of an earlier stage is left, the device that carries on is in service, rule 3
-  allows a retirement, and a move's new address is free (checklists.stet, register.stet).
+  allows a retirement, rule 9 allows a retirement or a move, and a move's new address is free. One that
+  rule 9 forbids is on hold (checklists.stet, register.stet).
+- Confirming an edit never changes a device's settings while another in service has them as an unknown
+  entry (register.stet).
 - Confirming an edit never puts a device at the host and port of another that's in service. If no two
   open moves are going to one address, no method makes two that are (register.stet).
 - Starting or closing a checklist changes no device. Confirming an edit makes that edit and no other,
@@ -215,8 +231,8 @@ out a scanner that's added or put back with no path, and one whose path was alre
 - Confirming an edit of a replacement never cuts a scanner off. In a move, only the change of the
   device's own settings can (register.stet, handover.stet).
 - While an open checklist has edits left, one of them can be confirmed. That needs the device that
-  carries on to be in service, a move's new address to be free, and a successor to be of the old
-  device's kind and to handle all of its image types (takeover.stet).
+  carries on to be in service, rule 9 to hold none of them, a move's new address to be free, and a
+  successor to be of the old device's kind and to handle all of its image types (takeover.stet).
 - A checklist is closed as "Finished" exactly when no edit is left and the device that carries on is in
   service. After a move, that device and every entry for it on one in service have the new settings.
   After a replacement, the old device is retired, no device in service lists it, and each one in
@@ -246,6 +262,8 @@ These start from what a sheet has been read as saying. Reading it is only tested
   them. That's asked of working paths, and again with the entries mended (retirements.stet, network.stet).
 - So retirements alone never cut a scanner off. If an accepted import does, some other edit broke a path
   whose devices are all still in service (network.stet, register.stet).
+- An import is refused if it retires a device whose earlier settings are an unknown entry on another that
+  ends up in service (network.stet, register.stet).
 - The register refuses an import that drops an entry whose forwarding is yet to be taken over
   (register.stet).
 - The devices that are found for an entry's settings are just the best matches: by all three, the AE
@@ -257,12 +275,12 @@ These start from what a sheet has been read as saying. Reading it is only tested
 
 - They end at the lists that the rules hand to the screens. The words, the drawing, and passing the
   right register to the rules are only tested.
-- An entry "for" a device is one that's recorded as for it. An unknown entry never counts, even if it has
-  that device's settings. So it doesn't stop a retirement, and a finished checklist can leave it behind.
+- An entry "for" a device is one that's recorded as for it. An unknown entry counts only for rule 9,
+  and only while it has all three of that device's present settings.
 - That an import isn't refused without good reason is only tested. So are the rows, scanners and types
   that a sheet's error names. It can say that a path "works now" when only that sheet would open it.
 - They're about the register's methods. Undo, Redo, a restored backup, the example and an empty register
-  swap the whole register, so rules 2 and 3 don't bind them.
+  swap the whole register, so rules 2, 3 and 9 don't bind them.
 - They say nothing of a call that panics or never ends, as one does if it's asked about a device that
   isn't in the register. Some claims call `without`, `peers_of` and `destination`, or build settings,
   and assume that those return.
@@ -292,7 +310,7 @@ These start from what a sheet has been read as saying. Reading it is only tested
   the rows that a refused retirement is blamed on, and that their order doesn't matter to a State. Rule 8 is
   tested on generated registers. No file from Excel itself was tried.
 - That Problems withholds a fix that's held back, and that a refusal or a held edit names the right
-  scanners, checklist, device or routers.
+  scanners, checklist, devices or routers. So is the device that Problems names beside an unknown entry.
 - What the screens and the map show, and that a long preview fits its window. The
   largest register that's tested has 422 devices.
 - The printed checklist, with the print styles on and at A4's width: its words, its tick boxes, that

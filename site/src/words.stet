@@ -8,7 +8,7 @@ import ./rules/feeds { Feed, by_scanner }
 import ./rules/mending { Reliance }
 import ./rules/network { Refusal, Step }
 import ./rules/plans { Plan }
-import ./rules/problems { Problem }
+import ./rules/problems { Problem, UnknownEntry }
 import ./rules/register { PlanRefusal }
 import ./rules/settings { Field }
 import ./rules/traces { DeadEnd }
@@ -65,12 +65,41 @@ pub fn explain_reliance(devices: [Device], reliance: Reliance, take text: Text) 
   text
 }
 
+fn name_list(devices: [Device], ids: [DeviceId]) -> Text {
+  locale.list(ids.map(id => "{devices[id].name()}"))
+}
+
+pub fn explain_callers(devices: [Device], id: DeviceId, callers: [DeviceId]) -> Text {
+  have = if callers.size == 1 { "has an unknown entry" } else { "have unknown entries" }
+  "{name_list(devices, callers)} {have} with exactly the settings of {devices[id].name()}. {advice_for(devices, callers)}"
+}
+
+fn advice_for(devices: [Device], callers: [DeviceId]) -> Text {
+  [caller] = callers else return "Import their address books again, or remove the entries."
+  "Import the address book of {devices[caller].name()} again, or remove the entry."
+}
+
+// Names the other devices that have come to have exactly an unknown entry's settings.
+pub fn explain_match(devices: [Device], entry: UnknownEntry) -> Text? {
+  matches = List
+    .filled_by(devices.size, id => id)
+    .filter(id => id != entry.device and devices[id].profile.settings == entry.settings)
+  if matches.is_empty() { return none }
+
+  text = "It has exactly the settings of {name_list(devices, matches)}. {advice_for(devices, [entry.device])}"
+  held = matches.filter(id => not devices[id].is_retired)
+  if held.is_empty() { return text }
+
+  "{text} Until then, {name_list(devices, held)} can’t be retired or moved."
+}
+
 pub fn explain_refusal(devices: [Device], refusal: Refusal) -> Text {
   match refusal {
     :not_in_service(id) => "{devices.get(id)?.name() else "That device"} is no longer in service."
     :unknown_peer => "That device is no longer in the register."
     :only_path(reliance) =>
       explain_reliance(devices, reliance, "It’s still the only path to an archive.")
+    :still_called(id, callers) => explain_callers(devices, id, callers)
     :awaits_takeover(plan) => "The checklist “{plan_title(devices, plan)}” has yet to take over this entry’s forwarding. Confirm that edit first. To stop the forwarding on purpose, untick it and save the entry."
     :changed_elsewhere => "That has been changed in another tab. Look at it again first."
   }
@@ -129,7 +158,7 @@ pub fn explain_plan_refusal(devices: [Device], refusal: PlanRefusal) -> Text {
     :busy(id) => "{devices[id].name()} is already in an open checklist."
     :unfit_successor => "Its successor has to be another device of the same kind."
     :would_loop(from, via, to) => {
-      others = locale.list(via.map(id => "{devices[id].name()}"))
+      others = name_list(devices, via)
       "{devices[from].name()} forwards to {devices[to].name()} by way of {others}. If one replaced the other, images would go round for ever."
     }
     :address_taken(id) =>
@@ -150,11 +179,21 @@ pub fn explain_clash(devices: [Device], plan: Plan, clash: Clash) -> Text {
   "{rival} {destination(devices, plan).address()}, and two devices can’t share a host and port."
 }
 
-// Names the device that's holding up a move.
+// Names the devices that are holding up a move or a retirement.
 pub fn explain_hold(devices: [Device], item: Item) -> Text? {
   if item.progress != :on_hold { return none }
 
-  explain_plan_refusal(devices, :address_taken(try item.step.obstacle(devices)))
+  var reasons = List<Text>()
+  if item.step.obstacle(devices) is some(other) {
+    reasons.push(explain_plan_refusal(devices, :address_taken(other)))
+  }
+
+  callers = item.step.callers(devices)
+  if not callers.is_empty() {
+    reasons.push(explain_callers(devices, item.step.device, callers))
+  }
+
+  if reasons.is_empty() { none } else { reasons.join(" ") }
 }
 
 pub fn progress_of(item: Item) -> Str {

@@ -13,3 +13,20 @@ test "a refused retirement names every scanner, however many there are" {
 
   panic("Brigid Router was retired")
 }
+
+test "an unknown entry's note names a retired device that it matches, and never its own" {
+  devices = example_register().network.devices
+  expect explain_match(devices, UnknownEntry { device: 1, settings: devices[1].profile.settings })
+    is none
+  expect explain_match(devices, UnknownEntry { device: 1, settings: devices[17].profile.settings })
+    == "It has exactly the settings of Legacy PACS. Import the address book of MRI 1 again, or remove the entry."
+}
+
+test "a move that's held for two reasons gives both" {
+  var devices = copy example_register().network.devices
+  devices[1].unknown_entries.add(devices[15].profile.settings)
+  step = Step { device: 15, change: :readdress(devices[14].profile.settings) }
+  reason = explain_hold(devices, Item { step, progress: :on_hold }) else ""
+  expect reason.starts_with("Main PACS is in service at that host and port")
+    and reason.contains(" MRI 1 has an unknown entry with exactly the settings of Breast Archive.")
+}

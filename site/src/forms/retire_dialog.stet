@@ -1,7 +1,7 @@
-// Retires a device, or shows the scanners that it's the only path for.
+// Retires a device, or shows what stands in the way.
 import widgets/dialog
 import ../parts/labels { RelianceLists }
-import ../rules/devices { DeviceId }
+import ../rules/devices { DeviceId, callers_of }
 import ../rules/mending { reliance_on }
 import ../rules/network { Step }
 import ../rules/premises { of_device }
@@ -14,6 +14,7 @@ pub view RetireDialog(id: DeviceId, on.close) {
   var refusal: Text? = none
   live name = store.devices[id].name()
   live reliance = reliance_on(store.devices, id)
+  live callers = callers_of(store.devices, id, store.devices[id].profile.settings)
   live listings = store.devices.count(device => not device.is_retired and device.book.has(id))
 
   fn retire() {
@@ -25,7 +26,7 @@ pub view RetireDialog(id: DeviceId, on.close) {
     on.close()
   }
 
-  if @reliance.is_empty() {
+  if @reliance.is_empty() and @callers.is_empty() {
     <FormDialog
       title="Retire {@name}?"
       accept="Retire device"
@@ -45,10 +46,15 @@ pub view RetireDialog(id: DeviceId, on.close) {
     <dialog.Dialog class="form-dialog" aria-label="Can’t retire" on.close={on.close()}>
       <form on.submit={on.close()}>
         <h2>"{@name} can’t be retired yet"</h2>
-        <p>
-          "It’s the only path to an archive for these images. Give them another, or replace it."
-        </p>
-        <RelianceLists reliance={@reliance}/>
+        if not @callers.is_empty() {
+          <p>{words.explain_callers(store.devices, id, @callers)}</p>
+        }
+        if not @reliance.is_empty() {
+          <p>
+            "It’s the only path to an archive for these images. Give them another, or replace it."
+          </p>
+          <RelianceLists reliance={@reliance}/>
+        }
         <footer><button autofocus>"Close"</button></footer>
       </form>
     </dialog.Dialog>

@@ -3,6 +3,7 @@ import unicode
 import ../rules/devices { Device, DeviceId, ImageType, Kind, Profile }
 import ../rules/drafts { ProfileDraft, name_key }
 import ../rules/imports { Details, Import }
+import ../rules/retirements { callers_of_leaver }
 import ../words
 import ./names { Names, shared_name_complaint }
 import ./only_paths { refused_retirements }
@@ -51,6 +52,13 @@ pub fn read_device_sheet(devices: [Device], file: [u8]) -> Import {
   for id, reliance in refused_retirements(devices, after) {
     refusal = "{devices[id].name()} can’t be retired. It’s on a path to an archive, and this sheet would leave no other."
     errors.add(retiring_rows[id], words.explain_reliance(after, reliance, refusal))
+  }
+
+  for id, row in retiring_rows {
+    callers = callers_of_leaver(devices, after, id)
+    if callers.is_empty() { continue }
+    reason = words.explain_callers(devices, id, callers)
+    errors.add(row, "{devices[id].name()} can’t be retired. {reason}")
   }
 
   errors.reject_if_any()

@@ -181,3 +181,16 @@ test "a fresh download changes nothing, whatever is recorded" (sketches: List<Sk
 
   expect imported(devices, [inventory_sheet(devices)]) == devices
 }
+
+test "an unknown entry stops a retirement if its device ends up in service, beside rule 3" {
+  var devices = example()
+  for id in [1, 17] {
+    devices[id].unknown_entries.add(devices[15].profile.settings)
+  }
+
+  expect errors_in(devices, [retiring([1, 7, 15])]).is_empty()
+  expect errors_in(devices, [retiring([15]).replace(`X-ray",Retired`, `X-ray",In service`)]) == [
+    "17: Breast Archive {refused} works now for Breast Unit (Tomosynthesis).",
+    "17: Breast Archive can’t be retired. MRI 1 and Legacy PACS have unknown entries with exactly the settings of Breast Archive. Import their address books again, or remove the entries.",
+  ]
+}

@@ -55,6 +55,10 @@ pub view OutlookNote(plan: Plan) {
   match @ahead {
     :done => <Note tone="success" text="Nothing is left to do. You can close this checklist."/>
     :smooth => <Note tone="primary" text="No step of this checklist cuts a scanner off."/>
+    :held => <Note
+      tone="warning"
+      text="An unknown entry has the settings of {outgoing}, so some edits may be missing here."
+    />
     :stalled => <Note
       tone="danger"
       text="{survivor} is retired. Put it back in service, or cancel this checklist."

@@ -1,8 +1,8 @@
 // A plan as the engineers see it: its edits by site, and what it means for the scanners.
-import ./devices { Device, is_in_service }
+import ./devices { Device, DeviceId, is_in_service }
 import ./feeds { Feed, cut_off }
 import ./mending { Reliance, reliance_on }
-import ./network { Network, Refusal, Step }
+import ./network { Network, Refusal, Step, leaves_a_caller }
 import ./plans {
   Confirmation, Plan, is_confirmable, is_due, is_left, is_ready, must_follow, remaining_steps,
   stage,
@@ -59,6 +59,7 @@ spec fn times_shown(devices: [Device], plan: Plan, item: Item) -> Int {
 
 spec fn standing(devices: [Device], plan: Plan, step: Step) -> Progress {
   if is_confirmable(devices, plan, step) { return :ready }
+  if leaves_a_caller(devices, step) { return :on_hold }
   if is_in_service(devices, plan.survivor()) and not is_due(devices, plan, step) {
     :waiting
   } else {
@@ -130,6 +131,9 @@ fn progress_of(devices: [Device], plan: Plan, step: Step, remaining: [Step]) -> 
   }
 
   if not is_in_service(devices, plan.survivor()) { return :on_hold }
+
+  // This is said before the edit's turn, since matching those entries may add earlier edits.
+  if not step.callers(devices).is_empty() { return :on_hold }
   if not is_ready(step, remaining) { return :waiting }
   if step.obstacle(devices) is not none { return :on_hold }
   if step.change == :retire and not reliance_on(devices, step.device).is_empty() { return :on_hold }
@@ -168,6 +172,7 @@ pub type Outlook =
   | done
   | smooth
   | stalled                     // The device that was to carry on has been retired.
+  | held                        // It would be smooth, but for unknown entries that hold it up.
   | blocked(Reliance)           // These would have no other path when it's time to retire.
   | will_interrupt(List<Feed>)  // The next step cuts these off, until later ones restore them.
   | will_restore(List<Feed>)    // These reach no archive now, but will once the plan is done.
@@ -179,13 +184,25 @@ pub fn outlook(network: Network, plan: Plan) -> Outlook {
   steps = remaining_steps(network.devices, plan).sorted_by(step => stage(step.change))
   if steps.is_empty() { return :done }
 
-  next = after(network, steps[..1]) catch refusal { return outlook_for(refusal) }
+  callers = steps.flat_map(step => step.callers(network.devices))
+  start = released(network, plan.device, callers) catch refusal { return outlook_for(refusal) }
+  next = after(start, steps[..1]) catch refusal { return outlook_for(refusal) }
   last = after(next, steps[1..]) catch refusal { return outlook_for(refusal) }
   interrupted = cut_off(network.devices, next.devices)
   if not interrupted.is_empty() { return :will_interrupt(interrupted) }
 
   restored = cut_off(last.devices, network.devices)
-  if restored.is_empty() { :smooth } else { :will_restore(restored) }
+  if not restored.is_empty() { return :will_restore(restored) }
+
+  if callers.is_empty() { :smooth } else { :held }
+}
+
+// Lifts a hold for the rehearsal, so that it hides no warning about the steps themselves.
+fn released(take network: Network, id: DeviceId, callers: [DeviceId]) -> Network {
+  settings = copy network.devices[id].profile.settings
+  for caller in callers { network.erase_unknown(caller, settings) }
+
+  network
 }
 
 fn after(take network: Network, steps: [Step]) -> Network {

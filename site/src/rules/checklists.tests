@@ -39,3 +39,15 @@ test "a move's outlook names who it will cut off, and then who it has" {
   network.apply(remaining_steps(network.devices, plan)[0])
   expect outlook(network, plan) == :done
 }
+
+test "an unknown entry holds a retirement before its turn, and hides no other warning" {
+  var devices = two_sites()
+  devices[0].unknown_entries.add(devices[1].profile.settings)
+  expect items_of(devices, plan_to(:replace(2))).map(it => it.progress)
+    == [:ready, :ready, :on_hold, :waiting]
+  expect outlook(network_of(devices), plan_to(:replace(2))) == :held
+  expect outlook(network_of(devices), plan_to(:move(settings_with(999))))
+    == :will_interrupt(both_feeds)
+  devices[2].profile.image_types = [:ct]
+  expect outlook(network_of(devices), plan_to(:replace(2))) is :blocked(_)
+}

@@ -42,7 +42,7 @@ pub data Profile {
 pub data Entry { settings: Settings, forwards: Bool = false }
 
 // The address book has each entry under the device that it's meant for. Those that an import could
-// match to no device are kept apart, where no connection or checklist looks.
+// match to no device are kept apart, and are part of no connection.
 pub data Device {
   profile: Profile,
   book: Map<DeviceId, Entry> = Map(),
@@ -126,6 +126,27 @@ pub spec fn is_free_for(devices: [Device], id: DeviceId, settings: Settings) -> 
       or device.profile.settings.host != settings.host
       or device.profile.settings.port != settings.port
   }
+}
+
+// The other devices in service that have exactly these settings as an unknown entry. They may be
+// calling this device by it, and no checklist would update them.
+pub fn callers_of(devices: [Device], id: DeviceId, settings: Settings) -> List<DeviceId> {
+  claim every other: DeviceId {
+    result.has(other)
+      == (other != id
+        and is_in_service(devices, other)
+        and devices[other].unknown_entries.has(settings))
+  }
+
+  claim result.is_empty() == has_no_caller(devices, id, settings)
+
+  List
+    .filled_by(devices.size, other => other)
+    .filter(
+      other => other != id
+        and not devices[other].is_retired
+        and devices[other].unknown_entries.has(settings)
+    )
 }
 
 pub spec fn has_no_caller(devices: [Device], id: DeviceId, settings: Settings) -> Bool {

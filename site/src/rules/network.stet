@@ -1,13 +1,16 @@
 // The recorded state of every device. Only this file can change it, so the rule about retiring a
 // device holds whichever screen asks.
 import json { Json }
-import ./devices { Device, DeviceId, Entry, Profile, has_no_caller, is_in_service, occupant }
+import ./devices {
+  Device, DeviceId, Entry, Profile, callers_of, has_no_caller, is_in_service, occupant,
+}
 import ./feeds { Feed, is_cut_off, without }
 import ./imports { Import, is_imported }
 import ./mending { Reliance, reliance_on, strands_nothing }
 import ./plans { Plan }
 import ./retirements {
-  leaves_paths_standing, reliance_on_leavers, retires_only_path, spared_paths_stand,
+  callers_of_leaver, leaves_paths_standing, reliance_on_leavers, retires_only_path,
+  spared_paths_stand,
 }
 import ./settings { Settings }
 
@@ -48,6 +51,19 @@ pub fn Step.obstacle(self, devices: [Device]) -> DeviceId? {
   if @change is :readdress(settings) { occupant(devices, @device, settings) } else { none }
 }
 
+// The devices whose unknown entries would be left behind, if the step retires or moves its device.
+pub fn Step.callers(self, devices: [Device]) -> List<DeviceId> {
+  if @change is :write_entry(_, _) | :erase_entry(_) { return [] }
+
+  callers_of(devices, @device, devices[@device].profile.settings)
+}
+
+pub spec fn leaves_a_caller(devices: [Device], step: Step) -> Bool {
+  step.change is :readdress(_) | :retire
+    and devices.get(step.device) is some(device)
+    and not has_no_caller(devices, step.device, device.profile.settings)
+}
+
 pub fn Step.is_within(self, device_count: Int) -> Bool {
   claim result
     == (0 <= @device < device_count and match @change {
@@ -62,6 +78,7 @@ pub type Refusal =
   | not_in_service(DeviceId)
   | unknown_peer
   | only_path(Reliance)
+  | still_called(DeviceId, by: List<DeviceId>)
   | awaits_takeover(Plan)
   | changed_elsewhere
 
@@ -170,12 +187,19 @@ pub fn Network.take_in(edit self, sheet: Import) {
   after = sheet.applied_to(@devices)
   reliance = reliance_on_leavers(@devices, after)
   if not reliance.is_empty() { fail Refusal.only_path(reliance) }
+  for id in 0..@devices.size {
+    callers = callers_of_leaver(@devices, after, id)
+    if not callers.is_empty() { fail Refusal.still_called(id, callers) }
+  }
+
   proof spared_paths_stand(@devices, after)
   @devices = after
 }
 
 pub spec fn can_take_in(devices: [Device], sheet: Import) -> Bool {
-  sheet.fits(devices) and not retires_only_path(devices, sheet.applied_to(devices))
+  sheet.fits(devices)
+    and not retires_only_path(devices, sheet.applied_to(devices))
+    and retires_none_called(devices, sheet.applied_to(devices))
 }
 
 pub fn Network.erase_unknown(edit self, id: DeviceId, entry: Settings) {
@@ -222,18 +246,20 @@ pub fn Network.apply(edit self, step: Step) {
     :retire => {
       reliance = reliance_on(@devices, id)
       if not reliance.is_empty() { fail Refusal.only_path(reliance) }
+      callers = step.callers(@devices)
+      if not callers.is_empty() { fail Refusal.still_called(id, callers) }
       @devices = without(@devices, id)
     }
   }
 }
 
 // A step has to be at a device in service. An entry has to be about another device, and a device
-// that nothing relies on can always be retired.
+// that nothing relies on or still calls can always be retired.
 pub spec fn is_acceptable(devices: [Device], step: Step) -> Bool {
   is_in_service(devices, step.device) and match step.change {
     :write_entry(peer, _) | :erase_entry(peer) => 0 <= peer < devices.size and peer != step.device
     :readdress(_) => true
-    :retire => can_spare(devices, step.device)
+    :retire => can_spare(devices, step.device) and not leaves_a_caller(devices, step)
   }
 }
 

@@ -74,3 +74,16 @@ test "an entry has to be about some other device, even in a saved file" {
   devices[0].book[peer] = entry
   expect network_of(devices) fails json.Error { .. }
 }
+
+test "only an exact unknown entry, on another device that's in service, stops a retirement" {
+  var devices = connected([:archive, :scanner, :scanner, :scanner], [])
+  real = copy devices[0].profile.settings
+  devices[0].unknown_entries.add(real)
+  devices[1].unknown_entries =
+    Set.of([Settings { ..real, ae_title: "ae" }, Settings { ..real, host: "x" }, settings_with(1)])
+  for id in [2, 3] { devices[id].unknown_entries.add(real) }
+
+  var network = network_of(devices)
+  expect network.apply(retirement(0)) fails :still_called(0, [2, 3])
+  for id in [2, 3, 0] { network.apply(retirement(id)) }
+}

@@ -383,6 +383,8 @@ pub fn Register.confirm(edit self, id: PlanId, step: Step, now: Moment) {
 
   if not is_ready(step, remaining_steps(@network.devices, plan)) { fail PlanRefusal.not_ready }
   if step.obstacle(@network.devices) is some(other) { fail PlanRefusal.address_taken(other) }
+  callers = step.callers(@network.devices)
+  if not callers.is_empty() { fail Refusal.still_called(step.device, callers) }
 
   spec before = @network.devices
   proof due_entry_is_harmless(before, plan, step)

@@ -3,6 +3,7 @@ import ./checklists { outlook }
 import ./devices { Entry, ImageType, Kind }
 import ./feeds { Feed, all_feeds, archived_feeds }
 import ./fixtures { connected, network_of, settings_with }
+import ./imports { Book }
 import ./mending { Reliance }
 import ./problems { find_problems, remedy }
 
@@ -199,12 +200,26 @@ fn model_cut_off(take devices: List<Device>, id: DeviceId) -> Set<Feed> {
   lost
 }
 
+fn model_callers(devices: [Device], id: DeviceId) -> List<DeviceId> {
+  var callers = List<DeviceId>()
+  for other, device in devices {
+    for entry in device.unknown_entries {
+      if other != id and not device.is_retired and entry == devices[id].profile.settings {
+        callers.push(other)
+      }
+    }
+  }
+
+  callers
+}
+
 type Pick = Int where 0 <= it <= 6
 
 type Event =
   | list(Pick, Pick, forwards: Bool)
   | mistype(Pick, Pick)
   | unlist(Pick, Pick)
+  | import_unknown(Pick, Pick)
   | drop_mr(Pick)
   | retire(Pick)
   | reinstate(Pick)
@@ -234,6 +249,11 @@ fn Register.undergo(edit self, event: Event) {
       }),
     })
     :unlist(device, peer) => @record(Step { device, change: :erase_entry(peer) })
+    :import_unknown(device, peer) => {
+      var book = Book { entries: devices[device].book }
+      book.unknown_entries.add(devices[peer].profile.settings)
+      @take_in(Import { books: Map.of_pairs([(device, book)]) })
+    }
     :drop_mr(id) => @revise(id, Profile { ..devices[id].profile, image_types: [:ct] })
     :retire(device) => @record(Step { device, change: :retire })
     :reinstate(id) => @reinstate(id)
@@ -263,7 +283,8 @@ test "whatever happens, paths and retirements agree with a plain model" (events:
     if event is :retire(id) and not devices[id].is_retired {
       expect is_accepted
         == (model_cut_off(devices, id).is_empty()
-          and model_cut_off(model_mended(devices), id).is_empty())
+          and model_cut_off(model_mended(devices), id).is_empty()
+          and model_callers(devices, id).is_empty())
     }
   }
 }
@@ -317,7 +338,14 @@ test "a checklist's forecast is what happens when it's followed" (
   }
 
   for id, plan in copy register.plans {
-    var trial = copy register
+    // The forecast is for once any unknown entries that hold it up have been removed.
+    var trial = copy register, untended = copy register
+    for caller in model_callers(register.network.devices, plan.device) {
+      trial.erase_unknown(caller, register.network.devices[plan.device].profile.settings)
+    }
+
+    _ = untended.work_through(id)
+    is_held = not untended.steps(id).is_empty()
     lost = trial.work_through(id)
     (before, after) = (model_feeds(register.network.devices), model_feeds(trial.network.devices))
     gained = Set.of(
@@ -326,7 +354,8 @@ test "a checklist's forecast is what happens when it's followed" (
     is_finished = trial.steps(id).is_empty()
     match outlook(register.network, plan) {
       :done => expect register.steps(id).is_empty()
-      :smooth => expect is_finished and lost.is_empty() and gained.is_empty()
+      :smooth => expect is_finished and lost.is_empty() and gained.is_empty() and not is_held
+      :held => expect is_finished and lost.is_empty() and gained.is_empty() and is_held
       :stalled => expect register.network.devices[plan.survivor()].is_retired
       :blocked(reliance) => expect trial.confirm_next(id) fails Refusal.only_path(reliance)
       :will_interrupt(feeds) => expect is_finished and lost == Set.of(feeds)

@@ -1,5 +1,5 @@
-// The rule about a scanner's only path, for a change that retires several devices and edits others.
-import ./devices { Device, DeviceId, is_in_service }
+// The rules about retiring, for a change that retires several devices and edits others.
+import ./devices { Device, DeviceId, callers_of, is_in_service }
 import ./feeds { Feed, cut_off, is_cut_off }
 import ./mending { Reliance, could_be_route, is_stranded, stranded }
 import ./routes { Route, is_route }
@@ -25,6 +25,15 @@ spec fn is_standing(devices: [Device], route: [DeviceId]) -> Bool {
 
 fn is_leaving(before: [Device], after: [Device], id: DeviceId) -> Bool {
   is_in_service(before, id) and not is_in_service(after, id)
+}
+
+// It goes by the settings from before the change, or an edit to the leaver could hide its callers.
+pub fn callers_of_leaver(before: [Device], after: [Device], id: DeviceId) -> List<DeviceId> {
+  if is_leaving(before, after, id) {
+    callers_of(after, id, before[id].profile.settings)
+  } else {
+    []
+  }
 }
 
 // The devices as they'd be if the change did nothing but its retirements.

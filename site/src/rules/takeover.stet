@@ -3,7 +3,7 @@
 import ./devices { Device, DeviceId, ImageType, is_free_for, is_in_service }
 import ./feeds { Feed, is_scanner, without }
 import ./mending { could_be_archived, could_be_route, could_carry, strands_nothing }
-import ./network { Step, cuts_off_nothing, is_applied }
+import ./network { Step, cuts_off_nothing, is_applied, leaves_a_caller }
 import ./plans { Plan, has_none_left, is_confirmable, is_due, is_left }
 import ./replacement { has_taken_over, is_introduced }
 import ./routes { Route, can_reach_archive, carries, is_route, stores }
@@ -12,6 +12,10 @@ import ./routes { Route, can_reach_archive, carries, is_route, stores }
 // checklist and adds none (see `Register.confirm`), so the work comes to an end.
 pub proof fn never_gets_stuck(devices: [Device], plan: Plan) {
   require plan.state == :open and is_in_service(devices, plan.survivor())
+  require every step: Step {
+    not (is_left(devices, plan, step) and leaves_a_caller(devices, step))
+  }
+
   require match plan.goal {
     :move(settings) => devices[plan.device].profile.settings == settings
       or is_free_for(devices, plan.device, settings)

@@ -9,7 +9,7 @@ import ../parts/labels { ImageBadges, ReachStatus, RelianceLists }
 import ../parts/layout { Layout }
 import ../parts/plan_parts { PlanCard }
 import ../parts/trace_list { TraceList }
-import ../rules/devices { DeviceId, Profile }
+import ../rules/devices { DeviceId, Profile, callers_of }
 import ../rules/mending { reliance_on }
 import ../rules/premises { of_device }
 import ../rules/settings { Field }
@@ -100,12 +100,16 @@ view Facts(profile: Profile) {
 
 view Dependents(id: DeviceId) {
   live reliance = reliance_on(store.devices, id)
+  live callers = callers_of(store.devices, id, store.devices[id].profile.settings)
 
   <section class="dependents">
     <h2>"Scanners with no other path"</h2>
-    if @reliance.is_empty() {
+    if not @callers.is_empty() {
+      <p class="danger">{words.explain_callers(store.devices, id, @callers)}</p>
+    } else if @reliance.is_empty() {
       <p class="muted">"None. Retiring this device would cut no scanner off."</p>
-    } else {
+    }
+    if not @reliance.is_empty() {
       <p class="muted">
         "These images can reach an archive only through this device, so it can’t be retired."
       </p>

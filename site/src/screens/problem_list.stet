@@ -97,6 +97,7 @@ view UnknownRow(entry: UnknownEntry) {
     </div>
     <div class="detail">
       <p>"{device.name()} has an entry that matched no device when it was imported."</p>
+      if words.explain_match(store.devices, entry) is some(note) { <p class="danger">{note}</p> }
       <dl class="values">
         <dt>"Says"</dt>
         <dd><SettingsLine settings={entry.settings}/></dd>
