@@ -1,5 +1,5 @@
 import json
-import test_tabs { css, open_tab, wait }
+import test_tabs { BrowserTab, css, open_tab, wait }
 import ../example { example_register }
 import ../helpers { choose, confirm_first, is_announced, last_download, open_device, restore }
 
@@ -32,6 +32,28 @@ test "a register with work in it is replaced only after a yes, and Undo brings i
   tab.click("Start empty")
   tab.click("Undo")
   expect tab.texts(css("tr:has(.status.muted) a")) == ["Legacy PACS", "Cardiology Archive"]
+}
+
+fn save_note(tab: BrowserTab, note: Str) {
+  tab.click("Edit")
+  tab.type("Notes", note)
+  tab.click("Save device")
+}
+
+test "each question about replacing the register gives all of Undo's limits" {
+  set_time_limit(120s)
+  tab = open_device("MRI 1")
+  save_note(tab, "mine")
+  match each(0..3) {
+    0 => choose(tab, "Load the example")
+    1 => choose(tab, "Start an empty register")
+    else => restore(tab, json.encode(Register()))
+  }
+
+  expect tab.has_text(
+    css("dialog"),
+    "Undo can bring them back until you make 50 more changes, you reload or another tab saves,",
+  )
 }
 
 test "a backup brings back the devices, the entries and the checklists" {
