@@ -56,6 +56,30 @@ test "each question about replacing the register gives all of Undo's limits" {
   )
 }
 
+// Goes to MRI 1 without a reload, which would end Undo's history.
+fn go_to_mri(tab: BrowserTab) {
+  tab.click(css("nav a[href='/devices']"))
+  tab.click("MRI 1")
+}
+
+// The limit is read off the page, so this holds whatever it is.
+test "a replaced register can be brought back for just as many changes as the question says" {
+  set_time_limit(240s)
+  tab = open_device("MRI 1")
+  save_note(tab, "mine")
+  choose(tab, "Load the example")
+  promise = tab.texts(css("dialog"))[0].cut_text(" more changes").0
+  limit = promise.cut_last(' ').1?.to_int() else panic("the question gives no limit")
+  tab.click("Load it")
+
+  changes = each(limit - 1, limit)
+  go_to_mri(tab)
+  for change in 0..changes { save_note(tab, "{change}") }
+  for _ in 0..limit { tab.click("Undo") }
+  expect tab.is_disabled("Undo")
+  expect tab.texts(css(".notes dd")).has("mine") == (changes < limit)
+}
+
 test "a backup brings back the devices, the entries and the checklists" {
   tab = open_tab("/")
   choose(tab, "Download a backup")
