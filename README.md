@@ -32,6 +32,10 @@ Ctrl+K finds a device by name, AE title or address, and Ctrl+Z undoes a change. 
 in this browser only, so use **File** to download a backup or to take it to another computer. **File**
 also downloads and imports the devices and their address books as spreadsheets.
 
+Undo goes back at most 50 changes, and forgets them all on a reload or when another tab saves. Replacing
+the register with the example, an empty one or a backup counts as one, so the old register is lost at the
+50th change after that.
+
 ## The rules
 
 1. A connection works only when each end's entry has the other's real AE title, host and port, both

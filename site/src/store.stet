@@ -18,7 +18,9 @@ Saved is Json
 
 const storage_key = "register"
 
-var history = undo.History<Saved>.new(max_steps: 50)
+pub const undo_limit = 50
+
+var history = undo.History<Saved>.new(max_steps: undo_limit)
 
 // The register as it stood when this tab's last save failed. Another tab's save doesn't clear it.
 pub var unsaved: Register? = none

@@ -68,7 +68,7 @@ fn may_replace(accept: Str) -> Bool {
   store.catch_up()
   if store.is_untouched { return true }
 
-  detail = "Its {store.devices.size.with_noun("device", "devices")} and its checklists will go. Undo can bring them back until you reload or another tab saves, so download a backup if you may want them later."
+  detail = "Its {store.devices.size.with_noun("device", "devices")} and its checklists will go. Undo can bring them back until you make {store.undo_limit} more changes, you reload or another tab saves, so download a backup if you may want them later."
   await dialog.confirm(
     "Replace this register?",
     detail: detail,

@@ -37,7 +37,7 @@ test "a register with work in it is replaced only after a yes, and Undo brings i
 fn save_note(tab: BrowserTab, note: Str) {
   tab.click("Edit")
   tab.type("Notes", note)
-  tab.click("Save device")
+  tab.press_in("Save device", "enter")  // The clock stands still, so toasts pile up over it.
 }
 
 test "each question about replacing the register gives all of Undo's limits" {
