@@ -2,6 +2,7 @@
 import json
 import test_tabs { BrowserTab, css, open_tab }
 import ./example { example_register }
+import ./rules/devices { Profile }
 import ./rules/register { Register }
 import ./rules/settings { Settings }
 
@@ -38,6 +39,21 @@ pub fn with_rival_moves(host: Str) -> Register {
   json.decode<Register>(
     json.encode(register).replace(`"port":4014`, `"port":104`).replace(`"port":4015`, `"port":104`)
   )
+}
+
+// CT 10 comes before CT 1, and its name and settings begin with those of CT 1.
+pub fn with_similar_names() -> Register {
+  var register = Register()
+  for number in [10, 1] {
+    settings = Settings { ae_title: "CT{number}", host: "10.0.0.{number}", port: 104 }
+    _ = register.add(
+      Profile { name: "CT {number}", site: "North", kind: :scanner, settings, image_types: [:ct] }
+    )
+  }
+
+  settings = Settings { ae_title: "PACS", host: "10.0.0.9", port: 104 }
+  _ = register.add(Profile { name: "PACS", site: "North", kind: :archive, settings, image_types: [:ct] })
+  register
 }
 
 pub fn plan_to_move(tab: BrowserTab, name: Str, host: Str) {

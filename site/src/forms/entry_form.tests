@@ -1,7 +1,7 @@
 import test_tabs { css, open_tab }
 import ../helpers {
   changed_elsewhere, confirm_all, confirm_first, go_to_device, is_announced, open_device,
-  remove_entry, type_settings,
+  open_saved, remove_entry, type_settings, with_similar_names,
 }
 
 with test_tabs
@@ -36,6 +36,52 @@ test "a new entry needs another device that has none yet" {
   tab.type("The device that it’s for", each("Main PACS", "MRI 1", "Nowhere"))
   tab.press("enter")
   expect tab.texts(css(".field-error")) == ["Choose a device from the list."]
+}
+
+const peer_field = "The device that it’s for"
+
+test "an exact name and Enter choose that device, or none if it has an entry already" {
+  set_time_limit(120s)
+  tab = open_saved(with_similar_names(), "/devices/2")
+  tab.click("Add entry")
+  tab.type(peer_field, each("CT 1", "ct 1"))
+  expect tab.texts(css("[role=option]")) == ["CT 1 North", "CT 10 North"]
+  tab.press("enter")
+  expect tab.value(peer_field) == "CT 1"
+  tab.click("Copy these in")
+  tab.click("Save entry")
+  expect tab.texts(css("tbody a")) == ["CT 1"]
+
+  saved = tab.stored(:unsent, "register")
+  tab.click("Add entry")
+  type_settings(tab, "CT1", "10.0.0.1", "104")
+  tab.type(peer_field, "CT 1")
+  tab.press("enter")
+  expect tab.value(peer_field) == "CT 1" and tab.stored(:unsent, "register") == saved
+  tab.type(peer_field, "CT 10")
+  tab.press("enter")
+  expect tab.has_text(css(".comparison"), "CT 10 really has")
+}
+
+test "beside an exact name, another device can still be picked by pointer or arrow keys" {
+  set_time_limit(120s)
+  var register = with_similar_names()
+  if each(false, true) {
+    entry = Entry { settings: register.network.devices[1].profile.settings }
+    register.record(Step { device: 2, change: :write_entry(1, entry) })
+  }
+
+  tab = open_saved(register, "/devices/2")
+  tab.click("Add entry")
+  tab.type(peer_field, "CT 1")
+  if each(false, true) {
+    tab.click(css("[role=option]", showing: "CT 10"))
+  } else {
+    tab.press("down")
+    tab.press("enter")
+  }
+
+  expect tab.has_text(css(".comparison"), "CT 10 really has")
 }
 
 test "removing an entry warns of the scanners that it cuts off" {

@@ -1,5 +1,5 @@
 import test_tabs { css, open_tab }
-import ../helpers { open_device }
+import ../helpers { open_device, open_saved, with_similar_names }
 
 with test_tabs
 
@@ -9,6 +9,18 @@ test "a device can be found from any screen by its address" {
   tab.type(css("dialog input"), "10.20.6.10")
   tab.press("enter")
   expect tab.texts(css("h1")) == ["Cath Lab"] and tab.count(css("dialog")) == 0
+}
+
+test "an exact name, AE title, host or address comes ahead of a partial match" {
+  set_time_limit(120s)
+  tab = open_saved(with_similar_names(), "/problems")
+  for typed in ["CT 1", "CT1", "10.0.0.1", "10.0.0.1:104"] {
+    tab.visit("/problems")
+    tab.press("ctrl+k")
+    tab.type(css("dialog input"), typed)
+    tab.press("enter")
+    expect tab.texts(css("h1")) == ["CT 1"]
+  }
 }
 
 test "the keys undo and redo a change, but not from inside a form" {
