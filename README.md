@@ -90,6 +90,10 @@ Where the brief was silent, the page decides as follows.
 - While the device that was to carry on is retired, its checklist is on hold, and can only be canceled.
 - Devices are retired, and never deleted. The form refuses a name that's taken, or that differs from
   one only in capitals, spacing or invisible characters.
+- In a new entry and in Ctrl+K, a name that's typed in full, compared in that way, comes first, and Enter
+  chooses it. If that device can't be given the entry, Enter chooses none. In Ctrl+K an exact AE title, host,
+  or host and port comes next, and then the partial matches. In the lists of successors and outages, where
+  the browser does the matching, a name is ahead of any longer one that begins with it.
 - A hand-edited backup with a repeated name, or a device in two open checklists, is accepted. It can be
   put right by renaming or canceling. Until then, one of two replacements of a router can remove an
   entry whose forwarding the other has yet to take over.
@@ -313,6 +317,7 @@ These start from what a sheet has been read as saying. Reading it is only tested
   says what the sheet does. Both kinds are compared with plain models on generated sheets, which covers
   the rows that a refused retirement is blamed on, and that their order doesn't matter to a State. Rule 8 is
   tested on generated registers. No file from Excel itself was tried.
+- That an exact name and Enter choose that device or none. Ctrl+K is tried on generated names.
 - That Problems withholds a fix that's held back, and that a refusal or a held edit names the right
   scanners, checklist, devices or routers. So is the device that Problems names beside an unknown entry.
 - What the screens and the map show, and that a long preview fits its window. The
@@ -328,6 +333,7 @@ previews sheets, and screens/, forms/, parts/ and map/ draw the page. Each file'
 The page uses Stet's look, icons, data table, zoomable, undo, uploads, dialogs, toasts, menus,
 tooltips, combobox and shortcuts. It leaves these parts that might have fitted:
 
+- **shortcuts' Palette,** since it can't put an exact match first. Ctrl+K is a combobox in a dialog.
 - **MultiSelect,** since ten image types are quicker to read and tick as checkboxes.
 - **diff_view,** since it compares lines or prose, and an entry is three short fields.
 - **tree_view,** since paths merge at routers and archives, and so aren't a tree.

@@ -49,16 +49,14 @@ test "Ctrl+K opens the device whose name is typed" (drawn: Names, spelling: Spel
   }
 }
 
-test "a new entry is for the device whose name is typed, or else for none" (
-  drawn: Names,
-  spelling: Spelling,
-  listed: u8,
-) {
-  set_time_limit(120s)
-  var devices = archives(drawn)
+// This one runs in Chromium, which is too slow for generated names, so it has every piece once.
+test "a new entry is for the device whose name is typed, or else for none" {
+  set_time_limit(240s)
+  (spelling, has_entries) = (each(Spelling.all), each(false, true))
+  var devices = archives([[0, 4], [2], [3], [1, 6], [1, 5]])
   owner = devices.size - 1
   for id in 0..owner {
-    if ((listed >> id) & 1) == 1 {
+    if has_entries and id % 2 == 1 {
       devices[owner].book[id] = Entry { settings: devices[id].profile.settings }
     }
   }

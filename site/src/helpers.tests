@@ -46,13 +46,24 @@ pub fn with_similar_names() -> Register {
   var register = Register()
   for number in [10, 1] {
     settings = Settings { ae_title: "CT{number}", host: "10.0.0.{number}", port: 104 }
-    _ = register.add(
-      Profile { name: "CT {number}", site: "North", kind: :scanner, settings, image_types: [:ct] }
-    )
+    _ = register.add(Profile {
+      name: "CT {number}",
+      site: "North",
+      kind: :scanner,
+      settings,
+      image_types: [:ct],
+    })
   }
 
   settings = Settings { ae_title: "PACS", host: "10.0.0.9", port: 104 }
-  _ = register.add(Profile { name: "PACS", site: "North", kind: :archive, settings, image_types: [:ct] })
+  _ = register.add(Profile {
+    name: "PACS",
+    site: "North",
+    kind: :archive,
+    settings,
+    image_types: [:ct],
+  })
+
   register
 }
 

@@ -4,6 +4,7 @@ import widgets/combobox { Combobox }
 import ../parts/labels { SettingsLine }
 import ../rules/devices { DeviceId, Entry }
 import ../rules/drafts { SettingsDraft }
+import ../rules/finding { devices_named }
 import ../rules/network { Change, Step }
 import ../rules/premises { Premise, of_link }
 import ../store
@@ -107,11 +108,18 @@ view PeerField(owner: DeviceId, is_missing: Bool, on.choose: DeviceId?) {
   live unlisted = List
     .filled_by(store.devices.size, id => id)
     .filter(id => id != owner and not store.devices[owner].book.has(id))
-  live matches = @unlisted.filter(id => text_search.contains(store.devices[id].name(), @text))
+  live named = devices_named(store.devices, @text).first()
+  live exact = @unlisted.first_where(id => @named == id)
+  live matches = @unlisted
+    .filter(id => @exact == id or text_search.contains(store.devices[id].name(), @text))
+    .sorted_by(id => @exact != id)
+
+  // If the named device can't be given an entry, Enter mustn't choose another in its place.
+  live mode = if @named == @exact { combobox.Mode.auto_highlight } else { :suggest }
 
   fn type_name(name: Str) {
     @text = name
-    on.choose(@unlisted.first_where(id => store.devices[id].name() == name))
+    on.choose(@exact)
   }
 
   <div class="field">
@@ -119,7 +127,7 @@ view PeerField(owner: DeviceId, is_missing: Bool, on.choose: DeviceId?) {
     <Combobox
       id="peer"
       autofocus
-      mode={:auto_highlight}
+      mode={@mode}
       text={@text}
       options={@matches}
       no_options="No device without an entry has that name."

@@ -3,6 +3,7 @@ import router
 import unicode
 import ../rules/devices { DeviceId, ids_of }
 import ../rules/drafts { ProfileDraft, SettingsDraft }
+import ../rules/finding { in_typing_order }
 import ../rules/network { Refusal }
 import ../rules/plans { Goal }
 import ../rules/premises { Premise, of_device }
@@ -63,7 +64,10 @@ pub view ReplaceForm(id: DeviceId, on.close) {
   var refusal: Text? = none
   live profile = store.devices[id].profile
   live kind = unicode.lower(@profile.kind.label)
-  live candidates = ids_of(store.devices, @profile.kind).filter(other => other != id)
+  live candidates = in_typing_order(
+    store.devices,
+    ids_of(store.devices, @profile.kind).filter(other => other != id),
+  )
 
   fn submit() {
     @was_sent = true

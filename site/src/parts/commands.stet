@@ -1,10 +1,13 @@
 // The keyboard's shortcuts, and the palette that finds a device by name, AE title or address.
 import router
+import widgets/combobox { Combobox }
+import widgets/dialog
 import widgets/shortcuts { Command }
 import ../rules/devices { DeviceId }
+import ../rules/finding { find_devices, label_of }
 import ../store
 
-type Action = find | undo | redo | open(DeviceId)
+type Action = find | undo | redo
 
 var listener = shortcuts.Listener()
 var is_finding = false
@@ -26,18 +29,38 @@ fn run(chosen: Action) {
     :find => find_device()
     :undo => store.undo_change()
     :redo => store.redo_change()
-    :open(id) => router.push("/devices/{id}")
   }
-}
-
-fn command_to_open(id: DeviceId) -> Command<Action> {
-  profile = store.devices[id].profile
-  Command { id: Action.open(id), label: "{profile.name} · {profile.settings.summary()}" }
 }
 
 pub view DeviceFinder() {
-  if @is_finding {
-    commands = List.filled_by(store.devices.size, id => command_to_open(id))
-    <shortcuts.Palette commands={commands} on.run={run(value)} on.close={@is_finding = false}/>
+  if @is_finding { <Finder/> }
+}
+
+// shortcuts.Palette can't put the best match first.
+view Finder() {
+  var text = ""
+  live matches = find_devices(store.devices, @text)
+
+  fn open(id: DeviceId) {
+    @is_finding = false
+    router.push("/devices/{id}")
   }
+
+  <dialog.Dialog class="palette" aria-label="Devices to find" on.close={@is_finding = false}>
+    <Combobox
+      aria-label="Name, AE title or address"
+      placeholder="Name, AE title or address"
+      autofocus
+      mode={:always_open}
+      text={@text}
+      options={@matches}
+      on.input={@text = value}
+      on.pick={open(value)}
+    >
+      view row(id) {
+        device = store.devices.get(id) else return
+        {label_of(device)}
+      }
+    </Combobox>
+  </dialog.Dialog>
 }

@@ -23,6 +23,21 @@ test "an exact name, AE title, host or address comes ahead of a partial match" {
   }
 }
 
+test "the finder can be left by Escape, or steered by the arrow keys, and starts afresh" {
+  tab = open_saved(with_similar_names(), "/problems")
+  tab.press("ctrl+k")
+  tab.type(css("dialog input"), "PACS")
+  tab.press("escape")
+  expect tab.count(css("dialog")) == 0 and tab.address() == "/problems"
+
+  tab.press("ctrl+k")
+  expect tab.count(css("[role=option]")) == 3 and tab.is_focused(css("dialog input"))
+  tab.type(css("dialog input"), "CT 1")
+  tab.press("down")
+  tab.press("enter")
+  expect tab.texts(css("h1")) == ["CT 10"]
+}
+
 test "the keys undo and redo a change, but not from inside a form" {
   tab = open_device("Cardiology Archive")
   tab.click("Retire")

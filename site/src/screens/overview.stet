@@ -5,6 +5,7 @@ import ../map/scenario { Scenario }
 import ../parts/layout { Layout }
 import ../rules/devices { DeviceId, ImageType, ids_of, sites_of }
 import ../rules/feeds { relying_on }
+import ../rules/finding { in_typing_order }
 import ../rules/plans { remaining_steps }
 import ../store
 import ../words
@@ -72,7 +73,8 @@ view MapPanel() {
   var chosen_site: Text? = none
   live sites = sites_of(store.devices)
   live site = @sites.first_where(name => @chosen_site == name)
-  live servers = ids_of(store.devices, :router) + ids_of(store.devices, :archive)
+  live servers =
+    in_typing_order(store.devices, ids_of(store.devices, :router) + ids_of(store.devices, :archive))
   live down = @servers.first_where(id => @chosen == id)
   live scenario = Scenario(store.devices, @image, @down)
 

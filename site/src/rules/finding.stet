@@ -1,0 +1,48 @@
+// Finds the devices that someone means by what they've typed, so that Enter chooses the right one.
+import text_search
+import ./devices { Device, DeviceId }
+import ./drafts { name_key }
+import ./settings { Host, Port, read_ae_title, read_host, read_port }
+
+// A hand-edited backup can have a name twice, and then one that's spelled as typed comes first.
+pub fn devices_named(devices: [Device], typed: Str) -> List<DeviceId> {
+  key = name_key(typed)
+  List
+    .filled_by(devices.size, id => id)
+    .filter(id => name_key(devices[id].name()) == key)
+    .sorted_by(id => devices[id].name() != typed)
+}
+
+pub fn label_of(device: Device) -> Text { "{device.name()} · {device.profile.settings.summary()}" }
+
+// An exact name comes first, then an exact AE title, host or address, and then any part of a label.
+pub fn find_devices(devices: [Device], typed: Str) -> List<DeviceId> {
+  (ae_title, host, address) = (read_ae_title(typed), read_host(typed), read_address(typed))
+  ids = List.filled_by(devices.size, id => id)
+  exact = ids.filter(id => {
+    real = devices[id].profile.settings
+    ae_title == real.ae_title or host == real.host or address == some((real.host, real.port))
+  })
+
+  partial = ids.filter(id => text_search.contains(label_of(devices[id]), typed))
+  Set.of(devices_named(devices, typed) + exact + partial).keys()
+}
+
+// Reads a host and a port, as in 010.000.000.005:104 or [fd00::5]:104.
+fn read_address(typed: Str) -> (Host, Port)? {
+  (host, port) = typed.cut_last(':')
+  (try read_host(host.replace("[", "").replace("]", "")), try read_port(try port))
+}
+
+// Typing in a <select> goes to the first option that begins that way. So this moves each name ahead
+// of any longer one that begins with it, and otherwise keeps the order.
+pub fn in_typing_order(devices: [Device], ids: [DeviceId]) -> List<DeviceId> {
+  keys = ids.map(id => text_search.fold(name_key(devices[id].name())))
+  var places = Map<DeviceId, (Int, Int)>()
+  for at, key in keys {
+    first_longer = keys[..at].find_where(other => other.starts_with(key))
+    places[ids[at]] = (first_longer else at, key.size)
+  }
+
+  ids.sorted_by(id => places[id])
+}
