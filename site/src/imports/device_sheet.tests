@@ -1,6 +1,6 @@
 import messages
 import ../example { example_register }
-import ../rules/fixtures { unconnected }
+import ../rules/fixtures { connected, unconnected }
 import ../rules/settings { Settings, read_ae_title }
 import ../sheets { inventory_sheet }
 
@@ -139,6 +139,42 @@ test "a refused retirement is listed with the other errors, whose rows' states s
   expect errors_in(example(), [sheet]) == [
     "10: Port is “0”. Use 1 to 65535.",
     "17: Breast Archive {refused} works now for Breast Unit (Tomosynthesis).",
+  ]
+}
+
+const depends =
+  "can’t be retired. It’s on a path to an archive, and this sheet would leave no other. For"
+
+test "a path that only the sheet would open isn't said to work now, or to need mending" {
+  sheet = retiring([7, 15])
+    .replace(`"X-ray, Ultrasound, Mammography"`, `"X-ray, Ultrasound, Mammography, Tomosynthesis"`)
+  expect errors_in(example(), [sheet]) == [
+    "17: Breast Archive {depends} Screening Van (Tomosynthesis), that path depends on this sheet’s other changes.",
+  ]
+
+  var devices = example()
+  devices[7].is_retired = true
+  expect errors_in(devices, [retiring([15])]) == [
+    "17: Breast Archive {depends} Breast Unit (Tomosynthesis), that path depends on this sheet’s other changes.",
+  ]
+}
+
+test "each row speaks of the path through its own device, whatever others the scanner has" {
+  var devices = connected([:scanner, :router, :archive, :archive], [(0, 1), (1, 2), (0, 3)])
+  devices[0].profile.image_types = [:ct]
+  var wanted = copy devices
+  devices[1].profile.image_types = [:mr]
+  for id in [2, 3] { wanted[id].is_retired = true }
+
+  expect errors_in(devices, [inventory_sheet(wanted)]) == [
+    "4: Archive 2 {depends} Scanner 0 (CT), that path depends on this sheet’s other changes.",
+    "5: Archive 3 {refused} works now for Scanner 0 (CT).",
+  ]
+}
+
+test "an error tells the paths that work now from those that need mending" {
+  expect errors_in(example(), [retiring([11])]) == [
+    "13: Harbour Gateway {refused} works now for Harbour X-ray (X-ray) and Screening Van (Mammography). That path needs mending for Harbour Ultrasound (Ultrasound).",
   ]
 }
 

@@ -2,7 +2,7 @@ import test_tabs { css, open_tab }
 import ../helpers {
   confirm_all, go_to_device, open_device, open_saved, plan_to_replace, type_settings,
 }
-import ../rules/devices { Entry }
+import ../rules/devices { Entry, Profile }
 import ../rules/fixtures { connected, network_of, settings_with }
 
 with test_tabs
@@ -126,4 +126,15 @@ test "a replacement doesn't retire an archive that a scanner only has the wrong 
   tab.visit("/checklists/0")
   tab.click("Confirm: Retired Old")
   expect tab.texts(css(".progress")) == ["3 of 4 edits confirmed"]
+}
+
+// The successor has become a router since the checklist began, so its new entries open a path.
+test "a checklist's warning doesn't say that a path works now when only its edits would open it" {
+  var devices = connected([:scanner, :archive, :archive], [(0, 1), (2, 1)])
+  devices[0].book[1] = Entry { settings: settings_with(999) }
+  var register = Register(network_of(devices))
+  _ = register.start_plan(1, :replace(2), Clock.now())
+  register.revise(2, Profile { ..devices[2].profile, kind: :router })
+  tab = open_saved(register, "/checklists/0")
+  expect tab.texts(css(".outlook h3")) == ["Their path needs mending"]
 }
