@@ -1,12 +1,14 @@
 // Finds which of a sheet's retirements to blame, when together they'd take a scanner's only path.
 import ../rules/devices { Device, DeviceId }
 import ../rules/feeds { Feed }
-import ../rules/mending { Reliance, mended }
+import ../rules/mending { Reliance, is_true_of, mended }
 import ../rules/retirements { all_but_retirements, reliance_on_leavers }
 import ../rules/routes { is_open }
 
 // Each device that can't be retired, with the feeds that it would help to cut off.
 pub fn refused_retirements(before: [Device], after: [Device]) -> Map<DeviceId, Reliance> {
+  claim every _, reliance in result { is_true_of(before, reliance) }
+
   var refused = Map<DeviceId, Reliance>()
   lost = reliance_on_leavers(before, after)
   if lost.is_empty() { return refused }

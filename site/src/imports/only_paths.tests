@@ -42,7 +42,14 @@ fn model_import(take devices: List<Device>, lines: [Line]) -> List<Device> {
   devices
 }
 
-fn model_paths(devices: [Device], path: Ids, image: ImageType, may_mend: Bool) -> List<Ids> {
+// With two `visits` to a device, a path may also go once round a loop.
+fn model_paths(
+  devices: [Device],
+  path: Ids,
+  image: ImageType,
+  may_mend: Bool,
+  visits: Int = 1,
+) -> List<Ids> {
   from = path[path.size - 1]
   sender = devices[from]
   if sender.is_retired or not sender.profile.image_types.has(image) { return [] }
@@ -55,8 +62,10 @@ fn model_paths(devices: [Device], path: Ids, image: ImageType, may_mend: Bool) -
     works = out?.settings == receiver.profile.settings and back?.settings == sender.profile.settings
     is_linked = works or (may_mend and (out is not none or back is not none))
     are_routers = sender.profile.kind == :router and receiver.profile.kind == :router
-    if is_linked and not path.has(to) and (out?.forwards == true or not are_routers) {
-      paths.append(model_paths(devices, path + [to], image, may_mend))
+    if is_linked
+        and path.count(id => id == to) < visits
+        and (out?.forwards == true or not are_routers) {
+      paths.append(model_paths(devices, path + [to], image, may_mend, visits: visits))
     }
   }
 
@@ -95,6 +104,28 @@ fn makes_a_difference(id: DeviceId, leavers: Ids, paths: [Ids]) -> Bool {
   groups.any(group => cuts(group + [id], paths) and not cuts(group, paths))
 }
 
+fn model_state(before: [Device], scanner: DeviceId, image: ImageType, leaver: DeviceId) -> Str {
+  for (may_mend, state) in [(false, "works now"), (true, "needs mending")] {
+    paths = model_paths(before, [scanner], image, may_mend, visits: 2)
+    if paths.any(path => path.has(leaver)) { return state }
+  }
+
+  "depends on this sheet’s other changes"
+}
+
+// Each sentence of an error is true of every scanner and image type that it names.
+fn expect_to_be_true(reason: Str, before: [Device], leaver: DeviceId) {
+  expect reason.contains("(")
+  for sentence in reason.split('.') {
+    for id, device in before {
+      images = (sentence.cut_text("{device.name()} (").1 else continue).cut(')').0
+      for image in ImageType.all.filter(image => images.contains(image.label)) {
+        expect sentence.contains(model_state(before, id, image, leaver))
+      }
+    }
+  }
+}
+
 fn sheet_of(wanted: [Device], lines: [Line]) -> Text {
   var sheet = "Device,Site,Kind,AE title,Host,Port,Image types,State\n"
   for line in lines {
@@ -123,6 +154,11 @@ fn expect_as_modeled(before: [Device], lines: [Line]) {
     // The leavers that are blamed each have a part in a loss, and the others could all go.
     for id in blamed.filter(id => leavers.has(id)) {
       expect losses.any(paths => makes_a_difference(id, leavers, paths))
+    }
+
+    for error in rejection.errors {
+      id = lines[error.row - 2].id
+      if leavers.has(id) { expect_to_be_true(error.reason, before, id) }
     }
 
     expect not losses.any(paths => cuts(leavers.filter(id => not blamed.has(id)), paths))

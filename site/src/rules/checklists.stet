@@ -1,7 +1,7 @@
 // A plan as the engineers see it: its edits by site, and what it means for the scanners.
 import ./devices { Device, DeviceId, is_in_service }
 import ./feeds { Feed, cut_off }
-import ./mending { Reliance, reliance_on }
+import ./mending { Reliance, is_true_of, reliance_on }
 import ./network { Network, Refusal, Step, leaves_a_caller }
 import ./plans {
   Confirmation, Plan, is_confirmable, is_due, is_left, is_ready, must_follow, remaining_steps,
@@ -179,6 +179,8 @@ pub type Outlook =
 
 // Rehearses the rest of an open plan on a copy of the network.
 pub fn outlook(network: Network, plan: Plan) -> Outlook {
+  claim if result is :blocked(reliance) { is_true_of(network.devices, reliance) }
+
   if not is_in_service(network.devices, plan.survivor()) { return :stalled }
 
   steps = remaining_steps(network.devices, plan).sorted_by(step => stage(step.change))

@@ -49,8 +49,16 @@ pub data Reliance { working: List<Feed>, to_mend: List<Feed> }
 
 pub fn Reliance.is_empty(self) -> Bool { @working.is_empty() and @to_mend.is_empty() }
 
+// Nobody is told that images are being archived which aren't, or that mending would do it when it
+// wouldn't.
+pub spec fn is_true_of(devices: [Device], reliance: Reliance) -> Bool {
+  (every feed in reliance.working { is_archived(devices, feed) })
+    and every feed in reliance.to_mend { could_be_archived(devices, feed) }
+}
+
 pub fn reliance_on(devices: [Device], id: DeviceId) -> Reliance {
   spec rest = without(devices, id)
+  claim is_true_of(devices, result)
   claim every feed: Feed { result.working.has(feed) == is_cut_off(devices, rest, feed) }
   claim every feed: Feed {
     result.to_mend.has(feed)
