@@ -60,7 +60,8 @@ Where the brief was silent, the page decides as follows.
   tomosynthesis can't be retired, even if its mammograms can go elsewhere.
 - A retirement, on a checklist or off one, is refused if it would cut off another scanner's image type,
   either now or once every stale and one-sided entry was mended. The refusal names each scanner and type,
-  and says whether its path works now or needs mending.
+  and says whether its path works now or needs mending. A checklist's warning says so of the register as it
+  stands, or else that the path depends on the checklist's other edits.
 - A path that's broken in any other way doesn't stop a retirement: where neither end has an entry, a
   device on it is retired, is of the wrong kind or lacks the image type, or a router isn't marked as
   forwarding. A router with no entry for the next isn't marked, and mending doesn't guess that it was.
@@ -126,6 +127,9 @@ and empty rows are ignored, and values are checked as the forms check them.
 - So one sheet may retire a router with all of its scanners, or an archive while it gives them another.
   Changing a device in the row that retires it doesn't get round the rule. An edit that cuts a scanner off
   in some other way is still only a warning.
+- The error says that a path works now if, before the import, a chain of working connections takes those
+  images through that row's device to an archive, and that it needs mending if mending entries alone would
+  give one. Otherwise it says that the path depends on the sheet's other changes.
 - Rule 9 goes by the retired device's settings from before the import, and the other's State from after it.
   Adding a device that's already Retired isn't a retirement.
 - Leaving out State or Notes keeps what's recorded, and so does a blank State. A blank under Notes
@@ -200,6 +204,9 @@ out a scanner that's added or put back with no path, and one whose path was alre
   unknown entry with exactly those settings (devices.stet).
 - Outside an import, the refusal lists just those scanners and types, and is right about whether each
   path works now or needs mending (mending.stet).
+- A sheet's error or a checklist's warning says that a path works now only of images that do reach an
+  archive now, and that it needs mending only of those that would once mended (checklists.stet,
+  imports/only_paths.stet).
 - Editing a device, or putting it back in service, changes no other device and no address book, so an
   entry that it makes stale stays stale (network.stet, register.stet).
 - The list of problems has every problem of the six kinds once, and nothing else. If it's empty, each
@@ -286,7 +293,7 @@ These start from what a sheet has been read as saying. Reading it is only tested
 - An entry "for" a device is one that's recorded as for it. An unknown entry counts only for rule 9,
   and only while it has all three of that device's present settings.
 - That an import isn't refused without good reason is only tested. So are the rows, scanners and types
-  that a sheet's error names. It can say that a path "works now" when only that sheet would open it.
+  that a sheet's error names, and that the path which it speaks of goes through that row's device.
 - They're about the register's methods. Undo, Redo, a restored backup, the example and an empty register
   swap the whole register, so rules 2, 3 and 9 don't bind them.
 - They say nothing of a call that panics or never ends, as one does if it's asked about a device that
@@ -315,7 +322,7 @@ These start from what a sheet has been read as saying. Reading it is only tested
   each other can lose one change.
 - Reading a sheet: its encoding, columns, values and names, its errors and their rows, and so that an import
   says what the sheet does. Both kinds are compared with plain models on generated sheets, which covers
-  the rows that a refused retirement is blamed on, and that their order doesn't matter to a State. Rule 8 is
+  the rows that rule 3 blames, what they say of each path, and that their order doesn't matter to a State. Rule 8 is
   tested on generated registers. No file from Excel itself was tried.
 - That an exact name and Enter choose that device or none. Ctrl+K is tried on generated names.
 - That Problems withholds a fix that's held back, and that a refusal or a held edit names the right

@@ -62,6 +62,11 @@ pub fn explain_reliance(devices: [Device], reliance: Reliance, take text: Text) 
     }
   }
 
+  if not reliance.contingent.is_empty() {
+    names = locale.list(feed_names(devices, reliance.contingent))
+    text.add(" For {names}, that path depends on this sheet’s other changes.")
+  }
+
   text
 }
 

@@ -1,7 +1,7 @@
 // Finds which of a sheet's retirements to blame, when together they'd take a scanner's only path.
 import ../rules/devices { Device, DeviceId }
-import ../rules/feeds { Feed }
-import ../rules/mending { Reliance, is_true_of, mended }
+import ../rules/feeds { Feed, archived_feeds }
+import ../rules/mending { Reliance, archives_what_could_be, by_present_state, is_true_of, mended }
 import ../rules/retirements { all_but_retirements, reliance_on_leavers }
 import ../rules/routes { is_open }
 
@@ -13,20 +13,26 @@ pub fn refused_retirements(before: [Device], after: [Device]) -> Map<DeviceId, R
   lost = reliance_on_leavers(before, after)
   if lost.is_empty() { return refused }
 
-  rest = all_but_retirements(before, after)
+  (rest, trial) = (all_but_retirements(before, after), mended(before))
   blamed = Set.of(
     blame(before, after, lost.working)
       + blame(rest, after, lost.working)
-      + blame(mended(before), after, lost.to_mend)
+      + blame(trial, after, lost.to_mend)
       + blame(mended(rest), after, lost.to_mend)
   )
+  (archived, mendable) = (archived_feeds(before), archived_feeds(trial))
+  proof archives_what_could_be(trial, before)
+  all_lost = lost.working + lost.to_mend
   for id in 0..before.size {
-    reliance = Reliance {
-      working: lost.working.filter(feed => blamed.has((feed, id))),
-      to_mend: lost.to_mend.filter(feed => blamed.has((feed, id))),
-    }
+    invariant every _, reliance in refused { is_true_of(before, reliance) }
 
-    if not reliance.is_empty() { refused[id] = reliance }
+    feeds = all_lost.filter(feed => blamed.has((feed, id)))
+    if feeds.is_empty() { continue }
+    refused[id] = by_present_state(
+      feeds,
+      Set.of(feeds.filter(feed => archived.has(feed) and goes_through(before, feed, id))),
+      Set.of(feeds.filter(feed => mendable.has(feed) and goes_through(trial, feed, id))),
+    )
   }
 
   refused
@@ -57,6 +63,12 @@ fn culprits(devices: [Device], after: [Device], feed: Feed) -> List<DeviceId> {
   }
 
   found
+}
+
+// Whether the feed gets to that device, and is stored there or goes on to an archive.
+fn goes_through(devices: [Device], feed: Feed, id: DeviceId) -> Bool {
+  reached(devices, feed, []).has(id)
+    and (devices[id].is_a(:archive) or arrives(devices, Feed { ..feed, scanner: id }, []))
 }
 
 fn arrives(devices: [Device], feed: Feed, avoided: [DeviceId]) -> Bool {

@@ -56,6 +56,12 @@ pub view RelianceLists(reliance: Reliance) {
       <h3>"Their path needs mending"</h3><FeedList feeds={reliance.to_mend}/>
     </div>
   }
+  if not reliance.contingent.is_empty() {
+    <div class="reliance">
+      <h3>"Their path depends on this checklist’s other edits"</h3>
+      <FeedList feeds={reliance.contingent}/>
+    </div>
+  }
 }
 
 // Settings as "AE host:port", with a mark on each that differs from `versus`.

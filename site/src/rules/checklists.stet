@@ -1,7 +1,7 @@
 // A plan as the engineers see it: its edits by site, and what it means for the scanners.
 import ./devices { Device, DeviceId, is_in_service }
 import ./feeds { Feed, cut_off }
-import ./mending { Reliance, is_true_of, reliance_on }
+import ./mending { Reliance, by_present_state, is_true_of, reliance_on }
 import ./network { Network, Refusal, Step, leaves_a_caller }
 import ./plans {
   Confirmation, Plan, is_confirmable, is_due, is_left, is_ready, must_follow, remaining_steps,
@@ -187,9 +187,13 @@ pub fn outlook(network: Network, plan: Plan) -> Outlook {
   if steps.is_empty() { return :done }
 
   callers = steps.flat_map(step => step.callers(network.devices))
-  start = released(network, plan.device, callers) catch refusal { return outlook_for(refusal) }
-  next = after(start, steps[..1]) catch refusal { return outlook_for(refusal) }
-  last = after(next, steps[1..]) catch refusal { return outlook_for(refusal) }
+  (next, last) = {
+    first = after(released(network, plan.device, callers), steps[..1])
+    (first, after(first, steps[1..]))
+  } catch refusal {
+    return outlook_for(refusal, network.devices, plan.device)
+  }
+
   interrupted = cut_off(network.devices, next.devices)
   if not interrupted.is_empty() { return :will_interrupt(interrupted) }
 
@@ -213,6 +217,11 @@ fn after(take network: Network, steps: [Step]) -> Network {
   network
 }
 
-fn outlook_for(refusal: Refusal) -> Outlook {
-  if refusal is :only_path(reliance) { :blocked(reliance) } else { :stalled }
+// The refusal is about the rehearsal, where the earlier steps may have opened a path.
+fn outlook_for(refusal: Refusal, devices: [Device], outgoing: DeviceId) -> Outlook {
+  :only_path(ahead) = refusal else return :stalled
+  now = reliance_on(devices, outgoing)
+  :blocked(
+    by_present_state(ahead.working + ahead.to_mend, Set.of(now.working), Set.of(now.to_mend))
+  )
 }

@@ -45,9 +45,25 @@ pub spec fn strands_nothing(before: [Device], after: [Device]) -> Bool {
 }
 
 // The feeds that stand in the way of a device's retirement, by the state of their path through it.
-pub data Reliance { working: List<Feed>, to_mend: List<Feed> }
+// A `contingent` path is there only once a sheet's or a checklist's other changes are made.
+pub data Reliance { working: List<Feed>, to_mend: List<Feed>, contingent: List<Feed> = [] }
 
-pub fn Reliance.is_empty(self) -> Bool { @working.is_empty() and @to_mend.is_empty() }
+pub fn Reliance.is_empty(self) -> Bool {
+  @working.is_empty() and @to_mend.is_empty() and @contingent.is_empty()
+}
+
+// Sorts feeds that were found in some other network by the state that their paths are in now.
+pub fn by_present_state(feeds: [Feed], working: Set<Feed>, mendable: Set<Feed>) -> Reliance {
+  claim every feed in result.working { working.has(feed) }
+  claim every feed in result.to_mend { mendable.has(feed) }
+
+  broken = feeds.filter(feed => not working.has(feed))
+  Reliance {
+    working: feeds.filter(feed => working.has(feed)),
+    to_mend: broken.filter(feed => mendable.has(feed)),
+    contingent: broken.filter(feed => not mendable.has(feed)),
+  }
+}
 
 // Nobody is told that images are being archived which aren't, or that mending would do it when it
 // wouldn't.
@@ -138,7 +154,7 @@ spec fn right_entry(devices: [Device], id: DeviceId, peer: DeviceId) -> Entry? {
 }
 
 // If just the connections work in `trial` that could in `devices`, the same goes for whole paths.
-proof fn archives_what_could_be(trial: [Device], devices: [Device]) {
+pub proof fn archives_what_could_be(trial: [Device], devices: [Device]) {
   require trial.size == devices.size and every id in 0..devices.size {
     trial[id].profile == devices[id].profile and trial[id].is_retired == devices[id].is_retired
   }

@@ -10,6 +10,7 @@ test "a scanner's only archive or only router can't be retired" {
   expect network.apply(retirement(each(1, 2))) fails :only_path(Reliance {
     working: both_feeds,
     to_mend: [],
+    contingent: [],
   })
 
   expect network.devices.all(device => not device.is_retired)
@@ -61,6 +62,7 @@ test "a stale entry between two routers still says which of them forwards" {
   expect network.apply(retirement(3)) fails :only_path(Reliance {
     working: [],
     to_mend: both_feeds,
+    contingent: [],
   })
 }
 

@@ -74,6 +74,7 @@ test "the old archive stays while its successor lacks an image type" {
   expect register.confirm_next(id) fails Refusal.only_path(Reliance {
     working: [Feed { scanner: 0, image: :mr }, Feed { scanner: 1, image: :mr }],
     to_mend: [],
+    contingent: [],
   })
 }
 

@@ -90,7 +90,8 @@ pub spec fn retires_only_path(before: [Device], after: [Device]) -> Bool {
   }
 }
 
-// The feeds that stand in the way of a change's retirements.
+// The feeds that stand in the way of a change's retirements. Their paths' states may be those after
+// its other edits, so see `refused_retirements` for what to tell anyone.
 pub fn reliance_on_leavers(before: [Device], after: [Device]) -> Reliance {
   claim every feed: Feed {
     result.working.has(feed) == loses_working_path(before, after, feed)

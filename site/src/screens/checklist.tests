@@ -130,11 +130,14 @@ test "a replacement doesn't retire an archive that a scanner only has the wrong 
 
 // The successor has become a router since the checklist began, so its new entries open a path.
 test "a checklist's warning doesn't say that a path works now when only its edits would open it" {
-  var devices = connected([:scanner, :archive, :archive], [(0, 1), (2, 1)])
+  var devices = connected([:scanner, :archive, :archive, :archive], [(0, 1), (2, 1)])
   devices[0].book[1] = Entry { settings: settings_with(999) }
+  has_another = each(false, true)
+  if has_another { devices[0].book[3] = Entry { settings: settings_with(998) } }
   var register = Register(network_of(devices))
   _ = register.start_plan(1, :replace(2), Clock.now())
   register.revise(2, Profile { ..devices[2].profile, kind: :router })
   tab = open_saved(register, "/checklists/0")
-  expect tab.texts(css(".outlook h3")) == ["Their path needs mending"]
+  state = if has_another { "depends on this checklist’s other edits" } else { "needs mending" }
+  expect tab.texts(css(".outlook :is(h3, a)")) == ["Their path {state}", "Scanner 0"]
 }
