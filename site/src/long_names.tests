@@ -1,8 +1,12 @@
 // A name is whole, overlaps nothing and stays in its panel, however long it is.
 import test_tabs { BoundingBox, BrowserTab, css }
 import ./example { example_register }
-import ./helpers { open_saved, plan_to_move }
+import ./helpers { offer, open_saved, plan_to_move }
 import ./rules/devices { Profile }
+import ./rules/imports { Book, Import }
+import ./rules/register { Register }
+import ./rules/settings { Settings }
+import ./sheets { inventory_sheet }
 
 with test_tabs
 
@@ -64,5 +68,74 @@ test "host names and sixty Ws fit the checklists, Problems, Paths and their own 
   ] {
     tab.visit(path)
     expect_to_fit(tab, "main")
+  }
+}
+
+fn long(name: Str) -> Text { name.replace(" ", "_").replace("-", "_") + "W".repeat(90) }
+
+// The example with every device and site renamed, and with a move that an unknown entry holds up.
+fn all_long() -> Register {
+  var register = example_register()
+  register.reinstate(17)
+  for id, device in copy register.network.devices {
+    profile = device.profile
+    register.revise(id, Profile { ..profile, name: long(profile.name), site: long(profile.site) })
+  }
+
+  settings = copy register.network.devices[14].profile.settings
+  book = Book { unknown_entries: Set.of([settings]) }
+  register.take_in(Import { books: Map.of_pairs([(3, book)]) })
+  _ = register.start_plan(14, :move(Settings { ..settings, port: 105 }), Clock.now())
+  register
+}
+
+test "whichever names are long, they fit every screen" {
+  set_time_limit(240s)
+  tab = open_saved(all_long(), "/")
+  tab.type("Site on the map", long("Data Centre"))
+  tab.type("Try an outage", "{long("Main PACS")} is down")
+  show_on(tab, each(Medium.all))
+  expect_to_fit(tab, "main")
+  for path in [
+    "/problems", "/paths", "/devices", "/devices/3", "/devices/11", "/devices/14", "/checklists",
+    "/checklists/0", "/checklists/1",
+  ] {
+    tab.visit(path)
+    expect_to_fit(tab, "main")
+  }
+}
+
+test "and every dialog that shows one" {
+  set_time_limit(240s)
+  (gateway, router) = (long("Harbour Gateway"), long("Brigid Router"))
+  tab = open_saved(all_long(), "/problems")
+  show_on(tab, each(Medium.desktop, Medium.phone))
+  tab.click("Confirm the fix for {long("Main PACS")} on {long("MRI 2")}")
+  expect_to_fit(tab, "dialog")
+
+  for button in ["Move", "Replace", "Retire", "Edit the entry for {router} on {gateway}"] {
+    tab.visit("/devices/11")
+    tab.click(button)
+    if button == "Replace" { tab.type("Successor", router) }
+    expect_to_fit(tab, "dialog")
+  }
+
+  tab.click("Save entry")
+  expect tab.is_visible(css(".toast")) and not tab.overflows_horizontally(css(".toast, .toast *"))
+  for button in ["Find a device", "Add entry"] {
+    tab.visit("/devices/11")
+    tab.click(button)
+    tab.type(css("[role=combobox]"), "W")
+    expect tab.count(css("[role=option]")) > 0
+    expect not tab.overflows_horizontally(css("dialog, [role=listbox], [role=option]"))
+    list = tab.bounding_box(css("[role=listbox]"))
+    expect list.x >= 0.0 and list.x + list.width <= tab.bounding_box(css("html")).width
+  }
+
+  // The first sheet is previewed, and the second has errors that name devices.
+  for (from, to) in [(",11112,", ",105,"), (`Dose report",In service`, `Dose report",Retired`)] {
+    tab.visit("/devices/11")
+    offer(tab, "devices", inventory_sheet(all_long().network.devices).replace(from, to))
+    expect_to_fit(tab, "dialog")
   }
 }
