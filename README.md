@@ -108,6 +108,7 @@ Where the brief was silent, the page decides as follows.
 - With a site chosen, the map shows that site's devices, and the routers and archives that their lines
   lead on to, working or broken. The figures and a trial outage's warning stay those of the whole group.
   A name that's too wide for its box wraps, and is cut short after two lines.
+- Anywhere else a name is shown in full. It wraps, in the middle of a word if it must, or its table scrolls.
 
 ### Importing
 
@@ -329,6 +330,8 @@ These start from what a sheet has been read as saying. Reading it is only tested
   scanners, checklist, devices or routers. So is the device that Problems names beside an unknown entry.
 - What the screens and the map show, and that a long preview fits its window. The
   largest register that's tested has 422 devices.
+- That long names with no spaces stay whole and overlap nothing, on each screen at the sizes of a desktop, a
+  phone and A4, and in the dialogs that show them.
 - The printed checklist, with the print styles on and at A4's width: its words, its tick boxes, that
   the controls are left off, and that it fits. Where the sheets break isn't tested.
 

@@ -9,8 +9,9 @@
 
 main.flow > section { padding-top: 0; border-top: 0 }
 
-/* A move's title has a host name in it, which may be wider than the screen or the paper. */
-h1 { overflow-wrap: anywhere }
+/* A name or a host may have no spaces, and be wider than its column, the screen or the paper. */
+body { overflow-wrap: anywhere }
+select, [role=option] { height: auto; white-space: normal }
 
 .mono, code {
   font-family: var(--mono);
@@ -51,7 +52,7 @@ h1 { overflow-wrap: anywhere }
   td.own-line { grid-column: 1 / -1; flex-basis: 100% }
 }
 
-.settings > * { display: inline-block; overflow-wrap: anywhere }
+.settings > * { display: inline-block }
 .settings > :first-child { margin-inline-end: 0.5ch; white-space: pre }
 
 .settings mark {
@@ -119,7 +120,6 @@ nav .count { margin-inline-start: auto }
 
 .form-dialog { width: 40rem; max-width: calc(100vw - 1.5rem) }
 .form-dialog h2, .form-dialog p { margin: 0 }
-.form-dialog .alert { overflow-wrap: anywhere }
 .form-dialog footer { justify-content: end }
 .form-dialog footer .start { margin-inline-end: auto }
 .field { display: grid; gap: 0.4rem; align-content: start }
@@ -162,10 +162,10 @@ nav .count { margin-inline-start: auto }
 .import-dialog { width: 64rem; padding-bottom: 0; scroll-padding-bottom: 5rem; white-space: normal }
 .import-dialog .stack > * { min-width: 0 }
 .import-dialog .alert { display: block; max-width: none }
-.import-dialog ul { margin: 0; overflow-wrap: anywhere }
+.import-dialog ul { margin: 0 }
 .import-dialog .lost ul { columns: 16rem; column-gap: 2rem }
 .import-dialog .lost li { break-inside: avoid }
-.import-dialog td.lines { white-space: pre-wrap; overflow-wrap: anywhere }
+.import-dialog td.lines { white-space: pre-wrap }
 
 /* Accept and Cancel stay in view while a long preview scrolls behind them. */
 .import-dialog > .stack > footer {
@@ -181,4 +181,8 @@ nav .count { margin-inline-start: auto }
 
 @media print {
   .no-print, .tools { display: none !important }
+
+  /* A table can't scroll here, so its columns shrink, but not so far that they break short words. */
+  td { min-width: 5rem }
+  td.mono, td .device-link { min-width: 7rem }
 }

@@ -5,7 +5,7 @@
 .plan:hover { border-color: var(--ring) }
 .plan .progress { margin: 0; color: var(--muted-foreground) }
 
-.clash { max-width: none; overflow-wrap: anywhere }
+.clash { max-width: none }
 
 .outlook { display: grid; gap: 0.75rem }
 .outlook > p, .outlook > :global(ul) { margin: 0 }

@@ -27,6 +27,7 @@
 
 .wire {
   display: grid;
+  flex: none;
   place-items: center;
   width: 2rem;
   height: 1.2rem;
