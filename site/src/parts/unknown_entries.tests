@@ -195,3 +195,25 @@ test "nor can a sheet retire it, unless it retires the entry's device too" {
   tab.visit("/")
   expect tab.is_visible("Nothing is in service yet")
 }
+
+test "an unknown entry that this tab hasn't heard of stops a retirement or a move too" {
+  set_time_limit(120s)
+  var register = Register(network_of(connected([:archive], [])))
+  _ = register.start_plan(0, :move(settings_with(999)), Clock.now())
+  (path, button) = each(
+    ("/devices/0", "Retire device"),
+    ("/checklists/0", "Confirm: Gave Archive 0 its new settings"),
+  )
+  tab = open_saved(register, path)
+  if path == "/devices/0" { tab.click("Retire") }
+
+  var devices = connected([:archive, :scanner], [])
+  devices[1].unknown_entries.add(devices[0].profile.settings)
+  var newer = Register(network_of(devices))
+  _ = newer.start_plan(0, register.plans[0].goal, register.plans[0].started)
+  saved = `{"register":` + json.encode(newer) + "}"
+  tab.store(:unsent, "register", saved, is_heard: false)
+  tab.click(button)
+  expect tab.has_text(css("body"), "Scanner 1 has an unknown entry with exactly the settings of")
+  expect tab.stored(:unsent, "register") == saved
+}
