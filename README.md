@@ -128,7 +128,7 @@ and empty rows are ignored, and values are checked as the forms check them.
 - So one sheet may retire a router with all of its scanners, or an archive while it gives them another.
   Changing a device in the row that retires it doesn't get round the rule. An edit that cuts a scanner off
   in some other way is still only a warning.
-- The error says that a path works now if, before the import, a chain of working connections takes those
+- Rule 3's error says that a path works now if, before the import, a chain of working connections takes those
   images through that row's device to an archive, and that it needs mending if mending entries alone would
   give one. Otherwise it says that the path depends on the sheet's other changes.
 - Rule 9 goes by the retired device's settings from before the import, and the other's State from after it.
@@ -179,7 +179,7 @@ since the preview, accepting is refused and the sheet is previewed again.
 
 ## What's proved
 
-These hold for any register, by the claims in site/src/rules. A change *cuts a scanner off* if one of its
+These hold for any register, by the claims in the files named. A change *cuts a scanner off* if one of its
 image types reached an archive before, is still one that it makes, and no longer does. So that leaves
 out a scanner that's added or put back with no path, and one whose path was already broken.
 
@@ -294,7 +294,8 @@ These start from what a sheet has been read as saying. Reading it is only tested
 - An entry "for" a device is one that's recorded as for it. An unknown entry counts only for rule 9,
   and only while it has all three of that device's present settings.
 - That an import isn't refused without good reason is only tested. So are the rows, scanners and types
-  that a sheet's error names, and that the path which it speaks of goes through that row's device.
+  that a sheet's error names, and that the path which it speaks of goes through that row's device. So is
+  that it, or a checklist's warning, says that a path depends on other changes only when it does.
 - They're about the register's methods. Undo, Redo, a restored backup, the example and an empty register
   swap the whole register, so rules 2, 3 and 9 don't bind them.
 - They say nothing of a call that panics or never ends, as one does if it's asked about a device that
@@ -323,11 +324,11 @@ These start from what a sheet has been read as saying. Reading it is only tested
   each other can lose one change.
 - Reading a sheet: its encoding, columns, values and names, its errors and their rows, and so that an import
   says what the sheet does. Both kinds are compared with plain models on generated sheets, which covers
-  the rows that rule 3 blames, what they say of each path, and that their order doesn't matter to a State. Rule 8 is
-  tested on generated registers. No file from Excel itself was tried.
+  the rows that rule 3 blames, what they say of each path, and that their order doesn't matter to a State.
+  Rule 8 is tested on generated registers. No file from Excel itself was tried.
 - That an exact name and Enter choose that device or none. Ctrl+K is tried on generated names.
 - That Problems withholds a fix that's held back, and that a refusal or a held edit names the right
-  scanners, checklist, devices or routers. So is the device that Problems names beside an unknown entry.
+  scanners, checklist, devices or routers, as Problems does beside an unknown entry.
 - What the screens and the map show, and that a long preview fits its window. The
   largest register that's tested has 422 devices.
 - That long names with no spaces stay whole and overlap nothing, on each screen at the sizes of a desktop, a

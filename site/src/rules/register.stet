@@ -45,7 +45,7 @@ pub type Register { pub readonly network: Network, pub readonly plans: List<Plan
   claim every method { end_apart(@plans) or not end_apart(old @plans) }
   // No method drops a checklist, rewrites what was confirmed, or touches one that's closed.
   claim every method { keeps_history(old @plans, @plans) }
-  // The rule about retiring also binds a method that would swap the whole network for another.
+  // The rules about retiring also bind a method that would swap the whole network for another.
   claim every method {
     leaves_paths_standing(old @network.devices, @network.devices)
   }
