@@ -1,6 +1,5 @@
-import json
 import test_tabs { css, open_tab }
-import ./helpers { open_saved }
+import ./helpers { figures, open_saved, progress }
 import ./rules/devices { Kind }
 import ./rules/fixtures { connect, network_of, settings_with, unconnected }
 import ./rules/network { Step }
@@ -60,16 +59,14 @@ fn large_register() -> Register {
 
 test "a group with hundreds of devices can replace its archive" {
   set_time_limit(180s)
-  tab = open_tab("/problems")
-  tab.store(:unsent, "register", `{"register":` + json.encode(large_register()) + "}")
-  tab.visit("/")
-  expect tab.texts(css(".figures strong")) == ["400 of 400", "0", "0"]
+  tab = open_saved(large_register(), "/")
+  expect figures(tab) == ["400 of 400", "0", "0"]
   tab.visit("/devices/0")
   tab.click("Replace")
   tab.type("Successor", "Archive 1")
   tab.click("Create checklist")
   tab.click("Confirm: Recorded the entry for Archive 1 on Router 2")
-  expect tab.texts(css(".progress")) == ["1 of 1,261 edits confirmed"]
+  expect progress(tab) == ["1 of 1,261 edits confirmed"]
 }
 
 test "halfway through its archive's move, such a group names every scanner that needs it" {

@@ -19,10 +19,20 @@ pub fn open_device(name: Str) -> BrowserTab {
   tab
 }
 
+// What the browser stores for the register that this is a backup of.
+pub fn as_saved(backup: Str) -> Text { `{"register":` + backup + "}" }
+
+pub fn saved_text(tab: BrowserTab) -> Text? { tab.stored(:unsent, "register") }
+
+// Stores the text as another tab would. A tab that's asleep doesn't hear of that.
+pub fn save_elsewhere(tab: BrowserTab, text: Str, is_heard: Bool = true) {
+  tab.store(:unsent, "register", text, is_heard: is_heard)
+}
+
 // Opens the page on a register that was saved earlier.
 pub fn open_saved(register: Register, path: Str) -> BrowserTab {
   tab = open_tab("/checklists")
-  tab.store(:unsent, "register", `{"register":` + json.encode(register) + "}")
+  save_elsewhere(tab, as_saved(json.encode(register)))
   tab.visit(path)
   tab
 }
@@ -131,6 +141,14 @@ pub fn last_download(tab: BrowserTab) -> Text {
   downloads = tab.downloads()
   downloads[downloads.size - 1].text()
 }
+
+// The Overview's scanners that reach an archive, its problems, and its edits that are waiting.
+pub fn figures(tab: BrowserTab) -> List<Text> { tab.texts(css(".figures strong")) }
+
+// How far each checklist on the screen has got.
+pub fn progress(tab: BrowserTab) -> List<Text> { tab.texts(css(".progress")) }
+
+pub fn sheet_errors(tab: BrowserTab) -> List<Text> { tab.texts(css(".row-errors li")) }
 
 // Whether a toast that's showing has these words.
 pub fn is_announced(tab: BrowserTab, news: Str) -> Bool {

@@ -2,7 +2,7 @@
 // saved, and not as that tab shows it.
 import test_tabs { BrowserTab, css, open_tab }
 import ./helpers {
-  changed_elsewhere, confirm_all, go_to_device, is_announced, open_device, plan_to_move,
+  changed_elsewhere, confirm_all, go_to_device, is_announced, open_device, plan_to_move, progress,
 }
 
 with test_tabs
@@ -22,7 +22,7 @@ fn behind_its_back(tab: BrowserTab, work: fn(BrowserTab)) {
 fn saved_progress(tab: BrowserTab) -> List<Text> {
   tab.visit("/checklists/0")
   tab.reload()
-  tab.texts(css(".progress"))
+  progress(tab)
 }
 
 test "a tab that missed a save can't retire what has become a scanner's only path" {
@@ -51,7 +51,7 @@ test "a tab that missed a save can't confirm a move to an address that the save 
 
   tab.click("Confirm: Gave Main PACS its new settings")
   expect is_announced(tab, "Legacy PACS is in service at that host and port")
-  expect tab.texts(css(".progress")) == ["0 of 8 edits confirmed"]
+  expect progress(tab) == ["0 of 8 edits confirmed"]
 }
 
 test "a tab that missed a save can't confirm an edit a second time" {
@@ -80,7 +80,7 @@ test "Undo in a tab that missed a save doesn't erase that save" {
   behind_its_back(tab, other => other.click(breast_edit))
   if each(false, true) {
     tab.click("Confirm: Recorded the entry for Breast Unit on Brigid Router 2")
-    expect tab.texts(css(".progress")) == ["9 of 19 edits confirmed"]
+    expect progress(tab) == ["9 of 19 edits confirmed"]
   }
 
   tab.click("Undo")
@@ -98,7 +98,7 @@ test "closing a checklist that has gained an edit in another tab doesn't cancel 
   })
 
   tab.click("Close checklist")
-  expect tab.texts(css(".progress")) == ["19 of 20 edits confirmed"]
+  expect progress(tab) == ["19 of 20 edits confirmed"]
   expect is_announced(tab, changed_elsewhere)
 }
 

@@ -1,7 +1,7 @@
 import test_tabs { css, open_tab }
 import ../helpers {
-  changed_elsewhere, confirm_all, confirm_first, go_to_device, is_announced, open_device,
-  open_saved, remove_entry, type_settings, with_similar_names,
+  changed_elsewhere, confirm_all, confirm_first, figures, go_to_device, is_announced, open_device,
+  open_saved, progress, remove_entry, saved_text, type_settings, with_similar_names,
 }
 
 with test_tabs
@@ -52,12 +52,12 @@ test "an exact name and Enter choose that device, or none if it has an entry alr
   tab.click("Save entry")
   expect tab.texts(css("tbody a")) == ["CT 1"]
 
-  saved = tab.stored(:unsent, "register")
+  saved = saved_text(tab)
   tab.click("Add entry")
   type_settings(tab, "CT1", "10.0.0.1", "104")
   tab.type(peer_field, "CT 1")
   tab.press("enter")
-  expect tab.value(peer_field) == "CT 1" and tab.stored(:unsent, "register") == saved
+  expect tab.value(peer_field) == "CT 1" and saved_text(tab) == saved
   tab.type(peer_field, "CT 10")
   tab.press("enter")
   expect tab.has_text(css(".comparison"), "CT 10 really has")
@@ -160,9 +160,9 @@ test "an entry can't be removed until a replacement has taken over its forwardin
   tab.visit("/checklists/0")
   confirm_all(tab)
   tab.click("Close checklist")
-  expect tab.texts(css(".progress")) == ["Finished, with 18 edits confirmed"]
+  expect progress(tab) == ["Finished, with 18 edits confirmed"]
   tab.visit("/")
-  expect tab.texts(css(".figures strong"))[0] == "8 of 11"
+  expect figures(tab)[0] == "8 of 11"
 }
 
 test "once its forwarding is unticked, such an entry can be removed" {

@@ -1,7 +1,7 @@
 import test_tabs { BrowserTab, css, open_tab, role }
 import ../helpers {
   confirm_all, confirm_first, go_to_device, is_announced, open_device, open_saved, plan_to_move,
-  plan_to_replace, type_settings, with_rival_moves,
+  plan_to_replace, progress, type_settings, with_rival_moves,
 }
 import ../rules/fixtures { connected, network_of }
 import ../rules/register { Register }
@@ -27,8 +27,7 @@ test "a move lists every device that has the old address, and changes nothing ye
 
   go_to_device(tab, "Harbour Gateway")
   expect tab.texts(css(".facts .mono")) == ["HBR_GATEWAY", "gw.harbour.example", "11112"]
-  expect not tab.is_visible(role(:button, "Move"))
-    and tab.texts(css(".progress")) == ["0 of 5 edits confirmed"]
+  expect not tab.is_visible(role(:button, "Move")) and progress(tab) == ["0 of 5 edits confirmed"]
 }
 
 test "scanners are cut off by a move, and come back as their edits are confirmed" {
@@ -89,7 +88,7 @@ test "a successor that lacks an image type is pointed out, and one that's busy i
 test "the newest checklist is listed first" {
   tab = plan_to_move_the_gateway()
   tab.visit("/checklists")
-  expect tab.texts(css(".progress")) == ["0 of 5 edits confirmed", "6 of 19 edits confirmed"]
+  expect progress(tab) == ["0 of 5 edits confirmed", "6 of 19 edits confirmed"]
 }
 
 test "two saved moves to one address warn of each other, and only the first can be confirmed" {

@@ -1,4 +1,3 @@
-import json
 import test_tabs { BrowserTab, css, open_tab }
 import ../helpers {
   confirm_first, go_to_device, open_device, open_saved, plan_to_move, remove_entry,
@@ -78,8 +77,7 @@ test "whichever entry on its only path is wrong or missing, a scanner is named b
     _ = devices[owner].book.swap_remove(peer)
   }
 
-  tab = open_tab("/checklists")
-  tab.store(:unsent, "register", `{"register":` + json.encode(Register(network_of(devices))) + "}")
+  tab = open_saved(Register(network_of(devices)), "/checklists")
   for (id, named) in [(1, 1), (2, 1), (4, 0)] {
     tab.visit("/devices/{id}")
     expect tab.texts(css(".dependents .feeds a")) == List.filled(named, Text("Scanner 0"))

@@ -2,7 +2,8 @@ import json
 import test_tabs { BrowserTab, becomes_true, css, open_tab }
 import ../example { example_register }
 import ../helpers {
-  choose, confirm_first, drop, is_announced, last_download, offer, restore, type_settings,
+  as_saved, choose, confirm_first, drop, figures, is_announced, last_download, offer, progress,
+  restore, save_elsewhere, saved_text, sheet_errors, type_settings,
 }
 
 with test_tabs
@@ -24,10 +25,6 @@ fn changes(tab: BrowserTab) -> List<Text> {
 fn lost(tab: BrowserTab) -> List<Text> { tab.texts(css(".lost li")) }
 
 fn checklists(tab: BrowserTab) -> List<Text> { tab.texts(css(".altered-plans li")) }
-
-fn errors(tab: BrowserTab) -> List<Text> { tab.texts(css(".row-errors li")) }
-
-fn figures(tab: BrowserTab) -> List<Text> { tab.texts(css(".figures strong")) }
 
 const two_devices = """
   Device,Site,Kind,AE title,Host,Port,Image types,Asset tag
@@ -71,11 +68,11 @@ test "a sheet with errors changes nothing, and can be chosen again once it's men
     site,
     ",Theatre 1,Scanner,BRG_RF1,10.30.2.61,104,Fluoro,In service\r\n",
   ]))
-  expect errors(tab) == [
+  expect sheet_errors(tab) == [
     "Row 5: Port is “70000”. Use 1 to 65535.",
     "Row 6: Image types is “Fluoro”. Use one or more of these: CT, MR, X-ray, Ultrasound, Mammography, Tomosynthesis, Angiography, PET, Nuclear medicine, Dose report.",
   ]
-  expect not tab.is_visible("Accept") and tab.stored(:unsent, "register") is none
+  expect not tab.is_visible("Accept") and saved_text(tab) is none
 
   drop(tab, mended)
   expect changes(tab).size == 1 and changes(tab)[0].contains("Site: St Brigid’s Kind")
@@ -90,17 +87,17 @@ test "a preview can be canceled, and is made again if another tab changes the re
   offer(tab, "address books", sheet)
   expect changes(tab) == [to_pacs] and lost(tab) == ["MRI 1 (MR)"]
   tab.click("Cancel")
-  expect tab.stored(:unsent, "register") is none and tab.is_disabled("Undo")
+  expect saved_text(tab) is none and tab.is_disabled("Undo")
 
   offer(tab, "address books", sheet)
   other.click("Add entry")
   other.type("The device that it’s for", "Cardiology Archive")
   other.click("Copy these in")
   other.click("Save entry")
-  saved = other.stored(:unsent, "register")
+  saved = saved_text(other)
   tab.click("Accept")
   expect tab.has_text(css(".refusal"), "The register has changed since that preview")
-  expect tab.stored(:unsent, "register") == saved
+  expect saved_text(tab) == saved
   expect changes(tab) == [
     to_pacs,
     "MRI 1 | Removed | Entry for Cardiology Archive | CARDIO_PACS at 10.20.0.30:104 | ",
@@ -213,7 +210,7 @@ const gateway_book = """
 test "an import can't drop forwarding that a checklist awaits, and confirms none of its edits" {
   tab = open_tab("/checklists/0")
   offer(tab, "address books", gateway_book)
-  expect errors(tab) == [
+  expect sheet_errors(tab) == [
     "Row 2: Harbour Gateway can’t drop the entry for Brigid Router. The checklist “{replacement[0]}” has yet to take over its forwarding.",
   ]
 
@@ -223,7 +220,7 @@ test "an import can't drop forwarding that a checklist awaits, and confirms none
   ]
   expect checklists(tab) == replacement and lost(tab).is_empty()
   tab.click("Accept")
-  expect tab.texts(css(".progress")) == ["6 of 18 edits confirmed"]
+  expect progress(tab) == ["6 of 18 edits confirmed"]
   tab.visit("/devices/11")
   expect tab.texts(css(".entry small"))
     == ["Forwards images to Brigid Router", "Forwards images to Brigid Router 2"]
@@ -257,7 +254,7 @@ test "where two devices share an AE title, the address or For has to say which i
   tab.click("Cancel")
 
   offer(tab, "address books", "{start},,RIV_MR2,10.20.4.99,104")
-  expect errors(tab)
+  expect sheet_errors(tab)
     == ["Row 2: RIV_MR2 at 10.20.4.99:104 could be for MRI 1 or MRI 2. Say which under For."]
   drop(tab, "{start},MRI 1,RIV_MR2,10.20.4.99,104")
   tab.click("Accept")
@@ -267,10 +264,10 @@ test "where two devices share an AE title, the address or For has to say which i
 test "a change that this tab hasn't heard of also stops a preview from being accepted" {
   tab = open_tab("/devices")
   offer(tab, "devices", two_devices)
-  emptied = `{"register":{"network":{"devices":[]},"plans":[]}}`
-  tab.store(:unsent, "register", emptied, is_heard: false)
+  emptied = as_saved(json.encode(Register()))
+  save_elsewhere(tab, emptied, is_heard: false)
   tab.click("Accept")
-  expect tab.is_visible(css(".refusal")) and tab.stored(:unsent, "register") == emptied
+  expect tab.is_visible(css(".refusal")) and saved_text(tab) == emptied
   expect tab.has_text(css(".tally"), "2 added, 0 changed, 0 removed.")
 }
 
@@ -278,7 +275,7 @@ test "a download has a change that this tab hasn't heard of, so importing it cha
   noun = each("devices", "address books")
   tab = open_tab("/devices")
   moved = json.encode(example_register()).replace("10.10.0.20", "10.10.0.21")
-  tab.store(:unsent, "register", `{"register":` + moved + "}", is_heard: false)
+  save_elsewhere(tab, as_saved(moved), is_heard: false)
   offer(tab, noun, download(tab, noun))
   expect tab.is_visible(no_change)
 }
@@ -326,8 +323,9 @@ test "a retired device can be changed only by a row that puts it back" {
   tab = open_tab("/")
   fresh = download(tab, "devices")
   offer(tab, "devices", retiring(edited(fresh, ["Legacy PACS"], ",104,", ",105,"), ["MRI 2"]))
-  expect errors(tab) == ["Row 19: Legacy PACS is retired, so nothing about it can be changed."]
-  expect not tab.is_visible("Accept") and tab.stored(:unsent, "register") is none
+  expect sheet_errors(tab)
+    == ["Row 19: Legacy PACS is retired, so nothing about it can be changed."]
+  expect not tab.is_visible("Accept") and saved_text(tab) is none
 
   // Emergency CT's entry is no longer left over, but a new port makes it stale.
   (port, problems) = each((104, "3"), (105, "4"))
@@ -347,7 +345,7 @@ test "one sheet retires a scanner and adds another, and no address book changes"
   tab.click("Accept")
   expect figures(tab) == ["7 of 11", "5", "10"]
   tab.visit("/checklists/0")
-  expect tab.texts(css(".progress")) == ["6 of 16 edits confirmed"]
+  expect progress(tab) == ["6 of 16 edits confirmed"]
 
   choose(tab, "Download a backup")
   saved = json.decode<Register>(last_download(tab))
@@ -373,10 +371,10 @@ test "retiring a scanner's only path is an error, but an edit that cuts it off i
   tab = open_tab("/")
   fresh = download(tab, "devices")
   offer(tab, "devices", retiring(fresh, ["MRI 2", "Breast Archive"]))
-  expect errors(tab) == [
+  expect sheet_errors(tab) == [
     "Row 17: Breast Archive can’t be retired. It’s on a path to an archive, and this sheet would leave no other. That path works now for Breast Unit (Tomosynthesis).",
   ]
-  expect not tab.is_visible("Accept") and tab.stored(:unsent, "register") is none
+  expect not tab.is_visible("Accept") and saved_text(tab) is none
 
   drop(tab, retiring(fresh, ["MRI 2"]).replace("10.10.0.24", "10.10.0.25"))
   expect lost(tab) == ["Breast Unit (Tomosynthesis)"]
@@ -392,14 +390,14 @@ test "a preview names a checklist that would go on hold, or come off it" {
   tab.click("Accept")
   expect figures(tab)[1] == "7"
   tab.visit("/checklists/0")
-  expect tab.texts(css(".progress")) == ["6 of 19 edits confirmed"]
+  expect progress(tab) == ["6 of 19 edits confirmed"]
   expect tab.texts(css(".outcome .muted")) == List.filled(13, Text("On hold"))
 
   offer(tab, "devices", fresh)
   expect checklists(tab) == replacement and tab.is_visible("These checklists would come off hold")
   tab.click("Accept")
   confirm_first(tab)
-  expect tab.texts(css(".progress")) == ["7 of 19 edits confirmed"]
+  expect progress(tab) == ["7 of 19 edits confirmed"]
 }
 
 // Twenty sites each have a router and twenty scanners, and the routers send to two archives. The
@@ -427,7 +425,7 @@ test "a group with hundreds of devices can be imported, and its changes searched
   tab = open_tab("/")
   choose(tab, "Start an empty register")
   offer(tab, "devices", devices.replace(",104,", ",0,"))
-  expect errors(tab).size == 422
+  expect sheet_errors(tab).size == 422
   drop(tab, devices)
   tab.click("Accept")
   offer(tab, "address books", books)
@@ -448,7 +446,7 @@ test "a group with hundreds of devices can be imported, and its changes searched
   tab.resize(1400, 900)
   all_gone = devices.replace("types\n", "types,State\n").replace("MR\"\n", "MR\",Retired\n")
   offer(tab, "devices", all_gone.lines()[..23].join("\n"))
-  expect errors(tab).size == 22 and not tab.overflows_horizontally(css(".import-dialog"))
+  expect sheet_errors(tab).size == 22 and not tab.overflows_horizontally(css(".import-dialog"))
   drop(tab, all_gone)
   expect tab.has_text(css(".tally"), "0 added, 422 changed, 0 removed.")
 }

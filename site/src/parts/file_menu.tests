@@ -1,7 +1,10 @@
 import json
 import test_tabs { BrowserTab, css, open_tab, wait }
 import ../example { example_register }
-import ../helpers { choose, confirm_first, is_announced, last_download, open_device, restore }
+import ../helpers {
+  as_saved, choose, confirm_first, figures, is_announced, last_download, open_device, progress,
+  restore, save_elsewhere, saved_text,
+}
 
 with test_tabs
 
@@ -85,7 +88,7 @@ test "a backup brings back the devices, the entries and the checklists" {
   choose(tab, "Download a backup")
   choose(tab, "Start an empty register")
   restore(tab, last_download(tab))
-  expect tab.texts(css(".figures strong")) == ["8 of 11", "4", "13"]
+  expect figures(tab) == ["8 of 11", "4", "13"]
 }
 
 test "a file that's damaged, or breaks a rule, changes nothing" {
@@ -147,7 +150,7 @@ test "the page says so when it can't save" {
 
 test "a saved register that can't be read is offered for download" {
   tab = open_tab("/devices")
-  tab.store(:unsent, "register", "damaged")
+  save_elsewhere(tab, "damaged")
   tab.reload()
   tab.click("Download what was saved")
   expect last_download(tab) == "damaged"
@@ -184,7 +187,7 @@ test "once there's room again, the next save keeps the edit that failed, and the
   tab.set_storage_full(false)
   confirm_first(tab)
   tab.reload()
-  expect tab.texts(css(".progress")) == ["8 of 19 edits confirmed"] and tab.browser_messages() == []
+  expect progress(tab) == ["8 of 19 edits confirmed"] and tab.browser_messages() == []
 }
 
 type Save = confirm | undo | redo | start_empty | load_example
@@ -198,7 +201,7 @@ test "however it's saved, a change is called a success, and left freely, just wh
   tab.hover(css("h1"))
   wait(20s)
 
-  before = tab.stored(:unsent, "register")
+  before = saved_text(tab)
   tab.set_storage_full(is_full)
   match save {
     :confirm => confirm_first(tab)
@@ -214,7 +217,7 @@ test "however it's saved, a change is called a success, and left freely, just wh
     }
   }
 
-  is_kept = tab.stored(:unsent, "register") != before
+  is_kept = saved_text(tab) != before
   expect is_kept or is_full
   expect tab.count(css(".toast[data-kind=success]")) == Int(is_kept)
   expect tab.count(css(".toast[data-kind=error]")) == Int(not is_kept)
@@ -226,7 +229,7 @@ const unread_item = "Download the register that couldn’t be read"
 
 test "a register that couldn't be read can still be downloaded after the example is changed" {
   tab = open_tab("/checklists/0")
-  tab.store(:unsent, "register", "damaged")
+  save_elsewhere(tab, "damaged")
   tab.reload()
   confirm_first(tab)
   choose(tab, unread_item)
@@ -235,11 +238,11 @@ test "a register that couldn't be read can still be downloaded after the example
 
 test "whatever is saved over an unreadable register, it can be downloaded from then on" {
   set_time_limit(120s)
-  damaged = `{"register":` + json.encode(example_register()).first_bytes(500)
+  damaged = as_saved(json.encode(example_register())).first_bytes(500)
   tab = open_tab("/checklists/0")
   tab.click("File")
   expect not tab.is_visible(unread_item)
-  tab.store(:unsent, "register", damaged)
+  save_elsewhere(tab, damaged)
   tab.reload()
   match each(0..4) {
     0 => {}

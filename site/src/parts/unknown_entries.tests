@@ -1,8 +1,9 @@
 import json
 import test_tabs { BrowserTab, css, open_tab }
 import ../helpers {
-  add_device, changed_elsewhere, choose, confirm_all, go_to_device, is_announced, last_download,
-  offer, open_saved, plan_to_move, plan_to_replace,
+  add_device, as_saved, changed_elsewhere, choose, confirm_all, figures, go_to_device, is_announced,
+  last_download, offer, open_saved, plan_to_move, plan_to_replace, progress, save_elsewhere,
+  saved_text, sheet_errors,
 }
 import ../rules/fixtures { connected, network_of, settings_with }
 import ../rules/register { Register }
@@ -28,7 +29,7 @@ test "an unknown entry shows in its address book, and counts wherever problems d
   expect tab.texts(css(".values dd")) == ["AE pacs:901", "AE pacs:902"]
   expect problem_count(tab) == ["2"] and tab.count(css(".empty")) == 0
   tab.visit("/")
-  expect tab.texts(css(".figures strong")) == ["1 of 1", "2", "0"]
+  expect figures(tab) == ["1 of 1", "2", "0"]
   tab.visit("/devices")
   expect tab.count(css("td", text: "Needs an edit")) == 1
 }
@@ -68,11 +69,11 @@ test "an unknown entry carries no images and is on no checklist, whatever its se
   devices[0].unknown_entries.add(devices[1].profile.settings)
   devices[1].unknown_entries.add(settings_with(901))
   tab = open_saved(Register(network_of(devices)), "/")
-  expect tab.texts(css(".figures strong")) == ["0 of 1", "3", "0"]
+  expect figures(tab) == ["0 of 1", "3", "0"]
 
   // The successor and the scanner are introduced at both ends, and the old archive is retired.
   plan_to_replace(tab, "Archive 1", "Archive 2")
-  expect tab.texts(css(".progress")) == ["0 of 3 edits confirmed"]
+  expect progress(tab) == ["0 of 3 edits confirmed"]
 }
 
 test "a register that was saved before there were unknown entries still opens" {
@@ -97,13 +98,11 @@ fn with_late_archive() -> BrowserTab {
 
 fn rows(tab: BrowserTab) -> List<Text> { tab.texts(css(":is(.subject, .detail > p, .outcome)")) }
 
-fn progress(tab: BrowserTab) -> Text { tab.texts(css(".progress"))[0] }
-
 test "a move is on hold until an unknown entry with the old settings has been matched" {
   set_time_limit(120s)
   tab = with_late_archive()
   plan_to_move(tab, "PACS", "10.0.0.10")
-  expect progress(tab) == "0 of 1 edit confirmed"
+  expect progress(tab) == ["0 of 1 edit confirmed"]
   expect rows(tab) == ["PACS", "Change its own settings", reason, "On hold"]
   expect not tab.has_text(css(".outlook"), "No step of this checklist cuts a scanner off")
   tab.click("Download as CSV")
@@ -112,11 +111,11 @@ test "a move is on hold until an unknown entry with the old settings has been ma
   choose(tab, "Download the address books as CSV")
   offer(tab, "address books", last_download(tab))
   tab.click("Accept")
-  expect progress(tab) == "0 of 2 edits confirmed"
+  expect progress(tab) == ["0 of 2 edits confirmed"]
   tab.click("Confirm: Gave PACS its new settings")
   tab.click("Confirm: Recorded the entry for PACS on CT 1")
   tab.click("Close checklist")
-  expect progress(tab) == "Finished, with 2 edits confirmed"
+  expect progress(tab) == ["Finished, with 2 edits confirmed"]
   go_to_device(tab, "CT 1")
   expect tab.texts(css("tbody .settings")) == ["PACS 10.0.0.10:104"]
   tab.visit("/problems")
@@ -136,11 +135,11 @@ test "a replacement's retirement is on hold in the same way, on paper too" {
   expect not tab.has_text(css(".outlook"), "is retired")
   offer(tab, "address books", ct_book)
   tab.click("Accept")
-  expect progress(tab) == "0 of 4 edits confirmed"
+  expect progress(tab) == ["0 of 4 edits confirmed"]
   confirm_all(tab)
-  expect progress(tab) == "4 of 4 edits confirmed"
+  expect progress(tab) == ["4 of 4 edits confirmed"]
   tab.visit("/")
-  expect tab.texts(css(".figures strong")) == ["1 of 1", "0", "0"]
+  expect figures(tab) == ["1 of 1", "0", "0"]
 }
 
 test "Problems names the device that an unknown entry has come to match" {
@@ -187,7 +186,7 @@ test "nor can a sheet retire it, unless it retires the entry's device too" {
     PACS,North,Archive,PACS,10.0.0.9,{each(104, 105)},CT,Retired
     """
   offer(tab, "devices", sheet)
-  expect tab.texts(css(".row-errors li")) == ["Row 3: PACS can’t be retired. {reason}"]
+  expect sheet_errors(tab) == ["Row 3: PACS can’t be retired. {reason}"]
   tab.click("Cancel")
 
   offer(tab, "devices", sheet.replace("In service", "Retired"))
@@ -211,9 +210,9 @@ test "an unknown entry that this tab hasn't heard of stops a retirement or a mov
   devices[1].unknown_entries.add(devices[0].profile.settings)
   var newer = Register(network_of(devices))
   _ = newer.start_plan(0, register.plans[0].goal, register.plans[0].started)
-  saved = `{"register":` + json.encode(newer) + "}"
-  tab.store(:unsent, "register", saved, is_heard: false)
+  saved = as_saved(json.encode(newer))
+  save_elsewhere(tab, saved, is_heard: false)
   tab.click(button)
   expect tab.has_text(css("body"), "Scanner 1 has an unknown entry with exactly the settings of")
-  expect tab.stored(:unsent, "register") == saved
+  expect saved_text(tab) == saved
 }

@@ -1,6 +1,6 @@
 import test_tabs { css, open_tab }
 import ../helpers {
-  confirm_all, go_to_device, open_device, open_saved, plan_to_replace, type_settings,
+  confirm_all, go_to_device, open_device, open_saved, plan_to_replace, progress, type_settings,
 }
 import ../rules/devices { Entry, Profile }
 import ../rules/fixtures { connected, network_of, settings_with }
@@ -14,7 +14,7 @@ test "a replacement's edits are listed by site" {
   tab.click(css("a.plan"))
 
   // The router has six peers. Each needs an entry at both ends and one removed.
-  expect tab.texts(css(".progress")) == ["6 of 19 edits confirmed"]
+  expect progress(tab) == ["6 of 19 edits confirmed"]
   expect tab.texts(css("section h2")) == ["St Brigid’s", "Harbour Clinic", "Data Centre"]
   expect tab.texts(css(".tally")) == ["4 of 13", "0 of 2", "2 of 4"]
   expect tab.texts(css("section:nth-of-type(2) .detail > p")) == [
@@ -29,7 +29,7 @@ test "a double click confirms one edit, and it's kept after a reload" {
   tab = open_tab("/checklists/0")
   tab.double_click(x_ray_edit)
   tab.reload()
-  expect tab.texts(css(".progress")) == ["7 of 19 edits confirmed"]
+  expect progress(tab) == ["7 of 19 edits confirmed"]
 }
 
 test "following the checklist to its end retires the old router and reroutes its scanners" {
@@ -37,7 +37,7 @@ test "following the checklist to its end retires the old router and reroutes its
   confirm_all(tab)
   expect tab.is_visible("Nothing is left to do. You can close this checklist.")
   tab.click("Close checklist")
-  expect tab.texts(css(".progress")) == ["Finished, with 19 edits confirmed"]
+  expect progress(tab) == ["Finished, with 19 edits confirmed"]
   expect tab.texts(css("nav .count")) == ["4"]
 
   go_to_device(tab, "Harbour X-ray")
@@ -55,7 +55,7 @@ test "the last steps are held back while the successor lacks an image type" {
 
   confirm_all(tab)
   expect tab.texts(css(".outcome .muted"))[..2] == ["On hold", "After the retirement"]
-  expect tab.texts(css(".progress")) == ["12 of 19 edits confirmed"]
+  expect progress(tab) == ["12 of 19 edits confirmed"]
 }
 
 test "canceling keeps what was confirmed and drops the rest" {
@@ -68,16 +68,14 @@ test "canceling keeps what was confirmed and drops the rest" {
   expect tab.count(css(".tasks > li")) == 6
   tab.visit("/checklists")
   expect tab.is_visible("No move or replacement is under way.")
-  expect tab.texts(css(".progress")) == ["Canceled, with 6 edits confirmed"]
+  expect progress(tab) == ["Canceled, with 6 edits confirmed"]
 }
 
 test "two tabs can work through one checklist together" {
   (first, second) = (open_tab("/checklists/0"), open_tab("/checklists/0"))
   first.click(x_ray_edit)
   second.click("Confirm: Recorded the entry for Brigid Router 2 on Breast Unit")
-  for tab in [first, second] {
-    expect tab.texts(css(".progress")) == ["8 of 19 edits confirmed"]
-  }
+  for tab in [first, second] { expect progress(tab) == ["8 of 19 edits confirmed"] }
 }
 
 test "a checklist is on hold while its successor is retired" {
@@ -103,7 +101,7 @@ test "a move whose device was retired before it moved can only be canceled" {
   expect not tab.is_visible("Close checklist")
   tab.click("Cancel checklist")
   tab.click("Drop the rest")
-  expect tab.texts(css(".progress")) == ["Canceled, with 0 edits confirmed"]
+  expect progress(tab) == ["Canceled, with 0 edits confirmed"]
 }
 
 test "a replacement doesn't retire an archive that a scanner only has the wrong port for" {
@@ -125,7 +123,7 @@ test "a replacement doesn't retire an archive that a scanner only has the wrong 
   tab.click("Save device")
   tab.visit("/checklists/0")
   tab.click("Confirm: Retired Old")
-  expect tab.texts(css(".progress")) == ["3 of 4 edits confirmed"]
+  expect progress(tab) == ["3 of 4 edits confirmed"]
 }
 
 // The successor has become a router since the checklist began, so its new entries open a path.

@@ -1,7 +1,7 @@
 import json
 import test_tabs { BrowserTab, css, open_tab }
 import ../example { example_register }
-import ../helpers { open_saved }
+import ../helpers { as_saved, figures, open_saved, save_elsewhere }
 import ../rules/fixtures { connected, network_of }
 import ../rules/register { Register }
 
@@ -16,7 +16,7 @@ fn has_wire(tab: BrowserTab, label: Str) -> Bool {
 test "the figures count scanners with every type archived, problems, and edits that are left" {
   tab = open_tab("/")
   expect tab.is_visible("17 devices in service at 4 sites")
-  expect tab.texts(css(".figures strong")) == ["8 of 11", "4", "13"]
+  expect figures(tab) == ["8 of 11", "4", "13"]
 }
 
 test "the map marks the scanners that are cut off and the wires that are broken" {
@@ -85,8 +85,7 @@ test "a site is shown with what its lines lead on to, under the whole group's fi
     "Breast Archive", "Brigid Router", "Harbour Gateway", "Harbour Ultrasound", "Harbour X-ray",
     "Main PACS", "Screening Van",
   ]
-  expect tab.count(css("path.wire")) == 6
-    and tab.texts(css(".figures strong")) == ["8 of 11", "4", "13"]
+  expect tab.count(css("path.wire")) == 6 and figures(tab) == ["8 of 11", "4", "13"]
 
   tab.type("Image type", "Tomosynthesis")
   expect boxes(tab, ".broken") == ["Screening Van"]
@@ -105,7 +104,7 @@ test "the map goes back to all sites if the chosen one goes" {
   tab = open_tab("/")
   tab.type("Site on the map", "Harbour Clinic")
   elsewhere = json.encode(example_register()).replace("Harbour Clinic", "Quay Clinic")
-  tab.store(:unsent, "register", `{"register":` + elsewhere + "}")
+  save_elsewhere(tab, as_saved(elsewhere))
   expect tab.count(css(".box")) == 17 and tab.value("Site on the map") == ""
 }
 

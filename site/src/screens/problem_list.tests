@@ -1,6 +1,6 @@
 import json
 import test_tabs { css, in_row, open_tab }
-import ../helpers { confirm_first, open_device, type_settings }
+import ../helpers { as_saved, confirm_first, open_device, save_elsewhere, type_settings }
 import ../rules/fixtures { connected, network_of }
 import ../rules/register { Register }
 
@@ -85,7 +85,7 @@ test "tidying up after an early retirement doesn't drop the successor's forwardi
   _ = register.start_plan(2, :replace(3), Clock.now())
   register.record(Step { device: 2, change: :retire })
   tab = open_tab("/problems")
-  tab.store(:unsent, "register", `{"register":` + json.encode(register) + "}")
+  save_elsewhere(tab, as_saved(json.encode(register)))
   expect tab.count(css(".tasks > li")) == 2
   expect tab.count(css(".tasks button")) == 0
   tab.click(in_row("Router 1", "Waits on a checklist"))
