@@ -1,5 +1,5 @@
 // Wherever a device is chosen by typing, its exact name chooses no other.
-import test_tabs { BrowserTab, css }
+import test_tabs { css }
 import ./helpers { open_saved }
 import ./rules/devices { Device, Entry, Kind }
 import ./rules/drafts { name_key }

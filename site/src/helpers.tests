@@ -8,9 +8,22 @@ import ./rules/settings { Settings }
 
 pub const changed_elsewhere = "That has been changed in another tab. Look at it again first."
 
+// One of the edits that are ready on the example's checklist.
+pub const x_ray_edit = "Confirm: Recorded the entry for Brigid Router 2 on X-ray Room 3"
+
+// A4 is this many pixels wide between its margins.
+pub const paper_width = 718
+
 pub fn go_to_device(tab: BrowserTab, name: Str) {
   tab.visit("/devices")
   tab.click(name)
+}
+
+// Goes to a device or a checklist by its list, since loading the page afresh would leave nothing to
+// undo.
+pub fn follow_links(tab: BrowserTab, list: Str, id: Int) {
+  tab.click(css("nav a[href='{list}']"))
+  tab.click(css("a[href='{list}/{id}']"))
 }
 
 pub fn open_device(name: Str) -> BrowserTab {
@@ -103,15 +116,26 @@ pub fn type_settings(tab: BrowserTab, ae_title: Str, host: Str, port: Str) {
   tab.type("Port", port)
 }
 
-// Adds a device that handles only CT, at the port 104.
-pub fn add_device(tab: BrowserTab, name: Str, kind: Str, ae_title: Str, host: Str) {
+// Fills in the form for a new device at the port 104, which handles only CT.
+pub fn fill_in_device(
+  tab: BrowserTab,
+  name: Str,
+  kind: Str,
+  ae_title: Str,
+  host: Str,
+  site: Str = "North",
+) {
   tab.visit("/devices")
   tab.click("Add device")
   tab.type("Name", name)
-  tab.type("Site", "North")
+  tab.type("Site", site)
   tab.type("Kind", kind)
   type_settings(tab, ae_title, host, "104")
   tab.click("CT")
+}
+
+pub fn add_device(tab: BrowserTab, name: Str, kind: Str, ae_title: Str, host: Str, site: Str = "North") {
+  fill_in_device(tab, name, kind, ae_title, host, site: site)
   tab.click("Save device")
 }
 

@@ -1,7 +1,7 @@
 // A name is whole, overlaps nothing and stays in its panel, however long it is.
 import test_tabs { BoundingBox, BrowserTab, css }
 import ./example { example_register }
-import ./helpers { offer, open_saved, plan_to_move }
+import ./helpers { offer, open_saved, paper_width, plan_to_move }
 import ./rules/devices { Profile }
 import ./rules/imports { Book, Import }
 import ./rules/register { Register }
@@ -10,10 +10,10 @@ import ./sheets { inventory_sheet }
 
 with test_tabs
 
-table Medium | width: Int | height: Int {
-  desktop    | 1400       | 900
-  phone      | 360        | 740
-  paper      | 718        | 1000
+table Medium | width: Int  | height: Int {
+  desktop    | 1400        | 900
+  phone      | 360         | 740
+  paper      | paper_width | 1000
 }
 
 fn show_on(tab: BrowserTab, medium: Medium) {

@@ -3,11 +3,11 @@
 import test_tabs { BrowserTab, css, open_tab }
 import ./helpers {
   changed_elsewhere, confirm_all, go_to_device, is_announced, open_device, plan_to_move, progress,
+  x_ray_edit,
 }
 
 with test_tabs
 
-const x_ray_edit = "Confirm: Recorded the entry for Brigid Router 2 on X-ray Room 3"
 const breast_edit = "Confirm: Recorded the entry for Brigid Router 2 on Breast Unit"
 const stale_entry = "Edit the entry for Main PACS on MRI 2"
 

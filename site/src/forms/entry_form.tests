@@ -1,7 +1,7 @@
 import test_tabs { css, open_tab }
 import ../helpers {
-  changed_elsewhere, confirm_all, confirm_first, figures, go_to_device, is_announced, open_device,
-  open_saved, progress, remove_entry, saved_text, type_settings, with_similar_names,
+  add_device, changed_elsewhere, confirm_all, confirm_first, figures, go_to_device, is_announced,
+  open_device, open_saved, progress, remove_entry, saved_text, type_settings, with_similar_names,
 }
 
 with test_tabs
@@ -129,12 +129,7 @@ test "an entry form that was left open doesn't overwrite another tab's edit of t
 
 test "an entry for a device whose addition another tab has undone is refused" {
   second = open_tab("/devices")
-  second.click("Add device")
-  second.type("Name", "Spare")
-  second.type("Site", "Annex")
-  type_settings(second, "SPARE", "10.50.0.1", "104")
-  second.click("MR")
-  second.click("Save device")
+  add_device(second, "Spare", "Scanner", "SPARE", "10.50.0.1", site: "Annex")
 
   first = open_device("Main PACS")
   first.click("Add entry")

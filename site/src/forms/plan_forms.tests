@@ -1,7 +1,7 @@
 import test_tabs { BrowserTab, css, open_tab, role }
 import ../helpers {
-  confirm_all, confirm_first, go_to_device, is_announced, open_device, open_saved, plan_to_move,
-  plan_to_replace, progress, type_settings, with_rival_moves,
+  confirm_all, confirm_first, follow_links, go_to_device, is_announced, open_device, open_saved,
+  plan_to_move, plan_to_replace, progress, type_settings, with_rival_moves,
 }
 import ../rules/fixtures { connected, network_of }
 import ../rules/register { Register }
@@ -128,23 +128,17 @@ test "however an address comes to be wanted twice, the warning lasts just as lon
     }
   }
 
-  go_to_checklist(tab, 1)
+  follow_links(tab, "/checklists", 1)
   expect tab.count(css(".clash")) == 1
   expect tab.count(css(".outcome button")) == Int(rival == :moving)
   if rival != :moving { tab.click("Undo") }
   if rival is :moving | :moved {
-    go_to_checklist(tab, 2)
+    follow_links(tab, "/checklists", 2)
     cancel(tab)
-    go_to_checklist(tab, 1)
+    follow_links(tab, "/checklists", 1)
   }
 
   expect tab.count(css(".clash")) == 0 and tab.count(css(".outcome button")) == 1
-}
-
-// This follows links, since loading the page afresh would leave nothing to undo.
-fn go_to_checklist(tab: BrowserTab, id: Int) {
-  tab.click(css("nav a[href='/checklists']"))
-  tab.click(css("a[href='/checklists/{id}']"))
 }
 
 fn cancel(tab: BrowserTab) {

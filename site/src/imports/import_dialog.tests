@@ -2,8 +2,8 @@ import json
 import test_tabs { BrowserTab, becomes_true, css, open_tab }
 import ../example { example_register }
 import ../helpers {
-  as_saved, choose, confirm_first, drop, figures, is_announced, last_download, offer, progress,
-  restore, save_elsewhere, saved_text, sheet_errors, type_settings,
+  add_device, as_saved, choose, confirm_first, drop, figures, fill_in_device, is_announced,
+  last_download, offer, progress, restore, save_elsewhere, saved_text, sheet_errors,
 }
 
 with test_tabs
@@ -115,16 +115,6 @@ fn expect_downloads_to_change_nothing(tab: BrowserTab) {
   }
 }
 
-fn fill_in_ct(tab: BrowserTab, name: Str, kind: Str, ae_title: Str, host: Str) {
-  tab.visit("/devices")
-  tab.click("Add device")
-  tab.type("Name", name)
-  tab.type("Site", "Data Centre")
-  tab.type("Kind", kind)
-  type_settings(tab, ae_title, host, "104")
-  tab.click("CT")
-}
-
 test "the two downloads change nothing, and rebuild the network in an empty register" {
   set_time_limit(120s)
   tab = open_tab("/problems")
@@ -150,7 +140,7 @@ test "the two downloads change nothing, and rebuild the network in an empty regi
   tab.visit("/")
   expect figures(tab) == ["8 of 11", "4", "0"]
 
-  fill_in_ct(tab, "Bond CT", "Scanner", "007", "10.0.0.7")
+  fill_in_device(tab, "Bond CT", "Scanner", "007", "10.0.0.7", site: "Data Centre")
   tab.type("Notes", "=A1, \"quoted\nand more")
   tab.click("Save device")
   expect tab.texts(css("h1")) == ["Bond CT"]
@@ -182,8 +172,7 @@ test "entries are matched by their settings, and an unknown one stays so until a
   choose(tab, "Download a backup")
   restored = open_tab("/devices", browser: "another")
   restore(restored, last_download(tab))
-  fill_in_ct(tab, "Research", "Archive", "RESEARCH", "10.99.0.7")
-  tab.click("Save device")
+  add_device(tab, "Research", "Archive", "RESEARCH", "10.99.0.7", site: "Data Centre")
   for each_tab in [tab, restored] {
     each_tab.visit("/devices/0")
     expect each_tab.texts(css(".verdict .status")) == ["Leftover", "Stale", "Unknown"]

@@ -2,8 +2,8 @@ import json
 import test_tabs { BrowserTab, css, open_tab, wait }
 import ../example { example_register }
 import ../helpers {
-  as_saved, choose, confirm_first, figures, is_announced, last_download, open_device, progress,
-  restore, save_elsewhere, saved_text,
+  as_saved, choose, confirm_first, figures, follow_links, is_announced, last_download, open_device,
+  progress, restore, save_elsewhere, saved_text,
 }
 
 with test_tabs
@@ -59,12 +59,6 @@ test "each question about replacing the register gives all of Undo's limits" {
   )
 }
 
-// Goes to MRI 1 without a reload, which would end Undo's history.
-fn go_to_mri(tab: BrowserTab) {
-  tab.click(css("nav a[href='/devices']"))
-  tab.click("MRI 1")
-}
-
 // The limit is read off the page, so this holds whatever it is.
 test "a replaced register can be brought back for just as many changes as the question says" {
   set_time_limit(240s)
@@ -76,7 +70,7 @@ test "a replaced register can be brought back for just as many changes as the qu
   tab.click("Load it")
 
   changes = each(limit - 1, limit)
-  go_to_mri(tab)
+  follow_links(tab, "/devices", 1)
   for change in 0..changes { save_note(tab, "{change}") }
   for _ in 0..limit { tab.click("Undo") }
   expect tab.is_disabled("Undo")

@@ -1,4 +1,4 @@
-import ./fixtures { connected, network_of, settings_with }
+import ./fixtures { both_feeds, connected, network_of, settings_with }
 import ./plans { Goal }
 
 // Scanner 0 sends to archive 1, which is at another site. Archive 2 is beside it, unconnected.
@@ -10,8 +10,6 @@ fn two_sites() -> List<Device> {
 }
 
 fn plan_to(goal: Goal) -> Plan { Plan { device: 1, goal, started: Clock.now() } }
-
-const both_feeds: List<Feed> = [Feed { scanner: 0, image: :ct }, Feed { scanner: 0, image: :mr }]
 
 test "each edit is listed at its own device's site, and later stages wait" {
   sites = checklist_of(two_sites(), plan_to(:replace(2)))

@@ -1,7 +1,5 @@
 import json
-import ./fixtures { connected, network_of, settings_with }
-
-const both_feeds: List<Feed> = [Feed { scanner: 0, image: :ct }, Feed { scanner: 0, image: :mr }]
+import ./fixtures { both_feeds, connected, network_of, settings_with }
 
 fn retirement(device: DeviceId) -> Step { Step { device, change: :retire } }
 

@@ -1,5 +1,5 @@
 import ./devices { Kind, Profile }
-import ./fixtures { connected, network_of, settings_with }
+import ./fixtures { both_feeds, connected, network_of, settings_with }
 import ./imports { Book }
 import ./plans { Goal }
 
@@ -31,7 +31,7 @@ test "a preview has each entry that would come, change or go, and who would be c
     :entry(3, none, right),
     :unknown_added(stale.settings),
   ]
-  expect preview.lost == [Feed { scanner: 0, image: :ct }, Feed { scanner: 0, image: :mr }]
+  expect preview.lost == both_feeds
 
   preview.accept(edit register)
   expect register.network.devices[1].book == entries

@@ -1,6 +1,5 @@
-import ./fixtures { connected, settings_with }
+import ./fixtures { both_feeds, connected, settings_with }
 
-const both_feeds: List<Feed> = [Feed { scanner: 0, image: :ct }, Feed { scanner: 0, image: :mr }]
 const nothing = Reliance { working: [], to_mend: [] }
 const both_working = Reliance { working: both_feeds, to_mend: [] }
 

@@ -1,13 +1,12 @@
 import test_tabs { css, open_tab }
 import ../helpers {
   confirm_all, go_to_device, open_device, open_saved, plan_to_replace, progress, type_settings,
+  x_ray_edit,
 }
 import ../rules/devices { Entry, Profile }
 import ../rules/fixtures { connected, network_of, settings_with }
 
 with test_tabs
-
-const x_ray_edit = "Confirm: Recorded the entry for Brigid Router 2 on X-ray Room 3"
 
 test "a replacement's edits are listed by site" {
   tab = open_tab("/checklists")

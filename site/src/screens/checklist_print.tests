@@ -1,14 +1,11 @@
 // The checklist on paper, which is what an engineer carries round a site.
 import test_tabs { BrowserTab, css, open_tab }
 import ../helpers {
-  confirm_first, go_to_device, open_device, open_saved, plan_to_move, type_settings,
+  confirm_first, go_to_device, open_device, open_saved, paper_width, plan_to_move, type_settings,
   with_rival_moves,
 }
 
 with test_tabs
-
-// A4 is this many pixels wide between its margins.
-const paper_width = 718
 
 fn print(tab: BrowserTab) {
   tab.resize(paper_width, 1000)
