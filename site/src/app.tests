@@ -1,5 +1,5 @@
 import test_tabs { css, open_tab }
-import ./helpers { figures, open_saved, progress }
+import ./helpers { figures, open_saved, page_of, progress }
 import ./rules/devices { Kind }
 import ./rules/fixtures { connect, network_of, settings_with, unconnected }
 import ./rules/network { Step }
@@ -8,7 +8,7 @@ import ./rules/register { Register }
 with test_tabs
 
 const screens: List<Text> = [
-  "/", "/problems", "/paths", "/devices", "/devices/11", "/checklists", "/checklists/0",
+  "/", "/problems", "/paths", "/devices", page_of(:gateway), "/checklists", "/checklists/0",
 ]
 
 test "every screen fits a phone" {
@@ -22,7 +22,7 @@ test "every screen fits a phone" {
 }
 
 test "each link in the bar opens its screen and is then the current one" {
-  tab = open_tab("/devices/11")
+  tab = open_tab(page_of(:gateway))
   for path in ["/", "/problems", "/paths", "/devices", "/checklists"] {
     tab.click(css("nav a[href='{path}']"))
     expect tab.address() == path
@@ -38,7 +38,7 @@ test "an unknown address leads back to the overview" {
 
 test "clicking and typing at random breaks nothing" {
   set_time_limit(180s)
-  open_tab(each("/problems", "/devices/11", "/checklists/0")).run_random_steps(60)
+  open_tab(each("/problems", page_of(:gateway), "/checklists/0")).run_random_steps(60)
 }
 
 // Twenty sites each have a router and twenty scanners. Every device sends to archive 0, each

@@ -14,26 +14,29 @@ table Site    | label: Str {
   data_centre | "Data Centre"
 }
 
-table Sample   | label: Str           | site: Site   | kind: Kind | ae_title: Str | host: Str {
-  emergency_ct | "Emergency CT"       | :riverside   | :scanner   | "RIV_CT_ED"   | "10.20.4.11"
-  mri_1        | "MRI 1"              | :riverside   | :scanner   | "RIV_MR1"     | "10.20.4.21"
-  mri_2        | "MRI 2"              | :riverside   | :scanner   | "RIV_MR2"     | "10.20.4.22"
-  pet_ct       | "PET-CT"             | :riverside   | :scanner   | "RIV_PETCT"   | "10.20.4.31"
-  cath_lab     | "Cath Lab"           | :riverside   | :scanner   | "CATHLAB1"    | "10.20.6.10"
-  brigid_ct    | "Brigid CT"          | :brigid      | :scanner   | "BRG_CT1"     | "10.30.2.11"
-  x_ray_3      | "X-ray Room 3"       | :brigid      | :scanner   | "BRG_DX3"     | "10.30.2.43"
-  breast_unit  | "Breast Unit"        | :brigid      | :scanner   | "BRG_MG1"     | "10.30.2.51"
-  clinic_x_ray | "Harbour X-ray"      | :harbour     | :scanner   | "HBR_DX1"     | "10.40.1.41"
-  ultrasound   | "Harbour Ultrasound" | :harbour     | :scanner   | "HBR_US1"     | "10.40.1.61"
-  screening    | "Screening Van"      | :harbour     | :scanner   | "HBR_MG_VAN"  | "10.40.1.52"
-  gateway      | "Harbour Gateway"    | :harbour     | :router    | "HBR_GATEWAY" | "gw.harbour.example"
-  old_router   | "Brigid Router"      | :brigid      | :router    | "BRG_ROUTER"  | "10.30.0.5"
-  new_router   | "Brigid Router 2"    | :brigid      | :router    | "BRG_ROUTER2" | "10.30.0.6"
-  main_pacs    | "Main PACS"          | :data_centre | :archive   | "PACS_MAIN"   | "10.10.0.20"
-  breast_pacs  | "Breast Archive"     | :data_centre | :archive   | "BREAST_VNA"  | "10.10.0.24"
-  cardiology   | "Cardiology Archive" | :riverside   | :archive   | "CARDIO_PACS" | "10.20.0.30"
-  legacy_pacs  | "Legacy PACS"        | :data_centre | :archive   | "PACS_OLD"    | "10.10.0.9"
+pub table Sample | label: Str           | site: Site   | kind: Kind | ae_title: Str | host: Str {
+  emergency_ct   | "Emergency CT"       | :riverside   | :scanner   | "RIV_CT_ED"   | "10.20.4.11"
+  mri_1          | "MRI 1"              | :riverside   | :scanner   | "RIV_MR1"     | "10.20.4.21"
+  mri_2          | "MRI 2"              | :riverside   | :scanner   | "RIV_MR2"     | "10.20.4.22"
+  pet_ct         | "PET-CT"             | :riverside   | :scanner   | "RIV_PETCT"   | "10.20.4.31"
+  cath_lab       | "Cath Lab"           | :riverside   | :scanner   | "CATHLAB1"    | "10.20.6.10"
+  brigid_ct      | "Brigid CT"          | :brigid      | :scanner   | "BRG_CT1"     | "10.30.2.11"
+  x_ray_3        | "X-ray Room 3"       | :brigid      | :scanner   | "BRG_DX3"     | "10.30.2.43"
+  breast_unit    | "Breast Unit"        | :brigid      | :scanner   | "BRG_MG1"     | "10.30.2.51"
+  clinic_x_ray   | "Harbour X-ray"      | :harbour     | :scanner   | "HBR_DX1"     | "10.40.1.41"
+  ultrasound     | "Harbour Ultrasound" | :harbour     | :scanner   | "HBR_US1"     | "10.40.1.61"
+  screening      | "Screening Van"      | :harbour     | :scanner   | "HBR_MG_VAN"  | "10.40.1.52"
+  gateway        | "Harbour Gateway"    | :harbour     | :router    | "HBR_GATEWAY" | "gw.harbour.example"
+  old_router     | "Brigid Router"      | :brigid      | :router    | "BRG_ROUTER"  | "10.30.0.5"
+  new_router     | "Brigid Router 2"    | :brigid      | :router    | "BRG_ROUTER2" | "10.30.0.6"
+  main_pacs      | "Main PACS"          | :data_centre | :archive   | "PACS_MAIN"   | "10.10.0.20"
+  breast_pacs    | "Breast Archive"     | :data_centre | :archive   | "BREAST_VNA"  | "10.10.0.24"
+  cardiology     | "Cardiology Archive" | :riverside   | :archive   | "CARDIO_PACS" | "10.20.0.30"
+  legacy_pacs    | "Legacy PACS"        | :data_centre | :archive   | "PACS_OLD"    | "10.10.0.9"
 }
+
+// The devices are added in the order of that table.
+pub fn id_of(sample: Sample) -> DeviceId { Int(sample) }
 
 fn image_types_of(sample: Sample) -> List<ImageType> {
   match sample {
@@ -102,7 +105,7 @@ fn build() -> Register {
 }
 
 fn write(edit register: Register, owner: Sample, peer: Sample, entry: Entry) {
-  register.record(Step { device: Int(owner), change: :write_entry(Int(peer), entry) })
+  register.record(Step { device: id_of(owner), change: :write_entry(id_of(peer), entry) })
 }
 
 fn make_mistakes(edit register: Register) {
@@ -112,18 +115,15 @@ fn make_mistakes(edit register: Register) {
   wrong_capitals = Settings { ..settings_of(:cath_lab), ae_title: "CathLab1" }
   write(edit register, :cardiology, :cath_lab, Entry { settings: wrong_capitals })
 
-  register.record(Step {
-    device: Int(Sample.gateway),
-    change: :erase_entry(Int(Sample.ultrasound)),
-  })
+  register.record(Step { device: id_of(:gateway), change: :erase_entry(id_of(:ultrasound)) })
 
-  register.record(Step { device: Int(Sample.legacy_pacs), change: :retire })
+  register.record(Step { device: id_of(:legacy_pacs), change: :retire })
 }
 
 fn begin_replacement(edit register: Register) {
   started = time.parse("2027-01-04T09:00:00Z") else panic("that's a time")
-  id = register.start_plan(Int(Sample.old_router), :replace(Int(Sample.new_router)), started)
-  visited: List<DeviceId> = [Int(Sample.main_pacs), Int(Sample.breast_pacs), Int(Sample.brigid_ct)]
+  id = register.start_plan(id_of(:old_router), :replace(id_of(:new_router)), started)
+  visited: List<DeviceId> = [id_of(:main_pacs), id_of(:breast_pacs), id_of(:brigid_ct)]
   for step in remaining_steps(register.network.devices, register.plans[id]) {
     if step.change is :write_entry(peer, _) and (visited.has(peer) or visited.has(step.device)) {
       register.confirm(id, step, started + 26h)

@@ -1,7 +1,7 @@
 // Steps that the page tests share.
 import json
 import test_tabs { BrowserTab, css, open_tab }
-import ./example { example_register }
+import ./example { Sample, example_register, id_of }
 import ./rules/devices { Profile }
 import ./rules/register { Register }
 import ./rules/settings { Settings }
@@ -13,6 +13,9 @@ pub const x_ray_edit = "Confirm: Recorded the entry for Brigid Router 2 on X-ray
 
 // A4 is this many pixels wide between its margins.
 pub const paper_width = 718
+
+// The address of one of the example's devices.
+pub fn page_of(sample: Sample) -> Text { "/devices/{id_of(sample)}" }
 
 pub fn go_to_device(tab: BrowserTab, name: Str) {
   tab.visit("/devices")
@@ -54,13 +57,13 @@ pub fn open_saved(register: Register, path: Str) -> BrowserTab {
 // The page refuses to start the second, but a register that was saved may have both.
 pub fn with_rival_moves(host: Str) -> Register {
   var register = example_register()
-  for id in [14, 15] {
-    settings = Settings { ..register.network.devices[id].profile.settings, host, port: 4000 + id }
+  for (id, port) in [(id_of(:main_pacs), 4001), (id_of(:breast_pacs), 4002)] {
+    settings = Settings { ..register.network.devices[id].profile.settings, host, port }
     _ = register.start_plan(id, :move(settings), Clock.now())
   }
 
   json.decode<Register>(
-    json.encode(register).replace(`"port":4014`, `"port":104`).replace(`"port":4015`, `"port":104`)
+    json.encode(register).replace(`"port":4001`, `"port":104`).replace(`"port":4002`, `"port":104`)
   )
 }
 
@@ -134,7 +137,14 @@ pub fn fill_in_device(
   tab.click("CT")
 }
 
-pub fn add_device(tab: BrowserTab, name: Str, kind: Str, ae_title: Str, host: Str, site: Str = "North") {
+pub fn add_device(
+  tab: BrowserTab,
+  name: Str,
+  kind: Str,
+  ae_title: Str,
+  host: Str,
+  site: Str = "North",
+) {
   fill_in_device(tab, name, kind, ae_title, host, site: site)
   tab.click("Save device")
 }

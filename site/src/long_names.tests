@@ -1,7 +1,7 @@
 // A name is whole, overlaps nothing and stays in its panel, however long it is.
 import test_tabs { BoundingBox, BrowserTab, css }
-import ./example { example_register }
-import ./helpers { offer, open_saved, paper_width, plan_to_move }
+import ./example { example_register, id_of }
+import ./helpers { offer, open_saved, page_of, paper_width, plan_to_move }
 import ./rules/devices { Profile }
 import ./rules/imports { Book, Import }
 import ./rules/register { Register }
@@ -51,9 +51,9 @@ test "host names and sixty Ws fit the checklists, Problems, Paths and their own 
   set_time_limit(240s)
   var register = example_register()
   for (id, name) in [
-    (13, Text("dicomrouter02.stbrigids.example")),
-    (2, Text("mri02.radiology.riverside.example")),
-    (1, "W".repeat(60)),
+    (id_of(:new_router), Text("dicomrouter02.stbrigids.example")),
+    (id_of(:mri_2), Text("mri02.radiology.riverside.example")),
+    (id_of(:mri_1), "W".repeat(60)),
   ] {
     register.revise(id, Profile { ..register.network.devices[id].profile, name })
   }
@@ -63,8 +63,8 @@ test "host names and sixty Ws fit the checklists, Problems, Paths and their own 
   expect tab.texts(css(".outlook a")).has("W".repeat(60))
   show_on(tab, each(Medium.all))
   for path in [
-    "/checklists/0", "/checklists/1", "/problems", "/paths", "/devices/1", "/devices/2",
-    "/devices/13",
+    "/checklists/0", "/checklists/1", "/problems", "/paths", page_of(:mri_1), page_of(:mri_2),
+    page_of(:new_router),
   ] {
     tab.visit(path)
     expect_to_fit(tab, "main")
@@ -76,16 +76,16 @@ fn long(name: Str) -> Text { name.replace(" ", "_").replace("-", "_") + "W".repe
 // The example with every device and site renamed, and with a move that an unknown entry holds up.
 fn all_long() -> Register {
   var register = example_register()
-  register.reinstate(17)
+  register.reinstate(id_of(:legacy_pacs))
   for id, device in copy register.network.devices {
     profile = device.profile
     register.revise(id, Profile { ..profile, name: long(profile.name), site: long(profile.site) })
   }
 
-  settings = copy register.network.devices[14].profile.settings
+  settings = copy register.network.devices[id_of(:main_pacs)].profile.settings
   book = Book { unknown_entries: Set.of([settings]) }
-  register.take_in(Import { books: Map.of_pairs([(3, book)]) })
-  _ = register.start_plan(14, :move(Settings { ..settings, port: 105 }), Clock.now())
+  register.take_in(Import { books: Map.of_pairs([(id_of(:pet_ct), book)]) })
+  _ = register.start_plan(id_of(:main_pacs), :move(Settings { ..settings, port: 105 }), Clock.now())
   register
 }
 
@@ -97,8 +97,8 @@ test "whichever names are long, they fit every screen" {
   show_on(tab, each(Medium.all))
   expect_to_fit(tab, "main")
   for path in [
-    "/problems", "/paths", "/devices", "/devices/3", "/devices/11", "/devices/14", "/checklists",
-    "/checklists/0", "/checklists/1",
+    "/problems", "/paths", "/devices", page_of(:pet_ct), page_of(:gateway), page_of(:main_pacs),
+    "/checklists", "/checklists/0", "/checklists/1",
   ] {
     tab.visit(path)
     expect_to_fit(tab, "main")
@@ -114,7 +114,7 @@ test "and every dialog that shows one" {
   expect_to_fit(tab, "dialog")
 
   for button in ["Move", "Replace", "Retire", "Edit the entry for {router} on {gateway}"] {
-    tab.visit("/devices/11")
+    tab.visit(page_of(:gateway))
     tab.click(button)
     if button == "Replace" { tab.type("Successor", router) }
     expect_to_fit(tab, "dialog")
@@ -123,7 +123,7 @@ test "and every dialog that shows one" {
   tab.click("Save entry")
   expect tab.is_visible(css(".toast")) and not tab.overflows_horizontally(css(".toast, .toast *"))
   for button in ["Find a device", "Add entry"] {
-    tab.visit("/devices/11")
+    tab.visit(page_of(:gateway))
     tab.click(button)
     tab.type(css("[role=combobox]"), "W")
     expect tab.count(css("[role=option]")) > 0
@@ -134,7 +134,7 @@ test "and every dialog that shows one" {
 
   // The first sheet is previewed, and the second has errors that name devices.
   for (from, to) in [(",11112,", ",105,"), (`Dose report",In service`, `Dose report",Retired`)] {
-    tab.visit("/devices/11")
+    tab.visit(page_of(:gateway))
     offer(tab, "devices", inventory_sheet(all_long().network.devices).replace(from, to))
     expect_to_fit(tab, "dialog")
   }

@@ -2,8 +2,8 @@
 // saved, and not as that tab shows it.
 import test_tabs { BrowserTab, css, open_tab }
 import ./helpers {
-  changed_elsewhere, confirm_all, go_to_device, is_announced, open_device, plan_to_move, progress,
-  x_ray_edit,
+  changed_elsewhere, confirm_all, go_to_device, is_announced, open_device, page_of, plan_to_move,
+  progress, x_ray_edit,
 }
 
 with test_tabs
@@ -136,17 +136,17 @@ type Control =
 // Goes as far as the last click, and returns that button's label.
 fn prepare(tab: BrowserTab, control: Control) -> Text {
   (path, clicks, last): (Text, List<Text>, Text) = match control {
-    :edit_device => ("/devices/16", ["Edit", "CT"], "Save device")
-    :save_entry => ("/devices/2", [stale_entry, "Copy these in"], "Save entry")
-    :remove_entry => ("/devices/2", [stale_entry], "Remove entry")
-    :add_entry => ("/devices/2", ["Add entry"], "Save entry")
-    :retire => ("/devices/16", ["Retire"], "Retire device")
-    :move => ("/devices/16", ["Move"], "Create checklist")
-    :replace => ("/devices/16", ["Replace"], "Create checklist")
+    :edit_device => (page_of(:cardiology), ["Edit", "CT"], "Save device")
+    :save_entry => (page_of(:mri_2), [stale_entry, "Copy these in"], "Save entry")
+    :remove_entry => (page_of(:mri_2), [stale_entry], "Remove entry")
+    :add_entry => (page_of(:mri_2), ["Add entry"], "Save entry")
+    :retire => (page_of(:cardiology), ["Retire"], "Retire device")
+    :move => (page_of(:cardiology), ["Move"], "Create checklist")
+    :replace => (page_of(:cardiology), ["Replace"], "Create checklist")
     :fix => ("/problems", ["Confirm the fix for Main PACS on MRI 2"], "Yes, it’s done")
     :cancel_checklist => ("/checklists/0", ["Cancel checklist"], "Drop the rest")
     :confirm_edit => ("/checklists/0", [], x_ray_edit)
-    :reinstate => ("/devices/17", [], "Put back in service")
+    :reinstate => (page_of(:legacy_pacs), [], "Put back in service")
   }
 
   tab.visit(path)

@@ -1,11 +1,11 @@
 import messages
-import ./example { example_register }
+import ./example { example_register, id_of }
 
 with Intl = messages.English {}
 
 test "a refused retirement names every scanner, however many there are" {
   var register = example_register()
-  register.record(Step { device: 12, change: :retire }) catch refusal {
+  register.record(Step { device: id_of(:old_router), change: :retire }) catch refusal {
     expect explain_refusal(register.network.devices, refusal)
       == "It’s still the only path to an archive. That path works now for X-ray Room 3 (X-ray), Breast Unit (Mammography, Tomosynthesis), Harbour X-ray (X-ray), and Screening Van (Mammography). That path needs mending for Harbour Ultrasound (Ultrasound)."
     return
@@ -16,16 +16,26 @@ test "a refused retirement names every scanner, however many there are" {
 
 test "an unknown entry's note names a retired device that it matches, and never its own" {
   devices = example_register().network.devices
-  expect explain_match(devices, UnknownEntry { device: 1, settings: devices[1].profile.settings })
-    is none
-  expect explain_match(devices, UnknownEntry { device: 1, settings: devices[17].profile.settings })
+  expect explain_match(devices, UnknownEntry {
+    device: id_of(:mri_1),
+    settings: devices[id_of(:mri_1)].profile.settings,
+  }) is none
+
+  expect explain_match(devices, UnknownEntry {
+    device: id_of(:mri_1),
+    settings: devices[id_of(:legacy_pacs)].profile.settings,
+  })
     == "It has exactly the settings of Legacy PACS. Import the address book of MRI 1 again, or remove the entry."
 }
 
 test "a move that's held for two reasons gives both" {
   var devices = copy example_register().network.devices
-  devices[1].unknown_entries.add(devices[15].profile.settings)
-  step = Step { device: 15, change: :readdress(devices[14].profile.settings) }
+  devices[id_of(:mri_1)].unknown_entries.add(devices[id_of(:breast_pacs)].profile.settings)
+  step = Step {
+    device: id_of(:breast_pacs),
+    change: :readdress(devices[id_of(:main_pacs)].profile.settings),
+  }
+
   reason = explain_hold(devices, Item { step, progress: :on_hold }) else ""
   expect reason.starts_with("Main PACS is in service at that host and port")
     and reason.contains(" MRI 1 has an unknown entry with exactly the settings of Breast Archive.")

@@ -1,4 +1,4 @@
-import ../example { example_register }
+import ../example { example_register, id_of }
 import ../rules/devices { Kind }
 import ../rules/fixtures { connected, network_of, settings_with }
 import ../rules/network { Step }
@@ -24,9 +24,10 @@ fn errors_in(rows: [Str]) -> List<Text> {
 
 test "a device's rows replace its whole book, wherever they are, and no other book changes" {
   var wanted = copy example_register().network.devices
-  wanted[0].book.clear()
-  wanted[1].book = Map.of_pairs([(16, Entry { settings: settings_with(1) })])
-  wanted[1].unknown_entries.add(settings_with(2))
+  wanted[id_of(:emergency_ct)].book.clear()
+  wanted[id_of(:mri_1)].book =
+    Map.of_pairs([(id_of(:cardiology), Entry { settings: settings_with(1) })])
+  wanted[id_of(:mri_1)].unknown_entries.add(settings_with(2))
   expect imported(example_register(), [
     headings,
     "mri 1,CARDIOLOGY archive,AE,pacs,1,no",
@@ -41,13 +42,15 @@ test "Forwards sets the mark, and a blank keeps it" {
   var register = example_register()
   is_marked = each(false, true)
   entry = Entry { settings: settings_with(1), forwards: is_marked }
-  register.record(Step { device: 11, change: :write_entry(12, entry) })
+  register.record(Step { device: id_of(:gateway), change: :write_entry(id_of(:old_router), entry) })
   for (cell, wanted) in [("YES", true), ("No", false), ("", is_marked)] {
-    expect imported(register, [headings, "{to_router},{cell}"])[11].forwards_to(12) == wanted
+    expect imported(register, [headings, "{to_router},{cell}"])[id_of(:gateway)]
+        .forwards_to(id_of(:old_router))
+      == wanted
   }
 
   rows = ["Device,AE title,Host,Port", "Harbour Gateway,BRG_ROUTER,elsewhere,1"]
-  expect imported(register, rows)[11].forwards_to(12) == is_marked
+  expect imported(register, rows)[id_of(:gateway)].forwards_to(id_of(:old_router)) == is_marked
 }
 
 test "Yes needs two routers" {
@@ -91,7 +94,7 @@ test "a retired device's book can be given as it is, and no other way" {
 test "a retired device's unknown entry can't be dropped either" {
   var register = example_register()
   register.take_in(read_book_sheet(register, "{headings}\nMRI 1,,AE,pacs,1"))
-  register.record(Step { device: 1, change: :retire })
+  register.record(Step { device: id_of(:mri_1), change: :retire })
   expect imported(register, [headings, "MRI 1,,AE,pacs,1"]) == register.network.devices
   expect imported(register, [headings, "MRI 1"]) fails Rejection { .. }
 }
@@ -226,17 +229,17 @@ test "sheets are taken or refused as a plain model says, and a download then cha
 test "a fresh download matches an unknown entry, unless the book already lists that device" {
   var register = example_register()
   register.take_in(read_book_sheet(register, "{headings}\nMRI 1,,AE,pacs,1"))
-  var profile = copy register.network.devices[14].profile
+  var profile = copy register.network.devices[id_of(:main_pacs)].profile
   (profile.name, profile.settings) = ("Research", settings_with(2))
   id = register.add(profile)
 
   var wanted = copy register.network.devices
-  wanted[1].unknown_entries.clear()
-  wanted[1].book[id] = Entry { settings: settings_with(1) }
+  wanted[id_of(:mri_1)].unknown_entries.clear()
+  wanted[id_of(:mri_1)].book[id] = Entry { settings: settings_with(1) }
   expect imported(register, [address_book_sheet(register.network.devices)]) == wanted
 
   register.record(Step {
-    device: 1,
+    device: id_of(:mri_1),
     change: :write_entry(id, Entry { settings: profile.settings }),
   })
 

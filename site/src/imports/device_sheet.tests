@@ -1,5 +1,5 @@
 import messages
-import ../example { example_register }
+import ../example { Sample, example_register, id_of }
 import ../rules/fixtures { connected, unconnected }
 import ../rules/settings { Settings, read_ae_title }
 import ../sheets { inventory_sheet }
@@ -26,9 +26,14 @@ fn errors_in(devices: [Device], rows: [Str]) -> List<Text> {
 
 test "a row updates the device with that name, and never renames it or its site" {
   var wanted = example()
-  wanted[7].profile.kind = :router
-  wanted[7].profile.settings = Settings { ae_title: "mg1", host: "10.3.0.51", port: 4006 }
-  wanted[7].profile.image_types = [:ct, :dose_report]
+  wanted[id_of(:breast_unit)].profile.kind = :router
+  wanted[id_of(:breast_unit)].profile.settings = Settings {
+    ae_title: "mg1",
+    host: "10.3.0.51",
+    port: 4006,
+  }
+
+  wanted[id_of(:breast_unit)].profile.image_types = [:ct, :dose_report]
   row = `BREAST  unit,st brigid's,ROUTER, mg1 ,010.003.000.051,4006,"dose report, CT; ct,"`
   expect imported(example(), [headings, row]) == wanted
 }
@@ -47,10 +52,11 @@ test "new devices share one spelling of a site, and may be retired" {
 
 test "State and Notes are kept if they're left out, and a blank note clears the note" {
   var devices = example()
-  devices[1].profile.notes = "Room 4"
+  devices[id_of(:mri_1)].profile.notes = "Room 4"
   expect imported(devices, [headings, mri_1, legacy]) == devices
   expect imported(devices, ["{headings},State,Notes", "{mri_1},,", "{legacy},,"]) == example()
-  expect imported(devices, ["{headings},Notes", "{mri_1},\"a\r\nb\""])[1].profile.notes == "a\nb"
+  expect imported(devices, ["{headings},Notes", "{mri_1},\"a\r\nb\""])[id_of(:mri_1)].profile.notes
+    == "a\nb"
 }
 
 test "every value that's wrong has its own error" {
@@ -85,10 +91,10 @@ test "a device can't be there twice, whether or not it's new" {
 
 test "a row retires its device or puts it back, and may change its other values too" {
   var wanted = example()
-  wanted[1].is_retired = true
-  wanted[1].profile.notes = "Sold"
-  wanted[17].is_retired = false
-  wanted[17].profile.notes = "Repaired"
+  wanted[id_of(:mri_1)].is_retired = true
+  wanted[id_of(:mri_1)].profile.notes = "Sold"
+  wanted[id_of(:legacy_pacs)].is_retired = false
+  wanted[id_of(:legacy_pacs)].profile.notes = "Repaired"
   expect imported(example(), [
     "{headings},State,Notes",
     "{mri_1},Retired,Sold",
@@ -104,9 +110,9 @@ test "a device that's retired and stays so can't be changed" {
 }
 
 // The example's download with these devices set to Retired. A device's row is its id plus two.
-fn retiring(ids: [DeviceId]) -> Text {
+fn retiring(samples: [Sample]) -> Text {
   var devices = example()
-  for id in ids { devices[id].is_retired = true }
+  for sample in samples { devices[id_of(sample)].is_retired = true }
 
   inventory_sheet(devices)
 }
@@ -115,27 +121,32 @@ const refused =
   "can’t be retired. It’s on a path to an archive, and this sheet would leave no other. That path"
 
 test "a retirement is blamed only for the images that it would help to cut off" {
-  expect errors_in(example(), [retiring([2, 11, 13, 15, 16])]) == [
-    "13: Harbour Gateway {refused} works now for Harbour X-ray (X-ray) and Screening Van (Mammography). That path needs mending for Harbour Ultrasound (Ultrasound).",
-    "17: Breast Archive {refused} works now for Breast Unit (Tomosynthesis).",
-  ]
+  expect errors_in(example(), [
+    retiring([:mri_2, :gateway, :new_router, :breast_pacs, :cardiology]),
+  ])
+    == [
+      "13: Harbour Gateway {refused} works now for Harbour X-ray (X-ray) and Screening Van (Mammography). That path needs mending for Harbour Ultrasound (Ultrasound).",
+      "17: Breast Archive {refused} works now for Breast Unit (Tomosynthesis).",
+    ]
 }
 
 test "a router can go with all of its scanners, including one whose path needs mending" {
-  expect errors_in(example(), [retiring([8, 9, 10, 11])]).is_empty()
-  expect errors_in(example(), [retiring([8, 10, 11])])
+  expect errors_in(example(), [retiring([:clinic_x_ray, :ultrasound, :screening, :gateway])])
+    .is_empty()
+  expect errors_in(example(), [retiring([:clinic_x_ray, :screening, :gateway])])
     == ["13: Harbour Gateway {refused} needs mending for Harbour Ultrasound (Ultrasound)."]
 }
 
 test "an archive can go if another row gives its images a path, but not if its own row hides one" {
-  sheet = retiring([15])
+  sheet = retiring([:breast_pacs])
   expect errors_in(example(), [sheet.replace("Nuclear medicine", "Tomosynthesis")]).is_empty()
   expect errors_in(example(), [sheet.replace("Breast Archive,Archive", "Breast Archive,Scanner")])
     == ["17: Breast Archive {refused} works now for Breast Unit (Tomosynthesis)."]
 }
 
 test "a refused retirement is listed with the other errors, whose rows' states still count" {
-  sheet = retiring([8, 9, 10, 11, 15]).replace("10.40.1.41,104", "10.40.1.41,0")
+  sheet = retiring([:clinic_x_ray, :ultrasound, :screening, :gateway, :breast_pacs])
+    .replace("10.40.1.41,104", "10.40.1.41,0")
   expect errors_in(example(), [sheet]) == [
     "10: Port is “0”. Use 1 to 65535.",
     "17: Breast Archive {refused} works now for Breast Unit (Tomosynthesis).",
@@ -146,15 +157,15 @@ const depends =
   "can’t be retired. It’s on a path to an archive, and this sheet would leave no other. For"
 
 test "a path that only the sheet would open isn't said to work now, or to need mending" {
-  sheet = retiring([7, 15])
+  sheet = retiring([:breast_unit, :breast_pacs])
     .replace(`"X-ray, Ultrasound, Mammography"`, `"X-ray, Ultrasound, Mammography, Tomosynthesis"`)
   expect errors_in(example(), [sheet]) == [
     "17: Breast Archive {depends} Screening Van (Tomosynthesis), that path depends on this sheet’s other changes.",
   ]
 
   var devices = example()
-  devices[7].is_retired = true
-  expect errors_in(devices, [retiring([15])]) == [
+  devices[id_of(:breast_unit)].is_retired = true
+  expect errors_in(devices, [retiring([:breast_pacs])]) == [
     "17: Breast Archive {depends} Breast Unit (Tomosynthesis), that path depends on this sheet’s other changes.",
   ]
 }
@@ -173,14 +184,14 @@ test "each row speaks of the path through its own device, whatever others the sc
 }
 
 test "an error tells the paths that work now from those that need mending" {
-  expect errors_in(example(), [retiring([11])]) == [
+  expect errors_in(example(), [retiring([:gateway])]) == [
     "13: Harbour Gateway {refused} works now for Harbour X-ray (X-ray) and Screening Van (Mammography). That path needs mending for Harbour Ultrasound (Ultrasound).",
   ]
 }
 
 test "a name that two devices have is an error" {
   var devices = example()
-  devices[2].profile.name = "mri 1"
+  devices[id_of(:mri_2)].profile.name = "mri 1"
   expect errors_in(devices, [headings, mri_1]) == ["2: Device is “MRI 1”. {shared_name_complaint}"]
 }
 
@@ -220,13 +231,16 @@ test "a fresh download changes nothing, whatever is recorded" (sketches: List<Sk
 
 test "an unknown entry stops a retirement if its device ends up in service, beside rule 3" {
   var devices = example()
-  for id in [1, 17] {
-    devices[id].unknown_entries.add(devices[15].profile.settings)
+  for id in [id_of(:mri_1), id_of(:legacy_pacs)] {
+    devices[id].unknown_entries.add(devices[id_of(:breast_pacs)].profile.settings)
   }
 
-  expect errors_in(devices, [retiring([1, 7, 15])]).is_empty()
-  expect errors_in(devices, [retiring([15]).replace(`X-ray",Retired`, `X-ray",In service`)]) == [
-    "17: Breast Archive {refused} works now for Breast Unit (Tomosynthesis).",
-    "17: Breast Archive can’t be retired. MRI 1 and Legacy PACS have unknown entries with exactly the settings of Breast Archive. Import their address books again, or remove the entries.",
-  ]
+  expect errors_in(devices, [retiring([:mri_1, :breast_unit, :breast_pacs])]).is_empty()
+  expect errors_in(devices, [
+    retiring([:breast_pacs]).replace(`X-ray",Retired`, `X-ray",In service`),
+  ])
+    == [
+      "17: Breast Archive {refused} works now for Breast Unit (Tomosynthesis).",
+      "17: Breast Archive can’t be retired. MRI 1 and Legacy PACS have unknown entries with exactly the settings of Breast Archive. Import their address books again, or remove the entries.",
+    ]
 }

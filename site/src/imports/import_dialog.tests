@@ -3,7 +3,7 @@ import test_tabs { BrowserTab, becomes_true, css, open_tab }
 import ../example { example_register }
 import ../helpers {
   add_device, as_saved, choose, confirm_first, drop, figures, fill_in_device, is_announced,
-  last_download, offer, progress, restore, save_elsewhere, saved_text, sheet_errors,
+  last_download, offer, page_of, progress, restore, save_elsewhere, saved_text, sheet_errors,
 }
 
 with test_tabs
@@ -81,7 +81,7 @@ test "a sheet with errors changes nothing, and can be chosen again once it's men
 }
 
 test "a preview can be canceled, and is made again if another tab changes the register" {
-  (tab, other) = (open_tab("/"), open_tab("/devices/1"))
+  (tab, other) = (open_tab("/"), open_tab(page_of(:mri_1)))
   sheet = "Device,For,AE title,Host,Port,Forwards\nMRI 1"
   to_pacs = "MRI 1 | Removed | Entry for Main PACS | PACS_MAIN at 10.10.0.20:104 | "
   offer(tab, "address books", sheet)
@@ -131,7 +131,7 @@ test "the two downloads change nothing, and rebuild the network in an empty regi
   expect tab.has_text(css(".tally"), "36 added, 0 changed, 0 removed.")
   tab.click("Accept")
 
-  tab.visit("/devices/11")
+  tab.visit(page_of(:gateway))
   expect tab.is_visible("Forwards images to Brigid Router")
   tab.visit("/problems")
   expect problems.size == 4 and tab.texts(css(".detail > p")) == problems
@@ -174,7 +174,7 @@ test "entries are matched by their settings, and an unknown one stays so until a
   restore(restored, last_download(tab))
   add_device(tab, "Research", "Archive", "RESEARCH", "10.99.0.7", site: "Data Centre")
   for each_tab in [tab, restored] {
-    each_tab.visit("/devices/0")
+    each_tab.visit(page_of(:emergency_ct))
     expect each_tab.texts(css(".verdict .status")) == ["Leftover", "Stale", "Unknown"]
   }
 
@@ -210,7 +210,7 @@ test "an import can't drop forwarding that a checklist awaits, and confirms none
   expect checklists(tab) == replacement and lost(tab).is_empty()
   tab.click("Accept")
   expect progress(tab) == ["6 of 18 edits confirmed"]
-  tab.visit("/devices/11")
+  tab.visit(page_of(:gateway))
   expect tab.texts(css(".entry small"))
     == ["Forwards images to Brigid Router", "Forwards images to Brigid Router 2"]
 }
@@ -232,7 +232,7 @@ test "a preview shows forwarding that would stop, and a note that would be clear
 }
 
 test "where two devices share an AE title, the address or For has to say which is meant" {
-  tab = open_tab("/devices/1")
+  tab = open_tab(page_of(:mri_1))
   tab.click("Edit")
   tab.type("AE title", "RIV_MR2")
   tab.click("Save device")

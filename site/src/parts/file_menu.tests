@@ -1,10 +1,11 @@
 import json
 import test_tabs { BrowserTab, css, open_tab, wait }
-import ../example { example_register }
+import ../example { example_register, id_of }
 import ../helpers {
   as_saved, choose, confirm_first, figures, follow_links, is_announced, last_download, open_device,
-  progress, restore, save_elsewhere, saved_text,
+  page_of, progress, restore, save_elsewhere, saved_text,
 }
+import ../rules/plans { Plan }
 
 with test_tabs
 
@@ -70,7 +71,7 @@ test "a replaced register can be brought back for just as many changes as the qu
   tab.click("Load it")
 
   changes = each(limit - 1, limit)
-  follow_links(tab, "/devices", 1)
+  follow_links(tab, "/devices", id_of(:mri_1))
   for change in 0..changes { save_note(tab, "{change}") }
   for _ in 0..limit { tab.click("Undo") }
   expect tab.is_disabled("Undo")
@@ -93,7 +94,7 @@ test "a file that's damaged, or breaks a rule, changes nothing" {
     0 => `{}`
     1 => good.first_bytes(500)
     2 => good.replace("11112", "70000")
-    3 => good.replace(`"replace":13`, `"replace":99`)
+    3 => good.replace(`"replace":` + "{id_of(:new_router)}", `"replace":99`)
     else => good.replace(`["mr"]`, `["mr","mr"]`)
   })
 
@@ -264,13 +265,18 @@ test "whatever is saved over an unreadable register, it can be downloaded from t
 // The page never writes such a backup, so this one is edited by hand.
 test "a backup with a name used twice, and a device in two checklists, can be put right" {
   set_time_limit(120s)
-  second = `{"device":12,"goal":{"replace":11},"started":"2027-01-05T09:00:00Z"},`
+  second = json.encode(Plan {
+    device: id_of(:old_router),
+    goal: :replace(id_of(:gateway)),
+    started: Clock.now(),
+  })
+
   tab = open_tab("/devices")
   restore(
     tab,
     json.encode(example_register())
       .replace("MRI 2", "MRI 1")
-      .replace(`"plans":[`, `"plans":[` + second),
+      .replace(`"plans":[`, `"plans":[` + second + ","),
   )
   expect tab.texts(css("nav .count")) == ["4", "2"]
 
@@ -279,7 +285,7 @@ test "a backup with a name used twice, and a device in two checklists, can be pu
   tab.click("Drop the rest")
   expect tab.texts(css("nav .count")) == ["4", "1"]
 
-  tab.visit("/devices/2")
+  tab.visit(page_of(:mri_2))
   tab.click("Edit")
   tab.click("Save device")
   expect tab.texts(css(".field-error")) == ["There’s already a device called MRI 1."]

@@ -1,6 +1,10 @@
 import json
 import test_tabs { BrowserTab, css, open_tab }
-import ../helpers { add_device, as_saved, changed_elsewhere, choose, confirm_all, figures, go_to_device, is_announced, last_download, offer, open_saved, plan_to_move, plan_to_replace, progress, save_elsewhere, saved_text, sheet_errors }
+import ../helpers {
+  add_device, as_saved, changed_elsewhere, choose, confirm_all, figures, go_to_device, is_announced,
+  last_download, offer, open_saved, plan_to_move, plan_to_replace, progress, save_elsewhere,
+  saved_text, sheet_errors,
+}
 import ../rules/fixtures { connected, network_of, settings_with }
 import ../rules/register { Register }
 

@@ -6,7 +6,10 @@ import ./network { Network }
 import ./settings { Port, Settings }
 
 // All that scanner 0 makes, in the networks below.
-pub const both_feeds: List<Feed> = [Feed { scanner: 0, image: :ct }, Feed { scanner: 0, image: :mr }]
+pub const both_feeds: List<Feed> = [
+  Feed { scanner: 0, image: :ct },
+  Feed { scanner: 0, image: :mr },
+]
 
 pub fn settings_with(port: Port) -> Settings { Settings { ae_title: "AE", host: "pacs", port } }
 
