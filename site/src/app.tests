@@ -69,7 +69,7 @@ test "a group with hundreds of devices can replace its archive" {
   expect progress(tab) == ["1 of 1,261 edits confirmed"]
 }
 
-test "halfway through its archive's move, such a group names every scanner that needs it" {
+test "halfway through its archive's move, a large group names every scanner that needs it" {
   set_time_limit(180s)
   var register = large_register()
   register.record(Step { device: 0, change: :readdress(settings_with(9999)) })

@@ -73,7 +73,7 @@ test "a new entry is for the device whose name is typed, or else for none" {
 }
 
 // A browser goes to the first option that begins with what has been typed.
-test "so does typing a name into the list of successors, or of outages" {
+test "typing a name into the list of successors, or of outages, chooses that device" {
   set_time_limit(120s)
   var devices = unconnected([:archive, :archive, :archive])
   for id, name in ["Old", "PACS2", "Pacs"] { devices[id].profile.name = name }

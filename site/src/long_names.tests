@@ -105,7 +105,7 @@ test "whichever names are long, they fit every screen" {
   }
 }
 
-test "and every dialog that shows one" {
+test "whichever names are long, they fit every dialog that shows one" {
   set_time_limit(240s)
   (gateway, router) = (long("Harbour Gateway"), long("Brigid Router"))
   tab = open_saved(all_long(), "/problems")

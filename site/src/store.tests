@@ -184,7 +184,7 @@ test "no control changes a register that has taken the place of the one it was s
   expect tab.stored(:unsent, storage_key) == theirs
 }
 
-test "nor does a dialog that was open when the tab heard of that" {
+test "no dialog changes a register that took the place of its own while it was open" {
   set_time_limit(120s)
   tab = open_tab("/checklists")
   last = prepare(tab, each(Control.all.filter(it => it is not :confirm_edit | :reinstate)))

@@ -160,7 +160,7 @@ test "an entry can't be removed until a replacement has taken over its forwardin
   expect figures(tab)[0] == "8 of 11"
 }
 
-test "once its forwarding is unticked, such an entry can be removed" {
+test "an entry that a replacement awaits can be removed once its forwarding is unticked" {
   tab = open_tab("/devices")
   remove_entry(tab, "Harbour Gateway", "Brigid Router")
   tab.click("It forwards images to Brigid Router")

@@ -53,7 +53,7 @@ test "Forwards sets the mark, and a blank keeps it" {
   expect imported(register, rows)[id_of(:gateway)].forwards_to(id_of(:old_router)) == is_marked
 }
 
-test "Yes needs two routers" {
+test "Yes under Forwards needs two routers" {
   start = each("MRI 1,Brigid Router", "Brigid Router 2,Main PACS", "Brigid Router 2,")
   expect errors_in([headings, "{start},AE,pacs,1,Yes"])
     == ["2: Forwards is Yes, which needs two routers."]
@@ -91,7 +91,7 @@ test "a retired device's book can be given as it is, and no other way" {
   expect errors_in([headings, legacy, "Legacy PACS,,AE,pacs,1"]) == changed
 }
 
-test "a retired device's unknown entry can't be dropped either" {
+test "a sheet can't drop a retired device's unknown entry" {
   var register = example_register()
   register.take_in(read_book_sheet(register, "{headings}\nMRI 1,,AE,pacs,1"))
   register.record(Step { device: id_of(:mri_1), change: :retire })
@@ -148,7 +148,7 @@ fn Typed.text(self, devices: [Device]) -> Text {
   "{devices[@owner].name()},{peer},00{@said.title},pacs,{1 + @said.port},{mark}"
 }
 
-// A slow, plain reading of the ticket, which shares no code with the import.
+// A slow, plain model of README.md's rules for this sheet, which shares no code with the import.
 fn model_matches(devices: [Device], said: Settings) -> List<DeviceId> {
   for (by_title, by_port) in [(true, true), (true, false), (false, true)] {
     for is_retired in [false, true] {

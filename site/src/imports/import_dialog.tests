@@ -250,7 +250,7 @@ test "where two devices share an AE title, the address or For has to say which i
   expect tab.texts(css("tbody .settings"))[0] == "RIV_MR2 10.20.4.99:104"
 }
 
-test "a change that this tab hasn't heard of also stops a preview from being accepted" {
+test "a change that this tab hasn't heard of stops a preview from being accepted" {
   tab = open_tab("/devices")
   offer(tab, "devices", two_devices)
   emptied = as_saved(json.encode(Register()))

@@ -181,7 +181,7 @@ test "every choice of devices to retire is refused or taken in as the model says
   }
 }
 
-test "so is any sheet, with its rows in either order" (
+test "any Devices sheet is refused or taken in as the model says, with its rows in either order" (
   links: List<(Pick, Pick)>,
   history: List<Line>,
   drawn: List<Line>,

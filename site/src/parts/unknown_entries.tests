@@ -122,7 +122,7 @@ test "a move is on hold until an unknown entry with the old settings has been ma
   expect tab.texts(css(".detail > p")) == ["PACS has no entry for CT 1, which has one for it."]
 }
 
-test "a replacement's retirement is on hold in the same way, on paper too" {
+test "a replacement's retirement is on hold until an unknown entry is matched, on paper too" {
   set_time_limit(120s)
   tab = with_late_archive()
   add_device(tab, "PACS 2", "Archive", "PACS2", "10.0.0.8")
@@ -153,7 +153,7 @@ test "Problems names the device that an unknown entry has come to match" {
     ]
 }
 
-test "that device can't be retired until the entry is removed, or the device is edited" {
+test "a device can't be retired until an unknown entry for it is removed, or it's edited" {
   set_time_limit(120s)
   tab = with_late_archive()
   expect tab.texts(css(".dependents p")) == [reason]
@@ -177,7 +177,7 @@ test "that device can't be retired until the entry is removed, or the device is 
   expect tab.is_visible("Put back in service")
 }
 
-test "nor can a sheet retire it, unless it retires the entry's device too" {
+test "a sheet can't retire a device that an unknown entry matches, unless the entry's goes too" {
   set_time_limit(120s)
   tab = with_late_archive()
   sheet = """
@@ -195,7 +195,7 @@ test "nor can a sheet retire it, unless it retires the entry's device too" {
   expect tab.is_visible("Nothing is in service yet")
 }
 
-test "an unknown entry that this tab hasn't heard of stops a retirement or a move too" {
+test "an unknown entry that this tab hasn't heard of stops a retirement or a move" {
   set_time_limit(120s)
   var register = Register(network_of(connected([:archive], [])))
   _ = register.start_plan(0, :move(settings_with(999)), Clock.now())

@@ -10,7 +10,7 @@ test "a connection works for the types that both ends handle" {
   expect fault(devices, 0, 1, :pet) == Fault.not_handled(1, :pet)
 }
 
-test "an entry that's missing at either end stops it" {
+test "an entry that's missing at either end stops a connection" {
   (owner, peer) = each((0, 1), (1, 0))
   var devices = pair()
   _ = devices[owner].book.swap_remove(peer)
@@ -18,7 +18,7 @@ test "an entry that's missing at either end stops it" {
   expect peers_of(devices, 0) == [1] and peers_of(devices, 1) == [0]
 }
 
-test "a difference in any one setting stops it, even in capitals alone" {
+test "a difference in any one setting stops a connection, even in capitals alone" {
   var devices = pair()
   match each(0, 1, 2) {
     0 => devices[0].profile.settings.ae_title = "ae"
@@ -29,7 +29,7 @@ test "a difference in any one setting stops it, even in capitals alone" {
   expect fault(devices, 0, 1, :ct) == Fault.stale_entry(1, 0)
 }
 
-test "nothing works with a retired device" {
+test "no connection works with a retired device" {
   var devices = pair()
   devices[1].is_retired = true
   expect fault(devices, 0, 1, :ct) == Fault.retired(1)

@@ -40,6 +40,6 @@ test found {
   "nowhere"             => []
 }
 
-test "a list keeps its order, but for a name that an earlier one begins with" {
+test "a list of devices keeps its order, but for a name that an earlier one begins with" {
   expect in_typing_order(hospital(), [4, 0, 1, 3, 2]) == [4, 3, 0, 1, 2]
 }

@@ -30,7 +30,8 @@ fn marked(marks: [(Pick, Pick)], oddities: [Oddity] = []) -> List<Device> {
   devices
 }
 
-// A slow, plain reading of the ticket, which tries every way that doesn't repeat a router.
+// A slow, plain model of forwarding as README.md gives it. It tries every way that doesn't repeat a
+// router.
 fn model_ways(devices: [Device], so_far: [DeviceId], to: DeviceId) -> List<List<DeviceId>> {
   at = so_far[so_far.size - 1]
   if devices[at].is_retired or devices[at].profile.kind != :router { return [] }
@@ -106,7 +107,7 @@ test "a successor is refused just when there's a way by other routers, and a rea
   }
 }
 
-test "a way that comes back through either of the two isn't a way by others" {
+test "a way between two routers that comes back through either isn't a way by others" {
   expect detour(marked([(0, 1), (1, 0), (0, 2), (2, 3), (3, 2)]), 0, 2) is none
   expect detour(marked([(0, 2), (0, 1), (1, 3), (3, 2)]), 0, 2) == [1, 3]
 }

@@ -12,13 +12,13 @@ fn rivals() -> List<Device> {
   devices
 }
 
-test "each rival loses to those before it, and beats those after it" {
+test "an entry is matched by all three settings, the AE title, then the address, in service first" {
   first = each(0..6)
   expect best_matches(rivals()[first..], settings_with(104)) == [0]
   expect best_matches(rivals()[first..].reversed(), settings_with(104)) == [5 - first]
 }
 
-test "two that fit alike are a tie, even if both are retired" {
+test "two devices that fit an entry alike are a tie, even if both are retired" {
   rest = copy rivals()[each(0..6)..]
   expect best_matches(rest + rest, settings_with(104)) == [0, rest.size]
 }

@@ -41,7 +41,7 @@ test "a scanner that no mending would get to an archive holds no device back" {
   network.apply(retirement(1))
 }
 
-test "nor does one whose path lacks an image type, or the entry that says a router forwards" {
+test "a path that lacks an image type, or a router's mark that it forwards, holds no device back" {
   var devices = connected([:scanner, :router, :router, :archive], [(0, 1), (1, 2), (2, 3)])
   if each(false, true) {
     devices[2].profile.image_types = [:pet]

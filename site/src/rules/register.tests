@@ -147,7 +147,7 @@ test "a plan has to end at a new address that's free" {
   expect register.start_plan(3, :replace(4), Clock.now()) fails PlanRefusal.address_taken(3)
 }
 
-// A slow, plain reading of the brief, which shares no code with the rules.
+// A slow, plain reading of SPEC.md, which shares no code with the rules.
 fn model_reaches(devices: [Device], at: DeviceId, image: ImageType, hops_left: Int) -> Bool {
   here = devices[at]
   if here.is_retired or not here.profile.image_types.has(image) { return false }

@@ -54,7 +54,7 @@ test "a connection's verdict is about its entries, even if the two also share an
   expect tab.texts(css(".verdict .status")) == ["Stale"]
 }
 
-test "nor is it about a loop that the connection is part of" {
+test "a connection's verdict is about its entries, even if it's part of a loop" {
   var devices = connected([:router, :router, :router], [(0, 1), (1, 2), (2, 0)])
   _ = devices[1].book.swap_remove(0)
   tab = open_saved(Register(network_of(devices)), "/devices/0")
