@@ -1,5 +1,5 @@
 import test_tabs { css, open_tab }
-import ./helpers { figures, open_saved, page_of, progress }
+import ./helpers { confirm_all, figures, open_saved, page_of, plan_to_move, progress }
 import ./rules/devices { Kind }
 import ./rules/fixtures { connect, network_of, settings_with, unconnected }
 import ./rules/network { Step }
@@ -10,6 +10,28 @@ with test_tabs
 const screens: List<Text> = [
   "/", "/problems", "/paths", "/devices", page_of(:gateway), "/checklists", "/checklists/0",
 ]
+
+test "the example in README.md, which moves Main PACS, runs as it's shown" {
+  set_time_limit(120s)
+  tab = open_tab("/")
+  expect figures(tab) == ["8 of 11", "4", "13"]
+  plan_to_move(tab, "Main PACS", "10.10.0.21")
+  expect progress(tab) == ["0 of 8 edits confirmed"]
+  expect tab.texts(css("section h2")) == ["Data Centre", "Riverside General", "St Brigid’s"]
+  expect tab.texts(css(".tally")) == ["0 of 1", "0 of 5", "0 of 2"]
+  expect tab.texts(css(".outcome .muted")) == List.filled(7, Text("After the move"))
+
+  tab.click("Confirm: Gave Main PACS its new settings")
+  tab.visit("/")
+  expect figures(tab) == ["1 of 11", "10", "21"]
+
+  tab.visit("/checklists/1")
+  confirm_all(tab)
+  tab.click("Close checklist")
+  expect progress(tab) == ["Finished, with 8 edits confirmed"]
+  tab.visit("/")
+  expect figures(tab) == ["9 of 11", "3", "13"]
+}
 
 test "every screen fits a phone" {
   set_time_limit(120s)

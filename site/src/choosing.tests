@@ -1,6 +1,8 @@
 // Wherever a device is chosen by typing, its exact name chooses no other.
-import test_tabs { css }
-import ./helpers { open_saved }
+import json
+import test_tabs { css, open_tab }
+import ./example { example_register, id_of }
+import ./helpers { offer, open_saved, restore, sheet_errors }
 import ./rules/devices { Device, Entry, Kind }
 import ./rules/drafts { name_key }
 import ./rules/fixtures { network_of, unconnected }
@@ -85,4 +87,27 @@ test "typing a name into the list of successors, or of outages, chooses that dev
   if list == "Successor" { tab.click("Replace") }
   for key in ["p", "a", "c", "s"] { tab.press_in(list, key) }
   expect tab.value(list) == "2"
+}
+
+test "of two devices with one name, Ctrl+K opens the one that's spelled so, and a sheet takes neither" {
+  set_time_limit(120s)
+  tab = open_tab("/devices")
+  restore(tab, json.encode(example_register()).replace("MRI 2", "mri 1"))
+  for (typed, id) in [
+    ("mri 1", id_of(:mri_2)), ("MRI 1", id_of(:mri_1)), ("Mri 1", id_of(:mri_1)),
+  ] {
+    tab.visit("/problems")
+    tab.press("ctrl+k")
+    tab.type(css("dialog input"), typed)
+    tab.press("enter")
+    expect tab.address() == "/devices/{id}"
+  }
+
+  offer(
+    tab,
+    "address books",
+    "Device,For,AE title,Host,Port\nMain PACS,mri 1,RIV_MR2,10.20.4.22,104",
+  )
+  expect sheet_errors(tab)
+    == ["Row 2: For is “mri 1”. More than one device has that name, so rename one first."]
 }

@@ -107,6 +107,14 @@ pub fn plan_to_replace(tab: BrowserTab, name: Str, successor: Str) {
   tab.click("Create checklist")
 }
 
+// Saves an edit to a device. Each pair is a field's label and what to type in it.
+pub fn edit_device(tab: BrowserTab, name: Str, fields: [(Str, Str)]) {
+  go_to_device(tab, name)
+  tab.click("Edit")
+  for (label, text) in fields { tab.type(label, text) }
+  tab.press_in("Name", "enter")  // A list of sites may be covering the button.
+}
+
 pub fn remove_entry(tab: BrowserTab, owner: Str, peer: Str) {
   go_to_device(tab, owner)
   tab.click("Edit the entry for {peer} on {owner}")

@@ -1,6 +1,7 @@
 // A tab that was asleep has missed the others' saves. The rules are kept on the register as it's
 // saved, and not as that tab shows it.
 import test_tabs { BrowserTab, css, open_tab }
+import ./example { example_register }
 import ./helpers {
   changed_elsewhere, confirm_all, go_to_device, is_announced, open_device, page_of, plan_to_move,
   progress, x_ray_edit,

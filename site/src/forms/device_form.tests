@@ -1,5 +1,5 @@
 import test_tabs { BrowserTab, css, open_tab }
-import ../helpers { is_announced, open_device, type_settings }
+import ../helpers { edit_device, go_to_device, is_announced, offer, open_device, type_settings }
 
 with test_tabs
 
@@ -120,4 +120,31 @@ test "a padded address is saved without its zeros" {
   tab.type("Host", "010.010.000.021")
   tab.click("Save device")
   expect tab.texts(css(".facts .mono")) == ["RIV_MR1", "10.10.0.21", "104"]
+}
+
+test "only the form respells a site, whose spelling then lasts even once its device is retired" {
+  set_time_limit(120s)
+  tab = open_tab("/devices")
+  headings = "Device,Site,Kind,AE title,Host,Port,Image types"
+  edit_device(tab, "Cardiology Archive", [("Site", "heart centre")])
+  offer(
+    tab,
+    "devices",
+    "{headings}\nCardiology Archive,Heart Centre,Archive,CARDIO_PACS,10.20.0.30,104,Ultrasound;Angiography",
+  )
+  expect tab.is_visible("This sheet would change nothing.")
+  edit_device(tab, "Cardiology Archive", [("Site", "Heart Centre")])
+  expect tab.is_visible("Archive at Heart Centre")
+  tab.click("Retire")
+  tab.click("Retire device")
+
+  if each(false, true) {
+    edit_device(tab, "MRI 1", [("Site", "HEART CENTRE")])
+  } else {
+    go_to_device(tab, "MRI 2")
+    offer(tab, "devices", "{headings}\nMRI 2,heart  centre,Scanner,RIV_MR2,10.20.4.22,104,MR")
+    tab.click("Accept")
+  }
+
+  expect tab.is_visible("Scanner at Heart Centre")
 }

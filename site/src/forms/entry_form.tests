@@ -1,7 +1,8 @@
 import test_tabs { css, open_tab }
 import ../helpers {
-  add_device, changed_elsewhere, confirm_all, confirm_first, figures, go_to_device, is_announced,
-  open_device, open_saved, progress, remove_entry, saved_text, type_settings, with_similar_names,
+  add_device, changed_elsewhere, confirm_all, confirm_first, edit_device, figures, go_to_device,
+  is_announced, open_device, open_saved, progress, remove_entry, saved_text, type_settings,
+  with_similar_names,
 }
 
 with test_tabs
@@ -165,6 +166,16 @@ test "an entry that a replacement awaits can be removed once its forwarding is u
   remove_entry(tab, "Harbour Gateway", "Brigid Router")
   tab.click("It forwards images to Brigid Router")
   tab.click("Save entry")
+  remove_entry(tab, "Harbour Gateway", "Brigid Router")
+  expect is_announced(tab, "Removed the entry for Brigid Router from Harbour Gateway")
+}
+
+test "an entry that a replacement awaits can be removed once its device is no longer a router" {
+  set_time_limit(120s)
+  tab = open_tab("/devices")
+  remove_entry(tab, "Harbour Gateway", "Brigid Router")
+  expect tab.has_text(css("dialog .alert"), "has yet to take over this entry’s forwarding")
+  edit_device(tab, "Harbour Gateway", [("Kind", "Archive")])
   remove_entry(tab, "Harbour Gateway", "Brigid Router")
   expect is_announced(tab, "Removed the entry for Brigid Router from Harbour Gateway")
 }

@@ -3,7 +3,8 @@ import test_tabs { BrowserTab, becomes_true, css, open_tab }
 import ../example { example_register }
 import ../helpers {
   add_device, as_saved, choose, confirm_first, drop, figures, fill_in_device, is_announced,
-  last_download, offer, page_of, progress, restore, save_elsewhere, saved_text, sheet_errors,
+  last_download, offer, page_of, plan_to_move, progress, restore, save_elsewhere, saved_text,
+  sheet_errors,
 }
 
 with test_tabs
@@ -387,6 +388,34 @@ test "a preview names a checklist that would go on hold, or come off it" {
   tab.click("Accept")
   confirm_first(tab)
   expect progress(tab) == ["7 of 19 edits confirmed"]
+}
+
+test "a preview doesn't name a move that's held once a device is back at its new address" {
+  set_time_limit(120s)
+  tab = open_tab("/devices")
+  plan_to_move(tab, "MRI 1", "10.10.0.9")
+  offer(tab, "devices", edited(download(tab, "devices"), ["Legacy PACS"], "Retired", "In service"))
+  expect tab.is_visible("0 added, 1 changed, 0 removed. Nothing changes until you accept.")
+  expect checklists(tab).is_empty()
+  tab.click("Accept")
+  expect tab.texts(css(".tasks :is(.subject, p.danger, .outcome)")) == [
+    "MRI 1",
+    "Legacy PACS is in service at that host and port, and two devices can’t share them.",
+    "On hold",
+    "Main PACS",
+    "After the move",
+  ]
+}
+
+test "a cell beyond the last heading is dropped with no error, and the preview shows what's left" {
+  tab = open_tab("/devices")
+  sheet = """
+    Device,Site,Kind,AE title,Host,Port,Image types
+    PET-CT,Riverside General,Scanner,RIV_PETCT,10.20.4.31,104,CT,PET
+    """
+  offer(tab, "devices", sheet)
+  expect changes(tab) == ["PET-CT | Changed | Device | Image types: CT, PET | Image types: CT"]
+  expect sheet_errors(tab).is_empty() and tab.is_visible("No scanner would be cut off.")
 }
 
 // Twenty sites each have a router and twenty scanners, and the routers send to two archives. The

@@ -1,9 +1,9 @@
 import json
 import test_tabs { BrowserTab, css, open_tab }
 import ../helpers {
-  add_device, as_saved, changed_elsewhere, choose, confirm_all, figures, go_to_device, is_announced,
-  last_download, offer, open_saved, plan_to_move, plan_to_replace, progress, save_elsewhere,
-  saved_text, sheet_errors,
+  add_device, as_saved, changed_elsewhere, choose, confirm_all, edit_device, figures, go_to_device,
+  is_announced, last_download, offer, open_saved, plan_to_move, plan_to_replace, progress,
+  save_elsewhere, saved_text, sheet_errors,
 }
 import ../rules/fixtures { connected, network_of, settings_with }
 import ../rules/register { Register }
@@ -215,4 +215,63 @@ test "an unknown entry that this tab hasn't heard of stops a retirement or a mov
   tab.click(button)
   expect tab.has_text(css("body"), "Scanner 1 has an unknown entry with exactly the settings of")
   expect saved_text(tab) == saved
+}
+
+const mri_reason = "MRI 1 has an unknown entry with exactly the settings of Breast Archive. Import the address book of MRI 1 again, or remove the entry."
+
+// Breast Archive is edited to match MRI 1's unknown entry, which makes the entries for it stale.
+fn with_archive_held_twice() -> BrowserTab {
+  tab = open_tab("/devices")
+  book = """
+    Device,AE title,Host,Port
+    MRI 1,PACS_MAIN,10.10.0.20,104
+    MRI 1,VNA,10.10.0.30,104
+    """
+  offer(tab, "address books", book)
+  tab.click("Accept")
+  edit_device(tab, "Breast Archive", [("AE title", "VNA"), ("Host", "10.10.0.30")])
+  tab
+}
+
+test "a retirement that two rules refuse gives the unknown entry first, and then the only path" {
+  set_time_limit(120s)
+  tab = with_archive_held_twice()
+  tab.click("Retire")
+  expect not tab.is_visible("Retire device")
+  for (place, only_path) in [
+    (
+      ".dependents",
+      "These images can reach an archive only through this device, so it can’t be retired.",
+    ),
+    (
+      "dialog",
+      "It’s the only path to an archive for these images. Give them another, or replace it.",
+    ),
+  ] {
+    expect tab.texts(css("{place} :is(p, h3, li)"))
+      == [mri_reason, only_path, "Their path needs mending", "Breast Unit Tomosynthesis"]
+  }
+}
+
+fn state_of_retirement(tab: BrowserTab) -> List<Text> {
+  tab.click("Download as CSV")
+  last_download(tab)
+    .lines()
+    .filter_map(line => line.cut_text("out of service,,,,").1.map(state => Text(state)))
+}
+
+test "a checklist's retirement that two rules hold names the unknown entry until that's removed" {
+  set_time_limit(120s)
+  tab = with_archive_held_twice()
+  plan_to_replace(tab, "Breast Archive", "Main PACS")
+  warning = css(".outlook :is(h3, li)")
+  needs_mending: List<Text> = ["Their path needs mending", "Breast Unit Tomosynthesis"]
+  expect progress(tab) == ["0 of 3 edits confirmed"] and tab.texts(warning) == needs_mending
+  expect state_of_retirement(tab) == ["\"On hold. {mri_reason}\""]
+
+  tab.visit("/problems")
+  tab.click("Remove the entry VNA at 10.10.0.30:104 from MRI 1")
+  tab.click("Yes, it’s done")
+  tab.visit("/checklists/1")
+  expect tab.texts(warning) == needs_mending and state_of_retirement(tab) == ["On hold"]
 }

@@ -78,6 +78,19 @@ test "the old archive stays while its successor lacks an image type" {
   })
 }
 
+test "a retirement that rules 3 and 9 both forbid is refused for 3 by hand, and 9 on a checklist" {
+  var devices = connected([:scanner, :archive, :archive], [(0, 1)])
+  devices[0].unknown_entries.add(devices[1].profile.settings)
+  devices[2].profile.image_types = [:ct]
+  var register = register_of(devices)
+  id = register.start_plan(1, :replace(2), Clock.now())
+  retirement = Step { device: 1, change: :retire }
+  expect register.record(retirement) fails Refusal.only_path(_)
+  expect register.confirm(id, retirement, Clock.now()) fails PlanRefusal.not_ready
+  for _ in 0..2 { register.confirm_next(id) }
+  expect register.confirm(id, retirement, Clock.now()) fails Refusal.still_called(1, [0])
+}
+
 test "a scanner that's connected halfway through joins the checklist" {
   var register = hospital()
   id = register.start_plan(3, :replace(4), Clock.now())
