@@ -6,9 +6,10 @@ import widgets/toasts
 import ./example { example_register }
 import ./rules/devices { DeviceId, ids_of }
 import ./rules/feeds { Feed, Reach, archived_feeds, cut_off, reach_of }
-import ./rules/network { Refusal, Step }
+import ./rules/network { Step }
 import ./rules/premises { Premise }
 import ./rules/problems { find_problems, find_unknown_entries }
+import ./rules/refusals { Refusal }
 import ./rules/register { Register }
 import ./rules/traces { Atlas }
 import ./words
@@ -68,11 +69,11 @@ pub fn reach(scanner: DeviceId) -> Reach {
 
 // Makes a change to the newest saved register, as one step for Undo. `news` says what was done.
 // It's refused if that register no longer bears out the premises.
-pub fn change<R: Owned, E>(
+pub fn change<R: Owned>(
   news: Str,
   premises: [Premise],
-  make_change: pure fn(edit Register) -> R fails E | Refusal,
-) -> R fails E | Refusal {
+  make_change: pure fn(edit Register) -> R fails Refusal,
+) -> R fails Refusal {
   (before, result) = @slot.change(saved => {
     if not premises.all(premise => premise.holds_in(saved.register)) {
       fail Refusal.changed_elsewhere

@@ -6,10 +6,10 @@ import ./rules/connections { Fault }
 import ./rules/devices { Device, DeviceId, ImageType }
 import ./rules/feeds { Feed, by_scanner }
 import ./rules/mending { Reliance }
-import ./rules/network { Refusal, Step }
+import ./rules/network { Step }
 import ./rules/plans { Plan }
 import ./rules/problems { Problem, UnknownEntry }
-import ./rules/register { PlanRefusal }
+import ./rules/refusals { Refusal }
 import ./rules/settings { Field }
 import ./rules/traces { DeadEnd }
 
@@ -107,6 +107,18 @@ pub fn explain_refusal(devices: [Device], refusal: Refusal) -> Text {
     :still_called(id, callers) => explain_callers(devices, id, callers)
     :awaits_takeover(plan) => "The checklist “{plan_title(devices, plan)}” has yet to take over this entry’s forwarding. Confirm that edit first. To stop the forwarding on purpose, untick it and save the entry."
     :changed_elsewhere => "That has been changed in another tab. Look at it again first."
+    :busy(id) => "{devices[id].name()} is already in an open checklist."
+    :unfit_successor => "Its successor has to be another device of the same kind."
+    :would_loop(from, via, to) => {
+      others = name_list(devices, via)
+      "{devices[from].name()} forwards to {devices[to].name()} by way of {others}. If one replaced the other, images would go round for ever."
+    }
+    :address_taken(id) =>
+      "{devices[id].name()} is in service at that host and port, and two devices can’t share them."
+    :address_planned(plan) => "The checklist “{plan_title(devices, plan)}” is going to that host and port, and two devices can’t share them."
+    :goes_nowhere => "Those are the settings that it has now."
+    :not_open => "That checklist has been closed."
+    :not_ready => "That edit is no longer the next to be made."
   }
 }
 
@@ -158,23 +170,6 @@ pub fn plan_title(devices: [Device], plan: Plan) -> Text {
   }
 }
 
-pub fn explain_plan_refusal(devices: [Device], refusal: PlanRefusal) -> Text {
-  match refusal {
-    :busy(id) => "{devices[id].name()} is already in an open checklist."
-    :unfit_successor => "Its successor has to be another device of the same kind."
-    :would_loop(from, via, to) => {
-      others = name_list(devices, via)
-      "{devices[from].name()} forwards to {devices[to].name()} by way of {others}. If one replaced the other, images would go round for ever."
-    }
-    :address_taken(id) =>
-      "{devices[id].name()} is in service at that host and port, and two devices can’t share them."
-    :address_planned(plan) => "The checklist “{plan_title(devices, plan)}” is going to that host and port, and two devices can’t share them."
-    :goes_nowhere => "Those are the settings that it has now."
-    :not_open => "That checklist has been closed."
-    :not_ready => "That edit is no longer the next to be made."
-  }
-}
-
 pub fn explain_clash(devices: [Device], plan: Plan, clash: Clash) -> Text {
   rival = match clash {
     :in_service(id) => "{devices[id].name()} is in service at"
@@ -190,7 +185,7 @@ pub fn explain_hold(devices: [Device], item: Item) -> Text? {
 
   var reasons = List<Text>()
   if item.step.obstacle(devices) is some(other) {
-    reasons.push(explain_plan_refusal(devices, :address_taken(other)))
+    reasons.push(explain_refusal(devices, :address_taken(other)))
   }
 
   callers = item.step.callers(devices)

@@ -4,10 +4,8 @@ import unicode
 import ../rules/devices { DeviceId, ids_of }
 import ../rules/drafts { ProfileDraft, SettingsDraft }
 import ../rules/finding { in_typing_order }
-import ../rules/network { Refusal }
 import ../rules/plans { Goal }
 import ../rules/premises { Premise, of_device }
-import ../rules/register { PlanRefusal }
 import ../store
 import ../words
 import ./device_form { DeviceForm }
@@ -20,11 +18,8 @@ fn start(id: DeviceId, goal: Goal, premises: [Premise]) -> Text? {
     "Started a checklist",
     premises,
     it => it.start_plan(id, goal, now),
-  ) catch error {
-    return match error {
-      Refusal(refusal) => words.explain_refusal(store.devices, refusal)
-      PlanRefusal(refusal) => words.explain_plan_refusal(store.devices, refusal)
-    }
+  ) catch refusal {
+    return words.explain_refusal(store.devices, refusal)
   }
 
   router.push("/checklists/{plan}")

@@ -1,10 +1,8 @@
 // Removes an entry that's for no known device, from its address book or from Problems.
-import widgets/dialog
-import widgets/toasts
 import ../rules/premises { of_device }
 import ../rules/problems { UnknownEntry }
 import ../store
-import ../words
+import ./prompts { ask_if_done, show_refusal }
 
 pub view RemoveUnknownButton(entry: UnknownEntry, children: view(), ...button) {
   device = store.devices.get(entry.device) else return
@@ -23,20 +21,13 @@ action ask_to_remove(entry: UnknownEntry) {
 
   premise = of_device(store.register, entry.device)
   name: Text = copy store.devices[entry.device].name()
-  if not await dialog.confirm(
-    "Has this been done on {name}?",
-    detail: "Remove its entry {entry.settings.summary()}.",
-    accept: "Yes, it’s done",
-    decline: "Not yet",
-  ) {
-    return
-  }
+  if not await ask_if_done(entry.device, "Remove its entry {entry.settings.summary()}.") { return }
 
   store.change(
     "Removed an unknown entry from {name}",
     [premise],
     it => it.erase_unknown(entry.device, entry.settings),
   ) catch refusal {
-    toasts.show(words.explain_refusal(store.devices, refusal), kind: :error)
+    show_refusal(refusal)
   }
 }

@@ -2,11 +2,12 @@
 import ./devices { Device, DeviceId, is_in_service }
 import ./feeds { Feed, cut_off }
 import ./mending { Reliance, by_present_state, is_true_of, reliance_on }
-import ./network { Network, Refusal, Step, leaves_a_caller }
+import ./network { Network, Step, leaves_a_caller }
 import ./plans {
   Confirmation, Plan, is_confirmable, is_due, is_left, is_ready, must_follow, remaining_steps,
   stage,
 }
+import ./refusals { Refusal }
 
 pub type Progress = confirmed(Moment) | ready | waiting | on_hold
 

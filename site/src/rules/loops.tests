@@ -2,7 +2,8 @@ import ./devices { Entry, Kind, ids_of }
 import ./fixtures { network_of, settings_with, unconnected }
 import ./plans { is_ready, remaining_steps }
 import ./problems { find_problems }
-import ./register { PlanRefusal, Register }
+import ./refusals { Refusal }
+import ./register { Register }
 
 type Pick = Int where 0 <= it <= 5
 type Marks = List<(Pick, Pick)> where it.size <= 12
@@ -93,11 +94,7 @@ test "a successor is refused just when there's a way by other routers, and a rea
     for b in routers.filter(other => other != a) {
       ways = (model_ways(devices, [a], b) + model_ways(devices, [b], a)).filter(way => way.size > 2)
       var register = Register(network_of(devices))
-      _ = register.start_plan(
-        a,
-        :replace(b),
-        Clock.now(),
-      ) catch PlanRefusal.would_loop(from, via, to) {
+      _ = register.start_plan(a, :replace(b), Clock.now()) catch Refusal.would_loop(from, via, to) {
         expect ways.has([from] + via + [to])
         continue
       }

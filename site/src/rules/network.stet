@@ -6,8 +6,8 @@ import ./devices {
 }
 import ./feeds { Feed, is_cut_off, without }
 import ./imports { Import, is_imported }
-import ./mending { Reliance, reliance_on, strands_nothing }
-import ./plans { Plan }
+import ./mending { reliance_on, strands_nothing }
+import ./refusals { Refusal }
 import ./retirements {
   callers_of_leaver, leaves_paths_standing, reliance_on_leavers, retires_only_path,
   spared_paths_stand,
@@ -73,14 +73,6 @@ pub fn Step.is_within(self, device_count: Int) -> Bool {
 
   0 <= @device < device_count and 0 <= (@peer() else @device) < device_count
 }
-
-pub type Refusal =
-  | not_in_service(DeviceId)
-  | unknown_peer
-  | only_path(Reliance)
-  | still_called(DeviceId, by: List<DeviceId>)
-  | awaits_takeover(Plan)
-  | changed_elsewhere
 
 pub type Network { pub readonly devices: List<Device> = [] }
   // Every entry is about some other device in the register.

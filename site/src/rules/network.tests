@@ -1,5 +1,6 @@
 import json
 import ./fixtures { both_feeds, connected, network_of, settings_with }
+import ./mending { Reliance }
 
 fn retirement(device: DeviceId) -> Step { Step { device, change: :retire } }
 

@@ -2,8 +2,9 @@
 import ./devices { Device, DeviceId, Entry, is_in_service }
 import ./feeds { Feed, cut_off, is_cut_off }
 import ./imports { Details, Import, is_imported }
-import ./network { Refusal, Step }
+import ./network { Step }
 import ./plans { Plan, is_left, remaining_steps }
+import ./refusals { Refusal }
 import ./register { PlanId, Register }
 import ./settings { Settings }
 

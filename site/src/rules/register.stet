@@ -4,9 +4,9 @@ import ./connections { is_forwarding }
 import ./devices { Device, DeviceId, Profile, has_no_caller, is_free_for, is_in_service, occupant }
 import ./handover { harmless_step_cuts_off_nothing, is_harmless }
 import ./imports { Import, is_imported }
-import ./loops { Way, detour, has_detour }
+import ./loops { detour, has_detour }
 import ./network {
-  Network, Refusal, Step, can_take_in, cuts_off_nothing, is_acceptable, is_applied, is_reinstated,
+  Network, Step, can_take_in, cuts_off_nothing, is_acceptable, is_applied, is_reinstated,
   is_revised, is_unknown_erased, retires_none_called, retires_safely,
 }
 import ./plans {
@@ -14,21 +14,12 @@ import ./plans {
   has_none_left, is_achieved, is_confirmable, is_done, is_left, is_ready, needs_entry,
   remaining_steps,
 }
+import ./refusals { Refusal }
 import ./retirements { leaves_paths_standing }
 import ./settings { Settings }
 
 // A plan's place in the register's list. Plans are closed and never removed.
 pub type PlanId = Int
-
-pub type PlanRefusal =
-  | busy(DeviceId)
-  | unfit_successor
-  | would_loop(from: DeviceId, via: Way, to: DeviceId)
-  | address_taken(DeviceId)
-  | address_planned(Plan)
-  | goes_nowhere
-  | not_open
-  | not_ready
 
 pub type Register { pub readonly network: Network, pub readonly plans: List<Plan> }
   claim every plan in @plans {
@@ -283,10 +274,10 @@ pub fn Register.start_plan(edit self, device: DeviceId, goal: Goal, now: Moment)
   plan = Plan { device, goal, started: now }
   for id in [device, plan.survivor()] {
     if not is_in_service(@network.devices, id) { fail Refusal.not_in_service(id) }
-    if @open_plan_for(id) is not none { fail PlanRefusal.busy(id) }
+    if @open_plan_for(id) is not none { fail Refusal.busy(id) }
   }
 
-  if goal == :replace(device) { fail PlanRefusal.unfit_successor }
+  if goal == :replace(device) { fail Refusal.unfit_successor }
   if objection_to(plan, @network.devices, @plans) is some(refusal) { fail refusal }
 
   @plans.push(plan)
@@ -309,25 +300,25 @@ spec fn can_start(devices: [Device], plans: [Plan], plan: Plan) -> Bool {
 }
 
 // A successor runs beside the old device for a while, so it too needs an address of its own.
-fn objection_to(plan: Plan, devices: [Device], plans: [Plan]) -> PlanRefusal? {
+fn objection_to(plan: Plan, devices: [Device], plans: [Plan]) -> Refusal? {
   (now, survivor) = (devices[plan.device].profile, devices[plan.survivor()].profile)
-  if now.kind != survivor.kind { return PlanRefusal.unfit_successor }
-  if plan.goal == :move(now.settings) { return PlanRefusal.goes_nowhere }
+  if now.kind != survivor.kind { return Refusal.unfit_successor }
+  if plan.goal == :move(now.settings) { return Refusal.goes_nowhere }
 
   // The successor would take both ends of a detour between the two, and so forward to itself.
   if plan.goal is :replace(successor) {
     for (from, to) in [(plan.device, successor), (successor, plan.device)] {
-      if detour(devices, from, to) is some(via) { return PlanRefusal.would_loop(from, via, to) }
+      if detour(devices, from, to) is some(via) { return Refusal.would_loop(from, via, to) }
     }
   }
 
   if plan.goal is :move(new)
       and plans.first_where(other => other.is_bound_for(new)) is some(rival) {
-    return PlanRefusal.address_planned(rival)
+    return Refusal.address_planned(rival)
   }
 
   settings = if plan.goal is :move(new) { new } else { survivor.settings }
-  PlanRefusal.address_taken(try occupant(devices, plan.survivor(), settings))
+  Refusal.address_taken(try occupant(devices, plan.survivor(), settings))
 }
 
 // Records that one step of a checklist has been carried out. Only now does it count.
@@ -375,14 +366,14 @@ pub fn Register.confirm(edit self, id: PlanId, step: Step, now: Moment) {
       or has_no_caller(@network.devices, at, was.profile.settings)
   }
 
-  plan = @plans.get(id) else fail PlanRefusal.not_open
-  if plan.state != :open { fail PlanRefusal.not_open }
+  plan = @plans.get(id) else fail Refusal.not_open
+  if plan.state != :open { fail Refusal.not_open }
   if not is_in_service(@network.devices, plan.survivor()) {
     fail Refusal.not_in_service(plan.survivor())
   }
 
-  if not is_ready(step, remaining_steps(@network.devices, plan)) { fail PlanRefusal.not_ready }
-  if step.obstacle(@network.devices) is some(other) { fail PlanRefusal.address_taken(other) }
+  if not is_ready(step, remaining_steps(@network.devices, plan)) { fail Refusal.not_ready }
+  if step.obstacle(@network.devices) is some(other) { fail Refusal.address_taken(other) }
   callers = step.callers(@network.devices)
   if not callers.is_empty() { fail Refusal.still_called(step.device, callers) }
 
@@ -433,8 +424,8 @@ pub fn Register.close_plan(edit self, id: PlanId) {
   // So nobody is told that a move or a replacement is finished when it hasn't come about.
   claim if succeeds and @plans[id].state == :finished { is_achieved(@network.devices, @plans[id]) }
 
-  plan = @plans.get(id) else fail PlanRefusal.not_open
-  if plan.state != :open { fail PlanRefusal.not_open }
+  plan = @plans.get(id) else fail Refusal.not_open
+  if plan.state != :open { fail Refusal.not_open }
 
   @plans[id].state = if is_done(@network.devices, plan) { :finished } else { :canceled }
 }

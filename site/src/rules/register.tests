@@ -32,7 +32,7 @@ test "a move lists the device and each one that has an entry for it" {
 test "after a move, each scanner comes back only once its own edit is confirmed" {
   var register = hospital()
   id = register.start_plan(3, :move(settings_with(999)), Clock.now())
-  expect register.confirm(id, register.steps(id)[0], Clock.now()) fails PlanRefusal.not_ready
+  expect register.confirm(id, register.steps(id)[0], Clock.now()) fails Refusal.not_ready
   for feeds in [0, 2, 4] {
     register.confirm_next(id)
     expect archived_feeds(register.network.devices).size == feeds
@@ -86,7 +86,7 @@ test "a retirement that rules 3 and 9 both forbid is refused for 3 by hand, and 
   id = register.start_plan(1, :replace(2), Clock.now())
   retirement = Step { device: 1, change: :retire }
   expect register.record(retirement) fails Refusal.only_path(_)
-  expect register.confirm(id, retirement, Clock.now()) fails PlanRefusal.not_ready
+  expect register.confirm(id, retirement, Clock.now()) fails Refusal.not_ready
   for _ in 0..2 { register.confirm_next(id) }
   expect register.confirm(id, retirement, Clock.now()) fails Refusal.still_called(1, [0])
 }
@@ -108,11 +108,11 @@ test "a step can't be confirmed twice, or once its plan is canceled" {
   id = register.start_plan(3, :replace(4), Clock.now())
   steps = register.steps(id)
   register.confirm(id, steps[0], Clock.now())
-  expect register.confirm(id, steps[0], Clock.now()) fails PlanRefusal.not_ready
+  expect register.confirm(id, steps[0], Clock.now()) fails Refusal.not_ready
 
   register.close_plan(id)
   expect register.plans[id].state == :canceled and register.network.devices[4].book.has(0)
-  expect register.confirm(id, steps[1], Clock.now()) fails PlanRefusal.not_open
+  expect register.confirm(id, steps[1], Clock.now()) fails Refusal.not_open
 }
 
 test "a plan stops while its successor is retired" {
@@ -128,14 +128,14 @@ test "a move that never took place isn't finished, though its device is retired 
   register.record(Step { device: 4, change: :retire })
   register.close_plan(id)
   expect register.plans[id].state == :canceled
-  expect register.close_plan(each(id, 1, -1)) fails PlanRefusal.not_open
+  expect register.close_plan(each(id, 1, -1)) fails Refusal.not_open
 }
 
 test "a successor is another device of the same kind that's in no open plan" {
   var register = hospital()
-  expect register.start_plan(3, :replace(each(3, 2)), Clock.now()) fails PlanRefusal.unfit_successor
+  expect register.start_plan(3, :replace(each(3, 2)), Clock.now()) fails Refusal.unfit_successor
   _ = register.start_plan(4, :move(settings_with(999)), Clock.now())
-  expect register.start_plan(3, :replace(4), Clock.now()) fails PlanRefusal.busy(4)
+  expect register.start_plan(3, :replace(4), Clock.now()) fails Refusal.busy(4)
 }
 
 test "a register reads back as it was saved" {
@@ -146,18 +146,12 @@ test "a register reads back as it was saved" {
 
 test "a plan has to end at a new address that's free" {
   var register = hospital()
-  expect register.start_plan(
-    3,
-    :move(settings_with(103)),
-    Clock.now(),
-  ) fails PlanRefusal.goes_nowhere
-  expect register.start_plan(
-    3,
-    :move(settings_with(100)),
-    Clock.now(),
-  ) fails PlanRefusal.address_taken(0)
+  expect register.start_plan(3, :move(settings_with(103)), Clock.now()) fails Refusal.goes_nowhere
+  expect register.start_plan(3, :move(settings_with(100)), Clock.now()) fails Refusal.address_taken(
+    0
+  )
   register.record(Step { device: 4, change: :readdress(settings_with(103)) })
-  expect register.start_plan(3, :replace(4), Clock.now()) fails PlanRefusal.address_taken(3)
+  expect register.start_plan(3, :replace(4), Clock.now()) fails Refusal.address_taken(3)
 }
 
 // A slow, plain reading of SPEC.md, which shares no code with the rules.

@@ -2,16 +2,16 @@
 import icons { Icon }
 import locale
 import widgets/dialog
-import widgets/toasts
 import ../parts/file_menu { download }
 import ../parts/labels { DeviceLink, SettingsLine }
 import ../parts/layout { Layout }
 import ../parts/plan_parts { ClashNote, OutlookNote, PlanProgress }
+import ../parts/prompts { show_refusal }
 import ../rules/checklists { Item, checklist_of }
-import ../rules/network { Refusal, Step }
+import ../rules/network { Step }
 import ../rules/plans { Plan, is_done }
 import ../rules/premises { Premise, of_being_done, of_plan }
-import ../rules/register { PlanId, PlanRefusal, Register }
+import ../rules/register { PlanId }
 import ../sheets { checklist_sheet }
 import ../store
 import ../words
@@ -121,7 +121,9 @@ view ItemRow(id: PlanId, item: Item) {
 
 fn confirm(id: PlanId, step: Step) {
   (news, now) = (words.step_news(store.devices, step), Clock.now())
-  change(news, [of_plan(store.register, id)], it => it.confirm(id, step, now))
+  store.change(news, [of_plan(store.register, id)], it => it.confirm(id, step, now)) catch refusal {
+    show_refusal(refusal)
+  }
 }
 
 fn closing_premises(id: PlanId) -> List<Premise> {
@@ -129,24 +131,7 @@ fn closing_premises(id: PlanId) -> List<Premise> {
 }
 
 fn close(id: PlanId, news: Str, premises: [Premise]) {
-  change(news, premises, it => it.close_plan(id))
-}
-
-// Makes a change, or else says why it was refused.
-fn change(
-  news: Str,
-  premises: [Premise],
-  make_change: pure fn(edit Register) fails Refusal | PlanRefusal,
-) {
-  store.change(news, premises, make_change) catch error {
-    toasts.show(
-      text: match error {
-        Refusal(refusal) => words.explain_refusal(store.devices, refusal)
-        PlanRefusal(refusal) => words.explain_plan_refusal(store.devices, refusal)
-      },
-      kind: :error,
-    )
-  }
+  store.change(news, premises, it => it.close_plan(id)) catch refusal { show_refusal(refusal) }
 }
 
 action ask_to_cancel(id: PlanId) {

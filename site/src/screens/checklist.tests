@@ -5,6 +5,7 @@ import ../helpers {
 }
 import ../rules/devices { Entry, Profile }
 import ../rules/fixtures { connected, network_of, settings_with }
+import ../rules/register { Register }
 
 with test_tabs
 

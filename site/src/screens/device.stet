@@ -1,6 +1,5 @@
 // One device: its settings, its address book, and what depends on it.
 import icons { Icon }
-import widgets/toasts
 import ../forms/device_form { DeviceForm }
 import ../forms/plan_forms { MoveForm, ReplaceForm }
 import ../forms/retire_dialog { RetireDialog }
@@ -8,6 +7,7 @@ import ../parts/address_book { AddressBook }
 import ../parts/labels { ImageBadges, ReachStatus, RelianceLists }
 import ../parts/layout { Layout }
 import ../parts/plan_parts { PlanCard }
+import ../parts/prompts { show_refusal }
 import ../parts/trace_list { TraceList }
 import ../rules/devices { DeviceId, Profile, callers_of }
 import ../rules/mending { reliance_on }
@@ -58,7 +58,7 @@ fn reinstate(id: DeviceId) {
     [of_device(store.register, id)],
     it => it.reinstate(id),
   ) catch refusal {
-    toasts.show(words.explain_refusal(store.devices, refusal), kind: :error)
+    show_refusal(refusal)
   }
 }
 

@@ -1,10 +1,10 @@
 // Every entry that doesn't match, by the site where it has to be mended.
 import icons { Icon }
-import widgets/dialog
 import widgets/toasts
 import ../forms/entry_form { EntryForm }
 import ../parts/labels { DeviceLink, SettingsLine, TroubleBadge }
 import ../parts/layout { Layout }
+import ../parts/prompts { ask_if_done, show_refusal }
 import ../parts/unknown_entries { RemoveUnknownButton }
 import ../rules/devices { sites_of }
 import ../rules/network { Step }
@@ -116,22 +116,11 @@ action ask_to_confirm(problem: Problem, step: Step) {
   skip if running
 
   premises = of_link(store.register, problem.device, problem.peer)
-  question = "Has this been done on {store.devices[step.device].name()}?"
-  detail = words.full_instruction(store.devices, step)
-  if not await dialog.confirm(
-    question,
-    detail: detail,
-    accept: "Yes, it’s done",
-    decline: "Not yet",
-  ) {
-    return
-  }
+  if not await ask_if_done(step.device, words.full_instruction(store.devices, step)) { return }
 
   if not store.problems.has(problem) {
     return toasts.show("Another tab has dealt with that problem.")
   }
 
-  store.record(step, premises) catch refusal {
-    toasts.show(words.explain_refusal(store.devices, refusal), kind: :error)
-  }
+  store.record(step, premises) catch refusal { show_refusal(refusal) }
 }
