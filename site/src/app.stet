@@ -2,6 +2,7 @@
 // store.stet, and each file in screens/ draws one address.
 import calls { CallError }
 import ./parts/layout { Layout }
+import ./parts/not_found { NotFound }
 import ./screens/checklist
 import ./screens/checklist_index
 import ./screens/device
@@ -10,10 +11,6 @@ import ./screens/overview
 import ./screens/paths
 import ./screens/problem_list
 
-view NotFound(error: CallError) at else in Layout {
-  <title>"Not found · Connection Register"</title>
-  <div class="empty">
-    <h1>{error.message}</h1>
-    <a class="button" href="/">"Go to the overview"</a>
-  </div>
+view UnknownAddress(error: CallError) at else in Layout {
+  <NotFound heading={error.message} link="Go to the overview" to="/"/>
 }

@@ -7,6 +7,7 @@ import ./example { example_register }
 import ./rules/devices { DeviceId, ids_of }
 import ./rules/feeds { Feed, Reach, archived_feeds, cut_off, reach_of }
 import ./rules/network { Step }
+import ./rules/positions { positions_in }
 import ./rules/premises { Premise }
 import ./rules/problems { find_problems, find_unknown_entries }
 import ./rules/refusals { Refusal }
@@ -55,8 +56,7 @@ pub live problem_count = @problems.size + @unknown_entries.size
 pub live archived = archived_feeds(@devices)
 pub live atlas = Atlas(@devices)
 
-pub live open_plans =
-  List.filled_by(@register.plans.size, id => id).filter(id => @register.plans[id].state == :open)
+pub live open_plans = positions_in(@register.plans).filter(id => @register.plans[id].state == :open)
 
 pub live can_undo = @history.can_undo()
 pub live can_redo = @history.can_redo()

@@ -8,6 +8,7 @@ import ./rules/feeds { Feed, by_scanner }
 import ./rules/mending { Reliance }
 import ./rules/network { Step }
 import ./rules/plans { Plan }
+import ./rules/positions { positions_in }
 import ./rules/problems { Problem, UnknownEntry }
 import ./rules/refusals { Refusal }
 import ./rules/settings { Field }
@@ -86,8 +87,7 @@ fn advice_for(devices: [Device], callers: [DeviceId]) -> Text {
 
 // Names the other devices that have come to have exactly an unknown entry's settings.
 pub fn explain_match(devices: [Device], entry: UnknownEntry) -> Text? {
-  matches = List
-    .filled_by(devices.size, id => id)
+  matches = positions_in(devices)
     .filter(id => id != entry.device and devices[id].profile.settings == entry.settings)
   if matches.is_empty() { return none }
 

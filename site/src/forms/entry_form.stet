@@ -6,6 +6,7 @@ import ../rules/devices { DeviceId, Entry }
 import ../rules/drafts { SettingsDraft }
 import ../rules/finding { devices_named }
 import ../rules/network { Change, Step }
+import ../rules/positions { positions_in }
 import ../rules/premises { Premise, of_link }
 import ../store
 import ../words
@@ -105,9 +106,8 @@ fn title_for(owner: DeviceId, peer: DeviceId?) -> Text {
 
 view PeerField(owner: DeviceId, is_missing: Bool, on.choose: DeviceId?) {
   var text = ""
-  live unlisted = List
-    .filled_by(store.devices.size, id => id)
-    .filter(id => id != owner and not store.devices[owner].book.has(id))
+  live unlisted =
+    positions_in(store.devices).filter(id => id != owner and not store.devices[owner].book.has(id))
   live named = devices_named(store.devices, @text).first()
   live exact = @unlisted.first_where(id => @named == id)
   live matches = @unlisted

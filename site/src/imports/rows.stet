@@ -2,6 +2,7 @@
 import csv
 import unicode
 import ../rules/drafts { SettingsDraft, name_key }
+import ../rules/positions { positions_in }
 
 pub table Column | heading: Str  | is_optional: Bool {
   site           | "Site"        | false
@@ -114,7 +115,7 @@ fn split(text: Str, separator: csv.Separator) -> Grid {
 fn Grid.positions_of(self, column: Column) -> List<Int> {
   headings = @headings else return []
   wanted = name_key(column.heading)
-  List.filled_by(headings.cells.size, at => at).filter(at => name_key(headings.cells[at]) == wanted)
+  positions_in(headings.cells).filter(at => name_key(headings.cells[at]) == wanted)
 }
 
 fn Grid.count_found(self, columns: [Column]) -> Int {

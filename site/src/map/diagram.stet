@@ -1,6 +1,7 @@
 // Lays the network out from left to right: each site's scanners and routers in a band, and then the
 // archives. Every scanner and router has a row to itself, which leaves the way clear for its wires.
 import ../rules/devices { Device, DeviceId, Kind, ids_of, sites_of }
+import ../rules/positions { positions_in }
 import ../rules/traces { receivers_of }
 
 pub const diagram_width = 1040
@@ -50,8 +51,7 @@ pub fn Diagram.new(devices: [Device], site: Str? = none, room: Int = diagram_wid
 }
 
 fn ids_at(devices: [Device], site: Str?) -> List<DeviceId> {
-  List
-    .filled_by(devices.size, id => id)
+  positions_in(devices)
     .filter(id => not devices[id].is_retired and (site is none or site == devices[id].profile.site))
 }
 

@@ -6,6 +6,7 @@ import router
 import uploads
 import widgets/dialog
 import widgets/menus { Menu, MenuItem }
+import ../download { download }
 import ../imports/import_dialog { ImportDialog, SheetKind }
 import ../rules/devices { Device }
 import ../rules/register { Register }
@@ -43,8 +44,6 @@ pub view FileMenu() {
   if @is_restoring { <RestoreDialog on.close={@is_restoring = false}/> }
   if @importing is some(kind) { <ImportDialog kind={kind} on.close={@importing = none}/> }
 }
-
-pub fn download(name: Str, text: Str) { Files.download(File([text], name)) }
 
 fn download_backup(register: Register) {
   download("connection-register.json", json.encode(register))

@@ -1,5 +1,6 @@
 // What the register records about one device.
 import json { Json }
+import ./positions { positions_in }
 import ./settings { Settings }
 
 // A device's place in the register's list. Devices are retired and never removed, so it's stable.
@@ -98,7 +99,7 @@ pub fn ids_of(devices: [Device], kind: Kind) -> List<DeviceId> {
 
   claim result.all_distinct(id => id)
 
-  List.filled_by(devices.size, id => id).filter(id => devices[id].is_a(kind))
+  positions_in(devices).filter(id => devices[id].is_a(kind))
 }
 
 // A device in service, other than this one, that has that host and port.
@@ -140,13 +141,11 @@ pub fn callers_of(devices: [Device], id: DeviceId, settings: Settings) -> List<D
 
   claim result.is_empty() == has_no_caller(devices, id, settings)
 
-  List
-    .filled_by(devices.size, other => other)
-    .filter(
-      other => other != id
-        and not devices[other].is_retired
-        and devices[other].unknown_entries.has(settings)
-    )
+  positions_in(devices).filter(
+    other => other != id
+      and not devices[other].is_retired
+      and devices[other].unknown_entries.has(settings)
+  )
 }
 
 pub spec fn has_no_caller(devices: [Device], id: DeviceId, settings: Settings) -> Bool {

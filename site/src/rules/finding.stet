@@ -2,13 +2,13 @@
 import text_search
 import ./devices { Device, DeviceId }
 import ./drafts { name_key }
+import ./positions { positions_in }
 import ./settings { Host, Port, read_ae_title, read_host, read_port }
 
 // A hand-edited backup can have a name twice, and then one that's spelled as typed comes first.
 pub fn devices_named(devices: [Device], typed: Str) -> List<DeviceId> {
   key = name_key(typed)
-  List
-    .filled_by(devices.size, id => id)
+  positions_in(devices)
     .filter(id => name_key(devices[id].name()) == key)
     .sorted_by(id => devices[id].name() != typed)
 }
@@ -18,7 +18,7 @@ pub fn label_of(device: Device) -> Text { "{device.name()} · {device.profile.se
 // An exact name comes first, then an exact AE title, host or address, and then any part of a label.
 pub fn find_devices(devices: [Device], typed: Str) -> List<DeviceId> {
   (ae_title, host, address) = (read_ae_title(typed), read_host(typed), read_address(typed))
-  ids = List.filled_by(devices.size, id => id)
+  ids = positions_in(devices)
   exact = ids.filter(id => {
     real = devices[id].profile.settings
     ae_title == real.ae_title or host == real.host or address == some((real.host, real.port))

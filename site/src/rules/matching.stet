@@ -1,5 +1,6 @@
 // Works out which device an entry is for, when all that's known is what the entry says.
 import ./devices { Device, DeviceId }
+import ./positions { positions_in }
 import ./settings { Settings }
 
 // The devices that fit an entry best. More than one is a tie.
@@ -7,7 +8,7 @@ pub fn best_matches(devices: [Device], entry: Settings) -> List<DeviceId> {
   claim every id: DeviceId { result.has(id) == is_best_match(devices, entry, id) }
   claim result.all_distinct(id => id)
 
-  ids = List.filled_by(devices.size, id => id)
+  ids = positions_in(devices)
   for at, clue in Clue.all {
     invariant every device in devices { likeness(device, entry) <= 3 - at }
 

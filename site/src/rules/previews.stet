@@ -4,6 +4,7 @@ import ./feeds { Feed, cut_off, is_cut_off }
 import ./imports { Details, Import, is_imported }
 import ./network { Step }
 import ./plans { Plan, is_left, remaining_steps }
+import ./positions { positions_in }
 import ./refusals { Refusal }
 import ./register { PlanId, Register }
 import ./settings { Settings }
@@ -60,9 +61,7 @@ pub fn Preview.new(before: Register, sheet: Import) -> Preview {
   Preview {
     alterations: alterations_between(was, now),
     lost: cut_off(was, now),
-    altered_plans: List
-      .filled_by(before.plans.size, id => id)
-      .filter(id => is_altered(was, now, before.plans[id])),
+    altered_plans: positions_in(before.plans).filter(id => is_altered(was, now, before.plans[id])),
     held_plans: put_on_hold(was, now, before.plans),
     resumed_plans: put_on_hold(now, was, before.plans),
     before,
@@ -208,7 +207,7 @@ spec fn loses_survivor(from: [Device], to: [Device], plans: [Plan], id: PlanId) 
 }
 
 fn put_on_hold(from: [Device], to: [Device], plans: [Plan]) -> List<PlanId> {
-  List.filled_by(plans.size, id => id).filter(id => {
+  positions_in(plans).filter(id => {
     survivor = plans[id].survivor()
     plans[id].state == :open and is_in_service(from, survivor) and not is_in_service(to, survivor)
   })

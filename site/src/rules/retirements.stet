@@ -2,6 +2,7 @@
 import ./devices { Device, DeviceId, callers_of, is_in_service }
 import ./feeds { Feed, cut_off, is_cut_off }
 import ./mending { Reliance, could_be_route, is_stranded, stranded }
+import ./positions { positions_in }
 import ./routes { Route, is_route }
 
 // No scanner loses its archive to a retirement. If it's cut off, then it had a path whose devices
@@ -104,7 +105,7 @@ pub fn reliance_on_leavers(before: [Device], after: [Device]) -> Reliance {
 
   claim result.is_empty() == not retires_only_path(before, after)
 
-  if not List.filled_by(before.size, id => id).any(id => is_leaving(before, after, id)) {
+  if not positions_in(before).any(id => is_leaving(before, after, id)) {
     return Reliance { working: [], to_mend: [] }
   }
 

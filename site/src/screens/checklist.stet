@@ -2,9 +2,10 @@
 import icons { Icon }
 import locale
 import widgets/dialog
-import ../parts/file_menu { download }
+import ../download { download }
 import ../parts/labels { DeviceLink, SettingsLine }
 import ../parts/layout { Layout }
+import ../parts/not_found { NotFound }
 import ../parts/plan_parts { ClashNote, OutlookNote, PlanProgress }
 import ../parts/prompts { show_refusal }
 import ../rules/checklists { Item, checklist_of }
@@ -20,11 +21,11 @@ pub view ChecklistScreen(id: PlanId) at "/checklists/{id}" in Layout {
   if store.register.plans.get(id) is some(plan) {
     <Checklist id={id} plan={plan}/>
   } else {
-    <title>"Not found · Connection Register"</title>
-    <div class="empty">
-      <h1>"That checklist isn’t in this register"</h1>
-      <a class="button" href="/checklists">"See all checklists"</a>
-    </div>
+    <NotFound
+      heading="That checklist isn’t in this register"
+      link="See all checklists"
+      to="/checklists"
+    />
   }
 }
 

@@ -2,12 +2,12 @@
 import icons { Icon }
 import ../parts/layout { Layout }
 import ../parts/plan_parts { PlanCard }
+import ../rules/positions { positions_in }
 import ../rules/register { PlanId }
 import ../store
 
 pub view ChecklistIndex() at "/checklists" in Layout {
-  live closed =
-    List.filled_by(store.register.plans.size, id => id).filter(id => not store.open_plans.has(id))
+  live closed = positions_in(store.register.plans).filter(id => not store.open_plans.has(id))
 
   <title>"Checklists · Connection Register"</title>
   <header>

@@ -6,6 +6,7 @@ import ../forms/retire_dialog { RetireDialog }
 import ../parts/address_book { AddressBook }
 import ../parts/labels { ImageBadges, ReachStatus, RelianceLists }
 import ../parts/layout { Layout }
+import ../parts/not_found { NotFound }
 import ../parts/plan_parts { PlanCard }
 import ../parts/prompts { show_refusal }
 import ../parts/trace_list { TraceList }
@@ -44,11 +45,7 @@ pub view DeviceScreen(id: DeviceId) at "/devices/{id}" in Layout {
     <AddressBook id={id}/>
     if device.is_a(:router) or device.is_a(:archive) { <Dependents id={id}/> }
   } else {
-    <title>"Not found · Connection Register"</title>
-    <div class="empty">
-      <h1>"That device isn’t in this register"</h1>
-      <a class="button" href="/devices">"See all devices"</a>
-    </div>
+    <NotFound heading="That device isn’t in this register" link="See all devices" to="/devices"/>
   }
 }
 
