@@ -5,12 +5,12 @@ import ./rules/clashes { Clash, destination }
 import ./rules/connections { Fault }
 import ./rules/devices { Device, DeviceId, ImageType }
 import ./rules/feeds { Feed, by_scanner }
-import ./rules/mending { Reliance }
 import ./rules/network { Step }
 import ./rules/plans { Plan }
 import ./rules/positions { positions_in }
 import ./rules/problems { Problem, UnknownEntry }
 import ./rules/refusals { Refusal }
+import ./rules/reliance { OtherChanges, Reliance }
 import ./rules/settings { Field }
 import ./rules/traces { DeadEnd }
 
@@ -63,12 +63,17 @@ pub fn explain_reliance(devices: [Device], reliance: Reliance, take text: Text) 
     }
   }
 
-  if not reliance.contingent.is_empty() {
-    names = locale.list(feed_names(devices, reliance.contingent))
-    text.add(" For {names}, that path depends on this sheet’s other changes.")
+  if reliance.contingent is some(contingent) {
+    names = locale.list(feed_names(devices, contingent.feeds))
+    text.add(" For {names}, that path depends on {name_of(contingent.depends_on)}.")
   }
 
   text
+}
+
+pub table name_of(changes: OtherChanges) -> Str {
+  :of_sheet     => "this sheet’s other changes"
+  :of_checklist => "this checklist’s other edits"
 }
 
 fn name_list(devices: [Device], ids: [DeviceId]) -> Text {
@@ -104,6 +109,7 @@ pub fn explain_refusal(devices: [Device], refusal: Refusal) -> Text {
     :unknown_peer => "That device is no longer in the register."
     :only_path(reliance) =>
       explain_reliance(devices, reliance, "It’s still the only path to an archive.")
+    :import_takes_only_path => "This sheet would retire the only path to an archive."
     :still_called(id, callers) => explain_callers(devices, id, callers)
     :awaits_takeover(plan) => "The checklist “{plan_title(devices, plan)}” has yet to take over this entry’s forwarding. Confirm that edit first. To stop the forwarding on purpose, untick it and save the entry."
     :changed_elsewhere => "That has been changed in another tab. Look at it again first."

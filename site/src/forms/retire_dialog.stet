@@ -2,9 +2,9 @@
 import widgets/dialog
 import ../parts/labels { RelianceLists }
 import ../rules/devices { DeviceId, callers_of }
-import ../rules/mending { reliance_on }
 import ../rules/network { Step }
 import ../rules/premises { of_device }
+import ../rules/reliance { reliance_on }
 import ../store
 import ../words
 import ./form_parts { FormDialog }

@@ -1,30 +1,31 @@
 // Finds which of a sheet's retirements to blame, when together they'd take a scanner's only path.
 import ../rules/devices { Device, DeviceId }
 import ../rules/feeds { Feed, archived_feeds }
-import ../rules/mending { Reliance, archives_what_could_be, by_present_state, is_true_of, mended }
-import ../rules/retirements { all_but_retirements, reliance_on_leavers }
+import ../rules/mending { archives_what_could_be, mended }
+import ../rules/reliance { Reliance, by_present_state, is_true_now }
+import ../rules/retirements { all_but_retirements, losses_to_leavers }
 import ../rules/routes { is_open }
 
 // Each device that can't be retired, with the feeds that it would help to cut off.
 pub fn refused_retirements(before: [Device], after: [Device]) -> Map<DeviceId, Reliance> {
-  claim every _, reliance in result { is_true_of(before, reliance) }
+  claim every _, reliance in result { is_true_now(before, reliance) }
 
   var refused = Map<DeviceId, Reliance>()
-  lost = reliance_on_leavers(before, after)
+  lost = losses_to_leavers(before, after)
   if lost.is_empty() { return refused }
 
   (rest, trial) = (all_but_retirements(before, after), mended(before))
   blamed = Set.of(
-    blame(before, after, lost.working)
-      + blame(rest, after, lost.working)
-      + blame(trial, after, lost.to_mend)
-      + blame(mended(rest), after, lost.to_mend)
+    blame(before, after, lost.cut_off)
+      + blame(rest, after, lost.cut_off)
+      + blame(trial, after, lost.stranded)
+      + blame(mended(rest), after, lost.stranded)
   )
   (archived, mendable) = (archived_feeds(before), archived_feeds(trial))
   proof archives_what_could_be(trial, before)
-  all_lost = lost.working + lost.to_mend
+  all_lost = lost.feeds()
   for id in 0..before.size {
-    invariant every _, reliance in refused { is_true_of(before, reliance) }
+    invariant every _, reliance in refused { is_true_now(before, reliance) }
 
     feeds = all_lost.filter(feed => blamed.has((feed, id)))
     if feeds.is_empty() { continue }
@@ -32,6 +33,7 @@ pub fn refused_retirements(before: [Device], after: [Device]) -> Map<DeviceId, R
       feeds,
       Set.of(feeds.filter(feed => archived.has(feed) and goes_through(before, feed, id))),
       Set.of(feeds.filter(feed => mendable.has(feed) and goes_through(trial, feed, id))),
+      :of_sheet,
     )
   }
 

@@ -2,10 +2,11 @@
 import icons { Icon }
 import ../rules/devices { DeviceId, ImageType, Kind }
 import ../rules/feeds { Feed, Reach, by_scanner }
-import ../rules/mending { Reliance }
 import ../rules/problems { Trouble }
+import ../rules/reliance { Reliance }
 import ../rules/settings { Field, Settings }
 import ../store
+import ../words
 
 pub fn icon_of(kind: Kind) -> icons.Drawing {
   match kind {
@@ -56,10 +57,10 @@ pub view RelianceLists(reliance: Reliance) {
       <h3>"Their path needs mending"</h3><FeedList feeds={reliance.to_mend}/>
     </div>
   }
-  if not reliance.contingent.is_empty() {
+  if reliance.contingent is some(contingent) {
     <div class="reliance">
-      <h3>"Their path depends on this checklist’s other edits"</h3>
-      <FeedList feeds={reliance.contingent}/>
+      <h3>"Their path depends on {words.name_of(contingent.depends_on)}"</h3>
+      <FeedList feeds={contingent.feeds}/>
     </div>
   }
 }

@@ -1,6 +1,7 @@
 // How far a plan has got, and what it means for the scanners.
-import ../rules/checklists { items_of, outlook }
+import ../rules/checklists { items_of }
 import ../rules/clashes { clash_of }
+import ../rules/outlook { outlook }
 import ../rules/plans { Plan }
 import ../rules/register { PlanId }
 import ../store
@@ -46,7 +47,7 @@ pub view ClashNote(plan: Plan) {
 }
 
 pub view OutlookNote(plan: Plan) {
-  live ahead = outlook(store.register.network, plan)
+  live ahead = outlook(store.devices, plan)
 
   if plan.state != :open { return }
 
@@ -55,11 +56,11 @@ pub view OutlookNote(plan: Plan) {
   match @ahead {
     :done => <Note tone="success" text="Nothing is left to do. You can close this checklist."/>
     :smooth => <Note tone="primary" text="No step of this checklist cuts a scanner off."/>
-    :held => <Note
+    :held_by_unknown_entry => <Note
       tone="warning"
       text="An unknown entry has the settings of {outgoing}, so some edits may be missing here."
     />
-    :stalled => <Note
+    :survivor_retired => <Note
       tone="danger"
       text="{survivor} is retired. Put it back in service, or cancel this checklist."
     />

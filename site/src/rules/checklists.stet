@@ -1,13 +1,11 @@
-// A plan as the engineers see it: its edits by site, and what it means for the scanners.
-import ./devices { Device, DeviceId, is_in_service }
-import ./feeds { Feed, cut_off }
-import ./mending { Reliance, by_present_state, is_true_of, reliance_on }
-import ./network { Network, Step, leaves_a_caller }
+// A plan as the engineers see it: its edits by site, and how each one stands.
+import ./devices { Device, is_in_service }
+import ./network { Step, leaves_a_caller }
 import ./plans {
   Confirmation, Plan, is_confirmable, is_due, is_left, is_ready, must_follow, remaining_steps,
   stage,
 }
-import ./refusals { Refusal }
+import ./reliance { reliance_on }
 
 pub type Progress = confirmed(Moment) | ready | waiting | on_hold
 
@@ -167,62 +165,4 @@ fn by_site(devices: [Device], items: [Item]) -> List<SiteItems> {
   }
 
   sites.map((site, there) => SiteItems { site, items: there })
-}
-
-pub type Outlook =
-  | done
-  | smooth
-  | stalled                     // The device that was to carry on has been retired.
-  | held                        // It would be smooth, but for unknown entries that hold it up.
-  | blocked(Reliance)           // These would have no other path when it's time to retire.
-  | will_interrupt(List<Feed>)  // The next step cuts these off, until later ones restore them.
-  | will_restore(List<Feed>)    // These reach no archive now, but will once the plan is done.
-
-// Rehearses the rest of an open plan on a copy of the network.
-pub fn outlook(network: Network, plan: Plan) -> Outlook {
-  claim if result is :blocked(reliance) { is_true_of(network.devices, reliance) }
-
-  if not is_in_service(network.devices, plan.survivor()) { return :stalled }
-
-  steps = remaining_steps(network.devices, plan).sorted_by(step => stage(step.change))
-  if steps.is_empty() { return :done }
-
-  callers = steps.flat_map(step => step.callers(network.devices))
-  (next, last) = {
-    first = after(released(network, plan.device, callers), steps[..1])
-    (first, after(first, steps[1..]))
-  } catch refusal {
-    return outlook_for(refusal, network.devices, plan.device)
-  }
-
-  interrupted = cut_off(network.devices, next.devices)
-  if not interrupted.is_empty() { return :will_interrupt(interrupted) }
-
-  restored = cut_off(last.devices, network.devices)
-  if not restored.is_empty() { return :will_restore(restored) }
-
-  if callers.is_empty() { :smooth } else { :held }
-}
-
-// Lifts a hold for the rehearsal, so that it hides no warning about the steps themselves.
-fn released(take network: Network, id: DeviceId, callers: [DeviceId]) -> Network {
-  settings = copy network.devices[id].profile.settings
-  for caller in callers { network.erase_unknown(caller, settings) }
-
-  network
-}
-
-fn after(take network: Network, steps: [Step]) -> Network {
-  for step in steps { network.apply(step) }
-
-  network
-}
-
-// The refusal is about the rehearsal, where the earlier steps may have opened a path.
-fn outlook_for(refusal: Refusal, devices: [Device], outgoing: DeviceId) -> Outlook {
-  :only_path(ahead) = refusal else return :stalled
-  now = reliance_on(devices, outgoing)
-  :blocked(
-    by_present_state(ahead.working + ahead.to_mend, Set.of(now.working), Set.of(now.to_mend))
-  )
 }

@@ -3,6 +3,7 @@ import json
 import ./devices { Device, DeviceId, Entry, ImageType, Kind, Profile }
 import ./feeds { Feed }
 import ./network { Network }
+import ./plans { Goal, Plan }
 import ./settings { Port, Settings }
 
 // All that scanner 0 makes, in the networks below.
@@ -44,3 +45,14 @@ pub fn connected(kinds: [Kind], links: [(DeviceId, DeviceId)]) -> List<Device> {
 pub fn network_of(devices: [Device]) -> Network {
   json.decode<Network>(`{"devices":` + json.encode(copy devices) + "}")
 }
+
+// Scanner 0 sends to archive 1, which is at another site. Archive 2 is beside it, unconnected.
+pub fn two_sites() -> List<Device> {
+  var devices = connected([:scanner, :archive, :archive], [(0, 1)])
+  for id in 1..=2 { devices[id].profile.site = "South" }
+
+  devices
+}
+
+// A checklist for archive 1 of `two_sites`.
+pub fn plan_to(goal: Goal) -> Plan { Plan { device: 1, goal, started: Clock.now() } }

@@ -1,10 +1,7 @@
 // Paths that work, or that would once their stale and one-sided entries were mended.
 import ./connections { is_downstream, is_forwarding, is_peer, peers_of }
 import ./devices { Device, DeviceId, Entry, ImageType, is_in_service }
-import ./feeds {
-  Feed, cut_off, is_archived, is_cut_off, is_produced, is_scanner, relying_on, without,
-}
-import ./network { cuts_off_nothing }
+import ./feeds { Feed, cut_off, is_archived, is_produced, is_scanner }
 import ./routes { Route, carries, is_route, stores }
 
 // It's enough that one end has an entry for the other, whatever settings it gives.
@@ -42,55 +39,6 @@ pub spec fn is_stranded(before: [Device], after: [Device], feed: Feed) -> Bool {
 
 pub spec fn strands_nothing(before: [Device], after: [Device]) -> Bool {
   every feed: Feed { not is_stranded(before, after, feed) }
-}
-
-// The feeds that stand in the way of a device's retirement, by the state of their path through it.
-// A `contingent` path is there only once a sheet's or a checklist's other changes are made.
-pub data Reliance { working: List<Feed>, to_mend: List<Feed>, contingent: List<Feed> = [] }
-
-pub fn Reliance.is_empty(self) -> Bool {
-  @working.is_empty() and @to_mend.is_empty() and @contingent.is_empty()
-}
-
-// Sorts feeds that were found in some other network by the state that their paths are in now.
-pub fn by_present_state(feeds: [Feed], working: Set<Feed>, mendable: Set<Feed>) -> Reliance {
-  claim every feed in result.working { working.has(feed) }
-  claim every feed in result.to_mend { mendable.has(feed) }
-
-  broken = feeds.filter(feed => not working.has(feed))
-  Reliance {
-    working: feeds.filter(feed => working.has(feed)),
-    to_mend: broken.filter(feed => mendable.has(feed)),
-    contingent: broken.filter(feed => not mendable.has(feed)),
-  }
-}
-
-// Nobody is told that images are being archived which aren't, or that mending would do it when it
-// wouldn't.
-pub spec fn is_true_of(devices: [Device], reliance: Reliance) -> Bool {
-  (every feed in reliance.working { is_archived(devices, feed) })
-    and every feed in reliance.to_mend { could_be_archived(devices, feed) }
-}
-
-pub fn reliance_on(devices: [Device], id: DeviceId) -> Reliance {
-  spec rest = without(devices, id)
-  claim is_true_of(devices, result)
-  claim every feed: Feed { result.working.has(feed) == is_cut_off(devices, rest, feed) }
-  claim every feed: Feed {
-    result.to_mend.has(feed)
-      == (is_stranded(devices, rest, feed) and not is_cut_off(devices, rest, feed))
-  }
-
-  claim result.is_empty() == (cuts_off_nothing(devices, rest) and strands_nothing(devices, rest))
-
-  working = relying_on(devices, id)
-  trial = mended(devices)
-  proof archives_what_could_be(trial, devices)
-  proof archives_what_could_be(without(trial, id), rest)
-  to_mend = relying_on(trial, id).filter(feed => not working.has(feed))
-  prove working.is_empty() or is_cut_off(devices, rest, working[0])
-  prove to_mend.is_empty() or is_stranded(devices, rest, to_mend[0])
-  Reliance { working, to_mend }
 }
 
 pub fn stranded(before: [Device], after: [Device]) -> List<Feed> {

@@ -6,10 +6,11 @@ import ./devices {
 }
 import ./feeds { Feed, is_cut_off, without }
 import ./imports { Import, is_imported }
-import ./mending { reliance_on, strands_nothing }
+import ./mending { strands_nothing }
 import ./refusals { Refusal }
+import ./reliance { reliance_on }
 import ./retirements {
-  callers_of_leaver, leaves_paths_standing, reliance_on_leavers, retires_only_path,
+  callers_of_leaver, leaves_paths_standing, losses_to_leavers, retires_only_path,
   spared_paths_stand,
 }
 import ./settings { Settings }
@@ -44,6 +45,16 @@ pub fn Step.settings(self) -> Settings? {
 pub fn Step.replaced_settings(self, devices: [Device]) -> Settings? {
   peer = @peer() else return devices[@device].profile.settings
   devices[@device].book.get(peer)?.settings
+}
+
+// This asks no rule, so it's for a rehearsal. `Network.apply` is for the register itself.
+pub fn Step.carry_out(self, edit devices: List<Device>) {
+  match @change {
+    :readdress(settings) => devices[@device].profile.settings = settings
+    :write_entry(peer, entry) => devices[@device].book[peer] = entry
+    :erase_entry(peer) => _ = devices[@device].book.swap_remove(peer)
+    :retire => devices[@device].is_retired = true
+  }
 }
 
 // The device that's in the way of a change of settings.
@@ -177,8 +188,7 @@ pub fn Network.take_in(edit self, sheet: Import) {
 
   if not sheet.fits(@devices) { fail Refusal.changed_elsewhere }
   after = sheet.applied_to(@devices)
-  reliance = reliance_on_leavers(@devices, after)
-  if not reliance.is_empty() { fail Refusal.only_path(reliance) }
+  if not losses_to_leavers(@devices, after).is_empty() { fail Refusal.import_takes_only_path }
   for id in 0..@devices.size {
     callers = callers_of_leaver(@devices, after, id)
     if not callers.is_empty() { fail Refusal.still_called(id, callers) }
@@ -231,18 +241,14 @@ pub fn Network.apply(edit self, step: Step) {
   if not is_in_service(@devices, id) { fail Refusal.not_in_service(id) }
   if step.peer() == id or not step.is_within(@devices.size) { fail Refusal.unknown_peer }
 
-  match step.change {
-    :readdress(settings) => @devices[id].profile.settings = settings
-    :write_entry(peer, entry) => @devices[id].book[peer] = entry
-    :erase_entry(peer) => _ = @devices[id].book.swap_remove(peer)
-    :retire => {
-      reliance = reliance_on(@devices, id)
-      if not reliance.is_empty() { fail Refusal.only_path(reliance) }
-      callers = step.callers(@devices)
-      if not callers.is_empty() { fail Refusal.still_called(id, callers) }
-      @devices = without(@devices, id)
-    }
+  if step.change == :retire {
+    reliance = reliance_on(@devices, id)
+    if not reliance.is_empty() { fail Refusal.only_path(reliance) }
+    callers = step.callers(@devices)
+    if not callers.is_empty() { fail Refusal.still_called(id, callers) }
   }
+
+  step.carry_out(edit @devices)
 }
 
 // A step has to be at a device in service. An entry has to be about another device, and a device

@@ -1,6 +1,6 @@
 import json
 import ./fixtures { both_feeds, connected, network_of, settings_with }
-import ./mending { Reliance }
+import ./reliance { Reliance }
 
 fn retirement(device: DeviceId) -> Step { Step { device, change: :retire } }
 
@@ -9,7 +9,7 @@ test "a scanner's only archive or only router can't be retired" {
   expect network.apply(retirement(each(1, 2))) fails :only_path(Reliance {
     working: both_feeds,
     to_mend: [],
-    contingent: [],
+    contingent: none,
   })
 
   expect network.devices.all(device => not device.is_retired)
@@ -61,7 +61,7 @@ test "a stale entry between two routers still says which of them forwards" {
   expect network.apply(retirement(3)) fails :only_path(Reliance {
     working: [],
     to_mend: both_feeds,
-    contingent: [],
+    contingent: none,
   })
 }
 

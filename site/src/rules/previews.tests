@@ -74,9 +74,9 @@ test "a device that changes its state is listed once, along with its other value
 
 test "an import that retires a scanner's only path is refused whole" {
   var register = hospital()
-  expect register.take_in(with_states([(4, true), (each(1, 2, 3), true)])) fails Refusal.only_path(
-    _
-  )
+  expect register.take_in(with_states([
+    (4, true), (each(1, 2, 3), true),
+  ])) fails Refusal.import_takes_only_path
   expect register == hospital()
 }
 

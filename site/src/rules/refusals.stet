@@ -1,13 +1,14 @@
 // Every reason for which the register refuses a change.
 import ./devices { DeviceId }
 import ./loops { Way }
-import ./mending { Reliance }
 import ./plans { Plan }
+import ./reliance { Reliance }
 
 pub type Refusal =
   | not_in_service(DeviceId)
   | unknown_peer
   | only_path(Reliance)
+  | import_takes_only_path
   | still_called(DeviceId, by: List<DeviceId>)
   | address_taken(DeviceId)
   | awaits_takeover(Plan)

@@ -1,11 +1,11 @@
 import json
-import ./checklists { outlook }
 import ./devices { Entry, ImageType, Kind }
 import ./feeds { Feed, all_feeds, archived_feeds }
 import ./fixtures { connected, network_of, settings_with }
 import ./imports { Book }
-import ./mending { Reliance }
+import ./outlook { outlook }
 import ./problems { find_problems, remedy }
+import ./reliance { Reliance }
 
 fn register_of(devices: [Device]) -> Register { Register(network_of(devices)) }
 
@@ -74,7 +74,7 @@ test "the old archive stays while its successor lacks an image type" {
   expect register.confirm_next(id) fails Refusal.only_path(Reliance {
     working: [Feed { scanner: 0, image: :mr }, Feed { scanner: 1, image: :mr }],
     to_mend: [],
-    contingent: [],
+    contingent: none,
   })
 }
 
@@ -360,11 +360,12 @@ test "a checklist's forecast is what happens when it's followed" (
       all_feeds(register.network.devices).filter(feed => after.has(feed) and not before.has(feed))
     )
     is_finished = trial.steps(id).is_empty()
-    match outlook(register.network, plan) {
+    match outlook(register.network.devices, plan) {
       :done => expect register.steps(id).is_empty()
       :smooth => expect is_finished and lost.is_empty() and gained.is_empty() and not is_held
-      :held => expect is_finished and lost.is_empty() and gained.is_empty() and is_held
-      :stalled => expect register.network.devices[plan.survivor()].is_retired
+      :held_by_unknown_entry =>
+        expect is_finished and lost.is_empty() and gained.is_empty() and is_held
+      :survivor_retired => expect register.network.devices[plan.survivor()].is_retired
       :blocked(reliance) => expect trial.confirm_next(id) fails Refusal.only_path(reliance)
       :will_interrupt(feeds) => expect is_finished and lost == Set.of(feeds)
       :will_restore(feeds) => expect is_finished and lost.is_empty() and gained == Set.of(feeds)

@@ -1,8 +1,9 @@
 // The rules about retiring, for a change that retires several devices and edits others.
 import ./devices { Device, DeviceId, callers_of, is_in_service }
 import ./feeds { Feed, cut_off, is_cut_off }
-import ./mending { Reliance, could_be_route, is_stranded, stranded }
+import ./mending { could_be_route, is_stranded, stranded }
 import ./positions { positions_in }
+import ./reliance { Losses }
 import ./routes { Route, is_route }
 
 // No scanner loses its archive to a retirement. If it's cut off, then it had a path whose devices
@@ -91,31 +92,28 @@ pub spec fn retires_only_path(before: [Device], after: [Device]) -> Bool {
   }
 }
 
-// The feeds that stand in the way of a change's retirements. Their paths' states may be those after
-// its other edits, so see `refused_retirements` for what to tell anyone.
-pub fn reliance_on_leavers(before: [Device], after: [Device]) -> Reliance {
+// What a change's retirements would lose. `refused_retirements` finds what to tell anyone of that.
+pub fn losses_to_leavers(before: [Device], after: [Device]) -> Losses {
   claim every feed: Feed {
-    result.working.has(feed) == loses_working_path(before, after, feed)
+    result.cut_off.has(feed) == loses_working_path(before, after, feed)
   }
 
   claim every feed: Feed {
-    result.to_mend.has(feed)
+    result.stranded.has(feed)
       == (loses_mendable_path(before, after, feed) and not loses_working_path(before, after, feed))
   }
 
   claim result.is_empty() == not retires_only_path(before, after)
 
-  if not positions_in(before).any(id => is_leaving(before, after, id)) {
-    return Reliance { working: [], to_mend: [] }
-  }
+  if not positions_in(before).any(id => is_leaving(before, after, id)) { return Losses {} }
 
   (alone, rest) = (retirements_alone(before, after), all_but_retirements(before, after))
   working = either_way(cut_off(before, alone), cut_off(rest, after), cut_off(before, after))
   mendable = either_way(stranded(before, alone), stranded(rest, after), stranded(before, after))
-  to_mend = mendable.filter(feed => not working.has(feed))
+  others = mendable.filter(feed => not working.has(feed))
   prove working.is_empty() or loses_working_path(before, after, working[0])
-  prove to_mend.is_empty() or loses_mendable_path(before, after, to_mend[0])
-  Reliance { working, to_mend }
+  prove others.is_empty() or loses_mendable_path(before, after, others[0])
+  Losses { cut_off: working, stranded: others }
 }
 
 // What's lost by retiring first counts only if the rest of the change doesn't make it good.

@@ -11,8 +11,8 @@ import ../parts/plan_parts { PlanCard }
 import ../parts/prompts { show_refusal }
 import ../parts/trace_list { TraceList }
 import ../rules/devices { DeviceId, Profile, callers_of }
-import ../rules/mending { reliance_on }
 import ../rules/premises { of_device }
+import ../rules/reliance { reliance_on }
 import ../rules/settings { Field }
 import ../store
 import ../words
