@@ -1,8 +1,8 @@
 // Finds which of a sheet's retirements to blame, when together they'd take a scanner's only path.
-import ../rules/devices { Device, DeviceId }
+import ../rules/devices { Device, DeviceId, ImageType }
 import ../rules/feeds { Feed, archived_feeds }
 import ../rules/mending { archives_what_could_be, mended }
-import ../rules/reliance { Reliance, by_present_state, is_true_now }
+import ../rules/reliance { Losses, Reliance, by_present_state, is_true_now }
 import ../rules/retirements { all_but_retirements, losses_to_leavers }
 import ../rules/routes { is_open }
 
@@ -14,13 +14,8 @@ pub fn refused_retirements(before: [Device], after: [Device]) -> Map<DeviceId, R
   lost = losses_to_leavers(before, after)
   if lost.is_empty() { return refused }
 
-  (rest, trial) = (all_but_retirements(before, after), mended(before))
-  blamed = Set.of(
-    blame(before, after, lost.cut_off)
-      + blame(rest, after, lost.cut_off)
-      + blame(trial, after, lost.stranded)
-      + blame(mended(rest), after, lost.stranded)
-  )
+  trial = mended(before)
+  blamed = blame(before, trial, after, lost)
   (archived, mendable) = (archived_feeds(before), archived_feeds(trial))
   proof archives_what_could_be(trial, before)
   all_lost = lost.feeds()
@@ -40,24 +35,40 @@ pub fn refused_retirements(before: [Device], after: [Device]) -> Map<DeviceId, R
   refused
 }
 
-fn blame(devices: [Device], after: [Device], feeds: [Feed]) -> List<(Feed, DeviceId)> {
+// Rule 3 judges the retirements as if they came before the sheet's other changes, and again as if
+// they came after, and each order may be down to different leavers. A path that needs mending can
+// be followed only in the mended network, which `trial` is for the first order.
+fn blame(
+  before: [Device],
+  trial: [Device],
+  after: [Device],
+  lost: Losses,
+) -> Set<(Feed, DeviceId)> {
+  rest = all_but_retirements(before, after)
+  if_first = culprits_in(before, after, lost.cut_off) + culprits_in(trial, after, lost.stranded)
+  if_last = culprits_in(rest, after, lost.cut_off) + culprits_in(mended(rest), after, lost.stranded)
+  Set.of(if_first + if_last)
+}
+
+fn culprits_in(devices: [Device], after: [Device], feeds: [Feed]) -> List<(Feed, DeviceId)> {
   feeds.flat_map(feed => culprits(devices, after, feed).map(id => (feed, id)))
 }
 
 // Takes out one group of leavers after another that would cut the feed off, until the rest can go.
 // A group has no member to spare, so a retirement that makes no difference isn't blamed.
 fn culprits(devices: [Device], after: [Device], feed: Feed) -> List<DeviceId> {
+  (scanner, image) = (feed.scanner, feed.image)
   var found = List<DeviceId>()
-  if devices.get(feed.scanner)?.is_a(:scanner) != true or not arrives(devices, feed, []) {
+  if devices.get(scanner)?.is_a(:scanner) != true or not arrives(devices, scanner, image) {
     return found
   }
 
-  var leavers = reached(devices, feed, []).filter(id => after[id].is_retired).sorted()
-  while not arrives(devices, feed, leavers) {
+  var leavers = reached(devices, scanner, image).filter(id => after[id].is_retired).sorted()
+  while not arrives(devices, scanner, image, avoided: leavers) {
     var group = copy leavers
     for id in leavers {
       others = group.filter(other => other != id)
-      if not arrives(devices, feed, others) { group = others }
+      if not arrives(devices, scanner, image, avoided: others) { group = others }
     }
 
     leavers.retain(id => not group.has(id))
@@ -69,23 +80,29 @@ fn culprits(devices: [Device], after: [Device], feed: Feed) -> List<DeviceId> {
 
 // Whether the feed gets to that device, and is stored there or goes on to an archive.
 fn goes_through(devices: [Device], feed: Feed, id: DeviceId) -> Bool {
-  reached(devices, feed, []).has(id)
-    and (devices[id].is_a(:archive) or arrives(devices, Feed { ..feed, scanner: id }, []))
+  reached(devices, feed.scanner, feed.image).has(id)
+    and (devices[id].is_a(:archive) or arrives(devices, id, feed.image))
 }
 
-fn arrives(devices: [Device], feed: Feed, avoided: [DeviceId]) -> Bool {
-  reached(devices, feed, avoided).any(id => devices[id].is_a(:archive))
+fn arrives(devices: [Device], from: DeviceId, image: ImageType, avoided: [DeviceId] = []) -> Bool {
+  reached(devices, from, image, avoided: avoided).any(id => devices[id].is_a(:archive))
 }
 
-fn reached(devices: [Device], feed: Feed, avoided: [DeviceId]) -> List<DeviceId> {
-  var found = Set<DeviceId>(), senders: List<DeviceId> = [feed.scanner]
+// The routers and archives that a scanner or a router gets these images to.
+fn reached(
+  devices: [Device],
+  from: DeviceId,
+  image: ImageType,
+  avoided: [DeviceId] = [],
+) -> List<DeviceId> {
+  var found = Set<DeviceId>(), senders: List<DeviceId> = [from]
   while senders.pop() is some(sender) {
     for receiver, _ in devices[sender].book {
       if devices[receiver].is_a(:scanner) or found.has(receiver) or avoided.has(receiver) {
         continue
       }
 
-      if not is_open(devices, sender, receiver, feed.image) { continue }
+      if not is_open(devices, sender, receiver, image) { continue }
       found.add(receiver)
       if devices[receiver].is_a(:router) { senders.push(receiver) }
     }

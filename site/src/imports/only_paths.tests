@@ -1,6 +1,6 @@
 // Imports generated Devices sheets, and compares them with a plain model that lists every path.
 import messages
-import ../rules/devices { ImageType, Kind }
+import ../rules/devices { Kind }
 import ../rules/fixtures { connect, connected, network_of }
 import ../rules/previews { Preview }
 import ../rules/register { Register }
