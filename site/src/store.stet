@@ -9,10 +9,11 @@ import ./rules/feeds { Feed, Reach, archived_feeds, cut_off, reach_of }
 import ./rules/network { Step }
 import ./rules/positions { positions_in }
 import ./rules/premises { Premise }
-import ./rules/problems { find_problems, find_unknown_entries }
+import ./rules/problems { find_problems }
 import ./rules/refusals { Refusal }
 import ./rules/register { Register }
 import ./rules/traces { Atlas }
+import ./rules/unknown_entries { find_unknown_entries }
 import ./words
 
 data Saved { register: Register, is_example: Bool = false, latest_change: Text = "" }

@@ -7,12 +7,12 @@ import ./rules/devices { Device, DeviceId, ImageType }
 import ./rules/feeds { Feed, by_scanner }
 import ./rules/network { Step }
 import ./rules/plans { Plan }
-import ./rules/positions { positions_in }
-import ./rules/problems { Problem, UnknownEntry }
+import ./rules/problems { Problem }
 import ./rules/refusals { Refusal }
 import ./rules/reliance { OtherChanges, Reliance }
 import ./rules/settings { Field }
 import ./rules/traces { DeadEnd }
+import ./rules/unknown_entries { Matches }
 
 pub fn image_list(images: [ImageType]) -> Text { images.map(image => image.label).join(", ") }
 
@@ -80,27 +80,24 @@ fn name_list(devices: [Device], ids: [DeviceId]) -> Text {
   locale.list(ids.map(id => "{devices[id].name()}"))
 }
 
-pub fn explain_callers(devices: [Device], id: DeviceId, callers: [DeviceId]) -> Text {
-  have = if callers.size == 1 { "has an unknown entry" } else { "have unknown entries" }
-  "{name_list(devices, callers)} {have} with exactly the settings of {devices[id].name()}. {advice_for(devices, callers)}"
+pub fn explain_unknown_entries(devices: [Device], id: DeviceId, owners: [DeviceId]) -> Text {
+  have = if owners.size == 1 { "has an unknown entry" } else { "have unknown entries" }
+  "{name_list(devices, owners)} {have} with exactly the settings of {devices[id].name()}. {advice_for(devices, owners)}"
 }
 
-fn advice_for(devices: [Device], callers: [DeviceId]) -> Text {
-  [caller] = callers else return "Import their address books again, or remove the entries."
-  "Import the address book of {devices[caller].name()} again, or remove the entry."
+fn advice_for(devices: [Device], owners: [DeviceId]) -> Text {
+  [owner] = owners else return "Import their address books again, or remove the entries."
+  "Import the address book of {devices[owner].name()} again, or remove the entry."
 }
 
 // Names the other devices that have come to have exactly an unknown entry's settings.
-pub fn explain_match(devices: [Device], entry: UnknownEntry) -> Text? {
-  matches = positions_in(devices)
-    .filter(id => id != entry.device and devices[id].profile.settings == entry.settings)
-  if matches.is_empty() { return none }
+pub fn explain_matches(devices: [Device], owner: DeviceId, matches: Matches) -> Text? {
+  if matches.all.is_empty() { return none }
 
-  text = "It has exactly the settings of {name_list(devices, matches)}. {advice_for(devices, [entry.device])}"
-  held = matches.filter(id => not devices[id].is_retired)
-  if held.is_empty() { return text }
+  text = "It has exactly the settings of {name_list(devices, matches.all)}. {advice_for(devices, [owner])}"
+  if matches.held.is_empty() { return text }
 
-  "{text} Until then, {name_list(devices, held)} can’t be retired or moved."
+  "{text} Until then, {name_list(devices, matches.held)} can’t be retired or moved."
 }
 
 pub fn explain_refusal(devices: [Device], refusal: Refusal) -> Text {
@@ -110,7 +107,7 @@ pub fn explain_refusal(devices: [Device], refusal: Refusal) -> Text {
     :only_path(reliance) =>
       explain_reliance(devices, reliance, "It’s still the only path to an archive.")
     :import_takes_only_path => "This sheet would retire the only path to an archive."
-    :still_called(id, callers) => explain_callers(devices, id, callers)
+    :unknown_entries(id, owners) => explain_unknown_entries(devices, id, owners)
     :awaits_takeover(plan) => "The checklist “{plan_title(devices, plan)}” has yet to take over this entry’s forwarding. Confirm that edit first. To stop the forwarding on purpose, untick it and save the entry."
     :changed_elsewhere => "That has been changed in another tab. Look at it again first."
     :busy(id) => "{devices[id].name()} is already in an open checklist."
@@ -194,9 +191,9 @@ pub fn explain_hold(devices: [Device], item: Item) -> Text? {
     reasons.push(explain_refusal(devices, :address_taken(other)))
   }
 
-  callers = item.step.callers(devices)
-  if not callers.is_empty() {
-    reasons.push(explain_callers(devices, item.step.device, callers))
+  owners = item.step.unknown_entry_owners(devices)
+  if not owners.is_empty() {
+    reasons.push(explain_unknown_entries(devices, item.step.device, owners))
   }
 
   if reasons.is_empty() { none } else { reasons.join(" ") }

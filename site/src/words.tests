@@ -1,5 +1,6 @@
 import messages
-import ./example { example_register, id_of }
+import ./example { Sample, example_register, id_of }
+import ./rules/unknown_entries { UnknownEntry, matches_of }
 
 with Intl = messages.English {}
 
@@ -14,17 +15,16 @@ test "a refused retirement names every scanner, however many there are" {
   panic("Brigid Router was retired")
 }
 
-test "an unknown entry's note names a retired device that it matches, and never its own" {
+// What Problems would say if MRI 1 had that device's settings as an unknown entry.
+fn note_on_entry_like(sample: Sample) -> Text? {
   devices = example_register().network.devices
-  expect explain_match(devices, UnknownEntry {
-    device: id_of(:mri_1),
-    settings: devices[id_of(:mri_1)].profile.settings,
-  }) is none
+  entry = UnknownEntry { device: id_of(:mri_1), settings: devices[id_of(sample)].profile.settings }
+  explain_matches(devices, entry.device, matches_of(devices, entry))
+}
 
-  expect explain_match(devices, UnknownEntry {
-    device: id_of(:mri_1),
-    settings: devices[id_of(:legacy_pacs)].profile.settings,
-  })
+test "an unknown entry's note names a retired device that it matches, and never its own" {
+  expect note_on_entry_like(:mri_1) is none
+  expect note_on_entry_like(:legacy_pacs)
     == "It has exactly the settings of Legacy PACS. Import the address book of MRI 1 again, or remove the entry."
 }
 

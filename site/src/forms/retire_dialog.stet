@@ -1,10 +1,11 @@
 // Retires a device, or shows what stands in the way.
 import widgets/dialog
 import ../parts/labels { RelianceLists }
-import ../rules/devices { DeviceId, callers_of }
+import ../rules/devices { DeviceId }
 import ../rules/network { Step }
 import ../rules/premises { of_device }
 import ../rules/reliance { reliance_on }
+import ../rules/unknown_entries { unknown_entry_owners }
 import ../store
 import ../words
 import ./form_parts { FormDialog }
@@ -14,7 +15,7 @@ pub view RetireDialog(id: DeviceId, on.close) {
   var refusal: Text? = none
   live name = store.devices[id].name()
   live reliance = reliance_on(store.devices, id)
-  live callers = callers_of(store.devices, id, store.devices[id].profile.settings)
+  live owners = unknown_entry_owners(store.devices, id, store.devices[id].profile.settings)
   live listings = store.devices.count(device => not device.is_retired and device.book.has(id))
 
   fn retire() {
@@ -26,7 +27,7 @@ pub view RetireDialog(id: DeviceId, on.close) {
     on.close()
   }
 
-  if @reliance.is_empty() and @callers.is_empty() {
+  if @reliance.is_empty() and @owners.is_empty() {
     <FormDialog
       title="Retire {@name}?"
       accept="Retire device"
@@ -46,8 +47,8 @@ pub view RetireDialog(id: DeviceId, on.close) {
     <dialog.Dialog class="form-dialog" aria-label="Can’t retire" on.close={on.close()}>
       <form on.submit={on.close()}>
         <h2>"{@name} can’t be retired yet"</h2>
-        if not @callers.is_empty() {
-          <p>{words.explain_callers(store.devices, id, @callers)}</p>
+        if not @owners.is_empty() {
+          <p>{words.explain_unknown_entries(store.devices, id, @owners)}</p>
         }
         if not @reliance.is_empty() {
           <p>

@@ -5,12 +5,12 @@ import extra/data_table { column }
 import ../forms/entry_form { EntryForm }
 import ../rules/connections { peers_of, working_types }
 import ../rules/devices { DeviceId }
-import ../rules/problems { UnknownEntry }
 import ../rules/settings { Settings }
+import ../rules/unknown_entries { UnknownEntry }
 import ../store
 import ../words
 import ./labels { DeviceLink, SettingsLine }
-import ./unknown_entries { RemoveUnknownButton }
+import ./remove_unknown { RemoveUnknownButton }
 
 type Subject = peer(DeviceId) | unknown(Settings)
 

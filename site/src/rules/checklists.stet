@@ -1,6 +1,6 @@
 // A plan as the engineers see it: its edits by site, and how each one stands.
 import ./devices { Device, is_in_service }
-import ./network { Step, leaves_a_caller }
+import ./network { Step, leaves_unknown_entry }
 import ./plans {
   Confirmation, Plan, is_confirmable, is_due, is_left, is_ready, must_follow, remaining_steps,
   stage,
@@ -58,7 +58,7 @@ spec fn times_shown(devices: [Device], plan: Plan, item: Item) -> Int {
 
 spec fn standing(devices: [Device], plan: Plan, step: Step) -> Progress {
   if is_confirmable(devices, plan, step) { return :ready }
-  if leaves_a_caller(devices, step) { return :on_hold }
+  if leaves_unknown_entry(devices, step) { return :on_hold }
   if is_in_service(devices, plan.survivor()) and not is_due(devices, plan, step) {
     :waiting
   } else {
@@ -132,7 +132,7 @@ fn progress_of(devices: [Device], plan: Plan, step: Step, remaining: [Step]) -> 
   if not is_in_service(devices, plan.survivor()) { return :on_hold }
 
   // This is said before the edit's turn, since matching those entries may add earlier edits.
-  if not step.callers(devices).is_empty() { return :on_hold }
+  if not step.unknown_entry_owners(devices).is_empty() { return :on_hold }
   if not is_ready(step, remaining) { return :waiting }
   if step.obstacle(devices) is not none { return :on_hold }
   if step.change == :retire and not reliance_on(devices, step.device).is_empty() { return :on_hold }

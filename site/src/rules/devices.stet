@@ -128,28 +128,3 @@ pub spec fn is_free_for(devices: [Device], id: DeviceId, settings: Settings) -> 
       or device.profile.settings.port != settings.port
   }
 }
-
-// The other devices in service that have exactly these settings as an unknown entry. They may be
-// calling this device by it, and no checklist would update them.
-pub fn callers_of(devices: [Device], id: DeviceId, settings: Settings) -> List<DeviceId> {
-  claim every other: DeviceId {
-    result.has(other)
-      == (other != id
-        and is_in_service(devices, other)
-        and devices[other].unknown_entries.has(settings))
-  }
-
-  claim result.is_empty() == has_no_caller(devices, id, settings)
-
-  positions_in(devices).filter(
-    other => other != id
-      and not devices[other].is_retired
-      and devices[other].unknown_entries.has(settings)
-  )
-}
-
-pub spec fn has_no_caller(devices: [Device], id: DeviceId, settings: Settings) -> Bool {
-  every other, device in devices {
-    other == id or device.is_retired or not device.unknown_entries.has(settings)
-  }
-}

@@ -1,19 +1,19 @@
 // The recorded state of every device. Only this file can change it, so the rule about retiring a
 // device holds whichever screen asks.
 import json { Json }
-import ./devices {
-  Device, DeviceId, Entry, Profile, callers_of, has_no_caller, is_in_service, occupant,
-}
+import ./devices { Device, DeviceId, Entry, Profile, is_in_service, occupant }
 import ./feeds { Feed, is_cut_off, without }
 import ./imports { Import, is_imported }
 import ./mending { strands_nothing }
 import ./refusals { Refusal }
 import ./reliance { reliance_on }
 import ./retirements {
-  callers_of_leaver, leaves_paths_standing, losses_to_leavers, retires_only_path,
-  spared_paths_stand,
+  losses_to_leavers, no_cut_off_beside_a_retirement, no_retirement_leaves_an_unknown_entry,
+  no_retirement_takes_an_only_path, retires_only_path, spared_paths_stand,
+  unknown_entry_owners_for_leaver,
 }
 import ./settings { Settings }
+import ./unknown_entries { has_no_unknown_entry_for, unknown_entry_owners }
 
 // Something that an engineer does at one device.
 pub type Change =
@@ -63,16 +63,16 @@ pub fn Step.obstacle(self, devices: [Device]) -> DeviceId? {
 }
 
 // The devices whose unknown entries would be left behind, if the step retires or moves its device.
-pub fn Step.callers(self, devices: [Device]) -> List<DeviceId> {
+pub fn Step.unknown_entry_owners(self, devices: [Device]) -> List<DeviceId> {
   if @change is :write_entry(_, _) | :erase_entry(_) { return [] }
 
-  callers_of(devices, @device, devices[@device].profile.settings)
+  unknown_entry_owners(devices, @device, devices[@device].profile.settings)
 }
 
-pub spec fn leaves_a_caller(devices: [Device], step: Step) -> Bool {
+pub spec fn leaves_unknown_entry(devices: [Device], step: Step) -> Bool {
   step.change is :readdress(_) | :retire
     and devices.get(step.device) is some(device)
-    and not has_no_caller(devices, step.device, device.profile.settings)
+    and not has_no_unknown_entry_for(devices, step.device, device.profile.settings)
 }
 
 pub fn Step.is_within(self, device_count: Int) -> Bool {
@@ -90,29 +90,14 @@ pub type Network { pub readonly devices: List<Device> = [] }
   claim every owner in 0..@devices.size {
     every peer, _ in @devices[owner].book { 0 <= peer < @devices.size and peer != owner }
   }
-  // No method, including one that's added later, retires a device that's a scanner's only path,
-  // whether that path works or only needs its entries mended.
-  claim every method { leaves_paths_standing(old @devices, @devices) }
-  // Only an import can both retire a device and cut a scanner off, by an edit to some other device.
-  claim every method except [take_in] { retires_safely(old @devices, @devices) }
-  // Nor does any method retire a device that another still calls by an unknown entry.
-  claim every method { retires_none_called(old @devices, @devices) }
+  // Rules 3 and 9 bind every method, including one that's added later.
+  claim every method { no_retirement_takes_an_only_path(old @devices, @devices) }
+  claim every method except [take_in] { no_cut_off_beside_a_retirement(old @devices, @devices) }
+  claim every method {
+    no_retirement_leaves_an_unknown_entry(old @devices, @devices)
+  }
 
 pub Network is Json
-
-pub spec fn retires_none_called(before: [Device], after: [Device]) -> Bool {
-  every id, was in before {
-    was.is_retired or is_in_service(after, id) or has_no_caller(after, id, was.profile.settings)
-  }
-}
-
-pub spec fn retires_safely(before: [Device], after: [Device]) -> Bool {
-  after.size >= before.size and every id in 0..before.size {
-    if is_in_service(before, id) and not is_in_service(after, id) {
-      cuts_off_nothing(before, after) and strands_nothing(before, after)
-    }
-  }
-}
 
 pub spec fn cuts_off_nothing(before: [Device], after: [Device]) -> Bool {
   every feed: Feed { not is_cut_off(before, after, feed) }
@@ -190,8 +175,8 @@ pub fn Network.take_in(edit self, sheet: Import) {
   after = sheet.applied_to(@devices)
   if not losses_to_leavers(@devices, after).is_empty() { fail Refusal.import_takes_only_path }
   for id in 0..@devices.size {
-    callers = callers_of_leaver(@devices, after, id)
-    if not callers.is_empty() { fail Refusal.still_called(id, callers) }
+    owners = unknown_entry_owners_for_leaver(@devices, after, id)
+    if not owners.is_empty() { fail Refusal.unknown_entries(id, owners) }
   }
 
   proof spared_paths_stand(@devices, after)
@@ -201,7 +186,7 @@ pub fn Network.take_in(edit self, sheet: Import) {
 pub spec fn can_take_in(devices: [Device], sheet: Import) -> Bool {
   sheet.fits(devices)
     and not retires_only_path(devices, sheet.applied_to(devices))
-    and retires_none_called(devices, sheet.applied_to(devices))
+    and no_retirement_leaves_an_unknown_entry(devices, sheet.applied_to(devices))
 }
 
 pub fn Network.erase_unknown(edit self, id: DeviceId, entry: Settings) {
@@ -244,20 +229,20 @@ pub fn Network.apply(edit self, step: Step) {
   if step.change == :retire {
     reliance = reliance_on(@devices, id)
     if not reliance.is_empty() { fail Refusal.only_path(reliance) }
-    callers = step.callers(@devices)
-    if not callers.is_empty() { fail Refusal.still_called(id, callers) }
+    owners = step.unknown_entry_owners(@devices)
+    if not owners.is_empty() { fail Refusal.unknown_entries(id, owners) }
   }
 
   step.carry_out(edit @devices)
 }
 
 // A step has to be at a device in service. An entry has to be about another device, and a device
-// that nothing relies on or still calls can always be retired.
+// can be retired unless rule 3 or rule 9 forbids it.
 pub spec fn is_acceptable(devices: [Device], step: Step) -> Bool {
   is_in_service(devices, step.device) and match step.change {
     :write_entry(peer, _) | :erase_entry(peer) => 0 <= peer < devices.size and peer != step.device
     :readdress(_) => true
-    :retire => can_spare(devices, step.device) and not leaves_a_caller(devices, step)
+    :retire => can_spare(devices, step.device) and not leaves_unknown_entry(devices, step)
   }
 }
 

@@ -85,6 +85,6 @@ test "only an exact unknown entry, on another device that's in service, stops a 
   for id in [2, 3] { devices[id].unknown_entries.add(real) }
 
   var network = network_of(devices)
-  expect network.apply(retirement(0)) fails :still_called(0, [2, 3])
+  expect network.apply(retirement(0)) fails :unknown_entries(0, [2, 3])
   for id in [2, 3, 0] { network.apply(retirement(id)) }
 }

@@ -39,7 +39,11 @@ pub fn outlook(devices: [Device], plan: Plan) -> Outlook {
   restored = cut_off(trial, devices)
   if not restored.is_empty() { return :will_restore(restored) }
 
-  if steps.all(step => step.callers(devices).is_empty()) { :smooth } else { :held_by_unknown_entry }
+  if steps.all(step => step.unknown_entry_owners(devices).is_empty()) {
+    :smooth
+  } else {
+    :held_by_unknown_entry
+  }
 }
 
 // The rehearsal's earlier steps may have opened a path that isn't there yet.

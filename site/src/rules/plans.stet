@@ -4,7 +4,7 @@ import json { Json }
 import ./connections { is_forwarding }
 import ./devices { Device, DeviceId, Entry, is_free_for, is_in_service }
 import ./handover { is_harmless }
-import ./network { Change, Step, can_spare, is_applied, leaves_a_caller }
+import ./network { Change, Step, can_spare, is_applied, leaves_unknown_entry }
 import ./replacement {
   is_replaced, is_replacement_step, replacement_step_leaves_the_rest, replacement_steps,
 }
@@ -76,7 +76,7 @@ pub spec fn is_confirmable(devices: [Device], plan: Plan, step: Step) -> Bool {
   plan.state == :open
     and is_in_service(devices, plan.survivor())
     and is_due(devices, plan, step)
-    and not leaves_a_caller(devices, step)
+    and not leaves_unknown_entry(devices, step)
     and match step.change {
       :readdress(settings) => is_free_for(devices, step.device, settings)
       :retire => can_spare(devices, step.device)

@@ -5,7 +5,6 @@ import ./handover { harmless_step_cuts_off_nothing }
 import ./loops { is_in_loop, looping_to }
 import ./network { Change, Step, cuts_off_nothing, is_applied }
 import ./plans { Plan, due_step_leaves_the_rest, is_due, is_left, is_ready, remaining_steps }
-import ./settings { Settings }
 
 pub table Trouble | label: Str {
   stale           | "Stale"
@@ -63,7 +62,8 @@ spec fn is_trouble(
   }
 }
 
-// Every problem in the register: the mismatches and then the loops, each device by device.
+// Every problem that's between two devices: the mismatches and then the loops, each device by
+// device. The Problems screen also lists what `find_unknown_entries` gives.
 pub fn find_problems(devices: [Device]) -> List<Problem> {
   claim every problem: Problem { result.has(problem) == is_real(devices, problem) }
   claim result.all_distinct(problem => problem)
@@ -141,31 +141,6 @@ pub fn entry_trouble(id: DeviceId, device: Device, peer_id: DeviceId, peer: Devi
 
 fn lacks_shared_type(id: DeviceId, device: Device, peer_id: DeviceId, peer: Device) -> Bool {
   device.book.has(peer_id) and peer.book.has(id) and shared_image_types(device, peer).is_empty()
-}
-
-// The one problem that isn't between two devices.
-pub data UnknownEntry { device: DeviceId, settings: Settings }
-
-pub fn find_unknown_entries(devices: [Device]) -> List<UnknownEntry> {
-  claim every entry: UnknownEntry { result.has(entry) == is_unknown(devices, entry) }
-  claim result.all_distinct(entry => entry)
-
-  var entries = Set<UnknownEntry>()
-  for id, device in devices {
-    invariant every entry: UnknownEntry {
-      entries.has(entry) == (entry.device < id and is_unknown(devices, entry))
-    }
-
-    if device.is_retired { continue }
-    entries.extend(device.unknown_entries.keys()
-      .map(settings => UnknownEntry { device: id, settings }))
-  }
-
-  entries.keys()
-}
-
-spec fn is_unknown(devices: [Device], entry: UnknownEntry) -> Bool {
-  is_in_service(devices, entry.device) and devices[entry.device].unknown_entries.has(entry.settings)
 }
 
 // A clean report can be trusted: every entry for a device is then half of a connection that works.

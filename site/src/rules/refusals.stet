@@ -9,7 +9,7 @@ pub type Refusal =
   | unknown_peer
   | only_path(Reliance)
   | import_takes_only_path
-  | still_called(DeviceId, by: List<DeviceId>)
+  | unknown_entries(DeviceId, by: List<DeviceId>)
   | address_taken(DeviceId)
   | awaits_takeover(Plan)
   | changed_elsewhere

@@ -1,13 +1,13 @@
 // Everything that's saved: the network as it's recorded, and the plans to change it.
 import json { Json }
 import ./connections { is_forwarding }
-import ./devices { Device, DeviceId, Profile, has_no_caller, is_free_for, is_in_service, occupant }
+import ./devices { Device, DeviceId, Profile, is_free_for, is_in_service, occupant }
 import ./handover { harmless_step_cuts_off_nothing, is_harmless }
 import ./imports { Import, is_imported }
 import ./loops { detour, has_detour }
 import ./network {
   Network, Step, can_take_in, cuts_off_nothing, is_acceptable, is_applied, is_reinstated,
-  is_revised, is_unknown_erased, retires_none_called, retires_safely,
+  is_revised, is_unknown_erased,
 }
 import ./plans {
   Confirmation, Goal, Plan, awaits_takeover, due_entry_is_harmless, due_step_leaves_the_rest,
@@ -15,8 +15,12 @@ import ./plans {
   remaining_steps,
 }
 import ./refusals { Refusal }
-import ./retirements { leaves_paths_standing }
+import ./retirements {
+  no_cut_off_beside_a_retirement, no_retirement_leaves_an_unknown_entry,
+  no_retirement_takes_an_only_path,
+}
 import ./settings { Settings }
+import ./unknown_entries { has_no_unknown_entry_for }
 
 // A plan's place in the register's list. Plans are closed and never removed.
 pub type PlanId = Int
@@ -38,10 +42,14 @@ pub type Register { pub readonly network: Network, pub readonly plans: List<Plan
   claim every method { keeps_history(old @plans, @plans) }
   // The rules about retiring also bind a method that would swap the whole network for another.
   claim every method {
-    leaves_paths_standing(old @network.devices, @network.devices)
+    no_retirement_takes_an_only_path(old @network.devices, @network.devices)
   }
-  claim every method except [take_in] { retires_safely(old @network.devices, @network.devices) }
-  claim every method { retires_none_called(old @network.devices, @network.devices) }
+  claim every method except [take_in] {
+    no_cut_off_beside_a_retirement(old @network.devices, @network.devices)
+  }
+  claim every method {
+    no_retirement_leaves_an_unknown_entry(old @network.devices, @network.devices)
+  }
   // No method removes the entry that tells an open replacement to forward.
   claim every method {
     keeps_awaited_entries(old @network.devices, @network.devices, old @plans)
@@ -363,7 +371,7 @@ pub fn Register.confirm(edit self, id: PlanId, step: Step, now: Moment) {
   // Nor does one leave settings that another in service still has as an unknown entry.
   claim every at, was in old @network.devices {
     @network.devices[at].profile.settings == was.profile.settings
-      or has_no_caller(@network.devices, at, was.profile.settings)
+      or has_no_unknown_entry_for(@network.devices, at, was.profile.settings)
   }
 
   plan = @plans.get(id) else fail Refusal.not_open
@@ -374,8 +382,8 @@ pub fn Register.confirm(edit self, id: PlanId, step: Step, now: Moment) {
 
   if not is_ready(step, remaining_steps(@network.devices, plan)) { fail Refusal.not_ready }
   if step.obstacle(@network.devices) is some(other) { fail Refusal.address_taken(other) }
-  callers = step.callers(@network.devices)
-  if not callers.is_empty() { fail Refusal.still_called(step.device, callers) }
+  owners = step.unknown_entry_owners(@network.devices)
+  if not owners.is_empty() { fail Refusal.unknown_entries(step.device, owners) }
 
   spec before = @network.devices
   proof due_entry_is_harmless(before, plan, step)

@@ -88,7 +88,7 @@ test "a retirement that rules 3 and 9 both forbid is refused for 3 by hand, and 
   expect register.record(retirement) fails Refusal.only_path(_)
   expect register.confirm(id, retirement, Clock.now()) fails Refusal.not_ready
   for _ in 0..2 { register.confirm_next(id) }
-  expect register.confirm(id, retirement, Clock.now()) fails Refusal.still_called(1, [0])
+  expect register.confirm(id, retirement, Clock.now()) fails Refusal.unknown_entries(1, [0])
 }
 
 test "a scanner that's connected halfway through joins the checklist" {
@@ -208,17 +208,17 @@ fn model_cut_off(take devices: List<Device>, id: DeviceId) -> Set<Feed> {
   lost
 }
 
-fn model_callers(devices: [Device], id: DeviceId) -> List<DeviceId> {
-  var callers = List<DeviceId>()
+fn model_unknown_entry_owners(devices: [Device], id: DeviceId) -> List<DeviceId> {
+  var owners = List<DeviceId>()
   for other, device in devices {
     for entry in device.unknown_entries {
       if other != id and not device.is_retired and entry == devices[id].profile.settings {
-        callers.push(other)
+        owners.push(other)
       }
     }
   }
 
-  callers
+  owners
 }
 
 type Pick = Int where 0 <= it <= 6
@@ -292,7 +292,7 @@ test "whatever happens, paths and retirements agree with a plain model" (events:
       expect is_accepted
         == (model_cut_off(devices, id).is_empty()
           and model_cut_off(model_mended(devices), id).is_empty()
-          and model_callers(devices, id).is_empty())
+          and model_unknown_entry_owners(devices, id).is_empty())
     }
   }
 }
@@ -348,8 +348,8 @@ test "a checklist's forecast is what happens when it's followed" (
   for id, plan in copy register.plans {
     // The forecast is for once any unknown entries that hold it up have been removed.
     var trial = copy register, untended = copy register
-    for caller in model_callers(register.network.devices, plan.device) {
-      trial.erase_unknown(caller, register.network.devices[plan.device].profile.settings)
+    for owner in model_unknown_entry_owners(register.network.devices, plan.device) {
+      trial.erase_unknown(owner, register.network.devices[plan.device].profile.settings)
     }
 
     _ = untended.work_through(id)

@@ -1,14 +1,17 @@
-// The rules about retiring, for a change that retires several devices and edits others.
-import ./devices { Device, DeviceId, callers_of, is_in_service }
+// What any change may retire under rules 3 and 9, even one that retires several devices and edits
+// others.
+import ./devices { Device, DeviceId, is_in_service }
 import ./feeds { Feed, cut_off, is_cut_off }
-import ./mending { could_be_route, is_stranded, stranded }
+import ./mending { could_be_route, is_stranded, stranded, strands_nothing }
+import ./network { cuts_off_nothing }
 import ./positions { positions_in }
 import ./reliance { Losses }
 import ./routes { Route, is_route }
+import ./unknown_entries { has_no_unknown_entry_for, unknown_entry_owners }
 
-// No scanner loses its archive to a retirement. If it's cut off, then it had a path whose devices
-// are all still in service.
-pub spec fn leaves_paths_standing(before: [Device], after: [Device]) -> Bool {
+// Rule 3, as every change keeps it. A scanner that's cut off had a path whose devices are all still
+// in service, so some other edit broke that. The same goes for a path that only needs mending.
+pub spec fn no_retirement_takes_an_only_path(before: [Device], after: [Device]) -> Bool {
   (every feed: Feed {
     not is_cut_off(before, after, feed) or any route: Route {
       is_route(before, route, feed.scanner, feed.image) and is_standing(after, route)
@@ -25,14 +28,38 @@ spec fn is_standing(devices: [Device], route: [DeviceId]) -> Bool {
   every id in route { is_in_service(devices, id) }
 }
 
+// Rule 3, more strictly. A change that retires a device cuts no scanner off at all. An import
+// needn't keep this, since its other rows may break a path.
+pub spec fn no_cut_off_beside_a_retirement(before: [Device], after: [Device]) -> Bool {
+  after.size >= before.size and every id in 0..before.size {
+    if is_in_service(before, id) and not is_in_service(after, id) {
+      cuts_off_nothing(before, after) and strands_nothing(before, after)
+    }
+  }
+}
+
+// Rule 9. No device that's left in service has a leaver's settings as an unknown entry.
+pub spec fn no_retirement_leaves_an_unknown_entry(before: [Device], after: [Device]) -> Bool {
+  every id, was in before {
+    was.is_retired
+      or is_in_service(after, id)
+      or has_no_unknown_entry_for(after, id, was.profile.settings)
+  }
+}
+
 fn is_leaving(before: [Device], after: [Device], id: DeviceId) -> Bool {
   is_in_service(before, id) and not is_in_service(after, id)
 }
 
-// It goes by the settings from before the change, or an edit to the leaver could hide its callers.
-pub fn callers_of_leaver(before: [Device], after: [Device], id: DeviceId) -> List<DeviceId> {
+// Those with an unknown entry for a leaver. It goes by the settings from before the change, or an
+// edit to the leaver could hide them.
+pub fn unknown_entry_owners_for_leaver(
+  before: [Device],
+  after: [Device],
+  id: DeviceId,
+) -> List<DeviceId> {
   if is_leaving(before, after, id) {
-    callers_of(after, id, before[id].profile.settings)
+    unknown_entry_owners(after, id, before[id].profile.settings)
   } else {
     []
   }
@@ -128,7 +155,7 @@ fn either_way(if_first: [Feed], if_last: [Feed], overall: [Feed]) -> List<Feed> 
 // A path that outlasts the retirements alone was there before them, and has no leaver on it.
 pub proof fn spared_paths_stand(before: [Device], after: [Device]) {
   require not retires_only_path(before, after)
-  claim leaves_paths_standing(before, after)
+  claim no_retirement_takes_an_only_path(before, after)
 
   alone = retirements_alone(before, after)
   prove every feed: Feed {

@@ -3,7 +3,7 @@
 import ./devices { Device, DeviceId, ImageType, is_free_for, is_in_service }
 import ./feeds { Feed, is_scanner, without }
 import ./mending { could_be_archived, could_be_route, could_carry, strands_nothing }
-import ./network { Step, cuts_off_nothing, is_applied, leaves_a_caller }
+import ./network { Step, cuts_off_nothing, is_applied, leaves_unknown_entry }
 import ./plans { Plan, has_none_left, is_confirmable, is_due, is_left }
 import ./replacement { has_taken_over, is_introduced }
 import ./routes { Route, can_reach_archive, carries, is_route, stores }
@@ -13,7 +13,7 @@ import ./routes { Route, can_reach_archive, carries, is_route, stores }
 pub proof fn never_gets_stuck(devices: [Device], plan: Plan) {
   require plan.state == :open and is_in_service(devices, plan.survivor())
   require every step: Step {
-    not (is_left(devices, plan, step) and leaves_a_caller(devices, step))
+    not (is_left(devices, plan, step) and leaves_unknown_entry(devices, step))
   }
 
   require match plan.goal {

@@ -10,10 +10,11 @@ import ../parts/not_found { NotFound }
 import ../parts/plan_parts { PlanCard }
 import ../parts/prompts { show_refusal }
 import ../parts/trace_list { TraceList }
-import ../rules/devices { DeviceId, Profile, callers_of }
+import ../rules/devices { DeviceId, Profile }
 import ../rules/premises { of_device }
 import ../rules/reliance { reliance_on }
 import ../rules/settings { Field }
+import ../rules/unknown_entries { unknown_entry_owners }
 import ../store
 import ../words
 
@@ -97,12 +98,12 @@ view Facts(profile: Profile) {
 
 view Dependents(id: DeviceId) {
   live reliance = reliance_on(store.devices, id)
-  live callers = callers_of(store.devices, id, store.devices[id].profile.settings)
+  live owners = unknown_entry_owners(store.devices, id, store.devices[id].profile.settings)
 
   <section class="dependents">
     <h2>"Scanners with no other path"</h2>
-    if not @callers.is_empty() {
-      <p class="danger">{words.explain_callers(store.devices, id, @callers)}</p>
+    if not @owners.is_empty() {
+      <p class="danger">{words.explain_unknown_entries(store.devices, id, @owners)}</p>
     } else if @reliance.is_empty() {
       <p class="muted">"None. Retiring this device would cut no scanner off."</p>
     }

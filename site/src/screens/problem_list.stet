@@ -5,12 +5,13 @@ import ../forms/entry_form { EntryForm }
 import ../parts/labels { DeviceLink, SettingsLine, TroubleBadge }
 import ../parts/layout { Layout }
 import ../parts/prompts { ask_if_done, show_refusal }
-import ../parts/unknown_entries { RemoveUnknownButton }
+import ../parts/remove_unknown { RemoveUnknownButton }
 import ../rules/devices { sites_of }
 import ../rules/network { Step }
 import ../rules/premises { of_link }
-import ../rules/problems { Problem, UnknownEntry, is_held_back, remedy }
+import ../rules/problems { Problem, is_held_back, remedy }
 import ../rules/register { PlanId }
+import ../rules/unknown_entries { UnknownEntry, matches_of }
 import ../store
 import ../words
 
@@ -90,6 +91,7 @@ view ProblemRow(problem: Problem) {
 
 view UnknownRow(entry: UnknownEntry) {
   device = store.devices.get(entry.device) else return
+  matches = matches_of(store.devices, entry)
 
   <li>
     <div class="subject">
@@ -97,7 +99,9 @@ view UnknownRow(entry: UnknownEntry) {
     </div>
     <div class="detail">
       <p>"{device.name()} has an entry that matched no device when it was imported."</p>
-      if words.explain_match(store.devices, entry) is some(note) { <p class="danger">{note}</p> }
+      if words.explain_matches(store.devices, entry.device, matches) is some(note) {
+        <p class="danger">{note}</p>
+      }
       <dl class="values">
         <dt>"Says"</dt>
         <dd><SettingsLine settings={entry.settings}/></dd>

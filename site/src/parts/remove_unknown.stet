@@ -1,6 +1,6 @@
 // Removes an entry that's for no known device, from its address book or from Problems.
 import ../rules/premises { of_device }
-import ../rules/problems { UnknownEntry }
+import ../rules/unknown_entries { UnknownEntry }
 import ../store
 import ./prompts { ask_if_done, show_refusal }
 

@@ -1,12 +1,13 @@
+// Unknown entries and rule 9, on each screen that shows them.
 import json
 import test_tabs { BrowserTab, css, open_tab }
-import ../helpers {
+import ./helpers {
   add_device, as_saved, changed_elsewhere, choose, confirm_all, edit_device, figures, go_to_device,
   is_announced, last_download, offer, open_saved, plan_to_move, plan_to_replace, progress,
   save_elsewhere, saved_text, sheet_errors,
 }
-import ../rules/fixtures { connected, network_of, settings_with }
-import ../rules/register { Register }
+import ./rules/fixtures { connected, network_of, settings_with }
+import ./rules/register { Register }
 
 with test_tabs
 
