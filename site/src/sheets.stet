@@ -75,13 +75,9 @@ pub fn checklist_sheet(devices: [Device], plan: Plan) -> Text {
       sheet.write_cell(devices[item.step.device].name())
       sheet.write_cell(words.instruction(devices, item.step))
       write_settings(edit sheet, item.step.settings())
-      state = words.progress_of(item)
+      state = words.progress_label(item)
       sheet.write_cell(
-        if words.explain_hold(devices, item) is some(reason) {
-          "{state}. {reason}"
-        } else {
-          "{state}"
-        }
+        if words.note_on(devices, item) is some(reason) { "{state}. {reason}" } else { "{state}" }
       )
       sheet.end_row()
     }

@@ -5,6 +5,7 @@ import ./rules/clashes { Clash, destination }
 import ./rules/connections { Fault }
 import ./rules/devices { Device, DeviceId, ImageType }
 import ./rules/feeds { Feed, by_scanner }
+import ./rules/holds { Hold }
 import ./rules/network { Step }
 import ./rules/plans { Plan }
 import ./rules/problems { Problem }
@@ -80,7 +81,18 @@ fn name_list(devices: [Device], ids: [DeviceId]) -> Text {
   locale.list(ids.map(id => "{devices[id].name()}"))
 }
 
-pub fn explain_unknown_entries(devices: [Device], id: DeviceId, owners: [DeviceId]) -> Text {
+pub fn explain_hold(devices: [Device], hold: Hold) -> Text {
+  match hold {
+    :survivor_retired(id) => explain_refusal(devices, :not_in_service(id))
+    :address_taken(id) =>
+      "{devices[id].name()} is in service at that host and port, and two devices can’t share them."
+    :unknown_entries(id, owners) => explain_unknown_entries(devices, id, owners)
+    :only_path(reliance) =>
+      explain_reliance(devices, reliance, "It’s still the only path to an archive.")
+  }
+}
+
+fn explain_unknown_entries(devices: [Device], id: DeviceId, owners: [DeviceId]) -> Text {
   have = if owners.size == 1 { "has an unknown entry" } else { "have unknown entries" }
   "{name_list(devices, owners)} {have} with exactly the settings of {devices[id].name()}. {advice_for(devices, owners)}"
 }
@@ -104,10 +116,8 @@ pub fn explain_refusal(devices: [Device], refusal: Refusal) -> Text {
   match refusal {
     :not_in_service(id) => "{devices.get(id)?.name() else "That device"} is no longer in service."
     :unknown_peer => "That device is no longer in the register."
-    :only_path(reliance) =>
-      explain_reliance(devices, reliance, "It’s still the only path to an archive.")
+    :held(hold) => explain_hold(devices, hold)
     :import_takes_only_path => "This sheet would retire the only path to an archive."
-    :unknown_entries(id, owners) => explain_unknown_entries(devices, id, owners)
     :awaits_takeover(plan) => "The checklist “{plan_title(devices, plan)}” has yet to take over this entry’s forwarding. Confirm that edit first. To stop the forwarding on purpose, untick it and save the entry."
     :changed_elsewhere => "That has been changed in another tab. Look at it again first."
     :busy(id) => "{devices[id].name()} is already in an open checklist."
@@ -116,8 +126,6 @@ pub fn explain_refusal(devices: [Device], refusal: Refusal) -> Text {
       others = name_list(devices, via)
       "{devices[from].name()} forwards to {devices[to].name()} by way of {others}. If one replaced the other, images would go round for ever."
     }
-    :address_taken(id) =>
-      "{devices[id].name()} is in service at that host and port, and two devices can’t share them."
     :address_planned(plan) => "The checklist “{plan_title(devices, plan)}” is going to that host and port, and two devices can’t share them."
     :goes_nowhere => "Those are the settings that it has now."
     :not_open => "That checklist has been closed."
@@ -182,28 +190,18 @@ pub fn explain_clash(devices: [Device], plan: Plan, clash: Clash) -> Text {
   "{rival} {destination(devices, plan).address()}, and two devices can’t share a host and port."
 }
 
-// Names the devices that are holding up a move or a retirement.
-pub fn explain_hold(devices: [Device], item: Item) -> Text? {
-  if item.progress != :on_hold { return none }
-
-  var reasons = List<Text>()
-  if item.step.obstacle(devices) is some(other) {
-    reasons.push(explain_refusal(devices, :address_taken(other)))
-  }
-
-  owners = item.step.unknown_entry_owners(devices)
-  if not owners.is_empty() {
-    reasons.push(explain_unknown_entries(devices, item.step.device, owners))
-  }
-
-  if reasons.is_empty() { none } else { reasons.join(" ") }
+// What a checklist's row says of its holds. The warning above the rows explains the other kinds.
+pub fn note_on(devices: [Device], item: Item) -> Text? {
+  :on_hold(holds) = item.progress else return none
+  named = holds.filter(hold => hold is :address_taken(_) | :unknown_entries(_, _))
+  if named.is_empty() { none } else { named.map(hold => explain_hold(devices, hold)).join(" ") }
 }
 
-pub fn progress_of(item: Item) -> Str {
+pub fn progress_label(item: Item) -> Str {
   match (item.progress, item.step.change) {
     (:confirmed(_), _) => "Confirmed"
     (:ready, _) => "To do"
-    (:on_hold, _) => "On hold"
+    (:on_hold(_), _) => "On hold"
     (:waiting, :erase_entry(_)) => "After the retirement"
     (:waiting, :retire) => "After the new entries"
     (:waiting, _) => "After the move"

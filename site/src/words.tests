@@ -1,5 +1,6 @@
 import messages
 import ./example { Sample, example_register, id_of }
+import ./rules/checklists { items_of }
 import ./rules/unknown_entries { UnknownEntry, matches_of }
 
 with Intl = messages.English {}
@@ -31,12 +32,9 @@ test "an unknown entry's note names a retired device that it matches, and never 
 test "a move that's held for two reasons gives both" {
   var devices = copy example_register().network.devices
   devices[id_of(:mri_1)].unknown_entries.add(devices[id_of(:breast_pacs)].profile.settings)
-  step = Step {
-    device: id_of(:breast_pacs),
-    change: :readdress(devices[id_of(:main_pacs)].profile.settings),
-  }
-
-  reason = explain_hold(devices, Item { step, progress: :on_hold }) else ""
+  taken = devices[id_of(:main_pacs)].profile.settings
+  plan = Plan { device: id_of(:breast_pacs), goal: :move(taken), started: Clock.now() }
+  reason = note_on(devices, items_of(devices, plan)[0]) else ""
   expect reason.starts_with("Main PACS is in service at that host and port")
     and reason.contains(" MRI 1 has an unknown entry with exactly the settings of Breast Archive.")
 }

@@ -2,10 +2,9 @@
 import widgets/dialog
 import ../parts/labels { RelianceLists }
 import ../rules/devices { DeviceId }
+import ../rules/holds { holds_on }
 import ../rules/network { Step }
 import ../rules/premises { of_device }
-import ../rules/reliance { reliance_on }
-import ../rules/unknown_entries { unknown_entry_owners }
 import ../store
 import ../words
 import ./form_parts { FormDialog }
@@ -14,12 +13,12 @@ pub view RetireDialog(id: DeviceId, on.close) {
   var premise = of_device(store.register, id)
   var refusal: Text? = none
   live name = store.devices[id].name()
-  live reliance = reliance_on(store.devices, id)
-  live owners = unknown_entry_owners(store.devices, id, store.devices[id].profile.settings)
+  live step = Step { device: id, change: :retire }
+  live holds = holds_on(store.devices, @step)
   live listings = store.devices.count(device => not device.is_retired and device.book.has(id))
 
   fn retire() {
-    store.record(Step { device: id, change: :retire }, [@premise]) catch refused {
+    store.record(@step, [@premise]) catch refused {
       @refusal = words.explain_refusal(store.devices, refused)
       return
     }
@@ -27,7 +26,7 @@ pub view RetireDialog(id: DeviceId, on.close) {
     on.close()
   }
 
-  if @reliance.is_empty() and @owners.is_empty() {
+  if @holds.is_empty() {
     <FormDialog
       title="Retire {@name}?"
       accept="Retire device"
@@ -47,14 +46,15 @@ pub view RetireDialog(id: DeviceId, on.close) {
     <dialog.Dialog class="form-dialog" aria-label="Can’t retire" on.close={on.close()}>
       <form on.submit={on.close()}>
         <h2>"{@name} can’t be retired yet"</h2>
-        if not @owners.is_empty() {
-          <p>{words.explain_unknown_entries(store.devices, id, @owners)}</p>
-        }
-        if not @reliance.is_empty() {
-          <p>
-            "It’s the only path to an archive for these images. Give them another, or replace it."
-          </p>
-          <RelianceLists reliance={@reliance}/>
+        for at, hold in @holds key at {
+          if hold is :only_path(reliance) {
+            <p>
+              "It’s the only path to an archive for these images. Give them another, or replace it."
+            </p>
+            <RelianceLists reliance={reliance}/>
+          } else {
+            <p>{words.explain_hold(store.devices, hold)}</p>
+          }
         }
         <footer><button autofocus>"Close"</button></footer>
       </form>

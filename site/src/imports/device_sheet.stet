@@ -3,7 +3,7 @@ import unicode
 import ../rules/devices { Device, DeviceId, ImageType, Kind, Profile }
 import ../rules/drafts { ProfileDraft, name_key }
 import ../rules/imports { Details, Import }
-import ../rules/retirements { unknown_entry_owners_for_leaver }
+import ../rules/retirements { unknown_entry_hold_on_leaver }
 import ../words
 import ./names { Names, shared_name_complaint }
 import ./only_paths { refused_retirements }
@@ -55,10 +55,8 @@ pub fn read_device_sheet(devices: [Device], file: [u8]) -> Import {
   }
 
   for id, row in retiring_rows {
-    owners = unknown_entry_owners_for_leaver(devices, after, id)
-    if owners.is_empty() { continue }
-    reason = words.explain_unknown_entries(devices, id, owners)
-    errors.add(row, "{devices[id].name()} can’t be retired. {reason}")
+    hold = unknown_entry_hold_on_leaver(devices, after, id) else continue
+    errors.add(row, "{devices[id].name()} can’t be retired. {words.explain_hold(devices, hold)}")
   }
 
   errors.reject_if_any()

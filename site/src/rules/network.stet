@@ -1,19 +1,18 @@
 // The recorded state of every device. Only this file can change it, so the rule about retiring a
 // device holds whichever screen asks.
 import json { Json }
-import ./devices { Device, DeviceId, Entry, Profile, is_in_service, occupant }
+import ./devices { Device, DeviceId, Entry, Profile, is_in_service }
 import ./feeds { Feed, is_cut_off, without }
+import ./holds { holds_on, leaves_unknown_entry }
 import ./imports { Import, is_imported }
 import ./mending { strands_nothing }
 import ./refusals { Refusal }
-import ./reliance { reliance_on }
 import ./retirements {
   losses_to_leavers, no_cut_off_beside_a_retirement, no_retirement_leaves_an_unknown_entry,
   no_retirement_takes_an_only_path, retires_only_path, spared_paths_stand,
-  unknown_entry_owners_for_leaver,
+  unknown_entry_hold_on_leaver,
 }
 import ./settings { Settings }
-import ./unknown_entries { has_no_unknown_entry_for, unknown_entry_owners }
 
 // Something that an engineer does at one device.
 pub type Change =
@@ -55,24 +54,6 @@ pub fn Step.carry_out(self, edit devices: List<Device>) {
     :erase_entry(peer) => _ = devices[@device].book.swap_remove(peer)
     :retire => devices[@device].is_retired = true
   }
-}
-
-// The device that's in the way of a change of settings.
-pub fn Step.obstacle(self, devices: [Device]) -> DeviceId? {
-  if @change is :readdress(settings) { occupant(devices, @device, settings) } else { none }
-}
-
-// The devices whose unknown entries would be left behind, if the step retires or moves its device.
-pub fn Step.unknown_entry_owners(self, devices: [Device]) -> List<DeviceId> {
-  if @change is :write_entry(_, _) | :erase_entry(_) { return [] }
-
-  unknown_entry_owners(devices, @device, devices[@device].profile.settings)
-}
-
-pub spec fn leaves_unknown_entry(devices: [Device], step: Step) -> Bool {
-  step.change is :readdress(_) | :retire
-    and devices.get(step.device) is some(device)
-    and not has_no_unknown_entry_for(devices, step.device, device.profile.settings)
 }
 
 pub fn Step.is_within(self, device_count: Int) -> Bool {
@@ -175,8 +156,7 @@ pub fn Network.take_in(edit self, sheet: Import) {
   after = sheet.applied_to(@devices)
   if not losses_to_leavers(@devices, after).is_empty() { fail Refusal.import_takes_only_path }
   for id in 0..@devices.size {
-    owners = unknown_entry_owners_for_leaver(@devices, after, id)
-    if not owners.is_empty() { fail Refusal.unknown_entries(id, owners) }
+    if unknown_entry_hold_on_leaver(@devices, after, id) is some(hold) { fail Refusal.held(hold) }
   }
 
   proof spared_paths_stand(@devices, after)
@@ -226,11 +206,10 @@ pub fn Network.apply(edit self, step: Step) {
   if not is_in_service(@devices, id) { fail Refusal.not_in_service(id) }
   if step.peer() == id or not step.is_within(@devices.size) { fail Refusal.unknown_peer }
 
-  if step.change == :retire {
-    reliance = reliance_on(@devices, id)
-    if not reliance.is_empty() { fail Refusal.only_path(reliance) }
-    owners = step.unknown_entry_owners(@devices)
-    if not owners.is_empty() { fail Refusal.unknown_entries(id, owners) }
+  // The register records a device's settings as they are, so only a checklist can hold a move. Of
+  // two holds on a retirement, the last is rule 3's.
+  if step.change == :retire and holds_on(@devices, step).last() is some(hold) {
+    fail Refusal.held(hold)
   }
 
   step.carry_out(edit @devices)

@@ -6,11 +6,11 @@ fn retirement(device: DeviceId) -> Step { Step { device, change: :retire } }
 
 test "a scanner's only archive or only router can't be retired" {
   var network = network_of(connected([:scanner, :router, :archive], [(0, 1), (1, 2)]))
-  expect network.apply(retirement(each(1, 2))) fails :only_path(Reliance {
+  expect network.apply(retirement(each(1, 2))) fails :held(:only_path(Reliance {
     working: both_feeds,
     to_mend: [],
     contingent: none,
-  })
+  }))
 
   expect network.devices.all(device => not device.is_retired)
 }
@@ -19,7 +19,7 @@ test "either of two archives can be retired, but not both" {
   (first, second) = each((1, 2), (2, 1))
   var network = network_of(connected([:scanner, :archive, :archive], [(0, 1), (0, 2)]))
   network.apply(retirement(first))
-  expect network.apply(retirement(second)) fails :only_path(_)
+  expect network.apply(retirement(second)) fails :held(:only_path(_))
   network.reinstate(first)
   network.apply(retirement(second))
 }
@@ -27,7 +27,7 @@ test "either of two archives can be retired, but not both" {
 test "a second path doesn't count while one of its entries is stale" {
   var network = network_of(connected([:scanner, :archive, :archive], [(0, 1), (0, 2)]))
   network.apply(Step { device: 2, change: :readdress(settings_with(999)) })
-  expect network.apply(retirement(1)) fails :only_path(_)
+  expect network.apply(retirement(1)) fails :held(:only_path(_))
 }
 
 test "a scanner can be retired, and then so can its archive" {
@@ -58,11 +58,11 @@ test "a stale entry between two routers still says which of them forwards" {
   var devices = connected([:scanner, :router, :router, :archive], [(0, 1), (1, 2), (2, 3)])
   devices[2].profile.settings = settings_with(999)
   var network = network_of(devices)
-  expect network.apply(retirement(3)) fails :only_path(Reliance {
+  expect network.apply(retirement(3)) fails :held(:only_path(Reliance {
     working: [],
     to_mend: both_feeds,
     contingent: none,
-  })
+  }))
 }
 
 test "an entry has to be about some other device, even in a saved file" {
@@ -85,6 +85,6 @@ test "only an exact unknown entry, on another device that's in service, stops a 
   for id in [2, 3] { devices[id].unknown_entries.add(real) }
 
   var network = network_of(devices)
-  expect network.apply(retirement(0)) fails :unknown_entries(0, [2, 3])
+  expect network.apply(retirement(0)) fails :held(:unknown_entries(0, [2, 3]))
   for id in [2, 3, 0] { network.apply(retirement(id)) }
 }

@@ -1,6 +1,7 @@
 // What the rest of a checklist would mean for the scanners, found by rehearsing it.
-import ./devices { Device, DeviceId, is_in_service }
+import ./devices { Device, DeviceId }
 import ./feeds { Feed, cut_off }
+import ./holds { early_holds_on, holds_on_plan }
 import ./plans { Plan, remaining_steps, stage }
 import ./reliance { Losses, Reliance, by_present_state, is_true_now, losses_without, reliance_on }
 
@@ -18,7 +19,7 @@ pub type Outlook =
 pub fn outlook(devices: [Device], plan: Plan) -> Outlook {
   claim if result is :blocked(reliance) { is_true_now(devices, reliance) }
 
-  if not is_in_service(devices, plan.survivor()) { return :survivor_retired }
+  if not holds_on_plan(devices, plan).is_empty() { return :survivor_retired }
 
   steps = remaining_steps(devices, plan).sorted_by(step => stage(step.change))
   if steps.is_empty() { return :done }
@@ -39,11 +40,8 @@ pub fn outlook(devices: [Device], plan: Plan) -> Outlook {
   restored = cut_off(trial, devices)
   if not restored.is_empty() { return :will_restore(restored) }
 
-  if steps.all(step => step.unknown_entry_owners(devices).is_empty()) {
-    :smooth
-  } else {
-    :held_by_unknown_entry
-  }
+  holds = steps.flat_map(step => early_holds_on(devices, step))
+  if holds.any(hold => hold is :unknown_entries(_, _)) { :held_by_unknown_entry } else { :smooth }
 }
 
 // The rehearsal's earlier steps may have opened a path that isn't there yet.

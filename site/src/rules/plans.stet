@@ -4,7 +4,8 @@ import json { Json }
 import ./connections { is_forwarding }
 import ./devices { Device, DeviceId, Entry, is_free_for, is_in_service }
 import ./handover { is_harmless }
-import ./network { Change, Step, can_spare, is_applied, leaves_unknown_entry }
+import ./holds { leaves_unknown_entry }
+import ./network { Change, Step, can_spare, is_applied }
 import ./replacement {
   is_replaced, is_replacement_step, replacement_step_leaves_the_rest, replacement_steps,
 }

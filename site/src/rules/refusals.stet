@@ -1,16 +1,14 @@
 // Every reason for which the register refuses a change.
 import ./devices { DeviceId }
+import ./holds { Hold }
 import ./loops { Way }
 import ./plans { Plan }
-import ./reliance { Reliance }
 
 pub type Refusal =
   | not_in_service(DeviceId)
   | unknown_peer
-  | only_path(Reliance)
+  | held(Hold)
   | import_takes_only_path
-  | unknown_entries(DeviceId, by: List<DeviceId>)
-  | address_taken(DeviceId)
   | awaits_takeover(Plan)
   | changed_elsewhere
   // The rest are about starting a checklist, or going on with one.

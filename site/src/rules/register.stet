@@ -3,6 +3,7 @@ import json { Json }
 import ./connections { is_forwarding }
 import ./devices { Device, DeviceId, Profile, is_free_for, is_in_service, occupant }
 import ./handover { harmless_step_cuts_off_nothing, is_harmless }
+import ./holds { early_holds_on, holds_on_plan }
 import ./imports { Import, is_imported }
 import ./loops { detour, has_detour }
 import ./network {
@@ -326,7 +327,7 @@ fn objection_to(plan: Plan, devices: [Device], plans: [Plan]) -> Refusal? {
   }
 
   settings = if plan.goal is :move(new) { new } else { survivor.settings }
-  Refusal.address_taken(try occupant(devices, plan.survivor(), settings))
+  Refusal.held(:address_taken(try occupant(devices, plan.survivor(), settings)))
 }
 
 // Records that one step of a checklist has been carried out. Only now does it count.
@@ -376,14 +377,11 @@ pub fn Register.confirm(edit self, id: PlanId, step: Step, now: Moment) {
 
   plan = @plans.get(id) else fail Refusal.not_open
   if plan.state != :open { fail Refusal.not_open }
-  if not is_in_service(@network.devices, plan.survivor()) {
-    fail Refusal.not_in_service(plan.survivor())
-  }
-
+  if holds_on_plan(@network.devices, plan).first() is some(hold) { fail Refusal.held(hold) }
   if not is_ready(step, remaining_steps(@network.devices, plan)) { fail Refusal.not_ready }
-  if step.obstacle(@network.devices) is some(other) { fail Refusal.address_taken(other) }
-  owners = step.unknown_entry_owners(@network.devices)
-  if not owners.is_empty() { fail Refusal.unknown_entries(step.device, owners) }
+
+  // `Network.apply` asks rule 3, which is too slow to ask twice.
+  if early_holds_on(@network.devices, step).first() is some(hold) { fail Refusal.held(hold) }
 
   spec before = @network.devices
   proof due_entry_is_harmless(before, plan, step)

@@ -71,11 +71,11 @@ test "the old archive stays while its successor lacks an image type" {
   register.revise(4, Profile { ..register.network.devices[4].profile, image_types: [:ct] })
   id = register.start_plan(3, :replace(4), Clock.now())
   for _ in 0..4 { register.confirm_next(id) }
-  expect register.confirm_next(id) fails Refusal.only_path(Reliance {
+  expect register.confirm_next(id) fails Refusal.held(:only_path(Reliance {
     working: [Feed { scanner: 0, image: :mr }, Feed { scanner: 1, image: :mr }],
     to_mend: [],
     contingent: none,
-  })
+  }))
 }
 
 test "a retirement that rules 3 and 9 both forbid is refused for 3 by hand, and 9 on a checklist" {
@@ -85,10 +85,10 @@ test "a retirement that rules 3 and 9 both forbid is refused for 3 by hand, and 
   var register = register_of(devices)
   id = register.start_plan(1, :replace(2), Clock.now())
   retirement = Step { device: 1, change: :retire }
-  expect register.record(retirement) fails Refusal.only_path(_)
+  expect register.record(retirement) fails Refusal.held(:only_path(_))
   expect register.confirm(id, retirement, Clock.now()) fails Refusal.not_ready
   for _ in 0..2 { register.confirm_next(id) }
-  expect register.confirm(id, retirement, Clock.now()) fails Refusal.unknown_entries(1, [0])
+  expect register.confirm(id, retirement, Clock.now()) fails Refusal.held(:unknown_entries(1, [0]))
 }
 
 test "a scanner that's connected halfway through joins the checklist" {
@@ -119,7 +119,9 @@ test "a plan stops while its successor is retired" {
   var register = hospital()
   id = register.start_plan(3, :replace(4), Clock.now())
   register.record(Step { device: 4, change: :retire })
-  expect register.confirm(id, register.steps(id)[1], Clock.now()) fails Refusal.not_in_service(4)
+  expect register.confirm(id, register.steps(id)[1], Clock.now()) fails Refusal.held(
+    :survivor_retired(4)
+  )
 }
 
 test "a move that never took place isn't finished, though its device is retired and unlisted" {
@@ -147,11 +149,10 @@ test "a register reads back as it was saved" {
 test "a plan has to end at a new address that's free" {
   var register = hospital()
   expect register.start_plan(3, :move(settings_with(103)), Clock.now()) fails Refusal.goes_nowhere
-  expect register.start_plan(3, :move(settings_with(100)), Clock.now()) fails Refusal.address_taken(
-    0
-  )
+  taken = settings_with(100)
+  expect register.start_plan(3, :move(taken), Clock.now()) fails Refusal.held(:address_taken(0))
   register.record(Step { device: 4, change: :readdress(settings_with(103)) })
-  expect register.start_plan(3, :replace(4), Clock.now()) fails Refusal.address_taken(3)
+  expect register.start_plan(3, :replace(4), Clock.now()) fails Refusal.held(:address_taken(3))
 }
 
 // A slow, plain reading of SPEC.md, which shares no code with the rules.
@@ -366,7 +367,7 @@ test "a checklist's forecast is what happens when it's followed" (
       :held_by_unknown_entry =>
         expect is_finished and lost.is_empty() and gained.is_empty() and is_held
       :survivor_retired => expect register.network.devices[plan.survivor()].is_retired
-      :blocked(reliance) => expect trial.confirm_next(id) fails Refusal.only_path(reliance)
+      :blocked(reliance) => expect trial.confirm_next(id) fails Refusal.held(:only_path(reliance))
       :will_interrupt(feeds) => expect is_finished and lost == Set.of(feeds)
       :will_restore(feeds) => expect is_finished and lost.is_empty() and gained == Set.of(feeds)
     }

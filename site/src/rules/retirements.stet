@@ -2,12 +2,13 @@
 // others.
 import ./devices { Device, DeviceId, is_in_service }
 import ./feeds { Feed, cut_off, is_cut_off }
+import ./holds { Hold, unknown_entry_hold }
 import ./mending { could_be_route, is_stranded, stranded, strands_nothing }
 import ./network { cuts_off_nothing }
 import ./positions { positions_in }
 import ./reliance { Losses }
 import ./routes { Route, is_route }
-import ./unknown_entries { has_no_unknown_entry_for, unknown_entry_owners }
+import ./unknown_entries { has_no_unknown_entry_for }
 
 // Rule 3, as every change keeps it. A scanner that's cut off had a path whose devices are all still
 // in service, so some other edit broke that. The same goes for a path that only needs mending.
@@ -51,18 +52,11 @@ fn is_leaving(before: [Device], after: [Device], id: DeviceId) -> Bool {
   is_in_service(before, id) and not is_in_service(after, id)
 }
 
-// Those with an unknown entry for a leaver. It goes by the settings from before the change, or an
-// edit to the leaver could hide them.
-pub fn unknown_entry_owners_for_leaver(
-  before: [Device],
-  after: [Device],
-  id: DeviceId,
-) -> List<DeviceId> {
-  if is_leaving(before, after, id) {
-    unknown_entry_owners(after, id, before[id].profile.settings)
-  } else {
-    []
-  }
+// It goes by the settings from before the change, or an edit to the leaver could get round rule 9.
+pub fn unknown_entry_hold_on_leaver(before: [Device], after: [Device], id: DeviceId) -> Hold? {
+  if not is_leaving(before, after, id) { return none }
+
+  unknown_entry_hold(after, id, before[id].profile.settings)
 }
 
 // The devices as they'd be if the change did nothing but its retirements.

@@ -2,8 +2,9 @@
 // runs.
 import ./devices { Device, DeviceId, ImageType, is_free_for, is_in_service }
 import ./feeds { Feed, is_scanner, without }
+import ./holds { leaves_unknown_entry }
 import ./mending { could_be_archived, could_be_route, could_carry, strands_nothing }
-import ./network { Step, cuts_off_nothing, is_applied, leaves_unknown_entry }
+import ./network { Step, cuts_off_nothing, is_applied }
 import ./plans { Plan, has_none_left, is_confirmable, is_due, is_left }
 import ./replacement { has_taken_over, is_introduced }
 import ./routes { Route, can_reach_archive, carries, is_route, stores }

@@ -83,13 +83,13 @@ view ItemRow(id: PlanId, item: Item) {
 
   <li
     class.confirmed={item.is_confirmed()}
-    class.waiting={item.progress is :waiting | :on_hold}
+    class.waiting={item.progress is :waiting | :on_hold(_)}
     tabindex="-1"
   >
     <div class="subject"><DeviceLink id={step.device}/></div>
     <div class="detail">
       <p>{words.instruction(store.devices, step)}</p>
-      if words.explain_hold(store.devices, item) is some(reason) { <p class="danger">{reason}</p> }
+      if words.note_on(store.devices, item) is some(reason) { <p class="danger">{reason}</p> }
       if step.settings() is some(settings) {
         <dl class="values">
           if not item.is_confirmed() and step.replaced_settings(store.devices) is some(present) {
@@ -106,7 +106,7 @@ view ItemRow(id: PlanId, item: Item) {
         :confirmed(at) => <span class="success">
           <Icon name={icons.circle_check}/>{locale.date_time(at)}
         </span>
-        :waiting | :on_hold => <span class="muted">{words.progress_of(item)}</span>
+        :waiting | :on_hold(_) => <span class="muted">{words.progress_label(item)}</span>
         // The page may shift under a double click, whose second half mustn't confirm another edit.
         :ready => <button
           class="no-print"

@@ -11,10 +11,10 @@ import ../parts/plan_parts { PlanCard }
 import ../parts/prompts { show_refusal }
 import ../parts/trace_list { TraceList }
 import ../rules/devices { DeviceId, Profile }
+import ../rules/holds { holds_on }
+import ../rules/network { Step }
 import ../rules/premises { of_device }
-import ../rules/reliance { reliance_on }
 import ../rules/settings { Field }
-import ../rules/unknown_entries { unknown_entry_owners }
 import ../store
 import ../words
 
@@ -97,21 +97,22 @@ view Facts(profile: Profile) {
 }
 
 view Dependents(id: DeviceId) {
-  live reliance = reliance_on(store.devices, id)
-  live owners = unknown_entry_owners(store.devices, id, store.devices[id].profile.settings)
+  live holds = holds_on(store.devices, Step { device: id, change: :retire })
 
   <section class="dependents">
     <h2>"Scanners with no other path"</h2>
-    if not @owners.is_empty() {
-      <p class="danger">{words.explain_unknown_entries(store.devices, id, @owners)}</p>
-    } else if @reliance.is_empty() {
+    if @holds.is_empty() {
       <p class="muted">"None. Retiring this device would cut no scanner off."</p>
     }
-    if not @reliance.is_empty() {
-      <p class="muted">
-        "These images can reach an archive only through this device, so it can’t be retired."
-      </p>
-      <RelianceLists reliance={@reliance}/>
+    for at, hold in @holds key at {
+      if hold is :only_path(reliance) {
+        <p class="muted">
+          "These images can reach an archive only through this device, so it can’t be retired."
+        </p>
+        <RelianceLists reliance={reliance}/>
+      } else {
+        <p class="danger">{words.explain_hold(store.devices, hold)}</p>
+      }
     }
   </section>
 }
