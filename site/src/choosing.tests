@@ -4,8 +4,8 @@ import test_tabs { css, open_tab }
 import ./example { example_register, id_of }
 import ./helpers { offer, open_saved, restore, sheet_errors }
 import ./rules/devices { Device, Entry, Kind }
-import ./rules/drafts { name_key }
 import ./rules/fixtures { network_of, unconnected }
+import ./rules/names { name_key }
 import ./rules/register { Register }
 
 with test_tabs

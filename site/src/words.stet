@@ -57,7 +57,7 @@ fn feed_names(devices: [Device], feeds: [Feed]) -> List<Text> {
 }
 
 // Goes on from `text`, which says that a path would be lost.
-pub fn explain_reliance(devices: [Device], reliance: Reliance, take text: Text) -> Text {
+fn explain_reliance(devices: [Device], reliance: Reliance, take text: Text) -> Text {
   for (state, feeds) in [("works now", reliance.working), ("needs mending", reliance.to_mend)] {
     if not feeds.is_empty() {
       text.add(" That path {state} for {locale.list(feed_names(devices, feeds))}.")
@@ -90,6 +90,14 @@ pub fn explain_hold(devices: [Device], hold: Hold) -> Text {
     :only_path(reliance) =>
       explain_reliance(devices, reliance, "It’s still the only path to an archive.")
   }
+}
+
+// The error in a sheet's row whose retirement is held.
+pub fn explain_retiring_row(devices: [Device], id: DeviceId, hold: Hold) -> Text {
+  start = "{devices[id].name()} can’t be retired."
+  :only_path(reliance) = hold else return "{start} {explain_hold(devices, hold)}"
+  text = "{start} It’s on a path to an archive, and this sheet would leave no other."
+  explain_reliance(devices, reliance, text)
 }
 
 fn explain_unknown_entries(devices: [Device], id: DeviceId, owners: [DeviceId]) -> Text {

@@ -4,7 +4,7 @@ import widgets/combobox { Combobox }
 import ../parts/labels { SettingsLine }
 import ../rules/devices { DeviceId, Entry }
 import ../rules/drafts { SettingsDraft }
-import ../rules/finding { devices_named }
+import ../rules/names { Names }
 import ../rules/network { Change, Step }
 import ../rules/positions { positions_in }
 import ../rules/premises { Premise, of_link }
@@ -108,7 +108,8 @@ view PeerField(owner: DeviceId, is_missing: Bool, on.choose: DeviceId?) {
   var text = ""
   live unlisted =
     positions_in(store.devices).filter(id => id != owner and not store.devices[owner].book.has(id))
-  live named = devices_named(store.devices, @text).first()
+  live names = Names(store.devices)
+  live named = @names.find(@text).first()
   live exact = @unlisted.first_where(id => @named == id)
   live matches = @unlisted
     .filter(id => @exact == id or text_search.contains(store.devices[id].name(), @text))

@@ -2,11 +2,11 @@
 import ../rules/devices { Device, DeviceId, Entry }
 import ../rules/imports { Book, Import }
 import ../rules/matching { best_matches }
+import ../rules/names { Names }
 import ../rules/register { Register }
 import ../rules/settings { Settings }
 import ../words
-import ./names { Names, shared_name_complaint }
-import ./rows { Column, Errors, Row, read_rows }
+import ./rows { Column, Errors, Row, read_rows, shared_name_complaint }
 
 pub const book_columns: List<Column> = [:device, :peer, :ae_title, :host, :port, :forwards]
 
@@ -47,9 +47,9 @@ pub fn read_book_sheet(register: Register, file: [u8]) -> Import {
 
 fn read_name(row: Row, column: Column, names: Names, edit errors: Errors) -> DeviceId? {
   match names.find(row.cell(column)) {
-    :one(id) => return id
-    :nobody => errors.check(row, column, "No device in the register has that name.")
-    :several => errors.check(row, column, shared_name_complaint)
+    [id] => return id
+    [] => errors.check(row, column, "No device in the register has that name.")
+    else => errors.check(row, column, shared_name_complaint)
   }
 
   none

@@ -1,78 +1,107 @@
 // Reads a Devices sheet, in which a row updates the device with that name or else adds one.
 import unicode
 import ../rules/devices { Device, DeviceId, ImageType, Kind, Profile }
-import ../rules/drafts { ProfileDraft, name_key }
+import ../rules/drafts { ProfileDraft }
 import ../rules/imports { Details, Import }
+import ../rules/names { Names, Sites, name_key }
 import ../rules/retirements { unknown_entry_hold_on_leaver }
 import ../words
-import ./names { Names, shared_name_complaint }
 import ./only_paths { refused_retirements }
-import ./rows { Column, Errors, Row, read_rows }
+import ./rows { Column, Errors, Row, read_rows, shared_name_complaint }
 
 pub const device_columns: List<Column> = [
   :site, :device, :kind, :ae_title, :host, :port, :image_types, :state, :notes,
 ]
 
+// One row, as far as it could be read. `id` is none for a new device.
+data Line { row: Row, id: DeviceId?, profile: Profile?, is_retired: Bool? }
+
 pub fn read_device_sheet(devices: [Device], file: [u8]) -> Import {
-  names = Names(devices)
-  var errors = Errors(), sheet = Import {}, sites = Map<Text, Text>(), seen = Map<Text, Int>()
-  var retiring_rows = Map<DeviceId, Int>()
-  for device in devices { _ = spelling_of(device.profile.site, edit sites) }
-
-  for row in read_rows(file, device_columns, edit errors) {
-    name = row.cell(:device)
-    first_row = copy seen.get_or_insert(name_key(name), row.number)
-    if first_row != row.number and not name_key(name).is_empty() {
-      errors.add(row.number, "{name} is already in row {first_row}.")
-    }
-
-    typed = read_profile(row, edit sites, edit errors)
-    is_retired = read_state(row, edit errors)
-    match names.find(name) {
-      :nobody => if typed is some(profile) {
-        sheet.newcomers.push(Details { profile, is_retired: is_retired else false })
-      }
-      :several => errors.check(row, :device, shared_name_complaint)
-      :one(id) => {
-        device = devices[id]
-        if is_retired is some(state) { sheet.is_retired[id] = state }
-        if is_retired == true { retiring_rows[id] = row.number }
-
-        profile = updated(device.profile, typed else continue, row)
-        if not device.is_retired or is_retired == false {
-          sheet.profiles[id] = profile
-        } else if profile != device.profile {
-          errors.add(row.number, "{device.name()} is retired, so nothing about it can be changed.")
-        }
-      }
-    }
-  }
-
-  after = sheet.applied_to(devices)
-  for id, reliance in refused_retirements(devices, after) {
-    refusal = "{devices[id].name()} can’t be retired. It’s on a path to an archive, and this sheet would leave no other."
-    errors.add(retiring_rows[id], words.explain_reliance(after, reliance, refusal))
-  }
-
-  for id, row in retiring_rows {
-    hold = unknown_entry_hold_on_leaver(devices, after, id) else continue
-    errors.add(row, "{devices[id].name()} can’t be retired. {words.explain_hold(devices, hold)}")
-  }
-
+  var errors = Errors()
+  lines = read_lines(devices, file, edit errors)
+  sheet = import_of(devices, lines, edit errors)
+  check_retirements(devices, sheet, lines, edit errors)
   errors.reject_if_any()
   sheet
 }
 
-// A site keeps the first spelling that's met, so that one site can't split in two.
-fn spelling_of(site: Str, edit sites: Map<Text, Text>) -> Text {
-  sites.get_or_insert(name_key(site), site)
+// It leaves out a row that could be about either of two devices.
+fn read_lines(devices: [Device], file: [u8], edit errors: Errors) -> List<Line> {
+  names = Names(devices)
+  var lines = List<Line>(), sites = Sites(devices), first_rows = Map<Text, Int>()
+  for row in take read_rows(file, device_columns, edit errors) {
+    check_repeated(row, edit first_rows, edit errors)
+    profile = read_profile(row, edit sites, edit errors)
+    is_retired = read_state(row, edit errors)
+    named = names.find(row.cell(:device))
+    if named.size > 1 {
+      errors.check(row, :device, shared_name_complaint)
+    } else {
+      lines.push(Line { row, id: named.first(), profile, is_retired })
+    }
+  }
+
+  lines
+}
+
+fn check_repeated(row: Row, edit first_rows: Map<Text, Int>, edit errors: Errors) {
+  name = row.cell(:device)
+  key = name_key(name)
+  first_row = copy first_rows.get_or_insert(key, row.number)
+  if first_row != row.number and not key.is_empty() {
+    errors.add(row.number, "{name} is already in row {first_row}.")
+  }
+}
+
+// A row with a bad value still gives its State, so that the retirements can be judged beside it.
+fn import_of(devices: [Device], lines: [Line], edit errors: Errors) -> Import {
+  var sheet = Import {}
+  for line in lines {
+    if line.id is some(id) and line.is_retired is some(state) { sheet.is_retired[id] = state }
+
+    typed = line.profile else continue
+    id = line.id else {
+      sheet.newcomers.push(Details { profile: typed, is_retired: line.is_retired else false })
+      continue
+    }
+
+    device = devices[id]
+    profile = updated(device.profile, typed, line.row)
+    if not device.is_retired or line.is_retired == false {
+      sheet.profiles[id] = profile
+    } else if profile != device.profile {
+      errors.add(line.row.number, "{device.name()} is retired, so nothing about it can be changed.")
+    }
+  }
+
+  sheet
+}
+
+// Rules 3 and 9 each give an error of their own, in the row of the device that can't be retired.
+fn check_retirements(devices: [Device], sheet: Import, lines: [Line], edit errors: Errors) {
+  var rows = Map<DeviceId, Int>()
+  for line in lines {
+    if line.id is some(id) and line.is_retired == true { rows[id] = line.row.number }
+  }
+
+  after = sheet.applied_to(devices)
+  refused = refused_retirements(devices, after)
+  for id, row in rows {
+    if refused.get(id) is some(reliance) {
+      errors.add(row, words.explain_retiring_row(after, id, :only_path(reliance)))
+    }
+
+    if unknown_entry_hold_on_leaver(devices, after, id) is some(hold) {
+      errors.add(row, words.explain_retiring_row(after, id, hold))
+    }
+  }
 }
 
 // The row as the form would read it, if it had been typed into an empty register.
-fn read_profile(row: Row, edit sites: Map<Text, Text>, edit errors: Errors) -> Profile? {
+fn read_profile(row: Row, edit sites: Sites, edit errors: Errors) -> Profile? {
   var draft = ProfileDraft {
     name: row.cell(:device),
-    site: spelling_of(row.cell(:site), edit sites),
+    site: sites.spelling_of(row.cell(:site)),
     settings: row.settings(),
     notes: as_typed(row.cell(:notes)),
   }

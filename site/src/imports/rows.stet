@@ -1,7 +1,8 @@
 // Reads the rows of a sheet as Excel saves it, and finds their cells by heading.
 import csv
 import unicode
-import ../rules/drafts { SettingsDraft, name_key }
+import ../rules/drafts { SettingsDraft }
+import ../rules/names { name_key }
 import ../rules/positions { positions_in }
 
 pub table Column | heading: Str  | is_optional: Bool {
@@ -17,6 +18,8 @@ pub table Column | heading: Str  | is_optional: Bool {
   notes          | "Notes"       | true
   forwards       | "Forwards"    | true
 }
+
+pub const shared_name_complaint = "More than one device has that name, so rename one first."
 
 // `row` is the number that a spreadsheet shows beside it.
 pub data RowError { row: Int, reason: Text }

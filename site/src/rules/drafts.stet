@@ -1,6 +1,7 @@
 // What someone has typed into a form, and what's wrong with it.
 import unicode
 import ./devices { Device, DeviceId, ImageType, ImageTypes, Kind, Profile }
+import ./names { Names, Sites, name_key }
 import ./settings { Field, Settings, read_ae_title, read_host, read_port }
 
 pub data SettingsDraft { ae_title: Text = "", host: Text = "", port: Text = "104" }
@@ -56,13 +57,9 @@ pub fn ProfileDraft.set_handles(edit self, image: ImageType, handles: Bool) {
 // by name, so no two may share one.
 pub fn ProfileDraft.name_complaint(self, devices: [Device], id: DeviceId?) -> Text? {
   if name_key(@name).is_empty() { return "Give the device a name." }
-  for other, device in devices {
-    if id != other and is_same_name(device.name(), @name) {
-      return "There’s already a device called {device.name()}."
-    }
-  }
 
-  none
+  namesake = try Names(devices).find(@name).filter(other => id != other).min()
+  "There’s already a device called {devices[namesake].name()}."
 }
 
 pub fn ProfileDraft.site_complaint(self) -> Text? {
@@ -72,33 +69,13 @@ pub fn ProfileDraft.site_complaint(self) -> Text? {
 pub fn ProfileDraft.read(self, devices: [Device], id: DeviceId?) -> Profile? {
   if @name_complaint(devices, id) is not none or @site_complaint() is not none { return none }
 
+  var sites = Sites(devices, edited: id)
   Profile {
     name: unicode.trim(@name),
-    site: spelling_of(@site, devices, id),
+    site: sites.spelling_of(@site),
     kind: @kind,
     settings: try @settings.read(),
     image_types: try ImageTypes.of(@image_types),
     notes: unicode.trim(@notes),
   }
-}
-
-// A site takes the spelling that another device has for it, so that one site can't split in two.
-fn spelling_of(site: Str, devices: [Device], id: DeviceId?) -> Text {
-  for other, device in devices {
-    if id != other and is_same_name(device.profile.site, site) { return device.profile.site }
-  }
-
-  unicode.trim(site)
-}
-
-fn is_same_name(a: Str, b: Str) -> Bool { name_key(a) == name_key(b) }
-
-// A browser draws a run of spaces as one, and some characters not at all.
-pub fn name_key(name: Str) -> Text {
-  var visible = ""
-  for char in name.chars {
-    if not unicode.is_default_ignorable(char) { visible.push_char(char) }
-  }
-
-  unicode.name_key(unicode.words(visible).join(" ").replace("’", "'"))
 }

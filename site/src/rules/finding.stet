@@ -1,17 +1,9 @@
 // Finds the devices that someone means by what they've typed, so that Enter chooses the right one.
 import text_search
 import ./devices { Device, DeviceId }
-import ./drafts { name_key }
+import ./names { Names, name_key }
 import ./positions { positions_in }
 import ./settings { Host, Port, read_ae_title, read_host, read_port }
-
-// A hand-edited backup can have a name twice, and then one that's spelled as typed comes first.
-pub fn devices_named(devices: [Device], typed: Str) -> List<DeviceId> {
-  key = name_key(typed)
-  positions_in(devices)
-    .filter(id => name_key(devices[id].name()) == key)
-    .sorted_by(id => devices[id].name() != typed)
-}
 
 pub fn label_of(device: Device) -> Text { "{device.name()} · {device.profile.settings.summary()}" }
 
@@ -25,7 +17,7 @@ pub fn find_devices(devices: [Device], typed: Str) -> List<DeviceId> {
   })
 
   partial = ids.filter(id => text_search.contains(label_of(devices[id]), typed))
-  Set.of(devices_named(devices, typed) + exact + partial).keys()
+  Set.of(Names(devices).find(typed) + exact + partial).keys()
 }
 
 // Reads a host and a port, as in 010.000.000.005:104 or [fd00::5]:104.
