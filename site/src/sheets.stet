@@ -1,5 +1,6 @@
 // The inventory, the address books and the checklists as spreadsheets.
 import csv
+import ./columns { Column, book_columns, checklist_columns, device_columns }
 import ./rules/checklists { checklist_of }
 import ./rules/devices { Device, DeviceId }
 import ./rules/plans { Plan }
@@ -9,14 +10,16 @@ import ./words
 // Excel needs this to read a file as UTF-8.
 const byte_order_mark = "\u{feff}"
 
-// The columns up to the AE title. A spreadsheet would otherwise show one such as 007 as 7.
-const first_columns: List<csv.ColumnFormat> = [:words, :words, :words, :words]
+// The columns up to the AE title are marked as words, or a spreadsheet would show 007 as 7.
+fn sheet_with(columns: [Column]) -> csv.Writer {
+  ae_title = columns.find(:ae_title) else panic("every sheet has settings")
+  var sheet = csv.Writer.for_people(',', columns: List.filled(ae_title + 1, csv.ColumnFormat.words))
+  sheet.write_row(columns.map(column => column.heading))
+  sheet
+}
 
 pub fn inventory_sheet(devices: [Device]) -> Text {
-  var sheet = csv.Writer.for_people(',', columns: first_columns)
-  sheet.write_row([
-    "Site", "Device", "Kind", "AE title", "Host", "Port", "Image types", "State", "Notes",
-  ])
+  var sheet = sheet_with(device_columns)
   for device in devices {
     profile = device.profile
     state = words.state_of(device.is_retired)
@@ -33,8 +36,7 @@ pub fn inventory_sheet(devices: [Device]) -> Text {
 }
 
 pub fn address_book_sheet(devices: [Device]) -> Text {
-  var sheet = csv.Writer.for_people(',', columns: [:words, :words, :words])
-  sheet.write_row(["Device", "For", "AE title", "Host", "Port", "Forwards"])
+  var sheet = sheet_with(book_columns)
   for device in devices {
     if device.is_retired { continue }
     for peer, entry in device.book {
@@ -67,8 +69,7 @@ fn write_entry(edit sheet: csv.Writer, owner: Device, peer: Str, settings: Setti
 }
 
 pub fn checklist_sheet(devices: [Device], plan: Plan) -> Text {
-  var sheet = csv.Writer.for_people(',', columns: first_columns)
-  sheet.write_row(["Site", "Device", "Edit", "AE title", "Host", "Port", "State"])
+  var sheet = sheet_with(checklist_columns)
   for group in checklist_of(devices, plan) {
     for item in group.items {
       sheet.write_cell(group.site)

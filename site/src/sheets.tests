@@ -12,6 +12,13 @@ test "a sheet starts with the mark by which Excel knows UTF-8" {
   for sheet in sheets_with("CT1") { expect sheet.starts_with("\u{feff}Site,Device,") }
 }
 
+test "the devices and a checklist are downloaded under their own headings" {
+  expect sheets_with("CT1").map(sheet => Text(sheet.lines()[0])) == [
+    "Site,Device,Kind,AE title,Host,Port,Image types,State,Notes",
+    "Site,Device,Edit,AE title,Host,Port,State",
+  ]
+}
+
 test "an AE title that a spreadsheet would turn into a number or a date is marked as text" {
   title = each("007", "1E5", "3-4")
   for sheet in sheets_with(title) { expect sheet.contains("'{title}") }

@@ -1,4 +1,5 @@
 // Reads an Address books sheet, in which a device's rows replace its whole book.
+import ../columns { Column, book_columns }
 import ../rules/devices { Device, DeviceId, Entry }
 import ../rules/imports { Book, Import }
 import ../rules/matching { best_matches }
@@ -6,9 +7,7 @@ import ../rules/names { Names }
 import ../rules/register { Register }
 import ../rules/settings { Settings }
 import ../words
-import ./rows { Column, Errors, Row, read_rows, shared_name_complaint }
-
-pub const book_columns: List<Column> = [:device, :peer, :ae_title, :host, :port, :forwards]
+import ./rows { Errors, Row, read_rows, shared_name_complaint }
 
 // Who an entry is for. A row that's `misnamed` or `unclear` has had its error, and one that's
 // `unclear` might be for anyone.

@@ -1,5 +1,6 @@
 // Reads a Devices sheet, in which a row updates the device with that name or else adds one.
 import unicode
+import ../columns { device_columns }
 import ../rules/devices { Device, DeviceId, ImageType, Kind, Profile }
 import ../rules/drafts { ProfileDraft }
 import ../rules/imports { Details, Import }
@@ -7,11 +8,7 @@ import ../rules/names { Names, Sites, name_key }
 import ../rules/retirements { unknown_entry_hold_on_leaver }
 import ../words
 import ./only_paths { refused_retirements }
-import ./rows { Column, Errors, Row, read_rows, shared_name_complaint }
-
-pub const device_columns: List<Column> = [
-  :site, :device, :kind, :ae_title, :host, :port, :image_types, :state, :notes,
-]
+import ./rows { Errors, Row, read_rows, shared_name_complaint }
 
 // One row, as far as it could be read. `id` is none for a new device.
 data Line { row: Row, id: DeviceId?, profile: Profile?, is_retired: Bool? }

@@ -2,13 +2,14 @@
 import locale
 import uploads
 import widgets/dialog
+import ../columns { Column, book_columns, device_columns }
 import ../rules/previews { Preview }
 import ../rules/register { Register }
 import ../store
-import ./book_sheet { book_columns, read_book_sheet }
-import ./device_sheet { device_columns, read_device_sheet }
+import ./book_sheet { read_book_sheet }
+import ./device_sheet { read_device_sheet }
 import ./preview_panel { PreviewPanel }
-import ./rows { Column, RowError }
+import ./rows { RowError }
 
 pub table SheetKind | noun: Str       | effect: Str {
   devices           | "devices"       | "A row updates the device with that name, or else adds one."

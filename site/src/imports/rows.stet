@@ -1,23 +1,10 @@
 // Reads the rows of a sheet as Excel saves it, and finds their cells by heading.
 import csv
 import unicode
+import ../columns { Column }
 import ../rules/drafts { SettingsDraft }
 import ../rules/names { name_key }
 import ../rules/positions { positions_in }
-
-pub table Column | heading: Str  | is_optional: Bool {
-  site           | "Site"        | false
-  device         | "Device"      | false
-  kind           | "Kind"        | false
-  peer           | "For"         | true
-  ae_title       | "AE title"    | false
-  host           | "Host"        | false
-  port           | "Port"        | false
-  image_types    | "Image types" | false
-  state          | "State"       | true
-  notes          | "Notes"       | true
-  forwards       | "Forwards"    | true
-}
 
 pub const shared_name_complaint = "More than one device has that name, so rename one first."
 

@@ -1,10 +1,10 @@
-const columns: List<Column> = [:device, :port, :notes]
+const wanted: List<Column> = [:device, :port, :notes]
 
 // Each row as its number and its cells, and then each error.
 fn read(file: [u8]) -> List<Text> {
   var errors = Errors()
-  rows = read_rows(file, columns, edit errors)
-  rows.map(row => "{row.number}: {columns.map(column => row.cell(column)).join("|")}")
+  rows = read_rows(file, wanted, edit errors)
+  rows.map(row => "{row.number}: {wanted.map(column => row.cell(column)).join("|")}")
     + errors.found.map(error => "{error.row}! {error.reason}")
 }
 
