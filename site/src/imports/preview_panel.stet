@@ -30,8 +30,8 @@ fn row_for(devices: [Device], at: Int, alteration: Alteration) -> Row {
       device,
       verb: :changed,
       subject: "Device",
-      was: only_in(was, now),
-      now: only_in(now, was),
+      was: lines_only_in(was, now),
+      now: lines_only_in(now, was),
     }
     :entry(peer, was, now) => Row {
       at,
@@ -74,7 +74,7 @@ fn lines_of(details: Details) -> List<Text> {
   lines
 }
 
-fn only_in(details: Details, other: Details) -> Text {
+fn lines_only_in(details: Details, other: Details) -> Text {
   shared = lines_of(other)
   lines_of(details).filter(line => not shared.has(line)).join("\n")
 }

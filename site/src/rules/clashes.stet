@@ -21,11 +21,11 @@ pub fn clash_of(devices: [Device], plans: [Plan], plan: Plan) -> Clash? {
   spec own = plan.survivor()
   spec wanted = destination(devices, plan)
   claim match result {
-    some(:in_service(id)) => id != own and is_at(devices, id, wanted)
+    some(:in_service(id)) => id != own and is_at_address(devices, id, wanted)
     some(:planned(id)) => id != own and any other in plans { is_moving_to(other, id, wanted) }
     none => every id: DeviceId {
       id == own
-        or not (is_at(devices, id, wanted)
+        or not (is_at_address(devices, id, wanted)
           or any other in plans { is_moving_to(other, id, wanted) })
     }
   }
@@ -42,7 +42,7 @@ pub fn clash_of(devices: [Device], plans: [Plan], plan: Plan) -> Clash? {
   none
 }
 
-spec fn is_at(devices: [Device], id: DeviceId, wanted: Settings) -> Bool {
+spec fn is_at_address(devices: [Device], id: DeviceId, wanted: Settings) -> Bool {
   is_in_service(devices, id) and is_same_address(devices[id].profile.settings, wanted)
 }
 

@@ -8,7 +8,7 @@ pub type Fault =
   | stale_entry(owner: DeviceId, peer: DeviceId)
   | not_handled(DeviceId, ImageType)
 
-// The brief's rule, in full, for the claims here and in other files to rest on.
+// README.md's rule 1, in full, for the claims here and in other files to rest on.
 pub spec fn is_working(devices: [Device], a: DeviceId, b: DeviceId, image: ImageType) -> Bool {
   is_in_service(devices, a)
     and is_in_service(devices, b)

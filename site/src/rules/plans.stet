@@ -3,7 +3,7 @@
 import json { Json }
 import ./connections { is_forwarding }
 import ./devices { Device, DeviceId, Entry, is_free_for, is_in_service }
-import ./handover { is_harmless }
+import ./harmless_steps { is_harmless }
 import ./holds { leaves_unknown_entry }
 import ./network { Change, Step, can_spare, is_applied }
 import ./replacement {

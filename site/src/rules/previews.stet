@@ -155,11 +155,11 @@ fn unknown_differences(was: Device, now: Device) -> List<Difference> {
         and differs_by(was, now, difference))
   }
 
-  only_in(was, now).map(entry => Difference.unknown_removed(entry))
-    + only_in(now, was).map(entry => Difference.unknown_added(entry))
+  unknown_entries_only_on(was, now).map(entry => Difference.unknown_removed(entry))
+    + unknown_entries_only_on(now, was).map(entry => Difference.unknown_added(entry))
 }
 
-fn only_in(device: Device, other: Device) -> List<Settings> {
+fn unknown_entries_only_on(device: Device, other: Device) -> List<Settings> {
   claim every entry in result {
     device.unknown_entries.has(entry) and not other.unknown_entries.has(entry)
   }

@@ -1,7 +1,7 @@
 // Finds the entries that don't match the devices that they're about.
 import ./connections { is_forwarding, is_working }
 import ./devices { Device, DeviceId, Entry, ImageType, is_in_service, shared_image_types }
-import ./handover { harmless_step_cuts_off_nothing }
+import ./harmless_steps { harmless_step_cuts_off_nothing }
 import ./loops { is_in_loop, looping_to }
 import ./network { Change, Step, cuts_off_nothing, is_applied }
 import ./plans { Plan, due_step_leaves_the_rest, is_due, is_left, is_ready, remaining_steps }

@@ -2,7 +2,7 @@
 import json { Json }
 import ./connections { is_forwarding }
 import ./devices { Device, DeviceId, Profile, is_free_for, is_in_service, occupant }
-import ./handover { harmless_step_cuts_off_nothing, is_harmless }
+import ./harmless_steps { harmless_step_cuts_off_nothing, is_harmless }
 import ./holds { early_holds_on, holds_on_plan }
 import ./imports { Import, is_imported }
 import ./loops { detour, has_detour }

@@ -2,7 +2,7 @@
 // is then retired and erased from the address books.
 import ./connections { is_forwarding, is_peer, peers_of }
 import ./devices { Device, DeviceId, Entry, is_in_service }
-import ./handover { is_harmless }
+import ./harmless_steps { is_harmless }
 import ./network { Step, is_applied }
 
 // Whether a step is one of those that a replacement has left.

@@ -38,7 +38,7 @@ pub fn Atlas.traces(self, scanner: DeviceId) -> List<Trace> {
   }
 
   claim every trace in result {
-    every image in trace.images { is_true_of(@devices, scanner, image, trace.outcome) }
+    every image in trace.images { is_true_outcome(@devices, scanner, image, trace.outcome) }
   }
 
   var traces = List<Trace>()
@@ -49,7 +49,7 @@ pub fn Atlas.traces(self, scanner: DeviceId) -> List<Trace> {
     }
 
     invariant every trace in traces {
-      every seen in trace.images { is_true_of(@devices, scanner, seen, trace.outcome) }
+      every seen in trace.images { is_true_outcome(@devices, scanner, seen, trace.outcome) }
     }
 
     outcome = @outcome(scanner, image)
@@ -63,7 +63,7 @@ pub fn Atlas.traces(self, scanner: DeviceId) -> List<Trace> {
 }
 
 fn Atlas.outcome(self, scanner: DeviceId, image: ImageType) -> Outcome {
-  claim is_true_of(@devices, scanner, image, result)
+  claim is_true_outcome(@devices, scanner, image, result)
 
   match @routes[Int(image)].get(scanner) {
     some(route) => :arrives(route)
@@ -72,7 +72,7 @@ fn Atlas.outcome(self, scanner: DeviceId, image: ImageType) -> Outcome {
 }
 
 // A path is drawn to an archive only if it works. Otherwise there's none, and a break is shown.
-spec fn is_true_of(
+spec fn is_true_outcome(
   devices: [Device],
   scanner: DeviceId,
   image: ImageType,

@@ -1,8 +1,8 @@
-// The proof that following a replacement's checklist never leaves a scanner without an archive.
-// None of this runs.
+// The proof that writing a correct entry, or erasing one for a retired device, cuts no scanner off.
+// Replacements, moves and the fixes that Problems suggests all rest on it. None of this runs.
 import ./devices { Device, DeviceId, ImageType }
 import ./network { Step, cuts_off_nothing, is_applied }
-import ./routes { Route, can_reach_archive, carries, is_route, stores }
+import ./routes { Route, carries, is_route }
 
 // A step that can't break a connection: it writes a correct entry that still forwards if the last
 // one did, or it erases the entry for a retired device.

@@ -1,5 +1,5 @@
-// The proof that a successor really takes over, so that a checklist can't get stuck. None of this
-// runs.
+// The proof that a checklist can't get stuck. Most of it shows that a successor takes over every
+// path, so that the old device can be retired. None of this runs.
 import ./devices { Device, DeviceId, ImageType, is_free_for, is_in_service }
 import ./feeds { Feed, is_scanner, without }
 import ./holds { leaves_unknown_entry }
@@ -7,7 +7,7 @@ import ./mending { could_be_archived, could_be_route, could_carry, strands_nothi
 import ./network { Step, cuts_off_nothing, is_applied }
 import ./plans { Plan, has_none_left, is_confirmable, is_due, is_left }
 import ./replacement { has_taken_over, is_introduced }
-import ./routes { Route, can_reach_archive, carries, is_route, stores }
+import ./routes { Route, can_reach_archive, carries, is_route }
 
 // While an open plan has edits left, one of them can be confirmed. Each that's confirmed leaves the
 // checklist and adds none (see `Register.confirm`), so the work comes to an end.
