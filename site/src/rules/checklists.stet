@@ -42,15 +42,18 @@ pub fn checklist_of(devices: [Device], plan: Plan) -> List<SiteItems> {
 
   // One that's on hold has a reason, and each that it gives is so.
   claim every group in result {
-    every item in group.items { has_true_reasons(devices, item) }
+    every item in group.items { has_true_reasons(devices, plan, item) }
   }
 
   by_site(devices, items_of(devices, plan))
 }
 
-spec fn has_true_reasons(devices: [Device], item: Item) -> Bool {
+spec fn has_true_reasons(devices: [Device], plan: Plan, item: Item) -> Bool {
   :on_hold(holds) = item.progress else return true
-  holds.size > 0 and every hold in holds { is_borne_out(devices, item.step, hold) }
+  holds.size > 0 and every hold in holds {
+    is_borne_out(devices, item.step, hold)
+      and (hold is not :survivor_retired(_) or hold == :survivor_retired(plan.survivor()))
+  }
 }
 
 // Which rows are shown, and how each stands, is claimed apart from the reasons for a hold.
@@ -100,8 +103,7 @@ spec fn is_in_order(items: [Item]) -> Bool {
 // The order doesn't depend on progress, so a row stays where it is when it's confirmed.
 pub fn items_of(devices: [Device], plan: Plan) -> List<Item> {
   claim every item: Item { times_in(result, item) == times_shown(devices, plan, item) }
-
-  claim every item in result { has_true_reasons(devices, item) }
+  claim every item in result { has_true_reasons(devices, plan, item) }
   claim is_in_order(result)
 
   remaining = if plan.state == :open { remaining_steps(devices, plan) } else { List<Step>() }
@@ -144,7 +146,7 @@ proof fn counts_steps(steps: [Step], items: [Item], item: Item) {
 
 // An edit that would be refused is never shown as ready, or someone might make it first.
 fn progress_of(devices: [Device], plan: Plan, step: Step, remaining: [Step]) -> Progress {
-  claim has_true_reasons(devices, Item { step, progress: result })
+  claim has_true_reasons(devices, plan, Item { step, progress: result })
   claim if plan.state == :open
       and remaining.has(step)
       and every other: Step { remaining.has(other) == is_left(devices, plan, other) } {
