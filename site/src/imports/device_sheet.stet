@@ -94,7 +94,7 @@ fn check_retirements(devices: [Device], sheet: Import, lines: [Line], edit error
   }
 }
 
-// The row as the form would read it, if it had been typed into an empty register.
+// The row as the form would read it, except that its name may be taken.
 fn read_profile(row: Row, edit sites: Sites, edit errors: Errors) -> Profile? {
   var draft = ProfileDraft {
     name: row.cell(:device),
@@ -103,13 +103,13 @@ fn read_profile(row: Row, edit sites: Sites, edit errors: Errors) -> Profile? {
     notes: as_typed(row.cell(:notes)),
   }
 
-  errors.check(row, :device, draft.name_complaint([], none))
+  errors.check(row, :device, draft.blank_name_complaint())
   errors.check(row, :site, draft.site_complaint())
   kind = read_kind(row, edit errors)
   errors.check_settings(row)
   draft.image_types = try read_image_types(row, edit errors)
   draft.kind = try kind
-  draft.read([], none)
+  draft.read_alone()
 }
 
 fn read_kind(row: Row, edit errors: Errors) -> Kind? {

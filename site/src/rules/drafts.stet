@@ -56,10 +56,14 @@ pub fn ProfileDraft.set_handles(edit self, image: ImageType, handles: Bool) {
 // `id` is the device that's being edited, which may keep its name. A checklist tells devices apart
 // by name, so no two may share one.
 pub fn ProfileDraft.name_complaint(self, devices: [Device], id: DeviceId?) -> Text? {
-  if name_key(@name).is_empty() { return "Give the device a name." }
+  if @blank_name_complaint() is some(complaint) { return complaint }
 
   namesake = try Names(devices).find(@name).filter(other => id != other).min()
   "There’s already a device called {devices[namesake].name()}."
+}
+
+pub fn ProfileDraft.blank_name_complaint(self) -> Text? {
+  if name_key(@name).is_empty() { "Give the device a name." } else { none }
 }
 
 pub fn ProfileDraft.site_complaint(self) -> Text? {
@@ -67,12 +71,20 @@ pub fn ProfileDraft.site_complaint(self) -> Text? {
 }
 
 pub fn ProfileDraft.read(self, devices: [Device], id: DeviceId?) -> Profile? {
-  if @name_complaint(devices, id) is not none or @site_complaint() is not none { return none }
+  if @name_complaint(devices, id) is not none { return none }
 
-  var sites = Sites(devices, edited: id)
+  var profile = try @read_alone(), sites = Sites(devices, edited: id)
+  profile.site = sites.spelling_of(@site)
+  profile
+}
+
+// This doesn't compare its name or its site with any other device's.
+pub fn ProfileDraft.read_alone(self) -> Profile? {
+  if @blank_name_complaint() is not none or @site_complaint() is not none { return none }
+
   Profile {
     name: unicode.trim(@name),
-    site: sites.spelling_of(@site),
+    site: unicode.trim(@site),
     kind: @kind,
     settings: try @settings.read(),
     image_types: try ImageTypes.of(@image_types),

@@ -1,6 +1,7 @@
 // How names are compared, for the forms, the sheets and anything else that's typed.
 import unicode
 import ./devices { Device, DeviceId }
+import ./positions { positions_in }
 
 // Two names are the same if their keys are. A browser draws a run of spaces as one, and some
 // characters not at all.
@@ -37,11 +38,10 @@ pub type Sites { by_key: Map<Text, Text> }
 // A retired device's site counts too. Leaving out the device that's being `edited` lets its site be
 // respelled, if no other device is there.
 pub fn Sites.new(devices: [Device], edited: DeviceId? = none) -> Sites {
+  others = positions_in(devices).filter(id => edited != id)
   var by_key = Map<Text, Text>()
-  for id, device in devices {
-    if edited != id {
-      _ = by_key.get_or_insert(name_key(device.profile.site), device.profile.site)
-    }
+  for site in Set.of(others.map(id => devices[id].profile.site)) {
+    _ = by_key.get_or_insert(name_key(site), site)
   }
 
   Sites { by_key }
