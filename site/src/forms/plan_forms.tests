@@ -9,10 +9,8 @@ import ../rules/register { Register }
 with test_tabs
 
 fn plan_to_move_the_gateway() -> BrowserTab {
-  tab = open_device("Harbour Gateway")
-  tab.click("Move")
-  tab.type("Host", "10.40.0.5")
-  tab.click("Create checklist")
+  tab = open_tab("/devices")
+  plan_to_move(tab, "Harbour Gateway", "10.40.0.5")
   tab
 }
 

@@ -54,10 +54,8 @@ test "a retired device's address book isn't counted among those to tidy" {
 }
 
 test "an archive that's halfway through a move isn't said to be unneeded" {
-  tab = open_device("Breast Archive")
-  tab.click("Move")
-  tab.type("Host", "10.10.0.50")
-  tab.click("Create checklist")
+  tab = open_tab("/devices")
+  plan_to_move(tab, "Breast Archive", "10.10.0.50")
   confirm_first(tab)
   go_to_device(tab, "Breast Archive")
   tab.click("Retire")
